@@ -1,0 +1,1 @@
+// Rebuilds the clause hierarchy of contract text as it streams in.
