@@ -1,0 +1,19 @@
+fn described(line: Str) -> Text {
+  marker = parse(line) else return "none"
+  numbers = marker.readings.map(reading => "{reading.number}").join(" or ")
+  "{marker.text} is {marker.readings[0].style.form} {numbers}"
+}
+
+test described {
+  "(a) the Buyer"     => "(a) is brackets 1"
+  "(v)\tthe Buyer"    => "(v) is brackets 22 or 5"
+  "b)\u{a0}the Buyer" => "b) is closing_bracket 2"
+  "12. Notices"       => "12. is period 12"
+  "IV."               => "IV. is period 4"
+}
+
+test "text that only resembles a marker isn't one" {
+  line =
+    each("", "(", "()", "(a", "(a. x", "(b), (c)", "(b).", "i.e. x", "Inc. and", "(é) x", "(a)é")
+  expect parse(line) is none
+}

@@ -1,0 +1,64 @@
+// Reads the numerals that count a list's items.
+
+// How a list counts its items.
+pub type Numbering = digits | lower_letters | upper_letters | lower_roman | upper_roman
+
+// One way to understand a numeral.
+pub data Value { numbering: Numbering, number: Int }
+
+// Returns every value that a numeral could have. "i" is both the ninth letter and Roman one.
+pub fn values(numeral: Str) -> List<Value> {
+  if from_digits(numeral) is some(number) { return [Value { numbering: :digits, number }] }
+
+  lower = numeral.lower_ascii()
+  is_lower = numeral == lower
+  if not is_lower and numeral != numeral.upper_ascii() { return [] }
+
+  var found = List<Value>()
+  if from_letters(lower) is some(number) {
+    found.push(Value { numbering: if is_lower { :lower_letters } else { :upper_letters }, number })
+  }
+
+  if from_roman(lower) is some(number) {
+    found.push(Value { numbering: if is_lower { :lower_roman } else { :upper_roman }, number })
+  }
+
+  found
+}
+
+// A longer run of digits is an account number or the like.
+const max_digits = 9
+
+fn from_digits(numeral: Str) -> Int? {
+  if numeral.size > max_digits or not numeral.bytes.all(byte => byte.is_digit()) { return none }
+  numeral.to_int()
+}
+
+// After z, contracts go on with aa, bb and cc, and after zz with aaa.
+fn from_letters(numeral: Str) -> Int? {
+  letter = try numeral.get(0)
+  if letter is not 'a'..='z' or numeral.bytes.any(byte => byte != letter) { return none }
+  (numeral.size - 1) * 26 + Int(letter - 'a') + 1
+}
+
+// How 1 to 9 are written in each decimal place, from the thousands down.
+const roman_places: List<List<Text>> = [
+  ["m", "mm", "mmm"],
+  ["c", "cc", "ccc", "cd", "d", "dc", "dcc", "dccc", "cm"],
+  ["x", "xx", "xxx", "xl", "l", "lx", "lxx", "lxxx", "xc"],
+  ["i", "ii", "iii", "iv", "v", "vi", "vii", "viii", "ix"],
+]
+
+// Only the standard spelling counts, so that words such as "civil" and "mild" aren't numerals.
+fn from_roman(numeral: Str) -> Int? {
+  var rest = numeral, number = 0
+  for spellings in roman_places {
+    number *= 10
+    if spellings.find_last_where(spelling => rest.starts_with(spelling)) is some(index) {
+      number += index + 1
+      rest = rest[spellings[index].size..]
+    }
+  }
+
+  if rest.is_empty() and number > 0 { number } else { none }
+}
