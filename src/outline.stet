@@ -1,0 +1,76 @@
+// The lists that are open at one point in a contract, and the places where the next label could go.
+
+import ./marker { Marker, Reading }
+
+// The latest label of each open list, outermost first.
+pub data Outline { levels: List<Reading> = [] }
+
+// A way in which the numbering breaks.
+pub type Break = skipped | repeated | went_back
+
+pub data Flaw {
+  kind: Break,
+  // The level whose label this one fails to follow, or none if a list starts late.
+  previous: Size?,
+}
+
+// One place where a label could go.
+pub data Placement {
+  // How many open lists stay above the label.
+  depth: Size,
+  reading: Reading,
+  flaw: Flaw?,
+  // How many numbers the label is from the one that was due.
+  distance: Int,
+  starts_list: Bool,
+}
+
+// Returns the places where a marker could go, innermost first.
+pub fn Outline.placements(self, marker: Marker) -> List<Placement> {
+  var found = List<Placement>()
+  for reading in marker.readings {
+    for depth, level in @levels {
+      if level.style == reading.style { found.push(as_next_item(level, depth, reading)) }
+    }
+
+    if @as_new_list(reading) is some(placement) { found.push(placement) }
+  }
+
+  found.sort_by(placement => -placement.depth)
+  found
+}
+
+pub fn Outline.place(edit self, placement: Placement) {
+  require placement.depth <= @levels.size
+
+  // The label keeps its own number, even where another was due.
+  claim @levels == (old @levels)[..placement.depth] + [placement.reading]
+
+  @levels.truncate(placement.depth)
+  @levels.push(placement.reading)
+}
+
+fn as_next_item(level: Reading, depth: Size, reading: Reading) -> Placement {
+  Placement {
+    depth,
+    reading,
+    flaw: break_between(level.number, reading.number).map(kind => Flaw { kind, previous: depth }),
+    distance: (reading.number - (level.number + 1)).abs(),
+    starts_list: false,
+  }
+}
+
+fn break_between(previous: Int, number: Int) -> Break? {
+  if number < previous { return :went_back }
+  if number == previous { return :repeated }
+  if number > previous + 1 { :skipped } else { none }
+}
+
+// A list may start at 0 as well as at 1.
+fn Outline.as_new_list(self, reading: Reading) -> Placement? {
+  if @levels.any(level => level.style == reading.style) { return none }
+
+  distance = max(reading.number - 1, 0)
+  flaw: Flaw? = if distance > 0 { Flaw { kind: :skipped, previous: none } } else { none }
+  Placement { depth: @levels.size, reading, flaw, distance, starts_list: true }
+}
