@@ -1,0 +1,145 @@
+// Keeps several outlines alive, and settles each label once they agree on it or a limit is reached.
+
+import ./marker { Marker }
+import ./outline { Outline, Placement }
+
+// What was settled about one marker.
+pub data Decision {
+  placement: Placement,
+  // Whether a limit forced the choice while the outlines still disagreed.
+  is_forced: Bool,
+}
+
+// One possible outline.
+type Candidate {
+  outline: Outline,
+  // Where it puts each of the markers that aren't settled yet.
+  moves: List<Placement> = [],
+  flaws: Int = 0,
+  // How unusual its moves are. This only decides between outlines with equally many flaws.
+  cost: Int = 0,
+}
+
+pub type Search {
+  lookahead: Size,
+  max_outlines: Size,
+  // The outline as of the latest decision.
+  settled: Outline = Outline {},
+  waiting: List<Marker> = [],
+  candidates: List<Candidate> = [Candidate { outline: Outline {} }],
+}
+
+// An outline with one flaw too many stays alive, since the next label may even the score.
+const spare_flaws = 1
+
+// Starting a list is less usual than continuing one.
+const new_list_cost = 3
+
+// A label that's further than this from the number that was due is far-fetched. These leave out "I"
+// as the ninth letter of a new list, and "c" as Roman 100.
+const plausible_late_start = 7
+const plausible_jump = 25
+
+pub fn Search.new(lookahead: Size, max_outlines: Size) -> Search {
+  Search { lookahead, max_outlines }
+}
+
+// Takes the next marker, and returns the decisions that it leads to, oldest first.
+pub fn Search.add(edit self, take marker: Marker) -> List<Decision> {
+  @waiting.push(marker)
+
+  var decisions = List<Decision>()
+  while @searched() < @waiting.size {
+    @candidates = survivors(successors(@candidates, @waiting[@searched()]))
+    while @searched() > 0 and is_agreed(@candidates) { decisions.push(@settle_oldest()) }
+
+    if @searched() > @lookahead or (@searched() > 0 and @candidates.size > @max_outlines) {
+      decisions.push(@settle_oldest())
+    }
+  }
+
+  decisions
+}
+
+// Settles the markers that are left. No limit forces these choices, since there's no more text.
+pub fn Search.finish(take self) -> List<Decision> {
+  best(@candidates).moves.map(placement => Decision { placement, is_forced: false })
+}
+
+// Returns how many of the waiting markers the candidates have taken in.
+fn Search.searched(self) -> Size { @candidates[0].moves.size }
+
+fn Search.settle_oldest(edit self) -> Decision {
+  decision = decide_oldest(@candidates)
+  @settled.place(decision.placement)
+  _ = @waiting.remove(0)
+
+  if decision.is_forced {
+    // It isn't enough to drop the outlines that disagree, because one of those may have displaced
+    // an outline that agrees. So the waiting markers are searched again.
+    @candidates = [Candidate { outline: @settled }]
+  } else {
+    for edit candidate in @candidates { _ = candidate.moves.remove(0) }
+  }
+
+  decision
+}
+
+fn decide_oldest(candidates: [Candidate]) -> Decision {
+  Decision { placement: best(candidates).moves[0], is_forced: not is_agreed(candidates) }
+}
+
+fn is_agreed(candidates: [Candidate]) -> Bool {
+  candidates.all(candidate => candidate.moves[0] == candidates[0].moves[0])
+}
+
+fn best(candidates: [Candidate]) -> read Candidate {
+  candidates.min_by(rank) else panic("every marker has a move, so some outline is always alive")
+}
+
+fn rank(candidate: Candidate) -> (Int, Int) { (candidate.flaws, candidate.cost) }
+
+fn successors(candidates: [Candidate], marker: Marker) -> List<Candidate> {
+  var found = List<Candidate>()
+  for candidate in candidates {
+    for move in moves(candidate.outline, marker) {
+      var next = copy candidate
+      next.outline.place(move)
+      next.flaws += Int(move.flaw is not none)
+      next.cost += move.distance + if move.starts_list { new_list_cost } else { 0 }
+      next.moves.push(move)
+      found.push(next)
+    }
+  }
+
+  found
+}
+
+// A far-fetched place is only tried as a last resort. It would seldom win, and until it lost it
+// would hold up a label that's plain to any reader.
+fn moves(outline: Outline, marker: Marker) -> List<Placement> {
+  var found = outline.placements(marker)
+  if found.any(is_plausible) { found.retain(is_plausible) }
+  found
+}
+
+fn is_plausible(placement: Placement) -> Bool {
+  placement.distance <= if placement.starts_list { plausible_late_start } else { plausible_jump }
+}
+
+// Candidates that have the same lists open fare alike from here on, so only the best of them is
+// kept.
+fn survivors(take candidates: List<Candidate>) -> List<Candidate> {
+  fewest_flaws = best(candidates).flaws
+  var kept = List<Candidate>()
+  for candidate in take candidates {
+    if candidate.flaws > fewest_flaws + spare_flaws { continue }
+
+    match kept.find_where(other => other.outline == candidate.outline) {
+      some(index) => if rank(candidate) < rank(kept[index]) { kept[index] = candidate }
+      none => kept.push(candidate)
+    }
+  }
+
+  kept
+}
