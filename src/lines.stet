@@ -1,0 +1,49 @@
+// Puts whole lines together from chunks that may end anywhere.
+
+pub data Line {
+  // The line without its ending.
+  text: Text = "",
+  // The first line is 1.
+  number: Size = 1,
+  // How many bytes come before the line.
+  offset: Size = 0,
+}
+
+// A line ends with LF, CR LF or a lone CR, which some word processors export.
+pub type Lines { partial: Line = Line {}, follows_cr: Bool = false }
+
+const line_endings = ascii_set("\r\n")
+
+pub fn Lines.new() -> Lines { Lines {} }
+
+// Returns the lines that this chunk completes.
+pub fn Lines.push(edit self, chunk: Str) -> List<Line> {
+  var complete = List<Line>(), rest = chunk
+  while rest.find_in(line_endings) is some(end) {
+    @add(rest[..end])
+    if @follows_cr and rest[end] == '\n' {
+      @partial.offset += 1
+    } else {
+      complete.push(@end_line())
+    }
+
+    @follows_cr = rest[end] == '\r'
+    rest = rest[end + 1..]
+  }
+
+  @add(rest)
+  complete
+}
+
+// Returns the last line, which has no ending and may be empty.
+pub fn Lines.finish(take self) -> Line { @partial }
+
+fn Lines.add(edit self, text: Str) {
+  @partial.text.add(text)
+  if not text.is_empty() { @follows_cr = false }
+}
+
+fn Lines.end_line(edit self) -> Line {
+  next = Line { number: @partial.number + 1, offset: @partial.offset + @partial.text.size + 1 }
+  replace(edit @partial, next)
+}
