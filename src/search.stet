@@ -29,7 +29,8 @@ pub type Search {
   candidates: List<Candidate> = [Candidate { outline: Outline {} }],
 }
 
-// An outline with one flaw too many stays alive, since the next label may even the score.
+// An outline with one flaw too many stays alive, since a later label may even the score. In "(g)
+// (i) (j)", the (i) that skips a letter is the better one in the end.
 const spare_flaws = 1
 
 // Starting a list is less usual than continuing one.
@@ -99,20 +100,27 @@ fn best(candidates: [Candidate]) -> read Candidate {
 
 fn rank(candidate: Candidate) -> (Int, Int) { (candidate.flaws, candidate.cost) }
 
+// If a leading outline can take the marker without a flaw, that refutes the outlines that can't.
 fn successors(candidates: [Candidate], marker: Marker) -> List<Candidate> {
-  var found = List<Candidate>()
+  fewest_flaws = best(candidates).flaws
+  var fitting = List<Candidate>(), broken = List<Candidate>()
   for candidate in candidates {
-    for move in moves(candidate.outline, marker) {
-      var next = copy candidate
-      next.outline.place(move)
-      next.flaws += Int(move.flaw is not none)
-      next.cost += move.distance + if move.starts_list { new_list_cost } else { 0 }
-      next.moves.push(move)
-      found.push(next)
-    }
+    children = moves(candidate.outline, marker).map(move => candidate.after(move))
+    fits = children.any(child => child.flaws == candidate.flaws)
+    if fits { fitting.append(children) } else { broken.append(children) }
   }
 
-  found
+  if not fitting.any(child => child.flaws == fewest_flaws) { fitting.append(broken) }
+  fitting
+}
+
+fn Candidate.after(self, move: Placement) -> Candidate {
+  var next = copy self
+  next.outline.place(move)
+  next.flaws += Int(move.flaw is not none)
+  next.cost += move.distance + if move.starts_list { new_list_cost } else { 0 }
+  next.moves.push(move)
+  next
 }
 
 // A far-fetched place is only tried as a last resort. It would seldom win, and until it lost it

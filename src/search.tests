@@ -43,7 +43,7 @@ test "a label is settled as soon as the outlines agree" {
   var search = Search.new(32, 256)
   expect search.add(parsed("(h)")).size == 1
   expect search.add(parsed("(i)")).size == 0
-  expect search.add(parsed("(j)")).size == 2
+  expect search.add(parsed(each("(j)", "(ii)"))).size == 2
 }
 
 test "a label that's still in doubt at the end of the lookahead is forced" {
