@@ -1,1 +1,59 @@
 // Rebuilds the clause hierarchy of contract text as it streams in.
+
+import ./src/clauses { Clauses }
+import ./src/lines { Lines }
+import ./src/piece { Piece }
+import ./src/search { Search }
+
+pub data Options {
+  // How many later labels a choice may wait for.
+  lookahead: Size = 32,
+  // How many outlines may be alive at once. With more, the oldest choice is forced early.
+  max_outlines: Size = 256,
+}
+
+// Outlines one contract. Push its text in chunks of any size, and then call `finish`.
+pub unique type Outliner {
+  // The text that's been pushed and not yet returned, and how many bytes came before it.
+  held: Text = "",
+  held_offset: Size = 0,
+  lines: Lines = Lines.new(),
+  clauses: Clauses,
+}
+
+export fn Outliner.new(options: Options) -> Outliner {
+  Outliner { clauses: Clauses.new(Search.new(options.lookahead, options.max_outlines)) }
+}
+
+// Takes the next chunk of text, and returns the pieces that are now settled, in order.
+export fn Outliner.push(edit self, chunk: Str) -> List<Piece> {
+  @held.add(chunk)
+  for line in @lines.push(chunk) { @clauses.add(line) }
+
+  (complete, end) = @clauses.take_complete()
+  size = end - @held_offset
+  if size == 0 { return [] }
+
+  pieces = with_text(complete, @held[..size], @held_offset)
+  @held = copy @held[size..]
+  @held_offset = end
+  pieces
+}
+
+// Ends the contract, and returns the pieces that are left.
+export fn Outliner.finish(take self) -> List<Piece> {
+  @clauses.add(@lines.finish())
+  with_text(@clauses.finish(), @held, @held_offset)
+}
+
+// Gives each piece the text up to where the next one starts, and leaves out an empty preamble.
+fn with_text(blank: [Piece], text: Str, text_offset: Size) -> List<Piece> {
+  var pieces = List<Piece>(), start = 0
+  for index, each in blank {
+    end = if blank.get(index + 1) is some(next) { next.offset - text_offset } else { text.size }
+    if end != start { pieces.push(Piece { ..each, text: text[start..end] }) }
+    start = end
+  }
+
+  pieces
+}

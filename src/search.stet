@@ -62,8 +62,8 @@ pub fn Search.add(edit self, take marker: Marker) -> List<Decision> {
   decisions
 }
 
-// Settles the markers that are left. No limit forces these choices, since there's no more text.
-pub fn Search.finish(take self) -> List<Decision> {
+// Decides the markers that are left. No limit forces these choices, since there's no more text.
+pub fn Search.finish(self) -> List<Decision> {
   best(@candidates).moves.map(placement => Decision { placement, is_forced: false })
 }
 

@@ -1,0 +1,63 @@
+fn outline(text: Str, options: Options = Options {}) -> List<Piece> {
+  var outliner = Outliner.new(options)
+  outliner.push(text) + outliner.finish()
+}
+
+// Shows each piece's citation, with ? if it's uncertain, and - for the text before the first
+// clause.
+fn cited(text: Str, options: Options = Options {}) -> Text {
+  outline(text, options).map(shown).join(", ")
+}
+
+fn shown(piece: Piece) -> Text {
+  citation: Text = if piece.path.is_empty() { "-" } else { piece.citation() }
+  if piece.is_uncertain { "{citation}?" } else { citation }
+}
+
+fn warned(text: Str) -> Text {
+  outline(text).flat_map(piece => piece.warnings.map(warning => "{warning}")).join("; ")
+}
+
+// Makes a contract with one short clause for each label.
+fn contract(labels: Str) -> Text { labels.words().map(label => "{label} Text.\n").join("") }
+
+test "each piece has its text, its place and its full path" {
+  pieces = outline("Lease\n\n1. Rent\r\nIt is due.\r\n  (a) Monthly.\n(i) In €.\n2. Term")
+  expect pieces.map(piece => piece.text)
+    == ["Lease\n\n", "1. Rent\r\nIt is due.\r\n", "  (a) Monthly.\n", "(i) In €.\n", "2. Term"]
+  expect pieces.map(piece => piece.line) == [1, 3, 5, 6, 7]
+  expect pieces.map(piece => piece.offset) == [0, 7, 28, 43, 55]
+  expect pieces.map(shown) == ["-", "1", "1(a)", "1(a)(i)", "2"]
+  expect pieces[3].path.map(label => "{label.text} {label.numbering} {label.number}")
+    == ["1. digits 1", "(a) lower_letters 1", "(i) lower_roman 1"]
+}
+
+test cited {
+  ""                => ""
+  "\n"              => "-"
+  "No labels here." => "-"
+  "1."              => "1"
+  "\u{feff}1. Rent" => "1"
+}
+
+test "a clause comes out once the label after it is settled" {
+  var outliner = Outliner.new(Options {})
+  expect outliner.push(contract("(g) (h)")).map(shown) == ["(g)"]
+  expect outliner.push(contract("(i)")).is_empty()
+  expect outliner.push(contract("(ii)")).map(shown) == ["(h)", "(h)(i)"]
+  expect outliner.finish().map(shown) == ["(h)(ii)"]
+}
+
+test "skipped and repeated numbers are warned about, and kept" {
+  text = contract("1. 3. 3. (b) (c) (a) 4.")
+  expect cited(text) == "1, 3, 3, 3(b), 3(c), 3(a), 4"
+  expect warned(text)
+    == "line 2: 3. skips a number after 1.; line 3: 3. is repeated; "
+      + "line 4: (b) starts a list, so an earlier number is missing; line 6: (a) goes back from (c)"
+}
+
+test "a forced choice makes the clause and its subclauses uncertain" {
+  text = contract("(h) (i) (A) (B) (j)")
+  expect cited(text, Options { lookahead: 3 }) == "(h), (i), (i)(A), (i)(B), (j)"
+  expect cited(text, Options { lookahead: 2 }) == "(h), (i)?, (i)(A)?, (i)(B)?, (j)"
+}

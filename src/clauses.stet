@@ -1,0 +1,79 @@
+// Turns a contract's lines into pieces, which are complete apart from their text.
+
+import unicode
+import ./lines { Line }
+import ./marker
+import ./outline { Flaw }
+import ./piece { Label, Piece, Problem, Warning }
+import ./search { Decision, Search }
+
+// Where a marker was found.
+data Sighting { text: Text, line: Size, offset: Size }
+
+pub type Clauses {
+  search: Search,
+  // The markers that the search hasn't settled yet.
+  sightings: Deque<Sighting> = Deque(),
+  // The path of the latest clause.
+  path: List<Ancestor> = [],
+  // The pieces that haven't been taken. The last one is still growing.
+  pieces: List<Piece> = [preamble],
+}
+
+data Ancestor { label: Label, is_forced: Bool }
+
+const preamble = Piece { text: "", line: 1, offset: 0, path: [], warnings: [], is_uncertain: false }
+
+pub fn Clauses.new(take search: Search) -> Clauses { Clauses { search } }
+
+pub fn Clauses.add(edit self, line: Line) {
+  found = marker.parse(unicode.trim(line.text.trim_prefix("\u{feff}"))) else return
+  @sightings.push_back(Sighting { text: found.text, line: line.number, offset: line.offset })
+  for decision in @search.add(found) { @apply(decision) }
+}
+
+// Returns the pieces whose ends are settled, and the offset at which the last of them ends.
+pub fn Clauses.take_complete(edit self) -> (List<Piece>, Size) {
+  growing = @pieces.split_off(@pieces.size - 1)
+  end = growing[0].offset
+  (replace(edit @pieces, growing), end)
+}
+
+// Returns all the pieces that are left.
+pub fn Clauses.finish(take self) -> List<Piece> {
+  for decision in @search.finish() { @apply(decision) }
+  @pieces
+}
+
+fn Clauses.apply(edit self, decision: Decision) {
+  sighting = @sightings.pop_front() else panic("the search makes one decision for each marker")
+  placement = decision.placement
+
+  var warnings = List<Warning>()
+  if placement.flaw is some(flaw) {
+    warnings.push(Warning { line: sighting.line, label: sighting.text, problem: @problem(flaw) })
+  }
+
+  reading = placement.reading
+  label = Label { text: sighting.text, numbering: reading.style.numbering, number: reading.number }
+  @path.truncate(placement.depth)
+  @path.push(Ancestor { label, is_forced: decision.is_forced })
+
+  @pieces.push(Piece {
+    text: "",
+    line: sighting.line,
+    offset: sighting.offset,
+    path: @path.map(ancestor => ancestor.label),
+    warnings,
+    is_uncertain: @path.any(ancestor => ancestor.is_forced),
+  })
+}
+
+fn Clauses.problem(self, flaw: Flaw) -> Problem {
+  previous = flaw.previous else return :starts_late
+  match flaw.kind {
+    :skipped => :skipped_after(@path[previous].label.text)
+    :repeated => :repeated
+    :went_back => :went_back_from(@path[previous].label.text)
+  }
+}

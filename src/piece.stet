@@ -1,0 +1,62 @@
+// What the outliner hands to its caller.
+
+import ./numeral { Numbering }
+
+// A clause up to its first subclause, or the text before the first clause.
+pub data Piece {
+  // The text exactly as it was pushed, with its label and its line endings.
+  text: Text,
+  // The line that the piece starts on. The first line is 1.
+  line: Size,
+  // How many bytes come before the piece.
+  offset: Size,
+  // The labels from the outermost clause down to this one. It's empty before the first clause.
+  path: List<Label>,
+  warnings: List<Warning>,
+  // Whether a limit forced a choice that this piece rests on.
+  is_uncertain: Bool,
+}
+
+pub data Label {
+  // The label exactly as it's written, such as "(iv)".
+  text: Text,
+  numbering: Numbering,
+  // What its numeral was taken to mean, such as 4.
+  number: Int,
+}
+
+pub data Warning { line: Size, label: Text, problem: Problem }
+
+pub type Problem =
+  // One or more numbers are missing after this earlier label.
+  | skipped_after(Text)
+  // The label is the first of its list, but its number isn't.
+  | starts_late
+  // The label has the same number as the one before it.
+  | repeated
+  // The label has a lower number than this earlier one, as when a list starts again.
+  | went_back_from(Text)
+
+Warning is Shown {
+  fn text(self) -> Text {
+    problem: Text = match @problem {
+      :skipped_after(previous) => "skips a number after {previous}"
+      :starts_late => "starts a list, so an earlier number is missing"
+      :repeated => "is repeated"
+      :went_back_from(previous) => "goes back from {previous}"
+    }
+
+    "line {@line}: {@label} {problem}"
+  }
+}
+
+// Returns the path as a lawyer would cite it, such as "4(b)(ii)".
+export fn Piece.citation(self) -> Text {
+  var citation = ""
+  for label in @path {
+    if not citation.is_empty() and not label.text.starts_with("(") { citation.add(" ") }
+    citation.add(label.text.trim_suffix("."))
+  }
+
+  citation
+}
