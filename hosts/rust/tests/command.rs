@@ -1,0 +1,36 @@
+//! Runs the small caller.
+
+use std::io::Write;
+use std::process::{Command, Output, Stdio};
+
+fn run(args: &[&str], input: &[u8]) -> Output {
+    let mut child = Command::new(env!("CARGO_BIN_EXE_outline"))
+        .args(args)
+        .stdin(Stdio::piped())
+        .stdout(Stdio::piped())
+        .stderr(Stdio::piped())
+        .spawn()
+        .unwrap();
+    child.stdin.take().unwrap().write_all(input).unwrap();
+    child.wait_with_output().unwrap()
+}
+
+#[test]
+fn prints_the_outline_with_its_warnings_and_doubts() {
+    let output = run(&["0"], b"Lease\n1. Rent\n(h) Tax.\n(i) Fees.\n");
+    let expected = [
+        "   1  preamble",
+        "   2  1",
+        "   3    1(h)",
+        "        warning: line 3: (h) starts a list, so an earlier number is missing",
+        "   4    1(i) (uncertain)",
+    ];
+    assert!(output.status.success());
+    assert_eq!(String::from_utf8(output.stdout).unwrap().lines().collect::<Vec<_>>(), expected);
+}
+
+#[test]
+fn refuses_a_bad_lookahead_and_text_that_is_not_utf8() {
+    assert_eq!(run(&["many"], b"").status.code(), Some(1));
+    assert_eq!(run(&[], b"1. Rent \xff\n").status.code(), Some(1));
+}

@@ -1,0 +1,51 @@
+//! Calls the library as a review tool would.
+
+use stet_outliner::{Numbering, Options, Outliner, Piece, Problem};
+
+fn outline<'a>(chunks: impl IntoIterator<Item = &'a str>, options: &Options) -> Vec<Piece> {
+    let mut outliner = Outliner::new(options).unwrap();
+    let mut pieces = Vec::new();
+    for chunk in chunks {
+        pieces.extend(outliner.push(chunk).unwrap());
+    }
+
+    pieces.extend(outliner.finish().unwrap());
+    pieces
+}
+
+fn joined(pieces: &[Piece]) -> String {
+    pieces.iter().map(|piece| piece.text.as_str()).collect()
+}
+
+#[test]
+fn pieces_join_to_the_text_when_it_is_pushed_a_character_at_a_time() {
+    let text = "Bail à loyer\r\n1. Loyer\r\n(a) 900 €.\r\n2. Durée";
+    let pieces = outline(text.split_inclusive(|_| true), &Options::with_defaults());
+    assert_eq!(joined(&pieces), text);
+    assert_eq!(pieces, outline([text], &Options::with_defaults()));
+    assert_eq!(pieces[2].citation().unwrap(), "1(a)");
+}
+
+#[test]
+fn a_later_label_settles_the_numbering() {
+    for (next, numbering) in [("(j)", Numbering::LowerLetters), ("(ii)", Numbering::LowerRoman)] {
+        let pieces = outline(["(h) Rent.\n(i) Tax.\n", next], &Options::with_defaults());
+        assert_eq!(pieces[1].path.last().unwrap().numbering, numbering);
+        assert!(!pieces[1].is_uncertain);
+    }
+}
+
+#[test]
+fn a_choice_without_lookahead_is_uncertain() {
+    let options = Options { lookahead: 0, ..Options::with_defaults() };
+    let pieces = outline(["(h) Rent.\n(i) Tax.\n(j) Fees.\n"], &options);
+    let marks: Vec<bool> = pieces.iter().map(|piece| piece.is_uncertain).collect();
+    assert_eq!(marks, [false, true, false]);
+}
+
+#[test]
+fn a_warning_is_both_data_and_a_message() {
+    let pieces = outline(["1. Rent.\n3. Term.\n"], &Options::with_defaults());
+    assert_eq!(pieces[1].warnings[0].problem, Problem::SkippedAfter("1.".into()));
+    assert_eq!(pieces[1].warnings[0].to_string(), "line 2: 3. skips a number after 1.");
+}
