@@ -28,7 +28,7 @@ test "each piece has its text, its place and its full path" {
   expect pieces.map(piece => piece.line) == [1, 3, 5, 6, 7]
   expect pieces.map(piece => piece.offset) == [0, 7, 28, 43, 55]
   expect pieces.map(shown) == ["-", "1", "1(a)", "1(a)(i)", "2"]
-  expect pieces[3].path.map(label => "{label.text} {label.numbering} {label.number}")
+  expect pieces[3].path.map(label => "{label.text} {label.numbering} {label.numbers[0]}")
     == ["1. digits 1", "(a) lower_letters 1", "(i) lower_roman 1"]
 }
 
@@ -60,4 +60,37 @@ test "a forced choice makes the clause and its subclauses uncertain" {
   text = contract("(h) (i) (A) (B) (j)")
   expect cited(text, Options { lookahead: 3 }) == "(h), (i), (i)(A), (i)(B), (j)"
   expect cited(text, Options { lookahead: 2 }) == "(h), (i)?, (i)(A)?, (i)(B)?, (j)"
+}
+
+// Shows the outline of a contract that has these labels, with ! after a clause that has a warning.
+fn placed(labels: Str) -> Text {
+  outline(contract(labels)).map(piece => shown(piece) + "!".repeat(piece.warnings.size)).join(" | ")
+}
+
+test "decimal labels nest by their own numbers" {
+  expect placed("1. 1.1 (a) 1.1.1 1.1.2 1.2 (a) 2. 2.1")
+    == "1 | 1.1 | 1.1(a) | 1.1.1 | 1.1.2 | 1.2 | 1.2(a) | 2 | 2.1"
+  expect outline(contract("1. 1.1 1.1.1 1.2")).map(piece => piece.path.size) == [1, 2, 3, 2]
+  expect placed("1.0 1.1 2.0 2.1") == "1.0 | 1.1 | 2.0 | 2.1"
+  expect placed("1. 1.0.1 1.1") == "1 | 1.0.1 | 1.1"
+}
+
+test "decimal labels need no parents, if none of them has one" {
+  expect placed("1.1 1.2 2.1 3. 3.1") == "1.1 | 1.2 | 2.1 | 3 | 3.1"
+  expect placed("1.1 1. 2. 1.2") == "1.1 | 1.1, 1 | 1.1, 2 | 1.2"
+}
+
+test "a break in decimal numbering is warned about once" {
+  expect placed("1. 1.1 1.3 1.4") == "1 | 1.1 | 1.3! | 1.4"
+  expect placed("1. 1.2 1.3") == "1 | 1.2! | 1.3"
+  expect placed("1.1 2.2 2.3") == "1.1 | 2.2! | 2.3"
+  expect placed("2.1 2.2") == "2.1! | 2.2"
+  expect warned(contract("1. 1.1 1.1.1 1.1")) == "line 4: 1.1 is repeated"
+  expect warned(contract("1.1 1.2 1.1")) == "line 3: 1.1 goes back from 1.2"
+}
+
+test "2.1 isn't put under 1. when 2. is missing" {
+  text = contract("1. 1.1 2.1 3.")
+  expect outline(text).map(piece => piece.path.size) == [1, 2, 1, 1]
+  expect warned(text) == "line 3: 2.1 skips a number after 1.1"
 }

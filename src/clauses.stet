@@ -55,7 +55,12 @@ fn Clauses.apply(edit self, decision: Decision) {
   }
 
   reading = placement.reading
-  label = Label { text: sighting.text, numbering: reading.style.numbering, number: reading.number }
+  label = Label {
+    text: sighting.text,
+    numbering: reading.style.numbering,
+    numbers: reading.numbers(),
+  }
+
   @path.truncate(placement.depth)
   @path.push(Ancestor { label, is_forced: decision.is_forced })
 

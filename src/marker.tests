@@ -1,6 +1,6 @@
 fn described(line: Str) -> Text {
   marker = parse(line) else return "none"
-  numbers = marker.readings.map(reading => "{reading.number}").join(" or ")
+  numbers = marker.readings.map(reading => reading.numbers().map(n => "{n}").join(".")).join(" or ")
   "{marker.text} is {marker.readings[0].style.form} {numbers}"
 }
 
@@ -10,10 +10,17 @@ test described {
   "b)\u{a0}the Buyer" => "b) is closing_bracket 2"
   "12. Notices"       => "12. is period 12"
   "IV."               => "IV. is period 4"
+  "2.01 Loans"        => "2.01 is dotted 2.1"
+  "2.1.3. Loans"      => "2.1.3. is dotted 2.1.3"
+  "2.0 Loans"         => "2.0 is period 2"
 }
 
 test "text that only resembles a marker isn't one" {
   line =
     each("", "(", "()", "(a", "(a. x", "(b), (c)", "(b).", "i.e. x", "Inc. and", "(é) x", "(a)é")
   expect parse(line) is none
+}
+
+test "nor is a dotted number that's malformed or runs into other text" {
+  expect parse(each("2..1 x", ".5 x", "2.1, 2.2", "2.1(a) of", "2.5% of")) is none
 }

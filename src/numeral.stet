@@ -29,7 +29,7 @@ pub fn values(numeral: Str) -> List<Value> {
 // A longer run of digits is an account number or the like.
 const max_digits = 9
 
-fn from_digits(numeral: Str) -> Int? {
+pub fn from_digits(numeral: Str) -> Int? {
   if numeral.size > max_digits or not numeral.bytes.all(byte => byte.is_digit()) { return none }
   numeral.to_int()
 }

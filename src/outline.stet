@@ -1,6 +1,8 @@
 // The lists that are open at one point in a contract, and the places where the next label could go.
 
-import ./marker { Marker, Reading }
+part decimal
+
+import ./marker { Marker, Reading, whole_number }
 
 // The latest label of each open list, outermost first.
 pub data Outline { levels: List<Reading> = [] }
@@ -29,6 +31,9 @@ pub data Placement {
 pub fn Outline.placements(self, marker: Marker) -> List<Placement> {
   var found = List<Placement>()
   for reading in marker.readings {
+    if @as_decimal(reading) is some(placement) { found.push(placement) }
+    if is_dotted(reading) { continue }
+
     for depth, level in @levels {
       if level.style == reading.style { found.push(as_next_item(level, depth, reading)) }
     }
@@ -66,11 +71,15 @@ fn break_between(previous: Int, number: Int) -> Break? {
   if number > previous + 1 { :skipped } else { none }
 }
 
-// A list may start at 0 as well as at 1.
 fn Outline.as_new_list(self, reading: Reading) -> Placement? {
   if @levels.any(level => level.style == reading.style) { return none }
-
-  distance = max(reading.number - 1, 0)
-  flaw: Flaw? = if distance > 0 { Flaw { kind: :skipped, previous: none } } else { none }
-  Placement { depth: @levels.size, reading, flaw, distance, starts_list: true }
+  first_item(@levels.size, reading, past_first(reading.number))
 }
+
+fn first_item(depth: Size, reading: Reading, distance: Int) -> Placement {
+  flaw: Flaw? = if distance > 0 { Flaw { kind: :skipped, previous: none } } else { none }
+  Placement { depth, reading, flaw, distance, starts_list: true }
+}
+
+// A list may start at 0 as well as at 1.
+fn past_first(number: Int) -> Int { max(number - 1, 0) }

@@ -21,8 +21,8 @@ pub data Label {
   // The label exactly as it's written, such as "(iv)".
   text: Text,
   numbering: Numbering,
-  // What its numeral was taken to mean, such as 4.
-  number: Int,
+  // What its numeral was taken to mean, such as [4], or [2, 1] for "2.1".
+  numbers: List<Int>,
 }
 
 pub data Warning { line: Size, label: Text, problem: Problem }
@@ -50,11 +50,15 @@ Warning is Shown {
   }
 }
 
-// Returns the path as a lawyer would cite it, such as "4(b)(ii)".
+// Returns the path as a lawyer would cite it, such as "4.2(b)(ii)".
 export fn Piece.citation(self) -> Text {
   var citation = ""
-  for label in @path {
-    if not citation.is_empty() and not label.text.starts_with("(") { citation.add(" ") }
+  for index, label in @path {
+    // 4.2 already says that it's in 4.
+    next_is_dotted = @path.get(index + 1) is some(next) and next.numbers.size > 1
+    if next_is_dotted and label.text.get(0) is some('0'..='9') { continue }
+
+    if not citation.is_empty() and not label.text.starts_with("(") { citation.add(", ") }
     citation.add(label.text.trim_suffix("."))
   }
 

@@ -1,0 +1,59 @@
+// Decimal numbering, such as 2., 2.1 and 2.1.3, where a label's own numbers name its parents.
+
+part of outline
+
+// Returns the one place for a dotted label. A whole number has one here too, if it follows dotted
+// labels that had no whole number above them.
+fn Outline.as_decimal(self, reading: Reading) -> Placement? {
+  if not is_dotted(reading) and reading.style != whole_number { return none }
+
+  (start, end) = @decimal_levels() else {
+    if not is_dotted(reading) { return none }
+    return first_item(0, reading, reading.numbers().sum(past_first))
+  }
+
+  if not is_dotted(reading) and @levels[start].style == whole_number { return none }
+
+  numbers = reading.numbers()
+  open = @levels[start..end].map(level => level.numbers())
+  (kind, distance) = decimal_step(open, numbers)
+  Placement {
+    depth: start + open.count(parent => is_parent(parent, numbers)),
+    reading,
+    flaw: kind.map(found => Flaw { kind: found, previous: end - 1 }),
+    distance,
+    starts_list: false,
+  }
+}
+
+// Returns the range of levels that have the open decimal labels. They're always next to each other.
+fn Outline.decimal_levels(self) -> (Size, Size)? {
+  start = try @levels.find_where(level => level.style == whole_number or is_dotted(level))
+  (start, (@levels.find_last_where(is_dotted) else start) + 1)
+}
+
+fn is_dotted(level: Reading) -> Bool { level.style.form is :dotted }
+
+fn is_parent(parent: [Int], numbers: [Int]) -> Bool {
+  parent.size < numbers.size and numbers[..parent.size] == parent
+}
+
+// Returns how the numbers break from the open labels' numbers, if they do, and by how much. They're
+// unbroken if one of them goes up by one, and those after it start again.
+fn decimal_step(open: [List<Int>], numbers: [Int]) -> (Break?, Int) {
+  if open.any(earlier => earlier == numbers) { return (:repeated, 1) }
+
+  previous = open[open.size - 1]
+  var at = 0
+  while at < numbers.size and previous.get(at) == numbers[at] { at += 1 }
+  if at == numbers.size { return (:went_back, 1) }
+
+  jump = if at < previous.size { numbers[at] - (previous[at] + 1) } else { past_first(numbers[at]) }
+  distance = jump.abs() + numbers[at + 1..].sum(past_first)
+  if jump < 0 { return (:went_back, distance) }
+  if distance > 0 { return (:skipped, distance) }
+
+  // 3.1 may follow 2.4 directly, unless there was a 2. that 3. should have followed.
+  lacks_parent = at + 1 < numbers.size and open.any(earlier => earlier.size == at + 1)
+  if lacks_parent { (:skipped, 1) } else { (none, 0) }
+}
