@@ -18,8 +18,10 @@ fn warned(text: Str) -> Text {
   outline(text).flat_map(piece => piece.warnings.map(warning => "{warning}")).join("; ")
 }
 
-// Makes a contract with one short clause for each label.
-fn contract(labels: Str) -> Text { labels.words().map(label => "{label} Text.\n").join("") }
+// Makes a contract with one short clause for each label. A _ stands for a space inside a label.
+fn contract(labels: Str) -> Text {
+  labels.words().map(label => "{label.replace("_", " ")} Text.\n").join("")
+}
 
 test "each piece has its text, its place and its full path" {
   pieces = outline("Lease\n\n1. Rent\r\nIt is due.\r\n  (a) Monthly.\n(i) In €.\n2. Term")
@@ -93,4 +95,29 @@ test "2.1 isn't put under 1. when 2. is missing" {
   text = contract("1. 1.1 2.1 3.")
   expect outline(text).map(piece => piece.path.size) == [1, 2, 1, 1]
   expect warned(text) == "line 3: 2.1 skips a number after 1.1"
+}
+
+test "a heading closes the lists that it can't be inside" {
+  expect placed("Article_I (a) Section_1 (a) Article_II Schedule_1 Part_A 1. Exhibit_A")
+    == "Article I | Article I(a) | Article I, Section 1 | Article I, Section 1(a) | Article II | "
+      + "Schedule 1 | Schedule 1, Part A | Schedule 1, Part A, 1 | Exhibit A"
+}
+
+test "an article's sections may take its number, or start again" {
+  expect placed("Article_I Section_1.01 Article_II Section_2.01")
+    == "Article I | Article I, Section 1.01 | Article II | Article II, Section 2.01"
+  expect placed("I. 1.1 II. (a) 2.1 III. 1.1")
+    == "I | I, 1.1 | II | II(a) | II, 2.1 | III | III, 1.1"
+}
+
+test "a missing article is warned about, but a schedule's clauses needn't have its number" {
+  expect warned(contract("Article_I 1.1 2.1")) == "line 3: 2.1 skips a number after 1.1"
+  expect warned(contract("Article_I Article_III"))
+    == "line 2: Article III skips a number after Article I"
+  expect warned(contract("Schedule_1 1.1 2.1")) == ""
+}
+
+test "schedules that are named after clauses aren't a sequence" {
+  expect placed("1. Schedule_2.4 1. Schedule_7.2")
+    == "1 | Schedule 2.4 | Schedule 2.4, 1 | Schedule 7.2"
 }

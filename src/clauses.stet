@@ -1,6 +1,5 @@
 // Turns a contract's lines into pieces, which are complete apart from their text.
 
-import unicode
 import ./lines { Line }
 import ./marker
 import ./outline { Flaw }
@@ -27,7 +26,7 @@ const preamble = Piece { text: "", line: 1, offset: 0, path: [], warnings: [], i
 pub fn Clauses.new(take search: Search) -> Clauses { Clauses { search } }
 
 pub fn Clauses.add(edit self, line: Line) {
-  found = marker.parse(unicode.trim(line.text.trim_prefix("\u{feff}"))) else return
+  found = marker.parse(marker.skip_spaces(line.text)) else return
   @sightings.push_back(Sighting { text: found.text, line: line.number, offset: line.offset })
   for decision in @search.add(found) { @apply(decision) }
 }

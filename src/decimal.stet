@@ -8,15 +8,16 @@ fn Outline.as_decimal(self, reading: Reading) -> Placement? {
   if not is_dotted(reading) and reading.style != whole_number { return none }
 
   (start, end) = @decimal_levels() else {
-    if not is_dotted(reading) { return none }
-    return first_item(0, reading, reading.numbers().sum(past_first))
+    return if is_dotted(reading) { @as_first_decimal(reading) } else { none }
   }
 
   if not is_dotted(reading) and @levels[start].style == whole_number { return none }
 
   numbers = reading.numbers()
   open = @levels[start..end].map(level => level.numbers())
-  (kind, distance) = decimal_step(open, numbers)
+  leaves_article =
+    start > 0 and is_article_of(@levels[start - 1], open[0]) and numbers[0] != open[0][0]
+  (kind, distance) = decimal_step(open, numbers, leaves_article)
   Placement {
     depth: start + open.count(parent => is_parent(parent, numbers)),
     reading,
@@ -24,6 +25,27 @@ fn Outline.as_decimal(self, reading: Reading) -> Placement? {
     distance,
     starts_list: false,
   }
+}
+
+// The first dotted label under Article II may be 2.1 as well as 1.1.
+fn Outline.as_first_decimal(self, reading: Reading) -> Placement {
+  numbers = reading.numbers()
+  heading =
+    @levels.find_last_where(is_heading) else return first_item(0, reading, numbers.sum(past_first))
+  counted = if numbers[0] == @levels[heading].number { numbers[1..] } else { numbers[..] }
+  first_item(heading + 1, reading, counted.sum(past_first))
+}
+
+// "II." heads a division too, though it has no word.
+fn is_heading(level: Reading) -> Bool {
+  division_of(level) is not none
+    or (level.style.form is :period and level.style.numbering is :upper_roman)
+}
+
+fn is_article_of(level: Reading, numbers: [Int]) -> Bool {
+  division_of(level) is some(division)
+    and division.numbers_its_clauses()
+    and level.number == numbers[0]
 }
 
 // Returns the range of levels that have the open decimal labels. They're always next to each other.
@@ -40,7 +62,7 @@ fn is_parent(parent: [Int], numbers: [Int]) -> Bool {
 
 // Returns how the numbers break from the open labels' numbers, if they do, and by how much. They're
 // unbroken if one of them goes up by one, and those after it start again.
-fn decimal_step(open: [List<Int>], numbers: [Int]) -> (Break?, Int) {
+fn decimal_step(open: [List<Int>], numbers: [Int], leaves_article: Bool) -> (Break?, Int) {
   if open.any(earlier => earlier == numbers) { return (:repeated, 1) }
 
   previous = open[open.size - 1]
@@ -53,7 +75,7 @@ fn decimal_step(open: [List<Int>], numbers: [Int]) -> (Break?, Int) {
   if jump < 0 { return (:went_back, distance) }
   if distance > 0 { return (:skipped, distance) }
 
-  // 3.1 may follow 2.4 directly, unless there was a 2. that 3. should have followed.
+  // 3.1 may follow 2.4 directly, unless there was a 2. or an Article II that needed a successor.
   lacks_parent = at + 1 < numbers.size and open.any(earlier => earlier.size == at + 1)
-  if lacks_parent { (:skipped, 1) } else { (none, 0) }
+  if lacks_parent or leaves_article { (:skipped, 1) } else { (none, 0) }
 }

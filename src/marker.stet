@@ -3,8 +3,25 @@
 
 import ./numeral { Numbering }
 
-// What's written around a numeral, as in "(a)", "a)", "a." and "2.1".
-pub type Form = brackets | closing_bracket | period | dotted
+// What's written around a numeral, as in "(a)", "a)", "a.", "2.1" and "Article II".
+pub type Form = brackets | closing_bracket | period | dotted | heading(Division)
+
+// The words that can head a division. One can only be inside another of a lower rank.
+pub table Division | rank: Int {
+  annex            | 0
+  appendix         | 0
+  attachment       | 0
+  exhibit          | 0
+  schedule         | 0
+  part             | 1
+  chapter          | 2
+  article          | 3
+  section          | 4
+  clause           | 4
+}
+
+// Whether "2.1" can only be in the second division of this kind. Any schedule can have a 2.1.
+pub fn Division.numbers_its_clauses(self) -> Bool { @rank >= Division.article.rank }
 
 // What all the labels of one list have in common.
 pub data Style { form: Form, numbering: Numbering }
@@ -35,7 +52,7 @@ const digit_or_dot = ascii_set("0123456789.")
 pub fn parse(text: Str) -> Marker? {
   claim if result is some(marker) { text.starts_with(marker.text) }
 
-  parse_dotted(text) else parse_punctuated(text)
+  parse_dotted(text) else parse_punctuated(text) else parse_heading(text)
 }
 
 fn parse_dotted(text: Str) -> Marker? {
@@ -67,7 +84,35 @@ fn parse_punctuated(text: Str) -> Marker? {
     else => return none
   }
 
-  marker_of(text, end + 1, readings_of(text[start..end], form))
+  // Without a heading's word, "one." is just the end of a sentence.
+  var readings = readings_of(text[start..end], form)
+  readings.retain(reading => reading.style.numbering is not :words)
+  marker_of(text, end + 1, readings)
+}
+
+fn parse_heading(text: Str) -> Marker? {
+  (division, after_word) = try split_division(text)
+  start = text.size - skip_spaces(after_word).size
+
+  if parse_dotted(text[start..]) is some(dotted) {
+    var readings = dotted.readings
+    if not division.numbers_its_clauses() { readings[0].style.form = :heading(division) }
+    return marker_of(text, start + dotted.text.size, readings)
+  }
+
+  end = text.bytes.skip(start, alphanumeric)
+  size = if text.get(end) is some('.' | ':') { end + 1 } else { end }
+  marker_of(text, size, readings_of(text[start..end], :heading(division)))
+}
+
+// Returns the division that the first word names, and the text after that word. A word in lower
+// case is part of a sentence.
+fn split_division(text: Str) -> (Division, Str)? {
+  if text.strip_prefix("§") is some(rest) { return (:section, rest) }
+  if text.get(0) is not some('A'..='Z') { return none }
+
+  end = text.bytes.skip(0, alphanumeric)
+  (try Division.from_name(text[..end].lower_ascii()), text[end..])
 }
 
 fn readings_of(written: Str, form: Form) -> List<Reading> {
@@ -84,5 +129,16 @@ fn marker_of(text: Str, size: Int, take readings: List<Reading>) -> Marker? {
 
 fn ends_word(rest: Str) -> Bool {
   (next, _) = rest.bytes.decode_char(0) else return true
-  next.is_space()
+  next.is_space() or next == '—'
+}
+
+// Converted documents are full of no-break spaces, and may begin with a byte order mark.
+pub fn skip_spaces(text: Str) -> Str {
+  var size = 0
+  for char in text.chars {
+    if not char.is_space() and char != '\u{feff}' { break }
+    size += char.utf8_size()
+  }
+
+  text[size..]
 }

@@ -24,3 +24,13 @@ test "text that only resembles a marker isn't one" {
 test "nor is a dotted number that's malformed or runs into other text" {
   expect parse(each("2..1 x", ".5 x", "2.1, 2.2", "2.1(a) of", "2.5% of")) is none
 }
+
+test "a heading is a word and a numeral" {
+  expect described("ARTICLE IV—LOANS") == "ARTICLE IV is heading(article) 4"
+  expect described("Article One: Loans") == "Article One: is heading(article) 1"
+  expect described("Exhibit C") == "Exhibit C is heading(exhibit) 3 or 100"
+  expect described("§3 Rent") == "§3 is heading(section) 3"
+  expect described("Section 2.01. Loans") == "Section 2.01. is dotted 2.1"
+  expect described("Schedule 2.1") == "Schedule 2.1 is heading(schedule) 2.1"
+  expect parse(each("section 3 Rent", "Section", "Part of it", "Section 3(a)", "one. Next")) is none
+}

@@ -1,7 +1,7 @@
 // Reads the numerals that count a list's items.
 
 // How a list counts its items.
-pub type Numbering = digits | lower_letters | upper_letters | lower_roman | upper_roman
+pub type Numbering = digits | lower_letters | upper_letters | lower_roman | upper_roman | words
 
 // One way to understand a numeral.
 pub data Value { numbering: Numbering, number: Int }
@@ -11,6 +11,8 @@ pub fn values(numeral: Str) -> List<Value> {
   if from_digits(numeral) is some(number) { return [Value { numbering: :digits, number }] }
 
   lower = numeral.lower_ascii()
+  if from_word(lower) is some(number) { return [Value { numbering: :words, number }] }
+
   is_lower = numeral == lower
   if not is_lower and numeral != numeral.upper_ascii() { return [] }
 
@@ -32,6 +34,15 @@ const max_digits = 9
 pub fn from_digits(numeral: Str) -> Int? {
   if numeral.size > max_digits or not numeral.bytes.all(byte => byte.is_digit()) { return none }
   numeral.to_int()
+}
+
+const number_words: List<Text> = [
+  "one", "two", "three", "four", "five", "six", "seven", "eight", "nine", "ten", "eleven", "twelve",
+  "thirteen", "fourteen", "fifteen", "sixteen", "seventeen", "eighteen", "nineteen", "twenty",
+]
+
+fn from_word(numeral: Str) -> Int? {
+  number_words.find_where(word => word == numeral).map(index => index + 1)
 }
 
 // After z, contracts go on with aa, bb and cc, and after zz with aaa.

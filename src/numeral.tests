@@ -8,6 +8,7 @@ test described {
   "Z"          => "upper_letters 26"
   "i"          => "lower_letters 9, lower_roman 1"
   "II"         => "upper_letters 35, upper_roman 2"
+  "Twelve"     => "words 12"
   "xiv"        => "lower_roman 14"
   ""           => ""
   "Iv"         => ""

@@ -2,7 +2,7 @@
 
 part decimal
 
-import ./marker { Marker, Reading, whole_number }
+import ./marker { Division, Marker, Reading, whole_number }
 
 // The latest label of each open list, outermost first.
 pub data Outline { levels: List<Reading> = [] }
@@ -35,7 +35,7 @@ pub fn Outline.placements(self, marker: Marker) -> List<Placement> {
     if is_dotted(reading) { continue }
 
     for depth, level in @levels {
-      if level.style == reading.style { found.push(as_next_item(level, depth, reading)) }
+      if is_same_list(level, reading) { found.push(as_next_item(level, depth, reading)) }
     }
 
     if @as_new_list(reading) is some(placement) { found.push(placement) }
@@ -55,6 +55,21 @@ pub fn Outline.place(edit self, placement: Placement) {
   @levels.push(placement.reading)
 }
 
+fn is_same_list(level: Reading, reading: Reading) -> Bool {
+  level.style == reading.style
+    and not is_named_after_clause(level)
+    and not is_named_after_clause(reading)
+}
+
+// "Schedule 4.2" belongs to clause 4.2, and isn't expected to follow a Schedule 4.1.
+fn is_named_after_clause(reading: Reading) -> Bool {
+  division_of(reading) is not none and not reading.prefix.is_empty()
+}
+
+fn division_of(reading: Reading) -> Division? {
+  if reading.style.form is :heading(division) { division } else { none }
+}
+
 fn as_next_item(level: Reading, depth: Size, reading: Reading) -> Placement {
   Placement {
     depth,
@@ -72,8 +87,22 @@ fn break_between(previous: Int, number: Int) -> Break? {
 }
 
 fn Outline.as_new_list(self, reading: Reading) -> Placement? {
-  if @levels.any(level => level.style == reading.style) { return none }
-  first_item(@levels.size, reading, past_first(reading.number))
+  if @levels.any(level => is_same_list(level, reading)) { return none }
+
+  depth = if division_of(reading) is some(division) { @depth_of(division) } else { @levels.size }
+  first_item(
+    depth,
+    reading,
+    if is_named_after_clause(reading) { 0 } else { past_first(reading.number) },
+  )
+}
+
+// A heading closes everything but the divisions that it can be inside.
+fn Outline.depth_of(self, division: Division) -> Size {
+  closed = @levels.find_where(
+    level => not (division_of(level) is some(outer) and outer.rank < division.rank)
+  )
+  closed else @levels.size
 }
 
 fn first_item(depth: Size, reading: Reading, distance: Int) -> Placement {

@@ -59,7 +59,7 @@ export fn Piece.citation(self) -> Text {
     if next_is_dotted and label.text.get(0) is some('0'..='9') { continue }
 
     if not citation.is_empty() and not label.text.starts_with("(") { citation.add(", ") }
-    citation.add(label.text.trim_suffix("."))
+    citation.add(label.text.trim_suffix(".").trim_suffix(":"))
   }
 
   citation
