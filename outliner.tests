@@ -121,3 +121,15 @@ test "schedules that are named after clauses aren't a sequence" {
   expect placed("1. Schedule_2.4 1. Schedule_7.2")
     == "1 | Schedule 2.4 | Schedule 2.4, 1 | Schedule 7.2"
 }
+
+test "numbering may carry on under the next heading" {
+  expect placed("Part_A 1. 2. (a) Part_B 3.")
+    == "Part A | Part A, 1 | Part A, 2 | Part A, 2(a) | Part B | Part B, 3"
+  expect warned(contract("Part_1 Chapter_1 Article_1 Part_2 Chapter_1 Article_2")) == ""
+  expect warned(contract("Part_A 1.1 Part_B 1.2 Part_C 2.1")) == ""
+}
+
+test "but not with a gap, with letters, or with another article's number" {
+  labels = each("Part_A 1. Part_B 3.", "Part_A (a) Part_B (b)", "Article_I 1.1 Article_II 1.2")
+  expect outline(contract(labels)).map(piece => piece.warnings.size) == [0, 0, 0, 1]
+}

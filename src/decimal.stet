@@ -32,8 +32,18 @@ fn Outline.as_first_decimal(self, reading: Reading) -> Placement {
   numbers = reading.numbers()
   heading =
     @levels.find_last_where(is_heading) else return first_item(0, reading, numbers.sum(past_first))
+  if @carries_on_under(@levels[heading], numbers) { return first_item(heading + 1, reading, 0) }
+
   counted = if numbers[0] == @levels[heading].number { numbers[1..] } else { numbers[..] }
   first_item(heading + 1, reading, counted.sum(past_first))
+}
+
+// 1.3 may follow 1.2 under Part B, but under Article II it's a mistake.
+fn Outline.carries_on_under(self, heading: Reading, numbers: [Int]) -> Bool {
+  division = division_of(heading) else return false
+  previous = @paused.first_where(is_dotted) else return false
+  not division.numbers_its_clauses()
+    and decimal_step([previous.numbers()], numbers, false).0 is none
 }
 
 // "II." heads a division too, though it has no word.

@@ -4,8 +4,12 @@ part decimal
 
 import ./marker { Division, Marker, Reading, whole_number }
 
-// The latest label of each open list, outermost first.
-pub data Outline { levels: List<Reading> = [] }
+pub data Outline {
+  // The latest label of each open list, outermost first.
+  levels: List<Reading> = [],
+  // The latest label of each list that a heading has just closed, and that may carry on under it.
+  paused: List<Reading> = [],
+}
 
 // A way in which the numbering breaks.
 pub type Break = skipped | repeated | went_back
@@ -51,8 +55,21 @@ pub fn Outline.place(edit self, placement: Placement) {
   // The label keeps its own number, even where another was due.
   claim @levels == (old @levels)[..placement.depth] + [placement.reading]
 
+  if division_of(placement.reading) is none {
+    @paused.clear()
+  } else {
+    for level in @levels[placement.depth..] { pause(edit @paused, level) }
+  }
+
   @levels.truncate(placement.depth)
   @levels.push(placement.reading)
+}
+
+// Numbers and headings often run through a whole contract, but letters start again.
+fn pause(edit paused: List<Reading>, level: Reading) {
+  if level.style.numbering is not :digits and division_of(level) is none { return }
+  paused.retain(earlier => earlier.style != level.style)
+  paused.push(level)
 }
 
 fn is_same_list(level: Reading, reading: Reading) -> Bool {
@@ -90,11 +107,10 @@ fn Outline.as_new_list(self, reading: Reading) -> Placement? {
   if @levels.any(level => is_same_list(level, reading)) { return none }
 
   depth = if division_of(reading) is some(division) { @depth_of(division) } else { @levels.size }
-  first_item(
-    depth,
-    reading,
-    if is_named_after_clause(reading) { 0 } else { past_first(reading.number) },
-  )
+  carries_on =
+    @paused.any(level => is_same_list(level, reading) and level.number + 1 == reading.number)
+  is_due = carries_on or is_named_after_clause(reading)
+  first_item(depth, reading, if is_due { 0 } else { past_first(reading.number) })
 }
 
 // A heading closes everything but the divisions that it can be inside.
