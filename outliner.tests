@@ -133,3 +133,9 @@ test "but not with a gap, with letters, or with another article's number" {
   labels = each("Part_A 1. Part_B 3.", "Part_A (a) Part_B (b)", "Article_I 1.1 Article_II 1.2")
   expect outline(contract(labels)).map(piece => piece.warnings.size) == [0, 0, 0, 1]
 }
+
+test "(aa) follows (z), and anywhere else it starts a list" {
+  expect placed("(z) (aa) (bb)") == "(z)! | (aa) | (bb)"
+  expect placed("(a) (i) (aa) (bb) (ii)") == "(a) | (a)(i) | (a)(i)(aa) | (a)(i)(bb) | (a)(ii)"
+  expect placed("(z) (hh) (i) (ii) (ii) (jj)") == "(z)! | (hh)! | (hh)(i) | (hh)(ii) | (ii) | (jj)"
+}

@@ -1,7 +1,15 @@
 // Reads the numerals that count a list's items.
 
 // How a list counts its items.
-pub type Numbering = digits | lower_letters | upper_letters | lower_roman | upper_roman | words
+pub type Numbering =
+  | digits
+  | lower_letters
+  | upper_letters
+  // A list that starts at aa, which is 1.
+  | doubled_letters
+  | lower_roman
+  | upper_roman
+  | words
 
 // One way to understand a numeral.
 pub data Value { numbering: Numbering, number: Int }
@@ -19,6 +27,9 @@ pub fn values(numeral: Str) -> List<Value> {
   var found = List<Value>()
   if from_letters(lower) is some(number) {
     found.push(Value { numbering: if is_lower { :lower_letters } else { :upper_letters }, number })
+    if is_lower and numeral.size == 2 {
+      found.push(Value { numbering: :doubled_letters, number: number - alphabet_size })
+    }
   }
 
   if from_roman(lower) is some(number) {
@@ -45,11 +56,13 @@ fn from_word(numeral: Str) -> Int? {
   number_words.find_where(word => word == numeral).map(index => index + 1)
 }
 
+pub const alphabet_size = 26
+
 // After z, contracts go on with aa, bb and cc, and after zz with aaa.
 fn from_letters(numeral: Str) -> Int? {
   letter = try numeral.get(0)
   if letter is not 'a'..='z' or numeral.bytes.any(byte => byte != letter) { return none }
-  (numeral.size - 1) * 26 + Int(letter - 'a') + 1
+  (numeral.size - 1) * alphabet_size + Int(letter - 'a') + 1
 }
 
 // How 1 to 9 are written in each decimal place, from the thousands down.

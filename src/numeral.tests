@@ -5,6 +5,7 @@ fn described(numeral: Str) -> Text {
 test described {
   "07"         => "digits 7"
   "b"          => "lower_letters 2"
+  "bb"         => "lower_letters 28, doubled_letters 2"
   "Z"          => "upper_letters 26"
   "i"          => "lower_letters 9, lower_roman 1"
   "II"         => "upper_letters 35, upper_roman 2"

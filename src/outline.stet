@@ -3,6 +3,7 @@
 part decimal
 
 import ./marker { Division, Marker, Reading, whole_number }
+import ./numeral { alphabet_size }
 
 pub data Outline {
   // The latest label of each open list, outermost first.
@@ -105,12 +106,18 @@ fn break_between(previous: Int, number: Int) -> Break? {
 
 fn Outline.as_new_list(self, reading: Reading) -> Placement? {
   if @levels.any(level => is_same_list(level, reading)) { return none }
+  if reading.style.numbering is :doubled_letters and @levels.any(has_reached_z) { return none }
 
   depth = if division_of(reading) is some(division) { @depth_of(division) } else { @levels.size }
   carries_on =
     @paused.any(level => is_same_list(level, reading) and level.number + 1 == reading.number)
   is_due = carries_on or is_named_after_clause(reading)
   first_item(depth, reading, if is_due { 0 } else { past_first(reading.number) })
+}
+
+// From z on, aa and bb are simply the next letters.
+fn has_reached_z(level: Reading) -> Bool {
+  level.style.numbering is :lower_letters and level.number >= alphabet_size
 }
 
 // A heading closes everything but the divisions that it can be inside.
