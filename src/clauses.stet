@@ -2,7 +2,7 @@
 
 import ./lines { Line }
 import ./marker
-import ./outline { Flaw }
+import ./outline { Flaw, Placement }
 import ./piece { Label, Piece, Problem, Warning }
 import ./search { Decision, Search }
 
@@ -46,8 +46,24 @@ pub fn Clauses.finish(take self) -> List<Piece> {
 
 fn Clauses.apply(edit self, decision: Decision) {
   sighting = @sightings.pop_front() else panic("the search makes one decision for each marker")
-  placement = decision.placement
+  match decision.placement {
+    some(placement) => @start_clause(sighting, placement, decision.is_forced)
+    none => @keep_as_text(sighting, decision.is_forced)
+  }
+}
 
+fn Clauses.keep_as_text(edit self, sighting: Sighting, is_forced: Bool) {
+  edit growing = @pieces[@pieces.size - 1]
+  growing.warnings.push(Warning {
+    line: sighting.line,
+    label: sighting.text,
+    problem: :read_as_text,
+  })
+
+  if is_forced { growing.is_uncertain = true }
+}
+
+fn Clauses.start_clause(edit self, sighting: Sighting, placement: Placement, is_forced: Bool) {
   var warnings = List<Warning>()
   if placement.flaw is some(flaw) {
     warnings.push(Warning { line: sighting.line, label: sighting.text, problem: @problem(flaw) })
@@ -61,7 +77,7 @@ fn Clauses.apply(edit self, decision: Decision) {
   }
 
   @path.truncate(placement.depth)
-  @path.push(Ancestor { label, is_forced: decision.is_forced })
+  @path.push(Ancestor { label, is_forced })
 
   @pieces.push(Piece {
     text: "",

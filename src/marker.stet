@@ -43,7 +43,16 @@ pub data Marker {
   // The marker exactly as it's written.
   text: Text,
   readings: List<Reading>,
+  standing: Standing = :clear,
 }
+
+// How sure the words around a marker make it that the marker is a label.
+pub type Standing =
+  | clear
+  // A label, unless it would be the only item of a list that starts late.
+  | likely
+  // A label only if it fits the numbering.
+  | doubtful
 
 const alphanumeric = ascii_set_where(c => c is '0'..='9' | 'a'..='z' | 'A'..='Z')
 const digit_or_dot = ascii_set("0123456789.")

@@ -36,6 +36,8 @@ pub type Problem =
   | repeated
   // The label has a lower number than this earlier one, as when a list starts again.
   | went_back_from(Text)
+  // The line might have started a clause, but it was kept as text, because it didn't fit.
+  | read_as_text
 
 Warning is Shown {
   fn text(self) -> Text {
@@ -44,6 +46,7 @@ Warning is Shown {
       :starts_late => "starts a list, so an earlier number is missing"
       :repeated => "is repeated"
       :went_back_from(previous) => "goes back from {previous}"
+      :read_as_text => "could be a label, but was read as text"
     }
 
     "line {@line}: {@label} {problem}"

@@ -5,16 +5,20 @@ import ./outline { Outline, Placement }
 
 // What was settled about one marker.
 pub data Decision {
-  placement: Placement,
+  // This is none if the marker is just part of the text.
+  placement: Placement?,
   // Whether a limit forced the choice while the outlines still disagreed.
   is_forced: Bool,
 }
 
+// One way for an outline to take a marker. A move without a placement passes over it.
+data Move { placement: Placement?, is_flawed: Bool, cost: Int }
+
 // One possible outline.
 type Candidate {
   outline: Outline,
-  // Where it puts each of the markers that aren't settled yet.
-  moves: List<Placement> = [],
+  // What it does with each of the markers that aren't settled yet.
+  moves: List<Move> = [],
   flaws: Int = 0,
   // How unusual its moves are. This only decides between outlines with equally many flaws.
   cost: Int = 0,
@@ -33,8 +37,9 @@ pub type Search {
 // (i) (j)", the (i) that skips a letter is the better one in the end.
 const spare_flaws = 1
 
-// Starting a list is less usual than continuing one.
+// Continuing a list costs nothing. With these, it takes two doubtful markers to make a new one.
 const new_list_cost = 3
+const pass_cost = 2
 
 // A label that's further than this from the number that was due is far-fetched. These leave out "I"
 // as the ninth letter of a new list, and "c" as Roman 100.
@@ -64,7 +69,7 @@ pub fn Search.add(edit self, take marker: Marker) -> List<Decision> {
 
 // Decides the markers that are left. No limit forces these choices, since there's no more text.
 pub fn Search.finish(self) -> List<Decision> {
-  best(@candidates).moves.map(placement => Decision { placement, is_forced: false })
+  best(@candidates).moves.map(move => Decision { placement: move.placement, is_forced: false })
 }
 
 // Returns how many of the waiting markers the candidates have taken in.
@@ -72,7 +77,7 @@ fn Search.searched(self) -> Size { @candidates[0].moves.size }
 
 fn Search.settle_oldest(edit self) -> Decision {
   decision = decide_oldest(@candidates)
-  @settled.place(decision.placement)
+  if decision.placement is some(placement) { @settled.place(placement) }
   _ = @waiting.remove(0)
 
   if decision.is_forced {
@@ -87,11 +92,11 @@ fn Search.settle_oldest(edit self) -> Decision {
 }
 
 fn decide_oldest(candidates: [Candidate]) -> Decision {
-  Decision { placement: best(candidates).moves[0], is_forced: not is_agreed(candidates) }
+  Decision { placement: best(candidates).moves[0].placement, is_forced: not is_agreed(candidates) }
 }
 
 fn is_agreed(candidates: [Candidate]) -> Bool {
-  candidates.all(candidate => candidate.moves[0] == candidates[0].moves[0])
+  candidates.all(candidate => candidate.moves[0].placement == candidates[0].moves[0].placement)
 }
 
 fn best(candidates: [Candidate]) -> read Candidate {
@@ -114,21 +119,40 @@ fn successors(candidates: [Candidate], marker: Marker) -> List<Candidate> {
   fitting
 }
 
-fn Candidate.after(self, move: Placement) -> Candidate {
+fn Candidate.after(self, move: Move) -> Candidate {
   var next = copy self
-  next.outline.place(move)
-  next.flaws += Int(move.flaw is not none)
-  next.cost += move.distance + if move.starts_list { new_list_cost } else { 0 }
+  if move.placement is some(placement) { next.outline.place(placement) }
+  next.flaws += Int(move.is_flawed)
+  next.cost += move.cost
   next.moves.push(move)
   next
 }
 
-// A far-fetched place is only tried as a last resort. It would seldom win, and until it lost it
-// would hold up a label that's plain to any reader.
-fn moves(outline: Outline, marker: Marker) -> List<Placement> {
-  var found = outline.placements(marker)
-  if found.any(is_plausible) { found.retain(is_plausible) }
+fn moves(outline: Outline, marker: Marker) -> List<Move> {
+  var placements = outline.placements(marker)
+  can_pass = match marker.standing {
+    :clear => false
+    :likely => placements.all(placement => placement.starts_list and placement.flaw is not none)
+    :doubtful => true
+  }
+
+  // A far-fetched place is only tried as a last resort. It would seldom win, and until it lost it
+  // would hold up a label that's plain to any reader.
+  if marker.standing is :doubtful or placements.any(is_plausible) {
+    placements.retain(is_plausible)
+  }
+
+  var found = placements.map(placing)
+  if can_pass {
+    found.push(Move { placement: none, is_flawed: marker.standing is :likely, cost: pass_cost })
+  }
+
   found
+}
+
+fn placing(placement: Placement) -> Move {
+  cost = placement.distance + if placement.starts_list { new_list_cost } else { 0 }
+  Move { placement, is_flawed: placement.flaw is not none, cost }
 }
 
 fn is_plausible(placement: Placement) -> Bool {

@@ -1,8 +1,14 @@
 import ./marker as markers
 
-fn parsed(label: Str) -> Marker { markers.parse(label) else panic("not a marker") }
+// A label that begins with ~ is doubtful, and one that begins with + is only likely.
+fn parsed(label: Str) -> Marker {
+  var marker = markers.parse(label.trim_prefix("~").trim_prefix("+")) else panic("not a marker")
+  if label.starts_with("~") { marker.standing = :doubtful }
+  if label.starts_with("+") { marker.standing = :likely }
+  marker
+}
 
-// Shows each label's depth, with ! if it has a flaw and ? if a limit forced it.
+// Shows each label's depth, or - if it's passed over, with ! for a flaw and ? for a forced choice.
 fn depths(labels: Str, lookahead: Size = 32, max_outlines: Size = 256) -> Text {
   var search = Search.new(lookahead, max_outlines), decisions = List<Decision>()
   for label in labels.words() { decisions.append(search.add(parsed(label))) }
@@ -11,8 +17,9 @@ fn depths(labels: Str, lookahead: Size = 32, max_outlines: Size = 256) -> Text {
 }
 
 fn described(decision: Decision) -> Text {
-  flaw = if decision.placement.flaw is none { "" } else { "!" }
-  "{decision.placement.depth}{flaw}{if decision.is_forced { "?" } else { "" }}"
+  forced = if decision.is_forced { "?" } else { "" }
+  placement = decision.placement else return "-{forced}"
+  "{placement.depth}{if placement.flaw is none { "" } else { "!" }}{forced}"
 }
 
 test "later labels settle whether (i) is a letter or a Roman numeral" {
@@ -58,4 +65,27 @@ test "a forced choice stands, even if it leads to a gap" {
 
 test "a label is forced when too many outlines are alive" {
   expect depths("(h) (i) (j)", max_outlines: 1) == "0! 0? 0"
+}
+
+test "a doubtful marker is a label only if it fits the numbering" {
+  expect depths("(a) ~(b) (c)") == "0 0 0"
+  expect depths("(a) ~(b)") == "0 0"
+  expect depths("(a) ~(b) (b)") == "0 - 0"
+  expect depths("(a) ~(d) ~(e) ~(f) (b)") == "0 - - - 0"
+  expect depths("(a) ~(c) (d)") == "0 0! 0"
+}
+
+test "one doubtful marker doesn't make a list" {
+  expect depths("1. ~(i) 2.") == "0 - 0"
+  expect depths("1. ~(i) ~(ii) 2.") == "0 1 1 0"
+}
+
+test "a likely marker is passed over only if it would be a list of one that starts late" {
+  expect depths("1. +J. 2.") == "0 - 0"
+  expect depths("1. +B. +C. 2.") == "0 1! 1 0"
+  expect depths("1. +A. +D. 2.") == "0 1 1! 0"
+}
+
+test "passing over a marker can be forced too" {
+  expect depths("1. ~(i) (ii)", lookahead: 0) == "0 -? 1!"
 }
