@@ -52,7 +52,7 @@ const number_words: List<Text> = [
   "thirteen", "fourteen", "fifteen", "sixteen", "seventeen", "eighteen", "nineteen", "twenty",
 ]
 
-fn from_word(numeral: Str) -> Int? {
+pub fn from_word(numeral: Str) -> Int? {
   number_words.find_where(word => word == numeral).map(index => index + 1)
 }
 

@@ -1,0 +1,115 @@
+// What the English at either end of a line says about its neighbors.
+
+import unicode
+import ./marker
+import ./numeral
+
+// How a line ends.
+pub type Ending =
+  // With a full stop or a colon, or it's a blank line or a title.
+  | closed
+  // With a semicolon, or as in "; and".
+  | semicolon
+  // In what may be the middle of a sentence.
+  | wrapped
+  // With a number that may be repeated in digits, as "thirty" is.
+  | number_word
+  // With a word that can't end a sentence, such as "under".
+  | dangling
+  // With a word that a reference follows, such as "clause".
+  | citing
+
+// Text is seldom wrapped narrower than this many bytes, so a shorter line ended on purpose.
+const narrowest_wrap = 50
+
+const citing_words = word_set(
+  "§ §§ annex annexes appendix appendices art. article articles attachment attachments c.f.r. chapter "
+    + "chapters cl. clause clauses exhibit exhibits item items para. paragraph paragraphs part parts "
+    + "regulation regulations rule rules schedule schedules sec. section sections subclause subclauses "
+    + "subparagraph subparagraphs subsection subsections u.s.c."
+)
+
+const dangling_words = word_set("at by from in of on per see that the this through to under with")
+const joining_words = word_set("and and/or but less minus nor or plus then")
+const round_numbers = word_set("thirty forty fifty sixty seventy eighty ninety hundred thousand")
+const pointing_words = word_set("above below hereof herein hereto thereof")
+
+fn word_set(words: Str) -> Set<Text> { Set.of(words.words().map(word => word.lower_ascii())) }
+
+// `text` is a trimmed line, without its label if it has one.
+pub fn ending(text: Str, has_label: Bool) -> Ending {
+  (start, last) = split_last_word(text)
+  (_, second_last) = split_last_word(start)
+  word = last.trim_prefix("(").lower_ascii()
+
+  // "sub-clause" and "forty-five" count as their last parts.
+  (whole, after_hyphen) = word.cut_last('-')
+  part = after_hyphen else whole
+
+  if citing_words.has(part) {
+    // "4. Payment Schedule" is a title, and "4. Subject to Schedule" isn't.
+    before = second_last.lower_ascii()
+    is_cited = dangling_words.has(before) and before != "the"
+    return if is_title_like(text, has_label) and not is_cited { :closed } else { :citing }
+  }
+
+  if joining_words.has(word) {
+    return if start.is_empty() or start.ends_with(";") { :semicolon } else { :wrapped }
+  }
+
+  if dangling_words.has(word) { return :dangling }
+  if round_numbers.has(part) or numeral.from_word(part) is not none { return :number_word }
+
+  match last_mark(text) {
+    some(';') => :semicolon
+    some(',') => :wrapped
+    some(mark) if is_word_char(mark) and text.size >= narrowest_wrap => :wrapped
+    else => :closed
+  }
+}
+
+fn is_title_like(text: Str, has_label: Bool) -> Bool {
+  text.size < narrowest_wrap
+    and text.get(0) is some('A'..='Z')
+    and (has_label or text == text.upper_ascii())
+}
+
+fn is_word_char(char: Char) -> Bool { char.is_digit() or char == '%' or unicode.is_letter(char) }
+
+// Returns the last character that isn't a closing quote or bracket.
+fn last_mark(text: Str) -> Char? {
+  var rest = text
+  loop {
+    char = try rest.next_back()
+    if char is not '"' | '\'' | '”' | '’' | ')' | ']' { return char }
+  }
+}
+
+fn split_last_word(text: Str) -> (Str, Str) {
+  var start = text
+  while start.next_back() is some(char) {
+    if char.is_space() {
+      return (unicode.trim(start), text[start.size + char.utf8_size()..])
+    }
+  }
+
+  ("", text)
+}
+
+// Whether the words after a marker go on as they would after a reference, as in "(b) above", "2.1
+// of this Agreement" and "(b) and (c)".
+pub fn continues_reference(rest: Str) -> Bool {
+  (first, after_first) = rest.cut(' ')
+  word = first.trim_end_chars(punctuation).lower_ascii()
+  if pointing_words.has(word) { return true }
+
+  next = marker.skip_spaces(after_first else return false)
+  second = next.cut(' ').0.trim_end_chars(punctuation)
+  match word {
+    "of" => second.lower_ascii() is "this" | "the" or citing_words.has(second.lower_ascii())
+    "and" | "or" | "to" | "through" => marker.parse(second) is not none
+    else => false
+  }
+}
+
+const punctuation = ascii_set(".,;:")

@@ -1,0 +1,32 @@
+test ending {
+  "", false                     => :closed
+  "is due.", false              => :closed
+  "(the “Rent.”)", false        => :closed
+  "as follows:", false          => :closed
+  "Definitions", true           => :closed
+  "Payment Schedule", true      => :closed
+  "THE SCHEDULE", false         => :closed
+  "------------------------------------------------------------", false => :closed
+  "is due;", false              => :semicolon
+  "is due; and", false          => :semicolon
+  "or", false                   => :semicolon
+  "apples, pears and", false    => :wrapped
+  "apples,", false              => :wrapped
+  "the Tenant shall at its own cost keep the Premises clean", false => :wrapped
+  "within forty-five", false    => :number_word
+  "as set out in", false        => :dangling
+  "Subject to Schedule", true   => :citing
+  "(see\u{a0}sub-clause", false => :citing
+  "under 11 U.S.C.", false      => :citing
+}
+
+test continues_reference {
+  "above, the Tenant"   => true
+  "of this Agreement"   => true
+  "OF SECTION 4"        => true
+  "and (c), the Tenant" => true
+  "through 2.4."        => true
+  "to the Landlord"     => false
+  "of good quality"     => false
+  ""                    => false
+}
