@@ -139,3 +139,25 @@ test "(aa) follows (z), and anywhere else it starts a list" {
   expect placed("(a) (i) (aa) (bb) (ii)") == "(a) | (a)(i) | (a)(i)(aa) | (a)(i)(bb) | (a)(ii)"
   expect placed("(z) (hh) (i) (ii) (ii) (jj)") == "(z)! | (hh)! | (hh)(i) | (hh)(ii) | (ii) | (jj)"
 }
+
+test "a reference that starts a line stays in its clause, even if its number is the next one" {
+  text = "1. Rent\n1.1 It is due as set out in clause\n1.2. It may rise.\n2. Term\n"
+  expect cited(text) == "1, 1.1, 2"
+  expect warned(text) == ""
+}
+
+test "where the words don't tell, the numbering does, and the reviewer is told" {
+  text = "(a) Rent is due, subject to\n(b), and to (c) and\n(b) in any case.\n(b) Tax is due.\n"
+  expect outline(text).map(piece => piece.line) == [1, 4]
+  expect warned(text) == "line 3: (b) could be a label, but was read as text"
+}
+
+test "a gap in a list without punctuation is still a gap" {
+  expect warned("(a) apples,\n(b) pears and\n(d) plums\n") == "line 3: (d) skips a number after (b)"
+}
+
+test "a piece is uncertain if the limit forced a line to stay in it" {
+  text = "1. The Tenant shall not sell or\n(i) lease.\n2. Term\n"
+  expect cited(text) == "1, 2"
+  expect cited(text, Options { lookahead: 0 }) == "1?, 2"
+}

@@ -1,7 +1,7 @@
 // Turns a contract's lines into pieces, which are complete apart from their text.
 
+import ./cues { Cues }
 import ./lines { Line }
-import ./marker
 import ./outline { Flaw, Placement }
 import ./piece { Label, Piece, Problem, Warning }
 import ./search { Decision, Search }
@@ -10,6 +10,7 @@ import ./search { Decision, Search }
 data Sighting { text: Text, line: Size, offset: Size }
 
 pub type Clauses {
+  cues: Cues = Cues.new(),
   search: Search,
   // The markers that the search hasn't settled yet.
   sightings: Deque<Sighting> = Deque(),
@@ -26,7 +27,7 @@ const preamble = Piece { text: "", line: 1, offset: 0, path: [], warnings: [], i
 pub fn Clauses.new(take search: Search) -> Clauses { Clauses { search } }
 
 pub fn Clauses.add(edit self, line: Line) {
-  found = marker.parse(marker.skip_spaces(line.text)) else return
+  found = @cues.read(line.text) else return
   @sightings.push_back(Sighting { text: found.text, line: line.number, offset: line.offset })
   for decision in @search.add(found) { @apply(decision) }
 }

@@ -46,6 +46,9 @@ pub data Marker {
   standing: Standing = :clear,
 }
 
+// Whether the marker begins with a word, as "Section 2.1" does.
+pub fn Marker.has_word(self) -> Bool { split_division(@text) is not none }
+
 // How sure the words around a marker make it that the marker is a label.
 pub type Standing =
   | clear

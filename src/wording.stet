@@ -16,7 +16,9 @@ pub type Ending =
   | number_word
   // With a word that can't end a sentence, such as "under".
   | dangling
-  // With a word that a reference follows, such as "clause".
+  // With a word that a reference may follow, as in "notwithstanding clause" and "spare parts".
+  | citable
+  // With words that a reference has to follow, such as "under clause".
   | citing
 
 // Text is seldom wrapped narrower than this many bytes, so a shorter line ended on purpose.
@@ -47,10 +49,11 @@ pub fn ending(text: Str, has_label: Bool) -> Ending {
   part = after_hyphen else whole
 
   if citing_words.has(part) {
-    // "4. Payment Schedule" is a title, and "4. Subject to Schedule" isn't.
-    before = second_last.lower_ascii()
-    is_cited = dangling_words.has(before) and before != "the"
-    return if is_title_like(text, has_label) and not is_cited { :closed } else { :citing }
+    before = second_last.trim_prefix("(").lower_ascii()
+    if dangling_words.has(before) and before != "the" { return :citing }
+
+    // "4. Payment Schedule"
+    return if is_title_like(text, has_label) { :closed } else { :citable }
   }
 
   if joining_words.has(word) {

@@ -15,9 +15,10 @@ test ending {
   "the Tenant shall at its own cost keep the Premises clean", false => :wrapped
   "within forty-five", false    => :number_word
   "as set out in", false        => :dangling
+  "spare parts", true           => :citable
   "Subject to Schedule", true   => :citing
   "(see\u{a0}sub-clause", false => :citing
-  "under 11 U.S.C.", false      => :citing
+  "under 11 U.S.C.", false      => :citable
 }
 
 test continues_reference {

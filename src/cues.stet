@@ -1,0 +1,101 @@
+// Tells labels from references by the words around them. Where the words don't settle it, the
+// marker is handed on as doubtful, and the numbering decides.
+
+import unicode
+import ./marker { Marker, Reading, Standing }
+import ./wording { Ending }
+
+// What the lines so far say about the next one.
+pub type Cues {
+  ending: Ending = :closed,
+  // The readings of the marker on the line before, if it had one.
+  above: List<Reading> = [],
+}
+
+pub fn Cues.new() -> Cues { Cues {} }
+
+// Takes the next line, and returns its marker, unless that's plainly a reference.
+pub fn Cues.read(edit self, line: Str) -> Marker? {
+  text = unicode.trim(marker.skip_spaces(line))
+  found = @judged(text)
+
+  @ending =
+    wording.ending(if found is some(label) { after(label, text) } else { text }, found is not none)
+  @above = found?.readings else []
+  found
+}
+
+fn after(label: Marker, text: Str) -> Str {
+  from text
+
+  marker.skip_spaces(text[label.text.size..])
+}
+
+fn Cues.judged(self, text: Str) -> Marker? {
+  var found = try marker.parse(text)
+  rest = after(found, text)
+  found.standing = try if found.has_word() {
+    @heading_standing(rest)
+  } else {
+    @item_standing(found, rest)
+  }
+
+  found
+}
+
+fn Cues.heading_standing(self, rest: Str) -> Standing? {
+  // "Section 5.2 survives termination."
+  if rest.get(0) is some('a'..='z') { return none }
+
+  // "Section 5.2 (Payment) survives termination."
+  names_its_title = rest.starts_with("(") and marker.parse(rest) is none
+  match @ending {
+    :closed | :semicolon => if names_its_title { :doubtful } else { :clear }
+    :wrapped | :number_word | :citable | :citing => :doubtful
+    :dangling => none
+  }
+}
+
+fn Cues.item_standing(self, found: Marker, rest: Str) -> Standing? {
+  first = found.readings[0]
+
+  // "thirty (30) days"
+  repeats_number = first.style.form is :brackets and first.style.numbering is :digits
+  ending: Ending = if @ending is :number_word and repeats_number { :citing } else { @ending }
+
+  standing = try by_context(ending, @is_sibling(found), wording.continues_reference(rest))
+  if first.number >= first_year { return :doubtful }
+
+  // "J. Smith"
+  is_initial = first.style.form is :period and first.style.numbering is not :digits
+  if standing is :clear and is_initial { :likely } else { standing }
+}
+
+// A number this large is more often a year than a label.
+const first_year = 1000
+
+// Returns none for a reference.
+table by_context(ending: Ending, is_sibling: Bool, continues_reference: Bool) -> Standing? {
+  :citing                  | _    | _     => none
+  :closed                  | _    | false => :clear
+  // The items inside one sentence have semicolons too, and may start a line by chance.
+  :semicolon               | _    | false => :likely
+  :closed or :semicolon    | _    | true  => :doubtful
+  // Many lists have one item on each line, and no punctuation.
+  :wrapped or :number_word | true | false => :clear
+  _                        | true | _     => :doubtful
+  _                        | _    | true  => none
+  _                        | _    | _     => :doubtful
+}
+
+// This leaves room for a skipped number or two.
+const sibling_reach = 3
+
+// Whether the marker looks like a later item of the list on the line above.
+fn Cues.is_sibling(self, found: Marker) -> Bool {
+  @above.any(above => found.readings.any(reading => {
+    reading.style == above.style
+      and reading.prefix == above.prefix
+      and 0 <= reading.number - above.number <= sibling_reach
+  }))
+}
