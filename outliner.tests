@@ -161,3 +161,22 @@ test "a piece is uncertain if the limit forced a line to stay in it" {
   expect cited(text) == "1, 2"
   expect cited(text, Options { lookahead: 0 }) == "1?, 2"
 }
+
+test "a colon makes (i) a sublist, unless the numbering says otherwise" {
+  text = "(h) These costs:\n\n(i) rent.\n"
+  expect cited(text) == "(h), (h)(i)"
+  expect cited(text + "(j) Tax.\n") == "(h), (i), (j)"
+}
+
+test "after a colon, a style can be used again further down" {
+  text = "(a) A.\n(i) These:\n(a) B.\n(b) C.\n(ii) D.\n(b) E.\n"
+  expect cited(text) == "(a), (a)(i), (a)(i)(a), (a)(i)(b), (a)(ii), (b)"
+  expect warned(text) == ""
+  expect warned("(a) These:\n(a) B.\n") == "line 2: (a) is repeated"
+}
+
+test "the list of a new definition isn't put under the one before" {
+  text = "“Rent” means:\n(a) A.\n(b) B.\n(i) C.\n“Tax” means:\n(a) D.\n"
+  expect cited(text) == "-, (a), (b), (b)(i), (a)"
+  expect warned(text) == "line 6: (a) goes back from (b)"
+}

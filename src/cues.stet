@@ -10,6 +10,10 @@ pub type Cues {
   ending: Ending = :closed,
   // The readings of the marker on the line before, if it had one.
   above: List<Reading> = [],
+  // Whether the latest line that isn't blank announces a list.
+  announces_list: Bool = false,
+  // Whether a definition without a label has begun. Its list isn't a sublist of the latest clause.
+  is_in_definition: Bool = false,
 }
 
 pub fn Cues.new() -> Cues { Cues {} }
@@ -22,6 +26,8 @@ pub fn Cues.read(edit self, line: Str) -> Marker? {
   @ending =
     wording.ending(if found is some(label) { after(label, text) } else { text }, found is not none)
   @above = found?.readings else []
+  if not text.is_empty() { @announces_list = wording.announces_list(text) }
+  @is_in_definition = found is none and (@is_in_definition or wording.defines_term(text))
   found
 }
 
@@ -33,6 +39,8 @@ fn after(label: Marker, text: Str) -> Str {
 
 fn Cues.judged(self, text: Str) -> Marker? {
   var found = try marker.parse(text)
+  found.is_announced = @announces_list and not @is_in_definition
+
   rest = after(found, text)
   found.standing = try if found.has_word() {
     @heading_standing(rest)

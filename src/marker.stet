@@ -44,6 +44,8 @@ pub data Marker {
   text: Text,
   readings: List<Reading>,
   standing: Standing = :clear,
+  // Whether the clause before it ends by announcing a list, as with "the following:".
+  is_announced: Bool = false,
 }
 
 // Whether the marker begins with a word, as "Section 2.1" does.

@@ -43,7 +43,7 @@ pub fn Outline.placements(self, marker: Marker) -> List<Placement> {
       if is_same_list(level, reading) { found.push(as_next_item(level, depth, reading)) }
     }
 
-    if @as_new_list(reading) is some(placement) { found.push(placement) }
+    if @as_new_list(reading, marker) is some(placement) { found.push(placement) }
   }
 
   found.sort_by(placement => -placement.depth)
@@ -104,8 +104,9 @@ fn break_between(previous: Int, number: Int) -> Break? {
   if number > previous + 1 { :skipped } else { none }
 }
 
-fn Outline.as_new_list(self, reading: Reading) -> Placement? {
-  if @levels.any(level => is_same_list(level, reading)) { return none }
+fn Outline.as_new_list(self, reading: Reading, marker: Marker) -> Placement? {
+  is_open = @levels.any(level => is_same_list(level, reading))
+  if is_open and not (marker.is_announced and @can_nest_again(reading)) { return none }
   if reading.style.numbering is :doubled_letters and @levels.any(has_reached_z) { return none }
 
   depth = if division_of(reading) is some(division) { @depth_of(division) } else { @levels.size }
@@ -113,6 +114,15 @@ fn Outline.as_new_list(self, reading: Reading) -> Placement? {
     @paused.any(level => is_same_list(level, reading) and level.number + 1 == reading.number)
   is_due = carries_on or is_named_after_clause(reading)
   first_item(depth, reading, if is_due { 0 } else { past_first(reading.number) })
+}
+
+// Deep contracts run out of styles and use one a second time, as in (a)(i)(A)(1)(a). Straight under
+// its own style, or for a third time, it's far more likely that a list has started again.
+fn Outline.can_nest_again(self, reading: Reading) -> Bool {
+  reading.number == 1
+    and division_of(reading) is none
+    and @levels.count(level => level.style == reading.style) == 1
+    and @levels[@levels.size - 1].style != reading.style
 }
 
 // From z on, aa and bb are simply the next letters.

@@ -41,6 +41,9 @@ const spare_flaws = 1
 const new_list_cost = 3
 const pass_cost = 2
 
+// Where a list was announced, it's starting one that costs nothing.
+const ignored_announcement_cost = 1
+
 // A label that's further than this from the number that was due is far-fetched. These leave out "I"
 // as the ninth letter of a new list, and "c" as Roman 100.
 const plausible_late_start = 7
@@ -142,7 +145,7 @@ fn moves(outline: Outline, marker: Marker) -> List<Move> {
     placements.retain(is_plausible)
   }
 
-  var found = placements.map(placing)
+  var found = placements.map(placement => placing(placement, marker.is_announced))
   if can_pass {
     found.push(Move { placement: none, is_flawed: marker.standing is :likely, cost: pass_cost })
   }
@@ -150,9 +153,15 @@ fn moves(outline: Outline, marker: Marker) -> List<Move> {
   found
 }
 
-fn placing(placement: Placement) -> Move {
-  cost = placement.distance + if placement.starts_list { new_list_cost } else { 0 }
+fn placing(placement: Placement, is_announced: Bool) -> Move {
+  cost = placement.distance + surprise(placement.starts_list, is_announced)
   Move { placement, is_flawed: placement.flaw is not none, cost }
+}
+
+table surprise(starts_list: Bool, is_announced: Bool) -> Int {
+  true  | false => new_list_cost
+  false | true  => ignored_announcement_cost
+  _     | _     => 0
 }
 
 fn is_plausible(placement: Placement) -> Bool {

@@ -116,3 +116,11 @@ pub fn continues_reference(rest: Str) -> Bool {
 }
 
 const punctuation = ascii_set(".,;:")
+
+pub fn announces_list(text: Str) -> Bool {
+  last_mark(text) is some(':' | '—' | '–') or text.ends_with(":-")
+}
+
+pub fn defines_term(text: Str) -> Bool {
+  text.starts_with("\"") or text.starts_with("“") or text.contains(" means")
+}
