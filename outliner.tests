@@ -180,3 +180,20 @@ test "the list of a new definition isn't put under the one before" {
   expect cited(text) == "-, (a), (b), (b)(i), (a)"
   expect warned(text) == "line 6: (a) goes back from (b)"
 }
+
+test "the terms aren't put under the parties or the recitals" {
+  english = "(1) Ann.\n(2) Bo.\nBACKGROUND\n(A) A lease.\nAgreed terms\n1. Rent\n"
+  expect cited(english, Options { lookahead: 0 }) == "(1), (2), (A), 1"
+
+  american = "Exhibit 10.1\nA. A lease.\nNOW, THEREFORE, they agree:\n1. Rent\n"
+  expect cited(american) == "Exhibit 10.1, Exhibit 10.1, A, Exhibit 10.1, 1"
+}
+
+test "without a divider, later labels settle whether 1. is under a recital" {
+  expect placed("(A) (B) 1. 2.") == "(A) | (B) | 1 | 2"
+  expect placed("(A) 1. 2. (B)") == "(A) | (A), 1 | (A), 2 | (B)"
+}
+
+test "a divider means nothing among the terms" {
+  expect cited("1. Scope\nBackground\n(a) A lease.\n2. Rent\n") == "1, 1(a), 2"
+}

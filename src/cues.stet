@@ -14,6 +14,7 @@ pub type Cues {
   announces_list: Bool = false,
   // Whether a definition without a label has begun. Its list isn't a sublist of the latest clause.
   is_in_definition: Bool = false,
+  follows_divider: Bool = false,
 }
 
 pub fn Cues.new() -> Cues { Cues {} }
@@ -28,6 +29,7 @@ pub fn Cues.read(edit self, line: Str) -> Marker? {
   @above = found?.readings else []
   if not text.is_empty() { @announces_list = wording.announces_list(text) }
   @is_in_definition = found is none and (@is_in_definition or wording.defines_term(text))
+  @follows_divider = found is none and (@follows_divider or wording.is_divider(text))
   found
 }
 
@@ -40,6 +42,7 @@ fn after(label: Marker, text: Str) -> Str {
 fn Cues.judged(self, text: Str) -> Marker? {
   var found = try marker.parse(text)
   found.is_announced = @announces_list and not @is_in_definition
+  found.follows_divider = @follows_divider
 
   rest = after(found, text)
   found.standing = try if found.has_word() {

@@ -46,6 +46,8 @@ pub data Marker {
   standing: Standing = :clear,
   // Whether the clause before it ends by announcing a list, as with "the following:".
   is_announced: Bool = false,
+  // Whether a line such as "RECITALS" or "NOW, THEREFORE" has come since the marker before it.
+  follows_divider: Bool = false,
 }
 
 // Whether the marker begins with a word, as "Section 2.1" does.

@@ -32,7 +32,7 @@ pub data Placement {
   starts_list: Bool,
 }
 
-// Returns the places where a marker could go, innermost first.
+// Returns the places where a marker could go. If nothing else decides, the earlier one is better.
 pub fn Outline.placements(self, marker: Marker) -> List<Placement> {
   var found = List<Placement>()
   for reading in marker.readings {
@@ -47,6 +47,7 @@ pub fn Outline.placements(self, marker: Marker) -> List<Placement> {
   }
 
   found.sort_by(placement => -placement.depth)
+  if @as_first_term(marker) is some(placement) { found.insert(0, placement) }
   found
 }
 
@@ -109,11 +110,35 @@ fn Outline.as_new_list(self, reading: Reading, marker: Marker) -> Placement? {
   if is_open and not (marker.is_announced and @can_nest_again(reading)) { return none }
   if reading.style.numbering is :doubled_letters and @levels.any(has_reached_z) { return none }
 
-  depth = if division_of(reading) is some(division) { @depth_of(division) } else { @levels.size }
+  depth = match division_of(reading) {
+    some(division) => @depth_of(division)
+    none if marker.follows_divider => @opening_list() else @levels.size
+    none => @levels.size
+  }
+
   carries_on =
     @paused.any(level => is_same_list(level, reading) and level.number + 1 == reading.number)
   is_due = carries_on or is_named_after_clause(reading)
   first_item(depth, reading, if is_due { 0 } else { past_first(reading.number) })
+}
+
+// Returns the depth of the open list that may be the parties or the recitals, since no numbered
+// clause has come yet.
+fn Outline.opening_list(self) -> Size? {
+  depth = if @levels.find_last_where(is_heading) is some(heading) { heading + 1 } else { 0 }
+  if depth < @levels.size and @decimal_levels() is none { depth } else { none }
+}
+
+// Even without a divider, "1." after parties (1) and (2) or recitals (A) and (B) seldom belongs to
+// them.
+fn Outline.as_first_term(self, marker: Marker) -> Placement? {
+  reading = marker.readings[0]
+  if marker.follows_divider or reading.style != whole_number or reading.number > 1 { return none }
+
+  depth = try @opening_list()
+  style = @levels[depth].style
+  is_opening = style.form is :brackets and style.numbering is :digits | :upper_letters
+  if is_opening { first_item(depth, reading, 0) } else { none }
 }
 
 // Deep contracts run out of styles and use one a second time, as in (a)(i)(A)(1)(a). Straight under

@@ -124,3 +124,32 @@ pub fn announces_list(text: Str) -> Bool {
 pub fn defines_term(text: Str) -> Bool {
   text.starts_with("\"") or text.starts_with("“") or text.contains(" means")
 }
+
+const divider_titles: List<Text> = [
+  "agreed terms",
+  "agreement",
+  "background",
+  "operative provisions",
+  "recitals",
+  "terms and conditions",
+  "witnesseth",
+]
+
+const divider_openings: List<Text> = [
+  "it is agreed",
+  "it is hereby agreed",
+  "now therefore",
+  "now, therefore",
+  "whereas",
+]
+
+// Whether the line divides the parties from the recitals, or the recitals from the terms.
+pub fn is_divider(text: Str) -> Bool {
+  if text.get(0) is not some('A'..='Z') { return false }
+
+  title = text.trim_suffix(":")
+  divider_titles.any(divider => title.bytes.equals_no_case_ascii(divider))
+    or divider_openings.any(
+      opening => text.first_bytes(opening.size).bytes.equals_no_case_ascii(opening)
+    )
+}
