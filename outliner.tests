@@ -197,3 +197,14 @@ test "without a divider, later labels settle whether 1. is under a recital" {
 test "a divider means nothing among the terms" {
   expect cited("1. Scope\nBackground\n(a) A lease.\n2. Rent\n") == "1, 1(a), 2"
 }
+
+test "a bare number is a label if it fits, and its subclause settles that at once" {
+  text = "1 Rent\n1.1 It is due.\n2 Term\n2.1 A year.\n"
+  expect cited(text, Options { lookahead: 1 }) == "1, 1.1, 2, 2.1"
+  expect cited("1 Rent\nIt is due.\n2 Term\n") == "1, 2"
+}
+
+test "dates, amounts, page numbers and addresses aren't clauses" {
+  line = each("2 May 2027", "2 days later", "2", "10 Downing Street")
+  expect cited("1. Notices\n{line}\n") == "1"
+}

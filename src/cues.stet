@@ -68,6 +68,8 @@ fn Cues.heading_standing(self, rest: Str) -> Standing? {
 }
 
 fn Cues.item_standing(self, found: Marker, rest: Str) -> Standing? {
+  if found.is_bare() and not wording.could_be_title(rest) { return none }
+
   first = found.readings[0]
 
   // "thirty (30) days"
@@ -75,7 +77,7 @@ fn Cues.item_standing(self, found: Marker, rest: Str) -> Standing? {
   ending: Ending = if @ending is :number_word and repeats_number { :citing } else { @ending }
 
   standing = try by_context(ending, @is_sibling(found), wording.continues_reference(rest))
-  if first.number >= first_year { return :doubtful }
+  if found.is_bare() or first.number >= first_year { return :doubtful }
 
   // "J. Smith"
   is_initial = first.style.form is :period and first.style.numbering is not :digits

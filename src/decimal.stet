@@ -30,12 +30,15 @@ fn Outline.as_decimal(self, reading: Reading) -> Placement? {
 // The first dotted label under Article II may be 2.1 as well as 1.1.
 fn Outline.as_first_decimal(self, reading: Reading) -> Placement {
   numbers = reading.numbers()
-  heading =
-    @levels.find_last_where(is_heading) else return first_item(0, reading, numbers.sum(past_first))
-  if @carries_on_under(@levels[heading], numbers) { return first_item(heading + 1, reading, 0) }
+  depth = @depth_under_headings()
+  if @passed_number == numbers[0] { return first_item(depth, reading, 1) }
+  if depth == 0 { return first_item(depth, reading, numbers.sum(past_first)) }
 
-  counted = if numbers[0] == @levels[heading].number { numbers[1..] } else { numbers[..] }
-  first_item(heading + 1, reading, counted.sum(past_first))
+  heading = @levels[depth - 1]
+  if @carries_on_under(heading, numbers) { return first_item(depth, reading, 0) }
+
+  counted = if numbers[0] == heading.number { numbers[1..] } else { numbers[..] }
+  first_item(depth, reading, counted.sum(past_first))
 }
 
 // 1.3 may follow 1.2 under Part B, but under Article II it's a mistake.
@@ -44,6 +47,10 @@ fn Outline.carries_on_under(self, heading: Reading, numbers: [Int]) -> Bool {
   previous = @paused.first_where(is_dotted) else return false
   not division.numbers_its_clauses()
     and decimal_step([previous.numbers()], numbers, false).0 is none
+}
+
+fn Outline.depth_under_headings(self) -> Size {
+  if @levels.find_last_where(is_heading) is some(heading) { heading + 1 } else { 0 }
 }
 
 // "II." heads a division too, though it has no word.

@@ -50,6 +50,9 @@ pub data Marker {
   follows_divider: Bool = false,
 }
 
+// Whether the marker is nothing but a whole number.
+pub fn Marker.is_bare(self) -> Bool { numeral.from_digits(@text) is not none }
+
 // Whether the marker begins with a word, as "Section 2.1" does.
 pub fn Marker.has_word(self) -> Bool { split_division(@text) is not none }
 
@@ -68,7 +71,7 @@ const digit_or_dot = ascii_set("0123456789.")
 pub fn parse(text: Str) -> Marker? {
   claim if result is some(marker) { text.starts_with(marker.text) }
 
-  parse_dotted(text) else parse_punctuated(text) else parse_heading(text)
+  parse_dotted(text) else parse_punctuated(text) else parse_heading(text) else parse_bare(text)
 }
 
 fn parse_dotted(text: Str) -> Marker? {
@@ -104,6 +107,13 @@ fn parse_punctuated(text: Str) -> Marker? {
   var readings = readings_of(text[start..end], form)
   readings.retain(reading => reading.style.numbering is not :words)
   marker_of(text, end + 1, readings)
+}
+
+// "2 Payment" has no punctuation at all.
+fn parse_bare(text: Str) -> Marker? {
+  size = text.bytes.skip(0, alphanumeric)
+  number = try numeral.from_digits(text[..size])
+  marker_of(text, size, [Reading { style: whole_number, number }])
 }
 
 fn parse_heading(text: Str) -> Marker? {

@@ -12,6 +12,7 @@ test described {
   "IV."               => "IV. is period 4"
   "2.01 Loans"        => "2.01 is dotted 2.1"
   "2.1.3. Loans"      => "2.1.3. is dotted 2.1.3"
+  "2 Loans"           => "2 is period 2"
   "2.0 Loans"         => "2.0 is period 2"
 }
 

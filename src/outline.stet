@@ -10,6 +10,9 @@ pub data Outline {
   levels: List<Reading> = [],
   // The latest label of each list that a heading has just closed, and that may carry on under it.
   paused: List<Reading> = [],
+  // A whole number that has just been passed over as text. If its subclauses follow, that was
+  // wrong.
+  passed_number: Int? = none,
 }
 
 // A way in which the numbering breaks.
@@ -51,7 +54,7 @@ pub fn Outline.placements(self, marker: Marker) -> List<Placement> {
   found
 }
 
-pub fn Outline.place(edit self, placement: Placement) {
+fn Outline.place(edit self, placement: Placement) {
   require placement.depth <= @levels.size
 
   // The label keeps its own number, even where another was due.
@@ -63,8 +66,17 @@ pub fn Outline.place(edit self, placement: Placement) {
     for level in @levels[placement.depth..] { pause(edit @paused, level) }
   }
 
+  @passed_number = none
   @levels.truncate(placement.depth)
   @levels.push(placement.reading)
+}
+
+// Puts a marker in its place, or with none, passes over it as part of the text.
+pub fn Outline.apply(edit self, marker: Marker, placement: Placement?) {
+  if placement is some(found) { return @place(found) }
+
+  reading = marker.readings[0]
+  @passed_number = if reading.style == whole_number { reading.number } else { none }
 }
 
 // Numbers and headings often run through a whole contract, but letters start again.
@@ -125,7 +137,7 @@ fn Outline.as_new_list(self, reading: Reading, marker: Marker) -> Placement? {
 // Returns the depth of the open list that may be the parties or the recitals, since no numbered
 // clause has come yet.
 fn Outline.opening_list(self) -> Size? {
-  depth = if @levels.find_last_where(is_heading) is some(heading) { heading + 1 } else { 0 }
+  depth = @depth_under_headings()
   if depth < @levels.size and @decimal_levels() is none { depth } else { none }
 }
 

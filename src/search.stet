@@ -80,8 +80,7 @@ fn Search.searched(self) -> Size { @candidates[0].moves.size }
 
 fn Search.settle_oldest(edit self) -> Decision {
   decision = decide_oldest(@candidates)
-  if decision.placement is some(placement) { @settled.place(placement) }
-  _ = @waiting.remove(0)
+  @settled.apply(@waiting.remove(0), decision.placement)
 
   if decision.is_forced {
     // It isn't enough to drop the outlines that disagree, because one of those may have displaced
@@ -113,7 +112,7 @@ fn successors(candidates: [Candidate], marker: Marker) -> List<Candidate> {
   fewest_flaws = best(candidates).flaws
   var fitting = List<Candidate>(), broken = List<Candidate>()
   for candidate in candidates {
-    children = moves(candidate.outline, marker).map(move => candidate.after(move))
+    children = moves(candidate.outline, marker).map(move => candidate.after(marker, move))
     fits = children.any(child => child.flaws == candidate.flaws)
     if fits { fitting.append(children) } else { broken.append(children) }
   }
@@ -122,9 +121,9 @@ fn successors(candidates: [Candidate], marker: Marker) -> List<Candidate> {
   fitting
 }
 
-fn Candidate.after(self, move: Move) -> Candidate {
+fn Candidate.after(self, marker: Marker, move: Move) -> Candidate {
   var next = copy self
-  if move.placement is some(placement) { next.outline.place(placement) }
+  next.outline.apply(marker, move.placement)
   next.flaws += Int(move.is_flawed)
   next.cost += move.cost
   next.moves.push(move)

@@ -153,3 +153,13 @@ pub fn is_divider(text: Str) -> Bool {
       opening => text.first_bytes(opening.size).bytes.equals_no_case_ascii(opening)
     )
 }
+
+const months =
+  word_set("january february march april may june july august september october november december")
+
+// Whether the words after a bare number could be a clause's title. "2 days" and "2 May" aren't
+// clauses.
+pub fn could_be_title(rest: Str) -> Bool {
+  first = rest.cut(' ').0.trim_end_chars(punctuation)
+  first.get(0) is some('A'..='Z') and not months.has(first.lower_ascii())
+}
