@@ -208,3 +208,15 @@ test "dates, amounts, page numbers and addresses aren't clauses" {
   line = each("2 May 2027", "2 days later", "2", "10 Downing Street")
   expect cited("1. Notices\n{line}\n") == "1"
 }
+
+test "a list may start on its parent's line" {
+  pieces = outline("1.1 Loans. (a) (i) A.\n(ii) B.\n(b) C.\n")
+  expect pieces.map(shown) == ["1.1", "1.1(a)", "1.1(a)(i)", "1.1(a)(ii)", "1.1(b)"]
+  expect pieces.map(piece => piece.text)
+    == ["1.1 Loans. ", "(a) ", "(i) A.\n", "(ii) B.\n", "(b) C.\n"]
+  expect pieces.map(piece => piece.line) == [1, 1, 1, 2, 3]
+}
+
+test "other markers inside a line are text" {
+  expect cited(each("1. Pay (a) rent.", "1. Rent. (b) Tax.", "1. Rent. (a) above applies.")) == "1"
+}

@@ -27,9 +27,11 @@ const preamble = Piece { text: "", line: 1, offset: 0, path: [], warnings: [], i
 pub fn Clauses.new(take search: Search) -> Clauses { Clauses { search } }
 
 pub fn Clauses.add(edit self, line: Line) {
-  found = @cues.read(line.text) else return
-  @sightings.push_back(Sighting { text: found.text, line: line.number, offset: line.offset })
-  for decision in @search.add(found) { @apply(decision) }
+  for found in @cues.read(line.text) {
+    offset = line.offset + found.column
+    @sightings.push_back(Sighting { text: found.marker.text, line: line.number, offset })
+    for decision in @search.add(found.marker) { @apply(decision) }
+  }
 }
 
 // Returns the pieces whose ends are settled, and the offset at which the last of them ends.

@@ -19,18 +19,55 @@ pub type Cues {
 
 pub fn Cues.new() -> Cues { Cues {} }
 
-// Takes the next line, and returns its marker, unless that's plainly a reference.
-pub fn Cues.read(edit self, line: Str) -> Marker? {
-  text = unicode.trim(marker.skip_spaces(line))
-  found = @judged(text)
+// A marker, and how many bytes of its line come before the piece that it would start.
+pub data Found { marker: Marker, column: Size }
 
-  @ending =
-    wording.ending(if found is some(label) { after(label, text) } else { text }, found is not none)
-  @above = found?.readings else []
-  if not text.is_empty() { @announces_list = wording.announces_list(text) }
-  @is_in_definition = found is none and (@is_in_definition or wording.defines_term(text))
-  @follows_divider = found is none and (@follows_divider or wording.is_divider(text))
+// Takes the next line, and returns its markers, apart from one that's plainly a reference.
+pub fn Cues.read(edit self, line: Str) -> List<Found> {
+  var found = List<Found>(), rest = marker.skip_spaces(line)
+  if @judged(rest) is some(first) {
+    rest = after(first, rest)
+    found.push(Found { marker: first, column: 0 })
+
+    while run_in(rest, found[found.size - 1].marker) is some((next, start)) {
+      column = line.size - rest.size + start
+      rest = after(next, rest[start..])
+      found.push(Found { marker: next, column })
+    }
+  }
+
+  @remember(found, unicode.trim(rest))
   found
+}
+
+// `text` is what follows the line's markers.
+fn Cues.remember(edit self, found: [Found], text: Str) {
+  has_label = not found.is_empty()
+  @ending = wording.ending(text, has_label)
+  @above = found.flat_map(each => each.marker.readings)
+  if has_label or not text.is_empty() { @announces_list = wording.announces_list(text) }
+  @is_in_definition = not has_label and (@is_in_definition or wording.defines_term(text))
+  @follows_divider = not has_label and (@follows_divider or wording.is_divider(text))
+}
+
+// Finds the first item of a list that starts on its parent's line, as in "2.1 (a) The" and "2.1
+// Loans. (a) The". Returns it with its position in the text after the parent.
+fn run_in(text: Str, parent: Marker) -> (Marker, Size)? {
+  start = if text.starts_with("(") {
+    0
+  } else {
+    text.size - marker.skip_spaces(try text.cut('.').1).size
+  }
+
+  var found = try marker.parse(text[start..])
+  found.readings.retain(reading => reading.style.form is :brackets and reading.number == 1)
+  if found.readings.is_empty() or wording.continues_reference(after(found, text[start..])) {
+    return none
+  }
+
+  found.standing = :doubtful
+  found.is_announced = parent.standing is not :doubtful or parent.is_announced
+  (found, start)
 }
 
 fn after(label: Marker, text: Str) -> Str {

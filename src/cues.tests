@@ -1,8 +1,8 @@
 // Returns the standing of the marker on the last line.
 fn standing(text: Str) -> Text {
-  var cues = Cues.new(), last: Marker? = none
+  var cues = Cues.new(), last = List<Found>()
   for line in text.lines() { last = cues.read(line) }
-  if last is some(found) { found.standing.name } else { "reference" }
+  if last.first() is some(found) { found.marker.standing.name } else { "reference" }
 }
 
 test "a marker after a finished line is a label" {
