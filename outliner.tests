@@ -220,3 +220,8 @@ test "a list may start on its parent's line" {
 test "other markers inside a line are text" {
   expect cited(each("1. Pay (a) rent.", "1. Rent. (b) Tax.", "1. Rent. (a) above applies.")) == "1"
 }
+
+test "(b)(i) starts two clauses, unless it's a reference" {
+  expect cited("(a) A.\n(b)(i) B.\n(ii) C.\n") == "(a), (b), (b)(i), (b)(ii)"
+  expect cited("(a) A.\n{each("(b)(ii) applies.", "(b)(i) above applies.")}") == "(a)"
+}

@@ -82,6 +82,11 @@ fn Cues.judged(self, text: Str) -> Marker? {
   found.follows_divider = @follows_divider
 
   rest = after(found, text)
+
+  // "(b)(i) The" starts two clauses, but "(b)(ii)" can only be a reference.
+  is_compound = text[found.text.size..].starts_with("(")
+  if is_compound and run_in(rest, found) is none { return none }
+
   found.standing = try if found.has_word() {
     @heading_standing(rest)
   } else {

@@ -147,15 +147,22 @@ fn readings_of(written: Str, form: Form) -> List<Reading> {
   })
 }
 
-// A marker is a word of its own, which rules out "(b), (c)" and "i.e.".
 fn marker_of(text: Str, size: Int, take readings: List<Reading>) -> Marker? {
-  if readings.is_empty() or not ends_word(text[size..]) { return none }
+  if readings.is_empty() or not can_follow(text[..size], text[size..]) { return none }
   Marker { text: text[..size], readings }
 }
 
-fn ends_word(rest: Str) -> Bool {
+// A marker is usually a word of its own, which rules out "(b), (c)" and "i.e.". But a conversion
+// may have dropped the tab after it, as in "(a)the" and "2.1Rent".
+fn can_follow(label: Str, rest: Str) -> Bool {
   (next, _) = rest.bytes.decode_char(0) else return true
-  next.is_space() or next == '—'
+  if next.is_space() or next == '—' { return true }
+
+  match label[0] {
+    '(' => next is 'a'..='z' | 'A'..='Z' | '(' and not rest.starts_with("he ")  // "(s)he"
+    '0'..='9' => next is '"' | '“' or (next is 'A'..='Z' and rest.get(1) is some('a'..='z'))
+    else => false
+  }
 }
 
 // Converted documents are full of no-break spaces, and may begin with a byte order mark.

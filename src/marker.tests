@@ -35,3 +35,10 @@ test "a heading is a word and a numeral" {
   expect described("Schedule 2.1") == "Schedule 2.1 is heading(schedule) 2.1"
   expect parse(each("section 3 Rent", "Section", "Part of it", "Section 3(a)", "one. Next")) is none
 }
+
+test "the space after a marker may have been lost" {
+  expect described("(a)the Buyer") == "(a) is brackets 1"
+  expect described("2.1Rent") == "2.1 is dotted 2.1"
+  expect described("2.“Rent”") == "2. is period 2"
+  expect parse(each("(s)he shall", "2.1A Rent", "2.5m", "e.Mail")) is none
+}
