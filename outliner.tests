@@ -225,3 +225,18 @@ test "(b)(i) starts two clauses, unless it's a reference" {
   expect cited("(a) A.\n(b)(i) B.\n(ii) C.\n") == "(a), (b), (b)(i), (b)(ii)"
   expect cited("(a) A.\n{each("(b)(ii) applies.", "(b)(i) above applies.")}") == "(a)"
 }
+
+test "a table of contents ends where its first entry comes again, or at a sentence" {
+  entries = "Table of Contents\nArticle I Rent 1\nArticle II Term 4\nExhibit A Plan\n"
+  expect cited(entries + "ARTICLE I Rent\n") == "-, ARTICLE I"
+  expect cited(entries + "This lease is made on 1 May 2027 between these parties:\n(1) Ann\n")
+    == "-, (1)"
+}
+
+test "a line that leads to a page number is an entry, even without a title" {
+  expect cited("1. Rent ....... 2\n2. Term.......14\n1. Rent\n") == "-, 1"
+}
+
+test "a page header doesn't start the contents again" {
+  expect cited("Contents\n1. Rent\n1. Rent\nContents\n2. Term\n") == "-, 1, 2"
+}

@@ -2,11 +2,13 @@
 // marker is handed on as doubtful, and the numbering decides.
 
 import unicode
+import ./contents { Contents }
 import ./marker { Marker, Reading, Standing }
 import ./wording { Ending }
 
 // What the lines so far say about the next one.
 pub type Cues {
+  contents: Contents = :ahead,
   ending: Ending = :closed,
   // The readings of the marker on the line before, if it had one.
   above: List<Reading> = [],
@@ -25,7 +27,7 @@ pub data Found { marker: Marker, column: Size }
 // Takes the next line, and returns its markers, apart from one that's plainly a reference.
 pub fn Cues.read(edit self, line: Str) -> List<Found> {
   var found = List<Found>(), rest = marker.skip_spaces(line)
-  if @judged(rest) is some(first) {
+  if not @contents.includes(unicode.trim(rest)) and @judged(rest) is some(first) {
     rest = after(first, rest)
     found.push(Found { marker: first, column: 0 })
 
