@@ -1,0 +1,67 @@
+// Checks the rules that hold for any text at all.
+
+import ../outliner { Options, Outliner }
+import ../src/piece { Piece }
+
+const fragments: List<Text> = split(
+  "\n(a) |\n(b) |\n(h) |\n(i) |\n(ii) |\n(aa) |\n(A) |\n(1) |\n1. |\n2. |\n2 Rent|\n1.1 |\n2.1 |"
+    + "\n2.1.1 |\nI. |\nArticle II |\nPart B |\nSchedule 2.1 |\n§ 1 |(a) |(i)|Text.|these:|it; and|"
+    + "or|under clause|in|above|€|\u{a0}|\r|\r\n|\n|\nRECITALS|\nContents|\n“Rent” means:"
+)
+
+fn split(text: Str) -> List<Text> { text.split('|').map(fragment => copy fragment) }
+
+type Picks = List<u8> where it.size <= 60
+
+fn text_of(picks: [u8]) -> Text {
+  picks.map(pick => fragments[Int(pick) % fragments.size]).join("")
+}
+
+fn outline(text: Str, options: Options, chunk_chars: Int) -> List<Piece> {
+  var outliner = Outliner.new(options), pieces = List<Piece>()
+  for chunk in text.char_list().chunks(chunk_chars) {
+    pieces.append(outliner.push(Text.from_chars(chunk)))
+  }
+
+  pieces + outliner.finish()
+}
+
+fn expect_faithful(text: Str, options: Options) {
+  pieces = outline(text, options, text.size + 1)
+  expect pieces.map(piece => piece.text).join("") == text
+  for chunk_chars in [1, 7] { expect outline(text, options, chunk_chars) == pieces }
+
+  for at, piece in pieces {
+    expect not piece.text.is_empty() and text[piece.offset..].starts_with(piece.text)
+    expect piece.line
+      == 1 + text[..piece.offset].replace("\r\n", "\n").replace("\r", "\n").count("\n")
+
+    // A clause's label is the one that its text begins with, and its parents came before it.
+    label = piece.path.last() else {
+      expect at == 0
+      continue
+    }
+
+    (indent, rest) = piece.text.cut_text(label.text)
+    expect rest is not none
+      and indent.char_list().all(char => char.is_space() or char == '\u{feff}')
+
+    parents = piece.path[..piece.path.size - 1]
+    expect parents.is_empty() or pieces[at - 1].path.first_items(parents.size) == parents
+  }
+
+  if not pieces.any(piece => piece.is_uncertain) {
+    expect pieces
+      == outline(text, Options { lookahead: text.size, max_outlines: 100_000 }, text.size + 1)
+  }
+}
+
+test "jumbled contracts come back exactly, with their own labels, however they're split" (
+  picks: Picks,
+  lookahead: u8,
+  max_outlines: u8,
+) {
+  expect_faithful(text_of(picks), Options { lookahead: Int(lookahead) % 6, max_outlines })
+}
+
+test "so does any other text" (text: Text) { expect_faithful(text, Options {}) }
