@@ -22,11 +22,16 @@ pub unique type Outliner {
 }
 
 export fn Outliner.new(options: Options) -> Outliner {
+  claim result.held.is_empty()
+
   Outliner { clauses: Clauses.new(Search.new(options.lookahead, options.max_outlines)) }
 }
 
 // Takes the next chunk of text, and returns the pieces that are now settled, in order.
 export fn Outliner.push(edit self, chunk: Str) -> List<Piece> {
+  // Each byte is either returned or still held, in its original order.
+  claim joined(result) + @held.bytes == old @held.bytes + chunk.bytes
+
   @held.add(chunk)
   for line in @lines.push(chunk) { @clauses.add(line) }
 
@@ -42,14 +47,23 @@ export fn Outliner.push(edit self, chunk: Str) -> List<Piece> {
 
 // Ends the contract, and returns the pieces that are left.
 export fn Outliner.finish(take self) -> List<Piece> {
+  claim joined(result) == old @held.bytes
+
   @clauses.add(@lines.finish())
   with_text(@clauses.finish(), @held, @held_offset)
 }
 
 // Gives each piece the text up to where the next one starts, and leaves out an empty preamble.
 fn with_text(blank: [Piece], text: Str, text_offset: Size) -> List<Piece> {
+  require not blank.is_empty()
+
+  claim joined(result) == text.bytes
+
   var pieces = List<Piece>(), start = 0
   for index, each in blank {
+    invariant 0 <= start <= text.size and joined(pieces) == text.bytes[..start]
+    invariant index < blank.size or start == text.size
+
     end = if blank.get(index + 1) is some(next) { next.offset - text_offset } else { text.size }
     if end != start { pieces.push(Piece { ..each, text: text[start..end] }) }
     start = end
@@ -57,3 +71,7 @@ fn with_text(blank: [Piece], text: Str, text_offset: Size) -> List<Piece> {
 
   pieces
 }
+
+pub spec fn joined(pieces: [Piece]) -> [u8] { pieces.flat_map(piece => piece.text.bytes) }
+
+pub spec fn Outliner.held_bytes(self) -> [u8] { @held.bytes }
