@@ -5,6 +5,8 @@ part of outline
 // Returns the one place for a dotted label. A whole number has one here too, if it follows dotted
 // labels that had no whole number above them.
 fn Outline.as_decimal(self, reading: Reading) -> Placement? {
+  claim if result is some(placement) { placement.reading == reading }
+
   if not is_dotted(reading) and reading.style != whole_number { return none }
 
   (start, end) = @decimal_levels() else {

@@ -37,12 +37,19 @@ pub data Placement {
 
 // Returns the places where a marker could go. If nothing else decides, the earlier one is better.
 pub fn Outline.placements(self, marker: Marker) -> List<Placement> {
+  // No place gives the label a number that it doesn't have.
+  claim every placement in result { marker.readings.has(placement.reading) }
+
   var found = List<Placement>()
   for reading in marker.readings {
+    invariant every placement in found { marker.readings.has(placement.reading) }
+
     if @as_decimal(reading) is some(placement) { found.push(placement) }
     if is_dotted(reading) { continue }
 
     for depth, level in @levels {
+      invariant every placement in found { marker.readings.has(placement.reading) }
+
       if is_same_list(level, reading) { found.push(as_next_item(level, depth, reading)) }
     }
 
@@ -102,6 +109,12 @@ fn division_of(reading: Reading) -> Division? {
 }
 
 fn as_next_item(level: Reading, depth: Size, reading: Reading) -> Placement {
+  claim (result.flaw is none) == (reading.number == level.number + 1)
+  claim if result.flaw is some(flaw) {
+    (flaw.kind is :skipped) == (reading.number > level.number)
+      and (flaw.kind is :repeated) == (reading.number == level.number)
+  }
+
   Placement {
     depth,
     reading,
@@ -118,6 +131,8 @@ fn break_between(previous: Int, number: Int) -> Break? {
 }
 
 fn Outline.as_new_list(self, reading: Reading, marker: Marker) -> Placement? {
+  claim if result is some(placement) { placement.reading == reading }
+
   is_open = @levels.any(level => is_same_list(level, reading))
   if is_open and not (marker.is_announced and @can_nest_again(reading)) { return none }
   if reading.style.numbering is :doubled_letters and @levels.any(has_reached_z) { return none }

@@ -94,6 +94,17 @@ fn Search.settle_oldest(edit self) -> Decision {
 }
 
 fn decide_oldest(candidates: [Candidate]) -> Decision {
+  require every candidate in candidates { not candidate.moves.is_empty() }
+
+  // The choice comes from an outline that no other beats on flaws, however unusual it is.
+  claim any chosen in candidates {
+    chosen.moves[0].placement == result.placement
+      and every other in candidates { chosen.flaws <= other.flaws }
+  }
+
+  // It's marked exactly when a live outline would have chosen otherwise.
+  claim result.is_forced == any other in candidates { other.moves[0].placement != result.placement }
+
   Decision { placement: best(candidates).moves[0].placement, is_forced: not is_agreed(candidates) }
 }
 
@@ -170,6 +181,14 @@ fn is_plausible(placement: Placement) -> Bool {
 // Candidates that have the same lists open fare alike from here on, so only the best of them is
 // kept.
 fn survivors(take candidates: List<Candidate>) -> List<Candidate> {
+  // An outline is only ever dropped for one that has no more flaws, and if it leads, for one that
+  // has the same lists open too.
+  claim every candidate in old candidates {
+    any other in result {
+      other.outline == candidate.outline and other.flaws <= candidate.flaws
+    } or any other in old candidates { other.flaws < candidate.flaws }
+  }
+
   fewest_flaws = best(candidates).flaws
   var kept = List<Candidate>()
   for candidate in take candidates {
