@@ -89,3 +89,16 @@ test "a likely marker is passed over only if it would be a list of one that star
 test "passing over a marker can be forced too" {
   expect depths("1. ~(i) (ii)", lookahead: 0) == "0 -? 1!"
 }
+
+const some_labels: List<Text> = ["1.", "(h)", "(i)", "(ii)", "(A)", "(B)", "~(a)", "~(b)", "+C."]
+
+test "no marker waits longer than the lookahead, and each is decided once" (picks: List<u8>) {
+  lookahead = each(0, 1, 4)
+  var search = Search.new(lookahead, 256), undecided = 0
+  for pick in picks {
+    undecided += 1 - search.add(parsed(some_labels[Int(pick) % some_labels.size])).size
+    expect 0 <= undecided <= lookahead
+  }
+
+  expect search.finish().size == undecided
+}
