@@ -240,3 +240,15 @@ test "a line that leads to a page number is an entry, even without a title" {
 test "a page header doesn't start the contents again" {
   expect cited("Contents\n1. Rent\n1. Rent\nContents\n2. Term\n") == "-, 1, 2"
 }
+
+test "a title that ends with a preposition doesn't hide the next heading" {
+  expect cited("Section 1. What This Applies To\nSection 2. Rent\n") == "Section 1, Section 2"
+  expect cited("Section 1. Rent is as set out in\nSection 2. It may rise.\n") == "Section 1"
+}
+
+test "a list after a colon may start at (x)" {
+  text = "(a) The lesser of:\n(x) A; or\n(y) B.\n(b) C.\n"
+  expect cited(text) == "(a), (a)(x), (a)(y), (b)" and warned(text) == ""
+  expect cited("(w) These:\n(x) A.\n(y) B.\n") == "(w), (x), (y)"
+  expect cited("(ix) These:\n(x) A.\n(xi) B.\n").ends_with("(ix), (x), (xi)")
+}

@@ -133,6 +133,10 @@ fn break_between(previous: Int, number: Int) -> Break? {
 fn Outline.as_new_list(self, reading: Reading, marker: Marker) -> Placement? {
   claim if result is some(placement) { placement.reading == reading }
 
+  if marker.is_announced and @can_start_at_x(reading) {
+    return first_item(@levels.size, reading, 0)
+  }
+
   is_open = @levels.any(level => is_same_list(level, reading))
   if is_open and not (marker.is_announced and @can_nest_again(reading)) { return none }
   if reading.style.numbering is :doubled_letters and @levels.any(has_reached_z) { return none }
@@ -175,6 +179,24 @@ fn Outline.can_nest_again(self, reading: Reading) -> Bool {
     and division_of(reading) is none
     and @levels.count(level => level.style == reading.style) == 1
     and @levels[@levels.size - 1].style != reading.style
+}
+
+const letter_x = 24
+
+// American contracts have short lists of (x), (y) and (z). Where an open list is at (ix), or is
+// past (t), an (x) belongs to that list.
+fn Outline.can_start_at_x(self, reading: Reading) -> Bool {
+  reading.style.numbering is :lower_letters
+    and reading.number == letter_x
+    and not @levels.any(is_near_x)
+}
+
+fn is_near_x(level: Reading) -> Bool {
+  match level.style.numbering {
+    :lower_letters => level.number > letter_x - 4
+    :lower_roman => level.number == 9
+    else => false
+  }
 }
 
 // From z on, aa and bb are simply the next letters.

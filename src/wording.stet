@@ -60,7 +60,11 @@ pub fn ending(text: Str, has_label: Bool) -> Ending {
     return if start.is_empty() or start.ends_with(";") { :semicolon } else { :wrapped }
   }
 
-  if dangling_words.has(word) { return :dangling }
+  if dangling_words.has(word) {
+    // "2.3 What This Applies To"
+    return if word != last and is_title_like(text, has_label) { :closed } else { :dangling }
+  }
+
   if round_numbers.has(part) or numeral.from_word(part) is not none { return :number_word }
 
   match last_mark(text) {
