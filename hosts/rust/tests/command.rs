@@ -34,3 +34,23 @@ fn refuses_a_bad_lookahead_and_text_that_is_not_utf8() {
     assert_eq!(run(&["many"], b"").status.code(), Some(1));
     assert_eq!(run(&[], b"1. Rent \xff\n").status.code(), Some(1));
 }
+
+#[test]
+fn outlines_the_example_lease() {
+    let output = run(&[], include_bytes!("../../../examples/lease.txt"));
+    let printed = String::from_utf8(output.stdout).unwrap();
+    let lines: Vec<&str> = printed.lines().collect();
+    assert_eq!(lines[3..6], ["   8  1", "   9    1.1", "  12    1.2"]);
+    assert_eq!(
+        lines[13..],
+        [
+            "  20      1.2(h)",
+            "  21        1.2(h)(i)",
+            "  22        1.2(h)(ii)",
+            "  23      1.2(i)",
+            "  25  3",
+            "      warning: line 25: 3. skips a number after 1.",
+            "  26    3.1",
+        ]
+    );
+}

@@ -49,3 +49,34 @@ fn a_warning_is_both_data_and_a_message() {
     assert_eq!(pieces[1].warnings[0].problem, Problem::SkippedAfter("1.".into()));
     assert_eq!(pieces[1].warnings[0].to_string(), "line 2: 3. skips a number after 1.");
 }
+
+#[test]
+fn a_contract_of_ten_megabytes_streams_through() {
+    let mut text = String::new();
+    for section in 1..=950 {
+        text += &format!("{section}. Title\n");
+        for clause in 1..=10 {
+            text += &format!("{section}.{clause} Caption\n");
+            for letter in 'a'..='k' {
+                text += &format!("({letter}) The Tenant shall pay, as set out in clause\n");
+                text += "4.2 of this Lease, for:\n(i) rates; and\n(ii) taxes.\n";
+            }
+        }
+    }
+
+    let mut outliner = Outliner::new(&Options::with_defaults()).unwrap();
+    let mut pieces = Vec::new();
+    for chunk in text.as_bytes().chunks(4096) {
+        pieces.extend(outliner.push(std::str::from_utf8(chunk).unwrap()).unwrap());
+    }
+
+    let last_few = outliner.finish().unwrap();
+    assert!(last_few.len() < 5);
+    pieces.extend(last_few);
+
+    assert!(text.len() > 10_000_000);
+    assert!(joined(&pieces) == text);
+    assert_eq!(pieces.len(), 950 * (1 + 10 * (1 + 11 * 3)));
+    assert!(pieces.iter().all(|piece| piece.warnings.is_empty() && !piece.is_uncertain));
+    assert_eq!(pieces.last().unwrap().citation().unwrap(), "950.10(k)(ii)");
+}
