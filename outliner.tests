@@ -120,6 +120,7 @@ test "a missing article is warned about, but a schedule's clauses needn't have i
 test "schedules that are named after clauses aren't a sequence" {
   expect placed("1. Schedule_2.4 1. Schedule_7.2")
     == "1 | Schedule 2.4 | Schedule 2.4, 1 | Schedule 7.2"
+  expect warned(contract("Schedule_2.4 Schedule_2.4")) == "line 2: Schedule 2.4 is repeated"
 }
 
 test "numbering may carry on under the next heading" {

@@ -94,9 +94,8 @@ fn pause(edit paused: List<Reading>, level: Reading) {
 }
 
 fn is_same_list(level: Reading, reading: Reading) -> Bool {
+  if is_named_after_clause(level) or is_named_after_clause(reading) { return level == reading }
   level.style == reading.style
-    and not is_named_after_clause(level)
-    and not is_named_after_clause(reading)
 }
 
 // "Schedule 4.2" belongs to clause 4.2, and isn't expected to follow a Schedule 4.1.
