@@ -1,11 +1,13 @@
 # Notes
 
 ## Open questions about the spec
-- **What does the lookahead count?** Here it counts labels, and not lines or bytes, since only a
-  label can settle another one.
+- **What does the lookahead count?** Here it counts labels, including doubtful ones, and not lines or
+  bytes, since only a label can settle another one.
 - **Is a tie uncertain?** Sometimes the numbering is unbroken either way and no later label can
   tell, as when (h) and (i) end a section. The lookahead limit didn't force that choice, so it isn't
-  marked uncertain.
+  marked uncertain. The label continues the innermost list that it can, or after a colon starts one.
+- **Is a list that starts again a repeat?** Definitions without labels often each have their own (a)
+  and (b). Those get the same paths, so each new (a) gets a warning.
 
 ## Rules that must always hold
 1. Joining the pieces gives back my text exactly, however I split it into chunks.
@@ -14,3 +16,33 @@
 4. A choice that the lookahead limit forced is marked uncertain.
 5. I'm warned about each skipped or repeated number.
 6. A reference that happens to start a line doesn't become a clause.
+
+## Other rules
+Labels
+- A line ends with LF, CR LF or CR. Indentation is ignored, and belongs to the label's piece.
+- A label starts a line. A list's first item may also follow its parent's label or caption, as in
+  "2.1 Loans. (a) The". No other item inside a line is a clause.
+- Inserted numbers (2A), labels such as Exhibit A-1, and labels behind a bullet or a border are text.
+- A table of contents is text. It runs from the first "Contents" title to a full sentence, or to where
+  its first entry comes again. A line with dots that lead to a page number is text anywhere.
+
+References
+- A marker is text, with no warning, where the words make that plain: "under clause / 4.2", "thirty /
+  (30) days", "set out in / (b) above", "Section 4.2 survives".
+- A marker is doubtful if it's in mid-sentence, is a bare number, or is 1000 or more. It's a label if
+  it fits the numbering, though one alone doesn't start a list unless a colon announced it. Otherwise
+  it stays in the text with a warning.
+- An initial (J. Smith), or a marker after a semicolon, stays in the text with a warning if it would
+  be the only item of a list that starts late.
+
+Nesting
+- A list starts at 0 or 1, at (aa), or after a colon at (x). (aa) also follows (z).
+- A style that's already open starts a sublist only after a colon, only once more, and not straight
+  under itself.
+- Schedules and their like hold parts, which hold chapters, then articles, then sections or clauses.
+  A heading closes whatever it can't be inside.
+- Numbers and headings may carry on under the next heading, as in Part A, 1, 2, Part B, 3.
+- 3.1 may follow 2.4 with no warning, unless there was a 2. or an Article II, and no successor to it.
+- 2.0 means 2. Schedule 4.2 is named after a clause, so it skips nothing.
+- Before the first numbered clause, a line such as "BACKGROUND" or "NOW, THEREFORE" ends the list of
+  parties or recitals. Without one, 1. still ends a (1) or (A) list, unless that list goes on later.
