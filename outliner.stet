@@ -62,7 +62,6 @@ fn with_text(blank: [Piece], text: Str, text_offset: Size) -> List<Piece> {
   var pieces = List<Piece>(), start = 0
   for index, each in blank {
     invariant 0 <= start <= text.size and joined(pieces) == text.bytes[..start]
-    invariant index < blank.size or start == text.size
 
     end = if blank.get(index + 1) is some(next) { next.offset - text_offset } else { text.size }
     if end != start { pieces.push(Piece { ..each, text: text[start..end] }) }

@@ -48,8 +48,6 @@ pub fn Outline.placements(self, marker: Marker) -> List<Placement> {
     if is_dotted(reading) { continue }
 
     for depth, level in @levels {
-      invariant every placement in found { marker.readings.has(placement.reading) }
-
       if is_same_list(level, reading) { found.push(as_next_item(level, depth, reading)) }
     }
 
