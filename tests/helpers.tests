@@ -1,0 +1,29 @@
+// What the tests of whole contracts share.
+
+import ../outliner { Options, Outliner }
+import ../src/piece { Piece }
+
+pub fn outline(lines: [Text], options: Options = Options {}) -> List<Piece> {
+  var outliner = Outliner.new(options)
+  text = lines.join("\n")
+  pieces = outliner.push(text) + outliner.finish()
+  expect pieces.map(piece => piece.text).join("") == text
+  pieces
+}
+
+// Shows each piece's citation, or - for the text before the first clause. A ? marks a piece that's
+// uncertain, and there's a ! for each warning.
+pub fn cited(lines: [Text], options: Options = Options {}) -> Text {
+  outline(lines, options).map(shown).join(" | ")
+}
+
+pub fn shown(piece: Piece) -> Text {
+  citation: Text = if piece.path.is_empty() { "-" } else { piece.citation() }
+  citation + "?".repeat(Int(piece.is_uncertain)) + "!".repeat(piece.warnings.size)
+}
+
+pub fn starts(lines: [Text]) -> List<Size> { outline(lines).map(piece => piece.line) }
+
+pub fn warned(lines: [Text]) -> List<Text> {
+  outline(lines).flat_map(piece => piece.warnings.map(warning => "{warning}"))
+}
