@@ -31,3 +31,49 @@ test "so does one whose number is the next one" {
     "2. Term",
   ]) == "1 | 1.1 | 2"
 }
+
+type Filler = blank | spaces | form_feed | number(u8) | dashed(u8) | page(u8) | page_of(u8)
+type Gap = List<Filler> where it.size <= 4
+
+fn line_of(filler: Filler) -> Text {
+  match filler {
+    :blank => ""
+    :spaces => " \t\u{a0}"
+    :form_feed => "\u{c}"
+    :number(page) => "   {page}"
+    :dashed(page) => "- {page} -"
+    :page(page) => "\u{c}Page {page}"
+    :page_of(page) => "PAGE {page} OF 300"
+  }
+}
+
+// How one line ends, and the reference that the next one starts with.
+const wraps: List<(Text, Text)> = [
+  ("under clause", "1.2. It may rise."),
+  ("under clause", "2. It may rise."),
+  ("as set out in paragraph", "(a) or as agreed."),
+  ("as set out in", "(b) above."),
+  ("as set out in", "Exhibit A. It may rise."),
+  ("subject to", "Section 4.2. It may rise."),
+  ("notwithstanding clause", "9.3 of this Lease."),
+  ("save as it may be varied by either", "(a) or (b) below."),
+  ("within thirty", "(30) days."),
+  ("within one", "(1) day."),
+]
+
+data Clause { wrap: u8, inside: Gap, after: Gap }
+type Clauses = List<Clause> where it.size <= 6
+
+test "wherever its pages break, a contract has just the clauses that were written" (
+  clauses: Clauses,
+) {
+  var lines: List<Text> = ["1. Rent"], citations: List<Text> = ["1"]
+  for at, clause in clauses {
+    (end, reference) = wraps[Int(clause.wrap) % wraps.size]
+    lines.push("1.{at + 1} The Tenant shall pay the rent on each quarter day {end}")
+    lines += clause.inside.map(line_of) + [reference] + clause.after.map(line_of)
+    citations.push("1.{at + 1}")
+  }
+
+  expect cited(lines) == citations.join(" | ")
+}
