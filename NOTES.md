@@ -16,6 +16,7 @@
 4. A choice that the lookahead limit forced is marked uncertain.
 5. I'm warned about each skipped or repeated number.
 6. A reference that happens to start a line doesn't become a clause.
+7. A page break in mid-sentence never turns a plain reference into a clause.
 
 ## Other rules
 Labels
@@ -29,6 +30,11 @@ Labels
 References
 - A marker is text, with no warning, where the words make that plain: "under clause / 4.2", "thirty /
   (30) days", "set out in / (b) above", "Section 4.2 survives".
+- A break is any run of blank lines, form feeds and lines that hold only a page number ("12",
+  "- 12 -", "Page 12", "Page 12 of 40", in any case). If the line before it stops in mid-sentence and
+  has 50 bytes or more, counting its label but not the space around it, a marker that would be text
+  with no warning on the next line is that after the break too. Any other marker after a break is
+  read as it is after a full stop.
 - A marker is doubtful if it's in mid-sentence, is a bare number, or is 1000 or more. It's a label if
   it fits the numbering, though one alone doesn't start a list unless a colon announced it. Otherwise
   it stays in the text with a warning.

@@ -9,14 +9,23 @@ import ./wording { Ending }
 // What the lines so far say about the next one.
 pub type Cues {
   contents: Contents = :ahead,
-  ending: Ending = :closed,
-  // The readings of the marker on the line before, if it had one.
-  above: List<Reading> = [],
+  above: Above = Above {},
+  // The line before a break, if the break came in the middle of its sentence.
+  interrupted: Above? = none,
   // Whether the latest line that isn't blank announces a list.
   announces_list: Bool = false,
   // Whether a definition without a label has begun. Its list isn't a sublist of the latest clause.
   is_in_definition: Bool = false,
   follows_divider: Bool = false,
+}
+
+// The line above a marker.
+data Above {
+  ending: Ending = :closed,
+  // The readings of its own markers.
+  readings: List<Reading> = [],
+  // Whether it's long enough to have ended only because it was full.
+  is_full: Bool = false,
 }
 
 pub fn Cues.new() -> Cues { Cues {} }
@@ -27,7 +36,8 @@ pub data Found { marker: Marker, column: Size }
 // Takes the next line, and returns its markers, apart from one that's plainly a reference.
 pub fn Cues.read(edit self, line: Str) -> List<Found> {
   var found = List<Found>(), rest = marker.skip_spaces(line)
-  if not @contents.includes(unicode.trim(rest)) and @judged(rest) is some(first) {
+  whole = unicode.trim(rest)
+  if not @contents.includes(whole) and @judged(rest) is some(first) {
     rest = after(first, rest)
     found.push(Found { marker: first, column: 0 })
 
@@ -38,15 +48,25 @@ pub fn Cues.read(edit self, line: Str) -> List<Found> {
     }
   }
 
-  @remember(found, unicode.trim(rest))
+  @remember(whole, found, unicode.trim(rest))
   found
 }
 
 // `text` is what follows the line's markers.
-fn Cues.remember(edit self, found: [Found], text: Str) {
+fn Cues.remember(edit self, line: Str, found: [Found], text: Str) {
+  if not wording.is_break(line) {
+    @interrupted = none
+  } else if @above.is_full and @above.ending is not :closed {
+    @interrupted = @above
+  }
+
   has_label = not found.is_empty()
-  @ending = wording.ending(text, has_label)
-  @above = found.flat_map(each => each.marker.readings)
+  @above = Above {
+    ending: wording.ending(text, has_label),
+    readings: found.flat_map(each => each.marker.readings),
+    is_full: line.size >= wording.narrowest_wrap,
+  }
+
   if has_label or not text.is_empty() { @announces_list = wording.announces_list(text) }
   @is_in_definition = not has_label and (@is_in_definition or wording.defines_term(text))
   @follows_divider = not has_label and (@follows_divider or wording.is_divider(text))
@@ -89,16 +109,20 @@ fn Cues.judged(self, text: Str) -> Marker? {
   is_compound = text[found.text.size..].starts_with("(")
   if is_compound and run_in(rest, found) is none { return none }
 
-  found.standing = try if found.has_word() {
-    @heading_standing(rest)
-  } else {
-    @item_standing(found, rest)
-  }
+  // A break can't make a label of a plain reference. It's often the end of an unpunctuated
+  // paragraph, though, so the line before it casts no doubt on other markers.
+  if @interrupted is some(line) and line.standing(found, rest) is none { return none }
 
+  found.standing = try @above.standing(found, rest)
   found
 }
 
-fn Cues.heading_standing(self, rest: Str) -> Standing? {
+// Returns none for a reference.
+fn Above.standing(self, found: Marker, rest: Str) -> Standing? {
+  if found.has_word() { @heading_standing(rest) } else { @item_standing(found, rest) }
+}
+
+fn Above.heading_standing(self, rest: Str) -> Standing? {
   // "Section 5.2 survives termination."
   if rest.get(0) is some('a'..='z') { return none }
 
@@ -111,7 +135,7 @@ fn Cues.heading_standing(self, rest: Str) -> Standing? {
   }
 }
 
-fn Cues.item_standing(self, found: Marker, rest: Str) -> Standing? {
+fn Above.item_standing(self, found: Marker, rest: Str) -> Standing? {
   if found.is_bare() and not wording.could_be_title(rest) { return none }
 
   first = found.readings[0]
@@ -149,8 +173,8 @@ table by_context(ending: Ending, is_sibling: Bool, continues_reference: Bool) ->
 const sibling_reach = 3
 
 // Whether the marker looks like a later item of the list on the line above.
-fn Cues.is_sibling(self, found: Marker) -> Bool {
-  @above.any(above => found.readings.any(reading => {
+fn Above.is_sibling(self, found: Marker) -> Bool {
+  @readings.any(above => found.readings.any(reading => {
     reading.style == above.style
       and reading.prefix == above.prefix
       and 0 <= reading.number - above.number <= sibling_reach

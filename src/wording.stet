@@ -22,7 +22,7 @@ pub type Ending =
   | citing
 
 // Text is seldom wrapped narrower than this many bytes, so a shorter line ended on purpose.
-const narrowest_wrap = 50
+pub const narrowest_wrap = 50
 
 const citing_words = word_set(
   "§ §§ annex annexes appendix appendices art. article articles attachment attachments c.f.r. chapter "
@@ -102,6 +102,24 @@ fn split_last_word(text: Str) -> (Str, Str) {
 
   ("", text)
 }
+
+// Whether a trimmed line is blank or holds only a page number: "12", "- 12 -", "Page 12" or "Page
+// 12 of 40". Trimming leaves nothing of a form feed.
+pub fn is_break(text: Str) -> Bool {
+  if text.is_empty() { return true }
+
+  inner = unicode.trim_where(text, char => char is '-' | '–' | '—' or char.is_space())
+  if inner.bytes.last() is not some('0'..='9') { return false }
+
+  lower = inner.lower_ascii()
+  match unicode.words(lower).list() {
+    [page] | ["page", page] => is_number(page)
+    ["page", page, "of", pages] => is_number(page) and is_number(pages)
+    else => false
+  }
+}
+
+fn is_number(word: Str) -> Bool { numeral.from_digits(word) is not none }
 
 // Whether the words after a marker go on as they would after a reference, as in "(b) above", "2.1
 // of this Agreement" and "(b) and (c)".

@@ -77,3 +77,21 @@ test "wherever its pages break, a contract has just the clauses that were writte
 
   expect cited(lines) == citations.join(" | ")
 }
+
+test "a line of 50 bytes may have been wrapped, but a shorter one ended on purpose" {
+  full = "1. The Tenant shall pay all of the rent, set by the"
+  expect full.size == 51
+  expect cited([full.replace(",", ""), "", "SCHEDULE 1"]) == "1"
+  expect cited(["  " + full.replace(", ", ""), "", "SCHEDULE 1"]) == "1 | SCHEDULE 1"
+}
+
+test "a marker that the line before a break would only make doubtful is still a label" {
+  above = "1. The Tenant shall pay the rent on each quarter day and keep the roof sound"
+  expect cited([above, "(a) Tax."]) == "1!"
+  expect cited([above, "", "(a) Tax."]) == "1 | 1(a)"
+}
+
+test "a line of text ends the break" {
+  above = "1. The Tenant shall pay the rent on each quarter day as set out in clause"
+  expect cited([above, "", "9 below.", "", "2. Term"]) == "1 | 2"
+}
