@@ -30,6 +30,8 @@ Labels
 References
 - A marker is text, with no warning, where the words make that plain: "under clause / 4.2", "thirty /
   (30) days", "set out in / (b) above", "Section 4.2 survives".
+- Digits in brackets repeat a number in words only if they equal all of it, so "(2)" after "phase
+  one" is like any other marker in mid-sentence.
 - A break is any run of blank lines, form feeds and lines that hold only a page number ("12",
   "- 12 -", "Page 12", "Page 12 of 40", in any case). If the line before it stops in mid-sentence and
   has 50 bytes or more, counting its label but not the space around it, a marker that would be text

@@ -130,7 +130,7 @@ fn Above.heading_standing(self, rest: Str) -> Standing? {
   names_its_title = rest.starts_with("(") and marker.parse(rest) is none
   match @ending {
     :closed | :semicolon => if names_its_title { :doubtful } else { :clear }
-    :wrapped | :number_word | :citable | :citing => :doubtful
+    :wrapped | :number_word(_) | :citable | :citing => :doubtful
     :dangling => none
   }
 }
@@ -139,12 +139,9 @@ fn Above.item_standing(self, found: Marker, rest: Str) -> Standing? {
   if found.is_bare() and not wording.could_be_title(rest) { return none }
 
   first = found.readings[0]
+  if wording.repeats_number(@ending, first) { return none }
 
-  // "thirty (30) days"
-  repeats_number = first.style.form is :brackets and first.style.numbering is :digits
-  ending: Ending = if @ending is :number_word and repeats_number { :citing } else { @ending }
-
-  standing = try by_context(ending, @is_sibling(found), wording.continues_reference(rest))
+  standing = try by_context(@ending, @is_sibling(found), wording.continues_reference(rest))
   if found.is_bare() or first.number >= first_year { return :doubtful }
 
   // "J. Smith"
@@ -157,16 +154,16 @@ const first_year = 1000
 
 // Returns none for a reference.
 table by_context(ending: Ending, is_sibling: Bool, continues_reference: Bool) -> Standing? {
-  :citing                  | _    | _     => none
-  :closed                  | _    | false => :clear
+  :citing                     | _    | _     => none
+  :closed                     | _    | false => :clear
   // The items inside one sentence have semicolons too, and may start a line by chance.
-  :semicolon               | _    | false => :likely
-  :closed or :semicolon    | _    | true  => :doubtful
+  :semicolon                  | _    | false => :likely
+  :closed or :semicolon       | _    | true  => :doubtful
   // Many lists have one item on each line, and no punctuation.
-  :wrapped or :number_word | true | false => :clear
-  _                        | true | _     => :doubtful
-  _                        | _    | true  => none
-  _                        | _    | _     => :doubtful
+  :wrapped or :number_word(_) | true | false => :clear
+  _                           | true | _     => :doubtful
+  _                           | _    | true  => none
+  _                           | _    | _     => :doubtful
 }
 
 // This leaves room for a skipped number or two.

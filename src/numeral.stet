@@ -52,8 +52,45 @@ const number_words: List<Text> = [
   "thirteen", "fourteen", "fifteen", "sixteen", "seventeen", "eighteen", "nineteen", "twenty",
 ]
 
-pub fn from_word(numeral: Str) -> Int? {
+fn from_word(numeral: Str) -> Int? {
   number_words.find_where(word => word == numeral).map(index => index + 1)
+}
+
+const round_numbers: List<Text> = [
+  "thirty", "forty", "fifty", "sixty", "seventy", "eighty", "ninety",
+]
+
+const scales: List<(Text, Int)> = [("thousand", 1000), ("hundred", 100)]
+
+fn from_small_word(word: Str) -> Int? {
+  from_word(word) else round_numbers.find_where(round => round == word).map(at => 30 + at * 10)
+}
+
+pub fn is_number_word(word: Str) -> Bool {
+  from_small_word(word) is not none or scales.any(((name, _)) => name == word)
+}
+
+// Returns the number that the words end with, as in "within one hundred and forty five", or else 0.
+pub fn from_last_words(take words: List<Str>) -> Int { pop_number(edit words, scales) }
+
+fn pop_number(edit words: List<Str>, allowed: [(Text, Int)]) -> Int {
+  (name, size) = allowed.first() else return pop_small_number(edit words)
+  rest = pop_number(edit words, allowed[1..])
+  if rest > 0 and words.last() == "and" { _ = words.pop() }
+  if words.last() != name { return rest }
+
+  _ = words.pop()
+  max(pop_number(edit words, allowed[1..]), 1) * size + rest  // "a hundred" has no count.
+}
+
+fn pop_small_number(edit words: List<Str>) -> Int {
+  last = from_small_word(words.last() else return 0) else return 0
+  _ = words.pop()
+
+  tens = from_small_word(words.last() else return last) else return last
+  if last >= 10 or tens < 20 { return last }
+  _ = words.pop()
+  tens + last
 }
 
 pub const alphabet_size = 26

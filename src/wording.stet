@@ -1,7 +1,7 @@
 // What the English at either end of a line says about its neighbors.
 
 import unicode
-import ./marker
+import ./marker { Reading }
 import ./numeral
 
 // How a line ends.
@@ -13,7 +13,7 @@ pub type Ending =
   // In what may be the middle of a sentence.
   | wrapped
   // With a number that may be repeated in digits, as "thirty" is.
-  | number_word
+  | number_word(Int)
   // With a word that can't end a sentence, such as "under".
   | dangling
   // With a word that a reference may follow, as in "notwithstanding clause" and "spare parts".
@@ -33,7 +33,6 @@ const citing_words = word_set(
 
 const dangling_words = word_set("at by from in of on per see that the this through to under with")
 const joining_words = word_set("and and/or but less minus nor or plus then")
-const round_numbers = word_set("thirty forty fifty sixty seventy eighty ninety hundred thousand")
 const pointing_words = word_set("above below hereof herein hereto thereof")
 
 fn word_set(words: Str) -> Set<Text> { Set.of(words.words().map(word => word.lower_ascii())) }
@@ -65,7 +64,7 @@ pub fn ending(text: Str, has_label: Bool) -> Ending {
     return if word != last and is_title_like(text, has_label) { :closed } else { :dangling }
   }
 
-  if round_numbers.has(part) or numeral.from_word(part) is not none { return :number_word }
+  if numeral.is_number_word(part) { return :number_word(last_number(text)) }
 
   match last_mark(text) {
     some(';') => :semicolon
@@ -73,6 +72,21 @@ pub fn ending(text: Str, has_label: Bool) -> Ending {
     some(mark) if is_word_char(mark) and text.size >= narrowest_wrap => :wrapped
     else => :closed
   }
+}
+
+// No number below a million takes more bytes than this to spell.
+const longest_number = 100
+
+fn last_number(text: Str) -> Int {
+  end = text.last_bytes(longest_number).lower_ascii().replace("-", " ").replace("(", " ")
+  numeral.from_last_words(unicode.words(end).list())
+}
+
+// "thirty (30) days", but not "phase one (2) The Customer"
+pub fn repeats_number(before: Ending, reading: Reading) -> Bool {
+  reading.style.form is :brackets
+    and reading.style.numbering is :digits
+    and before == :number_word(reading.number)
 }
 
 fn is_title_like(text: Str, has_label: Bool) -> Bool {
