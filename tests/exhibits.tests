@@ -1,6 +1,7 @@
 // Lists of exhibits inside a clause, and the headings that look just like them.
 
-import ./helpers { cited, starts, warned }
+import ../outliner { Options }
+import ./helpers { cited, outline, starts, warned }
 
 const listing: List<Text> = [
   "1. Documents",
@@ -29,4 +30,51 @@ test "a list of exhibits stays in its clause" {
 test "a schedule that continues a run of them is a heading, though the numbering carries on" {
   expect cited(["1. Rent", "Schedule 1", "1. Plan", "2. Access", "Schedule 2", "3. Repairs"])
     == "1 | Schedule 1 | Schedule 1, 1 | Schedule 1, 2 | Schedule 2 | Schedule 2, 3"
+}
+
+// Each is unbroken. A + marks a clause that's followed by the next number of an open list.
+const contracts: List<Text> = [
+  "1. 1.1+ 1.2 (a)+ (b) (i)+ (ii)+ (c)+ 1.3+ 2.+ 3. Schedule_1 1.",
+  "1_Rent 1.1+ 2_Term+ 3_Tax 3.1+ 3.2+ 4_Law Schedule_1 1_Plan 2_Access",
+  "Article_I Section_1.01+ Section_1.02+ Article_II+ Article_III",
+  "Exhibit_10.1 1.1+ 1.2+ 2.1+ 2.2",
+  "1. (a) (b) (c) (d) (e) (f) (g)+ (h) (i)+ (j)+ 2.",
+  "1. (a) (b) (c) (d) (e) (f) (g) (h) (i)+ (ii) (i)+ 2.",
+  "1. Schedule_9.1 Part_A 1.+ 2.+ Part_B 3.+ 4.",
+]
+
+// Each list may start anywhere, and may have gaps.
+type Kind = annex | appendix | attachment | exhibit | schedule
+data Entry { kind: Kind, letter: u8 }
+type Entries = List<Entry> where it.size <= 4
+
+fn line_of(entry: Entry) -> Text {
+  "{entry.kind.name.upper_ascii()} {Char(u8('A') + entry.letter % 8)} Fees"
+}
+
+test "lists of exhibits add warnings and nothing else, unless a piece is marked uncertain" (
+  lists: List<Entries>,
+  lookahead: u8,
+) {
+  var plain = List<Text>(), listed = List<Text>(), warnings = List<Size>(), left = copy lists
+  for label in contracts[each(0..contracts.size)].words() {
+    line = "{label.trim_suffix("+").replace("_", " ")} Text."
+    entries: List<Entry> = if label.ends_with("+") { left.pop() else [] } else { [] }
+    plain.push(line)
+    listed += [line] + entries.map(line_of)
+    warnings.push(entries.size)
+  }
+
+  pieces = outline(listed)
+  expect pieces.map(piece => piece.path) == outline(plain).map(piece => piece.path)
+  expect pieces.map(piece => piece.warnings.size) == warnings
+  expect not pieces.any(piece => piece.is_uncertain)
+
+  // The first piece that a short lookahead changes is marked, or else it's cut short by one that
+  // is.
+  hurried = outline(listed, Options { lookahead: Int(lookahead) % 5 })
+  for at, piece in hurried {
+    if hurried[at..].first_items(2).any(near => near.is_uncertain) { break }
+    expect piece == pieces[at]
+  }
 }
