@@ -13,7 +13,7 @@
 1. Joining the pieces gives back my text exactly, however I split it into chunks.
 2. No clause is renumbered. Each label in a path is spelled as it is in my text.
 3. Within the lookahead, an outline with unbroken numbering beats one with gaps.
-4. A choice that the lookahead limit forced is marked uncertain.
+4. A choice that the lookahead limit forced, also about a list of exhibits, is marked uncertain.
 5. I'm warned about each skipped or repeated number.
 6. A reference that happens to start a line doesn't become a clause.
 7. A page break in mid-sentence never turns a plain reference into a clause.
@@ -42,6 +42,17 @@ References
   it stays in the text with a warning.
 - An initial (J. Smith), or a marker after a semicolon, stays in the text with a warning if it would
   be the only item of a list that starts late.
+
+Lists of exhibits
+- Lines that name an exhibit, schedule, annex, appendix or attachment stay in their clause, each with
+  a warning, if the first other label after them is the next number of a list that was open before
+  them. 3.1 counts as next after 3.
+- They're headings if that label could also start a list, as 1.1 and (i) can, and 2.1 can under
+  Schedule 2. So is one with a later number than the open heading of its kind, unless it's in a list
+  that began at an earlier number.
+- A doubtful marker, such as "3 High Street", counts as that label if it's the next number and the
+  label after it doesn't rule that out, or if it starts a list that's announced or goes on.
+- If the lookahead ends before that label, the lines are headings, and all are marked uncertain.
 
 Nesting
 - A list starts at 0 or 1, at (aa), or after a colon at (x). (aa) also follows (z).

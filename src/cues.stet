@@ -3,7 +3,7 @@
 
 import unicode
 import ./contents { Contents }
-import ./marker { Marker, Reading, Standing }
+import ./marker { Division, Marker, Reading, Standing }
 import ./wording { Ending }
 
 // What the lines so far say about the next one.
@@ -17,6 +17,8 @@ pub type Cues {
   // Whether a definition without a label has begun. Its list isn't a sublist of the latest clause.
   is_in_definition: Bool = false,
   follows_divider: Bool = false,
+  // The division that the latest marker names, unless that may be a reference standing by itself.
+  division: Division? = none,
 }
 
 // The line above a marker.
@@ -58,6 +60,11 @@ fn Cues.remember(edit self, line: Str, found: [Found], text: Str) {
     @interrupted = none
   } else if @above.is_full and @above.ending is not :closed {
     @interrupted = @above
+  }
+
+  if found.last() is some(last) {
+    is_alone = last.marker.standing is :doubtful and not last.marker.follows_same_division
+    @division = if is_alone { none } else { last.marker.readings[0].division() }
   }
 
   has_label = not found.is_empty()
@@ -102,6 +109,7 @@ fn Cues.judged(self, text: Str) -> Marker? {
   var found = try marker.parse(text)
   found.is_announced = @announces_list and not @is_in_definition
   found.follows_divider = @follows_divider
+  found.follows_same_division = @division is not none and @division == found.readings[0].division()
 
   rest = after(found, text)
 

@@ -45,7 +45,7 @@ fn Outline.as_first_decimal(self, reading: Reading) -> Placement {
 
 // 1.3 may follow 1.2 under Part B, but under Article II it's a mistake.
 fn Outline.carries_on_under(self, heading: Reading, numbers: [Int]) -> Bool {
-  division = division_of(heading) else return false
+  division = heading.division() else return false
   previous = @paused.first_where(is_dotted) else return false
   not division.numbers_its_clauses()
     and decimal_step([previous.numbers()], numbers, false).0 is none
@@ -57,12 +57,12 @@ fn Outline.depth_under_headings(self) -> Size {
 
 // "II." heads a division too, though it has no word.
 fn is_heading(level: Reading) -> Bool {
-  division_of(level) is not none
+  level.division() is not none
     or (level.style.form is :period and level.style.numbering is :upper_roman)
 }
 
 fn is_article_of(level: Reading, numbers: [Int]) -> Bool {
-  division_of(level) is some(division)
+  level.division() is some(division)
     and division.numbers_its_clauses()
     and level.number == numbers[0]
 }

@@ -36,6 +36,15 @@ pub data Reading {
 
 pub fn Reading.numbers(self) -> List<Int> { @prefix + [@number] }
 
+pub fn Reading.division(self) -> Division? {
+  if @style.form is :heading(division) { division } else { none }
+}
+
+// Whether it's a schedule, an exhibit or the like, which nothing else can hold.
+pub fn Reading.is_exhibit(self) -> Bool {
+  @division() is some(division) and division.rank == Division.exhibit.rank
+}
+
 // The style of "2.", which is also the parent of "2.1".
 pub const whole_number = Style { form: :period, numbering: :digits }
 
@@ -48,7 +57,11 @@ pub data Marker {
   is_announced: Bool = false,
   // Whether a line such as "RECITALS" or "NOW, THEREFORE" has come since the marker before it.
   follows_divider: Bool = false,
+  // Whether the marker before it begins with the same word, as "Exhibit A" does before "Exhibit B".
+  follows_same_division: Bool = false,
 }
+
+pub fn Marker.names_exhibit(self) -> Bool { @readings[0].is_exhibit() }
 
 // Whether the marker is nothing but a whole number.
 pub fn Marker.is_bare(self) -> Bool { numeral.from_digits(@text) is not none }

@@ -59,13 +59,25 @@ pub fn Outline.placements(self, marker: Marker) -> List<Placement> {
   found
 }
 
+// Returns a place for the marker that makes no break in the numbering, if it has one.
+pub fn Outline.unbroken_place(self, marker: Marker) -> Placement? {
+  copy try @placements(marker).first_where(place => place.flaw is none)
+}
+
+// Returns the marker's place as the next number of an open list, if it is one.
+pub fn Outline.due_place(self, marker: Marker) -> Placement? {
+  copy try @placements(marker).first_where(place => place.flaw is none and not place.starts_list)
+}
+
+pub fn Outline.is_due(self, marker: Marker) -> Bool { @due_place(marker) is not none }
+
 fn Outline.place(edit self, placement: Placement) {
   require placement.depth <= @levels.size
 
   // The label keeps its own number, even where another was due.
   claim @levels == (old @levels)[..placement.depth] + [placement.reading]
 
-  if division_of(placement.reading) is none {
+  if placement.reading.division() is none {
     @paused.clear()
   } else {
     for level in @levels[placement.depth..] { pause(edit @paused, level) }
@@ -86,7 +98,7 @@ pub fn Outline.apply(edit self, marker: Marker, placement: Placement?) {
 
 // Numbers and headings often run through a whole contract, but letters start again.
 fn pause(edit paused: List<Reading>, level: Reading) {
-  if level.style.numbering is not :digits and division_of(level) is none { return }
+  if level.style.numbering is not :digits and level.division() is none { return }
   paused.retain(earlier => earlier.style != level.style)
   paused.push(level)
 }
@@ -98,11 +110,7 @@ fn is_same_list(level: Reading, reading: Reading) -> Bool {
 
 // "Schedule 4.2" belongs to clause 4.2, and isn't expected to follow a Schedule 4.1.
 fn is_named_after_clause(reading: Reading) -> Bool {
-  division_of(reading) is not none and not reading.prefix.is_empty()
-}
-
-fn division_of(reading: Reading) -> Division? {
-  if reading.style.form is :heading(division) { division } else { none }
+  reading.division() is not none and not reading.prefix.is_empty()
 }
 
 fn as_next_item(level: Reading, depth: Size, reading: Reading) -> Placement {
@@ -138,7 +146,7 @@ fn Outline.as_new_list(self, reading: Reading, marker: Marker) -> Placement? {
   if is_open and not (marker.is_announced and @can_nest_again(reading)) { return none }
   if reading.style.numbering is :doubled_letters and @levels.any(has_reached_z) { return none }
 
-  depth = match division_of(reading) {
+  depth = match reading.division() {
     some(division) => @depth_of(division)
     none if marker.follows_divider => @opening_list() else @levels.size
     none => @levels.size
@@ -173,7 +181,7 @@ fn Outline.as_first_term(self, marker: Marker) -> Placement? {
 // its own style, or for a third time, it's far more likely that a list has started again.
 fn Outline.can_nest_again(self, reading: Reading) -> Bool {
   reading.number == 1
-    and division_of(reading) is none
+    and reading.division() is none
     and @levels.count(level => level.style == reading.style) == 1
     and @levels[@levels.size - 1].style != reading.style
 }
@@ -204,7 +212,7 @@ fn has_reached_z(level: Reading) -> Bool {
 // A heading closes everything but the divisions that it can be inside.
 fn Outline.depth_of(self, division: Division) -> Size {
   closed = @levels.find_where(
-    level => not (division_of(level) is some(outer) and outer.rank < division.rank)
+    level => not (level.division() is some(outer) and outer.rank < division.rank)
   )
   closed else @levels.size
 }

@@ -1,5 +1,6 @@
 // Keeps several outlines alive, and settles each label once they agree on it or a limit is reached.
 
+import ./exhibits
 import ./marker { Marker }
 import ./outline { Outline, Placement }
 
@@ -7,7 +8,7 @@ import ./outline { Outline, Placement }
 pub data Decision {
   // This is none if the marker is just part of the text.
   placement: Placement?,
-  // Whether a limit forced the choice while the outlines still disagreed.
+  // Whether a limit forced the choice while a later label could still have changed it.
   is_forced: Bool,
 }
 
@@ -31,6 +32,9 @@ pub type Search {
   settled: Outline = Outline {},
   waiting: List<Marker> = [],
   candidates: List<Candidate> = [Candidate { outline: Outline {} }],
+  // Whether the latest label is an exhibit that the limit made a heading. The exhibits straight
+  // after it can then only be headings too, so they're just as uncertain.
+  follows_guessed_heading: Bool = false,
 }
 
 // An outline with one flaw too many stays alive, since a later label may even the score. In "(g)
@@ -56,38 +60,68 @@ pub fn Search.new(lookahead: Size, max_outlines: Size) -> Search {
 // Takes the next marker, and returns the decisions that it leads to, oldest first.
 pub fn Search.add(edit self, take marker: Marker) -> List<Decision> {
   @waiting.push(marker)
+  @advance(is_at_end: false)
+}
 
-  var decisions = List<Decision>()
+// Decides the markers that are left. No limit forces these choices, since there's no more text.
+pub fn Search.finish(edit self) -> List<Decision> {
+  var decisions = @advance(is_at_end: true)
+  @candidates = [copy best(@candidates)]
+  while @searched() > 0 { decisions.push(@settle_oldest(is_guess: false)) }
+  decisions
+}
+
+// Searches the waiting markers, and stops at an exhibit that needs a later label to judge it.
+fn Search.advance(edit self, is_at_end: Bool) -> List<Decision> {
+  var decisions = List<Decision>(), is_guess = false
   while @searched() < @waiting.size {
-    @candidates = survivors(successors(@candidates, @waiting[@searched()]))
-    while @searched() > 0 and is_agreed(@candidates) { decisions.push(@settle_oldest()) }
+    at = @searched()
+    if not is_at_end and not can_judge(@candidates, @waiting[at], @waiting[at + 1..]) {
+      if @waiting.size <= @lookahead { break }
+
+      // The oldest marker can't wait any longer, so it's chosen as if the text ended here.
+      is_guess = true
+    }
+
+    @candidates = survivors(successors(@candidates, @waiting[at], @waiting[at + 1..]))
+    while not is_guess and @searched() > 0 and is_agreed(@candidates) {
+      decisions.push(@settle_oldest(is_guess))
+    }
 
     if @searched() > @lookahead or (@searched() > 0 and @candidates.size > @max_outlines) {
-      decisions.push(@settle_oldest())
+      decisions.push(@settle_oldest(is_guess))
+      is_guess = false
     }
   }
 
   decisions
 }
 
-// Decides the markers that are left. No limit forces these choices, since there's no more text.
-pub fn Search.finish(self) -> List<Decision> {
-  best(@candidates).moves.map(move => Decision { placement: move.placement, is_forced: false })
+fn can_judge(candidates: [Candidate], marker: Marker, later: [Marker]) -> Bool {
+  candidates.all(candidate => exhibits.verdict(candidate.outline, marker, later).is_final)
 }
 
 // Returns how many of the waiting markers the candidates have taken in.
 fn Search.searched(self) -> Size { @candidates[0].moves.size }
 
-fn Search.settle_oldest(edit self) -> Decision {
-  decision = decide_oldest(@candidates)
-  @settled.apply(@waiting.remove(0), decision.placement)
+// `is_guess` says that the candidates rest on a verdict about an exhibit that isn't final.
+fn Search.settle_oldest(edit self, is_guess: Bool) -> Decision {
+  var decision = decide_oldest(@candidates)
+  marker = @waiting.remove(0)
+  @settled.apply(marker, decision.placement)
 
-  if decision.is_forced {
+  if decision.is_forced or is_guess {
     // It isn't enough to drop the outlines that disagree, because one of those may have displaced
     // an outline that agrees. So the waiting markers are searched again.
     @candidates = [Candidate { outline: @settled }]
   } else {
     for edit candidate in @candidates { _ = candidate.moves.remove(0) }
+  }
+
+  rests_on_guess = is_guess or (@follows_guessed_heading and marker.names_exhibit())
+  if rests_on_guess { decision.is_forced = true }
+  if decision.placement is not none {
+    @follows_guessed_heading = rests_on_guess and marker.names_exhibit()
   }
 
   decision
@@ -119,11 +153,11 @@ fn best(candidates: [Candidate]) -> read Candidate {
 fn rank(candidate: Candidate) -> (Int, Int) { (candidate.flaws, candidate.cost) }
 
 // If a leading outline can take the marker without a flaw, that refutes the outlines that can't.
-fn successors(candidates: [Candidate], marker: Marker) -> List<Candidate> {
+fn successors(candidates: [Candidate], marker: Marker, later: [Marker]) -> List<Candidate> {
   fewest_flaws = best(candidates).flaws
   var fitting = List<Candidate>(), broken = List<Candidate>()
   for candidate in candidates {
-    children = moves(candidate.outline, marker).map(move => candidate.after(marker, move))
+    children = moves(candidate.outline, marker, later).map(move => candidate.after(marker, move))
     fits = children.any(child => child.flaws == candidate.flaws)
     if fits { fitting.append(children) } else { broken.append(children) }
   }
@@ -141,7 +175,11 @@ fn Candidate.after(self, marker: Marker, move: Move) -> Candidate {
   next
 }
 
-fn moves(outline: Outline, marker: Marker) -> List<Move> {
+fn moves(outline: Outline, marker: Marker, later: [Marker]) -> List<Move> {
+  if exhibits.verdict(outline, marker, later).is_listed {
+    return [Move { placement: none, is_flawed: false, cost: 0 }]
+  }
+
   var placements = outline.placements(marker)
   can_pass = match marker.standing {
     :clear => false

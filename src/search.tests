@@ -90,7 +90,9 @@ test "passing over a marker can be forced too" {
   expect depths("1. ~(i) (ii)", lookahead: 0) == "0 -? 1!"
 }
 
-const some_labels: List<Text> = ["1.", "(h)", "(i)", "(ii)", "(A)", "(B)", "~(a)", "~(b)", "+C."]
+const some_labels: List<Text> = [
+  "1.", "(h)", "(i)", "(ii)", "(A)", "(B)", "~(a)", "~(b)", "+C.", "~2", "Annex A", "~Annex B",
+]
 
 test "no marker waits longer than the lookahead, and each is decided once" (picks: List<u8>) {
   lookahead = each(0, 1, 4)

@@ -78,3 +78,61 @@ test "lists of exhibits add warnings and nothing else, unless a piece is marked 
     expect piece == pieces[at]
   }
 }
+
+// Outlines lines that are separated by slashes.
+fn cited_lines(lines: Str, lookahead: Size = 32) -> Text {
+  cited(lines.split('/').map(line => copy line.trim()), Options { lookahead })
+}
+
+test "they're headings if the label after them could also start a list, or there's none" {
+  expect cited_lines("1. Rent / Exhibit A / 1.1 Plan") == "1 | Exhibit A | Exhibit A, 1.1"
+  expect cited_lines("(h) Rent / Exhibit A / (i) Plan") == "(h)! | Exhibit A | Exhibit A(i)"
+  expect cited_lines("1.1 Rent / Annex 1 / Annex 2 / 2.1 Plan")
+    == "1.1 | Annex 1 | Annex 2 | Annex 2, 2.1"
+  expect cited_lines("1. Rent / Exhibit A / Exhibit B") == "1 | Exhibit A | Exhibit B"
+  expect cited_lines("1. Rent / Exhibit A / 3. Plan") == "1 | Exhibit A | Exhibit A, 3!"
+}
+
+test "a list may come before its clause's first subclause" {
+  expect cited_lines("1. Rent / 2. Papers / Exhibit A / Exhibit B / 2.1 Plan") == "1 | 2!! | 2.1"
+}
+
+test "a list may name the open exhibit, and the ones after it" {
+  expect cited_lines("Exhibit A / 1. Papers / Exhibit A / Exhibit B / 2. Term")
+    == "Exhibit A | Exhibit A, 1!! | Exhibit A, 2"
+}
+
+test "a run of headings goes on after a gap, or after a reference to the open one" {
+  expect cited_lines("Annex 1 / 1. Plan / Annex 3 / 2. Term")
+    == "Annex 1 | Annex 1, 1 | Annex 3! | Annex 3, 2"
+  expect cited_lines("Annex 1 / 1. Plan / Annex 1 (Plan) applies. / Annex 2 / 2. Term")
+    == "Annex 1 | Annex 1, 1! | Annex 2 | Annex 2, 2"
+}
+
+test "a marker that turns out to be text doesn't decide" {
+  stray = each("10 Downing Street", "1 High Street", "J. Smith")
+  expect cited_lines("1.1 Papers / Exhibit A / {stray} / 1.2 Term") == "1.1!! | 1.2"
+  expect cited_lines("1. Rent / Annex 1 / 2 High Street / 1. Plan") == "1 | Annex 1! | Annex 1, 1"
+}
+
+test "a schedule's own bare numbers do, even with an address among them" {
+  expect cited_lines("1 Rent / 1.1 Tax / Annex 1 / 1 Plan / 10 High Street / 2 Access")
+    == "1 | 1.1 | Annex 1 | Annex 1, 1! | Annex 1, 2"
+}
+
+test "a list that's longer than the lookahead is taken for headings, which are all uncertain" {
+  lines = "1.1 Papers / Exhibit A / Exhibit B / 1.2 Term"
+  expect cited_lines(lines, 2) == "1.1!! | 1.2"
+  expect cited_lines(lines, each(0, 1)) == "1.1 | Exhibit A? | Exhibit B? | Exhibit B, 1.2?"
+}
+
+test "a list is uncertain if the lookahead ends at a label that's doubtful" {
+  lines = "1. Papers / Exhibit A / 2 Term / 2.1 A year."
+  expect cited_lines(lines, 2) == "1! | 2 | 2.1"
+  expect cited_lines(lines, 1) == "1?! | 2 | 2.1"
+}
+
+test "a heading that can't be in a list needs no lookahead" {
+  expect cited_lines("Annex 1 / 1. Plan / Annex 2 / 2. Term", 0)
+    == "Annex 1 | Annex 1, 1 | Annex 2 | Annex 2, 2"
+}
