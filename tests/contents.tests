@@ -1,6 +1,6 @@
 // Where a table of contents ends.
 
-import ./helpers { cited, starts }
+import ./helpers { cited, outline, shown, starts }
 
 test "the parties after a table of contents are clauses" {
   lines: List<Text> = [
@@ -21,4 +21,43 @@ test "the parties after a table of contents are clauses" {
 
   expect cited(lines) == "- | (1) | (2) | (A) | 1 | 2"
   expect starts(lines) == [1, 7, 8, 10, 12, 13]
+}
+
+fn lines_of(text: Str) -> List<Text> { text.split('/').map(line => copy line) }
+
+// In these a / ends a line, and a # stands for a page number, if the table has them.
+const entries: List<Text> = [
+  "2. Charges#",
+  "2.1 Fees#/(a) Rates#",
+  "3. Loans#/(1) Amount#/(2) Interest#",
+  "4. Tax#/(A) Returns#",
+  "5. Relationship of the/Parties#/6. Notices#",
+  "SCHEDULES/Schedule 1 Services#/Part 1 Scope#",
+  "Background#/7. Term#",
+  "/1//Clause Page/8. Law#",
+]
+
+const openings: List<Text> = [
+  "This agreement is dated 4 March 2027/Parties/(1) ALPHA LIMITED/(2) BETA PLC",
+  "BETWEEN://(1) ALPHA LIMITED of Unit 4/(2) BETA PLC of Unit 5",
+  "This deed is made between/1) Ann/2) Bo",
+  "/(1) Ann/(2) Bo/BACKGROUND/(A) A lease.",
+  "(1) ALPHA LIMITED of 1 High Street, London (Supplier)/(2) BETA PLC",
+  "Dated 4 March 2027/(A) A lease./(B) A loan.",
+  "RECITALS/A. A lease./B. A loan./NOW, THEREFORE, they agree:",
+  "",
+]
+
+type Picks = List<u8> where it.size <= 6
+
+test "a table of contents adds no clause, and hides none" (picks: Picks) {
+  page = each("", " 3", "\t12", ".....104")
+  table_text = picks.map(pick => "/{entries[Int(pick) % entries.size]}").join("")
+  contents = lines_of("CONTENTS/1. Interpretation#{table_text}".replace("#", page))
+  body = lines_of("{openings[each(0..openings.size)]}/1. Interpretation/2. Charges")
+
+  with_table = outline(contents + body).filter(piece => not piece.path.is_empty())
+  without = outline(body).filter(piece => not piece.path.is_empty())
+  expect with_table.map(shown) == without.map(shown)
+  expect with_table.map(piece => piece.text) == without.map(piece => piece.text)
 }
