@@ -24,8 +24,12 @@ Labels
 - A label starts a line. A list's first item may also follow its parent's label or caption, as in
   "2.1 Loans. (a) The". No other item inside a line is a clause.
 - Inserted numbers (2A), labels such as Exhibit A-1, and labels behind a bullet or a border are text.
-- A table of contents is text. It runs from the first "Contents" title to a full sentence, or to where
-  its first entry comes again. A line with dots that lead to a page number is text anywhere.
+- A table of contents is text. It runs from the first "Contents" title to a full sentence, to where
+  its first entry comes again, or to the first party or recital. A page's own number doesn't end it.
+  A line with dots that lead to a page number is text anywhere.
+- The first party or recital is a (1) or (A) with no page number, unless it's under 50 bytes and
+  straight under an entry that has none either. After a line such as "Parties", "BETWEEN:" or
+  "RECITALS", it's any (1) or (A), or the first item of any other list if it has no page number.
 
 References
 - A marker is text, with no warning, where the words make that plain: "under clause / 4.2", "thirty /

@@ -1,33 +1,89 @@
 // Recognizes the table of contents, whose entries look just like the labels that they list.
 
-import ./marker
+import ./marker { Marker }
+import ./wording
 
 pub type Contents =
   | ahead
-  // With the marker of its first entry, in lower case, once there's been one.
-  | inside(Text?)
+  | inside(Table)
   // Only the first title counts, since "Table of Contents" is also a common page header.
   | behind
+
+pub type Table {
+  // The marker of its first entry, in lower case, once there's been one.
+  first: Text? = none,
+  has_entry: Bool = false,
+  above: Above = :other,
+}
+
+// What's above the next line of a table.
+type Above =
+  // A line such as "Parties" or "RECITALS".
+  | introduction
+  // An entry with no page number, so its subentries needn't have one either.
+  | unpaged_entry
+  | other
 
 // A full sentence of this many bytes is longer than an entry.
 const shortest_prose = 50
 
 // Takes the next line, trimmed, and returns whether it's in a table of contents.
 pub fn Contents.includes(edit self, text: Str) -> Bool {
-  match self {
-    :ahead => if is_title(text) { self = :inside(none) }
-    :inside(first) => {
-      label = marker.parse(text).map(found => found.text.trim_suffix(".").lower_ascii())
-      if is_prose(text) or (label is not none and label == first) {
-        self = :behind
-      } else if first is none {
-        self = :inside(label)
-      }
-    }
+  match edit self {
+    :ahead => if is_title(text) { self = :inside(Table {}) }
+    :inside(open) => if not open.takes(text) { self = :behind }
     :behind => {}
   }
 
   self is :inside(_) or leads_to_page_number(text)
+}
+
+// Takes the next line, and returns false if the table ended before it.
+fn Table.takes(edit self, text: Str) -> Bool {
+  // A page's own number isn't the first entry coming again.
+  if @has_entry and wording.is_break(text) {
+    if text.is_empty() and @above is :unpaged_entry { @above = :other }
+    return true
+  }
+
+  found = marker.parse(text)
+  label = found.map(each => each.text.trim_suffix(".").lower_ascii())
+  if is_prose(text) or (label is not none and label == @first) { return false }
+  if @has_entry and found is some(item) and @opens_contract(item, text) { return false }
+
+  if @first is none { @first = label }
+  is_paged = ends_with_page_number(text[found?.text.size else 0..])
+  if (found is not none or is_paged) and not wording.is_break(text) { @has_entry = true }
+  @above = if wording.introduces_opening(text) {
+    :introduction
+  } else if found is not none and not is_paged {
+    :unpaged_entry
+  } else {
+    :other
+  }
+
+  true
+}
+
+// Whether the line is the first party or recital, and not an entry.
+fn Table.opens_contract(self, found: Marker, text: Str) -> Bool {
+  first = found.readings.first_where(reading => reading.numbers() == [1]) else return false
+  if found.has_word() { return false }
+
+  is_paged = ends_with_page_number(text)
+  match @above {
+    :introduction => first.style.is_opening() or not is_paged
+    :unpaged_entry => first.style.is_opening() and not is_paged and text.size >= shortest_prose
+    :other => first.style.is_opening() and not is_paged
+  }
+}
+
+// A longer number is a year or the like.
+const max_page_digits = 3
+
+fn ends_with_page_number(text: Str) -> Bool {
+  before = text.trim_end_chars(digits)
+  1 <= text.size - before.size <= max_page_digits and not before.trim().is_empty()
 }
 
 fn is_title(text: Str) -> Bool {

@@ -26,6 +26,11 @@ pub fn Division.numbers_its_clauses(self) -> Bool { @rank >= Division.article.ra
 // What all the labels of one list have in common.
 pub data Style { form: Form, numbering: Numbering }
 
+// Whether it's the usual style of the parties, (1), or of the recitals, (A).
+pub fn Style.is_opening(self) -> Bool {
+  @form is :brackets and @numbering is :digits | :upper_letters
+}
+
 // One way to understand a marker.
 pub data Reading {
   style: Style,

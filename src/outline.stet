@@ -172,9 +172,7 @@ fn Outline.as_first_term(self, marker: Marker) -> Placement? {
   if marker.follows_divider or reading.style != whole_number or reading.number > 1 { return none }
 
   depth = try @opening_list()
-  style = @levels[depth].style
-  is_opening = style.form is :brackets and style.numbering is :digits | :upper_letters
-  if is_opening { first_item(depth, reading, 0) } else { none }
+  if @levels[depth].style.is_opening() { first_item(depth, reading, 0) } else { none }
 }
 
 // Deep contracts run out of styles and use one a second time, as in (a)(i)(A)(1)(a). Straight under

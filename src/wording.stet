@@ -190,6 +190,14 @@ pub fn is_divider(text: Str) -> Bool {
     )
 }
 
+// Whether the parties or the recitals may be listed after this line.
+pub fn introduces_opening(text: Str) -> Bool {
+  title = text.trim_suffix(":").lower_ascii()
+  title[..] is "parties" | "the parties"
+    or split_last_word(title).1 == "between"
+    or is_divider(text)
+}
+
 const months =
   word_set("january february march april may june july august september october november december")
 

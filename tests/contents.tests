@@ -61,3 +61,11 @@ test "a table of contents adds no clause, and hides none" (picks: Picks) {
   expect with_table.map(shown) == without.map(shown)
   expect with_table.map(piece => piece.text) == without.map(piece => piece.text)
 }
+
+test "a table's first entry may itself be (1)" {
+  expect starts(lines_of("CONTENTS/Clause/(1) Rent/(2) Term/(1) Rent/(2) Term")) == [1, 5, 6]
+}
+
+test "a table's entries needn't have labels" {
+  expect cited(lines_of("CONTENTS/Rent 1/Term 2/(1) Ann/(2) Bo")) == "- | (1) | (2)"
+}
