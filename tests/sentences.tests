@@ -23,3 +23,68 @@ test "neither such a list nor a reference hides the clauses around it, or a gap 
   expect cited(lines) == "1 | 1(a) | 1(b) | 1(d)!"
   expect warned(lines) == ["line 4: (d) skips a number after (b)"]
 }
+
+const numberings: List<Text> = [
+  "(i) (ii) (iii) (iv) (v) (vi)",
+  "(A) (B) (C) (D) (E) (F)",
+  "(1) (2) (3) (4) (5) (6)",
+  "a) b) c) d) e) f)",
+  "(x) (y) (z)",
+]
+
+// Each is short enough that a line which starts with an item has the next one too.
+const items: List<Text> = [
+  "no Default exists",
+  "notice was given",
+  "it is in U.S. Dollars",
+  "it is under clause (c)",
+  "two (2) days pass",
+  "(q) above applies",
+]
+
+data Inline { numbering: u8, picks: List<u8>, has_semicolons: Bool, padding: u8 }
+  where picks.size >= 2
+
+type Lists = List<Inline> where it.size <= 4
+
+fn sentence(list: Inline) -> Text {
+  labels = numberings[Int(list.numbering) % numberings.size].words().list()
+  listed = List.filled_by(
+    min(labels.size, list.picks.size),
+    at => "{labels[at]} {items[Int(list.picks[at]) % items.size]}",
+  )
+
+  joint = if list.has_semicolons { "; " } else { ", and " }
+  "The Borrower may {"re".repeat(list.padding % 30)}borrow Loans, provided that {listed.join(joint)}."
+}
+
+fn wrapped(text: Str, width: Size) -> List<Text> {
+  var lines = List<Text>()
+  for word in text.words() {
+    if lines.last() is some(last) and last.size + 1 + word.size <= width {
+      lines[lines.size - 1] += " {word}"
+    } else {
+      lines.push(word)
+    }
+  }
+
+  lines
+}
+
+test "at any width, the lists inside sentences add no clause and hide none" (
+  lists: Lists,
+  extra: u8,
+) {
+  is_double_spaced = each(false, true)
+  var lines: List<Text> = ["1. Loans"], citations: List<Text> = ["1"]
+  for at, list in lists {
+    label = ["(a)", "(b)", "(c)", "(d)"][at]
+    citations.push("1{label}")
+    for line in wrapped("{label} {sentence(list)}", 100 + extra % 40) {
+      lines.push(line)
+      if is_double_spaced { lines.push("") }
+    }
+  }
+
+  expect cited(lines) == citations.join(" | ")
+}
