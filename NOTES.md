@@ -47,6 +47,17 @@ References
 - An initial (J. Smith), or a marker after a semicolon, stays in the text with a warning if it would
   be the only item of a list that starts late.
 
+Lists inside a sentence
+- A marker in mid-sentence is text, with no warning, if the item just before it stands as text inside
+  a line of the same sentence, or the item just after it stands later on its own line. The next item
+  of an open list of clauses is never text for this reason.
+- A marker after a semicolon is in mid-sentence. So is one after an unpunctuated line that has 50
+  bytes or more, or has an item inside it. One after a colon isn't, and begins afresh.
+- An item is written like (ii) or ii). A reference isn't one: "clause (ii)", "clauses (a) and (c)",
+  "4.2(b)", "(b) above", "two (2)". An (i) that's followed by (ii) isn't the item before (j).
+- An item that's text at the start of a line counts for the next one too, unless its list began as
+  clauses, as where (a) and (b) share a line and (c) and (d) each start one.
+
 Lists of exhibits
 - Lines that name an exhibit, schedule, annex, appendix or attachment stay in their clause, each with
   a warning, if the first other label after them is the next number of a list that was open before

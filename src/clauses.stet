@@ -51,19 +51,20 @@ fn Clauses.apply(edit self, decision: Decision) {
   sighting = @sightings.pop_front() else panic("the search makes one decision for each marker")
   match decision.placement {
     some(placement) => @start_clause(sighting, placement, decision.is_forced)
-    none => @keep_as_text(sighting, decision.is_forced)
+    none => @keep_as_text(sighting, decision)
   }
 }
 
-fn Clauses.keep_as_text(edit self, sighting: Sighting, is_forced: Bool) {
+fn Clauses.keep_as_text(edit self, sighting: Sighting, decision: Decision) {
   edit growing = @pieces[@pieces.size - 1]
+  if decision.is_forced { growing.is_uncertain = true }
+  if decision.is_in_sentence { return }
+
   growing.warnings.push(Warning {
     line: sighting.line,
     label: sighting.text,
     problem: :read_as_text,
   })
-
-  if is_forced { growing.is_uncertain = true }
 }
 
 fn Clauses.start_clause(edit self, sighting: Sighting, placement: Placement, is_forced: Bool) {

@@ -4,6 +4,7 @@
 import unicode
 import ./contents { Contents }
 import ./marker { Division, Marker, Reading, Standing }
+import ./sentence { Inline, Sentence }
 import ./wording { Ending }
 
 // What the lines so far say about the next one.
@@ -12,6 +13,7 @@ pub type Cues {
   above: Above = Above {},
   // The line before a break, if the break came in the middle of its sentence.
   interrupted: Above? = none,
+  sentence: Sentence = Sentence.new(),
   // Whether the latest line that isn't blank announces a list.
   announces_list: Bool = false,
   // Whether a definition without a label has begun. Its list isn't a sublist of the latest clause.
@@ -28,6 +30,7 @@ data Above {
   readings: List<Reading> = [],
   // Whether it's long enough to have ended only because it was full.
   is_full: Bool = false,
+  stops_mid_sentence: Bool = false,
 }
 
 pub fn Cues.new() -> Cues { Cues {} }
@@ -50,28 +53,53 @@ pub fn Cues.read(edit self, line: Str) -> List<Found> {
     }
   }
 
-  @remember(whole, found, unicode.trim(rest))
-  found
-}
-
-// `text` is what follows the line's markers.
-fn Cues.remember(edit self, line: Str, found: [Found], text: Str) {
-  if not wording.is_break(line) {
+  text = unicode.trim(rest)
+  inside = @sentence.items_in(whole, text)
+  if not wording.is_break(whole) {
+    @follow_sentence(edit found, inside)
+    @sentence.take_line(whole, text, inside)
     @interrupted = none
-  } else if @above.is_full and @above.ending is not :closed {
+  } else if @above.is_full and @above.stops_mid_sentence {
     @interrupted = @above
   }
 
+  @remember(whole, found, text, has_items: not inside.is_empty())
+  found
+}
+
+// Marks the line's markers if they're in a list inside a sentence.
+fn Cues.follow_sentence(edit self, edit found: [Found], inside: [Inline]) {
+  if found.is_empty() { return }
+  if not @above.stops_mid_sentence and @interrupted is none { return @sentence.end() }
+
+  found[0].marker.text_unless_open = @sentence.take_marker(found[0].marker, inside)
+  if found[0].marker.text_unless_open.is_empty() { return }
+
+  // If the (ii) of "(ii)(A) the" is text, so is the (A).
+  for at in 1..found.size {
+    found[at].marker.text_unless_open = copy found[at - 1].marker.readings
+    @sentence.add(found[at].marker.readings, starts_line: false)
+  }
+}
+
+// `text` is what follows the line's markers.
+fn Cues.remember(edit self, line: Str, found: [Found], text: Str, has_items: Bool) {
   if found.last() is some(last) {
     is_alone = last.marker.standing is :doubtful and not last.marker.follows_same_division
     @division = if is_alone { none } else { last.marker.readings[0].division() }
   }
 
   has_label = not found.is_empty()
+  ending = wording.ending(text, has_label)
+  is_full = line.size >= wording.narrowest_wrap
+
+  // A short line without punctuation is a title, unless there's a list inside it.
+  is_unfinished = (is_full or has_items) and wording.ends_with_word(text)
   @above = Above {
-    ending: wording.ending(text, has_label),
+    ending,
     readings: found.flat_map(each => each.marker.readings),
-    is_full: line.size >= wording.narrowest_wrap,
+    is_full,
+    stops_mid_sentence: ending is not :closed or is_unfinished,
   }
 
   if has_label or not text.is_empty() { @announces_list = wording.announces_list(text) }
@@ -179,9 +207,5 @@ const sibling_reach = 3
 
 // Whether the marker looks like a later item of the list on the line above.
 fn Above.is_sibling(self, found: Marker) -> Bool {
-  @readings.any(above => found.readings.any(reading => {
-    reading.style == above.style
-      and reading.prefix == above.prefix
-      and 0 <= reading.number - above.number <= sibling_reach
-  }))
+  @readings.any(above => found.readings.any(reading => reading.is_within(above, sibling_reach)))
 }

@@ -41,6 +41,13 @@ pub data Reading {
 
 pub fn Reading.numbers(self) -> List<Int> { @prefix + [@number] }
 
+pub fn Reading.moved(self, steps: Int) -> Reading { Reading { ..self, number: @number + steps } }
+
+// Whether it's in the same list as an earlier reading, and at most `reach` numbers further on.
+pub fn Reading.is_within(self, earlier: Reading, reach: Int) -> Bool {
+  @style == earlier.style and @prefix == earlier.prefix and 0 <= @number - earlier.number <= reach
+}
+
 pub fn Reading.division(self) -> Division? {
   if @style.form is :heading(division) { division } else { none }
 }
@@ -64,6 +71,9 @@ pub data Marker {
   follows_divider: Bool = false,
   // Whether the marker before it begins with the same word, as "Exhibit A" does before "Exhibit B".
   follows_same_division: Bool = false,
+  // If this isn't empty, the marker belongs to a list inside a sentence. It's plain text, unless an
+  // open list of clauses is at one of these.
+  text_unless_open: List<Reading> = [],
 }
 
 pub fn Marker.names_exhibit(self) -> Bool { @readings[0].is_exhibit() }
@@ -82,7 +92,7 @@ pub type Standing =
   // A label only if it fits the numbering.
   | doubtful
 
-const alphanumeric = ascii_set_where(c => c is '0'..='9' | 'a'..='z' | 'A'..='Z')
+pub const alphanumeric = ascii_set_where(c => c is '0'..='9' | 'a'..='z' | 'A'..='Z')
 const digit_or_dot = ascii_set("0123456789.")
 
 // Returns the marker that the text begins with.

@@ -71,6 +71,12 @@ pub fn Outline.due_place(self, marker: Marker) -> Placement? {
 
 pub fn Outline.is_due(self, marker: Marker) -> Bool { @due_place(marker) is not none }
 
+// Whether the marker is just an item of a list inside a sentence.
+pub fn Outline.is_in_sentence(self, marker: Marker) -> Bool {
+  not marker.text_unless_open.is_empty()
+    and not @levels.any(level => marker.text_unless_open.has(level))
+}
+
 fn Outline.place(edit self, placement: Placement) {
   require placement.depth <= @levels.size
 

@@ -10,6 +10,8 @@ pub data Decision {
   placement: Placement?,
   // Whether a limit forced the choice while a later label could still have changed it.
   is_forced: Bool,
+  // Whether it's text because it's in a list inside a sentence, which needs no warning.
+  is_in_sentence: Bool = false,
 }
 
 // One way for an outline to take a marker. A move without a placement passes over it.
@@ -108,6 +110,7 @@ fn Search.searched(self) -> Size { @candidates[0].moves.size }
 fn Search.settle_oldest(edit self, is_guess: Bool) -> Decision {
   var decision = decide_oldest(@candidates)
   marker = @waiting.remove(0)
+  decision.is_in_sentence = @settled.is_in_sentence(marker)
   @settled.apply(marker, decision.placement)
 
   if decision.is_forced or is_guess {
@@ -176,7 +179,7 @@ fn Candidate.after(self, marker: Marker, move: Move) -> Candidate {
 }
 
 fn moves(outline: Outline, marker: Marker, later: [Marker]) -> List<Move> {
-  if exhibits.verdict(outline, marker, later).is_listed {
+  if outline.is_in_sentence(marker) or exhibits.verdict(outline, marker, later).is_listed {
     return [Move { placement: none, is_flawed: false, cost: 0 }]
   }
 

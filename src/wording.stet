@@ -89,11 +89,37 @@ pub fn repeats_number(before: Ending, reading: Reading) -> Bool {
     and before == :number_word(reading.number)
 }
 
+// Whether a marker that follows this text inside a line is a reference, as it is after "clause" and
+// "Section 4.2", or repeats a number.
+pub fn leads_to_reference(text: Str, reading: Reading) -> Bool {
+  (start, last) = split_last_word(text)
+  if last.bytes.last() is some('0'..='9') { return ending(start, false) is :citing | :citable }
+
+  before = ending(text, false)
+  before is :citing | :citable or repeats_number(before, reading)
+}
+
+// Returns what follows the last full stop, if there is one. A full stop ends the text or comes
+// before a capital, and isn't part of a word such as "U.S.".
+pub fn last_sentence(text: Str) -> Str? {
+  var end = text.size
+  loop {
+    end = try text[..end].bytes.find_last('.')
+    is_abbreviation = text.get(end - 2) is some('.') and text[end - 1].is_letter()
+    (_, after) = unicode.split_prefix_where(text[end + 1..], is_closing)
+    next = marker.skip_spaces(after)
+    starts_sentence = next.size < after.size and next.get(0) is some('A'..='Z')
+    if not is_abbreviation and (next.is_empty() or starts_sentence) { return next }
+  }
+}
+
 fn is_title_like(text: Str, has_label: Bool) -> Bool {
   text.size < narrowest_wrap
     and text.get(0) is some('A'..='Z')
     and (has_label or text == text.upper_ascii())
 }
+
+pub fn ends_with_word(text: Str) -> Bool { last_mark(text) is some(mark) and is_word_char(mark) }
 
 fn is_word_char(char: Char) -> Bool { char.is_digit() or char == '%' or unicode.is_letter(char) }
 
@@ -102,9 +128,11 @@ fn last_mark(text: Str) -> Char? {
   var rest = text
   loop {
     char = try rest.next_back()
-    if char is not '"' | '\'' | '”' | '’' | ')' | ']' { return char }
+    if not is_closing(char) { return char }
   }
 }
+
+fn is_closing(char: Char) -> Bool { char is '"' | '\'' | '”' | '’' | ')' | ']' }
 
 fn split_last_word(text: Str) -> (Str, Str) {
   var start = text

@@ -1,7 +1,7 @@
 // Lists of exhibits inside a clause, and the headings that look just like them.
 
 import ../outliner { Options }
-import ./helpers { cited, outline, starts, warned }
+import ./helpers { cited, cited_lines, outline, starts, warned }
 
 const listing: List<Text> = [
   "1. Documents",
@@ -77,11 +77,6 @@ test "lists of exhibits add warnings and nothing else, unless a piece is marked 
     if hurried[at..].first_items(2).any(near => near.is_uncertain) { break }
     expect piece == pieces[at]
   }
-}
-
-// Outlines lines that are separated by slashes.
-fn cited_lines(lines: Str, lookahead: Size = 32) -> Text {
-  cited(lines.split('/').map(line => copy line.trim()), Options { lookahead })
 }
 
 test "they're headings if the label after them could also start a list, or there's none" {

@@ -17,6 +17,11 @@ pub fn cited(lines: [Text], options: Options = Options {}) -> Text {
   outline(lines, options).map(shown).join(" | ")
 }
 
+// Outlines lines that are separated by slashes.
+pub fn cited_lines(lines: Str, lookahead: Size = 32) -> Text {
+  cited(lines.split('/').map(line => copy line.trim()), Options { lookahead })
+}
+
 pub fn shown(piece: Piece) -> Text {
   citation: Text = if piece.path.is_empty() { "-" } else { piece.citation() }
   citation + "?".repeat(Int(piece.is_uncertain)) + "!".repeat(piece.warnings.size)

@@ -1,6 +1,6 @@
 // Lists that run on inside a sentence.
 
-import ./helpers { cited, warned }
+import ./helpers { cited, cited_lines, warned }
 
 test "a list inside a sentence is text, though two of its items start lines" {
   expect cited([
@@ -87,4 +87,65 @@ test "at any width, the lists inside sentences add no clause and hide none" (
   }
 
   expect cited(lines) == citations.join(" | ")
+}
+
+test "a reference isn't an item, even if it's split over two lines" {
+  reference = each(
+    "clause (c) only",
+    "(c) above",
+    "4.2(c) only",
+    "Section 4.2 (c) only",
+    "clauses (a), (b) and (c) only",
+    "clauses (a) / and (c) only",
+    "clause / (c) only",
+  )
+
+  expect cited_lines("(a) Rent; / (b) tax under {reference}; / (d) fees.") == "(a) | (b) | (d)!"
+}
+
+test "nor is a repeated number, or a bracket that closes another" {
+  expect cited_lines("(1) Rent for two (2) years; / (3) fees.") == "(1) | (3)!"
+  expect cited_lines("1) Rent (at level 2) each year; / 3) fees.") == "1) | 3)!"
+}
+
+test "the items of an earlier sentence don't count" {
+  end = each(". It is due,", ".” It is due,", ". / It is due,")
+  expect cited_lines("1. Pay (i) rent and (ii) tax{end} / (iii) fees.") == "1!"
+  expect cited_lines("1. Pay (i) rent and (ii) tax in U.S. Dollars, / (iii) fees.") == "1"
+}
+
+test "a real list may follow one that's inside the sentence" {
+  lead = "1. Apart from (i) rent and (ii) tax, pay"
+  expect cited_lines("{lead} in / (i) gas, / (ii) water.") == "1 | 1(i) | 1(ii)"
+  expect cited_lines("{lead}: / (i) gas, / (iii) water.") == "1 | 1(i) | 1(iii)!"
+}
+
+test "the next item of an open list is a clause, whatever is beside it" {
+  expect cited_lines("(a) Rent, and (a) tax; / (b) gas, and (c) oil; / (c) fees.")
+    == "(a) | (b) | (c)"
+}
+
+test "an (i) that's followed by (ii) isn't a letter" {
+  expect cited_lines("(h) Pay (i) rent and (ii) tax; / (j) fees.") == "(h)! | (j)!"
+}
+
+test "items that each start a line stay text, unless their list began as clauses" {
+  expect cited_lines("(a) If (i) rent, (ii) tax, / (iii) gas and / (iv) oil.") == "(a)"
+  expect cited_lines("(a) Rent; (b) tax; / (c) gas; / (d) oil; / (e) fees.") == "(a) | (d)! | (e)"
+}
+
+test "the sublist of an item is text with it" {
+  expect cited_lines("(a) If (i) rent; / (ii)(A) tax or / (B) gas.") == "(a)"
+}
+
+test "an item in a list of exhibits isn't the label after it" {
+  expect cited_lines("1. Papers / Exhibit A Fees for rent, / (i) gas, (ii) oil; / 2. Term")
+    == "1! | 2"
+}
+
+test "a line without punctuation stops in mid-sentence, unless it could be a title" {
+  expect cited_lines("1. If (i) it rains or (ii) it snows / (iii) it hails.") == "1"
+  expect cited_lines("1. The Borrower may reborrow Loans, provided always / (i) A or (ii) B.")
+    == "1"
+  expect cited_lines("1. Loans / (i) A or (ii) B.") == "1 | 1(i)"
 }

@@ -5,7 +5,7 @@ import ../src/piece { Piece }
 
 const fragments: List<Text> = split(
   "\n(a) |\n(b) |\n(h) |\n(i) |\n(ii) |\n(aa) |\n(A) |\n(1) |\n1. |\n2. |\n2 Rent|\n1.1 |\n2.1 |"
-    + "\n2.1.1 |\nI. |\nArticle II |\nPart B |\nSchedule 2.1 |\nExhibit A |\n§ 1 |(a) |(i)|Text.|these:|it; and|"
+    + "\n2.1.1 |\nI. |\nArticle II |\nPart B |\nSchedule 2.1 |\nExhibit A |\n§ 1 |(a) |(i)| (ii) |Text.|these:|it; and|"
     + "or|under clause|in|above|€|\u{a0}|\r|\r\n|\n|\nRECITALS|\nContents|\n“Rent” means:"
 )
 
