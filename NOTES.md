@@ -1,13 +1,10 @@
 # Notes
 
 ## Open questions about the spec
-- **What does the lookahead count?** Here it counts labels, including doubtful ones, and not lines or
-  bytes, since only a label can settle another one.
-- **Is a tie uncertain?** Sometimes the numbering is unbroken either way and no later label can
-  tell, as when (h) and (i) end a section. The lookahead limit didn't force that choice, so it isn't
-  marked uncertain. The label continues the innermost list that it can, or after a colon starts one.
-- **Is a list that starts again a repeat?** Definitions without labels often each have their own (a)
-  and (b). Those get the same paths, so each new (a) gets a warning.
+- **Can a later gap make a listed exhibit a heading after all?** Here it can't. A line that stays in
+  its clause is text, as a reference is, and rule 3 only compares outlines of the labels that are
+  left. So in "2., Schedule 1, 3., Schedule 2, 1.", Schedule 1 is text and Schedule 2 starts late, and
+  each gets a warning.
 
 ## Rules that must always hold
 1. Joining the pieces gives back my text exactly, however I split it into chunks.
@@ -19,6 +16,12 @@
 7. A page break in mid-sentence never turns a plain reference into a clause.
 
 ## Other rules
+Choices
+- The lookahead counts labels, including doubtful ones, and not lines or bytes.
+- A tie that no later label can settle, as when (h) and (i) end a section, isn't uncertain. The label
+  continues the innermost list that it can, or after a colon starts one.
+- A list that starts again gets a warning, as each unlabelled definition's (a) does.
+
 Labels
 - A line ends with LF, CR LF or CR. Indentation is ignored, and belongs to the label's piece.
 - A label starts a line. A list's first item may also follow its parent's label or caption, as in
