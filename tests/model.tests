@@ -35,10 +35,15 @@ fn unbroken_paths(path: [Item]) -> List<List<Item>> {
   paths
 }
 
-fn can_stay_unbroken(path: [Item], labels: [Text]) -> Bool {
-  labels.is_empty() or unbroken_paths(path).any(next => {
-    label_of(next[next.size - 1]) == labels[0] and can_stay_unbroken(next, labels[1..])
-  })
+// Returns every path that unbroken numbering could be at after these labels.
+fn unbroken_ends(path: [Item], labels: [Text]) -> Set<List<Item>> {
+  var ends = Set.of([copy path])
+  for label in labels {
+    nexts = ends.keys().flat_map(end => unbroken_paths(end))
+    ends = Set.of(nexts.filter(next => label_of(next[next.size - 1]) == label))
+  }
+
+  ends
 }
 
 fn path_of(piece: Piece) -> List<Item> {
@@ -74,8 +79,16 @@ fn expect_agreement(labels: [Text], lookahead: Size) {
 
     // If the numbering could stay unbroken through the lookahead, this choice lets it.
     window = labels[at..].first_items(lookahead + 1)
-    if can_stay_unbroken(before, window) {
-      expect piece.warnings.is_empty() and can_stay_unbroken(path, window[1..])
+    possible = unbroken_ends(before, window)
+    still_possible = unbroken_ends(path, window[1..])
+    if not possible.is_empty() {
+      expect piece.warnings.is_empty() and not still_possible.is_empty()
+    }
+
+    // If the choice gave up an outline that a label beyond the lookahead could have needed, it's
+    // marked, however many were marked before it.
+    if window.size > lookahead and not still_possible.has_all(possible) {
+      expect piece.is_uncertain
     }
 
     // The limit changes nothing until it has marked a piece.
@@ -125,4 +138,11 @@ fn written(steps: [Step]) -> List<Text> {
 
 test "generated contracts agree with the model" (steps: Steps, lookahead: u8) {
   expect_agreement(written(steps), Int(lookahead) % 8)
+}
+
+test "each of several forced choices is marked" {
+  section: List<Text> = ["(g)", "(h)", "(i)", "(A)", "(B)", "(j)"]
+  labels = ["1."] + section + ["2."] + section + ["3."] + section
+  expect_agreement(labels, each(0, 1, 2))
+  expect outline(labels, 2).count(piece => piece.is_uncertain) == 9
 }
