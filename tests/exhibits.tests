@@ -1,6 +1,7 @@
 // Lists of exhibits inside a clause, and the headings that look just like them.
 
 import ../outliner { Options }
+import ./forced { expect_forced_choices_marked }
 import ./helpers { cited, cited_lines, outline, starts, warned }
 
 const listing: List<Text> = [
@@ -72,11 +73,14 @@ test "lists of exhibits add warnings and nothing else, unless a piece is marked 
 
   // The first piece that a short lookahead changes is marked, or else it's cut short by one that
   // is.
-  hurried = outline(listed, Options { lookahead: Int(lookahead) % 5 })
+  short = Options { lookahead: Int(lookahead) % 5 }
+  hurried = outline(listed, short)
   for at, piece in hurried {
     if hurried[at..].first_items(2).any(near => near.is_uncertain) { break }
     expect piece == pieces[at]
   }
+
+  expect_forced_choices_marked(listed.join("\n"), short)
 }
 
 test "they're headings if the label after them could also start a list, or there's none" {

@@ -1,7 +1,9 @@
 // Checks the rules that hold for any text at all.
 
+import random
 import ../outliner { Options, Outliner }
 import ../src/piece { Piece }
+import ./forced { expect_forced_choices_marked }
 
 const fragments: List<Text> = split(
   "\n(a) |\n(b) |\n(h) |\n(i) |\n(ii) |\n(aa) |\n(A) |\n(1) |\n1. |\n2. |\n2 Rent|\n1.1 |\n2.1 |"
@@ -50,6 +52,7 @@ fn expect_faithful(text: Str, options: Options) {
     expect parents.is_empty() or pieces[at - 1].path.first_items(parents.size) == parents
   }
 
+  expect_forced_choices_marked(text, options)
   if not pieces.any(piece => piece.is_uncertain) {
     expect pieces
       == outline(text, Options { lookahead: text.size, max_outlines: 100_000 }, text.size + 1)
@@ -65,3 +68,10 @@ test "jumbled contracts come back exactly, with their own labels, however they'r
 }
 
 test "so does any other text" (text: Text) { expect_faithful(text, Options {}) }
+
+// Generated lists are mostly short, and a later forced choice needs a long text.
+test "so do long ones, under tight limits" (seed: u64) {
+  var rng = random.new(seed)
+  text = text_of(List.filled_by(80, _ => u8(rng.below(fragments.size))))
+  expect_faithful(text, Options { lookahead: rng.below(5), max_outlines: each(2, 256) })
+}
