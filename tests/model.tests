@@ -2,60 +2,18 @@
 
 import ../outliner { Options, Outliner }
 import ../src/piece { Piece }
-
-type Style = number | letter | roman | capital
-data Item { style: Style, position: Size }
-
-fn labels_of(style: Style) -> List<Str> {
-  written = match style {
-    :number => "1. 2. 3. 4. 5. 6. 7. 8. 9."
-    :letter => "(a) (b) (c) (d) (e) (f) (g) (h) (i) (j) (k) (l) (m) (n) (o) (p) (q) (r) (s) (t) (u) (v) (w) (x) (y)"
-    :roman => "(i) (ii) (iii) (iv) (v) (vi) (vii) (viii) (ix) (x) (xi)"
-    :capital => "(A) (B) (C)"
-  }
-
-  written.words().list()
-}
-
-fn label_of(item: Item) -> Text? { copy try labels_of(item.style).get(item.position) }
-
-// Numbering is unbroken if each clause is the next of an open list, or the first of a new one.
-fn unbroken_paths(path: [Item]) -> List<List<Item>> {
-  var paths = List<List<Item>>()
-  for depth, item in path {
-    paths.push(path[..depth] + [Item { ..item, position: item.position + 1 }])
-  }
-
-  for style in Style.all {
-    if not path.any(item => item.style == style) {
-      paths.push(path + [Item { style, position: 0 }])
-    }
-  }
-
-  paths
-}
-
-// Returns every path that unbroken numbering could be at after these labels.
-fn unbroken_ends(path: [Item], labels: [Text]) -> Set<List<Item>> {
-  var ends = Set.of([copy path])
-  for label in labels {
-    nexts = ends.keys().flat_map(end => unbroken_paths(end))
-    ends = Set.of(nexts.filter(next => label_of(next[next.size - 1]) == label))
-  }
-
-  ends
-}
+import ./numbering { Item, Style, label_of, unbroken_ends, unbroken_paths }
 
 fn path_of(piece: Piece) -> List<Item> {
   piece.path.map(label => {
     style: Style = match label.numbering {
-      :digits => :number
+      :digits => if label.numbers.size == 1 { :number } else { :dotted }
       :lower_letters => :letter
       :lower_roman => :roman
       else => :capital
     }
 
-    Item { style, position: label.numbers[0] - 1 }
+    Item { style, numbers: label.numbers }
   })
 }
 
@@ -97,26 +55,37 @@ fn expect_agreement(labels: [Text], lookahead: Size) {
   }
 }
 
-const around_i: List<Text> = ["(h)", "(i)", "(ii)", "(iii)", "(j)", "(A)"]
+// Tries each run of four of the labels, after an opening.
+fn expect_runs_agree(opening: Str, labels: Str, lookaheads: [Size]) {
+  pool = labels.words().list()
+  for code in 0..pool.size.pow(4) {
+    run = List.filled_by(4, place => copy pool[code / pool.size.pow(place) % pool.size])
+    for lookahead in lookaheads {
+      expect_agreement(opening.words().map(label => copy label) + run, lookahead)
+    }
+  }
+}
 
 test "every run of four labels around (i) agrees with the model" {
   set_time_limit(120s)
-  for code in 0..around_i.size.pow(4) {
-    run = List.filled_by(4, place => copy around_i[code / around_i.size.pow(place) % around_i.size])
-    for lookahead in 0..3 { expect_agreement(["1.", "(g)"] + run, lookahead) }
-  }
+  expect_runs_agree("1. (g)", "(h) (i) (ii) (iii) (j) (A)", [0, 1, 2])
+}
+
+test "so does every run of four decimal labels" {
+  set_time_limit(120s)
+  expect_runs_agree("", "1. 2. 1.1 1.2 2.1 1.1.1 1.2.1 (A)", [0, 2])
 }
 
 // The long runs reach (i) and (v) as letters.
 type Step = go_on(u8) | run_of_three | run_of_seven | skip | repeat
 type Steps = List<Step> where it.size <= 20
 
-// Writes an unbroken outline that starts at 1., apart from the mistakes among its steps.
-fn written(steps: [Step]) -> List<Text> {
-  var path: List<Item> = [Item { style: :number, position: 0 }], labels: List<Text> = ["1."]
+// Writes an outline in these styles that's unbroken, apart from the mistakes among its steps.
+fn written(first: Item, styles: [Style], steps: [Step]) -> List<Text> {
+  var path: List<Item> = [first], labels = [first].filter_map(label_of)
   for step in steps {
     if step is :go_on(choice) {
-      paths = unbroken_paths(path)
+      paths = unbroken_paths(path).filter(next => styles.has(next[next.size - 1].style))
       path = copy paths[Int(choice) % paths.size]
     }
 
@@ -128,7 +97,7 @@ fn written(steps: [Step]) -> List<Text> {
     }
 
     for stride in strides {
-      path[path.size - 1].position += stride
+      path[path.size - 1] = path[path.size - 1].moved(stride)
       if label_of(path[path.size - 1]) is some(label) { labels.push(label) }
     }
   }
@@ -136,8 +105,15 @@ fn written(steps: [Step]) -> List<Text> {
   labels
 }
 
+const one = Item { style: :number, numbers: [1] }
+
 test "generated contracts agree with the model" (steps: Steps, lookahead: u8) {
-  expect_agreement(written(steps), Int(lookahead) % 8)
+  expect_agreement(written(one, [:number, :letter, :roman, :capital], steps), Int(lookahead) % 8)
+}
+
+test "so do those with decimal numbers" (steps: Steps, lookahead: u8) {
+  first = each(one, Item { style: :dotted, numbers: [1, 1] })
+  expect_agreement(written(first, Style.all, steps), Int(lookahead) % 8)
 }
 
 test "each of several forced choices is marked" {
