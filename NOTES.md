@@ -80,6 +80,7 @@ Nesting
   A heading closes whatever it can't be inside.
 - Numbers and headings may carry on under the next heading, as in Part A, 1, 2, Part B, 3.
 - 3.1 may follow 2.4 with no warning, unless there was a 2. or an Article II, and no successor to it.
+  A new part or schedule between them doesn't change that, unless its own number is 3.
 - 2.0 means 2. Schedule 4.2 is named after a clause, so it skips nothing.
 - Before the first numbered clause, a line such as "BACKGROUND" or "NOW, THEREFORE" ends the list of
   parties or recitals. Without one, 1. still ends a (1) or (A) list, unless that list goes on later.

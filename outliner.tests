@@ -135,6 +135,14 @@ test "but not with a gap, with letters, or with another article's number" {
   expect outline(contract(labels)).map(piece => piece.warnings.size) == [0, 0, 0, 1]
 }
 
+test "a new part doesn't hide a missing clause or article" {
+  expect warned(contract("Part_A 1. 2. 2.1 Part_B 3.1"))
+    == "line 6: 3.1 starts a list, so an earlier number is missing"
+  expect placed("Part_A 1.1 1.1.1 Part_B 1.2.1").ends_with("1.2.1!")
+  expect placed("Part_A Article_I Article_II 2.1 Part_B 3.1").ends_with("3.1!")
+  expect warned(contract("Part_A 1. 1.1 Part_B 1.2 Part_C 1.3")) == ""
+}
+
 test "(aa) follows (z), and anywhere else it starts a list" {
   expect placed("(z) (aa) (bb)") == "(z)! | (aa) | (bb)"
   expect placed("(a) (i) (aa) (bb) (ii)") == "(a) | (a)(i) | (a)(i)(aa) | (a)(i)(bb) | (a)(ii)"

@@ -9,7 +9,7 @@ fn Outline.as_decimal(self, reading: Reading) -> Placement? {
 
   if not is_dotted(reading) and reading.style != whole_number { return none }
 
-  (start, end) = @decimal_levels() else {
+  (start, end) = decimal_levels(@levels) else {
     return if is_dotted(reading) { @as_first_decimal(reading) } else { none }
   }
 
@@ -17,9 +17,7 @@ fn Outline.as_decimal(self, reading: Reading) -> Placement? {
 
   numbers = reading.numbers()
   open = @levels[start..end].map(level => level.numbers())
-  leaves_article =
-    start > 0 and is_article_of(@levels[start - 1], open[0]) and numbers[0] != open[0][0]
-  (kind, distance) = decimal_step(open, numbers, leaves_article)
+  (kind, distance) = decimal_step(open, numbers, leaves_article(@levels, start, numbers))
   Placement {
     depth: start + open.count(parent => is_parent(parent, numbers)),
     reading,
@@ -43,12 +41,15 @@ fn Outline.as_first_decimal(self, reading: Reading) -> Placement {
   first_item(depth, reading, counted.sum(past_first))
 }
 
-// 1.3 may follow 1.2 under Part B, but under Article II it's a mistake.
+// 1.3 may follow 1.2 under Part B, but under Article II it's a mistake. A label that would have
+// been a break without the heading, as 3.1 is after 2. and 2.4, is still one.
 fn Outline.carries_on_under(self, heading: Reading, numbers: [Int]) -> Bool {
   division = heading.division() else return false
-  previous = @paused.first_where(is_dotted) else return false
-  not division.numbers_its_clauses()
-    and decimal_step([previous.numbers()], numbers, false).0 is none
+  if division.numbers_its_clauses() or not @paused.any(is_dotted) { return false }
+
+  (start, end) = decimal_levels(@paused) else return false
+  closed = @paused[start..end].map(level => level.numbers())
+  decimal_step(closed, numbers, leaves_article(@paused, start, numbers)).0 is none
 }
 
 fn Outline.depth_under_headings(self) -> Size {
@@ -61,16 +62,19 @@ fn is_heading(level: Reading) -> Bool {
     or (level.style.form is :period and level.style.numbering is :upper_roman)
 }
 
-fn is_article_of(level: Reading, numbers: [Int]) -> Bool {
-  level.division() is some(division)
+// Whether the decimal labels from `start` on have their article's number, and these numbers don't.
+fn leaves_article(levels: [Reading], start: Size, numbers: [Int]) -> Bool {
+  heading = levels.get(start - 1) else return false
+  heading.division() is some(division)
     and division.numbers_its_clauses()
-    and level.number == numbers[0]
+    and heading.number == levels[start].numbers()[0]
+    and heading.number != numbers[0]
 }
 
 // Returns the range of levels that have the open decimal labels. They're always next to each other.
-fn Outline.decimal_levels(self) -> (Size, Size)? {
-  start = try @levels.find_where(level => level.style == whole_number or is_dotted(level))
-  (start, (@levels.find_last_where(is_dotted) else start) + 1)
+fn decimal_levels(levels: [Reading]) -> (Size, Size)? {
+  start = try levels.find_where(level => level.style == whole_number or is_dotted(level))
+  (start, (levels.find_last_where(is_dotted) else start) + 1)
 }
 
 fn is_dotted(level: Reading) -> Bool { level.style.form is :dotted }
@@ -81,7 +85,7 @@ fn is_parent(parent: [Int], numbers: [Int]) -> Bool {
 
 // Returns how the numbers break from the open labels' numbers, if they do, and by how much. They're
 // unbroken if one of them goes up by one, and those after it start again.
-fn decimal_step(open: [List<Int>], numbers: [Int], leaves_article: Bool) -> (Break?, Int) {
+fn decimal_step(open: [List<Int>], numbers: [Int], is_outside_article: Bool) -> (Break?, Int) {
   if open.any(earlier => earlier == numbers) { return (:repeated, 1) }
 
   previous = open[open.size - 1]
@@ -96,5 +100,5 @@ fn decimal_step(open: [List<Int>], numbers: [Int], leaves_article: Bool) -> (Bre
 
   // 3.1 may follow 2.4 directly, unless there was a 2. or an Article II that needed a successor.
   lacks_parent = at + 1 < numbers.size and open.any(earlier => earlier.size == at + 1)
-  if lacks_parent or leaves_article { (:skipped, 1) } else { (none, 0) }
+  if lacks_parent or is_outside_article { (:skipped, 1) } else { (none, 0) }
 }

@@ -104,8 +104,12 @@ pub fn Outline.apply(edit self, marker: Marker, placement: Placement?) {
 
 // Numbers and headings often run through a whole contract, but letters start again.
 fn pause(edit paused: List<Reading>, level: Reading) {
-  if level.style.numbering is not :digits and level.division() is none { return }
-  paused.retain(earlier => earlier.style != level.style)
+  if level.division() is not none {
+    paused.retain(earlier => earlier.style != level.style)
+  } else if level.style.numbering is not :digits {
+    return
+  }
+
   paused.push(level)
 }
 
@@ -168,7 +172,7 @@ fn Outline.as_new_list(self, reading: Reading, marker: Marker) -> Placement? {
 // clause has come yet.
 fn Outline.opening_list(self) -> Size? {
   depth = @depth_under_headings()
-  if depth < @levels.size and @decimal_levels() is none { depth } else { none }
+  if depth < @levels.size and decimal_levels(@levels) is none { depth } else { none }
 }
 
 // Even without a divider, "1." after parties (1) and (2) or recitals (A) and (B) seldom belongs to

@@ -1,8 +1,28 @@
 // A model of unbroken numbering, written from NOTES.md. Where the outliner judges a label that it's
 // given, this lists every label that could come next.
 
-pub type Style = number | letter | roman | capital | dotted
+// A heading can only be inside one of a lower rank.
+pub table Style | rank: Int? {
+  number        | none
+  letter        | none
+  roman         | none
+  capital       | none
+  dotted        | none
+  schedule      | 0
+  exhibit       | 0
+  part          | 1
+  article       | 2
+  section       | 3
+}
+
 pub data Item { style: Style, numbers: List<Int> }
+
+pub data State {
+  path: List<Item> = [],
+  // The numbers that the latest run of headings has closed, and the latest closed heading of each
+  // kind.
+  closed: List<Item> = [],
+}
 
 pub fn Item.moved(self, steps: Int) -> Item {
   var moved = copy self
@@ -22,50 +42,87 @@ pub fn label_of(item: Item) -> Text? {
     :letter => "({try letters.get(at)})"
     :roman => "({try romans.get(at)})"
     :capital => "({(try letters[..3].get(at)).upper_ascii()})"
+    :schedule => "Schedule {at + 1}"
+    :exhibit => "Exhibit {(try letters[..8].get(at)).upper_ascii()}"
+    :part => "Part {(try letters[..8].get(at)).upper_ascii()}"
+    :article => "Article {(try romans.get(at)).upper_ascii()}"
+    :section => "Section {at + 1}"
   }
 }
 
-// Numbering is unbroken if each clause is the next of an open list, or the first of a new one.
-pub fn unbroken_paths(path: [Item]) -> List<List<Item>> {
+// Returns the state after a clause with this path.
+pub fn State.after(self, path: [Item]) -> State {
+  if not is_heading(path[path.size - 1]) { return State { path } }
+
+  ended = @path[path.size - 1..].filter(item => is_decimal(item) or is_heading(item))
+  earlier = @closed.filter(item => not (is_heading(item) and has_style(ended, item.style)))
+  State { path, closed: earlier + ended }
+}
+
+// Numbering is unbroken if each clause is the next of an open list, or the first of a new one, or
+// carries on a list of numbers or headings under the next heading.
+pub fn unbroken_paths(state: State) -> List<List<Item>> {
+  path = state.path
   var paths = List<List<Item>>()
   for depth, item in path {
     if item.style is not :dotted { paths.push(path[..depth] + [item.moved(1)]) }
   }
 
-  for style in Style.all {
-    if style is not :dotted and not path.any(item => item.style == style) {
-      paths.push(path + [Item { style, numbers: [1] }])
-    }
+  carried = state.closed.filter(item => item.style is :number or is_heading(item))
+  firsts =
+    Style.all.filter(style => style is not :dotted).map(style => Item { style, numbers: [1] })
+  for item in firsts + carried.map(item => item.moved(1)) {
+    if not has_style(path, item.style) { paths.push(parents_of(item, path) + [item]) }
   }
 
-  paths + if path.any(is_decimal) { next_decimals(path) } else { first_decimals(path) }
+  paths + if path.any(is_decimal) { next_decimals(path) } else { first_decimals(state) }
 }
 
+fn has_style(items: [Item], style: Style) -> Bool { items.any(item => item.style == style) }
+fn is_heading(item: Item) -> Bool { item.style.rank is not none }
 fn is_decimal(item: Item) -> Bool { item.style is :number | :dotted }
+
+fn parents_of(first: Item, path: [Item]) -> List<Item> {
+  rank = first.style.rank else return copy path
+  path.filter(item => item.style.rank is some(outer) and outer < rank)
+}
 
 fn decimal(take numbers: List<Int>) -> Item {
   Item { style: if numbers.size == 1 { :number } else { :dotted }, numbers }
 }
 
-// The first numbered clause needn't be under the recitals, and a dotted one is under no list.
-fn first_decimals(path: [Item]) -> List<List<Item>> {
+// The first numbered clause needn't be under the recitals, and a dotted one is under no list. That
+// may take its heading's number, and under a part or a schedule it may carry on.
+fn first_decimals(state: State) -> List<List<Item>> {
+  headings = state.path.filter(is_heading)
   var firsts: List<Item> = [decimal([1, 1]), decimal([1, 1, 1])]
-  if path.first()?.style == Style.capital { firsts.push(decimal([1])) }
-  firsts.map(first => [first])
+  if state.path.get(headings.size)?.style == Style.capital { firsts.push(decimal([1])) }
+  if headings.last() is some(heading) {
+    firsts += [decimal(heading.numbers + [1]), decimal(heading.numbers + [1, 1])]
+    if heading.style is not :article | :section and has_style(state.closed, :dotted) {
+      carried = next_decimals(state.closed).map(path => copy path[path.size - 1])
+      firsts += carried.filter(item => item.style is :dotted)
+    }
+  }
+
+  firsts.map(first => headings + [first])
 }
 
 // The model's labels have at most this many numbers.
 const most_numbers = 3
 
 // After 2.4 come 2.4.1, 2.5 and 3. So do 2.5.1 and 3.1, unless a label of their parent's size is
-// open.
+// open. Nothing that begins with 3 follows 2.4 in Article II.
 fn next_decimals(path: [Item]) -> List<List<Item>> {
   start = path.find_where(is_decimal) else return []
   open = [path[start]] + path[start + 1..].filter(item => item.style is :dotted)
   latest = open[open.size - 1].numbers
+  has_own_article = path.get(start - 1) is some(heading)
+    and heading.style is :article | :section
+    and heading.numbers[0] == latest[0]
 
   var paths = List<List<Item>>()
-  for kept in 0..min(latest.size + 1, most_numbers) {
+  for kept in Int(has_own_article)..min(latest.size + 1, most_numbers) {
     var numbers = latest[..kept] + [(latest.get(kept) else 0) + 1]
     parents = path[..start] + open.filter(item => item.numbers.size <= kept)
     paths.push(parents + [decimal(numbers)])
@@ -78,12 +135,14 @@ fn next_decimals(path: [Item]) -> List<List<Item>> {
   paths
 }
 
-// Returns every path that unbroken numbering could be at after these labels.
-pub fn unbroken_ends(path: [Item], labels: [Text]) -> Set<List<Item>> {
-  var ends = Set.of([copy path])
+// Returns every state that unbroken numbering could be in after these labels.
+pub fn unbroken_ends(state: State, labels: [Text]) -> Set<State> {
+  var ends = Set.of([state])
   for label in labels {
-    nexts = ends.keys().flat_map(end => unbroken_paths(end))
-    ends = Set.of(nexts.filter(next => label_of(next[next.size - 1]) == label))
+    ends = Set.of(ends.keys().flat_map(end => {
+      paths = unbroken_paths(end).filter(path => label_of(path[path.size - 1]) == label)
+      paths.map(path => end.after(path))
+    }))
   }
 
   ends
