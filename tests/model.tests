@@ -1,8 +1,8 @@
 // Compares the outliner with a model of unbroken numbering that tries every outline.
 
 import ../outliner { Options, Outliner }
-import ../src/piece { Label, Piece }
-import ./numbering { Item, State, Style, label_of, unbroken_ends, unbroken_paths }
+import ../src/piece { Label, Piece, Warning }
+import ./numbering { Item, Lead, Line, State, Style, label_of, unbroken_ends, unbroken_paths }
 
 fn item_of(label: Label) -> Item {
   style: Style = Style.from_name(label.text.cut(' ').0.lower_ascii()) else match label.numbering {
@@ -15,54 +15,110 @@ fn item_of(label: Label) -> Item {
   Item { style, numbers: label.numbers }
 }
 
-fn outline(labels: [Text], lookahead: Size) -> List<Piece> {
-  var outliner = Outliner.new(Options { lookahead })
-  outliner.push(labels.map(label => "{label} Text.\n").join("")) + outliner.finish()
+table ending(lead: Lead) -> Str {
+  :full_stop    => "so."
+  :colon        => "these:"
+  :semicolon    => "so;"
+  :mid_sentence => "this or"
 }
 
-fn expect_agreement(labels: [Text], lookahead: Size) {
-  pieces = outline(labels, lookahead)
-  unlimited = outline(labels, labels.size)
-  expect pieces.size == labels.size and not unlimited.any(piece => piece.is_uncertain)
+// Each label has a line of words above it. The model knows no limit on outlines.
+fn outline(lines: [Line], lookahead: Size) -> List<Piece> {
+  var outliner = Outliner.new(Options { lookahead, max_outlines: 1_000_000 })
+  text = lines.map(line => "It is {ending(line.lead)}\n{line.label} Text.\n").join("")
+  outliner.push(text) + outliner.finish()
+}
+
+// What the caller is told about one label. It has no path if it was kept as text.
+data Outcome { path: List<Label>?, warnings: List<Warning>, is_uncertain: Bool }
+
+fn outcomes(lines: [Line], lookahead: Size) -> List<Outcome> {
+  pieces = outline(lines, lookahead)
+  expect pieces.all(piece => piece.line % 2 == 0 or piece.offset == 0)
+  List.filled_by(lines.size, at => {
+    number = 2 * at + 2
+    piece = pieces.last_where(each => each.line <= number) else panic("every line is in a piece")
+    Outcome {
+      path: if piece.line == number { piece.path } else { none },
+      warnings: piece.warnings.filter(warning => warning.line == number),
+      is_uncertain: piece.is_uncertain,
+    }
+  })
+}
+
+fn expect_agreement(lines: [Line], lookahead: Size) {
+  limited = outcomes(lines, lookahead)
+  unlimited = outcomes(lines, lines.size)
+  expect not unlimited.any(outcome => outcome.is_uncertain)
 
   var before = State {}
-  for at, piece in pieces {
-    path = piece.path.map(item_of)
-    after = before.after(path)
-    expect piece.path[piece.path.size - 1].text == labels[at]
-
-    // There's a warning exactly where the numbering breaks.
-    expect piece.warnings.is_empty() == unbroken_paths(before).has(path)
+  for at, outcome in limited {
+    (after, is_unbroken) = checked_step(before, lines[at], outcome)
 
     // If the numbering could stay unbroken through the lookahead, this choice lets it.
-    window = labels[at..].first_items(lookahead + 1)
+    window = lines[at..].first_items(lookahead + 1)
     possible = unbroken_ends(before, window)
     still_possible = unbroken_ends(after, window[1..])
-    if not possible.is_empty() {
-      expect piece.warnings.is_empty() and not still_possible.is_empty()
-    }
+    if not possible.is_empty() { expect is_unbroken and not still_possible.is_empty() }
 
     // If the choice gave up an outline that a label beyond the lookahead could have needed, it's
     // marked, however many were marked before it.
     if window.size > lookahead and not still_possible.has_all(possible) {
-      expect piece.is_uncertain
+      expect outcome.is_uncertain
     }
 
     // The limit changes nothing until it has marked a piece.
-    if not pieces[..at + 1].any(earlier => earlier.is_uncertain) { expect piece == unlimited[at] }
+    if not limited[..at + 1].any(earlier => earlier.is_uncertain) {
+      expect outcome == unlimited[at]
+    }
+
     before = after
   }
 }
 
-// A _ stands for a space inside a label.
-fn labels_in(text: Str) -> List<Text> { text.words().map(label => label.replace("_", " ")) }
+// Checks a label's warnings, and returns the state after it and whether the numbering is unbroken.
+fn checked_step(before: State, line: Line, outcome: Outcome) -> (State, Bool) {
+  expect outcome.warnings.all(warning => warning.label == line.label)
+  labels = outcome.path else {
+    // Only a marker that's in doubt stays in the text, and the reviewer is told.
+    follows_semicolon = line.lead is :semicolon
+    expect line.lead is :mid_sentence or follows_semicolon
+    expect outcome.warnings.map(warning => warning.problem) == [:read_as_text]
+    return (before.after_passing(line), not follows_semicolon)
+  }
+
+  // There's a warning exactly where the numbering breaks.
+  path = labels.map(item_of)
+  is_unbroken = unbroken_paths(before, line.lead).has(path)
+  expect labels[labels.size - 1].text == line.label
+  expect outcome.warnings.size == Int(not is_unbroken)
+  expect outcome.warnings.all(warning => warning.problem is not :read_as_text)
+  (before.after(path), is_unbroken)
+}
+
+// A _ stands for a space inside a label. One that begins with ~ is in mid-sentence, and one that
+// begins with a colon or a semicolon follows that.
+fn lines_in(text: Str) -> List<Line> {
+  text.words().map(word => {
+    lead: Lead = match word[0] {
+      ':' => :colon
+      ';' => :semicolon
+      '~' => :mid_sentence
+      else => :full_stop
+    }
+
+    Line { label: word.trim_start_chars(signs).replace("_", " "), lead }
+  })
+}
+
+const signs = ascii_set(":;~")
 
 // Tries each run of four of the labels, after an opening.
 fn expect_runs_agree(opening: Str, labels: Str, lookaheads: [Size]) {
-  pool = labels_in(labels)
+  pool = lines_in(labels)
   for code in 0..pool.size.pow(4) {
     run = List.filled_by(4, place => copy pool[code / pool.size.pow(place) % pool.size])
-    for lookahead in lookaheads { expect_agreement(labels_in(opening) + run, lookahead) }
+    for lookahead in lookaheads { expect_agreement(lines_in(opening) + run, lookahead) }
   }
 }
 
@@ -83,18 +139,33 @@ test "and every run of four with headings" {
   expect_runs_agree("Part_A Article_I Article_II", "Part_B Article_III 2.1 2.2 3.1", [1])
 }
 
-// The long runs reach (i) and (v) as letters.
-type Step = go_on(u8) | run_of_three | run_of_seven | skip | repeat
-type Steps = List<Step> where it.size <= 20
+test "and every run of four with doubtful markers" {
+  set_time_limit(120s)
+  expect_runs_agree("1. (g)", "~(h) ~(i) (i) ~(ii) ;(ii) (j) :(a)", [0, 2])
+  expect_runs_agree("Article_I", "~Article_II ~1. ~2. 1.1 ~2.1 2.1 ;2.", [1])
+}
+
+// The long runs reach (i) and (v) as letters. A stray is a reference in mid-sentence.
+type Step = go_on(u8) | run_of_three | run_of_seven | skip | repeat | lead(Lead) | stray(u8)
+type Steps = List<Step> where it.size <= 28
+
+// Each doubtful marker multiplies the outlines that the model has to try.
+const most_doubts = 6
 
 // Writes an outline in these styles that's unbroken, apart from the mistakes among its steps.
-fn written(first: Item, styles: [Style], steps: [Step]) -> List<Text> {
-  var state = State { path: [first] }, labels = [first].filter_map(label_of)
+fn written(first: Item, styles: [Style], steps: [Step]) -> List<Line> {
+  var state = State { path: [first] }, lead = Lead.full_stop
+  var lines = [first].filter_map(label_of).map(label => Line { label })
   for step in steps {
+    has_enough_doubts = lines.count(line => line.lead is :mid_sentence) >= most_doubts
+    if has_enough_doubts and step is :stray(_) | :lead(:mid_sentence) { continue }
+
+    paths = unbroken_paths(state, lead).filter(next => styles.has(next[next.size - 1].style))
     var path = copy state.path
-    if step is :go_on(choice) {
-      paths = unbroken_paths(state).filter(next => styles.has(next[next.size - 1].style))
-      path = copy paths[Int(choice) % paths.size]
+    if step is :go_on(choice) { path = copy paths[Int(choice) % paths.size] }
+    if step is :lead(next) { lead = next }
+    if step is :stray(choice) and paths[Int(choice) % paths.size].last() is some(item) {
+      if label_of(item) is some(label) { lines.push(Line { label, lead: :mid_sentence }) }
     }
 
     strides: List<Size> = match step {
@@ -102,16 +173,18 @@ fn written(first: Item, styles: [Style], steps: [Step]) -> List<Text> {
       :run_of_three => List.filled(3, 1)
       :run_of_seven => List.filled(7, 1)
       :skip => [2]
+      :lead(_) | :stray(_) => []
     }
 
     for stride in strides {
       path[path.size - 1] = path[path.size - 1].moved(stride)
       state = state.after(path)
-      if label_of(path[path.size - 1]) is some(label) { labels.push(label) }
+      if label_of(path[path.size - 1]) is some(label) { lines.push(Line { label, lead }) }
+      lead = :full_stop
     }
   }
 
-  labels
+  lines
 }
 
 const one = Item { style: :number, numbers: [1] }
@@ -135,8 +208,8 @@ test "and those with headings" (steps: Steps, lookahead: u8) {
 }
 
 test "each of several forced choices is marked" {
-  section: List<Text> = ["(g)", "(h)", "(i)", "(A)", "(B)", "(j)"]
-  labels = ["1."] + section + ["2."] + section + ["3."] + section
-  expect_agreement(labels, each(0, 1, 2))
-  expect outline(labels, 2).count(piece => piece.is_uncertain) == 9
+  section = "(g) (h) (i) (A) (B) (j)"
+  lines = lines_in("1. {section} 2. {section} 3. {section}")
+  expect_agreement(lines, each(0, 1, 2))
+  expect outline(lines, 2).count(piece => piece.is_uncertain) == 9
 }

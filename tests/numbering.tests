@@ -22,7 +22,13 @@ pub data State {
   // The numbers that the latest run of headings has closed, and the latest closed heading of each
   // kind.
   closed: List<Item> = [],
+  // The label that has just been passed over as text, if it's a whole number.
+  passed: Int? = none,
 }
+
+// A line that starts with a label, and how the line above it ends.
+pub data Line { label: Text, lead: Lead = :full_stop }
+pub type Lead = full_stop | colon | semicolon | mid_sentence
 
 pub fn Item.moved(self, steps: Int) -> Item {
   var moved = copy self
@@ -59,9 +65,13 @@ pub fn State.after(self, path: [Item]) -> State {
   State { path, closed: earlier + ended }
 }
 
+pub fn State.after_passing(self, line: Line) -> State {
+  State { ..self, passed: line.label.trim_suffix(".").to_int() }
+}
+
 // Numbering is unbroken if each clause is the next of an open list, or the first of a new one, or
 // carries on a list of numbers or headings under the next heading.
-pub fn unbroken_paths(state: State) -> List<List<Item>> {
+pub fn unbroken_paths(state: State, lead: Lead) -> List<List<Item>> {
   path = state.path
   var paths = List<List<Item>>()
   for depth, item in path {
@@ -75,7 +85,24 @@ pub fn unbroken_paths(state: State) -> List<List<Item>> {
     if not has_style(path, item.style) { paths.push(parents_of(item, path) + [item]) }
   }
 
+  if lead is :colon { paths += announced_items(path).map(item => path + [item]) }
   paths + if path.any(is_decimal) { next_decimals(path) } else { first_decimals(state) }
+}
+
+// After a colon, a style can be used a second time, and letters can start at (x).
+fn announced_items(path: [Item]) -> List<Item> {
+  var items = List<Item>()
+  for style in [Style.number, :letter, :roman, :capital] {
+    is_open_once = path.count(item => item.style == style) == 1
+    if is_open_once and path.last()?.style != style { items.push(Item { style, numbers: [1] }) }
+  }
+
+  is_near_x = path.any(item => {
+    (item.style is :letter and item.numbers[0] > 20) or label_of(item) == "(ix)"
+  })
+
+  if not is_near_x { items.push(Item { style: :letter, numbers: [24] }) }
+  items
 }
 
 fn has_style(items: [Item], style: Style) -> Bool { items.any(item => item.style == style) }
@@ -105,6 +132,8 @@ fn first_decimals(state: State) -> List<List<Item>> {
     }
   }
 
+  // If 2.1 follows, the 2. before it wasn't text.
+  firsts.retain(first => first.style is :number or state.passed != first.numbers[0])
   firsts.map(first => headings + [first])
 }
 
@@ -135,14 +164,20 @@ fn next_decimals(path: [Item]) -> List<List<Item>> {
   paths
 }
 
-// Returns every state that unbroken numbering could be in after these labels.
-pub fn unbroken_ends(state: State, labels: [Text]) -> Set<State> {
+// Returns every state that unbroken numbering could be in after these lines. A marker in
+// mid-sentence may be text.
+pub fn unbroken_ends(state: State, lines: [Line]) -> Set<State> {
   var ends = Set.of([state])
-  for label in labels {
-    ends = Set.of(ends.keys().flat_map(end => {
-      paths = unbroken_paths(end).filter(path => label_of(path[path.size - 1]) == label)
-      paths.map(path => end.after(path))
-    }))
+  for line in lines {
+    var nexts = Set<State>()
+    for end in ends {
+      if line.lead is :mid_sentence { nexts.add(end.after_passing(line)) }
+      for path in unbroken_paths(end, line.lead) {
+        if label_of(path[path.size - 1]) == line.label { nexts.add(end.after(path)) }
+      }
+    }
+
+    ends = nexts
   }
 
   ends
