@@ -46,9 +46,18 @@ fn outcomes(lines: [Line], lookahead: Size) -> List<Outcome> {
   })
 }
 
-fn expect_agreement(lines: [Line], lookahead: Size) {
-  limited = outcomes(lines, lookahead)
-  unlimited = outcomes(lines, lines.size)
+fn names_exhibit(line: Line) -> Bool { line.label.cut(' ').0 is "Schedule" | "Exhibit" }
+
+fn expect_agreement(given: [Line], lookahead: Size) {
+  limited = outcomes(given, lookahead)
+  unlimited = outcomes(given, given.size)
+
+  // The model takes the outliner's word for which exhibits are just listed. exhibits.tests has
+  // those.
+  lines = List.filled_by(given.size, at => {
+    Line { ..given[at], is_listed: names_exhibit(given[at]) and limited[at].path is none }
+  })
+
   expect not unlimited.any(outcome => outcome.is_uncertain)
 
   var before = State {}
@@ -81,8 +90,8 @@ fn checked_step(before: State, line: Line, outcome: Outcome) -> (State, Bool) {
   expect outcome.warnings.all(warning => warning.label == line.label)
   labels = outcome.path else {
     // Only a marker that's in doubt stays in the text, and the reviewer is told.
-    follows_semicolon = line.lead is :semicolon
-    expect line.lead is :mid_sentence or follows_semicolon
+    follows_semicolon = line.lead is :semicolon and not line.is_listed
+    expect line.is_listed or line.lead is :mid_sentence or follows_semicolon
     expect outcome.warnings.map(warning => warning.problem) == [:read_as_text]
     return (before.after_passing(line), not follows_semicolon)
   }
@@ -137,6 +146,11 @@ test "and every run of four with headings" {
   expect_runs_agree("Part_A", "Part_B Article_I Article_II 1. 2. 1.1 2.1 1.2", [1])
   expect_runs_agree("Part_A 1. 2.", "Part_B Part_C Section_1 3. 2.1 2.2 3.1 3.1.1", [1])
   expect_runs_agree("Part_A Article_I Article_II", "Part_B Article_III 2.1 2.2 3.1", [1])
+}
+
+test "and every run of four with schedules" {
+  set_time_limit(120s)
+  expect_runs_agree("1.", "Schedule_1 Schedule_2 Exhibit_A Exhibit_B 1. 2. 2.1", [1, 3])
 }
 
 test "and every run of four with doubtful markers" {
@@ -203,8 +217,7 @@ test "so do those with decimal numbers" (steps: Steps, lookahead: u8) {
 
 test "and those with headings" (steps: Steps, lookahead: u8) {
   first = each(one, Item { style: :part, numbers: [1] })
-  styles = Style.all.filter(style => style is not :schedule | :exhibit)
-  expect_agreement(written(first, styles, steps), Int(lookahead) % 8)
+  expect_agreement(written(first, Style.all, steps), Int(lookahead) % 8)
 }
 
 test "each of several forced choices is marked" {

@@ -27,7 +27,13 @@ pub data State {
 }
 
 // A line that starts with a label, and how the line above it ends.
-pub data Line { label: Text, lead: Lead = :full_stop }
+pub data Line {
+  label: Text,
+  lead: Lead = :full_stop,
+  // A line in a list of exhibits is text in every outline.
+  is_listed: Bool = false,
+}
+
 pub type Lead = full_stop | colon | semicolon | mid_sentence
 
 pub fn Item.moved(self, steps: Int) -> Item {
@@ -171,7 +177,9 @@ pub fn unbroken_ends(state: State, lines: [Line]) -> Set<State> {
   for line in lines {
     var nexts = Set<State>()
     for end in ends {
-      if line.lead is :mid_sentence { nexts.add(end.after_passing(line)) }
+      if line.is_listed or line.lead is :mid_sentence { nexts.add(end.after_passing(line)) }
+      if line.is_listed { continue }
+
       for path in unbroken_paths(end, line.lead) {
         if label_of(path[path.size - 1]) == line.label { nexts.add(end.after(path)) }
       }
