@@ -5,6 +5,9 @@
   its clause is text, as a reference is, and rule 3 only compares outlines of the labels that are
   left. So in "2., Schedule 1, 3., Schedule 2, 1.", Schedule 1 is text and Schedule 2 starts late, and
   each gets a warning.
+- **Is an annex inside a schedule?** Here it isn't: they're at the same level. So in "Schedule 1,
+  Annex 1, Schedule 2, Annex 1" two clauses have one citation, and the second is warned about as
+  repeated. And if the first annex has clauses, Schedule 2 is warned about as starting late.
 
 ## Rules that must always hold
 1. Joining the pieces gives back my text exactly, however I split it into chunks.
@@ -20,7 +23,9 @@ Choices
 - The lookahead counts labels, including doubtful ones, and not lines or bytes.
 - A tie that no later label can settle, as when (h) and (i) end a section, isn't uncertain. The label
   continues the innermost list that it can, or after a colon starts one.
-- A list that starts again gets a warning, as each unlabelled definition's (a) does.
+- A list that starts again gets a warning, as each unlabelled definition's (a) does. So does a
+  list of headings that starts again after a heading of another kind, though that doesn't count
+  against an outline when a doubtful marker is judged.
 
 Labels
 - A line ends with LF, CR LF or CR. Indentation is ignored, and belongs to the label's piece.

@@ -123,6 +123,15 @@ test "schedules that are named after clauses aren't a sequence" {
   expect warned(contract("Schedule_2.4 Schedule_2.4")) == "line 2: Schedule 2.4 is repeated"
 }
 
+test "a heading that comes again is warned about, whatever came in between" {
+  expect warned(contract("Schedule_1 Exhibit_A Schedule_1")) == "line 3: Schedule 1 is repeated"
+  expect warned(contract("Annex_A Annex_B Schedule_1 1. ANNEX_A"))
+    == "line 5: ANNEX A goes back from Annex B"
+  expect warned(contract("Schedule_2.4 Schedule_7.2 Schedule_2.4"))
+    == "line 3: Schedule 2.4 is repeated"
+  expect warned(contract("Schedule_1 Part_A Exhibit_A Part_A Schedule_2.4 Schedule_1.2")) == ""
+}
+
 test "numbering may carry on under the next heading" {
   expect placed("Part_A 1. 2. (a) Part_B 3.")
     == "Part A | Part A, 1 | Part A, 2 | Part A, 2(a) | Part B | Part B, 3"

@@ -1,6 +1,7 @@
 // Turns a contract's lines into pieces, which are complete apart from their text.
 
 import ./cues { Cues }
+import ./headings { Headings }
 import ./lines { Line }
 import ./outline { Flaw, Placement }
 import ./piece { Label, Piece, Problem, Warning }
@@ -16,6 +17,7 @@ pub type Clauses {
   sightings: Deque<Sighting> = Deque(),
   // The path of the latest clause.
   path: List<Ancestor> = [],
+  headings: Headings = Headings.new(),
   // The pieces that haven't been taken. The last one is still growing.
   pieces: List<Piece> = [preamble],
 }
@@ -68,12 +70,13 @@ fn Clauses.keep_as_text(edit self, sighting: Sighting, decision: Decision) {
 }
 
 fn Clauses.start_clause(edit self, sighting: Sighting, placement: Placement, is_forced: Bool) {
+  reading = placement.reading
+  repeat = @headings.add(sighting.text, reading, placement.depth)
   var warnings = List<Warning>()
-  if placement.flaw is some(flaw) {
-    warnings.push(Warning { line: sighting.line, label: sighting.text, problem: @problem(flaw) })
+  if (placement.flaw.map(flaw => @problem(flaw)) else repeat) is some(problem) {
+    warnings.push(Warning { line: sighting.line, label: sighting.text, problem })
   }
 
-  reading = placement.reading
   label = Label {
     text: sighting.text,
     numbering: reading.style.numbering,

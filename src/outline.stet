@@ -119,7 +119,7 @@ fn is_same_list(level: Reading, reading: Reading) -> Bool {
 }
 
 // "Schedule 4.2" belongs to clause 4.2, and isn't expected to follow a Schedule 4.1.
-fn is_named_after_clause(reading: Reading) -> Bool {
+pub fn is_named_after_clause(reading: Reading) -> Bool {
   reading.division() is not none and not reading.prefix.is_empty()
 }
 

@@ -60,9 +60,11 @@ fn expect_agreement(given: [Line], lookahead: Size) {
 
   expect not unlimited.any(outcome => outcome.is_uncertain)
 
+  expect_no_silent_repeat(limited)
+
   var before = State {}
   for at, outcome in limited {
-    (after, is_unbroken) = checked_step(before, lines[at], outcome)
+    (after, is_unbroken) = checked_step(before, lines[at], outcome, starts_again(limited[..at + 1]))
 
     // If the numbering could stay unbroken through the lookahead, this choice lets it.
     window = lines[at..].first_items(lookahead + 1)
@@ -85,8 +87,36 @@ fn expect_agreement(given: [Line], lookahead: Size) {
   }
 }
 
+// Whatever the rules say, a reviewer mustn't find two clauses with one citation and no warning.
+fn expect_no_silent_repeat(outcomes: [Outcome]) {
+  var seen = Set<List<Label>>()
+  for outcome in outcomes {
+    path = outcome.path else continue
+    if not outcome.warnings.is_empty() { seen.clear() }
+    expect not seen.has(path)
+    seen.add(path)
+  }
+}
+
+// Whether the last outcome is a heading that's no later than the one before it of its kind, under
+// the same parent.
+fn starts_again(outcomes: [Outcome]) -> Bool {
+  path = outcomes[outcomes.size - 1].path else return false
+  item = item_of(path[path.size - 1])
+  if item.style.rank is none { return false }
+
+  for earlier in reverse outcomes[..outcomes.size - 1].filter_map(outcome => outcome.path) {
+    if earlier.size < path.size { return false }
+
+    sibling = item_of(earlier[path.size - 1])
+    if sibling.style == item.style { return item.numbers <= sibling.numbers }
+  }
+
+  false
+}
+
 // Checks a label's warnings, and returns the state after it and whether the numbering is unbroken.
-fn checked_step(before: State, line: Line, outcome: Outcome) -> (State, Bool) {
+fn checked_step(before: State, line: Line, outcome: Outcome, is_restart: Bool) -> (State, Bool) {
   expect outcome.warnings.all(warning => warning.label == line.label)
   labels = outcome.path else {
     // Only a marker that's in doubt stays in the text, and the reviewer is told.
@@ -100,7 +130,7 @@ fn checked_step(before: State, line: Line, outcome: Outcome) -> (State, Bool) {
   path = labels.map(item_of)
   is_unbroken = unbroken_paths(before, line.lead).has(path)
   expect labels[labels.size - 1].text == line.label
-  expect outcome.warnings.size == Int(not is_unbroken)
+  expect outcome.warnings.size == Int(is_restart or not is_unbroken)
   expect outcome.warnings.all(warning => warning.problem is not :read_as_text)
   (before.after(path), is_unbroken)
 }

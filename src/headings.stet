@@ -1,0 +1,28 @@
+// Notices a heading that comes again after one of another kind closed its list, as in "Schedule 1,
+// Exhibit A, Schedule 1".
+//
+// An outline doesn't keep this, because two that differed about one doubtful heading would then
+// never merge.
+
+import ./marker { Reading }
+import ./outline { is_named_after_clause }
+import ./piece { Problem }
+
+// For each depth, the latest heading of each list that has been there under the open headings.
+pub type Headings { latest: List<Map<Reading, Heading>> = [] }
+
+data Heading { text: Text, number: Int }
+
+pub fn Headings.new() -> Headings { Headings {} }
+
+// Takes the next label, and returns its problem if it's a heading whose list has got that far.
+pub fn Headings.add(edit self, text: Str, reading: Reading, depth: Size) -> Problem? {
+  if reading.division() is none { return none }
+
+  @latest.truncate(depth + 1)
+  @latest.grow_to(depth + 1, Map())
+  list = if is_named_after_clause(reading) { reading } else { Reading { ..reading, number: 0 } }
+  earlier = try @latest[depth].put(list, Heading { text, number: reading.number })
+  if reading.number > earlier.number { return none }
+  if reading.number == earlier.number { :repeated } else { :went_back_from(earlier.text) }
+}
