@@ -104,3 +104,13 @@ test "no marker waits longer than the lookahead, and each is decided once" (pick
 
   expect search.finish().size == undecided
 }
+
+// With the lookahead, this is what bounds the time that one label can take.
+test "no more outlines stay alive than the limit allows" (picks: List<u8>) {
+  max_outlines = each(1, 2, 5)
+  var search = Search.new(8, max_outlines)
+  for pick in picks {
+    _ = search.add(parsed(some_labels[Int(pick) % some_labels.size]))
+    expect search.candidates.size <= max_outlines
+  }
+}

@@ -1,5 +1,7 @@
 //! Calls the library as a review tool would.
 
+use std::time::{Duration, Instant};
+
 use stet_outliner::{Numbering, Options, Outliner, Piece, Problem};
 
 fn outline<'a>(chunks: impl IntoIterator<Item = &'a str>, options: &Options) -> Vec<Piece> {
@@ -79,4 +81,18 @@ fn a_contract_of_ten_megabytes_streams_through() {
     assert_eq!(pieces.len(), 950 * (1 + 10 * (1 + 11 * 3)));
     assert!(pieces.iter().all(|piece| piece.warnings.is_empty() && !piece.is_uncertain));
     assert_eq!(pieces.last().unwrap().citation().unwrap(), "950.10(k)(ii)");
+}
+
+// Every one of these markers is in doubt, so each is searched as far as the limits allow. It takes
+// about 8 seconds, and the bound leaves room for a slow machine.
+#[test]
+fn very_ambiguous_text_takes_seconds_and_not_minutes() {
+    let lines = "words and\n(i) more words or\n(a) more and\n(1) x and\n(A) y and\n";
+    let text = format!("1. A\n{}", lines.repeat(500));
+
+    let start = Instant::now();
+    let pieces = outline(text.split_inclusive('\n'), &Options::with_defaults());
+    assert!(start.elapsed() < Duration::from_secs(90));
+    assert!(joined(&pieces) == text);
+    assert!(pieces[0].is_uncertain);
 }
