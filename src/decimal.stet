@@ -6,6 +6,16 @@ part of outline
 // labels that had no whole number above them.
 fn Outline.as_decimal(self, reading: Reading) -> Placement? {
   claim if result is some(placement) { placement.reading == reading }
+  claim if result is some(placement) {
+    placement.depth <= @levels.size
+      and not @lists().is_next_plain_item(placement.depth, reading)
+      and (is_dotted(reading) or reading.style == whole_number)
+  }
+
+  claim if result is some(placement) and placement.flaw is none {
+    unbroken.follows_decimals(@levels, unbroken.numbers_of(reading))
+      or (is_dotted(reading) and @lists().is_first_decimal(placement.depth, reading))
+  }
 
   if not is_dotted(reading) and reading.style != whole_number { return none }
 
@@ -16,10 +26,9 @@ fn Outline.as_decimal(self, reading: Reading) -> Placement? {
   if not is_dotted(reading) and @levels[start].style == whole_number { return none }
 
   numbers = reading.numbers()
-  open = @levels[start..end].map(level => level.numbers())
-  (kind, distance) = decimal_step(open, numbers, leaves_article(@levels, start, numbers))
+  (kind, distance) = step_from(@levels, start, end, numbers)
   Placement {
-    depth: start + open.count(parent => is_parent(parent, numbers)),
+    depth: start + @levels[start..end].count(level => is_parent(level.numbers(), numbers)),
     reading,
     flaw: kind.map(found => Flaw { kind: found, previous: end - 1 }),
     distance,
@@ -29,6 +38,11 @@ fn Outline.as_decimal(self, reading: Reading) -> Placement? {
 
 // The first dotted label under Article II may be 2.1 as well as 1.1.
 fn Outline.as_first_decimal(self, reading: Reading) -> Placement {
+  proved require decimal_levels(@levels) is none
+
+  claim result.reading == reading and result.depth <= @levels.size
+  claim result.flaw is not none or @lists().is_first_decimal(result.depth, reading)
+
   numbers = reading.numbers()
   depth = @depth_under_headings()
   if @passed_number == numbers[0] { return first_item(depth, reading, 1) }
@@ -48,8 +62,17 @@ fn Outline.carries_on_under(self, heading: Reading, numbers: [Int]) -> Bool {
   if division.numbers_its_clauses() or not @paused.any(is_dotted) { return false }
 
   (start, end) = decimal_levels(@paused) else return false
-  closed = @paused[start..end].map(level => level.numbers())
-  decimal_step(closed, numbers, leaves_article(@paused, start, numbers)).0 is none
+  step_from(@paused, start, end, numbers).0 is none
+}
+
+// Compares the numbers with the decimal labels among the levels, which are from `start` to `end`.
+fn step_from(levels: [Reading], start: Size, end: Size, numbers: [Int]) -> (Break?, Int) {
+  proved require decimal_levels(levels) == (start, end)
+
+  claim if result.0 is none { unbroken.follows_decimals(levels, numbers) }
+
+  open = levels[start..end].map(level => level.numbers())
+  decimal_step(open, numbers, leaves_article(levels, start, numbers))
 }
 
 fn Outline.depth_under_headings(self) -> Size {
@@ -86,6 +109,13 @@ fn is_parent(parent: [Int], numbers: [Int]) -> Bool {
 // Returns how the numbers break from the open labels' numbers, if they do, and by how much. They're
 // unbroken if one of them goes up by one, and those after it start again.
 fn decimal_step(open: [List<Int>], numbers: [Int], is_outside_article: Bool) -> (Break?, Int) {
+  claim if result.0 is none {
+    not is_outside_article and any at in 0..numbers.size {
+      unbroken.steps_at(open[open.size - 1], numbers, at)
+        and (at == numbers.size - 1 or every earlier in open { earlier.size != at + 1 })
+    }
+  }
+
   if open.any(earlier => earlier == numbers) { return (:repeated, 1) }
 
   previous = open[open.size - 1]

@@ -4,6 +4,7 @@ part decimal
 
 import ./marker { Division, Marker, Reading, whole_number }
 import ./numeral { alphabet_size }
+import ./unbroken { Lists }
 
 pub data Outline {
   // The latest label of each open list, outermost first.
@@ -35,19 +36,38 @@ pub data Placement {
   starts_list: Bool,
 }
 
+pub spec fn Outline.lists(self) -> Lists { Lists { open: @levels, paused: @paused } }
+
+// What has to be true of any place that's considered for a marker.
+pub spec fn is_fair(lists: Lists, marker: Marker, placement: Placement) -> Bool {
+  opaque
+
+  depth = placement.depth
+  reading = placement.reading
+
+  // It keeps its own number, and has a flaw if that breaks the numbering.
+  marker.readings.has(reading)
+    and depth <= lists.open.size
+    and (placement.flaw is not none or lists.is_unbroken_by(marker, depth, reading))
+    and (placement.flaw is none or not lists.is_next_plain_item(depth, reading))
+}
+
 // Returns the places where a marker could go. If nothing else decides, the earlier one is better.
 pub fn Outline.placements(self, marker: Marker) -> List<Placement> {
   // No place gives the label a number that it doesn't have.
   claim every placement in result { marker.readings.has(placement.reading) }
+  claim every placement in result { is_fair(@lists(), marker, placement) }
 
   var found = List<Placement>()
   for reading in marker.readings {
-    invariant every placement in found { marker.readings.has(placement.reading) }
+    invariant every placement in found { is_fair(@lists(), marker, placement) }
 
     if @as_decimal(reading) is some(placement) { found.push(placement) }
     if is_dotted(reading) { continue }
 
     for depth, level in @levels {
+      invariant every placement in found { is_fair(@lists(), marker, placement) }
+
       if is_same_list(level, reading) { found.push(as_next_item(level, depth, reading)) }
     }
 
@@ -82,11 +102,17 @@ fn Outline.place(edit self, placement: Placement) {
 
   // The label keeps its own number, even where another was due.
   claim @levels == (old @levels)[..placement.depth] + [placement.reading]
+  claim @lists() == (old @lists()).after(placement.depth, placement.reading)
 
   if placement.reading.division() is none {
     @paused.clear()
   } else {
-    for level in @levels[placement.depth..] { pause(edit @paused, level) }
+    closed = @levels[placement.depth..]
+    for at, level in closed {
+      invariant @paused == unbroken.with_closed(old @paused, closed[..at])
+
+      pause(edit @paused, level)
+    }
   }
 
   @passed_number = none
@@ -147,6 +173,11 @@ fn break_between(previous: Int, number: Int) -> Break? {
 
 fn Outline.as_new_list(self, reading: Reading, marker: Marker) -> Placement? {
   claim if result is some(placement) { placement.reading == reading }
+  claim if result is some(placement) {
+    placement.depth <= @levels.size
+      and (placement.flaw is not none or @lists().is_first_item(marker, placement.depth, reading))
+      and (placement.flaw is none or not @lists().is_next_plain_item(placement.depth, reading))
+  }
 
   if marker.is_announced and @can_start_at_x(reading) {
     return first_item(@levels.size, reading, 0)
@@ -178,6 +209,8 @@ fn Outline.opening_list(self) -> Size? {
 // Even without a divider, "1." after parties (1) and (2) or recitals (A) and (B) seldom belongs to
 // them.
 fn Outline.as_first_term(self, marker: Marker) -> Placement? {
+  claim if result is some(placement) { is_fair(@lists(), marker, placement) }
+
   reading = marker.readings[0]
   if marker.follows_divider or reading.style != whole_number or reading.number > 1 { return none }
 

@@ -1,0 +1,136 @@
+// Says what unbroken numbering is, for the claims. None of this is built, and it calls none of the
+// code that it judges.
+
+import ./marker { Marker, Reading, whole_number }
+
+// What the labels so far leave for the next one to follow.
+pub spec data Lists {
+  // The latest label of each open list, outermost first.
+  open: [Reading],
+  // The labels that the latest run of headings has closed, and whose lists may carry on.
+  paused: [Reading],
+}
+
+pub spec fn no_lists() -> Lists { Lists { open: [], paused: [] } }
+
+pub spec fn Lists.after(self, depth: Int, reading: Reading) -> Lists {
+  kept = depth.clamp(0, @open.size)
+  Lists {
+    open: @open[..kept] + [reading],
+    paused: if is_heading(reading) { with_closed(@paused, @open[kept..]) } else { [] },
+  }
+}
+
+// Numbers are all kept, and of the headings the latest of each style.
+pub spec fn with_closed(paused: [Reading], closed: [Reading]) -> [Reading] {
+  last = closed.last() else return paused
+  earlier = with_closed(paused, closed[..closed.size - 1])
+  if is_heading(last) {
+    return earlier.filter(each => each.style != last.style) + [last]
+  }
+
+  if last.style.numbering is :digits { earlier + [last] } else { earlier }
+}
+
+// Whether a marker that's read in this way, at this depth, neither skips nor repeats a number.
+pub spec fn Lists.is_unbroken_by(self, marker: Marker, depth: Int, reading: Reading) -> Bool {
+  opaque
+
+  if is_dotted(reading) {
+    return follows_decimals(@open, numbers_of(reading)) or @is_first_decimal(depth, reading)
+  }
+
+  @is_next_item(depth, reading)
+    or @is_first_item(marker, depth, reading)
+    or (reading.style == whole_number and follows_decimals(@open, numbers_of(reading)))
+}
+
+// As (c) is after (b), and Article II after Article I.
+pub spec fn Lists.is_next_item(self, depth: Int, reading: Reading) -> Bool {
+  0 <= depth < @open.size and comes_after(@open[depth], reading)
+}
+
+pub spec fn Lists.is_next_plain_item(self, depth: Int, reading: Reading) -> Bool {
+  @is_next_item(depth, reading)
+    and reading.prefix.is_empty()
+    and not is_heading(reading)
+    and not is_dotted(reading)
+}
+
+spec fn comes_after(earlier: Reading, reading: Reading) -> Bool {
+  reading.style == earlier.style and reading.number == earlier.number + 1
+}
+
+pub spec fn Lists.is_first_item(self, marker: Marker, depth: Int, reading: Reading) -> Bool {
+  // Only a colon lets a list start while one like it is open.
+  is_new = every level in @open {
+    level.style != reading.style or is_other_named(level, reading)
+  }
+
+  is_nested = marker.is_announced and (depth == @open.size or marker.follows_divider)
+
+  is_x = marker.is_announced and reading.style.numbering is :lower_letters and reading.number == 24
+  carries_on = any level in @paused { comes_after(level, reading) }
+  (is_new or is_nested) and (reading.number <= 1 or is_x or is_named(reading) or carries_on)
+}
+
+// Schedule 4.2 is named after a clause, and isn't in a list with any other schedule.
+spec fn is_named(reading: Reading) -> Bool { is_heading(reading) and reading.prefix.size > 0 }
+
+spec fn is_other_named(level: Reading, reading: Reading) -> Bool {
+  (is_named(level) or is_named(reading)) and level != reading
+}
+
+// With no decimal label open, 1.1 may come. So may 2.1 under Part 2, and under any heading, what
+// could have come before it.
+pub spec fn Lists.is_first_decimal(self, depth: Int, reading: Reading) -> Bool {
+  numbers = numbers_of(reading)
+  parent = @open.get(depth - 1)
+  has_parents_number = parent is some(heading) and heading.number == numbers[0]
+  not @open.any(is_decimal)
+    and (are_first(numbers)
+      or (has_parents_number and are_first(numbers[1..]))
+      or (parent is not none and follows_decimals(@paused, numbers)))
+}
+
+// Whether the numbers can come after the latest decimal label among the levels.
+pub spec fn follows_decimals(levels: [Reading], numbers: [Int]) -> Bool {
+  opaque
+
+  first = levels.find_where(is_decimal) else return false
+  latest = levels.find_last_where(is_dotted) else first
+
+  // 3.1 can't follow 2.4 if there's an Article II or a 2., since that needs a successor too.
+  leaves_article = levels.get(first - 1) is some(heading)
+    and heading.style.form is :heading(:article | :section | :clause)
+    and heading.number == numbers_of(levels[first])[0]
+    and numbers.first() != heading.number
+
+  not leaves_article and any at in 0..numbers.size {
+    steps_at(numbers_of(levels[latest]), numbers, at)
+      and (at == numbers.size - 1
+        or every depth in first..=latest { levels[depth].prefix.size != at })
+  }
+}
+
+// The numbers before `at` stay, the one at it goes up by one or is new, and the rest start again.
+pub spec fn steps_at(previous: [Int], numbers: [Int], at: Int) -> Bool {
+  0 <= at < numbers.size
+    and at <= previous.size
+    and numbers[..at] == previous[..at]
+    and (if at < previous.size { numbers[at] == previous[at] + 1 } else { numbers[at] <= 1 })
+    and are_first(numbers[at + 1..])
+}
+
+// A list may start at 0 as well as at 1.
+pub spec fn are_first(numbers: [Int]) -> Bool {
+  every number in numbers { number <= 1 }
+}
+
+pub spec fn numbers_of(reading: Reading) -> [Int] { reading.prefix + [reading.number] }
+pub spec fn is_heading(reading: Reading) -> Bool { reading.style.form is :heading(_) }
+pub spec fn is_dotted(reading: Reading) -> Bool { reading.style.form is :dotted }
+
+pub spec fn is_decimal(reading: Reading) -> Bool {
+  reading.style == whole_number or is_dotted(reading)
+}
