@@ -13,6 +13,8 @@ pub data Verdict {
 
 // Judges a marker by the outline before it, and the markers that have come after it so far.
 pub fn verdict(before: Outline, line: Marker, later: [Marker]) -> Verdict {
+  claim if result.is_listed { line.names_exhibit() }
+
   could_be_listed = line.names_exhibit()
     and before.levels.any(level => not level.is_exhibit())
     and not continues_run(before, line)

@@ -1,8 +1,11 @@
 // Keeps several outlines alive, and settles each label once they agree on it or a limit is reached.
 
+part proofs/search
+
 import ./exhibits
 import ./marker { Marker }
-import ./outline { Outline, Placement }
+import ./outline { Outline, Placement, is_fair }
+import ./unbroken { Lists }
 
 // What was settled about one marker.
 pub data Decision {
@@ -38,6 +41,59 @@ pub type Search {
   // after it can then only be headings too, so they're just as uncertain.
   follows_guessed_heading: Bool = false,
 }
+  // Each candidate is what its moves make of the settled outline, and all have got equally far.
+  claim not @candidates.is_empty()
+  claim every candidate in @candidates {
+    candidate.moves.size == @candidates[0].moves.size and candidate.extends(@settled, @waiting)
+  }
+
+spec fn Candidate.extends(self, settled: Outline, waiting: [Marker]) -> Bool {
+  @moves.size <= waiting.size
+    and leads(settled.lists(), waiting, @moves.map(move => move.placement), @outline.lists())
+}
+
+// Whether the first markers can fairly be given these places, one after another, and that takes the
+// lists from `start` to `end`.
+pub spec fn leads(start: Lists, markers: [Marker], places: [Placement?], end: Lists) -> Bool {
+  if places.is_empty() { return start == end }
+  not markers.is_empty()
+    and is_fair_choice(start, markers[0], places[0])
+    and leads(lists_after(start, places[0]), markers[1..], places[1..], end)
+}
+
+pub spec fn is_fair_choice(lists: Lists, marker: Marker, place: Placement?) -> Bool {
+  if place is some(placement) { return is_fair(lists, marker, placement) }
+  marker.standing is not :clear
+    or may_be_in_sentence(marker)
+    or any reading in marker.readings { reading.is_exhibit() }
+}
+
+pub spec fn may_be_in_sentence(marker: Marker) -> Bool { not marker.text_unless_open.is_empty() }
+
+pub spec fn lists_after(lists: Lists, place: Placement?) -> Lists {
+  if place is some(placement) { lists.after(placement.depth, placement.reading) } else { lists }
+}
+
+pub spec fn Search.lists(self) -> Lists { @settled.lists() }
+pub spec fn Search.queue(self) -> [Marker] { @waiting }
+
+// Whether the decisions are about the first of the markers, in order, and the rest still wait.
+pub spec fn Search.has_decided(
+  self,
+  start: Lists,
+  markers: [Marker],
+  decisions: [Decision],
+) -> Bool {
+  decisions.size <= markers.size
+    and @waiting == markers[decisions.size..]
+    and decide(start, markers, decisions, @lists())
+}
+
+pub spec fn decide(start: Lists, markers: [Marker], decisions: [Decision], end: Lists) -> Bool {
+  opaque
+
+  leads(start, markers, decisions.map(decision => decision.placement), end)
+}
 
 // An outline with one flaw too many stays alive, since a later label may even the score. In "(g)
 // (i) (j)", the (i) that skips a letter is the better one in the end.
@@ -56,27 +112,54 @@ const plausible_late_start = 7
 const plausible_jump = 25
 
 pub fn Search.new(lookahead: Size, max_outlines: Size) -> Search {
+  claim result.lists() == unbroken.no_lists() and result.queue().is_empty()
+
   Search { lookahead, max_outlines }
 }
 
 // Takes the next marker, and returns the decisions that it leads to, oldest first.
 pub fn Search.add(edit self, take marker: Marker) -> List<Decision> {
+  claim @has_decided((old self).lists(), old @waiting + [old marker], result)
+
   @waiting.push(marker)
+  prove every candidate in @candidates { candidate.extends(@settled, @waiting) } by {
+    more_markers(
+      @lists(),
+      old @waiting,
+      old marker,
+      candidate.moves.map(move => move.placement),
+      candidate.outline.lists(),
+    )
+  }
+
   @advance(is_at_end: false)
 }
 
 // Decides the markers that are left. No limit forces these choices, since there's no more text.
 pub fn Search.finish(edit self) -> List<Decision> {
+  claim @has_decided((old self).lists(), old @waiting, result) and @waiting.is_empty()
+
   var decisions = @advance(is_at_end: true)
   @candidates = [copy best(@candidates)]
-  while @searched() > 0 { decisions.push(@settle_oldest(is_guess: false)) }
+  while @searched() > 0 {
+    invariant @has_decided((old self).lists(), old @waiting, decisions)
+    invariant @candidates.size == 1 and @searched() == @waiting.size
+
+    decisions.push(@settle_oldest(is_guess: false))
+  }
+
   decisions
 }
 
 // Searches the waiting markers, and stops at an exhibit that needs a later label to judge it.
 fn Search.advance(edit self, is_at_end: Bool) -> List<Decision> {
+  claim @has_decided((old self).lists(), old @waiting, result)
+  claim if is_at_end { @searched() == @waiting.size }
+
   var decisions = List<Decision>(), is_guess = false
   while @searched() < @waiting.size {
+    invariant @has_decided((old self).lists(), old @waiting, decisions)
+
     at = @searched()
     if not is_at_end and not can_judge(@candidates, @waiting[at], @waiting[at + 1..]) {
       if @waiting.size <= @lookahead { break }
@@ -85,8 +168,10 @@ fn Search.advance(edit self, is_at_end: Bool) -> List<Decision> {
       is_guess = true
     }
 
-    @candidates = survivors(successors(@candidates, @waiting[at], @waiting[at + 1..]))
+    @search_next()
     while not is_guess and @searched() > 0 and is_agreed(@candidates) {
+      invariant @has_decided((old self).lists(), old @waiting, decisions)
+
       decisions.push(@settle_oldest(is_guess))
     }
 
@@ -99,6 +184,24 @@ fn Search.advance(edit self, is_at_end: Bool) -> List<Decision> {
   decisions
 }
 
+// Has the candidates take in the next waiting marker.
+fn Search.search_next(edit self) {
+  proved require @searched() < @waiting.size
+
+  claim @lists() == (old self).lists() and @waiting == old @waiting
+
+  at = @searched()
+  @candidates = survivors(successors(@candidates, @waiting[at], @waiting[at + 1..]))
+  prove every child in @candidates {
+    child.moves.size == at + 1 and child.extends(@settled, @waiting)
+  } by {
+    if (old @candidates).first_where(each => child.is_child_of(each, @waiting[at]))
+        is some(parent) {
+      child_extends(child, parent, @settled, @waiting)
+    }
+  }
+}
+
 fn can_judge(candidates: [Candidate], marker: Marker, later: [Marker]) -> Bool {
   candidates.all(candidate => exhibits.verdict(candidate.outline, marker, later).is_final)
 }
@@ -108,6 +211,15 @@ fn Search.searched(self) -> Size { @candidates[0].moves.size }
 
 // `is_guess` says that the candidates rest on a verdict about an exhibit that isn't final.
 fn Search.settle_oldest(edit self, is_guess: Bool) -> Decision {
+  proved require @searched() > 0
+
+  claim is_fair_choice((old self).lists(), (old @waiting)[0], result.placement)
+  claim @lists() == lists_after((old self).lists(), result.placement)
+    and @waiting == (old @waiting)[1..]
+  claim if old @candidates.size == 1 and not is_guess {
+    @candidates.size == 1 and @searched() == (old self).searched() - 1
+  }
+
   var decision = decide_oldest(@candidates)
   marker = @waiting.remove(0)
   decision.is_in_sentence = @settled.is_in_sentence(marker)
@@ -157,6 +269,10 @@ fn rank(candidate: Candidate) -> (Int, Int) { (candidate.flaws, candidate.cost) 
 
 // If a leading outline can take the marker without a flaw, that refutes the outlines that can't.
 fn successors(candidates: [Candidate], marker: Marker, later: [Marker]) -> List<Candidate> {
+  claim every child in result {
+    any parent in candidates { child.is_child_of(parent, marker) }
+  }
+
   fewest_flaws = best(candidates).flaws
   var fitting = List<Candidate>(), broken = List<Candidate>()
   for candidate in candidates {
@@ -169,7 +285,17 @@ fn successors(candidates: [Candidate], marker: Marker, later: [Marker]) -> List<
   fitting
 }
 
+spec fn Candidate.is_child_of(self, parent: Candidate, marker: Marker) -> Bool {
+  move = @moves.last() else return false
+  @moves == parent.moves + [move]
+    and is_fair_choice(parent.outline.lists(), marker, move.placement)
+    and @outline.lists() == lists_after(parent.outline.lists(), move.placement)
+}
+
 fn Candidate.after(self, marker: Marker, move: Move) -> Candidate {
+  claim result.moves == @moves + [move]
+  claim result.outline.lists() == lists_after(@outline.lists(), move.placement)
+
   var next = copy self
   next.outline.apply(marker, move.placement)
   next.flaws += Int(move.is_flawed)
@@ -179,6 +305,8 @@ fn Candidate.after(self, marker: Marker, move: Move) -> Candidate {
 }
 
 fn moves(outline: Outline, marker: Marker, later: [Marker]) -> List<Move> {
+  claim every move in result { is_fair_choice(outline.lists(), marker, move.placement) }
+
   if outline.is_in_sentence(marker) or exhibits.verdict(outline, marker, later).is_listed {
     return [Move { placement: none, is_flawed: false, cost: 0 }]
   }
@@ -229,6 +357,8 @@ fn survivors(take candidates: List<Candidate>) -> List<Candidate> {
       other.outline == candidate.outline and other.flaws <= candidate.flaws
     } or any other in old candidates { other.flaws < candidate.flaws }
   }
+
+  claim not result.is_empty() and every candidate in result { (old candidates).has(candidate) }
 
   fewest_flaws = best(candidates).flaws
   var kept = List<Candidate>()
