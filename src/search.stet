@@ -15,6 +15,19 @@ pub data Decision {
   is_forced: Bool,
   // Whether it's text because it's in a list inside a sentence, which needs no warning.
   is_in_sentence: Bool = false,
+  grounds: ProofOnly<Grounds>,
+}
+
+// What the search knew when it made a decision.
+pub spec data Grounds {
+  // What each of the live outlines did with the marker.
+  options: [Placement?],
+  // Whether those rested on a guess about a list of exhibits.
+  is_guess: Bool,
+}
+
+pub spec fn Decision.was_open(self) -> Bool {
+  @grounds.is_guess or any option in @grounds.options { option != @placement }
 }
 
 // One way for an outline to take a marker. A move without a placement passes over it.
@@ -87,6 +100,11 @@ pub spec fn Search.has_decided(
   decisions.size <= markers.size
     and @waiting == markers[decisions.size..]
     and decide(start, markers, decisions, @lists())
+    and every at, decision in decisions { decision.is_flagged_truly(markers[at]) }
+}
+
+pub spec fn Decision.is_flagged_truly(self, marker: Marker) -> Bool {
+  @is_forced == @was_open() and (may_be_in_sentence(marker) or not @is_in_sentence)
 }
 
 pub spec fn decide(start: Lists, markers: [Marker], decisions: [Decision], end: Lists) -> Bool {
@@ -214,6 +232,8 @@ fn Search.settle_oldest(edit self, is_guess: Bool) -> Decision {
   proved require @searched() > 0
 
   claim is_fair_choice((old self).lists(), (old @waiting)[0], result.placement)
+  claim result.grounds.options == (old @candidates).map(candidate => candidate.moves[0].placement)
+  claim (result.grounds.is_guess or not is_guess) and result.is_flagged_truly((old @waiting)[0])
   claim @lists() == lists_after((old self).lists(), result.placement)
     and @waiting == (old @waiting)[1..]
   claim if old @candidates.size == 1 and not is_guess {
@@ -234,6 +254,7 @@ fn Search.settle_oldest(edit self, is_guess: Bool) -> Decision {
   }
 
   rests_on_guess = is_guess or (@follows_guessed_heading and marker.names_exhibit())
+  decision.grounds = proof_only(Grounds { ..decision.grounds, is_guess: rests_on_guess })
   if rests_on_guess { decision.is_forced = true }
   if decision.placement is not none {
     @follows_guessed_heading = rests_on_guess and marker.names_exhibit()
@@ -254,7 +275,16 @@ fn decide_oldest(candidates: [Candidate]) -> Decision {
   // It's marked exactly when a live outline would have chosen otherwise.
   claim result.is_forced == any other in candidates { other.moves[0].placement != result.placement }
 
-  Decision { placement: best(candidates).moves[0].placement, is_forced: not is_agreed(candidates) }
+  Decision {
+    placement: best(candidates).moves[0].placement,
+    is_forced: not is_agreed(candidates),
+    grounds: proof_only(
+      Grounds {
+        options: candidates.map(candidate => candidate.moves[0].placement),
+        is_guess: false,
+      }
+    ),
+  }
 }
 
 fn is_agreed(candidates: [Candidate]) -> Bool {

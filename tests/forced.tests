@@ -35,7 +35,8 @@ pub fn expect_forced_choices_marked(text: Str, options: Options) {
       free = decide_freely(settled, markers[at + 1..])
       free_from = at + 1
     } else {
-      expect decision == free[at - free_from]
+      expect decision.placement == free[at - free_from].placement
+      expect decision.is_in_sentence == free[at - free_from].is_in_sentence
     }
   }
 }
