@@ -36,20 +36,43 @@ data Above {
 pub fn Cues.new() -> Cues { Cues {} }
 
 // A marker, and how many bytes of its line come before the piece that it would start.
-pub data Found { marker: Marker, column: Size }
+pub data Found { marker: Marker, column: Size, indent: ProofOnly<[u8]> }
+
+pub spec fn Found.end(self) -> Int { @column + @indent.size + @marker.text.size }
+
+// Whether the marker was read from the line, and only indentation comes before it in its piece.
+pub spec fn Found.is_in(self, line: [u8]) -> Bool {
+  @marker.is_parsed()
+    and not @marker.text.is_empty()
+    and marker.is_indent(@indent)
+    and appears_at(line, @indent + @marker.text.bytes, @column)
+}
+
+pub spec fn are_found_in(line: [u8], found: [Found]) -> Bool {
+  every at, each in found {
+    each.is_in(line) and (at == 0 or found[at - 1].end() <= each.column)
+  }
+}
 
 // Takes the next line, and returns its markers, apart from one that's plainly a reference.
 pub fn Cues.read(edit self, line: Str) -> List<Found> {
+  claim are_found_in(line.bytes, result)
+
   var found = List<Found>(), rest = marker.skip_spaces(line)
   whole = unicode.trim(rest)
   if not @contents.includes(whole) and @judged(rest) is some(first) {
+    spec indent = line.bytes[..line.size - rest.size]
     rest = after(first, rest)
-    found.push(Found { marker: first, column: 0 })
+    found.push(Found { marker: first, column: 0, indent: proof_only(indent) })
 
     while run_in(rest, found[found.size - 1].marker) is some((next, start)) {
+      invariant are_found_in(line.bytes, found) and found.size > 0
+      invariant found[found.size - 1].end() <= line.size - rest.size
+      invariant rest.bytes == line.bytes[line.size - rest.size..]
+
       column = line.size - rest.size + start
       rest = after(next, rest[start..])
-      found.push(Found { marker: next, column })
+      found.push(Found { marker: next, column, indent: proof_only([]) })
     }
   }
 
@@ -69,6 +92,8 @@ pub fn Cues.read(edit self, line: Str) -> List<Found> {
 
 // Marks the line's markers if they're in a list inside a sentence.
 fn Cues.follow_sentence(edit self, edit found: [Found], inside: [Inline]) {
+  claim every at, each in found { each.is_same_label((old found)[at]) }
+
   if found.is_empty() { return }
   if not @above.stops_mid_sentence and @interrupted is none { return @sentence.end() }
 
@@ -77,9 +102,18 @@ fn Cues.follow_sentence(edit self, edit found: [Found], inside: [Inline]) {
 
   // If the (ii) of "(ii)(A) the" is text, so is the (A).
   for at in 1..found.size {
+    invariant every index, each in found { each.is_same_label((old found)[index]) }
+
     found[at].marker.text_unless_open = copy found[at - 1].marker.readings
     @sentence.add(found[at].marker.readings, starts_line: false)
   }
+}
+
+spec fn Found.is_same_label(self, other: Found) -> Bool {
+  @column == other.column
+    and @indent == other.indent
+    and @marker.text == other.marker.text
+    and @marker.readings == other.marker.readings
 }
 
 // `text` is what follows the line's markers.
@@ -110,6 +144,12 @@ fn Cues.remember(edit self, line: Str, found: [Found], text: Str, has_items: Boo
 // Finds the first item of a list that starts on its parent's line, as in "2.1 (a) The" and "2.1
 // Loans. (a) The". Returns it with its position in the text after the parent.
 fn run_in(text: Str, parent: Marker) -> (Marker, Size)? {
+  claim if result is some((found, start)) {
+    found.is_parsed()
+      and not found.text.is_empty()
+      and appears_at(text.bytes, found.text.bytes, start)
+  }
+
   start = if text.starts_with("(") {
     0
   } else {
@@ -124,16 +164,24 @@ fn run_in(text: Str, parent: Marker) -> (Marker, Size)? {
 
   found.standing = :doubtful
   found.is_announced = parent.standing is not :doubtful or parent.is_announced
+  proof marker.parsed_from(found, text[start..])
   (found, start)
 }
 
 fn after(label: Marker, text: Str) -> Str {
   from text
 
+  claim result.size <= text.size - label.text.size
+    and result.bytes == text.bytes[text.size - result.size..]
+
   marker.skip_spaces(text[label.text.size..])
 }
 
 fn Cues.judged(self, text: Str) -> Marker? {
+  claim if result is some(found) {
+    found.is_parsed() and not found.text.is_empty() and appears_at(text.bytes, found.text.bytes, 0)
+  }
+
   var found = try marker.parse(text)
   found.is_announced = @announces_list and not @is_in_definition
   found.follows_divider = @follows_divider
@@ -150,6 +198,7 @@ fn Cues.judged(self, text: Str) -> Marker? {
   if @interrupted is some(line) and line.standing(found, rest) is none { return none }
 
   found.standing = try @above.standing(found, rest)
+  proof marker.parsed_from(found, text)
   found
 }
 

@@ -11,15 +11,42 @@ pub data Line {
 
 // A line ends with LF, CR LF or a lone CR, which some word processors export.
 pub type Lines { partial: Line = Line {}, follows_cr: Bool = false }
+  claim @partial.text.is_empty() or not @follows_cr
+
+pub spec fn Lines.unfinished(self) -> Line { @partial }
+
+pub spec fn Line.end(self) -> Int { @offset + @text.size }
+
+// Whether each line is in the text at its own offset, given the offset of the text, and ends before
+// the next one starts.
+pub spec fn are_lines_of(text: [u8], offset: Int, lines: [Line]) -> Bool {
+  every at, line in lines {
+    appears_at(text, line.text.bytes, line.offset - offset)
+      and (at == 0 or lines[at - 1].end() <= line.offset)
+  }
+}
 
 const line_endings = ascii_set("\r\n")
 
-pub fn Lines.new() -> Lines { Lines {} }
+pub fn Lines.new() -> Lines {
+  claim result.unfinished().end() == 0
+
+  Lines {}
+}
 
 // Returns the lines that this chunk completes.
 pub fn Lines.push(edit self, chunk: Str) -> List<Line> {
+  spec text = old @partial.text.bytes + chunk.bytes
+
+  claim are_lines_of(text, old @partial.offset, result + [@partial])
+  claim @partial.end() == (old @partial).end() + chunk.size
+
   var complete = List<Line>(), rest = chunk
   while rest.find_in(line_endings) is some(end) {
+    invariant rest.size <= chunk.size and rest.bytes == chunk.bytes[chunk.size - rest.size..]
+    invariant @partial.end() == (old @partial).end() + chunk.size - rest.size
+    invariant are_lines_of(text, old @partial.offset, complete + [@partial])
+
     @add(rest[..end])
     if @follows_cr and rest[end] == '\n' {
       @partial.offset += 1

@@ -98,6 +98,7 @@ const digit_or_dot = ascii_set("0123456789.")
 // Returns the marker that the text begins with.
 pub fn parse(text: Str) -> Marker? {
   claim if result is some(marker) { text.starts_with(marker.text) }
+  claim if result is some(marker) { not marker.text.is_empty() }
 
   parse_dotted(text) else parse_punctuated(text) else parse_heading(text) else parse_bare(text)
 }
@@ -195,11 +196,39 @@ fn can_follow(label: Str, rest: Str) -> Bool {
 
 // Converted documents are full of no-break spaces, and may begin with a byte order mark.
 pub fn skip_spaces(text: Str) -> Str {
+  claim result.size <= text.size and result.bytes == text.bytes[text.size - result.size..]
+  claim is_indent(text.bytes[..text.size - result.size])
+
   var size = 0
   for char in text.chars {
+    invariant size == text.size - _rest.size and _rest.bytes == text.bytes[size..]
+    invariant is_indent(text.bytes[..size])
+
     if not char.is_space() and char != '\u{feff}' { break }
     size += char.utf8_size()
   }
 
   text[size..]
+}
+
+// Whether the bytes have no visible ASCII character, and so no part of any other label.
+pub spec fn is_indent(bytes: [u8]) -> Bool {
+  every byte in bytes { byte <= ' ' or byte >= 128 }
+}
+
+// Whether `parse` finds this marker in the text, with these readings among those that it gives.
+pub spec fn Marker.is_parsed_from(self, text: Str) -> Bool {
+  parse(text) is some(parsed)
+    and parsed.text == @text
+    and every reading in @readings { parsed.readings.has(reading) }
+}
+
+pub spec fn Marker.is_parsed(self) -> Bool {
+  any text: Str { @is_parsed_from(text) }
+}
+
+pub proof fn parsed_from(found: Marker, text: Str) {
+  require found.is_parsed_from(text)
+
+  claim found.is_parsed()
 }
