@@ -49,11 +49,13 @@ export fn Outliner.push(edit self, chunk: Str) -> List<Piece> {
 export fn Outliner.finish(take self) -> List<Piece> {
   claim joined(result) == old @held.bytes
 
+  if @held.is_empty() { return [] }
+
   @clauses.add(@lines.finish())
   with_text(@clauses.finish(), @held, @held_offset)
 }
 
-// Gives each piece the text up to where the next one starts, and leaves out an empty preamble.
+// Gives each piece the text up to where the next one starts.
 fn with_text(blank: [Piece], text: Str, text_offset: Size) -> List<Piece> {
   require not blank.is_empty()
 
@@ -64,7 +66,7 @@ fn with_text(blank: [Piece], text: Str, text_offset: Size) -> List<Piece> {
     invariant 0 <= start <= text.size and joined(pieces) == text.bytes[..start]
 
     end = if blank.get(index + 1) is some(next) { next.offset - text_offset } else { text.size }
-    if end != start { pieces.push(Piece { ..each, text: text[start..end] }) }
+    pieces.push(Piece { ..each, text: text[start..end] })
     start = end
   }
 

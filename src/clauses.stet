@@ -1,30 +1,18 @@
 // Turns a contract's lines into pieces, which are complete apart from their text.
 
 import ./cues { Cues }
-import ./headings { Headings }
+import ./drafts { Drafts, Sighting }
 import ./lines { Line }
-import ./outline { Flaw, Placement }
-import ./piece { Label, Piece, Problem, Warning }
+import ./piece { Piece }
 import ./search { Decision, Search }
-
-// Where a marker was found.
-data Sighting { text: Text, line: Size, offset: Size }
 
 pub type Clauses {
   cues: Cues = Cues.new(),
   search: Search,
   // The markers that the search hasn't settled yet.
   sightings: Deque<Sighting> = Deque(),
-  // The path of the latest clause.
-  path: List<Ancestor> = [],
-  headings: Headings = Headings.new(),
-  // The pieces that haven't been taken. The last one is still growing.
-  pieces: List<Piece> = [preamble],
+  drafts: Drafts = Drafts.new(),
 }
-
-data Ancestor { label: Label, is_forced: Bool }
-
-const preamble = Piece { text: "", line: 1, offset: 0, path: [], warnings: [], is_uncertain: false }
 
 pub fn Clauses.new(take search: Search) -> Clauses { Clauses { search } }
 
@@ -32,75 +20,22 @@ pub fn Clauses.add(edit self, line: Line) {
   for found in @cues.read(line.text) {
     offset = line.offset + found.column
     @sightings.push_back(Sighting { text: found.marker.text, line: line.number, offset })
-    for decision in @search.add(found.marker) { @apply(decision) }
+    settle(edit @drafts, edit @sightings, @search.add(found.marker))
   }
 }
 
 // Returns the pieces whose ends are settled, and the offset at which the last of them ends.
-pub fn Clauses.take_complete(edit self) -> (List<Piece>, Size) {
-  growing = @pieces.split_off(@pieces.size - 1)
-  end = growing[0].offset
-  (replace(edit @pieces, growing), end)
-}
+pub fn Clauses.take_complete(edit self) -> (List<Piece>, Size) { @drafts.take_complete() }
 
 // Returns all the pieces that are left.
 pub fn Clauses.finish(take self) -> List<Piece> {
-  for decision in @search.finish() { @apply(decision) }
-  @pieces
+  settle(edit @drafts, edit @sightings, @search.finish())
+  @drafts.finish()
 }
 
-fn Clauses.apply(edit self, decision: Decision) {
-  sighting = @sightings.pop_front() else panic("the search makes one decision for each marker")
-  match decision.placement {
-    some(placement) => @start_clause(sighting, placement, decision.is_forced)
-    none => @keep_as_text(sighting, decision)
-  }
-}
-
-fn Clauses.keep_as_text(edit self, sighting: Sighting, decision: Decision) {
-  edit growing = @pieces[@pieces.size - 1]
-  if decision.is_forced { growing.is_uncertain = true }
-  if decision.is_in_sentence { return }
-
-  growing.warnings.push(Warning {
-    line: sighting.line,
-    label: sighting.text,
-    problem: :read_as_text,
-  })
-}
-
-fn Clauses.start_clause(edit self, sighting: Sighting, placement: Placement, is_forced: Bool) {
-  reading = placement.reading
-  repeat = @headings.add(sighting.text, reading, placement.depth)
-  var warnings = List<Warning>()
-  if (placement.flaw.map(flaw => @problem(flaw)) else repeat) is some(problem) {
-    warnings.push(Warning { line: sighting.line, label: sighting.text, problem })
-  }
-
-  label = Label {
-    text: sighting.text,
-    numbering: reading.style.numbering,
-    numbers: reading.numbers(),
-  }
-
-  @path.truncate(placement.depth)
-  @path.push(Ancestor { label, is_forced })
-
-  @pieces.push(Piece {
-    text: "",
-    line: sighting.line,
-    offset: sighting.offset,
-    path: @path.map(ancestor => ancestor.label),
-    warnings,
-    is_uncertain: @path.any(ancestor => ancestor.is_forced),
-  })
-}
-
-fn Clauses.problem(self, flaw: Flaw) -> Problem {
-  previous = flaw.previous else return :starts_late
-  match flaw.kind {
-    :skipped => :skipped_after(@path[previous].label.text)
-    :repeated => :repeated
-    :went_back => :went_back_from(@path[previous].label.text)
+fn settle(edit drafts: Drafts, edit sightings: Deque<Sighting>, decisions: [Decision]) {
+  for decision in decisions {
+    sighting = sightings.pop_front() else panic("the search makes one decision for each marker")
+    drafts.add(sighting, decision)
   }
 }
