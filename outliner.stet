@@ -3,7 +3,6 @@
 import ./src/clauses { Clauses }
 import ./src/lines { Lines }
 import ./src/piece { Piece }
-import ./src/search { Search }
 
 pub data Options {
   // How many later labels a choice may wait for.
@@ -20,11 +19,12 @@ pub unique type Outliner {
   lines: Lines = Lines.new(),
   clauses: Clauses,
 }
+  claim @clauses.end() <= @lines.unfinished().offset
 
 export fn Outliner.new(options: Options) -> Outliner {
   claim result.held.is_empty()
 
-  Outliner { clauses: Clauses.new(Search.new(options.lookahead, options.max_outlines)) }
+  Outliner { clauses: Clauses.new(options.lookahead, options.max_outlines) }
 }
 
 // Takes the next chunk of text, and returns the pieces that are now settled, in order.
@@ -33,7 +33,12 @@ export fn Outliner.push(edit self, chunk: Str) -> List<Piece> {
   claim joined(result) + @held.bytes == old @held.bytes + chunk.bytes
 
   @held.add(chunk)
-  for line in @lines.push(chunk) { @clauses.add(line) }
+  lines = @lines.push(chunk)
+  for at, line in lines {
+    invariant @clauses.end() <= (lines + [@lines.unfinished()])[at].offset
+
+    @clauses.add(line)
+  }
 
   (complete, end) = @clauses.take_complete()
   size = end - @held_offset

@@ -40,12 +40,13 @@ pub data Found { marker: Marker, column: Size, indent: ProofOnly<[u8]> }
 
 pub spec fn Found.end(self) -> Int { @column + @indent.size + @marker.text.size }
 
-// Whether the marker was read from the line, and only indentation comes before it in its piece.
+// Whether the marker is what the parser found, and only indentation comes before it in its piece.
+pub spec fn Found.is_genuine(self) -> Bool {
+  @marker.is_parsed() and not @marker.text.is_empty() and marker.is_indent(@indent)
+}
+
 pub spec fn Found.is_in(self, line: [u8]) -> Bool {
-  @marker.is_parsed()
-    and not @marker.text.is_empty()
-    and marker.is_indent(@indent)
-    and appears_at(line, @indent + @marker.text.bytes, @column)
+  @is_genuine() and appears_at(line, @indent + @marker.text.bytes, @column)
 }
 
 pub spec fn are_found_in(line: [u8], found: [Found]) -> Bool {

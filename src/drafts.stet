@@ -1,12 +1,24 @@
 // Makes pieces, which are complete apart from their text, from what was decided about each marker.
 
+import ./cues { Found }
 import ./headings { Headings }
+import ./origin { Choice, Origin }
 import ./outline { Flaw, Placement }
 import ./piece { Label, Piece, Problem, Warning }
 import ./search { Decision }
 
 // Where a marker was found.
-pub data Sighting { text: Text, line: Size, offset: Size }
+pub data Sighting { text: Text, line: Size, offset: Size, found: ProofOnly<Found> }
+
+pub spec fn Sighting.is_genuine(self) -> Bool {
+  @found.is_genuine() and @text == @found.marker.text
+}
+
+pub spec fn Sighting.end(self) -> Int { @offset + @found.indent.size + @text.size }
+
+pub spec fn Sighting.choice(self, decision: Decision) -> Choice {
+  Choice { found: @found, line: @line, offset: @offset, decision }
+}
 
 pub type Drafts {
   // The path of the latest clause.
@@ -14,13 +26,44 @@ pub type Drafts {
   headings: Headings = Headings.new(),
   // The pieces that haven't been taken. The last one is still growing.
   pieces: List<Piece> = [preamble],
+  // One for each piece, including those that have been taken.
+  origins: ProofOnly<[Origin]> = proof_only([origin.preamble()]),
+}
+  claim 1 <= @pieces.size <= @origins.size and origin.are_in_order(@origins)
+  claim every at, piece in @pieces {
+    @origins[@origins.size - @pieces.size + at].is_shown_by(piece)
+  }
+  claim is_path_of(@path, @origins[@origins.size - 1])
+
+spec fn is_path_of(path: [Ancestor], latest: Origin) -> Bool {
+  path.size == latest.path.size and every depth, choice in latest.path {
+    choice.is_label(path[depth].label) and path[depth].is_forced == choice.decision.was_open()
+  }
+}
+
+pub spec fn Drafts.all_origins(self) -> [Origin] { @origins }
+pub spec fn Drafts.latest(self) -> Origin { origin.previous(@origins, @origins.size) }
+
+// Returns how many pieces have been taken.
+pub spec fn Drafts.taken(self) -> Int { @origins.size - @pieces.size }
+
+// Whether the decision is a fair one about a marker that comes after all the others.
+pub spec fn Drafts.can_add(self, sighting: Sighting, decision: Decision) -> Bool {
+  sighting.is_genuine()
+    and @latest().end() <= sighting.offset
+    and search.is_fair_choice(@latest().after(), sighting.found.marker, decision.placement)
+    and decision.is_flagged_truly(sighting.found.marker)
 }
 
 data Ancestor { label: Label, is_forced: Bool }
 
 const preamble = Piece { text: "", line: 1, offset: 0, path: [], warnings: [], is_uncertain: false }
 
-pub fn Drafts.new() -> Drafts { Drafts {} }
+pub fn Drafts.new() -> Drafts {
+  claim result.all_origins() == [origin.preamble()] and result.taken() == 0
+
+  Drafts {}
+}
 
 // Returns the pieces whose ends are settled, and the offset at which the last of them ends.
 pub fn Drafts.take_complete(edit self) -> (List<Piece>, Size) {
@@ -33,13 +76,22 @@ pub fn Drafts.take_complete(edit self) -> (List<Piece>, Size) {
 pub fn Drafts.finish(take self) -> List<Piece> { @pieces }
 
 pub fn Drafts.add(edit self, sighting: Sighting, decision: Decision) {
+  proved require @can_add(sighting, decision)
+
+  claim @origins == origin.with_choice(old @origins, sighting.choice(decision))
+  claim @taken() == (old self).taken() and @latest().end() == sighting.end()
+  claim @latest().after() == search.lists_after((old self).latest().after(), decision.placement)
+
   match decision.placement {
-    some(placement) => @start_clause(sighting, placement, decision.is_forced)
+    some(placement) => @start_clause(sighting, placement, decision)
     none => @keep_as_text(sighting, decision)
   }
 }
 
 fn Drafts.keep_as_text(edit self, sighting: Sighting, decision: Decision) {
+  proved require @can_add(sighting, decision) and decision.placement is none
+
+  @origins = proof_only(origin.with_choice(@origins, sighting.choice(decision)))
   edit growing = @pieces[@pieces.size - 1]
   if decision.is_forced { growing.is_uncertain = true }
   if decision.is_in_sentence { return }
@@ -51,7 +103,9 @@ fn Drafts.keep_as_text(edit self, sighting: Sighting, decision: Decision) {
   })
 }
 
-fn Drafts.start_clause(edit self, sighting: Sighting, placement: Placement, is_forced: Bool) {
+fn Drafts.start_clause(edit self, sighting: Sighting, placement: Placement, decision: Decision) {
+  proved require @can_add(sighting, decision) and decision.placement == placement
+
   reading = placement.reading
   repeat = @headings.add(sighting.text, reading, placement.depth)
   var warnings = List<Warning>()
@@ -66,7 +120,9 @@ fn Drafts.start_clause(edit self, sighting: Sighting, placement: Placement, is_f
   }
 
   @path.truncate(placement.depth)
-  @path.push(Ancestor { label, is_forced })
+  @path.push(Ancestor { label, is_forced: decision.is_forced })
+
+  @origins = proof_only(origin.with_choice(@origins, sighting.choice(decision)))
 
   // A contract that begins with a clause has no preamble.
   if sighting.offset == 0 { @pieces.clear() }

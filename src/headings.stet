@@ -17,6 +17,10 @@ pub fn Headings.new() -> Headings { Headings {} }
 
 // Takes the next label, and returns its problem if it's a heading whose list has got that far.
 pub fn Headings.add(edit self, text: Str, reading: Reading, depth: Size) -> Problem? {
+  claim if result is some(problem) {
+    reading.division() is not none and problem is not :read_as_text
+  }
+
   if reading.division() is none { return none }
 
   @latest.truncate(depth + 1)
