@@ -4,6 +4,7 @@ import ./cues { Cues, Found }
 import ./drafts { Drafts, Sighting }
 import ./lines { Line }
 import ./marker { Marker }
+import ./origin
 import ./piece { Piece }
 import ./search { Decision, Search }
 import ./unbroken { Lists }
@@ -13,7 +14,7 @@ pub type Clauses {
   search: Search,
   // The markers that the search hasn't settled yet.
   sightings: Deque<Sighting> = Deque(),
-  drafts: Drafts = Drafts.new(),
+  pub readonly drafts: Drafts = Drafts.new(),
 }
   claim @search.lists() == @drafts.latest().after()
   claim @search.queue() == markers_of(@sightings.items())
@@ -35,32 +36,45 @@ spec fn are_after(start: Int, sightings: [Sighting]) -> Bool {
   }
 }
 
+// Whether each marker so far is in the text, at the offset that it was given.
+pub spec fn Clauses.is_in(self, text: [u8]) -> Bool {
+  @drafts.is_in(text) and every sighting in @sightings.items() { sighting.is_in(text) }
+}
+
 // Returns where the latest marker ends.
 pub spec fn Clauses.end(self) -> Int { end_of(@drafts.latest().end(), @sightings.items()) }
 
+pub spec fn Clauses.can_add(self, line: Line, text: [u8]) -> Bool {
+  @is_in(text) and appears_at(text, line.text.bytes, line.offset) and @end() <= line.offset
+}
+
 pub fn Clauses.new(lookahead: Size, max_outlines: Size) -> Clauses {
-  claim result.end() == 0
+  claim result.end() == 0 and result.is_in([])
+  claim result.drafts.all_origins() == [origin.preamble()]
 
   Clauses { search: Search.new(lookahead, max_outlines) }
 }
 
-pub fn Clauses.add(edit self, line: Line) {
-  proved require @end() <= line.offset
+// `text` is all that's been pushed.
+pub fn Clauses.add(edit self, line: Line, text: ProofOnly<[u8]>) {
+  proved require @can_add(line, text)
 
-  claim @end() <= line.end()
+  claim @end() <= line.end() and @is_in(text) and @drafts.extends(old @drafts)
 
   markers = @cues.read(line.text)
   for at, found in markers {
     invariant @end() <= line.offset + if at == 0 { 0 } else { markers[at - 1].end() }
+    invariant @is_in(text) and @drafts.extends(old @drafts)
 
-    @add_marker(found, line)
+    @add_marker(found, line, text)
   }
 }
 
-fn Clauses.add_marker(edit self, found: Found, line: Line) {
+fn Clauses.add_marker(edit self, found: Found, line: Line, text: ProofOnly<[u8]>) {
   proved require found.is_in(line.text.bytes) and @end() <= line.offset + found.column
+  proved require @is_in(text) and appears_at(text, line.text.bytes, line.offset)
 
-  claim @end() == line.offset + found.end()
+  claim @end() == line.offset + found.end() and @is_in(text) and @drafts.extends(old @drafts)
 
   offset = line.offset + found.column
   @sightings.push_back(Sighting {
@@ -71,17 +85,23 @@ fn Clauses.add_marker(edit self, found: Found, line: Line) {
   })
 
   decisions = @search.add(found.marker)
-  settle(edit @drafts, edit @sightings, decisions, proof_only(@search.lists()))
+  settle(edit @drafts, edit @sightings, decisions, proof_only(@search.lists()), text)
 }
 
 // Returns the pieces whose ends are settled, and the offset at which the last of them ends.
 pub fn Clauses.take_complete(edit self) -> (List<Piece>, Size) { @drafts.take_complete() }
 
-// Returns all the pieces that are left.
-pub fn Clauses.finish(take self) -> List<Piece> {
+// Takes the last line, and settles the markers that are left.
+pub fn Clauses.finish(take self, last: Line, text: ProofOnly<[u8]>) -> Drafts {
+  proved require @can_add(last, text)
+
+  claim result.is_in(text) and result.extends(old @drafts)
+
+  @add(last, text)
   decisions = @search.finish()
-  settle(edit @drafts, edit @sightings, decisions, proof_only(@search.lists()))
-  @drafts.finish()
+  settle(edit @drafts, edit @sightings, decisions, proof_only(@search.lists()), text)
+  prove @sightings.is_empty()
+  @drafts
 }
 
 fn settle(
@@ -89,6 +109,7 @@ fn settle(
   edit sightings: Deque<Sighting>,
   decisions: [Decision],
   after: ProofOnly<Lists>,
+  text: ProofOnly<[u8]>,
 ) {
   spec all = old sightings.items()
 
@@ -104,11 +125,14 @@ fn settle(
     decision.is_flagged_truly(sightings.items()[at].found.marker)
   }
 
+  proved require drafts.is_in(text) and every sighting in sightings.items() { sighting.is_in(text) }
+
+  claim drafts.is_in(text) and drafts.extends(old drafts)
   claim sightings.items() == all[decisions.size..] and drafts.latest().after() == after
   claim drafts.latest().end() == end_of((old drafts).latest().end(), all[..decisions.size])
 
   for at, decision in decisions {
-    invariant sightings.items() == all[at..]
+    invariant sightings.items() == all[at..] and drafts.is_in(text) and drafts.extends(old drafts)
     invariant drafts.latest().end() == end_of((old drafts).latest().end(), all[..at])
     invariant search.decide(drafts.latest().after(), markers_of(all)[at..], decisions[at..], after)
 

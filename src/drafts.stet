@@ -16,6 +16,10 @@ pub spec fn Sighting.is_genuine(self) -> Bool {
 
 pub spec fn Sighting.end(self) -> Int { @offset + @found.indent.size + @text.size }
 
+pub spec fn Sighting.is_in(self, text: [u8]) -> Bool {
+  appears_at(text, @found.indent + @found.marker.text.bytes, @offset)
+}
+
 pub spec fn Sighting.choice(self, decision: Decision) -> Choice {
   Choice { found: @found, line: @line, offset: @offset, decision }
 }
@@ -44,8 +48,21 @@ spec fn is_path_of(path: [Ancestor], latest: Origin) -> Bool {
 pub spec fn Drafts.all_origins(self) -> [Origin] { @origins }
 pub spec fn Drafts.latest(self) -> Origin { origin.previous(@origins, @origins.size) }
 
+pub spec fn Drafts.pending(self) -> [Piece] { @pieces }
+
+pub spec fn Drafts.is_in(self, text: [u8]) -> Bool {
+  every each in @origins { each.is_in(text, 0) }
+}
+
+// Whether it's an earlier state with more choices added, which only change the pending pieces.
+pub spec fn Drafts.extends(self, earlier: Drafts) -> Bool {
+  @taken_origins() == earlier.taken_origins() and @pieces[0].offset == earlier.pieces[0].offset
+}
+
 // Returns how many pieces have been taken.
 pub spec fn Drafts.taken(self) -> Int { @origins.size - @pieces.size }
+
+pub spec fn Drafts.taken_origins(self) -> [Origin] { @origins[..@taken()] }
 
 // Whether the decision is a fair one about a marker that comes after all the others.
 pub spec fn Drafts.can_add(self, sighting: Sighting, decision: Decision) -> Bool {
@@ -67,6 +84,9 @@ pub fn Drafts.new() -> Drafts {
 
 // Returns the pieces whose ends are settled, and the offset at which the last of them ends.
 pub fn Drafts.take_complete(edit self) -> (List<Piece>, Size) {
+  claim @origins == old @origins and @pieces.size == 1
+  claim result.0 + @pieces == old @pieces and result.1 == @latest().start()
+
   growing = @pieces.split_off(@pieces.size - 1)
   end = growing[0].offset
   (replace(edit @pieces, growing), end)
@@ -79,7 +99,7 @@ pub fn Drafts.add(edit self, sighting: Sighting, decision: Decision) {
   proved require @can_add(sighting, decision)
 
   claim @origins == origin.with_choice(old @origins, sighting.choice(decision))
-  claim @taken() == (old self).taken() and @latest().end() == sighting.end()
+  claim @extends(old self) and @latest().end() == sighting.end()
   claim @latest().after() == search.lists_after((old self).latest().after(), decision.placement)
 
   match decision.placement {

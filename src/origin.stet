@@ -84,6 +84,31 @@ pub spec fn Origin.is_sound(self) -> Bool {
     and every choice in @kept { @start() <= choice.offset < choice.end() <= @end() }
 }
 
+// Whether each piece comes from the origin at its position.
+pub spec fn are_origins_of(origins: [Origin], pieces: [Piece]) -> Bool {
+  origins.size == pieces.size
+    and are_in_order(origins)
+    and every at, piece in pieces { origins[at].is_origin_of(piece) }
+}
+
+pub spec fn Origin.is_origin_of(self, piece: Piece) -> Bool {
+  opaque
+
+  @is_shown_by(piece) and @is_in(piece.text.bytes, piece.offset)
+}
+
+// Whether its own label and the markers that it kept are in a text that starts at this offset.
+pub spec fn Origin.is_in(self, text: [u8], offset: Int) -> Bool {
+  opaque
+
+  (@path.is_empty() or @path[@path.size - 1].is_in(text, offset))
+    and every choice in @kept { choice.is_in(text, offset) }
+}
+
+pub spec fn Choice.is_in(self, text: [u8], offset: Int) -> Bool {
+  appears_at(text, @opening(), @offset - offset)
+}
+
 // Whether the piece tells the caller all that its choices call for.
 pub spec fn Origin.is_shown_by(self, piece: Piece) -> Bool {
   opaque
