@@ -114,6 +114,7 @@ pub spec fn Origin.is_shown_by(self, piece: Piece) -> Bool {
   opaque
 
   piece.offset == @start()
+    and piece.line == (@path.last()?.line else 1)
     and @has_path_in(piece)
     and @has_mark_in(piece)
     and @has_warnings_in(piece)
