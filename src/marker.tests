@@ -42,3 +42,61 @@ test "the space after a marker may have been lost" {
   expect described("2.“Rent”") == "2. is period 2"
   expect parse(each("(s)he shall", "2.1A Rent", "2.5m", "e.Mail")) is none
 }
+
+const number_words =
+  "One Two Three Four Five Six Seven Eight Nine Ten Eleven Twelve Thirteen Fourteen Fifteen Sixteen"
+    + " Seventeen Eighteen Nineteen Twenty"
+
+// Writes a number up to 199 as a numbering would, or returns none if it can't.
+fn spelled(numbering: Numbering, number: Int) -> Text? {
+  letter = "{Char(u8('a') + u8((number - 1) % 26))}"
+  letters = letter.repeat((number - 1) / 26 + 1)
+  tens = ["", "x", "xx", "xxx", "xl", "l", "lx", "lxx", "lxxx", "xc"][number / 10 % 10]
+  units = ["", "i", "ii", "iii", "iv", "v", "vi", "vii", "viii", "ix"][number % 10]
+  roman = "{"c".repeat(number / 100)}{tens}{units}"
+  match numbering {
+    :digits => "{number}"
+    :lower_letters => letters
+    :upper_letters => letters.upper_ascii()
+    :doubled_letters => if number <= 26 { letter.repeat(2) } else { none }
+    :lower_roman => roman
+    :upper_roman => roman.upper_ascii()
+    :words => copy try number_words.words().get(number - 1)
+  }
+}
+
+// The proof that no clause is renumbered takes the parser's word for what a label means.
+test "a marker's readings are just the numbers that are spelled that way" {
+  var meanings = Map<Text, Set<(Numbering, Int)>>()
+  for numbering in Numbering.all {
+    for number in 1..200 {
+      if spelled(numbering, number) is some(written) {
+        meanings.get_or_insert(written, Set()).add((numbering, number))
+      }
+    }
+  }
+
+  shape = each("(#)", "#)", "#.", "Article #", "SCHEDULE #:", "§ #.")
+  for written, expected in meanings {
+    label = shape.replace("#", written)
+    found = parse("{label} Text.") else {
+      // A number in words needs a heading's word.
+      expect shape.size <= 3 and expected.all(((numbering, _)) => numbering is :words)
+      continue
+    }
+
+    expect found.text == label and found.readings.all(reading => reading.prefix.is_empty())
+    in_range = found.readings.filter(reading => reading.number < 200)
+    expect Set.of(in_range.map(reading => (reading.style.numbering, reading.number))) == expected
+  }
+}
+
+test "a dotted label has the numbers that are written in it" (first: u16, rest: List<u16>) {
+  numbers = [Int(first)] + rest.map(number => Int(number))
+  label = each("", "Section ", "Schedule ") + numbers.map(number => "{number}").join(".")
+  found = parse("{label} Text.") else panic("it's a marker")
+
+  // 2.0 means 2.
+  expected = if rest == [0] { numbers[..1] } else { numbers[..] }
+  expect found.text == label and found.readings.map(reading => reading.numbers()) == [copy expected]
+}
