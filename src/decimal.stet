@@ -8,6 +8,7 @@ fn Outline.as_decimal(self, reading: Reading) -> Placement? {
   claim if result is some(placement) { placement.reading == reading }
   claim if result is some(placement) {
     placement.depth <= @levels.size
+      and (placement.flaw is not none or placement.distance <= 0)
       and not @lists().is_next_plain_item(placement.depth, reading)
       and (is_dotted(reading) or reading.style == whole_number)
   }
@@ -41,7 +42,9 @@ fn Outline.as_first_decimal(self, reading: Reading) -> Placement {
   proved require decimal_levels(@levels) is none
 
   claim result.reading == reading and result.depth <= @levels.size
-  claim result.flaw is not none or @lists().is_first_decimal(result.depth, reading)
+  claim if result.flaw is none {
+    @lists().is_first_decimal(result.depth, reading) and result.distance <= 0
+  }
 
   numbers = reading.numbers()
   depth = @depth_under_headings()
@@ -69,7 +72,7 @@ fn Outline.carries_on_under(self, heading: Reading, numbers: [Int]) -> Bool {
 fn step_from(levels: [Reading], start: Size, end: Size, numbers: [Int]) -> (Break?, Int) {
   proved require decimal_levels(levels) == (start, end)
 
-  claim if result.0 is none { unbroken.follows_decimals(levels, numbers) }
+  claim if result.0 is none { unbroken.follows_decimals(levels, numbers) and result.1 == 0 }
 
   open = levels[start..end].map(level => level.numbers())
   decimal_step(open, numbers, leaves_article(levels, start, numbers))
@@ -110,7 +113,7 @@ fn is_parent(parent: [Int], numbers: [Int]) -> Bool {
 // unbroken if one of them goes up by one, and those after it start again.
 fn decimal_step(open: [List<Int>], numbers: [Int], is_outside_article: Bool) -> (Break?, Int) {
   claim if result.0 is none {
-    not is_outside_article and any at in 0..numbers.size {
+    result.1 == 0 and not is_outside_article and any at in 0..numbers.size {
       unbroken.steps_at(open[open.size - 1], numbers, at)
         and (at == numbers.size - 1 or every earlier in open { earlier.size != at + 1 })
     }

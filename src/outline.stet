@@ -48,6 +48,7 @@ pub spec fn is_fair(lists: Lists, marker: Marker, placement: Placement) -> Bool 
   // It keeps its own number, and has a flaw if that breaks the numbering.
   marker.readings.has(reading)
     and depth <= lists.open.size
+    and (placement.flaw is not none or placement.distance <= 0)
     and (placement.flaw is not none or lists.is_unbroken_by(marker, depth, reading))
     and (placement.flaw is none or not lists.is_next_plain_item(depth, reading))
 }
@@ -175,6 +176,7 @@ fn Outline.as_new_list(self, reading: Reading, marker: Marker) -> Placement? {
   claim if result is some(placement) { placement.reading == reading }
   claim if result is some(placement) {
     placement.depth <= @levels.size
+      and (placement.flaw is not none or placement.distance <= 0)
       and (placement.flaw is not none or @lists().is_first_item(marker, placement.depth, reading))
       and (placement.flaw is none or not @lists().is_next_plain_item(placement.depth, reading))
   }

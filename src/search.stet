@@ -303,6 +303,15 @@ fn successors(candidates: [Candidate], marker: Marker, later: [Marker]) -> List<
     any parent in candidates { child.is_child_of(parent, marker) }
   }
 
+  // Rule 3: no way for an outline to go on without a flaw is refuted.
+  claim every parent in candidates {
+    every move in moves(parent.outline, marker, later) {
+      move.is_flawed or any child in result {
+        child.moves == parent.moves + [move] and child.flaws == parent.flaws
+      }
+    }
+  }
+
   fewest_flaws = best(candidates).flaws
   var fitting = List<Candidate>(), broken = List<Candidate>()
   for candidate in candidates {
@@ -323,7 +332,7 @@ spec fn Candidate.is_child_of(self, parent: Candidate, marker: Marker) -> Bool {
 }
 
 fn Candidate.after(self, marker: Marker, move: Move) -> Candidate {
-  claim result.moves == @moves + [move]
+  claim result.moves == @moves + [move] and result.flaws == @flaws + Int(move.is_flawed)
   claim result.outline.lists() == lists_after(@outline.lists(), move.placement)
 
   var next = copy self
@@ -336,6 +345,19 @@ fn Candidate.after(self, marker: Marker, move: Move) -> Candidate {
 
 fn moves(outline: Outline, marker: Marker, later: [Marker]) -> List<Move> {
   claim every move in result { is_fair_choice(outline.lists(), marker, move.placement) }
+
+  // Rule 3: a place counts against its outline exactly when it has a flaw, and unless the marker is
+  // plain text, every place without one is tried.
+  claim every move in result {
+    if move.placement is some(placement) { move.is_flawed == (placement.flaw is not none) }
+  }
+
+  claim if not outline.is_in_sentence(marker)
+      and not exhibits.verdict(outline, marker, later).is_listed {
+    every placement in outline.placements(marker) {
+      placement.flaw is not none or any move in result { move.placement == placement }
+    }
+  }
 
   if outline.is_in_sentence(marker) or exhibits.verdict(outline, marker, later).is_listed {
     return [Move { placement: none, is_flawed: false, cost: 0 }]
