@@ -93,7 +93,6 @@ fn with_text(blank: [Piece], text: Str, text_offset: Size) -> List<Piece> {
   for index, each in blank {
     invariant 0 <= start <= text.size and joined(pieces) == text.bytes[..start]
     invariant pieces.size == index and start == start_of(blank, index, text.bytes, text_offset)
-    invariant every at, piece in pieces { is_filled(piece, blank, at, text.bytes, text_offset) }
 
     end = if blank.get(index + 1) is some(next) { next.offset - text_offset } else { text.size }
     pieces.push(Piece { ..each, text: text[start..end] })

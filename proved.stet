@@ -67,7 +67,6 @@ fn push_all(chunks: [Text], options: Options) -> (Outliner, List<Piece>) {
   var outliner = Outliner.new(options), pieces = List<Piece>()
   for at, chunk in chunks {
     invariant joined(pieces) + outliner.held_bytes() == chunks[..at].flat_map(each => each.bytes)
-    invariant pieces == outliner.returned_pieces()
 
     pieces.append(outliner.push(chunk))
   }

@@ -64,7 +64,6 @@ pub fn Clauses.add(edit self, line: Line, text: ProofOnly<[u8]>) {
   markers = @cues.read(line.text)
   for at, found in markers {
     invariant @end() <= line.offset + if at == 0 { 0 } else { markers[at - 1].end() }
-    invariant @is_in(text) and @drafts.extends(old @drafts)
 
     @add_marker(found, line, text)
   }
@@ -100,6 +99,8 @@ pub fn Clauses.finish(take self, last: Line, text: ProofOnly<[u8]>) -> Drafts {
   @add(last, text)
   decisions = @search.finish()
   settle(edit @drafts, edit @sightings, decisions, proof_only(@search.lists()), text)
+
+  // No marker is left undecided.
   prove @sightings.is_empty()
   @drafts
 }

@@ -103,8 +103,6 @@ fn Cues.follow_sentence(edit self, edit found: [Found], inside: [Inline]) {
 
   // If the (ii) of "(ii)(A) the" is text, so is the (A).
   for at in 1..found.size {
-    invariant every index, each in found { each.is_same_label((old found)[index]) }
-
     found[at].marker.text_unless_open = copy found[at - 1].marker.readings
     @sentence.add(found[at].marker.readings, starts_line: false)
   }
@@ -165,7 +163,6 @@ fn run_in(text: Str, parent: Marker) -> (Marker, Size)? {
 
   found.standing = :doubtful
   found.is_announced = parent.standing is not :doubtful or parent.is_announced
-  proof marker.parsed_from(found, text[start..])
   (found, start)
 }
 
@@ -199,7 +196,6 @@ fn Cues.judged(self, text: Str) -> Marker? {
   if @interrupted is some(line) and line.standing(found, rest) is none { return none }
 
   found.standing = try @above.standing(found, rest)
-  proof marker.parsed_from(found, text)
   found
 }
 

@@ -43,9 +43,7 @@ pub fn Lines.push(edit self, chunk: Str) -> List<Line> {
 
   var complete = List<Line>(), rest = chunk
   while rest.find_in(line_endings) is some(end) {
-    invariant rest.size <= chunk.size and rest.bytes == chunk.bytes[chunk.size - rest.size..]
     invariant @partial.end() == (old @partial).end() + chunk.size - rest.size
-    invariant are_lines_of(text, old @partial.offset, complete + [@partial])
 
     @add(rest[..end])
     if @follows_cr and rest[end] == '\n' {

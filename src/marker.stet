@@ -202,7 +202,6 @@ pub fn skip_spaces(text: Str) -> Str {
   var size = 0
   for char in text.chars {
     invariant size == text.size - _rest.size and _rest.bytes == text.bytes[size..]
-    invariant is_indent(text.bytes[..size])
 
     if not char.is_space() and char != '\u{feff}' { break }
     size += char.utf8_size()
@@ -225,10 +224,4 @@ pub spec fn Marker.is_parsed_from(self, text: Str) -> Bool {
 
 pub spec fn Marker.is_parsed(self) -> Bool {
   any text: Str { @is_parsed_from(text) }
-}
-
-pub proof fn parsed_from(found: Marker, text: Str) {
-  require found.is_parsed_from(text)
-
-  claim found.is_parsed()
 }

@@ -67,8 +67,6 @@ pub fn Outline.placements(self, marker: Marker) -> List<Placement> {
     if is_dotted(reading) { continue }
 
     for depth, level in @levels {
-      invariant every placement in found { is_fair(@lists(), marker, placement) }
-
       if is_same_list(level, reading) { found.push(as_next_item(level, depth, reading)) }
     }
 

@@ -160,7 +160,6 @@ pub fn Search.finish(edit self) -> List<Decision> {
   var decisions = @advance(is_at_end: true)
   @candidates = [copy best(@candidates)]
   while @searched() > 0 {
-    invariant @has_decided((old self).lists(), old @waiting, decisions)
     invariant @candidates.size == 1 and @searched() == @waiting.size
 
     decisions.push(@settle_oldest(is_guess: false))
@@ -176,6 +175,7 @@ fn Search.advance(edit self, is_at_end: Bool) -> List<Decision> {
 
   var decisions = List<Decision>(), is_guess = false
   while @searched() < @waiting.size {
+    // This holds even where a forced choice sends the search back over the waiting markers.
     invariant @has_decided((old self).lists(), old @waiting, decisions)
 
     at = @searched()
@@ -188,8 +188,6 @@ fn Search.advance(edit self, is_at_end: Bool) -> List<Decision> {
 
     @search_next()
     while not is_guess and @searched() > 0 and is_agreed(@candidates) {
-      invariant @has_decided((old self).lists(), old @waiting, decisions)
-
       decisions.push(@settle_oldest(is_guess))
     }
 
