@@ -84,7 +84,7 @@ fn a_contract_of_ten_megabytes_streams_through() {
 }
 
 // Every one of these markers is in doubt, so each is searched as far as the limits allow. It takes
-// about 8 seconds, and the bound leaves room for a slow machine.
+// about 10 seconds, and the bound leaves room for a slow machine.
 #[test]
 fn very_ambiguous_text_takes_seconds_and_not_minutes() {
     let lines = "words and\n(i) more words or\n(a) more and\n(1) x and\n(A) y and\n";
