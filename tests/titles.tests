@@ -1,6 +1,6 @@
 // Titles and unpunctuated items that end with a word such as "Regulations" or "Schedule".
 
-import ./helpers { cited_lines }
+import ./helpers { cited, cited_lines }
 
 test "a title that ends like a reference doesn't hide the clause after it" {
   expect cited_lines("1. Compliance with Regulations / 1.1 The Tenant shall comply. / 2. Term")
@@ -11,4 +11,55 @@ test "a title that ends like a reference doesn't hide the clause after it" {
 test "nor does an item without punctuation" {
   expect cited_lines("1. Services: / (a) repairs / (b) the supply of parts / (c) testing")
     == "1 | 1(a) | 1(b) | 1(c)"
+}
+
+const nouns =
+  "Annex Appendix Article Attachment Chapter Clause Exhibit Item Paragraph Part Regulation "
+    + "Rule Schedule Section Sub-clause"
+
+fn plural(noun: Str) -> Text {
+  if noun.ends_with("x") { "{noun}es" } else { "{noun}s" }
+}
+
+// A # stands for a title.
+const layouts: List<Text> = [
+  "1. # / 1.1 The Tenant pays. / 2. # / 2.1 “Rent” is due.",
+  "1. # / 2. # / 3. Term",
+  "1 # / 1.1 (a) The Tenant pays. / (b) It is due.",
+  "Section 1. # / (a) The Tenant pays. / (b) It is due. / Section 2. # / Section 3. Term",
+  "Article I / # / 1.1 The Tenant pays. / Article II / # / 2.1 It is due.",
+]
+
+test "the outline is the same whatever the titles are about" {
+  layout = layouts[each(0..layouts.size)]
+  link = each("of", "of the", "with", "under this", "to that", "and Use of")
+  for noun in nouns.words() {
+    for title in ["Scope {link} {noun}", "Scope {link} {plural(noun)}"] {
+      for cased in [title, title.upper_ascii(), "S{title[1..].lower_ascii()}"] {
+        // In lower case, this one could as well be the start of a sentence.
+        if cased.ends_with("use of {noun.lower_ascii()}") { continue }
+        expect cited_lines(layout.replace("#", cased)) == cited_lines(layout.replace("#", "Rent"))
+      }
+    }
+  }
+}
+
+test "a plural hides no clause, however long its line is" {
+  line = "(a) the Supplier shall see to the {"re".repeat(each(0, 20))}supply of"
+  for noun in nouns.lower_ascii().words() {
+    expect cited(["{line} {plural(noun)}", "(b) it shall test them"]) == "(a) | (b)"
+  }
+}
+
+test "but the references after one are still text, even across a page break" {
+  above =
+    "1.1 The Tenant shall pay the rent on each quarter day under {each("clauses", "SECTIONS")}"
+  gap: List<Text> = if each(true, false) { ["", "7", ""] } else { [] }
+  cites =
+    each("1.2 and 1.3(a).", "1.2 TO 1.4.", "1.2 (Fees) or 3.", "1.2 - 1.4.", "1.2 (a) and (b).")
+  expect cited([above] + gap + [cites]) == "1.1"
+}
+
+test "so is a reference that goes on from a short line" {
+  expect cited_lines("1.1 Subject to clause / 1.2 the rent is due.") == "1.1"
 }
