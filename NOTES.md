@@ -42,6 +42,9 @@ Labels
 References
 - A marker is text, with no warning, where the words make that plain: "under clause / 4.2", "thirty /
   (30) days", "set out in / (b) above", "Section 4.2 survives".
+- A short title such as "Scope of this Part" leads to no reference, if a capital or a quote follows
+  the marker. After a plural, as in "the supply of parts", a marker is only a plain reference if
+  another may follow it, as in "clauses / 1.2 and".
 - Digits in brackets repeat a number in words only if they equal all of it, so "(2)" after "phase
   one" is like any other marker in mid-sentence.
 - A break is any run of blank lines, form feeds and lines that hold only a page number ("12",

@@ -31,6 +31,8 @@ data Above {
   // Whether it's long enough to have ended only because it was full.
   is_full: Bool = false,
   stops_mid_sentence: Bool = false,
+  // Whether it ends as if a reference could follow, and yet reads as a title.
+  may_be_title: Bool = false,
 }
 
 pub fn Cues.new() -> Cues { Cues {} }
@@ -133,6 +135,7 @@ fn Cues.remember(edit self, line: Str, found: [Found], text: Str, has_items: Boo
     readings: found.flat_map(each => each.marker.readings),
     is_full,
     stops_mid_sentence: ending is not :closed or is_unfinished,
+    may_be_title: wording.reads_as_title(text, ending),
   }
 
   if has_label or not text.is_empty() { @announces_list = wording.announces_list(text) }
@@ -201,29 +204,49 @@ fn Cues.judged(self, text: Str) -> Marker? {
 
 // Returns none for a reference.
 fn Above.standing(self, found: Marker, rest: Str) -> Standing? {
-  if found.has_word() { @heading_standing(rest) } else { @item_standing(found, rest) }
+  ending = @ending_before(rest)
+  if found.has_word() {
+    heading_standing(ending, rest)
+  } else {
+    @item_standing(ending, found, rest)
+  }
 }
 
-fn Above.heading_standing(self, rest: Str) -> Standing? {
+// A word such as "Regulations" only leads to a reference if the words after the marker allow it.
+fn Above.ending_before(self, rest: Str) -> Ending {
+  if not @ending.may_cite() { return @ending }
+
+  words = if rest.starts_with("(") and marker.parse(rest) is some(item) {
+    after(item, rest)
+  } else {
+    rest
+  }
+
+  if @may_be_title and wording.starts_afresh(words) { return :closed }
+  if @ending is not :citing_several { return @ending }
+  if wording.leads_to_another(words) { :citing } else { :citable }
+}
+
+fn heading_standing(ending: Ending, rest: Str) -> Standing? {
   // "Section 5.2 survives termination."
   if rest.get(0) is some('a'..='z') { return none }
 
   // "Section 5.2 (Payment) survives termination."
   names_its_title = rest.starts_with("(") and marker.parse(rest) is none
-  match @ending {
+  match ending {
     :closed | :semicolon => if names_its_title { :doubtful } else { :clear }
-    :wrapped | :number_word(_) | :citable | :citing => :doubtful
+    :wrapped | :number_word(_) | :citable | :citing | :citing_several => :doubtful
     :dangling => none
   }
 }
 
-fn Above.item_standing(self, found: Marker, rest: Str) -> Standing? {
+fn Above.item_standing(self, ending: Ending, found: Marker, rest: Str) -> Standing? {
   if found.is_bare() and not wording.could_be_title(rest) { return none }
 
   first = found.readings[0]
-  if wording.repeats_number(@ending, first) { return none }
+  if wording.repeats_number(ending, first) { return none }
 
-  standing = try by_context(@ending, @is_sibling(found), wording.continues_reference(rest))
+  standing = try by_context(ending, @is_sibling(found), wording.continues_reference(rest))
   if found.is_bare() or first.number >= first_year { return :doubtful }
 
   // "J. Smith"

@@ -20,6 +20,10 @@ pub type Ending =
   | citable
   // With words that a reference has to follow, such as "under clause".
   | citing
+  // With such words in the plural, as in "under clauses" and "the supply of parts".
+  | citing_several
+
+pub fn Ending.may_cite(self) -> Bool { self is :citable | :citing | :citing_several }
 
 // Text is seldom wrapped narrower than this many bytes, so a shorter line ended on purpose.
 pub const narrowest_wrap = 50
@@ -49,7 +53,9 @@ pub fn ending(text: Str, has_label: Bool) -> Ending {
 
   if citing_words.has(part) {
     before = second_last.trim_prefix("(").lower_ascii()
-    if dangling_words.has(before) and before != "the" { return :citing }
+    if dangling_words.has(before) and before != "the" {
+      return if part.ends_with("s") { :citing_several } else { :citing }
+    }
 
     // "4. Payment Schedule"
     return if is_title_like(text, has_label) { :closed } else { :citable }
@@ -93,10 +99,10 @@ pub fn repeats_number(before: Ending, reading: Reading) -> Bool {
 // "Section 4.2", or repeats a number.
 pub fn leads_to_reference(text: Str, reading: Reading) -> Bool {
   (start, last) = split_last_word(text)
-  if last.bytes.last() is some('0'..='9') { return ending(start, false) is :citing | :citable }
+  if last.bytes.last() is some('0'..='9') { return ending(start, false).may_cite() }
 
   before = ending(text, false)
-  before is :citing | :citable or repeats_number(before, reading)
+  before.may_cite() or repeats_number(before, reading)
 }
 
 // Returns what follows the last full stop, if there is one. A full stop ends the text or comes
@@ -118,6 +124,29 @@ fn is_title_like(text: Str, has_label: Bool) -> Bool {
     and text.get(0) is some('A'..='Z')
     and (has_label or text == text.upper_ascii())
 }
+
+const sentence_openers =
+  word_set("as except for if in notwithstanding pursuant save see subject under")
+
+// Whether a line that ends with a word such as "Part" reads as a title, as "Scope of this Part" and
+// "Spare stock of parts" do, and "Subject to Part" and "It is due under Part" don't.
+pub fn reads_as_title(text: Str, end: Ending) -> Bool {
+  if not end.may_cite() or not is_title_like(text, has_label: true) { return false }
+
+  words = unicode.words(text)
+  not sentence_openers.has(words[0].lower_ascii())
+    and (end is :citing_several or words[..words.size - 1].all(suits_title))
+}
+
+fn suits_title(word: Str) -> Bool {
+  word[0] is not 'a'..='z' or dangling_words.has(word) or joining_words.has(word)
+}
+
+pub fn starts_afresh(text: Str) -> Bool {
+  text.get(0) is some('A'..='Z') or starts_with_quote(text)
+}
+
+fn starts_with_quote(text: Str) -> Bool { text.starts_with("\"") or text.starts_with("“") }
 
 pub fn ends_with_word(text: Str) -> Bool { last_mark(text) is some(mark) and is_word_char(mark) }
 
@@ -179,15 +208,28 @@ pub fn continues_reference(rest: Str) -> Bool {
   }
 }
 
+// Whether another reference may follow the one before these words, as in "1.2 and 1.3", "1.2
+// (Fees), 1.3" and "1.2 - 1.4".
+pub fn leads_to_another(rest: Str) -> Bool {
+  first = first_word(rest)
+  is_joiner = first.lower_ascii()[..] is "and" | "and/or" | "nor" | "or" | "through" | "to"
+
+  // "To the extent" begins a sentence.
+  (is_joiner and first != "To")
+    or not (first.is_empty() or first[0].is_letter() or starts_with_quote(first))
+}
+
+fn first_word(text: Str) -> Str {
+  unicode.split_prefix_where(text, char => not char.is_space()).0
+}
+
 const punctuation = ascii_set(".,;:")
 
 pub fn announces_list(text: Str) -> Bool {
   last_mark(text) is some(':' | '—' | '–') or text.ends_with(":-")
 }
 
-pub fn defines_term(text: Str) -> Bool {
-  text.starts_with("\"") or text.starts_with("“") or text.contains(" means")
-}
+pub fn defines_term(text: Str) -> Bool { starts_with_quote(text) or text.contains(" means") }
 
 const divider_titles: List<Text> = [
   "agreed terms",

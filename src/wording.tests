@@ -20,6 +20,7 @@ test ending {
   "as set out in", false               => :dangling
   "spare parts", true                  => :citable
   "Subject to Schedule", true          => :citing
+  "the supply of parts", true          => :citing_several
   "(see\u{a0}sub-clause", false        => :citing
   "under 11 U.S.C.", false             => :citable
 }

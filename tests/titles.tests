@@ -46,8 +46,9 @@ test "the outline is the same whatever the titles are about" {
 
 test "a plural hides no clause, however long its line is" {
   line = "(a) the Supplier shall see to the {"re".repeat(each(0, 20))}supply of"
+  next = each("it shall test them", "To the extent agreed")
   for noun in nouns.lower_ascii().words() {
-    expect cited(["{line} {plural(noun)}", "(b) it shall test them"]) == "(a) | (b)"
+    expect cited(["{line} {plural(noun)}", "(b) {next}"]) == "(a) | (b)"
   }
 }
 
@@ -62,4 +63,5 @@ test "but the references after one are still text, even across a page break" {
 
 test "so is a reference that goes on from a short line" {
   expect cited_lines("1.1 Subject to clause / 1.2 the rent is due.") == "1.1"
+  expect cited_lines("1.1 Subject to Section / 1.2 Tenant shall pay.") == "1.1"
 }
