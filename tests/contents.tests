@@ -69,3 +69,8 @@ test "a table's first entry may itself be (1)" {
 test "a table's entries needn't have labels" {
   expect cited(lines_of("CONTENTS/Rent 1/Term 2/(1) Ann/(2) Bo")) == "- | (1) | (2)"
 }
+
+test "a caption or a page header that says \"Contents\" hides no clause" {
+  text = "1. Insurance/{each("Contents", "Table of Contents")}/1.1 Insure them./2. Term"
+  expect cited(lines_of(text)) == "1 | 1.1 | 2"
+}
