@@ -74,3 +74,27 @@ test "a caption or a page header that says \"Contents\" hides no clause" {
   text = "1. Insurance/{each("Contents", "Table of Contents")}/1.1 Insure them./2. Term"
   expect cited(lines_of(text)) == "1 | 1.1 | 2"
 }
+
+const contracts: List<Text> = [
+  "1. Rent/1.1 It is due./(a) In May./(b) On Day 1/1.2 It may rise./2. Term/Schedule 1/1. Plan",
+  "ARTICLE I/Section 1.01 Rent/(a) In May./(i) By bank./ARTICLE II/Section 2.01 Term/Exhibit A",
+  "1.1 Rent/(1) In May./(A) By bank./(2) In June./1.2 Term",
+  "(a) Rent/(i) In May./(b) Term",
+  "Part A/1 Rent/1.1 It is due./2 Term/Part B/3 Law",
+]
+
+test "once the clauses have begun, it changes nothing, wherever it comes" {
+  lines = lines_of(contracts[each(0..contracts.size)])
+  header = lines_of(each("Contents", "contents", "/7//Table of Contents/", "TABLE OF CONTENTS/7"))
+  for at in 1..lines.size {
+    // A schedule may begin with a table of its own.
+    if lines[at - 1].starts_with("Schedule") { continue }
+    expect cited(lines[..at] + header + lines[at..]) == cited(lines)
+  }
+}
+
+test "but a table may follow a cover page, or begin an annex" {
+  cover = each("(1) Ann/(2) Bo", "Exhibit 10.1", "J. Smith", "1. It is amended./Annex A")
+  expect cited(lines_of("{cover}/CONTENTS/1. Rent/2. Term")) == cited(lines_of(cover))
+  expect starts(lines_of("Version/1.0 Draft/CONTENTS/1. Rent 1/2. Term 2")) == [1, 2]
+}
