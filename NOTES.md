@@ -34,6 +34,8 @@ Labels
 - Inserted numbers (2A), labels such as Exhibit A-1, and labels behind a bullet or a border are text.
 - A table of contents is text. It runs from the first "Contents" title to a full sentence, to where
   its first entry comes again, or to the first party or recital. A page's own number doesn't end it.
+  Once the clauses have begun, and until an exhibit does, the title only counts if the next label
+  is a first number with a page number after it.
   A line with dots that lead to a page number is text anywhere.
 - The first party or recital is a (1) or (A) with no page number, unless it's under 50 bytes and
   straight under an entry that has none either. After a line such as "Parties", "BETWEEN:" or

@@ -5,6 +5,8 @@ import ./wording
 
 pub type Contents =
   | ahead
+  // There's been no title yet, but the clauses have begun.
+  | among_clauses
   | inside(Table)
   // Only the first title counts, since "Table of Contents" is also a common page header.
   | behind
@@ -13,6 +15,8 @@ pub type Table {
   // The marker of its first entry, in lower case, once there's been one.
   first: Text? = none,
   has_entry: Bool = false,
+  // Among the clauses, the title is more often a caption or a page header.
+  is_among_clauses: Bool,
   above: Above = :other,
 }
 
@@ -30,12 +34,25 @@ const shortest_prose = 50
 // Takes the next line, trimmed, and returns whether it's in a table of contents.
 pub fn Contents.includes(edit self, text: Str) -> Bool {
   match edit self {
-    :ahead => if is_title(text) { self = :inside(Table {}) }
+    :ahead => if is_title(text) { self = :inside(Table { is_among_clauses: false }) }
+    :among_clauses => if is_title(text) { self = :inside(Table { is_among_clauses: true }) }
     :inside(open) => if not open.takes(text) { self = :behind }
     :behind => {}
   }
 
   self is :inside(_) or leads_to_page_number(text)
+}
+
+// Takes a marker that isn't in a table. A cover page may name the parties, and an exhibit may be a
+// document with a table of its own.
+pub fn Contents.follow(edit self, found: Marker) {
+  if self is :inside(_) | :behind or found.standing is not :clear { return }
+
+  if found.names_exhibit() {
+    self = :ahead
+  } else if not found.readings[0].style.is_opening() {
+    self = :among_clauses
+  }
 }
 
 // Takes the next line, and returns false if the table ended before it.
@@ -51,8 +68,12 @@ fn Table.takes(edit self, text: Str) -> Bool {
   if is_prose(text) or (label is not none and label == @first) { return false }
   if @has_entry and found is some(item) and @opens_contract(item, text) { return false }
 
-  if @first is none { @first = label }
   is_paged = ends_with_page_number(text[found?.text.size else 0..])
+  if @first is none and found is some(entry) {
+    if @is_among_clauses and not (is_paged and is_first(entry)) { return false }
+    @first = label
+  }
+
   if (found is not none or is_paged) and not wording.is_break(text) { @has_entry = true }
   @above = if wording.introduces_opening(text) {
     :introduction
@@ -76,6 +97,10 @@ fn Table.opens_contract(self, found: Marker, text: Str) -> Bool {
     :unpaged_entry => first.style.is_opening() and not is_paged and text.size >= shortest_prose
     :other => first.style.is_opening() and not is_paged
   }
+}
+
+fn is_first(found: Marker) -> Bool {
+  found.readings.any(reading => reading.numbers().all(number => number <= 1))
 }
 
 // A longer number is a year or the like.

@@ -65,6 +65,7 @@ pub fn Cues.read(edit self, line: Str) -> List<Found> {
   whole = unicode.trim(rest)
   if not @contents.includes(whole) and @judged(rest) is some(first) {
     spec indent = line.bytes[..line.size - rest.size]
+    @contents.follow(first)
     rest = after(first, rest)
     found.push(Found { marker: first, column: 0, indent: proof_only(indent) })
 
