@@ -98,3 +98,13 @@ test "but a table may follow a cover page, or begin an annex" {
   expect cited(lines_of("{cover}/CONTENTS/1. Rent/2. Term")) == cited(lines_of(cover))
   expect starts(lines_of("Version/1.0 Draft/CONTENTS/1. Rent 1/2. Term 2")) == [1, 2]
 }
+
+test "a table ends at the first clause, though its entry is written another way" {
+  expect cited(lines_of("CONTENTS/Article 1: Rent/Article 2: Term/ARTICLE I/1.1 It is due."))
+    == "- | ARTICLE I | ARTICLE I, 1.1"
+  expect cited(lines_of("CONTENTS/Rent 1/Term 2/1. Rent/2. Term")) == "- | 1 | 2"
+}
+
+test "the number of its own page isn't its first entry" {
+  expect starts(lines_of("CONTENTS/2/1. Rent 3/2. Term 4/1. Rent/2. Term")) == [1, 5, 6]
+}
