@@ -108,3 +108,37 @@ test "a table ends at the first clause, though its entry is written another way"
 test "the number of its own page isn't its first entry" {
   expect starts(lines_of("CONTENTS/2/1. Rent 3/2. Term 4/1. Rent/2. Term")) == [1, 5, 6]
 }
+
+// Each way to write the first two labels.
+const spellings: List<(Text, Text)> = [
+  ("1.", "2."),
+  ("1", "2"),
+  ("1.0", "2.0"),
+  ("I.", "II."),
+  ("Clause 1", "Clause 2"),
+  ("Section 1.", "Section 2."),
+  ("§ 1", "§ 2"),
+  ("Article 1:", "Article 2:"),
+  ("ARTICLE I", "ARTICLE II"),
+  ("Article\u{a0}One", "Article\u{a0}Two"),
+  ("1.1", "1.2"),
+  ("Section 1.01", "Section 1.02"),
+]
+
+test "a table with page numbers hides no clause, however it and the contract write their labels" {
+  page = each(" 3", "\t12", " ..... 104")
+  title = each("CONTENTS", "CONTENTS/2")
+  for (listed_first, listed_second) in spellings + [("", "")] {
+    contents = "{title}/{listed_first} Rent due{page}/{listed_second} Term{page}"
+    for (first, second) in spellings {
+      body = "{first} RENT DUE./It is due./{second} Term"
+      expect cited(lines_of("{contents}/{body}")) == "- | {cited(lines_of(body))}"
+    }
+  }
+}
+
+test "a subentry that's numbered 1 doesn't end it" {
+  entry =
+    each("Section 1 Rent 1", "1. Rent 1", "Section 1.01 Rent 1", "Part 1 Plan", "Annex 1 Rent")
+  expect cited(lines_of("CONTENTS/Preamble 1/Article I/Rent 1/{entry}/Article II Term 2")) == "-"
+}
