@@ -34,6 +34,7 @@ Labels
 - Inserted numbers (2A), labels such as Exhibit A-1, and labels behind a bullet or a border are text.
 - A table of contents is text. It runs from the first "Contents" title to a full sentence, to where
   its first entry comes again, or to the first party or recital. A page's own number doesn't end it.
+  The first entry is known again by its number, or if it has a page number, by its title.
   Once the clauses have begun, and until an exhibit does, the title only counts if the next label
   is a first number with a page number after it.
   A line with dots that lead to a page number is text anywhere.

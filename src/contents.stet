@@ -1,6 +1,7 @@
 // Recognizes the table of contents, whose entries look just like the labels that they list.
 
-import ./marker { Marker }
+import unicode
+import ./marker { Marker, Reading }
 import ./wording
 
 pub type Contents =
@@ -12,8 +13,10 @@ pub type Contents =
   | behind
 
 pub type Table {
-  // The marker of its first entry, in lower case, once there's been one.
-  first: Text? = none,
+  // The readings of the first entry that has a label, once there's been one.
+  first: List<Reading> = [],
+  // The titles of the entries up to that one, if they have page numbers.
+  first_titles: Set<Text> = Set(),
   has_entry: Bool = false,
   // Among the clauses, the title is more often a caption or a page header.
   is_among_clauses: Bool,
@@ -64,14 +67,19 @@ fn Table.takes(edit self, text: Str) -> Bool {
   }
 
   found = marker.parse(text)
-  label = found.map(each => each.text.trim_suffix(".").lower_ascii())
-  if is_prose(text) or (label is not none and label == @first) { return false }
+  rest = text[found?.text.size else 0..]
+  if is_prose(text) or (found is some(again) and @starts_again(again, rest)) { return false }
   if @has_entry and found is some(item) and @opens_contract(item, text) { return false }
 
-  is_paged = ends_with_page_number(text[found?.text.size else 0..])
-  if @first is none and found is some(entry) {
+  is_paged = ends_with_page_number(rest)
+  if is_paged and (@first.is_empty() or not @has_entry) {
+    title = title_in(rest.trim_end_chars(digits))
+    if not title.is_empty() { @first_titles.add(title) }
+  }
+
+  if @first.is_empty() and found is some(entry) {
     if @is_among_clauses and not (is_paged and is_first(entry)) { return false }
-    @first = label
+    if is_first(entry) or not wording.is_break(text) { @first = copy entry.readings }
   }
 
   if (found is not none or is_paged) and not wording.is_break(text) { @has_entry = true }
@@ -84,6 +92,30 @@ fn Table.takes(edit self, text: Str) -> Bool {
   }
 
   true
+}
+
+// Whether the line is the first entry coming again, by its number or by its title.
+fn Table.starts_again(self, found: Marker, rest: Str) -> Bool {
+  @first.any(entry => found.readings.any(reading => is_same_label(entry, reading)))
+    or (is_first(found) and not found.names_exhibit() and @first_titles.has(title_in(rest)))
+}
+
+// Article I is Article 1, but a schedule's Part 1 isn't the contract's Part I.
+fn is_same_label(entry: Reading, reading: Reading) -> Bool {
+  if entry.division() is some(division) and division.numbers_its_clauses() {
+    return reading.division() == division and reading.number == entry.number
+  }
+
+  reading == entry
+}
+
+// Returns the words in lower case, without the punctuation or the dots around them.
+fn title_in(text: Str) -> Text {
+  unicode
+    .split_where(text, char => not wording.is_word_char(char))
+    .filter(word => not word.is_empty())
+    .join(" ")
+    .lower_ascii()
 }
 
 // Whether the line is the first party or recital, and not an entry.

@@ -150,7 +150,9 @@ fn starts_with_quote(text: Str) -> Bool { text.starts_with("\"") or text.starts_
 
 pub fn ends_with_word(text: Str) -> Bool { last_mark(text) is some(mark) and is_word_char(mark) }
 
-fn is_word_char(char: Char) -> Bool { char.is_digit() or char == '%' or unicode.is_letter(char) }
+pub fn is_word_char(char: Char) -> Bool {
+  char.is_digit() or char == '%' or unicode.is_letter(char)
+}
 
 // Returns the last character that isn't a closing quote or bracket.
 fn last_mark(text: Str) -> Char? {
