@@ -32,3 +32,16 @@ pub fn starts(lines: [Text]) -> List<Size> { outline(lines).map(piece => piece.l
 pub fn warned(lines: [Text]) -> List<Text> {
   outline(lines).flat_map(piece => piece.warnings.map(warning => "{warning}"))
 }
+
+pub fn wrapped(text: Str, width: Size) -> List<Text> {
+  var lines = List<Text>()
+  for word in text.words() {
+    if lines.last() is some(last) and last.size + 1 + word.size <= width {
+      lines[lines.size - 1] += " {word}"
+    } else {
+      lines.push(word)
+    }
+  }
+
+  lines
+}

@@ -1,6 +1,6 @@
 // Lists that run on inside a sentence.
 
-import ./helpers { cited, cited_lines, warned }
+import ./helpers { cited, cited_lines, warned, wrapped }
 
 test "a list inside a sentence is text, though two of its items start lines" {
   expect cited([
@@ -56,19 +56,6 @@ fn sentence(list: Inline) -> Text {
 
   joint = if list.has_semicolons { "; " } else { ", and " }
   "The Borrower may {"re".repeat(list.padding % 30)}borrow Loans, provided that {listed.join(joint)}."
-}
-
-fn wrapped(text: Str, width: Size) -> List<Text> {
-  var lines = List<Text>()
-  for word in text.words() {
-    if lines.last() is some(last) and last.size + 1 + word.size <= width {
-      lines[lines.size - 1] += " {word}"
-    } else {
-      lines.push(word)
-    }
-  }
-
-  lines
 }
 
 test "at any width, the lists inside sentences add no clause and hide none" (
