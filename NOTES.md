@@ -54,7 +54,7 @@ References
   "- 12 -", "Page 12", "Page 12 of 40", in any case). If the line before it stops in mid-sentence and
   has 50 bytes or more, counting its label but not the space around it, a marker that would be text
   with no warning on the next line is that after the break too. Any other marker after a break is
-  read as it is after a full stop.
+  read as it is after a full stop, though a colon before the break still announces its list.
 - A marker is doubtful if it's in mid-sentence, is a bare number, or is 1000 or more. It's a label if
   it fits the numbering, though one alone doesn't start a list unless a colon announced it. Otherwise
   it stays in the text with a warning.
@@ -96,3 +96,4 @@ Nesting
 - 2.0 means 2. Schedule 4.2 is named after a clause, so it skips nothing.
 - Before the first numbered clause, a line such as "BACKGROUND" or "NOW, THEREFORE" ends the list of
   parties or recitals. Without one, 1. still ends a (1) or (A) list, unless that list goes on later.
+  "Agreement" or "Terms and Conditions" in mid-sentence is only such a line if it's in capitals.

@@ -14,7 +14,7 @@ pub type Cues {
   // The line before a break, if the break came in the middle of its sentence.
   interrupted: Above? = none,
   sentence: Sentence = Sentence.new(),
-  // Whether the latest line that isn't blank announces a list.
+  // Whether the latest line that isn't a break announces a list.
   announces_list: Bool = false,
   // Whether a definition without a label has begun. Its list isn't a sublist of the latest clause.
   is_in_definition: Bool = false,
@@ -84,6 +84,7 @@ pub fn Cues.read(edit self, line: Str) -> List<Found> {
   inside = @sentence.items_in(whole, text)
   if not wording.is_break(whole) {
     @follow_sentence(edit found, inside)
+    @follow_paragraph(text, has_label: not found.is_empty())
     @sentence.take_line(whole, text, inside)
     @interrupted = none
   } else if @above.is_full and @above.stops_mid_sentence {
@@ -138,10 +139,14 @@ fn Cues.remember(edit self, line: Str, found: [Found], text: Str, has_items: Boo
     stops_mid_sentence: ending is not :closed or is_unfinished,
     may_be_title: wording.reads_as_title(text, ending),
   }
+}
 
-  if has_label or not text.is_empty() { @announces_list = wording.announces_list(text) }
-  @is_in_definition = not has_label and (@is_in_definition or wording.defines_term(text))
-  @follows_divider = not has_label and (@follows_divider or wording.is_divider(text))
+// Takes what follows the markers of a line that isn't a break.
+fn Cues.follow_paragraph(edit self, text: Str, has_label: Bool) {
+  before = (@interrupted else @above).ending
+  @announces_list = wording.announces_list(text)
+  @is_in_definition = not has_label and (@is_in_definition or wording.defines_term(text, before))
+  @follows_divider = not has_label and (@follows_divider or wording.divides(text, before))
 }
 
 // Finds the first item of a list that starts on its parent's line, as in "2.1 (a) The" and "2.1

@@ -189,7 +189,7 @@ fn Outline.as_new_list(self, reading: Reading, marker: Marker) -> Placement? {
 
   depth = match reading.division() {
     some(division) => @depth_of(division)
-    none if marker.follows_divider => @opening_list() else @levels.size
+    none if @is_divided_from(marker) => @opening_list() else @levels.size
     none => @levels.size
   }
 
@@ -197,6 +197,19 @@ fn Outline.as_new_list(self, reading: Reading, marker: Marker) -> Placement? {
     @paused.any(level => is_same_list(level, reading) and level.number + 1 == reading.number)
   is_due = carries_on or is_named_after_clause(reading)
   first_item(depth, reading, if is_due { 0 } else { past_first(reading.number) })
+}
+
+// Inside an article or a section, "It is agreed" is just the start of a sentence.
+fn Outline.is_divided_from(self, marker: Marker) -> Bool {
+  marker.follows_divider and not @levels.any(heads_clauses)
+}
+
+fn heads_clauses(level: Reading) -> Bool {
+  if level.division() is some(division) {
+    division.numbers_its_clauses()
+  } else {
+    is_heading(level)
+  }
 }
 
 // Returns the depth of the open list that may be the parties or the recitals, since no numbered
@@ -212,7 +225,7 @@ fn Outline.as_first_term(self, marker: Marker) -> Placement? {
   claim if result is some(placement) { is_fair(@lists(), marker, placement) }
 
   reading = marker.readings[0]
-  if marker.follows_divider or reading.style != whole_number or reading.number > 1 { return none }
+  if @is_divided_from(marker) or reading.style != whole_number or reading.number > 1 { return none }
 
   depth = try @opening_list()
   if @levels[depth].style.is_opening() { first_item(depth, reading, 0) } else { none }

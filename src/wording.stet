@@ -23,6 +23,8 @@ pub type Ending =
   // With such words in the plural, as in "under clauses" and "the supply of parts".
   | citing_several
 
+fn Ending.runs_on(self) -> Bool { self is not :closed and self is not :semicolon }
+
 pub fn Ending.may_cite(self) -> Bool { self is :citable | :citing | :citing_several }
 
 // Text is seldom wrapped narrower than this many bytes, so a shorter line ended on purpose.
@@ -67,7 +69,8 @@ pub fn ending(text: Str, has_label: Bool) -> Ending {
 
   if dangling_words.has(word) {
     // "2.3 What This Applies To"
-    return if word != last and is_title_like(text, has_label) { :closed } else { :dangling }
+    is_capitalized = last != last.lower_ascii()
+    return if is_capitalized and is_title_like(text, has_label) { :closed } else { :dangling }
   }
 
   if numeral.is_number_word(part) { return :number_word(last_number(text)) }
@@ -231,7 +234,23 @@ pub fn announces_list(text: Str) -> Bool {
   last_mark(text) is some(':' | '—' | '–') or text.ends_with(":-")
 }
 
-pub fn defines_term(text: Str) -> Bool { starts_with_quote(text) or text.contains(" means") }
+// These rule out "by any means" and "This means".
+const words_outside_terms = word_set("any by it that this which")
+
+// Whether the line begins a definition, given how the line before it ends.
+pub fn defines_term(text: Str, before: Ending) -> Bool {
+  is_quoted = starts_with_quote(text)
+  if is_quoted and not before.runs_on() { return true }
+  if before.runs_on() and not starts_afresh(text) { return false }
+  if not is_quoted and not text.contains("means") { return false }
+
+  words = unicode.words(text)
+  verb = words.find_where(word => {
+    word.starts_with("means") or (is_quoted and word is "has" | "includes" | "mean")
+  }) else return false
+
+  verb > 0 and not words[..verb].any(word => words_outside_terms.has(word.lower_ascii()))
+}
 
 const divider_titles: List<Text> = [
   "agreed terms",
@@ -251,8 +270,18 @@ const divider_openings: List<Text> = [
   "whereas",
 ]
 
-// Whether the line divides the parties from the recitals, or the recitals from the terms.
-pub fn is_divider(text: Str) -> Bool {
+// Whether the line divides the parties from the recitals, or the recitals from the terms. It
+// doesn't if it just ends a sentence, as in "under this / Agreement:" and "under the Loan /
+// Agreement:".
+pub fn divides(text: Str, before: Ending) -> Bool {
+  if not is_divider(text) { return false }
+  if not before.runs_on() or text == text.upper_ascii() { return true }
+
+  title = text.trim_suffix(":").lower_ascii()
+  before is not :dangling and title[..] is not "agreement" | "terms and conditions"
+}
+
+fn is_divider(text: Str) -> Bool {
   if text.get(0) is not some('A'..='Z') { return false }
 
   title = text.trim_suffix(":")
