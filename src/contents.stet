@@ -144,8 +144,7 @@ fn ends_with_page_number(text: Str) -> Bool {
 }
 
 fn is_title(text: Str) -> Bool {
-  text.bytes.equals_no_case_ascii("contents")
-    or text.bytes.equals_no_case_ascii("table of contents")
+  wording.is_phrase(text, "contents") or wording.is_phrase(text, "table of contents")
 }
 
 fn is_prose(text: Str) -> Bool {

@@ -188,10 +188,15 @@ fn can_follow(label: Str, rest: Str) -> Bool {
   if next.is_space() or next == '—' { return true }
 
   match label[0] {
-    '(' => next is 'a'..='z' | 'A'..='Z' | '(' and not rest.starts_with("he ")  // "(s)he"
+    '(' => next is 'a'..='z' | 'A'..='Z' | '(' and not is_he(rest)
     '0'..='9' => next is '"' | '“' or (next is 'A'..='Z' and rest.get(1) is some('a'..='z'))
     else => false
   }
+}
+
+// "(s)he"
+fn is_he(rest: Str) -> Bool {
+  rest.starts_with("he") and rest.bytes.decode_char(2) is some((next, _)) and next.is_space()
 }
 
 // Converted documents are full of no-break spaces, and may begin with a byte order mark.

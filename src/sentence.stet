@@ -133,9 +133,7 @@ fn stands_as_item(before: Str, reading: Reading, text: Str) -> Bool {
     return false
   }
 
-  not wording.continues_reference(
-    marker.skip_spaces(text.first_bytes(head_size).cut(' ').1 else "")
-  )
+  not wording.continues_reference(wording.split_first_word(text.first_bytes(head_size)).1)
 }
 
 // A later number than this is more likely to be an item, as in "under clause (c), (v) the".

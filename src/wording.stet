@@ -168,6 +168,27 @@ fn last_mark(text: Str) -> Char? {
 
 fn is_closing(char: Char) -> Bool { char is '"' | '\'' | '”' | '’' | ')' | ']' }
 
+// Any kind of space may be between words, so split and compare them with these, and not at ' '.
+pub fn split_first_word(text: Str) -> (Str, Str) {
+  (word, rest) = unicode.split_prefix_where(text, char => not char.is_space())
+  (word, marker.skip_spaces(rest))
+}
+
+// Returns what follows the phrase, if the text begins with it in any case.
+fn strip_phrase(text: Str, phrase: Str) -> Str? {
+  from text
+
+  var rest = text
+  for word in phrase.words() {
+    if not rest.first_bytes(word.size).bytes.equals_no_case_ascii(word) { return none }
+    rest = marker.skip_spaces(rest[word.size..])
+  }
+
+  rest
+}
+
+pub fn is_phrase(text: Str, phrase: Str) -> Bool { strip_phrase(text, phrase) == "" }
+
 fn split_last_word(text: Str) -> (Str, Str) {
   var start = text
   while start.next_back() is some(char) {
@@ -200,12 +221,11 @@ fn is_number(word: Str) -> Bool { numeral.from_digits(word) is not none }
 // Whether the words after a marker go on as they would after a reference, as in "(b) above", "2.1
 // of this Agreement" and "(b) and (c)".
 pub fn continues_reference(rest: Str) -> Bool {
-  (first, after_first) = rest.cut(' ')
+  (first, next) = split_first_word(rest)
   word = first.trim_end_chars(punctuation).lower_ascii()
   if pointing_words.has(word) { return true }
 
-  next = marker.skip_spaces(after_first else return false)
-  second = next.cut(' ').0.trim_end_chars(punctuation)
+  second = split_first_word(next).0.trim_end_chars(punctuation)
   match word {
     "of" => second.lower_ascii() is "this" | "the" or citing_words.has(second.lower_ascii())
     "and" | "or" | "to" | "through" => marker.parse(second) is not none
@@ -216,16 +236,12 @@ pub fn continues_reference(rest: Str) -> Bool {
 // Whether another reference may follow the one before these words, as in "1.2 and 1.3", "1.2
 // (Fees), 1.3" and "1.2 - 1.4".
 pub fn leads_to_another(rest: Str) -> Bool {
-  first = first_word(rest)
+  (first, _) = split_first_word(rest)
   is_joiner = first.lower_ascii()[..] is "and" | "and/or" | "nor" | "or" | "through" | "to"
 
   // "To the extent" begins a sentence.
   (is_joiner and first != "To")
     or not (first.is_empty() or first[0].is_letter() or starts_with_quote(first))
-}
-
-fn first_word(text: Str) -> Str {
-  unicode.split_prefix_where(text, char => not char.is_space()).0
 }
 
 const punctuation = ascii_set(".,;:")
@@ -277,25 +293,25 @@ pub fn divides(text: Str, before: Ending) -> Bool {
   if not is_divider(text) { return false }
   if not before.runs_on() or text == text.upper_ascii() { return true }
 
-  title = text.trim_suffix(":").lower_ascii()
-  before is not :dangling and title[..] is not "agreement" | "terms and conditions"
+  title = text.trim_suffix(":")
+  names_contract = is_phrase(title, "agreement") or is_phrase(title, "terms and conditions")
+  before is not :dangling and not names_contract
 }
 
 fn is_divider(text: Str) -> Bool {
   if text.get(0) is not some('A'..='Z') { return false }
 
   title = text.trim_suffix(":")
-  divider_titles.any(divider => title.bytes.equals_no_case_ascii(divider))
-    or divider_openings.any(
-      opening => text.first_bytes(opening.size).bytes.equals_no_case_ascii(opening)
-    )
+  divider_titles.any(divider => is_phrase(title, divider))
+    or divider_openings.any(opening => strip_phrase(text, opening) is not none)
 }
 
 // Whether the parties or the recitals may be listed after this line.
 pub fn introduces_opening(text: Str) -> Bool {
-  title = text.trim_suffix(":").lower_ascii()
-  title[..] is "parties" | "the parties"
-    or split_last_word(title).1 == "between"
+  title = text.trim_suffix(":")
+  is_phrase(title, "parties")
+    or is_phrase(title, "the parties")
+    or is_phrase(split_last_word(title).1, "between")
     or is_divider(text)
 }
 
@@ -305,6 +321,6 @@ const months =
 // Whether the words after a bare number could be a clause's title. "2 days" and "2 May" aren't
 // clauses.
 pub fn could_be_title(rest: Str) -> Bool {
-  first = rest.cut(' ').0.trim_end_chars(punctuation)
+  first = split_first_word(rest).0.trim_end_chars(punctuation)
   first.get(0) is some('A'..='Z') and not months.has(first.lower_ascii())
 }
