@@ -13,3 +13,32 @@ test "or it ends a bracket" {
 test "a section's item that's cited with a space isn't a clause" {
   expect cited_lines("1. It is due. / Section 4.2 (b) survives. / 2. Term") == "1! | 2"
 }
+
+// The labels up to the clause that has the reference, and the one that would come next.
+const places: List<(Text, Text)> = [
+  ("1.", "2."),
+  ("1. / 1.1", "1.2"),
+  ("1. / (a)", "(b)"),
+  ("(a) / (i)", "(ii)"),
+  ("(A)", "(B)"),
+]
+
+const tails: List<Text> = ["above", "below", "hereof", "of Section 4", "of the", "or (c)", "to 9.2"]
+
+test "a plain reference to the next number changes nothing, wherever it is in its clause" {
+  (labels, next) = places[each(0..places.size)]
+  lead = each("It is due as", "It is due / as", "It is due / (as")
+  for word in ["set out in", "under", "per"] {
+    for tail in tails {
+      for end in ["", ".", ", in May", ")", ").", "] in May", ".”"] {
+        expect cited_lines("{labels} {lead} {word} / {next} {tail}{end}") == cited_lines(labels)
+      }
+    }
+  }
+}
+
+test "a sentence that begins by citing a later item is no clause" {
+  heading = each("Section 4.2", "Clause 7", "Article IV", "§ 9")
+  item = each("(b)", "(ii)", "(2)", "(a) and (b)", "(b)(i)", "(Rent)")
+  expect cited_lines("1. It is due. / {heading} {item} survives. / 2. Term") == "1! | 2"
+}
