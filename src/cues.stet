@@ -212,7 +212,7 @@ fn Cues.judged(self, text: Str) -> Marker? {
 fn Above.standing(self, found: Marker, rest: Str) -> Standing? {
   ending = @ending_before(rest)
   if found.has_word() {
-    heading_standing(ending, rest)
+    heading_standing(ending, found, rest)
   } else {
     @item_standing(ending, found, rest)
   }
@@ -233,14 +233,14 @@ fn Above.ending_before(self, rest: Str) -> Ending {
   if wording.leads_to_another(words) { :citing } else { :citable }
 }
 
-fn heading_standing(ending: Ending, rest: Str) -> Standing? {
+fn heading_standing(ending: Ending, found: Marker, rest: Str) -> Standing? {
   // "Section 5.2 survives termination."
   if rest.get(0) is some('a'..='z') { return none }
 
-  // "Section 5.2 (Payment) survives termination."
-  names_its_title = rest.starts_with("(") and marker.parse(rest) is none
+  // "Section 5.2 (Payment) survives termination", and so does "Section 5.2 (b)".
+  may_be_cited = rest.starts_with("(") and run_in(rest, found) is none
   match ending {
-    :closed | :semicolon => if names_its_title { :doubtful } else { :clear }
+    :closed | :semicolon => if may_be_cited { :doubtful } else { :clear }
     :wrapped | :number_word(_) | :citable | :citing | :citing_several => :doubtful
     :dangling => none
   }
@@ -266,6 +266,7 @@ const first_year = 1000
 // Returns none for a reference.
 table by_context(ending: Ending, is_sibling: Bool, continues_reference: Bool) -> Standing? {
   :citing                     | _    | _     => none
+  :dangling                   | _    | true  => none
   :closed                     | _    | false => :clear
   // The items inside one sentence have semicolons too, and may start a line by chance.
   :semicolon                  | _    | false => :likely

@@ -222,13 +222,14 @@ fn is_number(word: Str) -> Bool { numeral.from_digits(word) is not none }
 // of this Agreement" and "(b) and (c)".
 pub fn continues_reference(rest: Str) -> Bool {
   (first, next) = split_first_word(rest)
-  word = first.trim_end_chars(punctuation).lower_ascii()
+  word = without_end_marks(first).lower_ascii()
   if pointing_words.has(word) { return true }
 
-  second = split_first_word(next).0.trim_end_chars(punctuation)
+  (following, _) = split_first_word(next)
+  second = without_end_marks(following)
   match word {
     "of" => second.lower_ascii() is "this" | "the" or citing_words.has(second.lower_ascii())
-    "and" | "or" | "to" | "through" => marker.parse(second) is not none
+    "and" | "or" | "to" | "through" => is_marker(following)
     else => false
   }
 }
@@ -244,7 +245,15 @@ pub fn leads_to_another(rest: Str) -> Bool {
     or not (first.is_empty() or first[0].is_letter() or starts_with_quote(first))
 }
 
-const punctuation = ascii_set(".,;:")
+// "(c)", "(c))." and "2.4,"
+fn is_marker(word: Str) -> Bool {
+  (word.find(')') is some(at) and marker.parse(word[..at + 1]) is not none)
+    or marker.parse(without_end_marks(word)) is not none
+}
+
+fn without_end_marks(word: Str) -> Str {
+  unicode.split_suffix_where(word, char => char is '.' | ',' | ';' | ':' or is_closing(char)).0
+}
 
 pub fn announces_list(text: Str) -> Bool {
   last_mark(text) is some(':' | '—' | '–') or text.ends_with(":-")
@@ -321,6 +330,6 @@ const months =
 // Whether the words after a bare number could be a clause's title. "2 days" and "2 May" aren't
 // clauses.
 pub fn could_be_title(rest: Str) -> Bool {
-  first = split_first_word(rest).0.trim_end_chars(punctuation)
+  first = without_end_marks(split_first_word(rest).0)
   first.get(0) is some('A'..='Z') and not months.has(first.lower_ascii())
 }

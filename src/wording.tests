@@ -31,6 +31,8 @@ test continues_reference {
   "OF SECTION 4"        => true
   "and (c), the Tenant" => true
   "through 2.4."        => true
+  "to a buyer"          => false
+  "to Annex A."         => false
   "to the Landlord"     => false
   "of good quality"     => false
   ""                    => false
