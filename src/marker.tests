@@ -61,8 +61,15 @@ fn spelled(numbering: Numbering, number: Int) -> Text? {
     :doubled_letters => if number <= 26 { letter.repeat(2) } else { none }
     :lower_roman => roman
     :upper_roman => roman.upper_ascii()
-    :words => copy try number_words.words().get(number - 1)
+    :words => in_words(number)
   }
+}
+
+fn in_words(number: Int) -> Text? {
+  if number <= 20 { return copy try number_words.words().get(number - 1) }
+
+  tens = try "Twenty Thirty Forty Fifty Sixty Seventy Eighty Ninety".words().get(number / 10 - 2)
+  if number % 10 == 0 { copy tens } else { "{tens}-{try in_words(number % 10)}" }
 }
 
 // The proof that no clause is renumbered takes the parser's word for what a label means.
@@ -99,4 +106,29 @@ test "a dotted label has the numbers that are written in it" (first: u16, rest: 
   // 2.0 means 2.
   expected = if rest == [0] { numbers[..1] } else { numbers[..] }
   expect found.text == label and found.readings.map(reading => reading.numbers()) == [copy expected]
+}
+
+test "a heading has all of its number, whatever ends it" {
+  word = each("Article", "SECTION", "Clause", "Schedule", "Part", "§")
+  (end, title) =
+    each(("", ""), ("", " Rent"), (".", " Rent"), (":", " Rent"), (":", ""), ("", "—Rent"))
+  var numerals: List<(Text, List<Int>)> = [("4.2", [4, 2]), ("4.02.1", [4, 2, 1]), ("4.0", [4])]
+  for number in 1..100 {
+    written = in_words(number) else panic("it's under 100")
+    for each in ["{number}", written, written.upper_ascii().replace("-", " ")] {
+      numerals.push((each, [number]))
+    }
+  }
+
+  for (numeral, numbers) in numerals {
+    label = "{word} {numeral}{end}"
+    found = parse(label + title)
+    expect found?.text == label and found?.readings[0].numbers() == numbers
+  }
+}
+
+test "a title's first word isn't part of the number" {
+  expect described("Article Twenty One-Time Fees") == "Article Twenty is heading(article) 20"
+  expect described("Article Two One Stop Shop") == "Article Two is heading(article) 2"
+  expect parse("Section 4.2:1 applies") is none
 }
