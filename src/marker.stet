@@ -149,15 +149,27 @@ fn parse_heading(text: Str) -> Marker? {
   (division, after_word) = try split_division(text)
   start = text.size - skip_spaces(after_word).size
 
-  if parse_dotted(text[start..]) is some(dotted) {
+  digits_end = text.bytes.skip(start, digit_or_dot)
+  if parse_dotted(text[start..digits_end]) is some(dotted) {
     var readings = dotted.readings
     if not division.numbers_its_clauses() { readings[0].style.form = :heading(division) }
-    return marker_of(text, start + dotted.text.size, readings)
+    return marker_of(text, past_stop(text, digits_end), readings)
   }
 
+  // "Twenty-One" and "Twenty One" have two words.
   end = text.bytes.skip(start, alphanumeric)
-  size = if text.get(end) is some('.' | ':') { end + 1 } else { end }
-  marker_of(text, size, readings_of(text[start..end], :heading(division)))
+  after_joint = skip_spaces(text[end..].trim_prefix("-"))
+  second_end = text.bytes.skip(text.size - after_joint.size, alphanumeric)
+  heading_of(text, start, second_end, division) else heading_of(text, start, end, division)
+}
+
+// The numeral is from `start` to `end`.
+fn heading_of(text: Str, start: Int, end: Int, division: Division) -> Marker? {
+  marker_of(text, past_stop(text, end), readings_of(text[start..end], :heading(division)))
+}
+
+fn past_stop(text: Str, end: Int) -> Int {
+  if text.get(end) is some('.' | ':') { end + 1 } else { end }
 }
 
 // Returns the division that the first word names, and the text after that word. A word in lower

@@ -1,5 +1,7 @@
 // Reads the numerals that count a list's items.
 
+import unicode
+
 // How a list counts its items.
 pub type Numbering =
   | digits
@@ -19,7 +21,7 @@ pub fn values(numeral: Str) -> List<Value> {
   if from_digits(numeral) is some(number) { return [Value { numbering: :digits, number }] }
 
   lower = numeral.lower_ascii()
-  if from_word(lower) is some(number) { return [Value { numbering: :words, number }] }
+  if from_words(lower) is some(number) { return [Value { numbering: :words, number }] }
 
   is_lower = numeral == lower
   if not is_lower and numeral != numeral.upper_ascii() { return [] }
@@ -65,6 +67,18 @@ const scales: List<(Text, Int)> = [("thousand", 1000), ("hundred", 100)]
 fn from_small_word(word: Str) -> Int? {
   from_word(word) else round_numbers.find_where(round => round == word).map(at => 30 + at * 10)
 }
+
+// Reads a number up to ninety-nine.
+fn from_words(numeral: Str) -> Int? {
+  (first, rest) = unicode.split_prefix_where(numeral, char => not is_joint(char))
+  number = try from_small_word(first)
+  if rest.is_empty() { return number }
+
+  units = try from_word(unicode.split_prefix_where(rest, is_joint).1)
+  if number >= 20 and units < 10 { number + units } else { none }
+}
+
+fn is_joint(char: Char) -> Bool { char == '-' or char.is_space() }
 
 pub fn is_number_word(word: Str) -> Bool {
   from_small_word(word) is not none or scales.any(((name, _)) => name == word)
