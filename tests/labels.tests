@@ -20,3 +20,20 @@ test "a caption with a dot inside it doesn't hide the item that follows it" {
 test "a clause may end with a blank to fill in" {
   expect cited_lines("1. Rent / 2. The term starts on the .... day of ........ 2027") == "1 | 2"
 }
+
+const words: List<Text> = ["Loans", "U.S.", "2.1", "i.e.", "Amazon.com", "$1.50", "........ 2027"]
+
+test "the words of a caption don't change the outline" {
+  caption = "{words[each(0..words.size - 1)]} {words[each(0..words.size - 1)]} Terms"
+  expect cited_lines("1.1 {caption}. (a) It is due. / (b) It may rise.") == "1.1 | 1.1(a) | 1.1(b)"
+}
+
+test "nor do a clause's last words, or a list in the sentence after them" {
+  last = words[each(0..words.size)]
+  expect cited_lines("1. Rent / 2. Pay it in {last} / 3. Term") == "1 | 2 | 3"
+  expect cited_lines("1. Pay it in the U.S. (i) by wire or (ii) by cheque.") == "1"
+}
+
+test "dots only lead to a page if its number is under 1000" (number: u16) {
+  expect (cited_lines("1. Fees / (a) Setup ........ {number}") == "1") == (number < 1000)
+}
