@@ -155,8 +155,7 @@ fn is_prose(text: Str) -> Bool {
 
 // "2. Rent ........ 4"
 fn leads_to_page_number(text: Str) -> Bool {
-  before = text.trim_end_chars(digits)
-  before.size < text.size and before.trim_end().ends_with("....")
+  ends_with_page_number(text) and unicode.trim(text.trim_end_chars(digits)).ends_with("....")
 }
 
 const digits = ascii_set("0123456789")

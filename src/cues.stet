@@ -161,7 +161,7 @@ fn run_in(text: Str, parent: Marker) -> (Marker, Size)? {
   start = if text.starts_with("(") {
     0
   } else {
-    text.size - marker.skip_spaces(try text.cut('.').1).size
+    text.size - marker.skip_spaces(text[try wording.caption_size(text)..]).size
   }
 
   var found = try marker.parse(text[start..])

@@ -114,12 +114,28 @@ pub fn last_sentence(text: Str) -> Str? {
   var end = text.size
   loop {
     end = try text[..end].bytes.find_last('.')
-    is_abbreviation = text.get(end - 2) is some('.') and text[end - 1].is_letter()
     (_, after) = unicode.split_prefix_where(text[end + 1..], is_closing)
     next = marker.skip_spaces(after)
     starts_sentence = next.size < after.size and next.get(0) is some('A'..='Z')
-    if not is_abbreviation and (next.is_empty() or starts_sentence) { return next }
+    if not ends_abbreviation(text, end) and (next.is_empty() or starts_sentence) { return next }
   }
+}
+
+// Returns how many bytes there are up to the first full stop and with it. The dots in "U.S." and
+// "2.1" aren't full stops.
+pub fn caption_size(text: Str) -> Size? {
+  claim if result is some(size) { size <= text.size }
+
+  for at, byte in text.bytes {
+    if byte != '.' or ends_abbreviation(text, at) { continue }
+    if not (text.get(at + 1) is some(next) and marker.alphanumeric.has(next)) { return at + 1 }
+  }
+
+  none
+}
+
+fn ends_abbreviation(text: Str, dot: Int) -> Bool {
+  text.get(dot - 2) is some('.') and text[dot - 1].is_letter()
 }
 
 fn is_title_like(text: Str, has_label: Bool) -> Bool {
