@@ -25,6 +25,7 @@ fn plural(noun: Str) -> Text {
 const layouts: List<Text> = [
   "1. # / 1.1 The Tenant pays. / 2. # / 2.1 “Rent” is due.",
   "1. # / 2. # / 3. Term",
+  "1. # / (a) The Tenant pays as in (b) / below. / (b) It is due.",
   "1 # / 1.1 (a) The Tenant pays. / (b) It is due.",
   "Section 1. # / (a) The Tenant pays. / (b) It is due. / Section 2. # / Section 3. Term",
   "Article I / # / 1.1 The Tenant pays. / Article II / # / 2.1 It is due.",

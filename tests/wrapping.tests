@@ -70,3 +70,9 @@ test "a sentence that begins like the terms ends no list inside a numbered claus
   clause = "{heading} Rent / (a) It is due.#It is agreed that: / (i) it may rise. / (b) Tax."
   expect cited_lines(clause.replace("#", " / ")) == cited_lines(clause.replace("#", " "))
 }
+
+test "a colon announces its list though it ends a reference that has a line to itself" {
+  reference = each("Exhibit B:", "Section 9.2:")
+  expect cited_lines("(a) Pay the lesser of these under Part 9 and / {reference} / (x) A. / (y) B.")
+    == "(a)! | (a)(x) | (a)(y)"
+}
