@@ -84,7 +84,7 @@ pub fn Cues.read(edit self, line: Str) -> List<Found> {
   inside = @sentence.items_in(whole, text)
   if not wording.is_break(whole) {
     @follow_sentence(edit found, inside)
-    @follow_paragraph(text, has_label: not found.is_empty())
+    @follow_paragraph(whole, text, has_label: not found.is_empty())
     @sentence.take_line(whole, text, inside)
     @interrupted = none
   } else if @above.is_full and @above.stops_mid_sentence {
@@ -132,19 +132,20 @@ fn Cues.remember(edit self, line: Str, found: [Found], text: Str, has_items: Boo
 
   // A short line without punctuation is a title, unless there's a list inside it.
   is_unfinished = (is_full or has_items) and wording.ends_with_word(text)
+  may_be_title = wording.reads_as_title(text, ending)
   @above = Above {
     ending,
     readings: found.flat_map(each => each.marker.readings),
     is_full,
-    stops_mid_sentence: ending is not :closed or is_unfinished,
-    may_be_title: wording.reads_as_title(text, ending),
+    stops_mid_sentence: (ending is not :closed and not may_be_title) or is_unfinished,
+    may_be_title,
   }
 }
 
-// Takes what follows the markers of a line that isn't a break.
-fn Cues.follow_paragraph(edit self, text: Str, has_label: Bool) {
+// Takes a line that isn't a break. `text` is what follows its markers.
+fn Cues.follow_paragraph(edit self, line: Str, text: Str, has_label: Bool) {
   before = (@interrupted else @above).ending
-  @announces_list = wording.announces_list(text)
+  @announces_list = wording.announces_list(line)
   @is_in_definition = not has_label and (@is_in_definition or wording.defines_term(text, before))
   @follows_divider = not has_label and (@follows_divider or wording.divides(text, before))
 }
