@@ -42,3 +42,8 @@ test "a sentence that begins by citing a later item is no clause" {
   item = each("(b)", "(ii)", "(2)", "(a) and (b)", "(b)(i)", "(Rent)")
   expect cited_lines("1. It is due. / {heading} {item} survives. / 2. Term") == "1! | 2"
 }
+
+test "the last of several references isn't a clause, on the second line of its own" {
+  expect cited_lines("1.1 Subject to clauses 4.1 and / 1.2 the rent is due. / 1.2 It may rise.")
+    == "1.1! | 1.2"
+}
