@@ -47,3 +47,14 @@ test "the last of several references isn't a clause, on the second line of its o
   expect cited_lines("1.1 Subject to clauses 4.1 and / 1.2 the rent is due. / 1.2 It may rise.")
     == "1.1! | 1.2"
 }
+
+test "a list of references reads the same on a clause's second line as on a later one" {
+  (labels, next) = places[each(0..places.size)]
+  list = each("4.1 and", "4.1, 4.2,", "(k), (l) or", "4.1(b) and/or", "7 (Limit of Liability), and")
+  for word in ["clauses", "(Sections", "sub-paragraphs"] {
+    for cited in [next, labels.words().last() else panic("there's a label")] {
+      clause = "{labels} It is due#but {word} {list} / {cited} apply. / {next} It may rise."
+      expect cited_lines(clause.replace("#", " ")) == cited_lines(clause.replace("#", " / "))
+    }
+  }
+}
