@@ -59,6 +59,8 @@ References
 - A marker is doubtful if it's in mid-sentence, is a bare number, or is 1000 or more. It's a label if
   it fits the numbering, though one alone doesn't start a list unless a colon announced it. Otherwise
   it stays in the text with a warning.
+- Straight under an unpunctuated label of its own list, a marker isn't doubtful, unless that line
+  stops in a list of references, as in "clauses 4.1 and".
 - If a doubtful 2 stays in the text and the first dotted label comes next as 2.1, that starts late.
 - An initial (J. Smith), or a marker after a semicolon, stays in the text with a warning if it would
   be the only item of a list that starts late.

@@ -26,7 +26,8 @@ pub type Cues {
 // The line above a marker.
 data Above {
   ending: Ending = :closed,
-  // The readings of its own markers.
+  // The readings of its own markers, unless it stops in a list of references. Then a marker with a
+  // number like theirs needn't be the next item.
   readings: List<Reading> = [],
   // Whether it's long enough to have ended only because it was full.
   is_full: Bool = false,
@@ -133,9 +134,10 @@ fn Cues.remember(edit self, line: Str, found: [Found], text: Str, has_items: Boo
   // A short line without punctuation is a title, unless there's a list inside it.
   is_unfinished = (is_full or has_items) and wording.ends_with_word(text)
   may_be_title = wording.reads_as_title(text, ending)
+  is_citing = has_label and ending is :wrapped and wording.ends_among_references(text)
   @above = Above {
     ending,
-    readings: found.flat_map(each => each.marker.readings),
+    readings: if is_citing { [] } else { found.flat_map(each => each.marker.readings) },
     is_full,
     stops_mid_sentence: (ending is not :closed and not may_be_title) or is_unfinished,
     may_be_title,

@@ -261,6 +261,30 @@ pub fn leads_to_another(rest: Str) -> Bool {
     or not (first.is_empty() or first[0].is_letter() or starts_with_quote(first))
 }
 
+// This is room for a few references with their titles.
+const longest_list = 200
+
+// Whether a line stops in a list of references, as in "clauses 4.1, 4.2 (Rent) and".
+pub fn ends_among_references(text: Str) -> Bool {
+  if not (text.ends_with(",") or joining_words.has(split_last_word(text).1.lower_ascii())) {
+    return false
+  }
+
+  var is_in_brackets = false, has_reference = false
+  for word in reverse unicode.words(text.last_bytes(longest_list)) {
+    name = word.trim_prefix("(").lower_ascii()
+    (whole, after_hyphen) = name.cut_last('-')
+    if name.ends_with("s") and citing_words.has(after_hyphen else whole) { return has_reference }
+
+    if is_marker(word) { has_reference = true }
+    if word.has(')') { is_in_brackets = true }
+    if not (is_in_brackets or joining_words.has(name) or is_marker(word)) { return false }
+    if word.has('(') { is_in_brackets = false }
+  }
+
+  false
+}
+
 // "(c)", "(c))." and "2.4,"
 fn is_marker(word: Str) -> Bool {
   (word.find(')') is some(at) and marker.parse(word[..at + 1]) is not none)

@@ -58,3 +58,8 @@ test "a list of references reads the same on a clause's second line as on a late
     }
   }
 }
+
+test "a gap is still a gap after a plural with no references, or with all of them" {
+  above = each("spare parts and", "the sums that the Tenant has to pay under clauses 4.1 and 4.2")
+  expect cited_lines("(a) {above} / (c) tax") == "(a) | (c)!"
+}
