@@ -299,9 +299,6 @@ pub fn announces_list(text: Str) -> Bool {
   last_mark(text) is some(':' | '—' | '–') or text.ends_with(":-")
 }
 
-// These rule out "by any means" and "This means".
-const words_outside_terms = word_set("any by it that this which")
-
 // Whether the line begins a definition, given how the line before it ends.
 pub fn defines_term(text: Str, before: Ending) -> Bool {
   is_quoted = starts_with_quote(text)
@@ -314,7 +311,11 @@ pub fn defines_term(text: Str, before: Ending) -> Bool {
     word.starts_with("means") or (is_quoted and word is "has" | "includes" | "mean")
   }) else return false
 
-  verb > 0 and not words[..verb].any(word => words_outside_terms.has(word.lower_ascii()))
+  // "by any means" and "This means" define nothing.
+  term = words[..verb]
+  term.last() is some(last)
+    and last is not "It" | "it" | "That" | "that" | "This" | "this" | "which"
+    and not term.any(word => word is "by" | "any")
 }
 
 const divider_titles: List<Text> = [

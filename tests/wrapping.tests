@@ -59,7 +59,14 @@ test "a clause has the same list at any width, and wherever its page ends" {
 
 test "a real definition or title still counts after a line with no full stop" {
   long = "the sum that the Tenant has to pay on each quarter day"
-  term = each("Tax means", "“Tax” means", "Business Rates means", "Business day means")
+  term = each(
+    "Tax means",
+    "“Tax” means",
+    "Business Rates means",
+    "Business day means",
+    "IT Systems means",
+    "This Lease means",
+  )
   expect cited_lines("(a) Rent: / (i) {long} / {term}: / (a) rates.") == "(a) | (a)(i) | (a)!"
   expect cited_lines("(1) Ann, for {long} / {each("Recitals:", "AGREEMENT:")} / (A) A lease.")
     == "(1) | (A)"
