@@ -8,6 +8,21 @@
 - **Is an annex inside a schedule?** Here it isn't: they're at the same level. So in "Schedule 1,
   Annex 1, Schedule 2, Annex 1" two clauses have one citation, and the second is warned about as
   repeated. And if the first annex has clauses, Schedule 2 is warned about as starting late.
+- **Should every marker that stays in the text get a warning?** Here a plain reference has none, so
+  a clause that's mistaken for one is lost silently, unless a later label shows the gap. That happens
+  to "(b) of the covenants" after a wrapped (a) that ends ", or", to a heading straight after "Signed
+  by" or "Logging in", and to "(b) Support ........ 500". Warning would flag most references too.
+- **Should a doubtful marker that becomes a clause be flagged?** Here it isn't, if it has the next
+  number and no later label takes that. So "within / 3 Business Days" in a last clause 2 is clause 3,
+  and "a rate of / 1.2 per cent" at the end of 1.1 is clause 1.2. Flagging would hit real bare numbers.
+- **Should rule 7 cover running headers, and short lines?** Here it doesn't. "in clause / ACME LEASE /
+  2. It may" makes a clause 2. The library would have to learn the headers, or the caller strip them.
+- **Which other labels should be read?** These are text with no warning: 2A., (ab), Exhibit “A”, and
+  some whose tab was lost, as in "1.RENT", "(a)“Rent”" and "Section 1.1Rent". The other way round, a
+  phone number "(212) 555" or a price "2.50" after a finished line is a clause, with a warning.
+- **Is it right that wrapped lists with no punctuation come out uncertain?** Each label is then
+  doubtful, so the limits force nearly all of them. The outline that was tried came out right, but
+  99% of it was marked, and it took over 1 ms a label.
 
 ## Rules that must always hold
 1. Joining the pieces gives back my text exactly, however I split it into chunks.
@@ -36,9 +51,9 @@ Labels
 - A table of contents is text. It runs from the first "Contents" title to a full sentence, to where
   its first entry comes again, or to the first party or recital. A page's own number doesn't end it.
   The first entry is known again by its number, or if it has a page number, by its title.
-  Once the clauses have begun, and until an exhibit does, the title only counts if the next label
-  is a first number with a page number after it.
-  A line with dots that lead to a page number, which has up to three digits, is text anywhere.
+- Once the clauses have begun, and until an exhibit does, a "Contents" title only counts if the next
+  label is a first number with a page number after it.
+- A line with dots that lead to a page number, which has up to three digits, is text anywhere.
 - The first party or recital is a (1) or (A) with no page number, unless it's under 50 bytes and
   straight under an entry that has none either. After a line such as "Parties", "BETWEEN:" or
   "RECITALS", it's any (1) or (A), or the first item of any other list if it has no page number.
