@@ -17,6 +17,8 @@
   and "a rate of / 1.2 per cent" at the end of 1.1 is clause 1.2. Flagging would hit real bare numbers.
 - **Should rule 7 cover running headers, and short lines?** Here it doesn't. "in clause / ACME LEASE /
   2. It may" makes a clause 2. The library would have to learn the headers, or the caller strip them.
+- **Should a table of contents' entries get warnings?** Here they don't, so if a table is taken to
+  end too late, clauses are lost silently. README.md gives the cases. Warning would flag every entry.
 - **Which other labels should be read?** These are text with no warning: 2A., (ab), Exhibit “A”, and
   some whose tab was lost, as in "1.RENT", "(a)“Rent”" and "Section 1.1Rent". The other way round, a
   phone number "(212) 555" or a price "2.50" after a finished line is a clause, with a warning.
