@@ -114,7 +114,7 @@ fn Drafts.keep_as_text(edit self, sighting: Sighting, decision: Decision) {
   @origins = proof_only(origin.with_choice(@origins, sighting.choice(decision)))
   edit growing = @pieces[@pieces.size - 1]
   if decision.is_forced { growing.is_uncertain = true }
-  if decision.is_in_sentence { return }
+  if decision.is_plain_text { return }
 
   growing.warnings.push(Warning {
     line: sighting.line,

@@ -71,8 +71,8 @@ pub data Marker {
   follows_divider: Bool = false,
   // Whether the marker before it begins with the same word, as "Exhibit A" does before "Exhibit B".
   follows_same_division: Bool = false,
-  // If this isn't empty, the marker belongs to a list inside a sentence. It's plain text, unless an
-  // open list of clauses is at one of these.
+  // If this isn't empty, the words make the marker plain text, as they do in a list inside a
+  // sentence, unless an open list of clauses is at one of these.
   text_unless_open: List<Reading> = [],
 }
 

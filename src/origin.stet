@@ -153,7 +153,7 @@ pub spec fn Origin.has_warnings_in(self, piece: Piece) -> Bool {
     and (not @is_next_plain_item()
       or every warning in piece.warnings { warning.problem is :read_as_text })
     and every choice in @kept {
-      search.may_be_in_sentence(choice.found.marker) or any warning in piece.warnings {
+      search.may_be_plain_text(choice.found.marker) or any warning in piece.warnings {
         choice.is_named_by(warning) and warning.problem is :read_as_text
       }
     }

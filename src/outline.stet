@@ -90,8 +90,8 @@ pub fn Outline.due_place(self, marker: Marker) -> Placement? {
 
 pub fn Outline.is_due(self, marker: Marker) -> Bool { @due_place(marker) is not none }
 
-// Whether the marker is just an item of a list inside a sentence.
-pub fn Outline.is_in_sentence(self, marker: Marker) -> Bool {
+// Whether the marker could only be a label in a list that isn't open.
+pub fn Outline.is_plain_text(self, marker: Marker) -> Bool {
   not marker.text_unless_open.is_empty()
     and not @levels.any(level => marker.text_unless_open.has(level))
 }

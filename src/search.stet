@@ -13,8 +13,8 @@ pub data Decision {
   placement: Placement?,
   // Whether a limit forced the choice while a later label could still have changed it.
   is_forced: Bool,
-  // Whether it's text because it's in a list inside a sentence, which needs no warning.
-  is_in_sentence: Bool = false,
+  // Whether it's plainly text, as it is in a list inside a sentence, and so needs no warning.
+  is_plain_text: Bool = false,
   grounds: ProofOnly<Grounds>,
 }
 
@@ -77,11 +77,11 @@ pub spec fn leads(start: Lists, markers: [Marker], places: [Placement?], end: Li
 pub spec fn is_fair_choice(lists: Lists, marker: Marker, place: Placement?) -> Bool {
   if place is some(placement) { return is_fair(lists, marker, placement) }
   marker.standing is not :clear
-    or may_be_in_sentence(marker)
+    or may_be_plain_text(marker)
     or any reading in marker.readings { reading.is_exhibit() }
 }
 
-pub spec fn may_be_in_sentence(marker: Marker) -> Bool { not marker.text_unless_open.is_empty() }
+pub spec fn may_be_plain_text(marker: Marker) -> Bool { not marker.text_unless_open.is_empty() }
 
 pub spec fn lists_after(lists: Lists, place: Placement?) -> Lists {
   if place is some(placement) { lists.after(placement.depth, placement.reading) } else { lists }
@@ -104,7 +104,7 @@ pub spec fn Search.has_decided(
 }
 
 pub spec fn Decision.is_flagged_truly(self, marker: Marker) -> Bool {
-  @is_forced == @was_open() and (may_be_in_sentence(marker) or not @is_in_sentence)
+  @is_forced == @was_open() and (may_be_plain_text(marker) or not @is_plain_text)
 }
 
 pub spec fn decide(start: Lists, markers: [Marker], decisions: [Decision], end: Lists) -> Bool {
@@ -240,7 +240,7 @@ fn Search.settle_oldest(edit self, is_guess: Bool) -> Decision {
 
   var decision = decide_oldest(@candidates)
   marker = @waiting.remove(0)
-  decision.is_in_sentence = @settled.is_in_sentence(marker)
+  decision.is_plain_text = @settled.is_plain_text(marker)
   @settled.apply(marker, decision.placement)
 
   if decision.is_forced or is_guess {
@@ -350,14 +350,14 @@ fn moves(outline: Outline, marker: Marker, later: [Marker]) -> List<Move> {
     if move.placement is some(placement) { move.is_flawed == (placement.flaw is not none) }
   }
 
-  claim if not outline.is_in_sentence(marker)
+  claim if not outline.is_plain_text(marker)
       and not exhibits.verdict(outline, marker, later).is_listed {
     every placement in outline.placements(marker) {
       placement.flaw is not none or any move in result { move.placement == placement }
     }
   }
 
-  if outline.is_in_sentence(marker) or exhibits.verdict(outline, marker, later).is_listed {
+  if outline.is_plain_text(marker) or exhibits.verdict(outline, marker, later).is_listed {
     return [Move { placement: none, is_flawed: false, cost: 0 }]
   }
 

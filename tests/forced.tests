@@ -36,7 +36,7 @@ pub fn expect_forced_choices_marked(text: Str, options: Options) {
       free_from = at + 1
     } else {
       expect decision.placement == free[at - free_from].placement
-      expect decision.is_in_sentence == free[at - free_from].is_in_sentence
+      expect decision.is_plain_text == free[at - free_from].is_plain_text
     }
   }
 }
