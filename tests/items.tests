@@ -1,6 +1,6 @@
 // Items of a list that look like references, or like entries in a table of contents.
 
-import ./helpers { cited }
+import ./helpers { cited, cited_lines, wrapped }
 
 test "an item after \", or\" may begin like a reference" {
   expect cited([
@@ -9,4 +9,64 @@ test "an item after \", or\" may begin like a reference" {
     "it falls due, or",
     "(b) of the covenants in this Lease.",
   ]) == "1.1 | 1.1(a) | 1.1(b)"
+}
+
+// The labels before a list, its own, and one that isn't due after its first.
+const lists: List<(Text, List<Text>, Text)> = [
+  ("1.", ["(a)", "(b)", "(c)"], "(d)"),
+  ("1.", ["a)", "b)", "c)"], "a)"),
+  ("1.", ["1.1", "1.2", "1.3"], "2.2"),
+  ("(h)", ["(i)", "(ii)", "(iii)"], "(iv)"),
+  ("Part A", ["1.", "2.", "3."], "7."),
+]
+
+const duty = "the obligation to pay the rent on the days on which it falls due in each year"
+const gaps: List<List<Text>> = [[], [""], ["", "7", ""]]
+
+test "a list that's joined by \", or\" has all its items, however they begin and wrap" {
+  (parent, labels, _) = lists[each(0..lists.size)]
+  start = each("of", "of this", "of Schedule 4 and", "to 30 June", "to (A) meet", "OF THE")
+  joint = each(", or", ", and", ",\u{a0}OR")
+  lead: List<Text> = ["{parent} It ends on a breach:"]
+  expected = cited(lead + labels.map(label => "{label} Text."))
+  for width in [60, 80, 200] {
+    for gap in gaps {
+      items = labels.flat_map(label => wrapped("{label} {start} {duty}{joint}", width) + gap)
+      expect cited(lead + items) == expected
+    }
+  }
+}
+
+test "a marker there that isn't the next item is still a plain reference, and changes nothing" {
+  (parent, labels, stray) = lists[each(0..lists.size)]
+  above: List<Text> = ["{parent} These:", "{labels[0]} Rent", "{duty}, or"]
+  below: List<Text> = [each("(e) of the Act.", "(e) the Act.", "(v) the Act.")]
+  for gap in gaps {
+    expect cited(above + gap + ["{stray} of the Lease, or"] + below) == cited(above + below)
+  }
+}
+
+test "so is the next one, after a list of references or before words that begin no item" {
+  (end, rest) = each(
+    ("under paragraphs (d), (e), or", "of the Lease."),
+    ("under paragraphs / (d), (e), or", "of the Lease."),
+    ("due, or", "above."),
+    ("due, and", "below) in May."),
+    ("due, or", "hereof."),
+    ("due, or", "and (c) below."),
+    ("due, or", "to (d) of the Lease."),
+    ("due or", "of the Lease."),
+  )
+
+  expect cited_lines("(a) Rent / It is {end} / (b) {rest}") == "(a)"
+}
+
+test "the list goes on from such an item as it does from any other" {
+  start = "(a) Rent / It is due, or / (b) of the Lease or"
+  expect cited_lines("{start} / (c) of the Act.") == "(a) | (b) | (c)"
+  expect cited_lines("{start} / (d) of the Act.") == "(a) | (b)!"
+}
+
+test "it gives way to a later label with its number" {
+  expect cited_lines("(a) Rent / It is due, or / (b) of the Act. / (b) Tax") == "(a)! | (b)"
 }
