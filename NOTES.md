@@ -66,6 +66,9 @@ References
 - A short title such as "Scope of this Part" leads to no reference, if a capital or a quote follows
   the marker. After a plural, as in "the supply of parts", a marker is only a plain reference if
   another may follow it, as in "clauses / 1.2 and".
+- After ", or" or ", and", the next item of an open list is a label though it begins like a
+  reference, as "(b) of the covenants" does. That doesn't apply if the line stops in a list of
+  references, or before "above", "below", "hereof" and its like, "and (c)" or "to (d)".
 - Digits in brackets repeat a number in words only if they equal all of it, so "(2)" after "phase
   one" is like any other marker in mid-sentence.
 - A break is any run of blank lines, form feeds and lines that hold only a page number ("12",

@@ -29,6 +29,11 @@ data Above {
   // The readings of its own markers, unless it stops in a list of references. Then a marker with a
   // number like theirs needn't be the next item.
   readings: List<Reading> = [],
+  // The readings of its marker, if only the open lists can tell whether that's a label.
+  unsure_readings: List<Reading> = [],
+  // Whether it ends with ", or" or ", and".
+  offers_item: Bool = false,
+  stops_among_references: Bool = false,
   // Whether it's long enough to have ended only because it was full.
   is_full: Bool = false,
   stops_mid_sentence: Bool = false,
@@ -81,19 +86,38 @@ pub fn Cues.read(edit self, line: Str) -> List<Found> {
     }
   }
 
-  text = unicode.trim(rest)
-  inside = @sentence.items_in(whole, text)
-  if not wording.is_break(whole) {
+  if found.first() is some(unsure) and unsure.marker.needs_open_list() {
+    // If it turns out to be plain text, it mustn't have changed how the next line is read.
+    var no_labels = List<Found>()
+    @follow_line(whole, edit no_labels, whole)
+    @above.unsure_readings = copy unsure.marker.readings
+  } else {
+    @follow_line(whole, edit found, unicode.trim(rest))
+  }
+
+  found
+}
+
+// Takes a trimmed line. `text` is what follows its markers.
+fn Cues.follow_line(edit self, line: Str, edit found: [Found], text: Str) {
+  claim every at, each in found { each.is_same_label((old found)[at]) }
+
+  inside = @sentence.items_in(line, text)
+  next_above = @as_above(line, found, text, has_items: not inside.is_empty())
+  if not wording.is_break(line) {
     @follow_sentence(edit found, inside)
-    @follow_paragraph(whole, text, has_label: not found.is_empty())
-    @sentence.take_line(whole, text, inside)
+    @follow_paragraph(line, text, has_label: not found.is_empty())
+    @sentence.take_line(line, text, inside)
     @interrupted = none
   } else if @above.is_full and @above.stops_mid_sentence {
     @interrupted = @above
   }
 
-  @remember(whole, found, text, has_items: not inside.is_empty())
-  found
+  @above = next_above
+  if found.last() is some(last) {
+    is_alone = last.marker.standing is :doubtful and not last.marker.follows_same_division
+    @division = if is_alone { none } else { last.marker.readings[0].division() }
+  }
 }
 
 // Marks the line's markers if they're in a list inside a sentence.
@@ -121,12 +145,7 @@ spec fn Found.is_same_label(self, other: Found) -> Bool {
 }
 
 // `text` is what follows the line's markers.
-fn Cues.remember(edit self, line: Str, found: [Found], text: Str, has_items: Bool) {
-  if found.last() is some(last) {
-    is_alone = last.marker.standing is :doubtful and not last.marker.follows_same_division
-    @division = if is_alone { none } else { last.marker.readings[0].division() }
-  }
-
+fn Cues.as_above(self, line: Str, found: [Found], text: Str, has_items: Bool) -> Above {
   has_label = not found.is_empty()
   ending = wording.ending(text, has_label)
   is_full = line.size >= wording.narrowest_wrap
@@ -134,10 +153,20 @@ fn Cues.remember(edit self, line: Str, found: [Found], text: Str, has_items: Boo
   // A short line without punctuation is a title, unless there's a list inside it.
   is_unfinished = (is_full or has_items) and wording.ends_with_word(text)
   may_be_title = wording.reads_as_title(text, ending)
-  is_citing = has_label and ending is :wrapped and wording.ends_among_references(text)
-  @above = Above {
+
+  // A doubtful marker may be one of the references itself.
+  is_citing = ending is :wrapped
+    and if found.all(each => each.marker.standing is :doubtful) {
+      @sentence.ends_among_references(line)
+    } else {
+      wording.ends_among_references(text)
+    }
+
+  Above {
     ending,
     readings: if is_citing { [] } else { found.flat_map(each => each.marker.readings) },
+    offers_item: wording.offers_item(text),
+    stops_among_references: is_citing,
     is_full,
     stops_mid_sentence: (ending is not :closed and not may_be_title) or is_unfinished,
     may_be_title,
@@ -175,6 +204,7 @@ fn run_in(text: Str, parent: Marker) -> (Marker, Size)? {
 
   found.standing = :doubtful
   found.is_announced = parent.standing is not :doubtful or parent.is_announced
+  if parent.needs_open_list() { found.text_unless_open = copy parent.readings }
   (found, start)
 }
 
@@ -205,10 +235,27 @@ fn Cues.judged(self, text: Str) -> Marker? {
 
   // A break can't make a label of a plain reference. It's often the end of an unpunctuated
   // paragraph, though, so the line before it casts no doubt on other markers.
-  if @interrupted is some(line) and line.standing(found, rest) is none { return none }
+  if @interrupted is some(line) and line.standing(found, rest) is none {
+    found.text_unless_open = try line.item_after(found, rest)
+  }
 
-  found.standing = try @above.standing(found, rest)
+  standing = @above.standing(found, rest)
+  if standing is none { found.text_unless_open = try @above.item_after(found, rest) }
+  found.standing = standing else :doubtful
   found
+}
+
+// Takes a marker that reads as a reference, such as "(b) of the covenants". Returns the labels that
+// it may be the next item after, if there are any.
+fn Above.item_after(self, found: Marker, rest: Str) -> List<Reading>? {
+  if @ending is not :wrapped or @stops_among_references { return none }
+  if found.has_word() or found.is_bare() or not wording.could_begin_item(found, rest) {
+    return none
+  }
+
+  var earlier = @unsure_readings.filter(above => is_sibling(above, found))
+  if @offers_item { earlier += found.predecessors() }
+  if earlier.is_empty() { none } else { earlier }
 }
 
 // Returns none for a reference.
@@ -255,7 +302,8 @@ fn Above.item_standing(self, ending: Ending, found: Marker, rest: Str) -> Standi
   first = found.readings[0]
   if wording.repeats_number(ending, first) { return none }
 
-  standing = try by_context(ending, @is_sibling(found), wording.continues_reference(rest))
+  has_sibling = @readings.any(above => is_sibling(above, found))
+  standing = try by_context(ending, has_sibling, wording.continues_reference(rest))
   if found.is_bare() or first.number >= first_year { return :doubtful }
 
   // "J. Smith"
@@ -267,7 +315,7 @@ fn Above.item_standing(self, ending: Ending, found: Marker, rest: Str) -> Standi
 const first_year = 1000
 
 // Returns none for a reference.
-table by_context(ending: Ending, is_sibling: Bool, continues_reference: Bool) -> Standing? {
+table by_context(ending: Ending, has_sibling: Bool, continues_reference: Bool) -> Standing? {
   :citing                     | _    | _     => none
   :dangling                   | _    | true  => none
   :closed                     | _    | false => :clear
@@ -285,6 +333,6 @@ table by_context(ending: Ending, is_sibling: Bool, continues_reference: Bool) ->
 const sibling_reach = 3
 
 // Whether the marker looks like a later item of the list on the line above.
-fn Above.is_sibling(self, found: Marker) -> Bool {
-  @readings.any(above => found.readings.any(reading => reading.is_within(above, sibling_reach)))
+fn is_sibling(above: Reading, found: Marker) -> Bool {
+  found.readings.any(reading => reading.is_within(above, sibling_reach))
 }

@@ -78,6 +78,11 @@ pub data Marker {
 
 pub fn Marker.names_exhibit(self) -> Bool { @readings[0].is_exhibit() }
 
+// Returns the readings that it would be the next number after.
+pub fn Marker.predecessors(self) -> List<Reading> { @readings.map(reading => reading.moved(-1)) }
+
+pub fn Marker.needs_open_list(self) -> Bool { not @text_unless_open.is_empty() }
+
 // Whether the marker is nothing but a whole number.
 pub fn Marker.is_bare(self) -> Bool { numeral.from_digits(@text) is not none }
 

@@ -92,8 +92,7 @@ pub fn Outline.is_due(self, marker: Marker) -> Bool { @due_place(marker) is not 
 
 // Whether the marker could only be a label in a list that isn't open.
 pub fn Outline.is_plain_text(self, marker: Marker) -> Bool {
-  not marker.text_unless_open.is_empty()
-    and not @levels.any(level => marker.text_unless_open.has(level))
+  marker.needs_open_list() and not @levels.any(level => marker.text_unless_open.has(level))
 }
 
 fn Outline.place(edit self, placement: Placement) {

@@ -35,7 +35,7 @@ pub fn Sentence.take_marker(edit self, found: Marker, later: [Inline]) -> List<R
   var own_line = Sentence {}
   for each in later { own_line.add(each.readings, starts_line: false) }
 
-  var is_item = false, unless_open = found.readings.map(reading => reading.moved(-1))
+  var is_item = false, unless_open = found.predecessors()
   for reading in found.readings {
     if own_line.item(reading.moved(1)) is not none { is_item = true }
     if @item(reading.moved(-1)) is some(before) {
@@ -72,6 +72,11 @@ pub fn Sentence.take_line(edit self, line: Str, rest: Str, inside: [Inline]) {
 
   @tail.clear()
   @tail.add(line.last_bytes(tail_size))
+}
+
+// Whether the next line stops in a list of references, which may have begun on the latest one.
+pub fn Sentence.ends_among_references(self, line: Str) -> Bool {
+  wording.ends_with_joint(line) and wording.ends_among_references("{@tail} {line}")
 }
 
 pub fn Sentence.add(edit self, readings: [Reading], starts_line: Bool) {

@@ -1,7 +1,7 @@
 // What the English at either end of a line says about its neighbors.
 
 import unicode
-import ./marker { Reading }
+import ./marker { Marker, Reading }
 import ./numeral
 
 // How a line ends.
@@ -261,14 +261,40 @@ pub fn leads_to_another(rest: Str) -> Bool {
     or not (first.is_empty() or first[0].is_letter() or starts_with_quote(first))
 }
 
+// Whether words that go on as a reference would could begin an item too. "of the covenants" and "to
+// 30 June" can, but "above", "and (c)" and the rest of "(b) to (d)" can't.
+pub fn could_begin_item(found: Marker, rest: Str) -> Bool {
+  (first, next) = split_first_word(rest)
+  match first.lower_ascii() {
+    "of" => true
+    "to" | "through" => not starts_range(found, split_first_word(next).0)
+    else => false
+  }
+}
+
+// A range has no full stop inside it, so "2. to 30 June" isn't one.
+fn starts_range(found: Marker, last: Str) -> Bool {
+  not found.text.ends_with(".")
+    and marker_in(last) is some(end)
+    and end.readings.any(other => found.readings.any(own => own.style == other.style))
+}
+
+// Whether a line ends with ", or" or ", and".
+pub fn offers_item(text: Str) -> Bool {
+  (start, last) = split_last_word(text)
+  start.ends_with(",") and last.lower_ascii()[..] is "or" | "and"
+}
+
+pub fn ends_with_joint(text: Str) -> Bool {
+  text.ends_with(",") or joining_words.has(split_last_word(text).1.lower_ascii())
+}
+
 // This is room for a few references with their titles.
 const longest_list = 200
 
 // Whether a line stops in a list of references, as in "clauses 4.1, 4.2 (Rent) and".
 pub fn ends_among_references(text: Str) -> Bool {
-  if not (text.ends_with(",") or joining_words.has(split_last_word(text).1.lower_ascii())) {
-    return false
-  }
+  if not ends_with_joint(text) { return false }
 
   var is_in_brackets = false, has_reference = false
   for word in reverse unicode.words(text.last_bytes(longest_list)) {
@@ -285,10 +311,12 @@ pub fn ends_among_references(text: Str) -> Bool {
   false
 }
 
+fn is_marker(word: Str) -> Bool { marker_in(word) is not none }
+
 // "(c)", "(c))." and "2.4,"
-fn is_marker(word: Str) -> Bool {
-  (word.find(')') is some(at) and marker.parse(word[..at + 1]) is not none)
-    or marker.parse(without_end_marks(word)) is not none
+fn marker_in(word: Str) -> Marker? {
+  if word.find(')') is some(at) and marker.parse(word[..at + 1]) is some(found) { return found }
+  marker.parse(without_end_marks(word))
 }
 
 fn without_end_marks(word: Str) -> Str {
