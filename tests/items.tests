@@ -70,3 +70,11 @@ test "the list goes on from such an item as it does from any other" {
 test "it gives way to a later label with its number" {
   expect cited_lines("(a) Rent / It is due, or / (b) of the Act. / (b) Tax") == "(a)! | (b)"
 }
+
+test "a list of fees isn't a table of contents" {
+  expect cited([
+    "1. The monthly fees in pounds are:",
+    "(a) Cleaning ........ 900",
+    "(b) Support ........ 500",
+  ]) == "1 | 1(a) | 1(b)"
+}
