@@ -78,3 +78,32 @@ test "a list of fees isn't a table of contents" {
     "(b) Support ........ 500",
   ]) == "1 | 1(a) | 1(b)"
 }
+
+test "a list of fees has the outline that it has without its amounts" (amount: u16, dots: u8) {
+  labels = each("(a) (b) (c)", "(1) (2)", "(x) (y)", "(i) (ii) (iii) (iv) (v)", "(A) (B) (C)")
+  name = each("Support", "above 5 tonnes", "of the rent")
+  lead = each("1. The fees are:", "1. Terms / “Fees” means:", "1. The fees are: / / 7 /")
+  after = each("2. Term", "Schedule 1")
+  for gap in ["/", "/ / 8 / /"] {
+    plain = labels.words().map(label => "{label} Support.").join(gap)
+    for fee in [amount, amount % 1000] {
+      fees = labels.words().map(label => "{label} {name} {".".repeat(4 + dots % 60)} {fee}")
+      expect cited_lines("{lead} / {fees.join(gap)} / {after}")
+        == cited_lines("{lead} / {plain} / {after}")
+    }
+  }
+}
+
+test "other lines whose dots lead to a page are still entries, with no warning" {
+  (before, entries) = each(
+    ("1. Fees", "(a) Cleaning#(b) Support#"),
+    ("1. The fees are:", "(b) Support#"),
+    ("1. The fees are:", "1.1 Cleaning#2. Support#"),
+    ("(a) Rent", "(c) Support#"),
+    ("Lease", "1. Rent#(a) Amount#(b) Time#"),
+    ("CONTENTS / 1. Fees:", "(a) Cleaning#(b) Support#"),
+    ("CONTENTS / 1. Rent 1 / 1. Rent / (a) Tax / Exhibit A / CONTENTS", "1. Plan#(a) Map#(b) Key#"),
+  )
+
+  expect cited_lines("{before} / {entries.replace("#", " ...... 12 /")}") == cited_lines(before)
+}
