@@ -55,7 +55,9 @@ Labels
   The first entry is known again by its number, or if it has a page number, by its title.
 - Once the clauses have begun, and until an exhibit does, a "Contents" title only counts if the next
   label is a first number with a page number after it.
-- A line with dots that lead to a page number, which has up to three digits, is text anywhere.
+- A line with dots that lead to a page number, which has up to three digits, is text. But outside a
+  table of contents, an item in brackets is a label if it's the next of an open list, or starts a
+  list after a colon.
 - The first party or recital is a (1) or (A) with no page number, unless it's under 50 bytes and
   straight under an entry that has none either. After a line such as "Parties", "BETWEEN:" or
   "RECITALS", it's any (1) or (A), or the first item of any other list if it has no page number.

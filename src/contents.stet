@@ -9,8 +9,9 @@ pub type Contents =
   // There's been no title yet, but the clauses have begun.
   | among_clauses
   | inside(Table)
-  // Only the first title counts, since "Table of Contents" is also a common page header.
   | behind
+  // "Table of Contents" is also a common page header, so a later table's entries need dots.
+  | inside_another(Table)
 
 pub type Table {
   // The readings of the first entry that has a label, once there's been one.
@@ -40,16 +41,18 @@ pub fn Contents.includes(edit self, text: Str) -> Bool {
     :ahead => if is_title(text) { self = :inside(Table { is_among_clauses: false }) }
     :among_clauses => if is_title(text) { self = :inside(Table { is_among_clauses: true }) }
     :inside(open) => if not open.takes(text) { self = :behind }
-    :behind => {}
+    :behind => if is_title(text) { self = :inside_another(Table { is_among_clauses: true }) }
+    :inside_another(open) => if not open.takes(text) { self = :behind }
   }
 
-  self is :inside(_) or leads_to_page_number(text)
+  self is :inside(_) or (self is :inside_another(_) and leads_to_page_number(text))
 }
 
 // Takes a marker that isn't in a table. A cover page may name the parties, and an exhibit may be a
 // document with a table of its own.
 pub fn Contents.follow(edit self, found: Marker) {
-  if self is :inside(_) | :behind or found.standing is not :clear { return }
+  if self is not :ahead | :among_clauses { return }
+  if found.standing is not :clear or found.needs_open_list() { return }
 
   if found.names_exhibit() {
     self = :ahead
@@ -154,8 +157,13 @@ fn is_prose(text: Str) -> Bool {
 }
 
 // "2. Rent ........ 4"
-fn leads_to_page_number(text: Str) -> Bool {
-  ends_with_page_number(text) and unicode.trim(text.trim_end_chars(digits)).ends_with("....")
+pub fn leads_to_page_number(text: Str) -> Bool {
+  ends_with_page_number(text) and leads_to_number(text)
+}
+
+pub fn leads_to_number(text: Str) -> Bool {
+  before = text.trim_end_chars(digits)
+  before.size < text.size and unicode.trim(before).ends_with("....")
 }
 
 const digits = ascii_set("0123456789")

@@ -95,6 +95,8 @@ pub fn Cues.read(edit self, line: Str) -> List<Found> {
     @follow_line(whole, edit found, unicode.trim(rest))
   }
 
+  // A fee's amount finishes its line, however long the dots make that.
+  if not found.is_empty() and contents.leads_to_number(whole) { @above = Above {} }
   found
 }
 
@@ -129,6 +131,8 @@ fn Cues.follow_sentence(edit self, edit found: [Found], inside: [Inline]) {
 
   found[0].marker.text_unless_open = @sentence.take_marker(found[0].marker, inside)
   if found[0].marker.text_unless_open.is_empty() { return }
+
+  for edit each in found { each.marker.is_in_sentence = true }
 
   // If the (ii) of "(ii)(A) the" is text, so is the (A).
   for at in 1..found.size {
@@ -242,6 +246,18 @@ fn Cues.judged(self, text: Str) -> Marker? {
   standing = @above.standing(found, rest)
   if standing is none { found.text_unless_open = try @above.item_after(found, rest) }
   found.standing = standing else :doubtful
+  if contents.leads_to_page_number(unicode.trim(text)) { @as_fee(found) } else { found }
+}
+
+// A line whose dots lead to a short number is an entry in a table of contents, even one with no
+// title. But "(b) Support ........ 500" is a fee, if it's due.
+fn Cues.as_fee(self, take found: Marker) -> Marker? {
+  if found.readings[0].style.form is not :brackets { return none }
+
+  is_first =
+    @announces_list and found.readings.any(reading => reading.number <= 1 or reading.is_x())
+  found.text_unless_open = if is_first { [] } else { found.predecessors() }
+  found.standing = :clear
   found
 }
 

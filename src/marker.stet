@@ -48,6 +48,10 @@ pub fn Reading.is_within(self, earlier: Reading, reach: Int) -> Bool {
   @style == earlier.style and @prefix == earlier.prefix and 0 <= @number - earlier.number <= reach
 }
 
+pub const letter_x = 24
+
+pub fn Reading.is_x(self) -> Bool { @style.numbering is :lower_letters and @number == letter_x }
+
 pub fn Reading.division(self) -> Division? {
   if @style.form is :heading(division) { division } else { none }
 }
@@ -74,6 +78,7 @@ pub data Marker {
   // If this isn't empty, the words make the marker plain text, as they do in a list inside a
   // sentence, unless an open list of clauses is at one of these.
   text_unless_open: List<Reading> = [],
+  is_in_sentence: Bool = false,
 }
 
 pub fn Marker.names_exhibit(self) -> Bool { @readings[0].is_exhibit() }

@@ -2,7 +2,7 @@
 
 part decimal
 
-import ./marker { Division, Marker, Reading, whole_number }
+import ./marker { Division, Marker, Reading, letter_x, whole_number }
 import ./numeral { alphabet_size }
 import ./unbroken { Lists }
 
@@ -239,14 +239,10 @@ fn Outline.can_nest_again(self, reading: Reading) -> Bool {
     and @levels[@levels.size - 1].style != reading.style
 }
 
-const letter_x = 24
-
 // American contracts have short lists of (x), (y) and (z). Where an open list is at (ix), or is
 // past (t), an (x) belongs to that list.
 fn Outline.can_start_at_x(self, reading: Reading) -> Bool {
-  reading.style.numbering is :lower_letters
-    and reading.number == letter_x
-    and not @levels.any(is_near_x)
+  reading.is_x() and not @levels.any(is_near_x)
 }
 
 fn is_near_x(level: Reading) -> Bool {

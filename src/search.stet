@@ -129,6 +129,10 @@ const ignored_announcement_cost = 1
 const plausible_late_start = 7
 const plausible_jump = 25
 
+// A fee, or an item after ", or", is lost with no warning in an outline that hasn't opened its
+// list. So any plausible outline that has is better.
+const lost_item_cost = plausible_jump
+
 pub fn Search.new(lookahead: Size, max_outlines: Size) -> Search {
   claim result.lists() == unbroken.no_lists() and result.queue().is_empty()
 
@@ -358,7 +362,8 @@ fn moves(outline: Outline, marker: Marker, later: [Marker]) -> List<Move> {
   }
 
   if outline.is_plain_text(marker) or exhibits.verdict(outline, marker, later).is_listed {
-    return [Move { placement: none, is_flawed: false, cost: 0 }]
+    cost = if marker.needs_open_list() and not marker.is_in_sentence { lost_item_cost } else { 0 }
+    return [Move { placement: none, is_flawed: false, cost }]
   }
 
   var placements = outline.placements(marker)

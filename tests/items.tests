@@ -67,6 +67,11 @@ test "the list goes on from such an item as it does from any other" {
   expect cited_lines("{start} / (d) of the Act.") == "(a) | (b)!"
 }
 
+test "such an item settles what the label before it is" {
+  expect cited_lines("(h) Rent / (i) Tax / It is due, or / (ii) of the Act.")
+    == "(h)! | (h)(i) | (h)(ii)"
+}
+
 test "it gives way to a later label with its number" {
   expect cited_lines("(a) Rent / It is due, or / (b) of the Act. / (b) Tax") == "(a)! | (b)"
 }
@@ -85,11 +90,12 @@ test "a list of fees has the outline that it has without its amounts" (amount: u
   lead = each("1. The fees are:", "1. Terms / “Fees” means:", "1. The fees are: / / 7 /")
   after = each("2. Term", "Schedule 1")
   for gap in ["/", "/ / 8 / /"] {
-    plain = labels.words().map(label => "{label} Support.").join(gap)
     for fee in [amount, amount % 1000] {
+      // A larger amount makes an ordinary item, whose first words may cast doubt on it.
+      plain = labels.words().map(label => "{label} {if fee < 1000 { "Support" } else { name }}.")
       fees = labels.words().map(label => "{label} {name} {".".repeat(4 + dots % 60)} {fee}")
       expect cited_lines("{lead} / {fees.join(gap)} / {after}")
-        == cited_lines("{lead} / {plain} / {after}")
+        == cited_lines("{lead} / {plain.join(gap)} / {after}")
     }
   }
 }
