@@ -68,6 +68,7 @@ References
 - A short title such as "Scope of this Part" leads to no reference, if a capital or a quote follows
   the marker. After a plural, as in "the supply of parts", a marker is only a plain reference if
   another may follow it, as in "clauses / 1.2 and".
+- A heading in capitals with its line to itself and no closing punctuation is never a reference.
 - After ", or" or ", and", the next item of an open list is a label though it begins like a
   reference, as "(b) of the covenants" does. That doesn't apply if the line stops in a list of
   references, or before "above", "below", "hereof" and its like, "and (c)" or "to (d)".

@@ -300,6 +300,9 @@ fn Above.ending_before(self, rest: Str) -> Ending {
 }
 
 fn heading_standing(ending: Ending, found: Marker, rest: Str) -> Standing? {
+  // "Signed by / SCHEDULE 1"
+  if rest.is_empty() and wording.is_display_heading(found.text) { return :clear }
+
   // "Section 5.2 survives termination."
   if rest.get(0) is some('a'..='z') { return none }
 

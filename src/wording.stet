@@ -144,6 +144,11 @@ fn is_title_like(text: Str, has_label: Bool) -> Bool {
     and (has_label or text == text.upper_ascii())
 }
 
+// Whether a heading's marker is in capitals, and has no closing punctuation.
+pub fn is_display_heading(label: Str) -> Bool {
+  label[0] is 'A'..='Z' and label == label.upper_ascii() and label[label.size - 1] is not '.' | ':'
+}
+
 const sentence_openers =
   word_set("as except for if in notwithstanding pursuant save see subject under")
 

@@ -81,8 +81,8 @@ test "wherever its pages break, a contract has just the clauses that were writte
 test "a line of 50 bytes may have been wrapped, but a shorter one ended on purpose" {
   full = "1. The Tenant shall pay all of the rent, set by the"
   expect full.size == 51
-  expect cited([full.replace(",", ""), "", "SCHEDULE 1"]) == "1"
-  expect cited(["  " + full.replace(", ", ""), "", "SCHEDULE 1"]) == "1 | SCHEDULE 1"
+  expect cited([full.replace(",", ""), "", "Schedule 1"]) == "1"
+  expect cited(["  " + full.replace(", ", ""), "", "Schedule 1"]) == "1 | Schedule 1"
 }
 
 test "a marker that the line before a break would only make doubtful is still a label" {
