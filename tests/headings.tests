@@ -42,3 +42,12 @@ test "it may still be an entry in a table, or in a list of exhibits" {
   expect cited_lines("CONTENTS / 1. Rent / SCHEDULE 1 / 1. Rent") == "- | 1"
   expect cited_lines("1. The plans are in / EXHIBIT A / EXHIBIT B / 2. Term") == "1!! | 2"
 }
+
+test "a title that ends with \"in\" doesn't hide its first subsection" {
+  expect cited([
+    "Section 1 Accounts",
+    "Section 2 Logging in",
+    "Section 2.1 Each user has a password.",
+    "Section 3 Fees",
+  ]) == "Section 1 | Section 2 | Section 2, Section 2.1 | Section 3"
+}
