@@ -51,3 +51,46 @@ test "a title that ends with \"in\" doesn't hide its first subsection" {
     "Section 3 Fees",
   ]) == "Section 1 | Section 2 | Section 2, Section 2.1 | Section 3"
 }
+
+// A # stands for a title.
+const layouts: List<Text> = [
+  "Section 1 # / Section 1.1 Each user pays.",
+  "Section 1. # / 1.1 Each user pays.",
+  "Section 1.1 # / Section 1.1.1 Each user pays.",
+  "Article I / Article II / # / Section 2.01. Each user pays.",
+  "Article I # / Section 1 Fees",
+  "Section 1 # / (a) Each user pays, and (b) signs.",
+  "Section 1 # / Section 1.1 (a) Each user pays.",
+  "Schedule 1 # / 1. Each user pays.",
+  "1. # / Section 1.1 “User” means a person.",
+]
+
+const titles: List<Text> = [
+  "Logging in",
+  "Signing up and staying logged on",
+  "Who you are dealing with",
+  "How to read this section",
+  "Phase one",
+]
+
+test "a heading has its first subsection, whatever its title ends with" {
+  layout = layouts[each(0..layouts.size)]
+  for title in titles {
+    expect cited_lines(layout.replace("#", title)) == cited_lines(layout.replace("#", "Rent"))
+  }
+}
+
+test "a reference under a heading's line is still text" {
+  (words, reference) = each(
+    ("Fees listed in", "Section 1.1 of the Lease"),
+    ("Fees listed in", "Section 1.2. They may rise."),
+    ("Fees listed in", "Section 2.1. They may rise."),
+    ("Fees listed in", "Schedule 1. They may rise."),
+    ("Fees are set out in", "Section 1.1. They may rise."),
+    ("Subject to", "Section 1.1 Tenant shall pay."),
+    ("Fees for all of the users and for their guests, as in", "Section 1.1. They may rise."),
+    ("Fees / Users pay as in", "Section 1.1. They may rise."),
+  )
+
+  expect cited_lines("Section 1 {words} / {reference}") == "Section 1"
+}
