@@ -69,6 +69,8 @@ References
   the marker. After a plural, as in "the supply of parts", a marker is only a plain reference if
   another may follow it, as in "clauses / 1.2 and".
 - A heading in capitals with its line to itself and no closing punctuation is never a reference.
+- Nor is a heading's first subsection, straight under a title of less than 50 bytes, if a capital or
+  a quote follows the marker. Under Section 2 that's 2.1, (a) or 1., and under 2. it's only 2.1.
 - After ", or" or ", and", the next item of an open list is a label though it begins like a
   reference, as "(b) of the covenants" does. That doesn't apply if the line stops in a list of
   references, or before "above", "below", "hereof" and its like, "and (c)" or "to (d)".

@@ -39,6 +39,10 @@ data Above {
   stops_mid_sentence: Bool = false,
   // Whether it ends as if a reference could follow, and yet reads as a title.
   may_be_title: Bool = false,
+  // Its marker, if it has nothing else, so that the next line may have the title.
+  untitled: Marker? = none,
+  // The marker that it's the short title of, if it ends as a wrapped line might.
+  title_of: Marker? = none,
 }
 
 pub fn Cues.new() -> Cues { Cues {} }
@@ -107,7 +111,7 @@ fn Cues.follow_line(edit self, line: Str, edit found: [Found], text: Str) {
   inside = @sentence.items_in(line, text)
   next_above = @as_above(line, found, text, has_items: not inside.is_empty())
   if not wording.is_break(line) {
-    @follow_sentence(edit found, inside)
+    @follow_sentence(edit found, text, inside)
     @follow_paragraph(line, text, has_label: not found.is_empty())
     @sentence.take_line(line, text, inside)
     @interrupted = none
@@ -123,11 +127,12 @@ fn Cues.follow_line(edit self, line: Str, edit found: [Found], text: Str) {
 }
 
 // Marks the line's markers if they're in a list inside a sentence.
-fn Cues.follow_sentence(edit self, edit found: [Found], inside: [Inline]) {
+fn Cues.follow_sentence(edit self, edit found: [Found], text: Str, inside: [Inline]) {
   claim every at, each in found { each.is_same_label((old found)[at]) }
 
   if found.is_empty() { return }
   if not @above.stops_mid_sentence and @interrupted is none { return @sentence.end() }
+  if @above.is_title_over(found[0].marker, text) { return @sentence.end() }
 
   found[0].marker.text_unless_open = @sentence.take_marker(found[0].marker, inside)
   if found[0].marker.text_unless_open.is_empty() { return }
@@ -157,6 +162,7 @@ fn Cues.as_above(self, line: Str, found: [Found], text: Str, has_items: Bool) ->
   // A short line without punctuation is a title, unless there's a list inside it.
   is_unfinished = (is_full or has_items) and wording.ends_with_word(text)
   may_be_title = wording.reads_as_title(text, ending)
+  is_open_title = ending is not :closed and wording.is_short_title(text)
 
   // A doubtful marker may be one of the references itself.
   is_citing = ending is :wrapped
@@ -174,6 +180,8 @@ fn Cues.as_above(self, line: Str, found: [Found], text: Str, has_items: Bool) ->
     is_full,
     stops_mid_sentence: (ending is not :closed and not may_be_title) or is_unfinished,
     may_be_title,
+    untitled: if text.is_empty() { found.last()?.marker } else { none },
+    title_of: if is_open_title { found.last()?.marker else @above.untitled } else { none },
   }
 }
 
@@ -276,7 +284,7 @@ fn Above.item_after(self, found: Marker, rest: Str) -> List<Reading>? {
 
 // Returns none for a reference.
 fn Above.standing(self, found: Marker, rest: Str) -> Standing? {
-  ending = @ending_before(rest)
+  ending = @ending_before(found, rest)
   if found.has_word() {
     heading_standing(ending, found, rest)
   } else {
@@ -285,18 +293,25 @@ fn Above.standing(self, found: Marker, rest: Str) -> Standing? {
 }
 
 // A word such as "Regulations" only leads to a reference if the words after the marker allow it.
-fn Above.ending_before(self, rest: Str) -> Ending {
+fn Above.ending_before(self, found: Marker, rest: Str) -> Ending {
+  if @is_title_over(found, rest) { return :closed }
   if not @ending.may_cite() { return @ending }
 
-  words = if rest.starts_with("(") and marker.parse(rest) is some(item) {
-    after(item, rest)
-  } else {
-    rest
-  }
-
+  words = past_item(rest)
   if @may_be_title and wording.starts_afresh(words) { return :closed }
   if @ending is not :citing_several { return @ending }
   if wording.leads_to_another(words) { :citing } else { :citable }
+}
+
+// "Section 2 Logging in / Section 2.1 Each user"
+fn Above.is_title_over(self, found: Marker, rest: Str) -> Bool {
+  @title_of is some(heading)
+    and found.is_first_under(heading)
+    and wording.starts_afresh(past_item(rest))
+}
+
+fn past_item(rest: Str) -> Str {
+  if rest.starts_with("(") and marker.parse(rest) is some(item) { after(item, rest) } else { rest }
 }
 
 fn heading_standing(ending: Ending, found: Marker, rest: Str) -> Standing? {

@@ -88,6 +88,18 @@ pub fn Marker.predecessors(self) -> List<Reading> { @readings.map(reading => rea
 
 pub fn Marker.needs_open_list(self) -> Bool { not @text_unless_open.is_empty() }
 
+// Whether it would be the first subsection of the parent, as 2.1 and (a) are of Section 2.
+pub fn Marker.is_first_under(self, parent: Marker) -> Bool {
+  first = @readings.first_where(reading => reading.number == 1) else return false
+  if first.is_exhibit() { return false }
+
+  match first.style.form {
+    :dotted => parent.readings.any(outer => outer.numbers() == first.prefix)
+    :heading(inner) => parent.readings[0].division() is some(outer) and outer.rank < inner.rank
+    :brackets | :closing_bracket | :period => parent.has_word()
+  }
+}
+
 // Whether the marker is nothing but a whole number.
 pub fn Marker.is_bare(self) -> Bool { numeral.from_digits(@text) is not none }
 

@@ -162,6 +162,19 @@ pub fn reads_as_title(text: Str, end: Ending) -> Bool {
     and (end is :citing_several or words[..words.size - 1].all(suits_title))
 }
 
+const question_words = word_set("how if what when where which who why")
+const verbs = word_set("are is must shall will")
+
+// Whether the words after a heading's number could be its title, as "Logging in" and "Who you are
+// dealing with" could, and "Subject to" and "Rent is set out in" couldn't.
+pub fn is_short_title(text: Str) -> Bool {
+  if not (is_title_like(text, has_label: true) and ends_with_word(text)) { return false }
+
+  first = split_first_word(text).0.lower_ascii()
+  question_words.has(first)
+    or not (sentence_openers.has(first) or unicode.words(text).any(word => verbs.has(word)))
+}
+
 fn suits_title(word: Str) -> Bool {
   word[0] is not 'a'..='z' or dangling_words.has(word) or joining_words.has(word)
 }
