@@ -95,3 +95,25 @@ test "a line of text ends the break" {
   above = "1. The Tenant shall pay the rent on each quarter day as set out in clause"
   expect cited([above, "", "9 below.", "", "2. Term"]) == "1 | 2"
 }
+
+test "a reference after a running header stays in its clause" {
+  lines: List<Text> = [
+    "1. Rent",
+    "1.1 The Tenant shall pay the rent on each quarter day, subject to",
+    "",
+    "Page 7 of 40",
+    "ACME LEASE",
+    "",
+    "Section 4.2. The Landlord may waive it.",
+    "1.2 The Tenant shall pay any tax on the rent within a period of thirty",
+    "",
+    "Confidential",
+    "Page 8 of 40",
+    "ACME LEASE",
+    "(30) days.",
+    "2. Term",
+  ]
+
+  expect cited(lines) == "1 | 1.1 | 1.2 | 2"
+  expect starts(lines) == [1, 2, 8, 14]
+}
