@@ -117,3 +117,69 @@ test "a reference after a running header stays in its clause" {
   expect cited(lines) == "1 | 1.1 | 1.2 | 2"
   expect starts(lines) == [1, 2, 8, 14]
 }
+
+const headers: List<Text> = [
+  "ACME LEASE",
+  "  Confidential",
+  "Acme Inc. Lease No. 7",
+  "Master Services Schedule",
+  "Execution Version (2027)",
+  "Édition finale",
+]
+
+// Each goes on from a full line, and has a # where the page ends.
+const passages: List<Text> = wraps.map(((end, reference)) => "{end}#{reference}") + [
+  "if (i) it is demanded, (ii) it is due, and#(iii) notice is given.",
+  "at the lesser of:#(x) the old rate; and\n(y) the new rate.",
+  "with these fees:#(a) Cleaning ........ 900",
+  "(the#“Rent”) as follows:\n(x) by wire; or\n(y) by cheque.",
+  "in full, or#1.2 of the sum that is agreed.",
+  "in full.#1.2 It may rise.",
+  "in full#1.3 It may rise.",
+]
+
+type Headers = List<u8> where it.size <= 3
+
+test "running headers change no outline, wherever they are in a page break" (
+  picks: Headers,
+  others: Gap,
+) {
+  var gap = others.map(line_of) + [each("7", "\u{c}", "Page 7 of 40")]
+  for pick in picks {
+    gap.insert(Int(pick) / headers.size % (gap.size + 1), headers[Int(pick) % headers.size])
+  }
+
+  for passage in passages {
+    text = "1.1 The Tenant shall pay all of the rent on each quarter day {passage}"
+    expect cited([text.replace("#", "\n{gap.join("\n")}\n")]) == cited([text.replace("#", "\n")])
+  }
+}
+
+test "a header needs a page number or a form feed, and has to look like one" {
+  above = "1. The Tenant shall pay the rent on each quarter day, subject to"
+  for (gap, is_break) in [
+    ("/7/A/B/C/", true),
+    ("/7/A/B/C/D/", false),
+    ("/A/B//7//C/D/", false),
+    ("/Acme/\u{c}", true),
+    ("/\u{c}Acme/", true),
+    ("\u{c}/Acme/", true),
+    ("//Acme//", false),
+    ("/7/The lease between Acme Limited and Beta Plc, 2027/", true),
+    ("/7/The lease between Acme Limited and Gamma Plc, 2027/", false),
+    ("/7/acme/", false),
+    ("/7/Acme./", false),
+    ("/7/Acme:/", false),
+    ("/7/Acme;/", false),
+    ("/Acme,/7/", false),
+    ("/7/Schedule 1 to the Lease/", false),
+  ] {
+    expect (cited(["{above}{gap.replace("/", "\n")}Section 4.2. It may rise."]) == "1") == is_break
+  }
+}
+
+test "a short line at the top of a page may still be part of the text" {
+  above = "1. The Tenant shall pay the rent on each quarter day to the"
+  expect cited([above, "7", "Landlord under Section", "4.2. It may rise."]) == "1"
+  expect cited(["(1) Ann", "7", "BACKGROUND", "(A) A lease."]) == "(1) | (A)"
+}
