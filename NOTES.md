@@ -15,8 +15,6 @@
 - **Should a doubtful marker that becomes a clause be flagged?** Here it isn't, if it has the next
   number and no later label takes that. So "within / 3 Business Days" in a last clause 2 is clause 3,
   and "a rate of / 1.2 per cent" at the end of 1.1 is clause 1.2. Flagging would hit real bare numbers.
-- **Should rule 7 cover running headers, and short lines?** Here it doesn't. "in clause / ACME LEASE /
-  2. It may" makes a clause 2. The library would have to learn the headers, or the caller strip them.
 - **Should a table of contents' entries get warnings?** Here they don't, so if a table is taken to
   end too late, clauses are lost silently. README.md gives the cases. Warning would flag every entry.
 - **Which other labels should be read?** These are text with no warning: 2A., (ab), Exhibit “A”, and
@@ -27,7 +25,7 @@
   99% of it was marked, and it took over 1 ms a label.
 
 ## Rules that must always hold
-1. Joining the pieces gives back my text exactly, however I split it into chunks.
+1. Joining the pieces gives back my text exactly, running headers included, however I split it.
 2. No clause is renumbered. Each label in a path is spelled as it is in my text.
 3. Within the lookahead, an outline with unbroken numbering beats one with gaps.
 4. A choice that the lookahead limit forced, also about a list of exhibits, is marked uncertain.
@@ -77,10 +75,15 @@ References
 - Digits in brackets repeat a number in words only if they equal all of it, so "(2)" after "phase
   one" is like any other marker in mid-sentence.
 - A break is any run of blank lines, form feeds and lines that hold only a page number ("12",
-  "- 12 -", "Page 12", "Page 12 of 40", in any case). If the line before it stops in mid-sentence and
-  has 50 bytes or more, counting its label but not the space around it, a marker that would be text
-  with no warning on the next line is that after the break too. Any other marker after a break is
-  read as it is after a full stop, though a colon before the break still announces its list.
+  "- 12 -", "Page 12", "Page 12 of 40", in any case). One with a page number or a form feed may also
+  hold up to three lines of running header or footer. Such a line is under 50 bytes, starts with a
+  capital and no marker, and doesn't end in a full stop, colon, semicolon or comma.
+- If the line before a break stops in mid-sentence and has 50 bytes or more, counting its label but
+  not the space around it, a marker that would be text with no warning on the next line is that after
+  the break too. Any other marker after a break is read as it is after a full stop, though a colon
+  before the break still announces its list.
+- A line that passes for a header may be real text. So it still leads to a reference straight under
+  it, and "BACKGROUND" still ends the parties.
 - A marker is doubtful if it's in mid-sentence, is a bare number, or is 1000 or more. It's a label if
   it fits the numbering, though one alone doesn't start a list unless a colon announced it. Otherwise
   it stays in the text with a warning.

@@ -3,6 +3,7 @@
 
 import unicode
 import ./contents { Contents }
+import ./gap { Gap, Kind }
 import ./marker { Division, Marker, Reading, Standing }
 import ./sentence { Inline, Sentence }
 import ./wording { Ending }
@@ -13,6 +14,8 @@ pub type Cues {
   above: Above = Above {},
   // The line before a break, if the break came in the middle of its sentence.
   interrupted: Above? = none,
+  gap: Gap = Gap.new(),
+  before_headers: BeforeHeaders = BeforeHeaders {},
   sentence: Sentence = Sentence.new(),
   // Whether the latest line that isn't a break announces a list.
   announces_list: Bool = false,
@@ -22,6 +25,9 @@ pub type Cues {
   // The division that the latest marker names, unless that may be a reference standing by itself.
   division: Division? = none,
 }
+
+// A line that could be a running header is read as text. This is put back if it proves to be one.
+data BeforeHeaders { interrupted: Above? = none, announces_list: Bool = false }
 
 // The line above a marker.
 data Above {
@@ -39,6 +45,8 @@ data Above {
   stops_mid_sentence: Bool = false,
   // Whether it ends as if a reference could follow, and yet reads as a title.
   may_be_title: Bool = false,
+  // Whether such a title is just a name, as "Master Services Schedule" is.
+  is_name: Bool = false,
   // Its marker, if it has nothing else, so that the next line may have the title.
   untitled: Marker? = none,
   // The marker that it's the short title of, if it ends as a wrapped line might.
@@ -73,6 +81,8 @@ pub fn Cues.read(edit self, line: Str) -> List<Found> {
 
   var found = List<Found>(), rest = marker.skip_spaces(line)
   whole = unicode.trim(rest)
+  kind = gap.kind_of(whole)
+  @follow_gap(line, kind)
   if not @contents.includes(whole) and @judged(rest) is some(first) {
     spec indent = line.bytes[..line.size - rest.size]
     @contents.follow(first)
@@ -93,10 +103,10 @@ pub fn Cues.read(edit self, line: Str) -> List<Found> {
   if found.first() is some(unsure) and unsure.marker.needs_open_list() {
     // If it turns out to be plain text, it mustn't have changed how the next line is read.
     var no_labels = List<Found>()
-    @follow_line(whole, edit no_labels, whole)
+    @follow_line(whole, kind, edit no_labels, whole)
     @above.unsure_readings = copy unsure.marker.readings
   } else {
-    @follow_line(whole, edit found, unicode.trim(rest))
+    @follow_line(whole, kind, edit found, unicode.trim(rest))
   }
 
   // A fee's amount finishes its line, however long the dots make that.
@@ -104,19 +114,44 @@ pub fn Cues.read(edit self, line: Str) -> List<Found> {
   found
 }
 
+// Carries what the line before a break says over to the line after it.
+fn Cues.follow_gap(edit self, line: Str, kind: Kind) {
+  if kind is :blank_or_number { @interrupted = @unfinished_line() }
+  if kind is :possible_header and @gap.headers == 0 {
+    @before_headers = BeforeHeaders {
+      interrupted: @unfinished_line(),
+      announces_list: @announces_list,
+    }
+  }
+
+  if @gap.take_line(line, kind) {
+    @interrupted = @before_headers.interrupted.take()
+    if @before_headers.announces_list { @announces_list = true }
+    if @above.is_name { @above = Above {} }
+  }
+}
+
+// Returns the line that a break here would interrupt.
+fn Cues.unfinished_line(self) -> Above? {
+  if @above.is_full and @above.stops_mid_sentence { @above } else { @interrupted }
+}
+
 // Takes a trimmed line. `text` is what follows its markers.
-fn Cues.follow_line(edit self, line: Str, edit found: [Found], text: Str) {
+fn Cues.follow_line(edit self, line: Str, kind: Kind, edit found: [Found], text: Str) {
   claim every at, each in found { each.is_same_label((old found)[at]) }
 
   inside = @sentence.items_in(line, text)
   next_above = @as_above(line, found, text, has_items: not inside.is_empty())
-  if not wording.is_break(line) {
+  if kind is not :blank_or_number {
     @follow_sentence(edit found, text, inside)
     @follow_paragraph(line, text, has_label: not found.is_empty())
-    @sentence.take_line(line, text, inside)
     @interrupted = none
-  } else if @above.is_full and @above.stops_mid_sentence {
-    @interrupted = @above
+
+    // A header such as "Acme Inc. Lease" mustn't end the sentence that it interrupts.
+    is_aside = kind is :possible_header
+      and @before_headers.interrupted is not none
+      and not next_above.stops_mid_sentence
+    if not is_aside { @sentence.take_line(line, text, inside) }
   }
 
   @above = next_above
@@ -180,6 +215,7 @@ fn Cues.as_above(self, line: Str, found: [Found], text: Str, has_items: Bool) ->
     is_full,
     stops_mid_sentence: (ending is not :closed and not may_be_title) or is_unfinished,
     may_be_title,
+    is_name: may_be_title and ending is :citable and wording.has_only_capitalized_words(text),
     untitled: if text.is_empty() { found.last()?.marker } else { none },
     title_of: if is_open_title { found.last()?.marker else @above.untitled } else { none },
   }

@@ -175,6 +175,10 @@ pub fn is_short_title(text: Str) -> Bool {
     or not (sentence_openers.has(first) or unicode.words(text).any(word => verbs.has(word)))
 }
 
+pub fn has_only_capitalized_words(text: Str) -> Bool {
+  unicode.words(text).all(word => word[0] is not 'a'..='z')
+}
+
 fn suits_title(word: Str) -> Bool {
   word[0] is not 'a'..='z' or dangling_words.has(word) or joining_words.has(word)
 }

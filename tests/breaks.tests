@@ -180,6 +180,6 @@ test "a header needs a page number or a form feed, and has to look like one" {
 
 test "a short line at the top of a page may still be part of the text" {
   above = "1. The Tenant shall pay the rent on each quarter day to the"
-  expect cited([above, "7", "Landlord under Section", "4.2. It may rise."]) == "1"
+  expect cited([above, "7", "Landlord as set out in clause", "4.2. It may rise."]) == "1"
   expect cited(["(1) Ann", "7", "BACKGROUND", "(A) A lease."]) == "(1) | (A)"
 }

@@ -1,0 +1,48 @@
+// Follows the lines between two lines of text, to tell whether they're a page break with running
+// headers or footers. That's only known at the end, since a footer may come before the page number.
+
+import unicode
+import ./marker
+import ./wording
+
+pub type Gap { pub readonly headers: Size = 0, ends_page: Bool = false }
+
+pub type Kind = text | possible_header | blank_or_number
+
+const form_feed = '\u{c}'
+const max_headers = 3
+
+pub fn Gap.new() -> Gap { Gap {} }
+
+// Takes a trimmed line.
+pub fn kind_of(line: Str) -> Kind {
+  if wording.is_break(line) { return :blank_or_number }
+  if could_be_header(line) { :possible_header } else { :text }
+}
+
+fn could_be_header(line: Str) -> Bool {
+  line.size < wording.narrowest_wrap
+    and line.bytes.decode_char(0) is some((first, _))
+    and unicode.is_upper(first)
+    and line[line.size - 1] is not '.' | ':' | ';' | ','
+    and marker.parse(line) is none
+}
+
+// Takes the next line. Returns whether it's text, and follows a page break that has headers.
+pub fn Gap.take_line(edit self, line: Str, kind: Kind) -> Bool {
+  if kind is not :text {
+    if kind is :possible_header { @headers += 1 }
+    is_number = kind is :blank_or_number and not marker.skip_spaces(line).is_empty()
+    if is_number or line.has(form_feed) { @ends_page = true }
+    return false
+  }
+
+  // A form feed may share a line with the text on either side of it.
+  follows_headers = 1 <= @headers <= max_headers
+    and (@ends_page or unicode.split_prefix_where(line, char => char.is_space()).0.has(form_feed))
+  self = Gap {
+    ends_page: unicode.split_suffix_where(line, char => char.is_space()).1.has(form_feed),
+  }
+
+  follows_headers
+}
