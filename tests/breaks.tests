@@ -1,6 +1,6 @@
 // Page breaks and blank lines in the middle of a sentence.
 
-import ./helpers { cited, starts }
+import ./helpers { cited, starts, warned }
 
 test "a reference after a page number stays in its clause" {
   lines: List<Text> = [
@@ -182,4 +182,22 @@ test "a short line at the top of a page may still be part of the text" {
   above = "1. The Tenant shall pay the rent on each quarter day to the"
   expect cited([above, "7", "Landlord as set out in clause", "4.2. It may rise."]) == "1"
   expect cited(["(1) Ann", "7", "BACKGROUND", "(A) A lease."]) == "(1) | (A)"
+}
+
+test "the last of several references stays in its clause after a page break" {
+  lines: List<Text> = [
+    "1. Rent",
+    "1.1 The Tenant shall pay all of the sums that are due under clauses 6.1 and",
+    "",
+    "7",
+    "",
+    "6.2 on the last day of each month:",
+    "(a) in pounds; and",
+    "(b) without set-off.",
+    "1.2 Tax is extra.",
+    "2. Term",
+  ]
+
+  expect cited(lines) == "1 | 1.1! | 1.1(a) | 1.1(b) | 1.2 | 2"
+  expect warned(lines) == ["line 6: 6.2 could be a label, but was read as text"]
 }
