@@ -201,3 +201,23 @@ test "the last of several references stays in its clause after a page break" {
   expect cited(lines) == "1 | 1.1! | 1.1(a) | 1.1(b) | 1.2 | 2"
   expect warned(lines) == ["line 6: 6.2 could be a label, but was read as text"]
 }
+
+test "a break in a list of references changes no outline" {
+  list = each(
+    "clauses 6.1 and",
+    "Sections 6.1, 6.2,",
+    "paragraphs (k), (l), or",
+    "clauses 6.1,\n6.2 (Service Charge), 6.3 (Insurance Rent), 6.4 and",
+  )
+
+  above = "1.1 The Tenant shall pay all of the sums that are due under {list}"
+  for next in ["6.5 on time.", "1.2 Tax", "(a) on time.", "(m) below.", "Section 7. It may rise."] {
+    for gap in ["", "\u{c}", "\n7\n", "Confidential\nPage 7\nACME LEASE"] {
+      expect cited([above, gap, next, "2. Term"]) == cited([above, next, "2. Term"])
+    }
+  }
+}
+
+test "unless the line before it is short" {
+  expect cited(["1.1 Pay under clauses 6.1 and", "", "6.2 on time."]) == "1.1 | 6.2!"
+}
