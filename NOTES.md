@@ -80,8 +80,9 @@ References
   capital and no marker, and doesn't end in a full stop, colon, semicolon or comma.
 - If the line before a break stops in mid-sentence and has 50 bytes or more, counting its label but
   not the space around it, a marker that would be text with no warning on the next line is that after
-  the break too. Any other marker after a break is read as it is after a full stop, though a colon
-  before the break still announces its list.
+  the break too. If that line stops in a list of references, any marker is read as it is with no
+  break. Any other marker after a break is read as it is after a full stop, though a colon before the
+  break still announces its list.
 - A line that passes for a header may be real text. So it still leads to a reference straight under
   it, and "BACKGROUND" still ends the parties.
 - A marker is doubtful if it's in mid-sentence, is a bare number, or is 1000 or more. It's a label if

@@ -281,14 +281,17 @@ fn Cues.judged(self, text: Str) -> Marker? {
   is_compound = text[found.text.size..].starts_with("(")
   if is_compound and run_in(rest, found) is none { return none }
 
+  var standing = @above.standing(found, rest)
+  if standing is none { found.text_unless_open = try @above.item_after(found, rest) }
+
   // A break can't make a label of a plain reference. It's often the end of an unpunctuated
-  // paragraph, though, so the line before it casts no doubt on other markers.
-  if @interrupted is some(line) and line.standing(found, rest) is none {
-    found.text_unless_open = try line.item_after(found, rest)
+  // paragraph, though, so only a list of references before it casts doubt on other markers.
+  if @interrupted is some(line) {
+    unbroken = line.standing(found, rest)
+    if unbroken is none { found.text_unless_open = try line.item_after(found, rest) }
+    if line.stops_among_references { standing = unbroken }
   }
 
-  standing = @above.standing(found, rest)
-  if standing is none { found.text_unless_open = try @above.item_after(found, rest) }
   found.standing = standing else :doubtful
   if contents.leads_to_page_number(unicode.trim(text)) { @as_fee(found) } else { found }
 }
