@@ -37,3 +37,10 @@ test "nor do a clause's last words, or a list in the sentence after them" {
 test "dots only lead to a page if its number is under 1000" (number: u16) {
   expect (cited_lines("1. Fees / (a) Setup ........ {number}") == "1") == (number < 1000)
 }
+
+test "a label is read though its tab was lost" {
+  expect cited_lines("1.RENT / (a)“Rent” is the monthly sum. / 2.TERM") == "1 | 1(a) | 2"
+  expect cited_lines(
+    "Section 1 Accounts / Section 2 Logging in / Section 2.1Each user has a password. / Section 3 Fees"
+  ) == "Section 1 | Section 2 | Section 2, Section 2.1 | Section 3"
+}
