@@ -132,3 +132,38 @@ test "a title's first word isn't part of the number" {
   expect described("Article Two One Stop Shop") == "Article Two is heading(article) 2"
   expect parse("Section 4.2:1 applies") is none
 }
+
+test "any label may run straight into an opening quote, or a word that starts with a capital" {
+  labels = "(a)|(IV)|(12)|a)|3)|A.|iv.|7.|7|2.1|2.1.3.|Section 2.1|SECTION 2|Clause 2.|Article II:|§3|Schedule 4.2"
+  for label in labels.split('|') {
+    for words in [
+      "RENT", "The rent", "Tax.", "État", "“Rent” is", "\"Rent\" is", "‘rent’", "'Rent'",
+    ] {
+      expect parse(label + words)?.text == label
+      expect parse(label + words) == parse("{label} {words}")
+    }
+  }
+}
+
+test "a heading's letters end where a word in small letters begins" {
+  label = each("ARTICLE II", "Exhibit A", "Article One", "Article Twenty-One")
+  expect parse("{label}Definitions") == parse("{label} Definitions")
+}
+
+test "but a word, an inserted number or a closing quote isn't split off" {
+  line = each(
+    "SCHEDULE CHANGES",
+    "Article Index",
+    "Article TwentyOne",
+    "2.1AThe rent",
+    "2ND",
+    "1.OF",
+    "U.S.Loans",
+    "WWW.ACME.COM",
+    "Exhibit A\") and",
+    "(b)\" and",
+    "Section 5's terms",
+  )
+
+  expect parse(line) is none
+}
