@@ -1,7 +1,7 @@
 // Recognizes the table of contents, whose entries look just like the labels that they list.
 
 import unicode
-import ./marker { Marker, Reading }
+import ./marker { Marker, Reading, digits }
 import ./wording
 
 pub type Contents =
@@ -165,5 +165,3 @@ pub fn leads_to_number(text: Str) -> Bool {
   before = text.trim_end_chars(digits)
   before.size < text.size and unicode.trim(before).ends_with("....")
 }
-
-const digits = ascii_set("0123456789")

@@ -1,6 +1,7 @@
 // Finds the marker at the start of a line. A marker is text that's shaped like a label, whether or
 // not it turns out to be one.
 
+import unicode
 import ./numeral { Numbering }
 
 // What's written around a numeral, as in "(a)", "a)", "a.", "2.1" and "Article II".
@@ -115,6 +116,7 @@ pub type Standing =
   | doubtful
 
 pub const alphanumeric = ascii_set_where(c => c is '0'..='9' | 'a'..='z' | 'A'..='Z')
+pub const digits = ascii_set("0123456789")
 const digit_or_dot = ascii_set("0123456789.")
 
 // Returns the marker that the text begins with.
@@ -162,7 +164,7 @@ fn parse_punctuated(text: Str) -> Marker? {
 
 // "2 Payment" has no punctuation at all.
 fn parse_bare(text: Str) -> Marker? {
-  size = text.bytes.skip(0, alphanumeric)
+  size = text.bytes.skip(0, digits)
   number = try numeral.from_digits(text[..size])
   marker_of(text, size, [Reading { style: whole_number, number }])
 }
@@ -179,10 +181,23 @@ fn parse_heading(text: Str) -> Marker? {
   }
 
   // "Twenty-One" and "Twenty One" have two words.
-  end = text.bytes.skip(start, alphanumeric)
+  end = numeral_end(text, start)
   after_joint = skip_spaces(text[end..].trim_prefix("-"))
-  second_end = text.bytes.skip(text.size - after_joint.size, alphanumeric)
+  second_end = numeral_end(text, text.size - after_joint.size)
   heading_of(text, start, second_end, division) else heading_of(text, start, end, division)
+}
+
+// A numeral may run into its title, as in "2RENT" and "IIRent". "IIRENT" could be a word.
+fn numeral_end(text: Str, start: Size) -> Size {
+  if text.get(start) is some('0'..='9') { return text.bytes.skip(start, digits) }
+
+  end = text.bytes.skip(start, alphanumeric)
+  for at in start + 1..end - 1 {
+    starts_word = text[at] is 'A'..='Z' and text[at + 1] is 'a'..='z'
+    if starts_word and not numeral.is_number_word(text[at..end].lower_ascii()) { return at }
+  }
+
+  end
 }
 
 // The numeral is from `start` to `end`.
@@ -219,14 +234,43 @@ fn marker_of(text: Str, size: Int, take readings: List<Reading>) -> Marker? {
 // may have dropped the tab after it, as in "(a)the" and "2.1Rent".
 fn can_follow(label: Str, rest: Str) -> Bool {
   (next, _) = rest.bytes.decode_char(0) else return true
-  if next.is_space() or next == '—' { return true }
+  if next.is_space() or next == '—' or opens_quote(rest) { return true }
+  if starts_title(label, rest) { return true }
 
   match label[0] {
     '(' => next is 'a'..='z' | 'A'..='Z' | '(' and not is_he(rest)
-    '0'..='9' => next is '"' | '“' or (next is 'A'..='Z' and rest.get(1) is some('a'..='z'))
+    '0'..='9' => next == '"' or (next is 'A'..='Z' and rest.get(1) is some('a'..='z'))
     else => false
   }
 }
+
+// A straight quote may also close one, or be the apostrophe in "Section 5's".
+fn opens_quote(rest: Str) -> Bool {
+  match first_chars(rest) {
+    ['“' | '‘', ..] => true
+    ['"', first, ..] => unicode.is_letter(first) or first.is_digit()
+    ['\'', first, second, ..] => unicode.is_letter(first) and unicode.is_letter(second)
+    else => false
+  }
+}
+
+// Whether the rest begins with a capital and two more letters, and those aren't part of "2.1AThe"
+// or "www.Acme.com".
+fn starts_title(label: Str, rest: Str) -> Bool {
+  [first, second, third, ..] = first_chars(rest) else return false
+  is_inserted =
+    label[label.size - 1].is_digit() and unicode.is_upper(second) and unicode.is_lower(third)
+  unicode.is_upper(first)
+    and unicode.is_letter(second)
+    and unicode.is_letter(third)
+    and not is_inserted
+    and not label.bytes.equals_no_case_ascii("www.")
+}
+
+// This is room for three characters.
+const head_size = 12
+
+fn first_chars(text: Str) -> List<Char> { text.first_bytes(head_size).char_list() }
 
 // "(s)he"
 fn is_he(rest: Str) -> Bool {

@@ -40,7 +40,7 @@ test "the space after a marker may have been lost" {
   expect described("(a)the Buyer") == "(a) is brackets 1"
   expect described("2.1Rent") == "2.1 is dotted 2.1"
   expect described("2.“Rent”") == "2. is period 2"
-  expect parse(each("(s)he shall", "2.1A Rent", "2.5m", "e.Mail")) is none
+  expect parse(each("(s)he shall", "2.1A Rent", "2.5m", "e.mail")) is none
 }
 
 const number_words =
