@@ -1,6 +1,6 @@
 // Ordinary ways to write a label and its line, none of which may hide it or change its number.
 
-import ./helpers { cited_lines }
+import ./helpers { cited, cited_lines }
 
 test "a decimal heading may end with a colon, as a whole one may" {
   expect cited_lines("Article 1: Rent / Section 1.1: Amount / Section 1.2: Time")
@@ -43,4 +43,22 @@ test "a label is read though its tab was lost" {
   expect cited_lines(
     "Section 1 Accounts / Section 2 Logging in / Section 2.1Each user has a password. / Section 3 Fees"
   ) == "Section 1 | Section 2 | Section 2, Section 2.1 | Section 3"
+}
+
+test "an exhibit's number may be in quotes" {
+  expect cited([
+    "1.RENT",
+    "1.1In this Lease:",
+    "(a)“Rent” is the monthly sum; and",
+    "(b)“Tax” is any tax on it.",
+    "2.TERM",
+    "The term is five years.",
+    "EXHIBIT “A”",
+    "1. Premises",
+    `EXHIBIT "B"`,
+    "1. Rules",
+    "EXHIBIT C",
+  ])
+    == "1 | 1.1 | 1.1(a) | 1.1(b) | 2 | EXHIBIT “A” | EXHIBIT “A”, 1 | "
+      + `EXHIBIT "B" | EXHIBIT "B", 1 | EXHIBIT C`
 }
