@@ -167,3 +167,20 @@ test "but a word, an inserted number or a closing quote isn't split off" {
 
   expect parse(line) is none
 }
+
+test "quotes don't change the number of an exhibit, or of its like" {
+  word = each("Exhibit", "SCHEDULE", "Annex", "Appendix", "ATTACHMENT")
+  number = each("A", "C", "iv", "12", "4.2", "Twenty-One")
+  for quoted in ["“{number}”", "\"{number}\""] {
+    for (end, title) in [("", ""), ("", " Plan"), (":", " Plan"), (".", ""), ("", "PLAN")] {
+      label = "{word} {quoted}{end}"
+      expect parse(label + title)?.text == label
+      expect parse(label + title)?.readings == parse("{word} {number}")?.readings
+    }
+  }
+}
+
+test "other quotes make no marker" {
+  expect parse(each("Section “2”", "Exhibit “Plan”", "Exhibit “A", "Exhibit ‘A’", "Exhibit “”"))
+    is none
+}
