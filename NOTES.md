@@ -47,6 +47,8 @@ Labels
 - A label starts a line. A list's first item may also follow its parent's label or caption, as in
   "2.1 Loans. (a) The". No other item inside a line is a clause.
 - A heading's number may be in words, up to Ninety-Nine, and may have a colon after it.
+- The number of an exhibit, or its like, may be in straight or curly double quotes. The citation
+  keeps them, and Exhibit “A” has the same number as Exhibit A.
 - A label may run straight into an opening quote, or a word of three letters or more that starts
   with a capital. It's then read as it is with a space. "www.Acme" and "2.1AThe" aren't split.
 - Inserted numbers (2A), labels such as Exhibit A-1, and labels behind a bullet or a border are text.

@@ -24,6 +24,9 @@ pub table Division | rank: Int {
 // Whether "2.1" can only be in the second division of this kind. Any schedule can have a 2.1.
 pub fn Division.numbers_its_clauses(self) -> Bool { @rank >= Division.article.rank }
 
+// Whether it's a schedule, an exhibit or the like, which nothing else can hold.
+pub fn Division.is_exhibit(self) -> Bool { @rank == Division.exhibit.rank }
+
 // What all the labels of one list have in common.
 pub data Style { form: Form, numbering: Numbering }
 
@@ -57,10 +60,7 @@ pub fn Reading.division(self) -> Division? {
   if @style.form is :heading(division) { division } else { none }
 }
 
-// Whether it's a schedule, an exhibit or the like, which nothing else can hold.
-pub fn Reading.is_exhibit(self) -> Bool {
-  @division() is some(division) and division.rank == Division.exhibit.rank
-}
+pub fn Reading.is_exhibit(self) -> Bool { @division() is some(division) and division.is_exhibit() }
 
 // The style of "2.", which is also the parent of "2.1".
 pub const whole_number = Style { form: :period, numbering: :digits }
@@ -172,11 +172,13 @@ fn parse_bare(text: Str) -> Marker? {
 fn parse_heading(text: Str) -> Marker? {
   (division, after_word) = try split_division(text)
   start = text.size - skip_spaces(after_word).size
+  if division.is_exhibit() and split_quoted(text[start..]) is some((written, rest)) {
+    readings = dotted_readings(written, division) else readings_of(written, :heading(division))
+    return marker_of(text, past_stop(text, text.size - rest.size), readings)
+  }
 
   digits_end = text.bytes.skip(start, digit_or_dot)
-  if parse_dotted(text[start..digits_end]) is some(dotted) {
-    var readings = dotted.readings
-    if not division.numbers_its_clauses() { readings[0].style.form = :heading(division) }
+  if dotted_readings(text[start..digits_end], division) is some(readings) {
     return marker_of(text, past_stop(text, digits_end), readings)
   }
 
@@ -185,6 +187,24 @@ fn parse_heading(text: Str) -> Marker? {
   after_joint = skip_spaces(text[end..].trim_prefix("-"))
   second_end = numeral_end(text, text.size - after_joint.size)
   heading_of(text, start, second_end, division) else heading_of(text, start, end, division)
+}
+
+// Returns what's in the double quotes that the text begins with, and what follows them.
+fn split_quoted(text: Str) -> (Str, Str)? {
+  (quoted, rest) =
+    unicode.split_prefix_where(try strip_open_quote(text), char => char is not '"' | '”')
+  (quoted, try (rest.strip_prefix("\"") else rest.strip_prefix("”")))
+}
+
+fn strip_open_quote(text: Str) -> Str? { text.strip_prefix("\"") else text.strip_prefix("“") }
+
+fn dotted_readings(written: Str, division: Division) -> List<Reading>? {
+  dotted = try parse_dotted(written)
+  if dotted.text != written { return none }
+
+  var readings = dotted.readings
+  if not division.numbers_its_clauses() { readings[0].style.form = :heading(division) }
+  readings
 }
 
 // A numeral may run into its title, as in "2RENT" and "IIRent". "IIRENT" could be a word.
