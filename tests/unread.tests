@@ -1,6 +1,8 @@
 // Labels such as 2A., which stay in the text with a warning.
 
-import ./helpers { cited, warned }
+import ../outliner { Options }
+import ../src/piece { Warning }
+import ./helpers { cited, cited_lines, outline, warned }
 
 test "an inserted clause is warned about, and a reference to it isn't" {
   lines: List<Text> = [
@@ -22,4 +24,57 @@ test "an inserted clause is warned about, and a reference to it isn't" {
     "line 6: 2A.1 could be a label, but was read as text",
     "line 10: Exhibit A-1 could be a label, but was read as text",
   ]
+}
+
+const unread: List<Text> = [
+  "2A.", "2A", "12BB.", "2A.1", "2.1A", "2A.1B", "(2A)", "(ab)", "(ba)", "(AB)", "Section 2A",
+  "Section 2A.1", "Schedule 1A", "Exhibit A-1", "EXHIBIT “B-12”", "Annex 2–A", "Exhibit A.1",
+  "Appendix A1",
+]
+
+const contract: List<Text> = [
+  "Lease", "1. Rent", "(g) Gas.", "(h) Heat.", "(i) Ice.", "(A) Salt.", "(ii) Oil.", "2. Papers",
+  "Exhibit A", "3 Term", "3.1 A year.", "Exhibit A", "1. Plan",
+]
+
+test "wherever it comes, such a label adds a warning to its piece and changes nothing else" {
+  label = unread[each(0..unread.size)]
+  options = Options { lookahead: each(0, 2, 32) }
+  for at in 0..=contract.size {
+    line: Text = "{label} Break"
+    pieces = outline(contract[..at] + [line] + contract[at..], options)
+    blank = "_".repeat(line.size)
+    var expected = outline(contract[..at] + [blank] + contract[at..], options)
+    edit piece = expected.first_where(each => each.text.has('_')) else panic("it's in some piece")
+    piece.text = piece.text.replace(blank, line)
+    piece.warnings.push(Warning { line: at + 1, label, problem: :read_as_text })
+    piece.warnings.sort_by(warning => warning.line)
+    expect pieces == expected
+  }
+}
+
+test "but not as a plain reference, or in a table of contents" {
+  label = unread[each(0..unread.size)]
+  for text in [
+    "1. It is as set out in / # of this Lease.",
+    "1. The Tenant shall pay the rent on each quarter day as in / 7 / ACME / # above.",
+    "CONTENTS / 1. Rent / # Break / 1. Rent",
+    "# Break ........ 4 / 1. Rent",
+  ] {
+    expect not cited_lines(text.replace("#", label)).has('!')
+  }
+}
+
+test "other words and numbers get no warning" {
+  line = each(
+    "2nd Floor",
+    "2ND FLOOR",
+    "5m. It",
+    "3D printing",
+    "(or) the",
+    "(UK) Limited",
+    "Exhibit A-Plan",
+    "A-1",
+  )
+  expect cited_lines("1. Rent / {line}") == "1"
 }
