@@ -51,7 +51,9 @@ Labels
   keeps them, and Exhibit “A” has the same number as Exhibit A.
 - A label may run straight into an opening quote, or a word of three letters or more that starts
   with a capital. It's then read as it is with a space. "www.Acme" and "2.1AThe" aren't split.
-- Inserted numbers (2A), labels such as Exhibit A-1, and labels behind a bullet or a border are text.
+- Labels such as 2A., 2A.1, (ab) and Exhibit A-1 are text with a warning, unless they're plain
+  references or entries in a table of contents. They don't count towards the lookahead.
+- Labels behind a bullet or a border are text.
 - A table of contents is text. It runs from the first "Contents" title to a full sentence, to where
   its first entry comes again, or to the first party or recital. A page's own number doesn't end it.
   The first entry is known again by its number, or if it has a page number, by its title.

@@ -61,7 +61,8 @@ pub fn Clauses.add(edit self, line: Line, text: ProofOnly<[u8]>) {
 
   claim @end() <= line.end() and @is_in(text) and @drafts.extends(old @drafts)
 
-  markers = @cues.read(line.text)
+  (markers, unread) = @cues.read(line.text)
+  if unread is some(label) { @drafts.add_unread(label, line.number) }
   for at, found in markers {
     invariant @end() <= line.offset + if at == 0 { 0 } else { markers[at - 1].end() }
 
@@ -102,6 +103,7 @@ pub fn Clauses.finish(take self, last: Line, text: ProofOnly<[u8]>) -> Drafts {
 
   // No marker is left undecided.
   prove @sightings.is_empty()
+  @drafts.warn_of_unread(last.number)
   @drafts
 }
 

@@ -6,6 +6,7 @@ import ./contents { Contents }
 import ./gap { Gap, Kind }
 import ./marker { Division, Marker, Reading, Standing }
 import ./sentence { Inline, Sentence }
+import ./unread
 import ./wording { Ending }
 
 // What the lines so far say about the next one.
@@ -75,15 +76,18 @@ pub spec fn are_found_in(line: [u8], found: [Found]) -> Bool {
   }
 }
 
-// Takes the next line, and returns its markers, apart from one that's plainly a reference.
-pub fn Cues.read(edit self, line: Str) -> List<Found> {
-  claim are_found_in(line.bytes, result)
+// Takes the next line, and returns its markers, apart from one that's plainly a reference. With
+// them comes any label such as 2A., which can't be read and needs a warning.
+pub fn Cues.read(edit self, line: Str) -> (List<Found>, Text?) {
+  claim are_found_in(line.bytes, result.0)
 
   var found = List<Found>(), rest = marker.skip_spaces(line)
   whole = unicode.trim(rest)
   kind = gap.kind_of(whole)
   @follow_gap(line, kind)
-  if not @contents.includes(whole) and @judged(rest) is some(first) {
+  is_entry = @contents.includes(whole)
+  unread_label: Text? = if is_entry { none } else { @unread_label(rest) }
+  if not is_entry and @judged(rest) is some(first) {
     spec indent = line.bytes[..line.size - rest.size]
     @contents.follow(first)
     rest = after(first, rest)
@@ -111,7 +115,13 @@ pub fn Cues.read(edit self, line: Str) -> List<Found> {
 
   // A fee's amount finishes its line, however long the dots make that.
   if not found.is_empty() and contents.leads_to_number(whole) { @above = Above {} }
-  found
+  (found, unread_label)
+}
+
+fn Cues.unread_label(self, text: Str) -> Text? {
+  found = try unread.parse(text)
+  plain = try @judged(found.plain_line)
+  if plain.needs_open_list() { none } else { copy found.label }
 }
 
 // Carries what the line before a break says over to the line after it.

@@ -30,6 +30,8 @@ pub type Drafts {
   headings: Headings = Headings.new(),
   // The pieces that haven't been taken. The last one is still growing.
   pieces: List<Piece> = [preamble],
+  // Labels such as 2A., whose pieces aren't known yet. They take no part in the search.
+  unread: Deque<UnreadLabel> = Deque(),
   // One for each piece, including those that have been taken.
   origins: ProofOnly<[Origin]> = proof_only([origin.preamble()]),
 }
@@ -73,6 +75,7 @@ pub spec fn Drafts.can_add(self, sighting: Sighting, decision: Decision) -> Bool
 }
 
 data Ancestor { label: Label, is_forced: Bool }
+data UnreadLabel { label: Text, line: Size }
 
 const preamble = Piece { text: "", line: 1, offset: 0, path: [], warnings: [], is_uncertain: false }
 
@@ -102,9 +105,26 @@ pub fn Drafts.add(edit self, sighting: Sighting, decision: Decision) {
   claim @extends(old self) and @latest().end() == sighting.end()
   claim @latest().after() == search.lists_after((old self).latest().after(), decision.placement)
 
+  @warn_of_unread(sighting.line)
   match decision.placement {
     some(placement) => @start_clause(sighting, placement, decision)
     none => @keep_as_text(sighting, decision)
+  }
+}
+
+pub fn Drafts.add_unread(edit self, label: Str, line: Size) {
+  @unread.push_back(UnreadLabel { label, line })
+}
+
+// Warns about the unread labels up to a line. The markers before that have to be settled, so that
+// the labels are in the growing piece.
+pub fn Drafts.warn_of_unread(edit self, last_line: Size) {
+  claim @origins == old @origins and @extends(old self)
+
+  while @unread.first() is some(next) and next.line <= last_line {
+    warning = Warning { line: next.line, label: next.label, problem: :read_as_text }
+    @pieces[@pieces.size - 1].warnings.push(warning)
+    _ = @unread.pop_front()
   }
 }
 

@@ -196,7 +196,7 @@ fn split_quoted(text: Str) -> (Str, Str)? {
   (quoted, try (rest.strip_prefix("\"") else rest.strip_prefix("”")))
 }
 
-fn strip_open_quote(text: Str) -> Str? { text.strip_prefix("\"") else text.strip_prefix("“") }
+pub fn strip_open_quote(text: Str) -> Str? { text.strip_prefix("\"") else text.strip_prefix("“") }
 
 fn dotted_readings(written: Str, division: Division) -> List<Reading>? {
   dotted = try parse_dotted(written)
@@ -208,7 +208,7 @@ fn dotted_readings(written: Str, division: Division) -> List<Reading>? {
 }
 
 // A numeral may run into its title, as in "2RENT" and "IIRent". "IIRENT" could be a word.
-fn numeral_end(text: Str, start: Size) -> Size {
+pub fn numeral_end(text: Str, start: Size) -> Size {
   if text.get(start) is some('0'..='9') { return text.bytes.skip(start, digits) }
 
   end = text.bytes.skip(start, alphanumeric)
@@ -231,7 +231,7 @@ fn past_stop(text: Str, end: Int) -> Int {
 
 // Returns the division that the first word names, and the text after that word. A word in lower
 // case is part of a sentence.
-fn split_division(text: Str) -> (Division, Str)? {
+pub fn split_division(text: Str) -> (Division, Str)? {
   if text.strip_prefix("§") is some(rest) { return (:section, rest) }
   if text.get(0) is not some('A'..='Z') { return none }
 
