@@ -3,6 +3,7 @@
 
 import unicode
 import ./marker
+import ./unread
 import ./wording
 
 pub type Gap { pub readonly headers: Size = 0, ends_page: Bool = false }
@@ -26,6 +27,7 @@ fn could_be_header(line: Str) -> Bool {
     and unicode.is_upper(first)
     and line[line.size - 1] is not '.' | ':' | ';' | ','
     and marker.parse(line) is none
+    and unread.parse(line) is none
 }
 
 // Takes the next line. Returns whether it's text, and follows a page break that has headers.

@@ -78,3 +78,8 @@ test "other words and numbers get no warning" {
   )
   expect cited_lines("1. Rent / {line}") == "1"
 }
+
+test "such a label is no running header" {
+  above = "1. Executed as a deed by ALPHA LIMITED in the presence of"
+  expect cited([above, "7", "EXHIBIT A-1", "Part 1 Plan"]) == "1! | Part 1"
+}
