@@ -1,4 +1,4 @@
-// Numbers that are written in words, and then repeated in digits.
+// Numbers that only look like labels: those that repeat words, quantities and phone numbers.
 
 import ./helpers { cited }
 
@@ -60,4 +60,17 @@ test "a marker goes unmentioned exactly when it repeats the number before it" (
   for digits in [number, number + 1, number + 10, number % 10, number % 100, number % 1000] {
     expect (cited([above, "({digits}) days."]) == "1") == (digits == number)
   }
+}
+
+test "a rate, a phone number and a period aren't clauses" {
+  expect cited([
+    "1. Interest",
+    "1.1 The Tenant shall pay interest on late sums at a monthly rate of",
+    "1.2 per cent until they are paid.",
+    "2. Notices",
+    "Notices go to Acme Inc.",
+    "(212) 555-0100",
+    "The Tenant shall answer each notice that the Landlord sends within",
+    "3 Business Days of its date.",
+  ]) == "1 | 1.1 | 2"
 }
