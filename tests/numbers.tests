@@ -74,3 +74,51 @@ test "a rate, a phone number and a period aren't clauses" {
     "3 Business Days of its date.",
   ]) == "1 | 1.1 | 2"
 }
+
+const measures = "Days|Business Days|Working Days|Weeks|Months|Years|Per Cent|Percent"
+const full_line = "1.1 The Tenant shall pay the rent and the interest on it"
+
+test "a quantity in mid-sentence changes nothing, whatever its number and wherever the page ends" {
+  number = each("1", "2", "30", "1.1", "1.2", "2.0", "4.75")
+  end = each("", " of", " within", ",", "; or")
+  for measure in measures.split('|') {
+    for cased in [
+      copy measure,
+      measure.lower_ascii(),
+      measure.upper_ascii().replace(" ", "\u{a0}"),
+    ] {
+      for tail in ["", ".", "’ notice.", " of its date."] {
+        for gap in ["", "\n", "\n7\nACME LEASE"] {
+          expect cited(["{full_line}{end}{gap}", "{number} {cased}{tail}"]) == "1.1"
+        }
+      }
+    }
+  }
+}
+
+test "such words may still be a clause's title" {
+  expect cited(["{full_line}{each(".", ":")}", "2 Business Days"]) == "1.1 | 2"
+  expect cited(["1.1 Time to pay", "2 Business Days"]) == "1.1 | 2"
+  expect cited([full_line, each("2. Business Days", "2 Percentage Rent", "2 Business Rates")])
+    == "1.1 | 2"
+  expect cited([full_line, "1.2. Business Days"]) == "1.1 | 1.2"
+}
+
+test "a phone number changes nothing, wherever it is" (code: u16, number: u16) {
+  area = Int(code) % 1000
+  phone = "({area.zero_pad(3)}){each(" ", "\u{a0}")}555-{(number % 10_000).zero_pad(4)}"
+  for text in [
+    "#",
+    "1. Call:\n#.",
+    "1. Phone. #",
+    "1. Call us or\n# (office)",
+    "({area - 1}) Call.\n#",
+  ] {
+    expect cited([text.replace("#", phone)]) == cited([text.replace("#", "us")])
+  }
+}
+
+test "other digits may begin a clause" {
+  expect cited(["(212) {each("555 shares", "555-010", "555-01000")}"]) == "(212)!"
+  expect cited(["(1) 555-0100"]) == "(1)"
+}
