@@ -80,6 +80,10 @@ References
   references, or before "above", "below", "hereof" and its like, "and (c)" or "to (d)".
 - Digits in brackets repeat a number in words only if they equal all of it, so "(2)" after "phase
   one" is like any other marker in mid-sentence.
+- After a line of 50 bytes or more that stops in mid-sentence, break or no break, a bare or decimal
+  number with no closing full stop is text if it's followed by days, business days, working days,
+  weeks, months, years, per cent or percent, in any case. So, anywhere, is a phone number of the form
+  (212) 555-0100. Neither gets a warning.
 - A break is any run of blank lines, form feeds and lines that hold only a page number ("12",
   "- 12 -", "Page 12", "Page 12 of 40", in any case). One with a page number or a form feed may also
   hold up to three lines of running header or footer. Such a line is under 50 bytes, starts with a

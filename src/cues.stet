@@ -54,6 +54,8 @@ data Above {
   title_of: Marker? = none,
 }
 
+fn Above.is_cut_short(self) -> Bool { @is_full and @stops_mid_sentence }
+
 pub fn Cues.new() -> Cues { Cues {} }
 
 // A marker, and how many bytes of its line come before the piece that it would start.
@@ -143,7 +145,7 @@ fn Cues.follow_gap(edit self, line: Str, kind: Kind) {
 
 // Returns the line that a break here would interrupt.
 fn Cues.unfinished_line(self) -> Above? {
-  if @above.is_full and @above.stops_mid_sentence { @above } else { @interrupted }
+  if @above.is_cut_short() { @above } else { @interrupted }
 }
 
 // Takes a trimmed line. `text` is what follows its markers.
@@ -381,6 +383,7 @@ fn heading_standing(ending: Ending, found: Marker, rest: Str) -> Standing? {
 
 fn Above.item_standing(self, ending: Ending, found: Marker, rest: Str) -> Standing? {
   if found.is_bare() and not wording.could_be_title(rest) { return none }
+  if @is_cut_short() and found.is_amount() and wording.starts_with_unit(rest) { return none }
 
   first = found.readings[0]
   if wording.repeats_number(ending, first) { return none }

@@ -104,6 +104,11 @@ pub fn Marker.is_first_under(self, parent: Marker) -> Bool {
 // Whether the marker is nothing but a whole number.
 pub fn Marker.is_bare(self) -> Bool { numeral.from_digits(@text) is not none }
 
+// Whether it's written as an amount could be, as 3 and 1.2 are, and 3. isn't.
+pub fn Marker.is_amount(self) -> Bool {
+  @text.bytes.all(byte => digit_or_dot.has(byte)) and not @text.ends_with(".")
+}
+
 // Whether the marker begins with a word, as "Section 2.1" does.
 pub fn Marker.has_word(self) -> Bool { split_division(@text) is not none }
 
@@ -147,6 +152,8 @@ fn parse_dotted(text: Str) -> Marker? {
 }
 
 fn parse_punctuated(text: Str) -> Marker? {
+  if starts_with_phone_number(text) { return none }
+
   start = if text.starts_with("(") { 1 } else { 0 }
   end = text.bytes.skip(start, alphanumeric)
   form: Form = match try text.get(end) {
@@ -160,6 +167,24 @@ fn parse_punctuated(text: Str) -> Marker? {
   var readings = readings_of(text[start..end], form)
   readings.retain(reading => reading.style.numbering is not :words)
   marker_of(text, end + 1, readings)
+}
+
+fn starts_with_phone_number(text: Str) -> Bool {
+  strip_shape(text, "(###)") is some(number)
+    and strip_shape(skip_spaces(number), "###-####") is some(rest)
+    and rest.get(0) is not some('0'..='9')
+}
+
+// A # in the shape stands for any digit.
+fn strip_shape(text: Str, shape: Str) -> Str? {
+  from text
+
+  for at, wanted in shape.bytes {
+    byte = try text.get(at)
+    if not (if wanted == '#' { byte.is_digit() } else { byte == wanted }) { return none }
+  }
+
+  text[shape.size..]
 }
 
 // "2 Payment" has no punctuation at all.

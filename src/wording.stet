@@ -424,3 +424,15 @@ pub fn could_be_title(rest: Str) -> Bool {
   first = without_end_marks(split_first_word(rest).0)
   first.get(0) is some('A'..='Z') and not months.has(first.lower_ascii())
 }
+
+// Whether the words after a number make it a quantity, as "days" and "per cent" do.
+pub fn starts_with_unit(rest: Str) -> Bool {
+  (first, next) = unicode.split_prefix_where(rest, unicode.is_letter)
+  (second, _) = unicode.split_prefix_where(marker.skip_spaces(next), unicode.is_letter)
+  match first.lower_ascii() {
+    "days" | "weeks" | "months" | "years" | "percent" => true
+    "business" | "working" => is_phrase(second, "days")
+    "per" => is_phrase(second, "cent")
+    else => false
+  }
+}
