@@ -46,7 +46,7 @@ fn outcomes(lines: [Line], lookahead: Size) -> List<Outcome> {
   })
 }
 
-fn names_exhibit(line: Line) -> Bool { line.label.cut(' ').0 is "Schedule" | "Exhibit" }
+fn names_exhibit(line: Line) -> Bool { line.label.cut(' ').0 is "Schedule" | "Exhibit" | "Annex" }
 
 fn expect_agreement(given: [Line], lookahead: Size) {
   limited = outcomes(given, lookahead)
@@ -181,6 +181,13 @@ test "and every run of four with headings" {
 test "and every run of four with schedules" {
   set_time_limit(120s)
   expect_runs_agree("1.", "Schedule_1 Schedule_2 Exhibit_A Exhibit_B 1. 2. 2.1", [1, 3])
+}
+
+test "and every run of four with annexes" {
+  set_time_limit(120s)
+  expect_runs_agree("Schedule_1 Annex_1", "Schedule_2 Annex_1 Annex_2 ~Annex_2 Annex_3 Part_A 1.", [
+    2,
+  ])
 }
 
 test "and every run of four with doubtful markers" {

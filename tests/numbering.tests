@@ -10,9 +10,10 @@ pub table Style | rank: Int? {
   dotted        | none
   schedule      | 0
   exhibit       | 0
-  part          | 1
-  article       | 2
-  section       | 3
+  annex         | 1
+  part          | 2
+  article       | 3
+  section       | 4
 }
 
 pub data Item { style: Style, numbers: List<Int> }
@@ -20,7 +21,7 @@ pub data Item { style: Style, numbers: List<Int> }
 pub data State {
   path: List<Item> = [],
   // The numbers that the latest run of headings has closed, and the latest closed heading of each
-  // kind.
+  // kind. An annex stays here when a clause comes.
   closed: List<Item> = [],
   // The label that has just been passed over as text, if it's a whole number.
   passed: Int? = none,
@@ -56,6 +57,7 @@ pub fn label_of(item: Item) -> Text? {
     :capital => "({(try letters[..3].get(at)).upper_ascii()})"
     :schedule => "Schedule {at + 1}"
     :exhibit => "Exhibit {(try letters[..8].get(at)).upper_ascii()}"
+    :annex => "Annex {at + 1}"
     :part => "Part {(try letters[..8].get(at)).upper_ascii()}"
     :article => "Article {(try romans.get(at)).upper_ascii()}"
     :section => "Section {at + 1}"
@@ -64,7 +66,9 @@ pub fn label_of(item: Item) -> Text? {
 
 // Returns the state after a clause with this path.
 pub fn State.after(self, path: [Item]) -> State {
-  if not is_heading(path[path.size - 1]) { return State { path } }
+  if not is_heading(path[path.size - 1]) {
+    return State { path, closed: @closed.filter(item => item.style is :annex) }
+  }
 
   ended = @path[path.size - 1..].filter(item => is_decimal(item) or is_heading(item))
   earlier = @closed.filter(item => not (is_heading(item) and has_style(ended, item.style)))
