@@ -5,9 +5,6 @@
   its clause is text, as a reference is, and rule 3 only compares outlines of the labels that are
   left. So in "2., Schedule 1, 3., Schedule 2, 1.", Schedule 1 is text and Schedule 2 starts late, and
   each gets a warning.
-- **Is an annex inside a schedule?** Here it isn't: they're at the same level. So in "Schedule 1,
-  Annex 1, Schedule 2, Annex 1" two clauses have one citation, and the second is warned about as
-  repeated. And if the first annex has clauses, Schedule 2 is warned about as starting late.
 - **Should every marker that stays in the text get a warning?** Here a plain reference has none, so
   a clause that's mistaken for one is lost silently, unless a later label shows the gap. That happens
   to "(b) of the covenants" after a wrapped (a) that ends ", or", to a heading straight after "Signed
@@ -29,7 +26,7 @@
 2. No clause is renumbered. Each label in a path is spelled as it is in my text.
 3. Within the lookahead, an outline with unbroken numbering beats one with gaps.
 4. A choice that the lookahead limit forced, also about a list of exhibits, is marked uncertain.
-5. I'm warned about each skipped or repeated number.
+5. I'm warned about each skipped or repeated number, also among one schedule's annexes.
 6. A reference that happens to start a line doesn't become a clause.
 7. A page break in mid-sentence never turns a plain reference into a clause.
 
@@ -130,8 +127,10 @@ Nesting
 - A list starts at 0 or 1, at (aa), or after a colon at (x). (aa) also follows (z).
 - A style that's already open starts a sublist only after a colon, only once more, and not straight
   under itself.
-- Schedules and their like hold parts, which hold chapters, then articles, then sections or clauses.
-  A heading closes whatever it can't be inside.
+- Schedules and exhibits hold annexes, appendices and attachments. Any of those hold parts, which hold
+  chapters, then articles, then sections or clauses. A heading closes whatever it can't be inside.
+- Annexes and their like may start again under the next schedule or exhibit, or carry on from the
+  latest of their kind, whatever has come between.
 - Numbers and headings may carry on under the next heading, as in Part A, 1, 2, Part B, 3.
 - 3.1 may follow 2.4 with no warning, unless there was a 2. or an Article II, and no successor to it.
   A new part or schedule between them doesn't change that, unless its own number is 3.

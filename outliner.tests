@@ -125,7 +125,7 @@ test "schedules that are named after clauses aren't a sequence" {
 
 test "a heading that comes again is warned about, whatever came in between" {
   expect warned(contract("Schedule_1 Exhibit_A Schedule_1")) == "line 3: Schedule 1 is repeated"
-  expect warned(contract("Annex_A Annex_B Schedule_1 1. ANNEX_A"))
+  expect warned(contract("Annex_A Annex_B Appendix_1 1. ANNEX_A"))
     == "line 5: ANNEX A goes back from Annex B"
   expect warned(contract("Schedule_2.4 Schedule_7.2 Schedule_2.4"))
     == "line 3: Schedule 2.4 is repeated"

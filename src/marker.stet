@@ -9,23 +9,23 @@ pub type Form = brackets | closing_bracket | period | dotted | heading(Division)
 
 // The words that can head a division. One can only be inside another of a lower rank.
 pub table Division | rank: Int {
-  annex            | 0
-  appendix         | 0
-  attachment       | 0
   exhibit          | 0
   schedule         | 0
-  part             | 1
-  chapter          | 2
-  article          | 3
-  section          | 4
-  clause           | 4
+  annex            | 1
+  appendix         | 1
+  attachment       | 1
+  part             | 2
+  chapter          | 3
+  article          | 4
+  section          | 5
+  clause           | 5
 }
 
 // Whether "2.1" can only be in the second division of this kind. Any schedule can have a 2.1.
 pub fn Division.numbers_its_clauses(self) -> Bool { @rank >= Division.article.rank }
 
-// Whether it's a schedule, an exhibit or the like, which nothing else can hold.
-pub fn Division.is_exhibit(self) -> Bool { @rank == Division.exhibit.rank }
+// Whether it's a document of its own, as a schedule, an exhibit or an annex is.
+pub fn Division.is_exhibit(self) -> Bool { @rank <= Division.annex.rank }
 
 // What all the labels of one list have in common.
 pub data Style { form: Form, numbering: Numbering }
@@ -61,6 +61,8 @@ pub fn Reading.division(self) -> Division? {
 }
 
 pub fn Reading.is_exhibit(self) -> Bool { @division() is some(division) and division.is_exhibit() }
+
+pub fn Reading.is_annex(self) -> Bool { @division()?.rank == Division.annex.rank }
 
 // The style of "2.", which is also the parent of "2.1".
 pub const whole_number = Style { form: :period, numbering: :digits }

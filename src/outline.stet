@@ -10,6 +10,7 @@ pub data Outline {
   // The latest label of each open list, outermost first.
   levels: List<Reading> = [],
   // The latest label of each list that a heading has just closed, and that may carry on under it.
+  // Annexes stay for good, since the next schedule's come after its own clauses.
   paused: List<Reading> = [],
   // A whole number that has just been passed over as text. If its subclauses follow, that was
   // wrong.
@@ -103,7 +104,7 @@ fn Outline.place(edit self, placement: Placement) {
   claim @lists() == (old @lists()).after(placement.depth, placement.reading)
 
   if placement.reading.division() is none {
-    @paused.clear()
+    @paused.retain(level => level.is_annex())
   } else {
     closed = @levels[placement.depth..]
     for at, level in closed {

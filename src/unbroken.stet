@@ -7,7 +7,8 @@ import ./marker { Marker, Reading, whole_number }
 pub spec data Lists {
   // The latest label of each open list, outermost first.
   open: [Reading],
-  // The labels that the latest run of headings has closed, and whose lists may carry on.
+  // The labels that the latest run of headings has closed, and whose lists may carry on. Annexes
+  // may carry on at any later point.
   paused: [Reading],
 }
 
@@ -17,7 +18,11 @@ pub spec fn Lists.after(self, depth: Int, reading: Reading) -> Lists {
   kept = depth.clamp(0, @open.size)
   Lists {
     open: @open[..kept] + [reading],
-    paused: if is_heading(reading) { with_closed(@paused, @open[kept..]) } else { [] },
+    paused: if is_heading(reading) {
+      with_closed(@paused, @open[kept..])
+    } else {
+      @paused.filter(is_annex)
+    },
   }
 }
 
@@ -130,6 +135,10 @@ pub spec fn are_first(numbers: [Int]) -> Bool {
 pub spec fn numbers_of(reading: Reading) -> [Int] { reading.prefix + [reading.number] }
 pub spec fn is_heading(reading: Reading) -> Bool { reading.style.form is :heading(_) }
 pub spec fn is_dotted(reading: Reading) -> Bool { reading.style.form is :dotted }
+
+spec fn is_annex(reading: Reading) -> Bool {
+  reading.style.form is :heading(:annex | :appendix | :attachment)
+}
 
 pub spec fn is_decimal(reading: Reading) -> Bool {
   reading.style == whole_number or is_dotted(reading)
