@@ -48,9 +48,9 @@ data Above {
   may_be_title: Bool = false,
   // Whether such a title is just a name, as "Master Services Schedule" is.
   is_name: Bool = false,
-  // Its marker, if it has nothing else, so that the next line may have the title.
+  // The latest heading, if no words have followed it, so that the next line may have its title.
   untitled: Marker? = none,
-  // The marker that it's the short title of, if it ends as a wrapped line might.
+  // The heading that it's the short title of, if it ends as a wrapped line might.
   title_of: Marker? = none,
 }
 
@@ -209,7 +209,8 @@ fn Cues.as_above(self, line: Str, found: [Found], text: Str, has_items: Bool) ->
   // A short line without punctuation is a title, unless there's a list inside it.
   is_unfinished = (is_full or has_items) and wording.ends_with_word(text)
   may_be_title = wording.reads_as_title(text, ending)
-  is_open_title = ending is not :closed and wording.is_short_title(text)
+  heading = if has_label { heading_among(found) } else { @above.untitled }
+  is_open_title = heading is not none and ending is not :closed and wording.is_short_title(text)
 
   // A doubtful marker may be one of the references itself.
   is_citing = ending is :wrapped
@@ -228,9 +229,13 @@ fn Cues.as_above(self, line: Str, found: [Found], text: Str, has_items: Bool) ->
     stops_mid_sentence: (ending is not :closed and not may_be_title) or is_unfinished,
     may_be_title,
     is_name: may_be_title and ending is :citable and wording.has_only_capitalized_words(text),
-    untitled: if text.is_empty() { found.last()?.marker } else { none },
-    title_of: if is_open_title { found.last()?.marker else @above.untitled } else { none },
+    untitled: if text.is_empty() { heading } else { none },
+    title_of: if is_open_title { heading } else { none },
   }
+}
+
+fn heading_among(found: [Found]) -> Marker? {
+  if found is [only] and only.marker.can_head() { only.marker } else { none }
 }
 
 // Takes a line that isn't a break. `text` is what follows its markers.

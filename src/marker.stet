@@ -91,6 +91,12 @@ pub fn Marker.predecessors(self) -> List<Reading> { @readings.map(reading => rea
 
 pub fn Marker.needs_open_list(self) -> Bool { not @text_unless_open.is_empty() }
 
+// Whether it's a heading or a clause's number, and not an item such as (i).
+pub fn Marker.can_head(self) -> Bool {
+  style = @readings[0].style
+  style.form is :dotted | :heading(_) or style == whole_number
+}
+
 // Whether it would be the first subsection of the parent, as 2.1 and (a) are of Section 2.
 pub fn Marker.is_first_under(self, parent: Marker) -> Bool {
   first = @readings.first_where(reading => reading.number == 1) else return false

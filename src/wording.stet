@@ -169,6 +169,7 @@ const verbs = word_set("are is must shall will")
 // dealing with" could, and "Subject to" and "Rent is set out in" couldn't.
 pub fn is_short_title(text: Str) -> Bool {
   if not (is_title_like(text, has_label: true) and ends_with_word(text)) { return false }
+  if joining_words.has(split_last_word(text).1) { return false }
 
   first = split_first_word(text).0.lower_ascii()
   question_words.has(first)

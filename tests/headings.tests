@@ -58,6 +58,7 @@ const layouts: List<Text> = [
   "Section 1. # / 1.1 Each user pays.",
   "Section 1.1 # / Section 1.1.1 Each user pays.",
   "Article I / Article II / # / Section 2.01. Each user pays.",
+  "Article I / / # / Section 1.01. Each user pays.",
   "Article I # / Section 1 Fees",
   "Section 1 # / (a) Each user pays, and (b) signs.",
   "Section 1 # / Section 1.1 (a) Each user pays.",
@@ -93,4 +94,10 @@ test "a reference under a heading's line is still text" {
   )
 
   expect cited_lines("Section 1 {words} / {reference}") == "Section 1"
+}
+
+test "an item isn't a heading, and words that end with \"or\" aren't a title" {
+  expect cited_lines("(i) Fees listed in / Section 1.1. They may rise.") == "(i)"
+  expect cited_lines("Section 1 Fees under the Act or / Section 1.1. They may rise.")
+    == "Section 1!"
 }
