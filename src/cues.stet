@@ -223,7 +223,7 @@ fn Cues.as_above(self, line: Str, found: [Found], text: Str, has_items: Bool) ->
   Above {
     ending,
     readings: if is_citing { [] } else { found.flat_map(each => each.marker.readings) },
-    offers_item: wording.offers_item(text),
+    offers_item: ending is :wrapped and wording.offers_item(text),
     stops_among_references: is_citing,
     is_full,
     stops_mid_sentence: (ending is not :closed and not may_be_title) or is_unfinished,

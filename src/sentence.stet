@@ -76,7 +76,7 @@ pub fn Sentence.take_line(edit self, line: Str, rest: Str, inside: [Inline]) {
 
 // Whether the next line stops in a list of references, which may have begun on the latest one.
 pub fn Sentence.ends_among_references(self, line: Str) -> Bool {
-  wording.ends_with_joint(line) and wording.ends_among_references("{@tail} {line}")
+  wording.may_end_among_references(line) and wording.ends_among_references("{@tail} {line}")
 }
 
 pub fn Sentence.add(edit self, readings: [Reading], starts_line: Bool) {

@@ -308,8 +308,14 @@ pub fn offers_item(text: Str) -> Bool {
   start.ends_with(",") and last.lower_ascii()[..] is "or" | "and"
 }
 
-pub fn ends_with_joint(text: Str) -> Bool {
-  text.ends_with(",") or joining_words.has(split_last_word(text).1.lower_ascii())
+// A quick test of the last two words, which rules out most lines.
+pub fn may_end_among_references(text: Str) -> Bool {
+  (start, last) = split_last_word(text)
+  is_joined = joining_words.has(last.lower_ascii())
+  if not (is_joined or text.ends_with(",")) { return false }
+
+  word = if is_joined { split_last_word(start).1 } else { last }
+  word.has(')') or is_marker(word)
 }
 
 // This is room for a few references with their titles.
@@ -317,7 +323,7 @@ const longest_list = 200
 
 // Whether a line stops in a list of references, as in "clauses 4.1, 4.2 (Rent) and".
 pub fn ends_among_references(text: Str) -> Bool {
-  if not ends_with_joint(text) { return false }
+  if not may_end_among_references(text) { return false }
 
   var is_in_brackets = false, has_reference = false
   for word in reverse unicode.words(text.last_bytes(longest_list)) {
