@@ -1,0 +1,132 @@
+// What the line above a marker says about whether it's a label.
+
+part of cues
+
+// The line above a marker.
+data Above {
+  ending: Ending = :closed,
+  // The readings of its own markers, unless it stops in a list of references. Then a marker with a
+  // number like theirs needn't be the next item.
+  readings: List<Reading> = [],
+  // The readings of its marker, if only the open lists can tell whether that's a label.
+  unsure_readings: List<Reading> = [],
+  // Whether it ends with ", or" or ", and".
+  offers_item: Bool = false,
+  stops_among_references: Bool = false,
+  // Whether it's long enough to have ended only because it was full.
+  is_full: Bool = false,
+  stops_mid_sentence: Bool = false,
+  // Whether it ends as if a reference could follow, and yet reads as a title.
+  may_be_title: Bool = false,
+  // Whether such a title is just a name, as "Master Services Schedule" is.
+  is_name: Bool = false,
+  // The latest heading, if no words have followed it, so that the next line may have its title.
+  untitled: Marker? = none,
+  // The heading that it's the short title of, if it ends as a wrapped line might.
+  title_of: Marker? = none,
+}
+
+fn Above.is_cut_short(self) -> Bool { @is_full and @stops_mid_sentence }
+
+// Takes a marker that reads as a reference, such as "(b) of the covenants". Returns the labels that
+// it may be the next item after, if there are any.
+fn Above.item_after(self, found: Marker, rest: Str) -> List<Reading>? {
+  if @ending is not :wrapped or @stops_among_references { return none }
+  if found.has_word() or found.is_bare() or not wording.could_begin_item(found, rest) {
+    return none
+  }
+
+  var earlier = @unsure_readings.filter(above => is_sibling(above, found))
+  if @offers_item { earlier += found.predecessors() }
+  if earlier.is_empty() { none } else { earlier }
+}
+
+// Returns none for a reference.
+fn Above.standing(self, found: Marker, rest: Str) -> Standing? {
+  ending = @ending_before(found, rest)
+  if found.has_word() {
+    heading_standing(ending, found, rest)
+  } else {
+    @item_standing(ending, found, rest)
+  }
+}
+
+// A word such as "Regulations" only leads to a reference if the words after the marker allow it.
+fn Above.ending_before(self, found: Marker, rest: Str) -> Ending {
+  if @is_title_over(found, rest) { return :closed }
+  if not @ending.may_cite() { return @ending }
+
+  words = past_item(rest)
+  if @may_be_title and wording.starts_afresh(words) { return :closed }
+  if @ending is not :citing_several { return @ending }
+  if wording.leads_to_another(words) { :citing } else { :citable }
+}
+
+// "Section 2 Logging in / Section 2.1 Each user"
+fn Above.is_title_over(self, found: Marker, rest: Str) -> Bool {
+  @title_of is some(heading)
+    and found.is_first_under(heading)
+    and wording.starts_afresh(past_item(rest))
+}
+
+fn past_item(rest: Str) -> Str {
+  if rest.starts_with("(") and marker.parse(rest) is some(item) { after(item, rest) } else { rest }
+}
+
+fn heading_standing(ending: Ending, found: Marker, rest: Str) -> Standing? {
+  // "Signed by / SCHEDULE 1"
+  if rest.is_empty() and wording.is_display_heading(found.text) { return :clear }
+
+  // "Section 5.2 survives termination."
+  if rest.get(0) is some('a'..='z') { return none }
+
+  // "Section 5.2 (Payment) survives termination", and so does "Section 5.2 (b)".
+  may_be_cited = rest.starts_with("(") and run_in(rest, found) is none
+  match ending {
+    :closed | :semicolon => if may_be_cited { :doubtful } else { :clear }
+    :wrapped | :number_word(_) | :citable | :citing | :citing_several => :doubtful
+    :dangling => none
+  }
+}
+
+fn Above.item_standing(self, ending: Ending, found: Marker, rest: Str) -> Standing? {
+  if found.is_bare() and not wording.could_be_title(rest) { return none }
+  if @is_cut_short() and found.is_amount() and wording.starts_with_unit(rest) { return none }
+
+  first = found.readings[0]
+  if wording.repeats_number(ending, first) { return none }
+
+  has_sibling = @readings.any(above => is_sibling(above, found))
+  standing = try by_context(ending, has_sibling, wording.continues_reference(rest))
+  if found.is_bare() or first.number >= first_year { return :doubtful }
+
+  // "J. Smith"
+  is_initial = first.style.form is :period and first.style.numbering is not :digits
+  if standing is :clear and is_initial { :likely } else { standing }
+}
+
+// A number this large is more often a year than a label.
+const first_year = 1000
+
+// Returns none for a reference.
+table by_context(ending: Ending, has_sibling: Bool, continues_reference: Bool) -> Standing? {
+  :citing                     | _    | _     => none
+  :dangling                   | _    | true  => none
+  :closed                     | _    | false => :clear
+  // The items inside one sentence have semicolons too, and may start a line by chance.
+  :semicolon                  | _    | false => :likely
+  :closed or :semicolon       | _    | true  => :doubtful
+  // Many lists have one item on each line, and no punctuation.
+  :wrapped or :number_word(_) | true | false => :clear
+  _                           | true | _     => :doubtful
+  _                           | _    | true  => none
+  _                           | _    | _     => :doubtful
+}
+
+// This leaves room for a skipped number or two.
+const sibling_reach = 3
+
+// Whether the marker looks like a later item of the list on the line above.
+fn is_sibling(above: Reading, found: Marker) -> Bool {
+  found.readings.any(reading => reading.is_within(above, sibling_reach))
+}
