@@ -8,7 +8,9 @@ import ./forced { expect_forced_choices_marked }
 const fragments: List<Text> = split(
   "\n(a) |\n(b) |\n(h) |\n(i) |\n(ii) |\n(aa) |\n(A) |\n(1) |\n1. |\n2. |\n2 Rent|\n1.1 |\n2.1 |"
     + "\n2.1.1 |\nI. |\nArticle II |\nPart B |\nSchedule 2.1 |\nExhibit A |\n§ 1 |(a) |(i)| (ii) |Text.|these:|it; and|"
-    + "or|under clause|in|above|€|\u{a0}|\r|\r\n|\n|\nRECITALS|\nContents|\n“Rent” means:"
+    + "or|under clause|in|above|€|\u{a0}|\r|\r\n|\n|\nRECITALS|\nContents|\n“Rent” means:|"
+    + ", or|of the| .... 9|\n7|\u{c}|\nACME LEASE|\n2A. |\nANNEX “1”|\n1.RENT|days|"
+    + "the Tenant shall pay the rent on each quarter day as in"
 )
 
 fn split(text: Str) -> List<Text> { text.split('|').map(fragment => copy fragment) }
