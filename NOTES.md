@@ -1,25 +1,16 @@
 # Notes
 
 ## Open questions about the spec
-- **Can a later gap make a listed exhibit a heading after all?** Here it can't. A line that stays in
-  its clause is text, as a reference is, and rule 3 only compares outlines of the labels that are
-  left. So in "2., Schedule 1, 3., Schedule 2, 1.", Schedule 1 is text and Schedule 2 starts late, and
-  each gets a warning.
-- **Should every marker that stays in the text get a warning?** Here a plain reference has none, so
-  a clause that's mistaken for one is lost silently, unless a later label shows the gap. That happens
-  to "(b) of the covenants" after a wrapped (a) that ends ", or", to a heading straight after "Signed
-  by" or "Logging in", and to "(b) Support ........ 500". Warning would flag most references too.
-- **Should a doubtful marker that becomes a clause be flagged?** Here it isn't, if it has the next
-  number and no later label takes that. So "within / 3 Business Days" in a last clause 2 is clause 3,
-  and "a rate of / 1.2 per cent" at the end of 1.1 is clause 1.2. Flagging would hit real bare numbers.
-- **Should a table of contents' entries get warnings?** Here they don't, so if a table is taken to
-  end too late, clauses are lost silently. README.md gives the cases. Warning would flag every entry.
-- **Which other labels should be read?** These are text with no warning: 2A., (ab), Exhibit “A”, and
-  some whose tab was lost, as in "1.RENT", "(a)“Rent”" and "Section 1.1Rent". The other way round, a
-  phone number "(212) 555" or a price "2.50" after a finished line is a clause, with a warning.
-- **Is it right that wrapped lists with no punctuation come out uncertain?** Each label is then
-  doubtful, so the limits force nearly all of them. The outline that was tried came out right, but
-  99% of it was marked, and it took over 1 ms a label.
+- **Should a fee that skips a letter get a warning?** Here it doesn't. After "(a) Cleaning ....
+  900", "(c) Support .... 500" isn't the next item, so it's a table's entry. It's lost silently with
+  the fees after it, and rule 5 doesn't see the gap.
+- **Should a heading be a label after "Signed by" or "Logging in" in more cases?** Here "SCHEDULE 1
+  PLAN", "Schedule 1" and the next "Section 3 Fees" are still lost silently. Reading the first would
+  make clauses of references in paragraphs that are all in capitals.
+- **Does a line that ends in a semicolon stop in mid-sentence, for quantities?** Here it does, as it
+  does for lists. So a real "1.2 Business Days are" after such a long line is lost silently.
+- **Is "clause 6.1 and" a list of references?** Here it takes a plural. So a page break after those
+  words can still invent a 6.2. Counting it would hide the item after "in clause 6.1, or".
 
 ## Rules that must always hold
 1. Joining the pieces gives back my text exactly, running headers included, however I split it.
@@ -35,6 +26,8 @@ Choices
 - The lookahead counts labels, including doubtful ones, and not lines or bytes.
 - A tie that no later label can settle, as when (h) and (i) end a section, isn't uncertain. The label
   continues the innermost list that it can, or after a colon starts one.
+- Each label of a wrapped list with no punctuation is doubtful, and so uncertain where a limit
+  forces it. A doubtful annex stays in doubt while a later one could carry on from it.
 - A list that starts again gets a warning, as each unlabelled definition's (a) does. So does a
   list of headings that starts again after a heading of another kind, though that doesn't count
   against an outline when a doubtful marker is judged.
@@ -51,9 +44,10 @@ Labels
 - Labels such as 2A., 2A.1, (ab) and Exhibit A-1 are text with a warning, unless they're plain
   references or entries in a table of contents. They don't count towards the lookahead.
 - Labels behind a bullet or a border are text.
-- A table of contents is text. It runs from the first "Contents" title to a full sentence, to where
-  its first entry comes again, or to the first party or recital. A page's own number doesn't end it.
-  The first entry is known again by its number, or if it has a page number, by its title.
+- A table of contents is text, with no warnings. It runs from the first "Contents" title to a full
+  sentence, to where its first entry comes again, or to the first party or recital. A page's own
+  number doesn't end it. The first entry is known again by its number, or if it has a page number,
+  by its title.
 - Once the clauses have begun, and until an exhibit does, a "Contents" title only counts if the next
   label is a first number with a page number after it.
 - A line with dots that lead to a page number, which has up to three digits, is text. But outside a
@@ -74,27 +68,29 @@ References
   a quote follows the marker. Under Section 2 that's 2.1, (a) or 1., and under 2. it's only 2.1.
 - After ", or" or ", and", the next item of an open list is a label though it begins like a
   reference, as "(b) of the covenants" does. That doesn't apply if the line stops in a list of
-  references, or before "above", "below", "hereof" and its like, "and (c)" or "to (d)".
+  references, or before "above", "below", "hereof" and its like, "and (c)" or "to (d)". It's
+  doubtful, so it gives way to a later label with its number.
 - Digits in brackets repeat a number in words only if they equal all of it, so "(2)" after "phase
   one" is like any other marker in mid-sentence.
 - After a line of 50 bytes or more that stops in mid-sentence, break or no break, a bare or decimal
   number with no closing full stop is text if it's followed by days, business days, working days,
-  weeks, months, years, per cent or percent, in any case. So, anywhere, is a phone number of the form
-  (212) 555-0100. Neither gets a warning.
+  weeks, months, years, per cent or percent, in any case. So, anywhere, is a phone number of the
+  form (212) 555-0100. Neither gets a warning.
 - A break is any run of blank lines, form feeds and lines that hold only a page number ("12",
   "- 12 -", "Page 12", "Page 12 of 40", in any case). One with a page number or a form feed may also
   hold up to three lines of running header or footer. Such a line is under 50 bytes, starts with a
   capital and no marker, and doesn't end in a full stop, colon, semicolon or comma.
 - If the line before a break stops in mid-sentence and has 50 bytes or more, counting its label but
-  not the space around it, a marker that would be text with no warning on the next line is that after
-  the break too. If that line stops in a list of references, any marker is read as it is with no
-  break. Any other marker after a break is read as it is after a full stop, though a colon before the
-  break still announces its list.
+  not the space around it, a marker that would be text with no warning on the next line is that
+  after the break too. If that line stops in a list of references, any marker is read as it is with
+  no break. Any other marker after a break is read as it is after a full stop, though a colon before
+  the break still announces its list.
 - A line that passes for a header may be real text. So it still leads to a reference straight under
-  it, and "BACKGROUND" still ends the parties.
-- A marker is doubtful if it's in mid-sentence, is a bare number, or is 1000 or more. It's a label if
-  it fits the numbering, though one alone doesn't start a list unless a colon announced it. Otherwise
-  it stays in the text with a warning.
+  it, unless it's just a name such as "Services Schedule", and "BACKGROUND" still ends the parties.
+- A marker is doubtful if it's in mid-sentence, is a bare number, or is 1000 or more. It's a label
+  if it fits the numbering, though one alone doesn't start a list unless a colon announced it. As a
+  label it isn't flagged. Otherwise it stays in the text with a warning.
+- A lone price such as 2.50 after a finished line is a clause, with a warning if it doesn't fit.
 - Straight under an unpunctuated label of its own list, a marker isn't doubtful, unless that line
   stops in a list of references, as in "clauses 4.1 and".
 - If a doubtful 2 stays in the text and the first dotted label comes next as 2.1, that starts late.
@@ -121,14 +117,16 @@ Lists of exhibits
   that began at an earlier number.
 - A doubtful marker, such as "3 High Street", counts as that label if it's the next number and the
   label after it doesn't rule that out, or if it starts a list that's announced or goes on.
+- A later gap can't make a listed exhibit a heading: rule 3 only compares the labels that are left.
 - If the lookahead ends before that label, the lines are headings, and all are marked uncertain.
 
 Nesting
 - A list starts at 0 or 1, at (aa), or after a colon at (x). (aa) also follows (z).
 - A style that's already open starts a sublist only after a colon, only once more, and not straight
   under itself.
-- Schedules and exhibits hold annexes, appendices and attachments. Any of those hold parts, which hold
-  chapters, then articles, then sections or clauses. A heading closes whatever it can't be inside.
+- Schedules and exhibits hold annexes, appendices and attachments. Any of those hold parts, which
+  hold chapters, then articles, then sections or clauses. A heading closes whatever it can't be
+  inside.
 - Annexes and their like may start again under the next schedule or exhibit, or carry on from the
   latest of their kind, whatever has come between.
 - Numbers and headings may carry on under the next heading, as in Part A, 1, 2, Part B, 3.
