@@ -1,36 +1,36 @@
 # Notes
 
 ## Open questions about the spec
-- **Should a fee that skips a letter get a warning?** Here it doesn't. After "(a) Cleaning ....
-  900", "(c) Support .... 500" isn't the next item, so it's a table's entry. It's lost silently with
-  the fees after it, and rule 5 doesn't see the gap.
-- **Should a heading be a label after "Signed by" or "Logging in" in more cases?** Here "SCHEDULE 1
-  PLAN", "Schedule 1" and the next "Section 3 Fees" are still lost silently. Reading the first would
-  make clauses of references in paragraphs that are all in capitals.
-- **Does a line that ends in a semicolon stop in mid-sentence, for quantities?** Here it does, as it
-  does for lists. So a real "1.2 Business Days are" after such a long line is lost silently.
-- **Is "clause 6.1 and" a list of references?** Here it takes a plural. So a page break after those
-  words can still invent a 6.2. Counting it would hide the item after "in clause 6.1, or".
+- **Do whole numbers carry on from an earlier definition's?** Here only dotted ones such as 1.1.3
+  do. So a definition whose list starts at 3. gets a warning, even if the one before ended at 2.
+- **Is "; and" or "; or" a semicolon, for quantities?** Here it isn't, since the ticket names those
+  endings for terms alone. So a real "1.3 Business Days are" after such a long line is lost silently.
+- **Should a title on a line of its own make a clause of definitions?** Here it doesn't, since it
+  isn't on the label's line. Under "ARTICLE I / DEFINITIONS", a term needs "means" or its like.
 
 ## Rules that must always hold
 1. Joining the pieces gives back my text exactly, running headers included, however I split it.
-2. No clause is renumbered. Each label in a path is spelled as it is in my text.
-3. Within the lookahead, an outline with unbroken numbering beats one with gaps.
+2. No clause is renumbered. Each label and term in a path is spelled as it is in my text.
+3. Within the lookahead, an outline with unbroken numbering beats one with gaps, inside a
+   definition or around it.
 4. A choice that the lookahead limit forced, also about a list of exhibits, is marked uncertain.
-5. I'm warned about each skipped or repeated number, also among one schedule's annexes.
+5. I'm warned about each skipped or repeated number, also among one schedule's annexes, and
+   inside a definition or around it.
 6. A reference that happens to start a line doesn't become a clause.
 7. A page break in mid-sentence never turns a plain reference into a clause.
+8. A definition's items are cited under its own term, and never another's.
+9. I'm warned whenever one clause has two definitions of a term.
 
 ## Other rules
 Choices
-- The lookahead counts labels, including doubtful ones, and not lines or bytes.
+- The lookahead counts labels, including doubtful ones, and not terms, lines or bytes.
 - A tie that no later label can settle, as when (h) and (i) end a section, isn't uncertain. The label
   continues the innermost list that it can, or after a colon starts one.
 - Each label of a wrapped list with no punctuation is doubtful, and so uncertain where a limit
   forces it. A doubtful annex stays in doubt while a later one could carry on from it.
-- A list that starts again gets a warning, as each unlabelled definition's (a) does. So does a
-  list of headings that starts again after a heading of another kind, though that doesn't count
-  against an outline when a doubtful marker is judged.
+- A list that starts again gets a warning, as each definition's (a) does with that option off. So
+  does a list of headings that starts again after a heading of another kind, though that doesn't
+  count against an outline when a doubtful marker is judged.
 
 Labels
 - A line ends with LF, CR LF or CR. Indentation is ignored, and belongs to the label's piece.
@@ -51,8 +51,8 @@ Labels
 - Once the clauses have begun, and until an exhibit does, a "Contents" title only counts if the next
   label is a first number with a page number after it.
 - A line with dots that lead to a page number, which has up to three digits, is text. But outside a
-  table of contents, an item in brackets is a label if it's the next of an open list, or starts a
-  list after a colon.
+  table of contents, an item in brackets is a label if it's the next of an open list, skips one or
+  two of its numbers, or starts a list after a colon.
 - The first party or recital is a (1) or (A) with no page number, unless it's under 50 bytes and
   straight under an entry that has none either. After a line such as "Parties", "BETWEEN:" or
   "RECITALS", it's any (1) or (A), or the first item of any other list if it has no page number.
@@ -75,7 +75,8 @@ References
 - After a line of 50 bytes or more that stops in mid-sentence, break or no break, a bare or decimal
   number with no closing full stop is text if it's followed by days, business days, working days,
   weeks, months, years, per cent or percent, in any case. So, anywhere, is a phone number of the
-  form (212) 555-0100. Neither gets a warning.
+  form (212) 555-0100. Neither gets a warning. For this rule, a line that ends in a semicolon
+  doesn't stop in mid-sentence.
 - A break is any run of blank lines, form feeds and lines that hold only a page number ("12",
   "- 12 -", "Page 12", "Page 12 of 40", in any case). One with a page number or a form feed may also
   hold up to three lines of running header or footer. Such a line is under 50 bytes, starts with a
@@ -100,7 +101,8 @@ References
 Lists inside a sentence
 - A marker in mid-sentence is text, with no warning, if the item just before it stands as text inside
   a line of the same sentence, or the item just after it stands later on its own line. The next item
-  of an open list of clauses is never text for this reason.
+  of an open list of clauses is never text for this reason, unless that list is around a definition
+  whose sentence the item carries on. Then it's text unless later labels need it.
 - A marker after a semicolon is in mid-sentence. So is one after an unpunctuated line that has 50
   bytes or more, or has an item inside it. One after a colon isn't, and begins afresh.
 - An item is written like (ii) or ii). A reference isn't one: "clause (ii)", "clauses (a) and (c)",
@@ -136,3 +138,33 @@ Nesting
 - Before the first numbered clause, a line such as "BACKGROUND" or "NOW, THEREFORE" ends the list of
   parties or recitals. Without one, 1. still ends a (1) or (A) list, unless that list goes on later.
   "Agreement" or "Terms and Conditions" in mid-sentence is only such a line if it's in capitals.
+
+Terms, unless `cites_definitions` is off
+- A term is up to 80 bytes in straight or curly double quotes, or up to six capitalized words, which
+  of, and, in, to or for may join. This, That and It aren't terms.
+- A line that starts with a term starts a definition if the term is quoted and "means", "mean",
+  "meaning" or "includes" comes later on the line, or if it's unquoted and "means" or "has the
+  meaning" comes next. Those are whole words in lower case.
+- At any depth inside a clause whose label's line has "definitions" or "defined terms", in any case,
+  it's enough that the term is quoted or a colon comes next.
+- Such a line stays text, with a warning, if it passes for a running header, or is a reference such
+  as "set out in / Exhibit A: Site". So it does after a line of 50 bytes or more that stops in
+  mid-sentence, break or no break, unless that line looks like a definition too, or ends in ";",
+  "; and" or "; or".
+- A term after a label changes nothing. Nor does one in a table of contents.
+- A definition belongs to the clause that it stands in, or is at the top if there's none. One that
+  starts inside another, however deep, ends that and becomes its sibling.
+- A term has no number. It's cited as written, with its quotes and without its colon.
+- A term that its clause has already defined gets a warning with the line of the first. Quotes and
+  the kind of space or apostrophe don't matter, but case does.
+- Terms don't settle a list of exhibits.
+
+Lists in a definition
+- A list that starts under a definition is inside it, and starts afresh in any style. But one such
+  as 1., A. or 1.1.1 is inside only straight after a colon.
+- Dotted numbers may also carry on from an earlier definition's in the same clause. With no colon
+  they do so outside the definition.
+- A heading ends the definition, and so does a label that continues a list around it. Where a label
+  could belong inside or outside, later labels settle it.
+- Before the first numbered clause, a list after a line such as "BACKGROUND" isn't inside a
+  definition, and a definition after one isn't under the last party or recital.
