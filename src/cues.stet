@@ -290,13 +290,13 @@ fn Cues.judged(self, text: Str) -> Marker? {
 }
 
 // A line whose dots lead to a short number is an entry in a table of contents, even one with no
-// title. But "(b) Support ........ 500" is a fee, if it's due.
+// title. But "(b) Support ........ 500" is a fee, if it's due or skips a number or two.
 fn Cues.as_fee(self, take found: Marker) -> Marker? {
   if found.readings[0].style.form is not :brackets { return none }
 
   is_first =
     @announces_list and found.readings.any(reading => reading.number <= 1 or reading.is_x())
-  found.text_unless_open = if is_first { [] } else { found.predecessors() }
+  found.text_unless_open = if is_first { [] } else { found.predecessors(sibling_reach) }
   found.standing = :clear
   found
 }

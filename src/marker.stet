@@ -86,8 +86,10 @@ pub data Marker {
 
 pub fn Marker.names_exhibit(self) -> Bool { @readings[0].is_exhibit() }
 
-// Returns the readings that it would be the next number after.
-pub fn Marker.predecessors(self) -> List<Reading> { @readings.map(reading => reading.moved(-1)) }
+// Returns the readings that it would be at most `reach` numbers after.
+pub fn Marker.predecessors(self, reach: Size = 1) -> List<Reading> {
+  @readings.flat_map(reading => List.filled_by(reach, skipped => reading.moved(-1 - skipped)))
+}
 
 pub fn Marker.needs_open_list(self) -> Bool { not @text_unless_open.is_empty() }
 

@@ -1,6 +1,6 @@
 // Items of a list that look like references, or like entries in a table of contents.
 
-import ./helpers { cited, cited_lines, wrapped }
+import ./helpers { cited, cited_lines, warned, wrapped }
 
 test "an item after \", or\" may begin like a reference" {
   expect cited([
@@ -100,12 +100,25 @@ test "a list of fees has the outline that it has without its amounts" (amount: u
   }
 }
 
+test "a fee that skips a letter or two is a label, with its warning" {
+  (labels, expected) = each(
+    ("(a) (c) (d)", "1 | 1(a) | 1(c)! | 1(d)"),
+    ("(a) (d) (e)", "1 | 1(a) | 1(d)! | 1(e)"),
+    ("(1) (3) (6)", "1 | 1(1) | 1(3)! | 1(6)!"),
+    ("(i) (ii) (iv)", "1 | 1(i) | 1(ii) | 1(iv)!"),
+  )
+
+  fees = labels.words().map(label => "{label} Support ........ 500")
+  expect cited(["1. The fees are:"] + fees) == expected
+  expect warned(["(a) Cleaning", "(c) Support .... 5"]) == ["line 2: (c) skips a number after (a)"]
+}
+
 test "other lines whose dots lead to a page are still entries, with no warning" {
   (before, entries) = each(
     ("1. Fees", "(a) Cleaning#(b) Support#"),
     ("1. The fees are:", "(b) Support#"),
     ("1. The fees are:", "1.1 Cleaning#2. Support#"),
-    ("(a) Rent", "(c) Support#"),
+    ("(a) Rent", "(e) Support#"),
     ("Lease", "1. Rent#(a) Amount#(b) Time#"),
     ("CONTENTS / 1. Fees:", "(a) Cleaning#(b) Support#"),
     ("CONTENTS / 1. Rent 1 / 1. Rent / (a) Tax / Exhibit A / CONTENTS", "1. Plan#(a) Map#(b) Key#"),
