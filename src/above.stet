@@ -16,6 +16,7 @@ data Above {
   // Whether it's long enough to have ended only because it was full.
   is_full: Bool = false,
   stops_mid_sentence: Bool = false,
+  ends_with_semicolon: Bool = false,
   // Whether it ends as if a reference could follow, and yet reads as a title.
   may_be_title: Bool = false,
   // Whether such a title is just a name, as "Master Services Schedule" is.
@@ -27,6 +28,8 @@ data Above {
 }
 
 fn Above.is_cut_short(self) -> Bool { @is_full and @stops_mid_sentence }
+
+fn Above.leads_to_quantity(self) -> Bool { @is_cut_short() and not @ends_with_semicolon }
 
 // Takes a marker that reads as a reference, such as "(b) of the covenants". Returns the labels that
 // it may be the next item after, if there are any.
@@ -91,7 +94,7 @@ fn heading_standing(ending: Ending, found: Marker, rest: Str) -> Standing? {
 
 fn Above.item_standing(self, ending: Ending, found: Marker, rest: Str) -> Standing? {
   if found.is_bare() and not wording.could_be_title(rest) { return none }
-  if @is_cut_short() and found.is_amount() and wording.starts_with_unit(rest) { return none }
+  if @leads_to_quantity() and found.is_amount() and wording.starts_with_unit(rest) { return none }
 
   first = found.readings[0]
   if wording.repeats_number(ending, first) { return none }

@@ -203,6 +203,7 @@ fn Cues.as_above(self, line: Str, found: [Found], text: Str, has_items: Bool) ->
     stops_among_references: is_citing,
     is_full,
     stops_mid_sentence: (ending is not :closed and not may_be_title) or is_unfinished,
+    ends_with_semicolon: ending is :semicolon and not wording.ends_with_word(text),
     may_be_title,
     is_name: may_be_title and ending is :citable and wording.has_only_capitalized_words(text),
     untitled: if text.is_empty() { heading } else { none },

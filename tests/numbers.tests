@@ -104,6 +104,12 @@ test "such words may still be a clause's title" {
   expect cited([full_line, "1.2. Business Days"]) == "1.1 | 1.2"
 }
 
+test "a semicolon doesn't lead to a quantity, with a break or without" {
+  above = "{full_line}{each(";", ";”")}{each("", "\n", "\n7\nACME LEASE")}"
+  expect cited([above, "1.2 Business Days are the days on which banks open."]) == "1.1 | 1.2"
+  expect cited([above, "2 Business Days"]) == "1.1 | 2"
+}
+
 test "a phone number changes nothing, wherever it is" (code: u16, number: u16) {
   area = Int(code) % 1000
   phone = "({area.zero_pad(3)}){each(" ", "\u{a0}")}555-{(number % 10_000).zero_pad(4)}"
