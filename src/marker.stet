@@ -225,7 +225,7 @@ fn parse_heading(text: Str) -> Marker? {
 }
 
 // Returns what's in the double quotes that the text begins with, and what follows them.
-fn split_quoted(text: Str) -> (Str, Str)? {
+pub fn split_quoted(text: Str) -> (Str, Str)? {
   (quoted, rest) =
     unicode.split_prefix_where(try strip_open_quote(text), char => char is not '"' | '”')
   (quoted, try (rest.strip_prefix("\"") else rest.strip_prefix("”")))

@@ -226,6 +226,18 @@ fn strip_phrase(text: Str, phrase: Str) -> Str? {
   rest
 }
 
+// Whether the text begins with these whole words, in this case.
+pub fn starts_with_words(text: Str, phrase: Str) -> Bool {
+  var rest = text
+  for wanted in phrase.words() {
+    (word, after) = unicode.split_prefix_where(marker.skip_spaces(rest), unicode.is_letter)
+    if word != wanted { return false }
+    rest = after
+  }
+
+  true
+}
+
 pub fn is_phrase(text: Str, phrase: Str) -> Bool { strip_phrase(text, phrase) == "" }
 
 fn split_last_word(text: Str) -> (Str, Str) {

@@ -1,0 +1,69 @@
+// Finds the term that a line starts with, as “Rent” means and Rent: do.
+
+import unicode
+import ./marker
+import ./wording
+
+// What shows that a line defines its term.
+pub type Sign =
+  // A word such as "means".
+  | verb
+  // Only quotes or a colon, which are enough in a clause of definitions.
+  | punctuation
+
+// The term is as it's written, with its quotes and without its colon.
+pub data Term { text: Str, sign: Sign }
+
+const max_quoted_size = 80
+const max_words = 6
+
+pub fn parse(line: Str) -> Term? {
+  claim if result is some(term) { line.starts_with(term.text) and not term.text.is_empty() }
+
+  parse_quoted(line) else parse_unquoted(line)
+}
+
+fn parse_quoted(line: Str) -> Term? {
+  (quoted, rest) = try marker.split_quoted(line)
+  if quoted.size > max_quoted_size or unicode.trim(quoted).is_empty() { return none }
+
+  has_verb = unicode
+    .split_where(rest, char => not unicode.is_letter(char))
+    .any(word => word is "means" | "mean" | "meaning" | "includes")
+  Term { text: line[..line.size - rest.size], sign: if has_verb { :verb } else { :punctuation } }
+}
+
+fn parse_unquoted(line: Str) -> Term? {
+  text = line[..capitalized_size(line)]
+  if text is "" | "This" | "That" | "It" { return none }
+
+  rest = marker.skip_spaces(line[text.size..])
+  if rest.starts_with(":") { return Term { text, sign: :punctuation } }
+
+  has_verb =
+    wording.starts_with_words(rest, "means") or wording.starts_with_words(rest, "has the meaning")
+  if has_verb { Term { text, sign: :verb } } else { none }
+}
+
+// Returns where the line's first capitalized words end, as those of "Change of Control" do.
+fn capitalized_size(line: Str) -> Size {
+  var size = 0, words = 0, rest = line
+  while words < max_words {
+    (word, after) = unicode.split_prefix_where(rest, is_in_word)
+    if word.bytes.decode_char(0) is some((first, _)) and unicode.is_upper(first) {
+      size = line.size - after.size
+      words += 1
+    } else if words == 0 or word is not "of" | "and" | "in" | "to" | "for" {
+      break
+    }
+
+    rest = marker.skip_spaces(after)
+  }
+
+  size
+}
+
+// "U.S.", "Tenant's" and "Set-Off" are words.
+fn is_in_word(char: Char) -> Bool {
+  not char.is_space() and char is not ':' | ',' | ';' | '"' | '“' | '”'
+}
