@@ -13,6 +13,8 @@ pub data Options {
   lookahead: Size = 32,
   // How many outlines may be alive at once. With more, the oldest choice is forced early.
   max_outlines: Size = 256,
+  // Whether each definition that has no label is a piece, with its term in the path.
+  cites_definitions: Bool = true,
 }
 
 // Outlines one contract. Push its text in chunks of any size, and then call `finish`.
@@ -34,7 +36,9 @@ pub unique type Outliner {
 export fn Outliner.new(options: Options) -> Outliner {
   claim result.held.is_empty() and result.returned.is_empty()
 
-  Outliner { clauses: Clauses.new(options.lookahead, options.max_outlines) }
+  Outliner {
+    clauses: Clauses.new(options.lookahead, options.max_outlines, options.cites_definitions),
+  }
 }
 
 // Takes the next chunk of text, and returns the pieces that are now settled, in order.

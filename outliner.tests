@@ -14,8 +14,8 @@ fn shown(piece: Piece) -> Text {
   if piece.is_uncertain { "{citation}?" } else { citation }
 }
 
-fn warned(text: Str) -> Text {
-  outline(text).flat_map(piece => piece.warnings.map(warning => "{warning}")).join("; ")
+fn warned(text: Str, options: Options = Options {}) -> Text {
+  outline(text, options).flat_map(piece => piece.warnings.map(warning => "{warning}")).join("; ")
 }
 
 // Makes a contract with one short clause for each label. A _ stands for a space inside a label.
@@ -195,8 +195,12 @@ test "after a colon, a style can be used again further down" {
 
 test "the list of a new definition isn't put under the one before" {
   text = "“Rent” means:\n(a) A.\n(b) B.\n(i) C.\n“Tax” means:\n(a) D.\n"
-  expect cited(text) == "-, (a), (b), (b)(i), (a)"
-  expect warned(text) == "line 6: (a) goes back from (b)"
+  expect cited(text) == "“Rent”, “Rent”(a), “Rent”(b), “Rent”(b)(i), “Tax”, “Tax”(a)"
+  expect warned(text) == ""
+
+  off = Options { cites_definitions: false }
+  expect cited(text, off) == "-, (a), (b), (b)(i), (a)"
+  expect warned(text, off) == "line 6: (a) goes back from (b)"
 }
 
 test "the terms aren't put under the parties or the recitals" {

@@ -10,7 +10,7 @@ import ./search { Decision, Search }
 import ./unbroken { Lists }
 
 pub type Clauses {
-  cues: Cues = Cues.new(),
+  cues: Cues,
   search: Search,
   // The markers that the search hasn't settled yet.
   sightings: Deque<Sighting> = Deque(),
@@ -48,11 +48,11 @@ pub spec fn Clauses.can_add(self, line: Line, text: [u8]) -> Bool {
   @is_in(text) and appears_at(text, line.text.bytes, line.offset) and @end() <= line.offset
 }
 
-pub fn Clauses.new(lookahead: Size, max_outlines: Size) -> Clauses {
+pub fn Clauses.new(lookahead: Size, max_outlines: Size, finds_terms: Bool) -> Clauses {
   claim result.end() == 0 and result.is_in([])
   claim result.drafts.all_origins() == [origin.preamble()]
 
-  Clauses { search: Search.new(lookahead, max_outlines) }
+  Clauses { cues: Cues.new(finds_terms), search: Search.new(lookahead, max_outlines) }
 }
 
 // `text` is all that's been pushed.

@@ -1,18 +1,20 @@
 // Tells labels from references by the words around them. Where the words don't settle it, the
 // marker is handed on as doubtful, and the numbering decides.
 
-part above
+part above, term_lines
 
 import unicode
 import ./contents { Contents }
 import ./gap { Gap, Kind }
 import ./marker { Division, Marker, Reading, Standing }
 import ./sentence { Inline, Sentence }
+import ./term
 import ./unread
 import ./wording { Ending }
 
 // What the lines so far say about the next one.
 pub type Cues {
+  finds_terms: Bool,
   contents: Contents = :ahead,
   above: Above = Above {},
   // The line before a break, if the break came in the middle of its sentence.
@@ -32,7 +34,7 @@ pub type Cues {
 // A line that could be a running header is read as text. This is put back if it proves to be one.
 data BeforeHeaders { interrupted: Above? = none, announces_list: Bool = false }
 
-pub fn Cues.new() -> Cues { Cues {} }
+pub fn Cues.new(finds_terms: Bool) -> Cues { Cues { finds_terms } }
 
 // A marker, and how many bytes of its line come before the piece that it would start.
 pub data Found { marker: Marker, column: Size, indent: ProofOnly<[u8]> }
@@ -55,7 +57,8 @@ pub spec fn are_found_in(line: [u8], found: [Found]) -> Bool {
 }
 
 // Takes the next line, and returns its markers, apart from one that's plainly a reference. With
-// them comes any label such as 2A., which can't be read and needs a warning.
+// them comes any label such as 2A., which can't be read and needs a warning. A term is a marker
+// too, on a line that has no other.
 pub fn Cues.read(edit self, line: Str) -> (List<Found>, Text?) {
   claim are_found_in(line.bytes, result.0)
 
@@ -80,6 +83,13 @@ pub fn Cues.read(edit self, line: Str) -> (List<Found>, Text?) {
       rest = after(next, rest[start..])
       found.push(Found { marker: next, column, indent: proof_only([]) })
     }
+  }
+
+  may_define = @finds_terms and found.is_empty() and unread_label is none and not is_entry
+  if may_define and term.parse(rest) is some(defined) and defined.sign is :verb {
+    spec indent = line.bytes[..line.size - rest.size]
+    named = @follow_term(defined, whole, kind)
+    return ([Found { marker: named, column: 0, indent: proof_only(indent) }], none)
   }
 
   if found.first() is some(unsure) and unsure.marker.needs_open_list() {
@@ -266,6 +276,7 @@ fn Cues.judged(self, text: Str) -> Marker? {
 
   var found = try marker.parse(text)
   found.is_announced = @announces_list and not @is_in_definition
+  found.follows_colon = @announces_list
   found.follows_divider = @follows_divider
   found.follows_same_division = @division is not none and @division == found.readings[0].division()
 

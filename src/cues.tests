@@ -1,6 +1,6 @@
 // Returns the standing of the marker on the last line.
 fn standing(text: Str) -> Text {
-  var cues = Cues.new(), last = List<Found>()
+  var cues = Cues.new(finds_terms: true), last = List<Found>()
   for line in text.lines() { last = cues.read(line).0 }
   if last.first() is some(found) { found.marker.standing.name } else { "reference" }
 }

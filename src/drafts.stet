@@ -156,7 +156,7 @@ fn Drafts.start_clause(edit self, sighting: Sighting, placement: Placement, deci
   label = Label {
     text: sighting.text,
     numbering: reading.style.numbering,
-    numbers: reading.numbers(),
+    numbers: if reading.is_term() { [] } else { reading.numbers() },
   }
 
   @path.truncate(placement.depth)

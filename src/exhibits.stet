@@ -22,7 +22,7 @@ pub fn verdict(before: Outline, line: Marker, later: [Marker]) -> Verdict {
 
   var under = under_heading(line)
   for at, marker in later {
-    if before.is_plain_text(marker) { continue }
+    if marker.is_term() or before.is_plain_text(marker) { continue }
     if marker.names_exhibit() {
       under = under_heading(marker)
       continue

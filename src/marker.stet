@@ -4,8 +4,9 @@
 import unicode
 import ./numeral { Numbering }
 
-// What's written around a numeral, as in "(a)", "a)", "a.", "2.1" and "Article II".
-pub type Form = brackets | closing_bracket | period | dotted | heading(Division)
+// What's written around a numeral, as in "(a)", "a)", "a.", "2.1" and "Article II". A defined term
+// has no numeral.
+pub type Form = brackets | closing_bracket | period | dotted | heading(Division) | term
 
 // The words that can head a division. One can only be inside another of a lower rank.
 pub table Division | rank: Int {
@@ -67,6 +68,11 @@ pub fn Reading.is_annex(self) -> Bool { @division()?.rank == Division.annex.rank
 // The style of "2.", which is also the parent of "2.1".
 pub const whole_number = Style { form: :period, numbering: :digits }
 
+// The one reading of every defined term.
+pub const term_reading = Reading { style: Style { form: :term, numbering: :term }, number: 0 }
+
+pub fn Reading.is_term(self) -> Bool { @style.numbering is :term }
+
 pub data Marker {
   // The marker exactly as it's written.
   text: Text,
@@ -74,6 +80,8 @@ pub data Marker {
   standing: Standing = :clear,
   // Whether the clause before it ends by announcing a list, as with "the following:".
   is_announced: Bool = false,
+  // Whether the line before it ends that way, even if it's a definition's line and not a clause's.
+  follows_colon: Bool = false,
   // Whether a line such as "RECITALS" or "NOW, THEREFORE" has come since the marker before it.
   follows_divider: Bool = false,
   // Whether the marker before it begins with the same word, as "Exhibit A" does before "Exhibit B".
@@ -83,6 +91,8 @@ pub data Marker {
   text_unless_open: List<Reading> = [],
   is_in_sentence: Bool = false,
 }
+
+pub fn Marker.is_term(self) -> Bool { @readings[0].is_term() }
 
 pub fn Marker.names_exhibit(self) -> Bool { @readings[0].is_exhibit() }
 
@@ -108,6 +118,7 @@ pub fn Marker.is_first_under(self, parent: Marker) -> Bool {
     :dotted => parent.readings.any(outer => outer.numbers() == first.prefix)
     :heading(inner) => parent.readings[0].division() is some(outer) and outer.rank < inner.rank
     :brackets | :closing_bracket | :period => parent.has_word()
+    :term => false
   }
 }
 

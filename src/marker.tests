@@ -62,6 +62,7 @@ fn spelled(numbering: Numbering, number: Int) -> Text? {
     :lower_roman => roman
     :upper_roman => roman.upper_ascii()
     :words => in_words(number)
+    :term => none
   }
 }
 

@@ -12,6 +12,8 @@ pub type Numbering =
   | lower_roman
   | upper_roman
   | words
+  // The term of a definition, which has no number.
+  | term
 
 // One way to understand a numeral.
 pub data Value { numbering: Numbering, number: Int }

@@ -1,14 +1,17 @@
 // The lists that are open at one point in a contract, and the places where the next label could go.
 
-part decimal
+part decimal, definition
 
 import ./marker { Division, Marker, Reading, letter_x, whole_number }
 import ./numeral { alphabet_size }
 import ./unbroken { Lists }
 
 pub data Outline {
-  // The latest label of each open list, outermost first.
+  // The latest label of each open list, outermost first, apart from those in a definition.
   levels: List<Reading> = [],
+  // The term of the definition that's open under those, and then the latest label of each of its
+  // own lists.
+  definition: List<Reading> = [],
   // The latest label of each list that a heading has just closed, and that may carry on under it.
   // Annexes stay for good, since the next schedule's come after its own clauses.
   paused: List<Reading> = [],
@@ -28,7 +31,7 @@ pub data Flaw {
 
 // One place where a label could go.
 pub data Placement {
-  // How many open lists stay above the label.
+  // How many open lists stay above the label. A definition counts as one.
   depth: Size,
   reading: Reading,
   flaw: Flaw?,
@@ -60,6 +63,17 @@ pub fn Outline.placements(self, marker: Marker) -> List<Placement> {
   claim every placement in result { marker.readings.has(placement.reading) }
   claim every placement in result { is_fair(@lists(), marker, placement) }
 
+  if marker.is_term() { return [@as_term(marker)] }
+
+  around = @places_among_levels(marker)
+  if @definition.is_empty() or marker.has_word() {
+    around
+  } else {
+    @places_in_definition(marker, around)
+  }
+}
+
+fn Outline.places_among_levels(self, marker: Marker) -> List<Placement> {
   var found = List<Placement>()
   for reading in marker.readings {
     invariant every placement in found { is_fair(@lists(), marker, placement) }
@@ -93,15 +107,24 @@ pub fn Outline.is_due(self, marker: Marker) -> Bool { @due_place(marker) is not 
 
 // Whether the marker could only be a label in a list that isn't open.
 pub fn Outline.is_plain_text(self, marker: Marker) -> Bool {
-  marker.needs_open_list() and not @levels.any(level => marker.text_unless_open.has(level))
+  marker.needs_open_list()
+    and not opens_list_for(@levels, marker)
+    and not opens_list_for(@definition, marker)
+}
+
+fn opens_list_for(levels: [Reading], marker: Marker) -> Bool {
+  levels.any(level => marker.text_unless_open.has(level))
 }
 
 fn Outline.place(edit self, placement: Placement) {
-  require placement.depth <= @levels.size
+  require placement.depth <= @levels.size + @definition.size
 
   // The label keeps its own number, even where another was due.
   claim @levels == (old @levels)[..placement.depth] + [placement.reading]
   claim @lists() == (old @lists()).after(placement.depth, placement.reading)
+
+  if placement.depth > @levels.size { return @place_in_definition(placement) }
+  if placement.reading.is_term() { return @start_definition(placement) }
 
   if placement.reading.division() is none {
     @paused.retain(level => level.is_annex())
@@ -115,6 +138,7 @@ fn Outline.place(edit self, placement: Placement) {
   }
 
   @passed_number = none
+  @definition.clear()
   @levels.truncate(placement.depth)
   @levels.push(placement.reading)
 }

@@ -2,7 +2,7 @@
 
 import ./numeral { Numbering }
 
-// A clause up to its first subclause, or the text before the first clause.
+// A clause or a definition up to its first subclause, or the text before the first clause.
 pub data Piece {
   // The text exactly as it was pushed, with its label and its line endings.
   text: Text,
@@ -18,10 +18,11 @@ pub data Piece {
 }
 
 pub data Label {
-  // The label exactly as it's written, such as "(iv)".
+  // The label exactly as it's written, such as "(iv)", or a definition's term with any quotes.
   text: Text,
+  // This is `term` for a definition's term, and only for that.
   numbering: Numbering,
-  // What its numeral was taken to mean, such as [4], or [2, 1] for "2.1".
+  // What its numeral was taken to mean, such as [4], or [2, 1] for "2.1". A term has none.
   numbers: List<Int>,
 }
 
@@ -62,7 +63,12 @@ export fn Piece.citation(self) -> Text {
     if next_is_dotted and label.text.get(0) is some('0'..='9') { continue }
 
     if not citation.is_empty() and not label.text.starts_with("(") { citation.add(", ") }
-    citation.add(label.text.trim_suffix(".").trim_suffix(":"))
+
+    // The last dot of "U.S." is part of the term.
+    is_term = label.numbering is :term
+    citation.add(
+      if is_term { label.text[..] } else { label.text.trim_suffix(".").trim_suffix(":") }
+    )
   }
 
   citation

@@ -379,7 +379,7 @@ fn moves(outline: Outline, marker: Marker, later: [Marker]) -> List<Move> {
     placements.retain(is_plausible)
   }
 
-  var found = placements.map(placement => placing(placement, marker.is_announced))
+  var found = placements.map(placement => placing(placement, outline.announces(marker)))
   if can_pass {
     found.push(Move { placement: none, is_flawed: marker.standing is :likely, cost: pass_cost })
   }

@@ -9,7 +9,7 @@ import ../src/search { Search, decide_all, decide_freely }
 
 // Returns each marker, with the offset of the piece that it would start.
 fn markers_in(text: Str) -> List<(Marker, Size)> {
-  var lines = Lines.new(), cues = Cues.new(), markers = List<(Marker, Size)>()
+  var lines = Lines.new(), cues = Cues.new(finds_terms: true), markers = List<(Marker, Size)>()
   for line in lines.push(text) + [lines.finish()] {
     for found in cues.read(line.text).0 { markers.push((found.marker, line.offset + found.column)) }
   }

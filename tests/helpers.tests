@@ -18,8 +18,8 @@ pub fn cited(lines: [Text], options: Options = Options {}) -> Text {
 }
 
 // Outlines lines that are separated by slashes.
-pub fn cited_lines(lines: Str, lookahead: Size = 32) -> Text {
-  cited(lines.split('/').map(line => copy line.trim()), Options { lookahead })
+pub fn cited_lines(lines: Str, lookahead: Size = 32, cites_definitions: Bool = true) -> Text {
+  cited(lines.split('/').map(line => copy line.trim()), Options { lookahead, cites_definitions })
 }
 
 pub fn shown(piece: Piece) -> Text {

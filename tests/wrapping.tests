@@ -67,7 +67,8 @@ test "a real definition or title still counts after a line with no full stop" {
     "IT Systems means",
     "This Lease means",
   )
-  expect cited_lines("(a) Rent: / (i) {long} / {term}: / (a) rates.") == "(a) | (a)(i) | (a)!"
+  lines = "(a) Rent: / (i) {long} / {term}: / (a) rates."
+  expect cited_lines(lines, cites_definitions: false) == "(a) | (a)(i) | (a)!"
   expect cited_lines("(1) Ann, for {long} / {each("Recitals:", "AGREEMENT:")} / (A) A lease.")
     == "(1) | (A)"
 }

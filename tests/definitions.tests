@@ -1,0 +1,104 @@
+// Definitions that have no label, and the lists inside and around them.
+
+import ../outliner { Options }
+import ./helpers { cited, cited_lines, outline, warned }
+
+const loan: List<Text> = [
+  "1.1 In this Agreement:",
+  "“Business Day” means a day on which banks are open.",
+  "“Debt” of any Person means:",
+  "(a) borrowed money; and",
+  "(b) guarantees, including:",
+  "(i) bonds; and",
+  "(ii) indemnities;",
+  "“Liens” shall mean:",
+  "(a) charges; and",
+  "(c) pledges.",
+  "“Loss” means (a) any damage, or",
+  "(b) any expense.",
+  "1.2 Headings have no effect.",
+]
+
+test "each definition's items are cited under its term" {
+  expect cited(loan)
+    == "1.1 | 1.1, “Business Day” | 1.1, “Debt” | 1.1, “Debt”(a) | 1.1, “Debt”(b) | "
+      + "1.1, “Debt”(b)(i) | 1.1, “Debt”(b)(ii) | 1.1, “Liens” | 1.1, “Liens”(a) | "
+      + "1.1, “Liens”(c)! | 1.1, “Loss” | 1.2"
+  expect warned(loan) == ["line 10: (c) skips a number after (a)"]
+}
+
+test "with the option off, they're cited under the clause" {
+  off = Options { cites_definitions: false }
+  expect cited(loan, off)
+    == "1.1 | 1.1(a) | 1.1(b) | 1.1(b)(i) | 1.1(b)(ii) | 1.1(a)! | 1.1(c)! | 1.2"
+  expect outline(loan, off).flat_map(piece => piece.warnings.map(warning => "{warning}"))
+    == ["line 9: (a) goes back from (b)", "line 10: (c) skips a number after (a)"]
+}
+
+test "a term is spelled as it's written, and has no number" {
+  pieces = outline(["  U.S. means the States.", "(a) Ohio."])
+  expect pieces.map(piece => piece.citation()) == ["U.S.", "U.S.(a)"]
+  expect pieces[1].path.map(label => (label.numbering, label.numbers))
+    == [(:term, []), (:lower_letters, [1])]
+}
+
+test "a definition's list starts afresh, and later labels settle where it ends" {
+  lines: List<Text> = [
+    "1. Tax",
+    "(a) In this clause:",
+    "\"Tax\" means:",
+    "(a) a levy; or",
+    "(b) a duty.",
+    "(b) The Tenant shall pay it.",
+    "2. Services",
+    "\"Services\" means:",
+    "1. Hosting;",
+    "2. Support; and",
+    "3. Training.",
+    "3. Term",
+  ]
+
+  expect cited(lines).replace("\"", "'")
+    == "1 | 1(a) | 1(a), 'Tax' | 1(a), 'Tax'(a) | 1(a), 'Tax'(b) | 1(b) | 2 | 2, 'Services' | "
+      + "2, 'Services', 1 | 2, 'Services', 2 | 2, 'Services', 3 | 3"
+
+  hurried = outline(lines, Options { lookahead: 0 }).filter(piece => piece.is_uncertain)
+  expect Set.of(hurried.map(piece => piece.line)).has_all(Set.of([5, 11]))
+}
+
+test "a label that could go on either list stays inside, unless a later one needs it outside" {
+  start = "(a) Terms / Tax means: / (a) A. / (b) B."
+  expect cited_lines(start) == "(a) | (a), Tax | (a), Tax(a) | (a), Tax(b)"
+  expect cited_lines("{start} / Fee means x. / (c) C.")
+    == "(a) | (a), Tax | (a), Tax(a) | (b) | (b), Fee | (c)"
+}
+
+test "a colon lets a definition's list start at (i) or (x)" {
+  expect cited_lines("(h) Terms / Tax means: / (i) A.") == "(h)! | (h), Tax | (h), Tax(i)"
+  expect cited_lines("(h) Terms / Tax means x. / (i) A.") == "(h)! | (h), Tax | (i)"
+  expect cited_lines("“Tax” means: / (x) A. / (y) B.") == "“Tax” | “Tax”(x) | “Tax”(y)"
+}
+
+test "a list such as 1. or A. is inside only after a colon" {
+  expect cited_lines("Tax means x. / a) A.") == "Tax | Tax, a)"
+  expect cited_lines("Tax means: / A. Rates / B. Fees") == "Tax | Tax, A | Tax, B"
+  expect cited_lines("Tax means x. / A. Rates") == "Tax | A"
+  expect cited_lines("Tax means: / (a) These: / 1. Rates") == "Tax | Tax(a) | Tax(a), 1"
+  expect cited_lines("Tax means: / (a) Rates. / 1. Rent") == "Tax | Tax(a) | 1"
+}
+
+test "a heading ends a definition, even after a colon" {
+  heading = each("Article I", "Section 1", "Section 1.1", "Schedule 1")
+  expect cited_lines("Tax means: / {heading} Rent") == "Tax | {heading}"
+}
+
+test "numbers carry on under the next heading, past its definitions" {
+  expect cited_lines("Part A / 1. Rent / Part B / Tax means: / (a) These{each(".", ":")} / 2. Tax")
+    == "Part A | Part A, 1 | Part B | Part B, Tax | Part B, Tax(a) | Part B, 2"
+  expect cited_lines("Part A / Tax means: / 1. Rates / Part B / 2. Rent").ends_with("Part B, 2!")
+}
+
+test "a term after a label, or in a table of contents, changes nothing" {
+  expect cited_lines("(a) “Rent” means x. / A. Tax means y.") == "(a) | (a), A"
+  expect cited_lines("Contents / 1. Rent 1 / “Rent” means 2 / 1. Rent") == "- | 1"
+}
