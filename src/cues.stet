@@ -6,7 +6,7 @@ part above, term_lines
 import unicode
 import ./contents { Contents }
 import ./gap { Gap, Kind }
-import ./marker { Division, Marker, Reading, Standing }
+import ./marker { Division, Marker, Reading, Roles, Standing }
 import ./sentence { Inline, Sentence }
 import ./term
 import ./unread
@@ -86,7 +86,7 @@ pub fn Cues.read(edit self, line: Str) -> (List<Found>, Text?) {
   }
 
   may_define = @finds_terms and found.is_empty() and unread_label is none and not is_entry
-  if may_define and term.parse(rest) is some(defined) and defined.sign is :verb {
+  if may_define and term.parse(rest) is some(defined) {
     spec indent = line.bytes[..line.size - rest.size]
     named = @follow_term(defined, whole, kind)
     return ([Found { marker: named, column: 0, indent: proof_only(indent) }], none)
@@ -255,6 +255,7 @@ fn run_in(text: Str, parent: Marker) -> (Marker, Size)? {
   }
 
   found.standing = :doubtful
+  found.heads_definitions = parent.heads_definitions
   found.is_announced = parent.standing is not :doubtful or parent.is_announced
   if parent.needs_open_list() { found.text_unless_open = copy parent.readings }
   (found, start)
@@ -281,6 +282,7 @@ fn Cues.judged(self, text: Str) -> Marker? {
   found.follows_same_division = @division is not none and @division == found.readings[0].division()
 
   rest = after(found, text)
+  found.heads_definitions = @finds_terms and wording.names_definitions(rest)
 
   // "(b)(i) The" starts two clauses, but "(b)(ii)" can only be a reference.
   is_compound = text[found.text.size..].starts_with("(")

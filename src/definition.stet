@@ -2,6 +2,17 @@
 
 part of outline
 
+// Whether it's in a clause whose label's line has "definitions" or "defined terms", at any depth.
+pub fn Outline.is_among_definitions(self) -> Bool { @definitions_depth is not none }
+
+fn Outline.role(self, roles: Roles) -> Role { roles.role(@is_among_definitions()) }
+
+// Takes a marker that's being placed at this depth.
+fn Outline.follow_definitions_clause(edit self, marker: Marker, depth: Size) {
+  if @definitions_depth is some(open) and open < depth { return }
+  @definitions_depth = if marker.heads_definitions { depth } else { none }
+}
+
 // A term ends any open definition, and becomes its sibling.
 fn Outline.as_term(self, marker: Marker) -> Placement {
   first_item(@levels.size, marker.readings[0], 0)

@@ -90,9 +90,23 @@ pub data Marker {
   // sentence, unless an open list of clauses is at one of these.
   text_unless_open: List<Reading> = [],
   is_in_sentence: Bool = false,
+  // Whether its line has "definitions" or "defined terms".
+  heads_definitions: Bool = false,
+  // What it is in each kind of clause, if it's a term.
+  term: Roles? = none,
 }
 
-pub fn Marker.is_term(self) -> Bool { @readings[0].is_term() }
+// What a line that starts with a term is.
+pub type Role = definition | plain_text
+
+// Only an outline knows whether a line is in a clause of definitions.
+pub data Roles { among_definitions: Role, elsewhere: Role }
+
+pub fn Roles.role(self, is_among_definitions: Bool) -> Role {
+  if is_among_definitions { @among_definitions } else { @elsewhere }
+}
+
+pub fn Marker.is_term(self) -> Bool { @term is not none }
 
 pub fn Marker.names_exhibit(self) -> Bool { @readings[0].is_exhibit() }
 

@@ -2,7 +2,7 @@
 
 part decimal, definition
 
-import ./marker { Division, Marker, Reading, letter_x, whole_number }
+import ./marker { Division, Marker, Reading, Role, Roles, letter_x, whole_number }
 import ./numeral { alphabet_size }
 import ./unbroken { Lists }
 
@@ -18,6 +18,8 @@ pub data Outline {
   // A whole number that has just been passed over as text. If its subclauses follow, that was
   // wrong.
   passed_number: Int? = none,
+  // The depth of the outermost open clause of definitions.
+  definitions_depth: Size? = none,
 }
 
 // A way in which the numbering breaks.
@@ -63,7 +65,9 @@ pub fn Outline.placements(self, marker: Marker) -> List<Placement> {
   claim every placement in result { marker.readings.has(placement.reading) }
   claim every placement in result { is_fair(@lists(), marker, placement) }
 
-  if marker.is_term() { return [@as_term(marker)] }
+  if marker.term is some(roles) {
+    return if @role(roles) is :definition { [@as_term(marker)] } else { [] }
+  }
 
   around = @places_among_levels(marker)
   if @definition.is_empty() or marker.has_word() {
@@ -105,8 +109,11 @@ pub fn Outline.due_place(self, marker: Marker) -> Placement? {
 
 pub fn Outline.is_due(self, marker: Marker) -> Bool { @due_place(marker) is not none }
 
-// Whether the marker could only be a label in a list that isn't open.
+// Whether the marker could only be a label in a list that isn't open, or a term in a clause of
+// definitions.
 pub fn Outline.is_plain_text(self, marker: Marker) -> Bool {
+  if marker.term is some(roles) { return @role(roles) is :plain_text }
+
   marker.needs_open_list()
     and not opens_list_for(@levels, marker)
     and not opens_list_for(@definition, marker)
@@ -145,7 +152,12 @@ fn Outline.place(edit self, placement: Placement) {
 
 // Puts a marker in its place, or with none, passes over it as part of the text.
 pub fn Outline.apply(edit self, marker: Marker, placement: Placement?) {
-  if placement is some(found) { return @place(found) }
+  if placement is some(found) {
+    @follow_definitions_clause(marker, found.depth)
+    return @place(found)
+  }
+
+  if marker.is_term() { return }
 
   reading = marker.readings[0]
   @passed_number = if reading.style == whole_number { reading.number } else { none }

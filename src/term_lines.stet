@@ -4,7 +4,12 @@ part of cues
 
 // Takes a trimmed line that starts with a term, and returns the term's marker.
 fn Cues.follow_term(edit self, defined: term.Term, line: Str, kind: Kind) -> Marker {
-  found = Marker { text: defined.text, readings: [marker.term_reading] }
+  roles = Roles {
+    among_definitions: :definition,
+    elsewhere: if defined.sign is :verb { :definition } else { :plain_text },
+  }
+
+  found = Marker { text: defined.text, readings: [marker.term_reading], term: roles }
 
   // To the lines after it, this is a line with no label.
   var no_labels = List<Found>()

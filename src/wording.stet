@@ -387,6 +387,19 @@ pub fn defines_term(text: Str, before: Ending) -> Bool {
     and not term.any(word => word is "by" | "any")
 }
 
+// Whether the text has the whole words "definitions" or "defined terms", in any case.
+pub fn names_definitions(text: Str) -> Bool {
+  lower = text.lower_ascii()
+  if not lower.contains("defin") { return false }
+
+  words = unicode.split_where(lower, char => not unicode.is_letter(char)).filter(word => word != "")
+  for at, word in words {
+    if word == "definitions" or (word == "defined" and words.get(at + 1) == "terms") { return true }
+  }
+
+  false
+}
+
 const divider_titles: List<Text> = [
   "agreed terms",
   "agreement",

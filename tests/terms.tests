@@ -1,0 +1,60 @@
+// Which lines start a definition.
+
+import ./helpers { cited, cited_lines }
+
+test "quotes or a colon are enough in a clause of definitions, and nowhere else" {
+  expect cited([
+    "1. Definitions",
+    "1.1 In this agreement:",
+    "Change of Control: either of these:",
+    "(a) a sale; or",
+    "(b) a merger.",
+    "U.S.: the United States.",
+    "\"Rent\" £500 a month.",
+    "Term means five years.",
+    "This means that it ends in 2032.",
+    "2. Notices",
+    "Attention: The Secretary.",
+    "\"Urgent\" is to be written on each notice.",
+    "Notice Period has the meaning given in the Act.",
+  ])
+    == "1 | 1.1 | 1.1, Change of Control | 1.1, Change of Control(a) | 1.1, Change of Control(b) | "
+      + "1.1, U.S. | 1.1, \"Rent\" | 1.1, Term | 2 | 2, Notice Period"
+}
+
+test "a clause of definitions is known by its label's line, in any case" {
+  title =
+    each(" DEFINITIONS", "Definitions", " Some Defined\u{a0}Terms.", " These definitions apply:")
+  expect cited_lines("1.{title} / (a) A. / (i) B. / Rent: £5. / 2. Tax / Fee: £1.")
+    == "1 | 1(a) | 1(a)(i) | 1(a)(i), Rent | 2"
+
+  other = each("Definition", "Undefined terms", "Terms defined", "Terms / Definitions")
+  expect cited_lines("1. {other} / Rent: £5.") == "1"
+}
+
+test "it ends with that clause, though its parent's title may keep it open" {
+  expect cited_lines("1. Terms / 1.1 Definitions / Rent: £5. / 1.2 Post / Ref: 7.")
+    == "1 | 1.1 | 1.1, Rent | 1.2"
+  expect cited_lines("1. Definitions / 1.1 Definitions / 1.2 Post / Ref: 7.")
+    == "1 | 1.1 | 1.2 | 1.2, Ref"
+}
+
+test "later labels settle whether a line is in one" {
+  start = "(h) Definitions / (i) Rates / Rent: £5."
+  expect cited_lines("{start} / (ii) Fees") == "(h)! | (h)(i) | (h)(i), Rent | (h)(ii)"
+  expect cited_lines("{start} / (j) Fees") == "(h)! | (i) | (j)"
+}
+
+test "elsewhere, such a line changes nothing" {
+  line = each("“Urgent” is for these:", "Attention:", "Ref: 7.")
+  for text in [
+    "(a) Rent: / (i) A. / # / (a) B.",
+    "(a) Rent / # / (x) A. / (y) B.",
+    "1. Rent / 2 Term / # / 2.1 A year.",
+    "(h) Rent / (i) Tax / # / (A) A. / (j) Fees",
+    "1.1 Papers / Exhibit A / # / 1.2 Term",
+  ] {
+    lines = text.replace("#", line)
+    expect cited_lines(lines) == cited_lines(lines, cites_definitions: false)
+  }
+}
