@@ -16,7 +16,7 @@ pub fn verdict(before: Outline, line: Marker, later: [Marker]) -> Verdict {
   claim if result.is_listed { line.names_exhibit() }
 
   could_be_listed = line.names_exhibit()
-    and before.levels.any(level => not level.is_exhibit())
+    and (before.levels.any(level => not level.is_exhibit()) or before.definition.size > 1)
     and not continues_run(before, line)
   if not could_be_listed { return Verdict { is_listed: false } }
 
@@ -41,7 +41,8 @@ pub fn verdict(before: Outline, line: Marker, later: [Marker]) -> Verdict {
     if is_label { return Verdict { is_listed: resumes and inside is none } }
 
     if resumes {
-      next = later.get(at + 1) else return Verdict { is_listed: true, is_final: false }
+      next = later[at + 1..].first_where(each => not each.is_term())
+        else return Verdict { is_listed: true, is_final: false }
       if not refutes(next, marker, before, under) { return Verdict { is_listed: true } }
     }
 

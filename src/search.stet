@@ -184,7 +184,7 @@ fn Search.advance(edit self, is_at_end: Bool) -> List<Decision> {
 
     at = @searched()
     if not is_at_end and not can_judge(@candidates, @waiting[at], @waiting[at + 1..]) {
-      if @waiting.size <= @lookahead { break }
+      if label_count(@waiting) <= @lookahead { break }
 
       // The oldest marker can't wait any longer, so it's chosen as if the text ended here.
       is_guess = true
@@ -195,7 +195,8 @@ fn Search.advance(edit self, is_at_end: Bool) -> List<Decision> {
       decisions.push(@settle_oldest(is_guess))
     }
 
-    if @searched() > @lookahead or (@searched() > 0 and @candidates.size > @max_outlines) {
+    is_past_lookahead = label_count(@waiting[..@searched()]) > @lookahead
+    if @searched() > 0 and (is_past_lookahead or @candidates.size > @max_outlines) {
       decisions.push(@settle_oldest(is_guess))
       is_guess = false
     }
@@ -203,6 +204,9 @@ fn Search.advance(edit self, is_at_end: Bool) -> List<Decision> {
 
   decisions
 }
+
+// Terms don't count towards the lookahead.
+fn label_count(markers: [Marker]) -> Int { markers.count(marker => not marker.is_term()) }
 
 // Has the candidates take in the next waiting marker.
 fn Search.search_next(edit self) {
@@ -258,7 +262,7 @@ fn Search.settle_oldest(edit self, is_guess: Bool) -> Decision {
   rests_on_guess = is_guess or (@follows_guessed_heading and marker.names_exhibit())
   decision.grounds = proof_only(Grounds { ..decision.grounds, is_guess: rests_on_guess })
   if rests_on_guess { decision.is_forced = true }
-  if decision.placement is not none {
+  if decision.placement is not none and not marker.is_term() {
     @follows_guessed_heading = rests_on_guess and marker.names_exhibit()
   }
 

@@ -53,8 +53,44 @@ test "elsewhere, such a line changes nothing" {
     "1. Rent / 2 Term / # / 2.1 A year.",
     "(h) Rent / (i) Tax / # / (A) A. / (j) Fees",
     "1.1 Papers / Exhibit A / # / 1.2 Term",
+    "1. Rent / Annex 1 / 2 High Street / # / 1. Plan",
   ] {
     lines = text.replace("#", line)
-    expect cited_lines(lines) == cited_lines(lines, cites_definitions: false)
+    for lookahead in 0..4 {
+      expect cited_lines(lines, lookahead)
+        == cited_lines(lines, lookahead, cites_definitions: false)
+    }
   }
+}
+
+test "terms don't count towards the lookahead, and don't settle a list of exhibits" {
+  first: List<Text> = [
+    "1. Definitions",
+    "1.1 In this Lease:",
+    "\"Plans\" means the following:",
+    "Exhibit A Site",
+    "Exhibit B Floors",
+    "\"Term\" means five years.",
+  ]
+
+  last: List<Text> = [
+    "1.2 These also apply:",
+    "(a) \"Rent\" means the monthly sum; and",
+    "(b) \"Tax\" means any tax on it.",
+  ]
+
+  terms = List.filled_by(each(0, 40), at => "\"Term {at}\"")
+  expect cited(first + terms.map(term => "{term} means five years.") + last)
+    == "1 | 1.1 | 1.1, \"Plans\"!! | 1.1, \"Term\" | "
+      + terms.map(term => "1.1, {term} | ").join("")
+      + "1.2 | 1.2(a) | 1.2(b)"
+
+  expect cited_lines("(h) A. / (i) B. / Tax means x. / Fee means y. / (j) C.", 1)
+    == "(h)! | (i) | (i), Tax | (i), Fee | (j)"
+}
+
+test "a definition alone makes no list of exhibits, and doesn't hide that one was guessed at" {
+  expect cited_lines("Tax means x. / Exhibit A / Exhibit B", 0) == "Tax | Exhibit A | Exhibit B"
+  expect cited_lines("1.1 Papers / Exhibit A / Tax means x. / Exhibit B / 1.2 Term", 0)
+    == "1.1 | Exhibit A? | Exhibit A, Tax? | Exhibit B? | Exhibit B, 1.2?"
 }
