@@ -17,6 +17,10 @@ data Above {
   is_full: Bool = false,
   stops_mid_sentence: Bool = false,
   ends_with_semicolon: Bool = false,
+  // Whether it ends with ";", "; and" or "; or".
+  ends_item: Bool = false,
+  // What makes it look like a definition, if it does.
+  sign: Sign? = none,
   // Whether it ends as if a reference could follow, and yet reads as a title.
   may_be_title: Bool = false,
   // Whether such a title is just a name, as "Master Services Schedule" is.

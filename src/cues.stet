@@ -6,9 +6,9 @@ part above, term_lines
 import unicode
 import ./contents { Contents }
 import ./gap { Gap, Kind }
-import ./marker { Division, Marker, Reading, Roles, Standing }
+import ./marker { Division, Marker, Reading, Role, Roles, Standing }
 import ./sentence { Inline, Sentence }
-import ./term
+import ./term { Sign, Term }
 import ./unread
 import ./wording { Ending }
 
@@ -214,6 +214,7 @@ fn Cues.as_above(self, line: Str, found: [Found], text: Str, has_items: Bool) ->
     is_full,
     stops_mid_sentence: (ending is not :closed and not may_be_title) or is_unfinished,
     ends_with_semicolon: ending is :semicolon and not wording.ends_with_word(text),
+    ends_item: ending is :semicolon and wording.ends_item(text),
     may_be_title,
     is_name: may_be_title and ending is :citable and wording.has_only_capitalized_words(text),
     untitled: if text.is_empty() { heading } else { none },

@@ -97,7 +97,11 @@ pub data Marker {
 }
 
 // What a line that starts with a term is.
-pub type Role = definition | plain_text
+pub type Role =
+  | definition
+  // It looks like a definition, but stays text, with a warning.
+  | doubtful_text
+  | plain_text
 
 // Only an outline knows whether a line is in a clause of definitions.
 pub data Roles { among_definitions: Role, elsewhere: Role }

@@ -372,7 +372,7 @@ fn moves(outline: Outline, marker: Marker, later: [Marker]) -> List<Move> {
 
   var placements = outline.placements(marker)
   can_pass = match marker.standing {
-    :clear => false
+    :clear => marker.is_term() and placements.is_empty()
     :likely => placements.all(placement => placement.starts_list and placement.flaw is not none)
     :doubtful => true
   }

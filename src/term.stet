@@ -11,6 +11,10 @@ pub type Sign =
   // Only quotes or a colon, which are enough in a clause of definitions.
   | punctuation
 
+pub fn Sign.defines(self, is_among_definitions: Bool) -> Bool {
+  self is :verb or is_among_definitions
+}
+
 // The term is as it's written, with its quotes and without its colon.
 pub data Term { text: Str, sign: Sign }
 

@@ -320,6 +320,12 @@ pub fn offers_item(text: Str) -> Bool {
   start.ends_with(",") and last.lower_ascii()[..] is "or" | "and"
 }
 
+// Whether a line ends with ";", "; and" or "; or".
+pub fn ends_item(text: Str) -> Bool {
+  (start, last) = split_last_word(text)
+  last_mark(if last.lower_ascii()[..] is "or" | "and" { start } else { text }) == ';'
+}
+
 // A quick test of the last two words, which rules out most lines.
 pub fn may_end_among_references(text: Str) -> Bool {
   (start, last) = split_last_word(text)

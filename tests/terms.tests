@@ -1,6 +1,6 @@
 // Which lines start a definition.
 
-import ./helpers { cited, cited_lines }
+import ./helpers { cited, cited_lines, warned }
 
 test "quotes or a colon are enough in a clause of definitions, and nowhere else" {
   expect cited([
@@ -93,4 +93,45 @@ test "a definition alone makes no list of exhibits, and doesn't hide that one wa
   expect cited_lines("Tax means x. / Exhibit A / Exhibit B", 0) == "Tax | Exhibit A | Exhibit B"
   expect cited_lines("1.1 Papers / Exhibit A / Tax means x. / Exhibit B / 1.2 Term", 0)
     == "1.1 | Exhibit A? | Exhibit A, Tax? | Exhibit B? | Exhibit B, 1.2?"
+}
+
+const full_line = "the sum that the Tenant has to pay on each quarter day"
+const gaps: List<Text> = ["", "\n", "\n\n3\n", "\n\u{c}", "\nPage 3\nACME LEASE"]
+
+test "a term after a long line in mid-sentence is text with a warning, break or no break" {
+  above = each("", "(a) ", "(a) “Rent” means ") + full_line + each("", ",", ", and", "; but")
+  term = each("“Tax” means x.", "Tax means x.", "“Tax” is x.", "Tax: x.")
+  for gap in gaps {
+    expect cited(["1. Definitions", above + gap, term]) == cited(["1. Definitions", above]) + "!"
+  }
+
+  expect warned([full_line, "“Tax” means x."])
+    == ["line 2: “Tax” could be a label, but was read as text"]
+}
+
+test "unless that line is short, looks like a definition too, or ends an item" {
+  above = each(
+    "the sum that the Tenant has to pay on quarter day",
+    "{full_line}.",
+    "{full_line};",
+    "{full_line}; and",
+    "{full_line};\u{a0}or",
+    "Rent means {full_line}",
+    "Rent: {full_line},",
+    "{full_line}\n“Rent” is {full_line}",
+  )
+
+  for gap in gaps {
+    expect cited(["1. Definitions", above + gap, "Tax: x."]).ends_with("| 1, Tax")
+  }
+}
+
+test "quotes alone make a line look like a definition only in a clause of definitions" {
+  expect cited(["1. Rent", "“Rent” is {full_line}", "“Tax” means x."]) == "1!"
+  expect cited(["1. Rent", full_line, "“Tax” is x."]) == "1"
+}
+
+test "a reference that looks like a term starts no definition" {
+  expect cited_lines("1. Definitions / Plan: as set out in / Exhibit A: Site.") == "1 | 1, Plan!"
+  expect cited_lines("1. Definitions / Exhibit A means the plan.") == "1 | 1, Exhibit A"
 }

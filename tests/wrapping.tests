@@ -69,6 +69,9 @@ test "a real definition or title still counts after a line with no full stop" {
   )
   lines = "(a) Rent: / (i) {long} / {term}: / (a) rates."
   expect cited_lines(lines, cites_definitions: false) == "(a) | (a)(i) | (a)!"
+
+  // The long line keeps a term in the text, with a warning. "Business day" isn't one.
+  expect cited_lines(lines) == "(a) | (a)(i){"!".repeat(Int(not term.contains("day")))} | (a)!"
   expect cited_lines("(1) Ann, for {long} / {each("Recitals:", "AGREEMENT:")} / (A) A lease.")
     == "(1) | (A)"
 }
