@@ -14,11 +14,20 @@ pub type Clauses {
   search: Search,
   // The markers that the search hasn't settled yet.
   sightings: Deque<Sighting> = Deque(),
+  // The terms after those, on lines that may yet prove to be running headers.
+  held: List<Located> = [],
   pub readonly drafts: Drafts = Drafts.new(),
 }
   claim @search.lists() == @drafts.latest().after()
   claim @search.queue() == markers_of(@sightings.items())
   claim are_after(@drafts.latest().end(), @sightings.items())
+
+// A marker, with its line's number and the offset of the piece that it would start.
+data Located { found: Found, line: Size, offset: Size }
+
+fn Located.sighting(self) -> Sighting {
+  Sighting { text: @found.marker.text, line: @line, offset: @offset, found: proof_only(@found) }
+}
 
 spec fn markers_of(sightings: [Sighting]) -> [Marker] {
   sightings.map(sighting => sighting.found.marker)
@@ -62,29 +71,35 @@ pub fn Clauses.add(edit self, line: Line, text: ProofOnly<[u8]>) {
   claim @end() <= line.end() and @is_in(text) and @drafts.extends(old @drafts)
 
   (markers, unread) = @cues.read(line.text)
+  may_be_header = @cues.gap.may_have_headers()
+  if not may_be_header { @release(@cues.follows_headers, text) }
   if unread is some(label) { @drafts.add_unread(label, line.number) }
   for at, found in markers {
     invariant @end() <= line.offset + if at == 0 { 0 } else { markers[at - 1].end() }
 
-    @add_marker(found, line, text)
+    located = Located { found, line: line.number, offset: line.offset + found.column }
+    if may_be_header { @held.push(located) } else { @add_marker(located, text) }
   }
 }
 
-fn Clauses.add_marker(edit self, found: Found, line: Line, text: ProofOnly<[u8]>) {
-  proved require found.is_in(line.text.bytes) and @end() <= line.offset + found.column
-  proved require @is_in(text) and appears_at(text, line.text.bytes, line.offset)
+fn Clauses.release(edit self, were_headers: Bool, text: ProofOnly<[u8]>) {
+  while not @held.is_empty() {
+    var located = @held.remove(0)
+    if were_headers { located.found.marker.take_for_header() }
+    @add_marker(located, text)
+  }
+}
 
-  claim @end() == line.offset + found.end() and @is_in(text) and @drafts.extends(old @drafts)
+fn Clauses.add_marker(edit self, take located: Located, text: ProofOnly<[u8]>) {
+  spec sighting = (old located).sighting()
 
-  offset = line.offset + found.column
-  @sightings.push_back(Sighting {
-    text: found.marker.text,
-    line: line.number,
-    offset,
-    found: proof_only(found),
-  })
+  proved require sighting.is_genuine() and sighting.is_in(text)
+  proved require @is_in(text) and @end() <= sighting.offset
 
-  decisions = @search.add(found.marker)
+  claim @end() == sighting.end() and @is_in(text) and @drafts.extends(old @drafts)
+
+  @sightings.push_back(located.sighting())
+  decisions = @search.add(located.found.marker)
   settle(edit @drafts, edit @sightings, decisions, proof_only(@search.lists()), text)
 }
 
@@ -98,6 +113,7 @@ pub fn Clauses.finish(take self, last: Line, text: ProofOnly<[u8]>) -> Drafts {
   claim result.is_in(text) and result.extends(old @drafts)
 
   @add(last, text)
+  @release(@cues.gap.has_headers(), text)
   decisions = @search.finish()
   settle(edit @drafts, edit @sightings, decisions, proof_only(@search.lists()), text)
 

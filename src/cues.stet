@@ -19,7 +19,9 @@ pub type Cues {
   above: Above = Above {},
   // The line before a break, if the break came in the middle of its sentence.
   interrupted: Above? = none,
-  gap: Gap = Gap.new(),
+  pub readonly gap: Gap = Gap.new(),
+  // Whether the latest line ended a page break that had running headers.
+  pub readonly follows_headers: Bool = false,
   before_headers: BeforeHeaders = BeforeHeaders {},
   sentence: Sentence = Sentence.new(),
   // Whether the latest line that isn't a break announces a list.
@@ -122,7 +124,8 @@ fn Cues.follow_gap(edit self, line: Str, kind: Kind) {
     }
   }
 
-  if @gap.take_line(line, kind) {
+  @follows_headers = @gap.take_line(line, kind)
+  if @follows_headers {
     @interrupted = @before_headers.interrupted.take()
     if @before_headers.announces_list { @announces_list = true }
     if @above.is_name { @above = Above {} }

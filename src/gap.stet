@@ -30,6 +30,12 @@ fn could_be_header(line: Str) -> Bool {
     and unread.parse(line) is none
 }
 
+// Whether it has lines that are headers if it proves to be a page break.
+pub fn Gap.may_have_headers(self) -> Bool { 1 <= @headers <= max_headers }
+
+// Whether it has headers, if the contract ends here.
+pub fn Gap.has_headers(self) -> Bool { @may_have_headers() and @ends_page }
+
 // Takes the next line. Returns whether it's text, and follows a page break that has headers.
 pub fn Gap.take_line(edit self, line: Str, kind: Kind) -> Bool {
   if kind is not :text {
@@ -40,7 +46,7 @@ pub fn Gap.take_line(edit self, line: Str, kind: Kind) -> Bool {
   }
 
   // A form feed may share a line with the text on either side of it.
-  follows_headers = 1 <= @headers <= max_headers
+  follows_headers = @may_have_headers()
     and (@ends_page or unicode.split_prefix_where(line, char => char.is_space()).0.has(form_feed))
   self = Gap {
     ends_page: unicode.split_suffix_where(line, char => char.is_space()).1.has(form_feed),

@@ -110,6 +110,13 @@ pub fn Roles.role(self, is_among_definitions: Bool) -> Role {
   if is_among_definitions { @among_definitions } else { @elsewhere }
 }
 
+// Keeps a term in the text wherever it would have started a definition.
+pub fn Marker.take_for_header(edit self) {
+  edit roles = @term else return
+  if roles.among_definitions is :definition { roles.among_definitions = :doubtful_text }
+  if roles.elsewhere is :definition { roles.elsewhere = :doubtful_text }
+}
+
 pub fn Marker.is_term(self) -> Bool { @term is not none }
 
 pub fn Marker.names_exhibit(self) -> Bool { @readings[0].is_exhibit() }

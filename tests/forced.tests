@@ -10,11 +10,20 @@ import ../src/search { Search, decide_all, decide_freely }
 // Returns each marker, with the offset of the piece that it would start.
 fn markers_in(text: Str) -> List<(Marker, Size)> {
   var lines = Lines.new(), cues = Cues.new(finds_terms: true), markers = List<(Marker, Size)>()
+  var gap_start = 0
   for line in lines.push(text) + [lines.finish()] {
-    for found in cues.read(line.text).0 { markers.push((found.marker, line.offset + found.column)) }
+    on_line = cues.read(line.text).0
+    if cues.follows_headers { take_for_headers(edit markers[gap_start..]) }
+    for found in on_line { markers.push((found.marker, line.offset + found.column)) }
+    if not cues.gap.may_have_headers() { gap_start = markers.size }
   }
 
+  if cues.gap.has_headers() { take_for_headers(edit markers[gap_start..]) }
   markers
+}
+
+fn take_for_headers(edit markers: [(Marker, Size)]) {
+  for edit each in markers { each.0.take_for_header() }
 }
 
 // A forced choice stands. So the choices after it are compared with those of a search that has no

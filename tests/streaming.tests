@@ -10,6 +10,7 @@ const fragments: List<Text> = split(
     + "\n2.1.1 |\nI. |\nArticle II |\nPart B |\nSchedule 2.1 |\nExhibit A |\n§ 1 |(a) |(i)| (ii) |Text.|these:|it; and|"
     + "or|under clause|in|above|€|\u{a0}|\r|\r\n|\n|\nRECITALS|\nContents|\n“Rent” means:|"
     + ", or|of the| .... 9|\n7|\u{c}|\nACME LEASE|\n2A. |\nANNEX “1”|\n1.RENT|days|"
+    + "\nRent: £5|\nTax means|\n“Fee” is| Definitions|\n1. Definitions|"
     + "the Tenant shall pay the rent on each quarter day as in"
 )
 

@@ -1,6 +1,6 @@
 // Which lines start a definition.
 
-import ./helpers { cited, cited_lines, warned }
+import ./helpers { cited, cited_lines, starts, warned }
 
 test "quotes or a colon are enough in a clause of definitions, and nowhere else" {
   expect cited([
@@ -134,4 +134,50 @@ test "quotes alone make a line look like a definition only in a clause of defini
 test "a reference that looks like a term starts no definition" {
   expect cited_lines("1. Definitions / Plan: as set out in / Exhibit A: Site.") == "1 | 1, Plan!"
   expect cited_lines("1. Definitions / Exhibit A means the plan.") == "1 | 1, Exhibit A"
+}
+
+test "a running header, or a term after a page break in mid-sentence, stays in its definition" {
+  lines: List<Text> = [
+    "1. Definitions",
+    "\"Affiliate\" means a company that controls a party to this Lease",
+    "\"Group\" means a party and each of its Affiliates.",
+    "",
+    "Page 2 of 9",
+    "Ref: ACME/12",
+    "",
+    "A company that a party controls is in its Group, and the word",
+    "",
+    "3",
+    "",
+    "\"control\" means a majority of the votes.",
+    "\"Tenant\" means the person who is named as such in this Lease, and",
+    "anyone to whom that person has lawfully assigned the whole of it; and",
+    "\"Term\" means five years.",
+    "2. Rent",
+  ]
+
+  expect cited(lines) == `1 | 1, "Affiliate" | 1, "Group"!! | 1, "Tenant" | 1, "Term" | 2`
+  expect starts(lines) == [1, 2, 3, 13, 15, 16]
+  expect warned(lines) == [
+    "line 6: Ref could be a label, but was read as text",
+    `line 12: "control" could be a label, but was read as text`,
+  ]
+}
+
+test "a line is only a header in a page break, which may come after it or end the contract" {
+  for (gap, expected) in [
+    ("Ref: 7/Page 2", "1!"),
+    ("Page 2/Ref means 7/ACME", "1!"),
+    ("Ref: 7/Date: May//2//Tel: 9", "1!!!"),
+    ("\u{c}Ref: 7", "1!"),
+    ("/Ref: 7/", "1 | 1, Ref"),
+    ("Page 2/Ref: 7.", "1 | 1, Ref"),
+    ("Ref: 7/A/B/2/Tel: 9", "1 | 1, Ref | 1, Tel"),
+  ] {
+    text = "1. Definitions\n{gap.replace("/", "\n")}"
+    expect cited([text]) == expected
+    expect cited([text, "2. Rent"]) == "{expected} | 2"
+  }
+
+  expect cited_lines("1. Rent / Page 2 / Ref: 7 / 2. Term") == "1 | 2"
 }
