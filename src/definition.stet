@@ -20,6 +20,10 @@ fn Outline.as_term(self, marker: Marker) -> Placement {
 
 // The lists around a definition carry on after it as if it weren't there.
 fn Outline.start_definition(edit self, placement: Placement) {
+  if decimal_levels(@definition) is some((start, end)) and is_dotted(@definition[start]) {
+    @carried = copy @definition[start..end]
+  }
+
   @levels.truncate(placement.depth)
   @definition = [placement.reading]
 }
@@ -29,6 +33,8 @@ fn Outline.place_in_definition(edit self, placement: Placement) {
   @definition.truncate(placement.depth - @levels.size)
   @definition.push(placement.reading)
 }
+
+pub fn Outline.without_definition(self) -> Outline { Outline { ..self, definition: [] } }
 
 // Whether a colon announced a list for the marker to start. One in a definition doesn't announce a
 // list for the clause that the definition is in.
@@ -43,9 +49,9 @@ fn Outline.places_in_definition(
   marker: Marker,
   take around: List<Placement>,
 ) -> List<Placement> {
-  var inside = @places_inside(marker)
-  if inside.is_empty() { return around }
+  if around is [only] and is_dotted(only.reading) { return @dotted_places(marker, only) }
 
+  var inside = @places_inside(marker)
   if @keeps_new_list(marker) {
     around.retain(placement => not placement.starts_list or resumes_list(placement))
   } else {
@@ -57,14 +63,62 @@ fn Outline.places_in_definition(
 
 // Returns the places that the marker would have if the definition were a contract of its own.
 fn Outline.places_inside(self, marker: Marker) -> List<Placement> {
-  if is_dotted(marker.readings[0]) { return [] }
-
   own = Outline { levels: @definition }
-  own.places_among_levels(Marker {
+  var found = own.places_among_levels(Marker {
     ..marker,
     is_announced: @announces(marker),
     follows_divider: false,
   })
+
+  // After a definition's 1.1.2, a 2. is the next clause.
+  found.retain(placement => placement.starts_list or not is_dotted(@definition[placement.depth]))
+  found
+}
+
+// `around` is the label's one place among the clauses.
+fn Outline.dotted_places(self, marker: Marker, around: Placement) -> List<Placement> {
+  inside = @dotted_inside(marker, around) else {
+    carries_on = @opens_subclauses(around) and @carries_on(around.reading)
+    return [if carries_on { Placement { ..around, flaw: none, distance: 0 } } else { around }]
+  }
+
+  // A second 1.1.1 is repeated, and doesn't begin the subclauses of 1.1.
+  is_taken = @announces(marker) or @definition.any(is_dotted)
+  place = inside.below(@levels.size)
+  if is_taken and @opens_subclauses(around) { [place] } else { [place, around] }
+}
+
+fn Outline.dotted_inside(self, marker: Marker, around: Placement) -> Placement? {
+  reading = around.reading
+  if decimal_levels(@definition) is some((start, _)) {
+    if leaves_list(@definition[start], reading) { return none }
+    return Outline { levels: @definition }.as_decimal(reading)
+  }
+
+  if not @announces(marker) { return none }
+
+  // Under clause 3.2, the list may start at 1.1 or at 3.2.1, or carry on.
+  is_due = (@opens_subclauses(around) and around.flaw is none) or @carries_on(reading)
+  first_item(@definition.size, reading, if is_due { 0 } else { reading.numbers().sum(past_first) })
+}
+
+// Whether a dotted label that's placed among the clauses would be the first subclause of the
+// latest.
+fn Outline.opens_subclauses(self, around: Placement) -> Bool {
+  (_, end) = decimal_levels(@levels) else return not resumes_list(around)
+  around.depth == end
+}
+
+// Whether it's the next dotted label after an earlier definition's.
+fn Outline.carries_on(self, reading: Reading) -> Bool {
+  (start, end) = decimal_levels(@carried) else return false
+  not leaves_list(@carried[start], reading)
+    and step_from(@carried, start, end, reading.numbers()).0 is none
+}
+
+// After a definition's 1.1.2, a 1.2 is the next clause.
+fn leaves_list(first: Reading, reading: Reading) -> Bool {
+  not is_parent(first.prefix, reading.numbers())
 }
 
 // Whether a list that the marker starts is inside the open definition. With no colon, one such as

@@ -28,7 +28,7 @@ pub fn verdict(before: Outline, line: Marker, later: [Marker]) -> Verdict {
       continue
     }
 
-    resumes = before.is_due(marker)
+    resumes = before.is_due(marker) or before.without_definition().is_due(marker)
     inside = under.unbroken_place(marker)
     is_label = match marker.standing {
       :clear => true

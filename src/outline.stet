@@ -12,6 +12,8 @@ pub data Outline {
   // The term of the definition that's open under those, and then the latest label of each of its
   // own lists.
   definition: List<Reading> = [],
+  // The dotted labels that were open when the clause's latest definition with any ended.
+  carried: List<Reading> = [],
   // The latest label of each list that a heading has just closed, and that may carry on under it.
   // Annexes stay for good, since the next schedule's come after its own clauses.
   paused: List<Reading> = [],
@@ -146,6 +148,7 @@ fn Outline.place(edit self, placement: Placement) {
 
   @passed_number = none
   @definition.clear()
+  @carried.clear()
   @levels.truncate(placement.depth)
   @levels.push(placement.reading)
 }

@@ -102,3 +102,57 @@ test "a term after a label, or in a table of contents, changes nothing" {
   expect cited_lines("(a) “Rent” means x. / A. Tax means y.") == "(a) | (a), A"
   expect cited_lines("Contents / 1. Rent 1 / “Rent” means 2 / 1. Rent") == "- | 1"
 }
+
+test "a definition's decimal numbers may carry on from an earlier one's" {
+  expect cited([
+    "1. Definitions",
+    "1.1 In this Lease:",
+    "\"Costs\" means:",
+    "1.1.1 fees; and",
+    "1.1.2 taxes.",
+    "\"Works\" means:",
+    "1.1.3 repairs.",
+    "1.2 Headings have no effect.",
+    "Schedule 1",
+    "\"Plan\" means the attached plan.",
+    "1. Premises",
+    "2. Rights",
+  ])
+    == `1 | 1.1 | 1.1, "Costs" | 1.1, "Costs", 1.1.1 | 1.1, "Costs", 1.1.2 | 1.1, "Works" | `
+      + `1.1, "Works", 1.1.3 | 1.2 | Schedule 1 | Schedule 1, "Plan" | Schedule 1, 1 | Schedule 1, 2`
+}
+
+// Shows the pieces after a definition whose list has reached 1.1.2.
+fn after_costs(lines: Str) -> Text {
+  all = cited_lines("1. Terms / 1.1 These: / Costs means: / 1.1.1 A. / 1.1.2 B. / {lines}")
+  all.trim_prefix("1 | 1.1 | 1.1, Costs | 1.1, Costs, 1.1.1 | 1.1, Costs, 1.1.2 | ")
+}
+
+test after_costs {
+  "Tax means: / 1.1.1 A."                 => "1.1, Tax | 1.1, Tax, 1.1.1"
+  "Tax means: / 1.1 A. / 1.2 B. / 1.2 C." => "1.1, Tax | 1.1, Tax, 1.1 | 1.1, Tax, 1.2 | 1.2"
+  "Fee means x. / Tax means: / 1.1.3 A."  => "1.1, Fee | 1.1, Tax | 1.1, Tax, 1.1.3"
+  "Tax means: / 1.1.4 A."                 => "1.1, Tax | 1.1, Tax, 1.1.4!"
+  "Tax means: / 1.1.2 A."                 => "1.1, Tax | 1.1, Tax, 1.1.2!"
+  "Tax means: / 1.2 A."                   => "1.1, Tax | 1.2"
+  "Tax means x. / 1.1.3 A."               => "1.1, Tax | 1.1.3"
+  "1.1.2.1 A. / 1.1.3 B."                 => "1.1, Costs, 1.1.2.1 | 1.1, Costs, 1.1.3"
+  "1.1.4 A."                              => "1.1, Costs, 1.1.4!"
+  "1.1.1 A."                              => "1.1, Costs, 1.1.1!"
+  "1.3 A."                                => "1.3!"
+  "2. Rent"                               => "2"
+  "2.1 A."                                => "2.1!"
+  "1.2 These: / Tax means: / 1.1.3 A."    => "1.2 | 1.2, Tax | 1.2, Tax, 1.1.3!"
+}
+
+test "a first subclause is inside a definition only after a colon" {
+  expect cited_lines("1. A / 2. B / Tax means: / 2.1 A.") == "1 | 2 | 2, Tax | 2, Tax, 2.1"
+  expect cited_lines("1. A / 2. B / Tax means x. / 2.1 A.") == "1 | 2 | 2, Tax | 2.1"
+  expect cited_lines("1.1 A / Tax means: / 1. A / 1.1 B")
+    == "1.1 | 1.1, Tax | 1.1, Tax, 1 | 1.1, Tax, 1.1"
+}
+
+test "a later definition's subclause still shows that exhibits were only listed" {
+  expect cited_lines("1. A / 2. B / Plans means: / Exhibit A / Tax means: / 2.1 A.")
+    == "1 | 2 | 2, Plans! | 2, Tax | 2, Tax, 2.1"
+}
