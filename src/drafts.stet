@@ -1,6 +1,7 @@
 // Makes pieces, which are complete apart from their text, from what was decided about each marker.
 
 import ./cues { Found }
+import ./defined { Defined }
 import ./headings { Headings }
 import ./origin { Choice, Origin }
 import ./outline { Flaw, Placement }
@@ -28,6 +29,7 @@ pub type Drafts {
   // The path of the latest clause.
   path: List<Ancestor> = [],
   headings: Headings = Headings.new(),
+  defined: Defined = Defined.new(),
   // The pieces that haven't been taken. The last one is still growing.
   pieces: List<Piece> = [preamble],
   // Labels such as 2A., whose pieces aren't known yet. They take no part in the search.
@@ -147,7 +149,14 @@ fn Drafts.start_clause(edit self, sighting: Sighting, placement: Placement, deci
   proved require @can_add(sighting, decision) and decision.placement == placement
 
   reading = placement.reading
-  repeat = @headings.add(sighting.text, reading, placement.depth)
+  @defined.close_from(placement.depth)
+  repeat: Problem? = if reading.is_term() {
+    first = @defined.add(placement.depth, defined.name_of(sighting.text), sighting.line)
+    first.map(line => Problem.already_defined(line))
+  } else {
+    @headings.add(sighting.text, reading, placement.depth)
+  }
+
   var warnings = List<Warning>()
   if (placement.flaw.map(flaw => @problem(flaw)) else repeat) is some(problem) {
     warnings.push(Warning { line: sighting.line, label: sighting.text, problem })

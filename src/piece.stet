@@ -39,6 +39,8 @@ pub type Problem =
   | went_back_from(Text)
   // The line might have started a clause, but it was kept as text, because it didn't fit.
   | read_as_text
+  // The term's clause has already defined it, first on this line.
+  | already_defined(Size)
 
 Warning is Shown {
   fn text(self) -> Text {
@@ -48,6 +50,7 @@ Warning is Shown {
       :repeated => "is repeated"
       :went_back_from(previous) => "goes back from {previous}"
       :read_as_text => "could be a label, but was read as text"
+      :already_defined(first) => "was already defined on line {first}"
     }
 
     "line {@line}: {@label} {problem}"

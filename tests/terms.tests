@@ -181,3 +181,31 @@ test "a line is only a header in a page break, which may come after it or end th
 
   expect cited_lines("1. Rent / Page 2 / Ref: 7 / 2. Term") == "1 | 2"
 }
+
+test "a term that its clause has already defined gets a warning" {
+  lines: List<Text> = [
+    "1. Definitions",
+    "\"Rent\" means the monthly sum.",
+    "\"rent\" includes a licence fee.",
+    "“Rent” means the yearly sum.",
+    "Rent: the weekly sum.",
+    "2. Review",
+    "\"Rent\" means the reviewed sum.",
+  ]
+
+  expect cited(lines) == `1 | 1, "Rent" | 1, "rent" | 1, “Rent”! | 1, Rent! | 2 | 2, "Rent"`
+  expect warned(lines) == [
+    "line 4: “Rent” was already defined on line 2",
+    "line 5: Rent was already defined on line 2",
+  ]
+}
+
+test "whatever its spaces and apostrophes, and whatever lists came between" {
+  expect cited_lines("Bo's Tax means: / 1. A: / (a) B. / “Bo’s\u{a0} Tax” means x.").ends_with("!")
+}
+
+test "a subclause may define it again, and a line that stayed text didn't define it" {
+  expect cited_lines("Tax means x. / 1. A / Tax means x. / 1.1 B / Tax means x.")
+    == "Tax | 1 | 1, Tax | 1.1 | 1.1, Tax"
+  expect cited([full_line, "Tax means x.", "Tax means y."]) == "-! | Tax"
+}
