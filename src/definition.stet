@@ -15,7 +15,14 @@ fn Outline.follow_definitions_clause(edit self, marker: Marker, depth: Size) {
 
 // A term ends any open definition, and becomes its sibling.
 fn Outline.as_term(self, marker: Marker) -> Placement {
-  first_item(@levels.size, marker.readings[0], 0)
+  depth = if @is_past_opening(marker) { @depth_under_headings() } else { @levels.size }
+  first_item(depth, marker.readings[0], 0)
+}
+
+// Whether a line such as "BACKGROUND" has just ended the parties or the recitals, and so any
+// definition among them.
+fn Outline.is_past_opening(self, marker: Marker) -> Bool {
+  @is_divided_from(marker) and decimal_levels(@levels) is none and not @is_among_definitions()
 }
 
 // The lists around a definition carry on after it as if it weren't there.
@@ -83,7 +90,7 @@ fn Outline.dotted_places(self, marker: Marker, around: Placement) -> List<Placem
   }
 
   // A second 1.1.1 is repeated, and doesn't begin the subclauses of 1.1.
-  is_taken = @announces(marker) or @definition.any(is_dotted)
+  is_taken = @keeps_new_list(marker) or @definition.any(is_dotted)
   place = inside.below(@levels.size)
   if is_taken and @opens_subclauses(around) { [place] } else { [place, around] }
 }
@@ -95,7 +102,7 @@ fn Outline.dotted_inside(self, marker: Marker, around: Placement) -> Placement? 
     return Outline { levels: @definition }.as_decimal(reading)
   }
 
-  if not @announces(marker) { return none }
+  if not @keeps_new_list(marker) { return none }
 
   // Under clause 3.2, the list may start at 1.1 or at 3.2.1, or carry on.
   is_due = (@opens_subclauses(around) and around.flaw is none) or @carries_on(reading)
@@ -124,7 +131,8 @@ fn leaves_list(first: Reading, reading: Reading) -> Bool {
 // Whether a list that the marker starts is inside the open definition. With no colon, one such as
 // 1. is more likely to be the first of the clauses.
 fn Outline.keeps_new_list(self, marker: Marker) -> Bool {
-  marker.readings[0].style.form is :brackets | :closing_bracket or @announces(marker)
+  is_item = marker.readings[0].style.form is :brackets | :closing_bracket
+  (is_item or @announces(marker)) and not @is_past_opening(marker)
 }
 
 // Whether it carries on a list that a heading closed, as the 3. of "Part A, 1., 2., Part B, 3."

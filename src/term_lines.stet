@@ -9,12 +9,18 @@ fn Cues.follow_term(edit self, defined: Term, line: Str, kind: Kind) -> Marker {
     elsewhere: @role_of(defined.sign, line, is_among_definitions: false),
   }
 
-  found = Marker { text: defined.text, readings: [marker.term_reading], term: roles }
+  found = Marker {
+    text: defined.text,
+    readings: [marker.term_reading],
+    term: roles,
+    follows_divider: @follows_divider,
+  }
 
   // To the lines after it, this is a line with no label.
   var no_labels = List<Found>()
   @follow_line(line, kind, edit no_labels, line)
   @above.sign = defined.sign
+  if roles.elsewhere is :definition { @follows_divider = false }
   found
 }
 

@@ -156,3 +156,16 @@ test "a later definition's subclause still shows that exhibits were only listed"
   expect cited_lines("1. A / 2. B / Plans means: / Exhibit A / Tax means: / 2.1 A.")
     == "1 | 2 | 2, Plans! | 2, Tax | 2, Tax, 2.1"
 }
+
+test "a divider ends a definition among the parties, and the parties before a definition" {
+  expect cited_lines("(1) Ann / Act means x. / BACKGROUND / (A) A lease.") == "(1) | (1), Act | (A)"
+  expect cited_lines("Act means x. / IT IS AGREED: / 1. Rent") == "Act | 1"
+  expect cited_lines("Act means x. / A. A lease. / AGREED TERMS / Act means: / (a) A. / 1. Rent")
+    == "Act | A | Act! | Act(a) | 1"
+}
+
+test "but it means nothing among the clauses, or where it's a term" {
+  expect cited_lines("1. Terms / Act means x. / Background / (a) A.") == "1 | 1, Act | 1, Act(a)"
+  expect cited_lines("Annex 1 Definitions / Agreement: / (a) A.")
+    == "Annex 1 | Annex 1, Agreement | Annex 1, Agreement(a)"
+}
