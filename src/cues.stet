@@ -170,6 +170,7 @@ fn Cues.follow_sentence(edit self, edit found: [Found], text: Str, inside: [Inli
   if not @above.stops_mid_sentence and @interrupted is none { return @sentence.end() }
   if @above.is_title_over(found[0].marker, text) { return @sentence.end() }
 
+  found[0].marker.repeats_item = @sentence.has_item(found[0].marker)
   found[0].marker.text_unless_open = @sentence.take_marker(found[0].marker, inside)
   if found[0].marker.text_unless_open.is_empty() { return }
 

@@ -43,6 +43,16 @@ fn Outline.place_in_definition(edit self, placement: Placement) {
 
 pub fn Outline.without_definition(self) -> Outline { Outline { ..self, definition: [] } }
 
+// Whether the marker goes on with a list inside a definition's sentence. It's then text, unless the
+// numbering needs it for a list around the definition.
+pub fn Outline.is_in_defining_sentence(self, marker: Marker) -> Bool {
+  marker.needs_open_list()
+    and marker.is_in_sentence
+    and not marker.repeats_item
+    and not @definition.is_empty()
+    and not opens_list_for(@definition, marker)
+}
+
 // Whether a colon announced a list for the marker to start. One in a definition doesn't announce a
 // list for the clause that the definition is in.
 pub fn Outline.announces(self, marker: Marker) -> Bool {

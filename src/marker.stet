@@ -90,6 +90,8 @@ pub data Marker {
   // sentence, unless an open list of clauses is at one of these.
   text_unless_open: List<Reading> = [],
   is_in_sentence: Bool = false,
+  // Whether that sentence has had an item with its number, so that it's unlikely to be the next.
+  repeats_item: Bool = false,
   // Whether its line has "definitions" or "defined terms".
   heads_definitions: Bool = false,
   // What it is in each kind of clause, if it's a term.

@@ -248,7 +248,8 @@ fn Search.settle_oldest(edit self, is_guess: Bool) -> Decision {
 
   var decision = decide_oldest(@candidates)
   marker = @waiting.remove(0)
-  decision.is_plain_text = @settled.is_plain_text(marker)
+  decision.is_plain_text =
+    @settled.is_plain_text(marker) or @settled.is_in_defining_sentence(marker)
   @settled.apply(marker, decision.placement)
 
   if decision.is_forced or is_guess {
@@ -384,7 +385,9 @@ fn moves(outline: Outline, marker: Marker, later: [Marker]) -> List<Move> {
   }
 
   var found = placements.map(placement => placing(placement, outline.announces(marker)))
-  if can_pass {
+  if outline.is_in_defining_sentence(marker) {
+    found.insert(0, Move { placement: none, is_flawed: false, cost: 0 })
+  } else if can_pass {
     found.push(Move { placement: none, is_flawed: marker.standing is :likely, cost: pass_cost })
   }
 

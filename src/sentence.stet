@@ -29,6 +29,10 @@ pub fn Sentence.new() -> Sentence { Sentence {} }
 
 pub fn Sentence.end(edit self) { @items.clear() }
 
+pub fn Sentence.has_item(self, found: Marker) -> Bool {
+  found.readings.any(reading => @items.has(reading))
+}
+
 // Takes a marker that starts a line in mid-sentence, and the items later on its line. Returns its
 // `text_unless_open`.
 pub fn Sentence.take_marker(edit self, found: Marker, later: [Inline]) -> List<Reading> {

@@ -16,6 +16,8 @@ fn Cues.follow_term(edit self, defined: Term, line: Str, kind: Kind) -> Marker {
     follows_divider: @follows_divider,
   }
 
+  if roles.elsewhere is :definition { @sentence.end() }
+
   // To the lines after it, this is a line with no label.
   var no_labels = List<Found>()
   @follow_line(line, kind, edit no_labels, line)

@@ -169,3 +169,17 @@ test "but it means nothing among the clauses, or where it's a term" {
   expect cited_lines("Annex 1 Definitions / Agreement: / (a) A.")
     == "Annex 1 | Annex 1, Agreement | Annex 1, Agreement(a)"
 }
+
+test "a list inside a definition's sentence stays text, even in the style of one around it" {
+  start = "(a) Terms / Loss means (a) harm{each(", or", "; or", ";")} / (b) cost."
+  expect cited_lines(start) == "(a) | (a), Loss"
+  expect cited_lines("{start} / (b) Tax") == "(a) | (a), Loss | (b)"
+  expect cited_lines("{start} / (c) Tax") == "(a) | (a), Loss | (b) | (c)"
+}
+
+test "the next clause isn't taken for an item that the sentence has had, or for another's" {
+  expect cited_lines("(a) Terms / Loss means (a) harm or (b) cost; and / (b) Tax")
+    == "(a) | (a), Loss | (b)"
+  expect cited_lines("(b) Terms / Loss means (a) harm or (b) cost; / Fee means x; and / (c) Tax")
+    == "(b)! | (b), Loss | (b), Fee | (c)"
+}
