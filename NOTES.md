@@ -165,6 +165,7 @@ Lists in a definition
 - Dotted numbers may also carry on from an earlier definition's in the same clause. With no colon
   they do so outside the definition.
 - A heading ends the definition, and so does a label that continues a list around it. Where a label
-  could belong inside or outside, later labels settle it.
+  could belong inside or outside, later labels settle it. If it's unbroken in one place, the other
+  only wins if the next 16 labels even the score.
 - Before the first numbered clause, a list after a line such as "BACKGROUND" isn't inside a
   definition, and a definition after one isn't under the last party or recital.

@@ -31,7 +31,13 @@ pub spec fn Decision.was_open(self) -> Bool {
 }
 
 // One way for an outline to take a marker. A move without a placement passes over it.
-data Move { placement: Placement?, is_flawed: Bool, cost: Int }
+data Move {
+  placement: Placement?,
+  is_flawed: Bool,
+  cost: Int,
+  // Whether it makes a break in or around a definition, with a label that has a place without one.
+  is_long_shot: Bool = false,
+}
 
 // One possible outline.
 type Candidate {
@@ -116,6 +122,10 @@ pub spec fn decide(start: Lists, markers: [Marker], decisions: [Decision], end: 
 // An outline with one flaw too many stays alive, since a later label may even the score. In "(g)
 // (i) (j)", the (i) that skips a letter is the better one in the end.
 const spare_flaws = 1
+
+// After a definition's 1., 2. and 3., clause 3. could be a repeat inside it, and all the later
+// clauses would fit there too. So such an outline only has this many labels to even the score.
+const long_shot_reach = 16
 
 // Continuing a list costs nothing. With these, it takes two doubtful markers to make a new one.
 const new_list_cost = 3
@@ -215,7 +225,7 @@ fn Search.search_next(edit self) {
   claim @lists() == (old self).lists() and @waiting == old @waiting
 
   at = @searched()
-  @candidates = survivors(successors(@candidates, @waiting[at], @waiting[at + 1..]))
+  @candidates = survivors(successors(@candidates, @waiting[at], @waiting[at + 1..]), @waiting)
   prove every child in @candidates {
     child.moves.size == at + 1 and child.extends(@settled, @waiting)
   } by {
@@ -385,6 +395,10 @@ fn moves(outline: Outline, marker: Marker, later: [Marker]) -> List<Move> {
   }
 
   var found = placements.map(placement => placing(placement, outline.announces(marker)))
+  if not outline.definition.is_empty() and found.any(move => not move.is_flawed) {
+    for edit move in found { move.is_long_shot = move.is_flawed }
+  }
+
   if outline.is_in_defining_sentence(marker) {
     found.insert(0, Move { placement: none, is_flawed: false, cost: 0 })
   } else if can_pass {
@@ -411,7 +425,7 @@ fn is_plausible(placement: Placement) -> Bool {
 
 // Candidates that have the same lists open fare alike from here on, so only the best of them is
 // kept.
-fn survivors(take candidates: List<Candidate>) -> List<Candidate> {
+fn survivors(take candidates: List<Candidate>, markers: [Marker]) -> List<Candidate> {
   // An outline is only ever dropped for one that has no more flaws, and if it leads, for one that
   // has the same lists open too.
   claim every candidate in old candidates {
@@ -426,6 +440,7 @@ fn survivors(take candidates: List<Candidate>) -> List<Candidate> {
   var kept = List<Candidate>()
   for candidate in take candidates {
     if candidate.flaws > fewest_flaws + spare_flaws { continue }
+    if candidate.flaws > fewest_flaws and candidate.has_missed(markers) { continue }
 
     match kept.find_where(other => other.outline == candidate.outline) {
       some(index) => if rank(candidate) < rank(kept[index]) { kept[index] = candidate }
@@ -434,4 +449,10 @@ fn survivors(take candidates: List<Candidate>) -> List<Candidate> {
   }
 
   kept
+}
+
+// Whether it took a long shot that has run out of labels. Its moves are for the first markers.
+fn Candidate.has_missed(self, markers: [Marker]) -> Bool {
+  at = @moves.find_where(move => move.is_long_shot) else return false
+  label_count(markers[at + 1..@moves.size]) >= long_shot_reach
 }

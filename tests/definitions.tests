@@ -183,3 +183,24 @@ test "the next clause isn't taken for an item that the sentence has had, or for 
   expect cited_lines("(b) Terms / Loss means (a) harm or (b) cost; / Fee means x; and / (c) Tax")
     == "(b)! | (b), Loss | (b), Fee | (c)"
 }
+
+test "the clauses after a definition's list aren't uncertain, however many there are" {
+  (start, label) = each(
+    ("1. A / 2. B / Tax means: / 1. A / 2. B / 3. C", "#."),
+    ("1.1 A / 1.2 B / Tax means: / 1. A / 2. B", "1.#"),
+    ("(1) A / (2) B / Tax means x.", "(#)"),
+  )
+
+  clauses = List.filled_by(60, at => label.replace("#", "{at + 3}"))
+  pieces = cited_lines("{start} / {clauses.join(" / ")}")
+  expect pieces.ends_with(" | " + clauses.map(clause => clause.trim_suffix(".")).join(" | "))
+  expect not pieces.contains("?") and not pieces.contains("!")
+}
+
+test "a break is put inside a definition if the 16 labels after it show that it belongs there" {
+  for (between, expected) in [(15, "(1), Tax(2)!"), (16, "(1), Tax(2)!"), (17, "(2)")] {
+    items = List.filled_by(between - 1, at => "({at + 3})")
+    pieces = cited_lines("(1) A / Tax means: / (1) / (2) / (2) / {items.join(" / ")} / (2) B")
+    expect pieces.split('|').get(4)?.trim() == expected
+  }
+}
