@@ -13,45 +13,66 @@ pub type Clauses {
   cues: Cues,
   search: Search,
   // The markers that the search hasn't settled yet.
-  sightings: Deque<Sighting> = Deque(),
+  waiting: Deque<Waiting> = Deque(),
   // The terms after those, on lines that may yet prove to be running headers.
   held: List<Located> = [],
   pub readonly drafts: Drafts = Drafts.new(),
 }
   claim @search.lists() == @drafts.latest().after()
-  claim @search.queue() == markers_of(@sightings.items())
-  claim are_after(@drafts.latest().end(), @sightings.items())
+  claim @search.queue() == markers_of(@waiting.items())
+  claim are_after(@drafts.latest().end(), @waiting.items())
+
+// A marker that's in the search, and the terms straight after it that don't have to be.
+data Waiting { first: Sighting, terms: List<Sighting> = [] }
+
+spec fn Waiting.end(self) -> Int {
+  if @terms.last() is some(last) { last.end() } else { @first.end() }
+}
+
+spec fn Waiting.is_in_order(self) -> Bool {
+  @first.is_genuine() and every at, term in @terms {
+    term.is_genuine() and (if at == 0 { @first.end() } else { @terms[at - 1].end() }) <= term.offset
+  }
+}
+
+spec fn Waiting.is_in(self, text: [u8]) -> Bool {
+  @first.is_in(text) and every term in @terms { term.is_in(text) }
+}
 
 // A marker, with its line's number and the offset of the piece that it would start.
 data Located { found: Found, line: Size, offset: Size }
 
 fn Located.sighting(self) -> Sighting {
-  Sighting { text: @found.marker.text, line: @line, offset: @offset, found: proof_only(@found) }
+  Sighting {
+    text: @found.marker.text,
+    term: @found.marker.term,
+    line: @line,
+    offset: @offset,
+    found: proof_only(@found),
+  }
 }
 
-spec fn markers_of(sightings: [Sighting]) -> [Marker] {
-  sightings.map(sighting => sighting.found.marker)
+spec fn markers_of(waiting: [Waiting]) -> [Marker] { waiting.map(each => each.first.found.marker) }
+
+// Returns where the markers end, or `start` if there are none.
+spec fn end_of(start: Int, waiting: [Waiting]) -> Int {
+  if waiting.last() is some(last) { last.end() } else { start }
 }
 
-// Returns where the sightings end, or `start` if there are none.
-spec fn end_of(start: Int, sightings: [Sighting]) -> Int {
-  if sightings.last() is some(last) { last.end() } else { start }
-}
-
-spec fn are_after(start: Int, sightings: [Sighting]) -> Bool {
-  every at, sighting in sightings {
-    sighting.is_genuine()
-      and (if at == 0 { start } else { sightings[at - 1].end() }) <= sighting.offset
+spec fn are_after(start: Int, waiting: [Waiting]) -> Bool {
+  every at, each in waiting {
+    each.is_in_order()
+      and (if at == 0 { start } else { waiting[at - 1].end() }) <= each.first.offset
   }
 }
 
 // Whether each marker so far is in the text, at the offset that it was given.
 pub spec fn Clauses.is_in(self, text: [u8]) -> Bool {
-  @drafts.is_in(text) and every sighting in @sightings.items() { sighting.is_in(text) }
+  @drafts.is_in(text) and every each in @waiting.items() { each.is_in(text) }
 }
 
 // Returns where the latest marker ends.
-pub spec fn Clauses.end(self) -> Int { end_of(@drafts.latest().end(), @sightings.items()) }
+pub spec fn Clauses.end(self) -> Int { end_of(@drafts.latest().end(), @waiting.items()) }
 
 pub spec fn Clauses.can_add(self, line: Line, text: [u8]) -> Bool {
   @is_in(text) and appears_at(text, line.text.bytes, line.offset) and @end() <= line.offset
@@ -98,9 +119,13 @@ fn Clauses.add_marker(edit self, take located: Located, text: ProofOnly<[u8]>) {
 
   claim @end() == sighting.end() and @is_in(text) and @drafts.extends(old @drafts)
 
-  @sightings.push_back(located.sighting())
+  if @search.has_term_like(located.found.marker) {
+    return @waiting[@waiting.size - 1].terms.push(located.sighting())
+  }
+
+  @waiting.push_back(Waiting { first: located.sighting() })
   decisions = @search.add(located.found.marker)
-  settle(edit @drafts, edit @sightings, decisions, proof_only(@search.lists()), text)
+  settle(edit @drafts, edit @waiting, decisions, proof_only(@search.lists()), text)
 }
 
 // Returns the pieces whose ends are settled, and the offset at which the last of them ends.
@@ -115,47 +140,48 @@ pub fn Clauses.finish(take self, last: Line, text: ProofOnly<[u8]>) -> Drafts {
   @add(last, text)
   @release(@cues.gap.has_headers(), text)
   decisions = @search.finish()
-  settle(edit @drafts, edit @sightings, decisions, proof_only(@search.lists()), text)
+  settle(edit @drafts, edit @waiting, decisions, proof_only(@search.lists()), text)
 
   // No marker is left undecided.
-  prove @sightings.is_empty()
+  prove @waiting.is_empty()
   @drafts.warn_of_unread(last.number)
   @drafts
 }
 
 fn settle(
   edit drafts: Drafts,
-  edit sightings: Deque<Sighting>,
+  edit waiting: Deque<Waiting>,
   decisions: [Decision],
   after: ProofOnly<Lists>,
   text: ProofOnly<[u8]>,
 ) {
-  spec all = old sightings.items()
+  spec all = old waiting.items()
 
-  proved require decisions.size <= sightings.size
-    and are_after(drafts.latest().end(), sightings.items())
+  proved require decisions.size <= waiting.size
+    and are_after(drafts.latest().end(), waiting.items())
   proved require search.decide(
     drafts.latest().after(),
-    markers_of(sightings.items()),
+    markers_of(waiting.items()),
     decisions,
     after,
   )
   proved require every at, decision in decisions {
-    decision.is_flagged_truly(sightings.items()[at].found.marker)
+    decision.is_flagged_truly(waiting.items()[at].first.found.marker)
   }
 
-  proved require drafts.is_in(text) and every sighting in sightings.items() { sighting.is_in(text) }
+  proved require drafts.is_in(text) and every each in waiting.items() { each.is_in(text) }
 
   claim drafts.is_in(text) and drafts.extends(old drafts)
-  claim sightings.items() == all[decisions.size..] and drafts.latest().after() == after
+  claim waiting.items() == all[decisions.size..] and drafts.latest().after() == after
   claim drafts.latest().end() == end_of((old drafts).latest().end(), all[..decisions.size])
 
   for at, decision in decisions {
-    invariant sightings.items() == all[at..] and drafts.is_in(text) and drafts.extends(old drafts)
+    invariant waiting.items() == all[at..] and drafts.is_in(text) and drafts.extends(old drafts)
     invariant drafts.latest().end() == end_of((old drafts).latest().end(), all[..at])
     invariant search.decide(drafts.latest().after(), markers_of(all)[at..], decisions[at..], after)
 
-    sighting = sightings.pop_front() else panic("the search makes one decision for each marker")
-    drafts.add(sighting, decision)
+    next = waiting.pop_front() else panic("the search makes one decision for each marker")
+    drafts.add(next.first, decision)
+    for term in next.terms { drafts.add_term(term, decision.is_among_definitions) }
   }
 }

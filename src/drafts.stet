@@ -3,16 +3,17 @@
 import ./cues { Found }
 import ./defined { Defined }
 import ./headings { Headings }
+import ./marker { Roles, term_reading }
 import ./origin { Choice, Origin }
 import ./outline { Flaw, Placement }
 import ./piece { Label, Piece, Problem, Warning }
-import ./search { Decision }
+import ./search { Decision, Grounds }
 
 // Where a marker was found.
-pub data Sighting { text: Text, line: Size, offset: Size, found: ProofOnly<Found> }
+pub data Sighting { text: Text, term: Roles?, line: Size, offset: Size, found: ProofOnly<Found> }
 
 pub spec fn Sighting.is_genuine(self) -> Bool {
-  @found.is_genuine() and @text == @found.marker.text
+  @found.is_genuine() and @text == @found.marker.text and @term == @found.marker.term
 }
 
 pub spec fn Sighting.end(self) -> Int { @offset + @found.indent.size + @text.size }
@@ -111,6 +112,32 @@ pub fn Drafts.add(edit self, sighting: Sighting, decision: Decision) {
   match decision.placement {
     some(placement) => @start_clause(sighting, placement, decision)
     none => @keep_as_text(sighting, decision)
+  }
+}
+
+// Adds a term that the search didn't need, because one like it came just before.
+pub fn Drafts.add_term(edit self, sighting: Sighting, is_among_definitions: Bool) {
+  roles = sighting.term else panic("only terms skip the search")
+  role = roles.role(is_among_definitions)
+  placement: Placement? = if role is :definition { @sibling_place() } else { none }
+  @add(sighting, Decision {
+    placement,
+    is_forced: false,
+    is_plain_text: role is :plain_text,
+    grounds: proof_only(Grounds { options: [placement], is_guess: false }),
+  })
+}
+
+// Returns the place of a definition that comes straight after another.
+fn Drafts.sibling_place(self) -> Placement {
+  require @path.last()?.label.numbering is some(:term)
+
+  Placement {
+    depth: @path.size - 1,
+    reading: term_reading,
+    flaw: none,
+    distance: 0,
+    starts_list: true,
   }
 }
 

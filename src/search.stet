@@ -15,6 +15,8 @@ pub data Decision {
   is_forced: Bool,
   // Whether it's plainly text, as it is in a list inside a sentence, and so needs no warning.
   is_plain_text: Bool = false,
+  // Whether the text after it is in a clause of definitions.
+  is_among_definitions: Bool = false,
   grounds: ProofOnly<Grounds>,
 }
 
@@ -167,6 +169,23 @@ pub fn Search.add(edit self, take marker: Marker) -> List<Decision> {
   @advance(is_at_end: false)
 }
 
+// Whether the marker is a term, and one like it is waiting with no label since. It can then change
+// no outline. Any number of terms may wait on one label, so searching them all would be quadratic.
+pub fn Search.has_term_like(self, marker: Marker) -> Bool {
+  claim if result { marker.is_term() and not @queue().is_empty() }
+
+  if not marker.is_term() { return false }
+
+  for earlier in reverse @waiting {
+    if not earlier.is_term() { break }
+    if earlier.term == marker.term and earlier.follows_divider == marker.follows_divider {
+      return true
+    }
+  }
+
+  false
+}
+
 // Decides the markers that are left. No limit forces these choices, since there's no more text.
 pub fn Search.finish(edit self) -> List<Decision> {
   claim @has_decided((old self).lists(), old @waiting, result) and @waiting.is_empty()
@@ -261,6 +280,7 @@ fn Search.settle_oldest(edit self, is_guess: Bool) -> Decision {
   decision.is_plain_text =
     @settled.is_plain_text(marker) or @settled.is_in_defining_sentence(marker)
   @settled.apply(marker, decision.placement)
+  decision.is_among_definitions = @settled.is_among_definitions()
 
   if decision.is_forced or is_guess {
     // It isn't enough to drop the outlines that disagree, because one of those may have displaced

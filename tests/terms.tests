@@ -209,3 +209,18 @@ test "a subclause may define it again, and a line that stayed text didn't define
     == "Tax | 1 | 1, Tax | 1.1 | 1.1, Tax"
   expect cited([full_line, "Tax means x.", "Tax means y."]) == "-! | Tax"
 }
+
+test "terms that wait for a later label are read just as those that don't" (picks: List<u8>) {
+  lines: List<Text> = [
+    "Tax means x.",
+    "Fee: x.",
+    "“Rent” is x.",
+    "Ref: 7/Page 2/End.",
+    "AGREEMENT",
+    full_line,
+  ]
+  run = picks.map(pick => lines[Int(pick) % lines.size]).join("/")
+  title = each("Rent", "Definitions")
+  expect cited_lines("(h) A / (i) {title} / {run} / / (j) B", 1).replace("?", "")
+    == cited_lines("(h) A / (i) {title} / {run} / / (j) B", 0).replace("?", "")
+}

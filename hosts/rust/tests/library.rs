@@ -83,6 +83,30 @@ fn a_contract_of_ten_megabytes_streams_through() {
     assert_eq!(pieces.last().unwrap().citation().unwrap(), "950.10(k)(ii)");
 }
 
+// In all but the first, every definition waits for the last label to settle what its clause is.
+#[test]
+fn a_clause_of_100_000_definitions_takes_seconds() {
+    let pair = |n| format!("\"Term {n}\" means a thing.\n\"Fee {n}\" £5.\n");
+    let definitions: String = (0..50_000).map(pair).collect();
+    for (before, after, clause) in [
+        ("1. Definitions", "2. Rent", "1"),
+        ("(h) Rent\n(i) Definitions", "(j) Tax", "(i)"),
+        ("1.1 Definitions\nExhibit A", "1.2 Rent", "1.1"),
+    ] {
+        let text = format!("{before}\n{definitions}Term: a year.\n“Fee 0” £6.\n{after}\n");
+        let start = Instant::now();
+        let pieces = outline(text.split_inclusive('\n'), &Options::with_defaults());
+        assert!(start.elapsed() < Duration::from_secs(10));
+
+        assert!(joined(&pieces) == text && !pieces.iter().any(|piece| piece.is_uncertain));
+        let is_term = |piece: &&Piece| piece.path.last().unwrap().numbering == Numbering::Term;
+        let terms: Vec<&Piece> = pieces.iter().filter(is_term).collect();
+        assert_eq!(terms.len(), 100_002);
+        assert_eq!(terms[100_001].citation().unwrap(), format!("{clause}, “Fee 0”"));
+        assert_eq!(terms[100_001].warnings[0].problem, Problem::AlreadyDefined(terms[1].line));
+    }
+}
+
 // Every one of these markers is in doubt, so each is searched as far as the limits allow. It takes
 // about 10 seconds, and the bound leaves room for a slow machine.
 #[test]
