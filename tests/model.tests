@@ -2,13 +2,16 @@
 
 import ../outliner { Options, Outliner }
 import ../src/piece { Label, Piece, Warning }
-import ./numbering { Item, Lead, Line, State, Style, label_of, unbroken_ends, unbroken_paths }
+import ./numbering {
+  Item, Lead, Line, State, Style, label_of, term_label, unbroken_ends, unbroken_paths,
+}
 
 fn item_of(label: Label) -> Item {
   style: Style = Style.from_name(label.text.cut(' ').0.lower_ascii()) else match label.numbering {
     :digits => if label.numbers.size == 1 { :number } else { :dotted }
     :lower_letters => :letter
     :lower_roman => :roman
+    :term => :term
     else => :capital
   }
 
@@ -25,7 +28,12 @@ table ending(lead: Lead) -> Str {
 // Each label has a line of words above it. The model knows no limit on outlines.
 fn outline(lines: [Line], lookahead: Size) -> List<Piece> {
   var outliner = Outliner.new(Options { lookahead, max_outlines: 1_000_000 })
-  text = lines.map(line => "It is {ending(line.lead)}\n{line.label} Text.\n").join("")
+  var text = ""
+  for at, line in lines {
+    words: Text = if is_term(line) { "{at} means x." } else { " Text." }
+    text.add("It is {ending(line.lead)}\n{line.label}{words}\n")
+  }
+
   outliner.push(text) + outliner.finish()
 }
 
@@ -44,6 +52,19 @@ fn outcomes(lines: [Line], lookahead: Size) -> List<Outcome> {
       is_uncertain: piece.is_uncertain,
     }
   })
+}
+
+fn is_term(line: Line) -> Bool { line.label == term_label }
+
+// Returns the first line, and those up to the last label of its lookahead. Terms don't count.
+fn window_of(lines: [Line], lookahead: Size) -> [Line] {
+  var labels = 0
+  for at, line in lines {
+    labels += Int(not is_term(line))
+    if labels > lookahead { return lines[..=at] }
+  }
+
+  lines
 }
 
 fn names_exhibit(line: Line) -> Bool { line.label.cut(' ').0 is "Schedule" | "Exhibit" | "Annex" }
@@ -67,14 +88,15 @@ fn expect_agreement(given: [Line], lookahead: Size) {
     (after, is_unbroken) = checked_step(before, lines[at], outcome, starts_again(limited[..at + 1]))
 
     // If the numbering could stay unbroken through the lookahead, this choice lets it.
-    window = lines[at..].first_items(lookahead + 1)
+    window = if is_term(lines[at]) { lines[at..=at] } else { window_of(lines[at..], lookahead) }
     possible = unbroken_ends(before, window)
     still_possible = unbroken_ends(after, window[1..])
     if not possible.is_empty() { expect is_unbroken and not still_possible.is_empty() }
 
     // If the choice gave up an outline that a label beyond the lookahead could have needed, it's
     // marked, however many were marked before it.
-    if window.size > lookahead and not still_possible.has_all(possible) {
+    if window.count(line => not is_term(line)) > lookahead
+        and not still_possible.has_all(possible) {
       expect outcome.is_uncertain
     }
 
@@ -122,6 +144,7 @@ fn checked_step(before: State, line: Line, outcome: Outcome, is_restart: Bool) -
     // Only a marker that's in doubt stays in the text, and the reviewer is told.
     follows_semicolon = line.lead is :semicolon and not line.is_listed
     expect line.is_listed or line.lead is :mid_sentence or follows_semicolon
+    expect not is_term(line)
     expect outcome.warnings.map(warning => warning.problem) == [:read_as_text]
     return (before.after_passing(line), not follows_semicolon)
   }
@@ -130,6 +153,7 @@ fn checked_step(before: State, line: Line, outcome: Outcome, is_restart: Bool) -
   path = labels.map(item_of)
   is_unbroken = unbroken_paths(before, line.lead).has(path)
   expect labels[labels.size - 1].text == line.label
+    or (is_term(line) and path.last()?.style is some(:term))
   expect outcome.warnings.size == Int(is_restart or not is_unbroken)
   expect outcome.warnings.all(warning => warning.problem is not :read_as_text)
   (before.after(path), is_unbroken)
@@ -196,6 +220,18 @@ test "and every run of four with doubtful markers" {
   expect_runs_agree("Article_I", "~Article_II ~1. ~2. 1.1 ~2.1 2.1 ;2.", [1])
 }
 
+test "and every run of four in or around a definition" {
+  set_time_limit(120s)
+  expect_runs_agree("1. (a) Term", "Term (a) (b) (c) (i) :1. 1. 2.", [0, 2])
+  expect_runs_agree("Part_A 1. Part_B Term", "Term Part_C (a) :1. 2. :2. ~2.", [1])
+}
+
+test "and every run of four decimal labels there" {
+  set_time_limit(120s)
+  expect_runs_agree("1. 1.1 Term", "Term :1.1.1 1.1.1 :1.1.2 1.1.2 :1.1 1.2 2.", [1])
+  expect_runs_agree("1. Term", "Term :1. :1.1 1.1 :1.2 1.2 2.1", [1])
+}
+
 // The long runs reach (i) and (v) as letters. A stray is a reference in mid-sentence.
 type Step = go_on(u8) | run_of_three | run_of_seven | skip | repeat | lead(Lead) | stray(u8)
 type Steps = List<Step> where it.size <= 28
@@ -214,6 +250,10 @@ fn written(first: Item, styles: [Style], steps: [Step]) -> List<Line> {
     paths = unbroken_paths(state, lead).filter(next => styles.has(next[next.size - 1].style))
     var path = copy state.path
     if step is :go_on(choice) { path = copy paths[Int(choice) % paths.size] }
+    if step is :go_on(choice) and choice % 4 == 0 and styles.has(:term) {
+      path = copy paths[paths.size - 1]
+    }
+
     if step is :lead(next) { lead = next }
     if step is :stray(choice) and paths[Int(choice) % paths.size].last() is some(item) {
       if label_of(item) is some(label) { lines.push(Line { label, lead: :mid_sentence }) }
@@ -228,7 +268,10 @@ fn written(first: Item, styles: [Style], steps: [Step]) -> List<Line> {
     }
 
     for stride in strides {
-      path[path.size - 1] = path[path.size - 1].moved(stride)
+      if path[path.size - 1].style is not :term {
+        path[path.size - 1] = path[path.size - 1].moved(stride)
+      }
+
       state = state.after(path)
       if label_of(path[path.size - 1]) is some(label) { lines.push(Line { label, lead }) }
       lead = :full_stop
@@ -247,14 +290,21 @@ test "generated contracts agree with the model" (steps: Steps, lookahead: u8) {
 test "so do those with decimal numbers" (steps: Steps, lookahead: u8) {
   first = each(one, Item { style: :dotted, numbers: [1, 1] })
   expect_agreement(
-    written(first, Style.all.filter(style => style.rank is none), steps),
+    written(first, [:number, :letter, :roman, :capital, :dotted], steps),
     Int(lookahead) % 8,
   )
 }
 
 test "and those with headings" (steps: Steps, lookahead: u8) {
   first = each(one, Item { style: :part, numbers: [1] })
-  expect_agreement(written(first, Style.all, steps), Int(lookahead) % 8)
+  styles = Style.all.filter(style => style is not :term)
+  expect_agreement(written(first, styles, steps), Int(lookahead) % 8)
+}
+
+test "and those with definitions" (steps: Steps, lookahead: u8) {
+  has_headings = each(false, true)
+  styles = Style.all.filter(style => has_headings or style.rank is none)
+  expect_agreement(written(one, styles, [Step.go_on(0)] + steps), Int(lookahead) % 8)
 }
 
 test "each of several forced choices is marked" {
@@ -262,4 +312,8 @@ test "each of several forced choices is marked" {
   lines = lines_in("1. {section} 2. {section} 3. {section}")
   expect_agreement(lines, each(0, 1, 2))
   expect outline(lines, 2).count(piece => piece.is_uncertain) == 9
+}
+
+test "an exhibit that's listed in one outline needn't be in another" {
+  expect_agreement(lines_in("1. Schedule_1 2. ~Part_A Annex_2 3."), 2)
 }

@@ -8,6 +8,7 @@ pub table Style | rank: Int? {
   roman         | none
   capital       | none
   dotted        | none
+  term          | none
   schedule      | 0
   exhibit       | 0
   annex         | 1
@@ -25,13 +26,20 @@ pub data State {
   closed: List<Item> = [],
   // The label that has just been passed over as text, if it's a whole number.
   passed: Int? = none,
+  // The dotted labels at which an earlier definition in this clause ended.
+  earlier: List<Item> = [],
 }
+
+pub const term = Item { style: :term, numbers: [] }
+
+// Stands for any term.
+pub const term_label = "Term"
 
 // A line that starts with a label, and how the line above it ends.
 pub data Line {
   label: Text,
   lead: Lead = :full_stop,
-  // A line in a list of exhibits is text in every outline.
+  // A line in a list of exhibits is text in every outline that lets it be.
   is_listed: Bool = false,
 }
 
@@ -48,8 +56,9 @@ const romans: List<Text> = ["i", "ii", "iii", "iv", "v", "vi", "vii", "viii", "i
 
 // Returns none past the end of the labels that the model knows.
 pub fn label_of(item: Item) -> Text? {
-  at = item.numbers[0] - 1
+  at = (item.numbers.first() else 0) - 1
   match item.style {
+    :term => term_label
     :number => "{at + 1}."
     :dotted => item.numbers.map(number => "{number}").join(".")
     :letter => "({try letters.get(at)})"
@@ -66,31 +75,130 @@ pub fn label_of(item: Item) -> Text? {
 
 // Returns the state after a clause with this path.
 pub fn State.after(self, path: [Item]) -> State {
+  if path.last() == term {
+    own = dotted_list(split(@path).1)
+    return State { ..self, path, earlier: if own.is_empty() { @earlier } else { own } }
+  }
+
+  if path.has(term) { return State { ..self, path, passed: none } }
   if not is_heading(path[path.size - 1]) {
     return State { path, closed: @closed.filter(item => item.style is :annex) }
   }
 
-  ended = @path[path.size - 1..].filter(item => is_decimal(item) or is_heading(item))
-  earlier = @closed.filter(item => not (is_heading(item) and has_style(ended, item.style)))
-  State { path, closed: earlier + ended }
+  ended = split(@path).0[path.size - 1..].filter(item => is_decimal(item) or is_heading(item))
+  kept = @closed.filter(item => not (is_heading(item) and has_style(ended, item.style)))
+  State { path, closed: kept + ended }
 }
 
 pub fn State.after_passing(self, line: Line) -> State {
   State { ..self, passed: line.label.trim_suffix(".").to_int() }
 }
 
+// Returns the labels above the path's term, and the rest.
+fn split(path: [Item]) -> ([Item], [Item]) {
+  at = path.find(term) else path.size
+  (path[..at], path[at..])
+}
+
+// Returns a definition's dotted labels, unless they're under a whole number of its own.
+fn dotted_list(own: [Item]) -> List<Item> {
+  is_dotted = own.first_where(is_decimal)?.style == Style.dotted
+  if is_dotted { own.filter(item => item.style is :dotted) } else { [] }
+}
+
+// A definition may start anywhere. In one, a label may be inside it or around it.
+pub fn unbroken_paths(state: State, lead: Lead) -> List<List<Item>> {
+  (around, own) = split(state.path)
+  if own.is_empty() { return clause_paths(state, lead) + [around + [term]] }
+
+  outer = clause_paths(State { ..state, path: around }, :full_stop)
+  var dotted_starts = outer.filter(path => starts_dotted(around, path))
+  carried =
+    staying_in(state.earlier, next_decimals(state.earlier)).map(path => copy path[path.size - 1])
+  if not own.any(is_decimal) {
+    dotted_starts += carried.filter_map(item => as_subclause(around, item))
+  }
+
+  // A list in brackets starts inside, and after a colon any other does too.
+  var inside = clause_paths(State { path: own }, lead)
+  inside.retain(path => path[0] == term and (lead is :colon or not starts_number(own, path)))
+  inside = staying_in(dotted_list(own), inside)
+  if lead is :colon and not own.any(is_decimal) {
+    firsts = [decimal([1, 1]), decimal([1, 1, 1])]
+      + dotted_starts.map(path => copy path[path.size - 1])
+      + carried
+    inside += firsts.map(first => own + [first])
+  }
+
+  var outside = outer.filter(path => {
+    not starts_dotted(around, path)
+      and (not starts_plain(around, path) or (lead is not :colon and starts_number(around, path)))
+  })
+
+  // Where the definition has a list that a dotted label would be in, it starts no other.
+  outside += dotted_starts.filter(path => {
+    first = own.first_where(is_decimal) else return lead is not :colon
+    not is_in_list(first, path[path.size - 1])
+      or (lead is not :colon and not has_style(own, :dotted))
+  })
+
+  inside.map(path => around + path) + outside + [around + [term]]
+}
+
+fn starts_plain(open: [Item], path: [Item]) -> Bool {
+  last = path[path.size - 1]
+  last.numbers == [1] and not is_heading(last) and open.get(path.size - 1) != last.moved(-1)
+}
+
+fn starts_number(open: [Item], path: [Item]) -> Bool {
+  starts_plain(open, path) and path[path.size - 1].style is :number
+}
+
+// Whether it ends in a dotted label that starts a list under all the open decimal labels.
+fn starts_dotted(open: [Item], path: [Item]) -> Bool {
+  last = path[path.size - 1]
+  last.style is :dotted
+    and last.numbers.last() == 1
+    and open.filter(is_decimal) == path[..path.size - 1].filter(is_decimal)
+}
+
+// Returns the path of a dotted label that's under all the open decimal labels, if it can be.
+fn as_subclause(open: [Item], item: Item) -> List<Item>? {
+  latest = open.find_last_where(is_decimal) else return open.filter(is_heading) + [item]
+  parent = open[latest].numbers
+  is_under = item.numbers.size > parent.size and item.numbers[..parent.size] == parent
+  if is_under { open[..=latest] + [item] } else { none }
+}
+
+// 1.1.3 is in the list that 1.1.1 began, and 1.2 isn't.
+fn is_in_list(first: Item, item: Item) -> Bool {
+  shared = first.numbers.size - 1
+  item.numbers.size > shared and item.numbers[..shared] == first.numbers[..shared]
+}
+
+// Drops the paths whose last label would take the place of a dotted list, if there is one.
+fn staying_in(list: [Item], paths: [List<Item>]) -> List<List<Item>> {
+  first = list.first() else return copy paths
+  paths.filter(path => {
+    path.first_where(is_decimal) is not some(top)
+      or is_in_list(first, top)
+      or not is_decimal(path[path.size - 1])
+  })
+}
+
 // Numbering is unbroken if each clause is the next of an open list, or the first of a new one, or
 // carries on a list of numbers or headings under the next heading.
-pub fn unbroken_paths(state: State, lead: Lead) -> List<List<Item>> {
+fn clause_paths(state: State, lead: Lead) -> List<List<Item>> {
   path = state.path
   var paths = List<List<Item>>()
   for depth, item in path {
-    if item.style is not :dotted { paths.push(path[..depth] + [item.moved(1)]) }
+    if item.style is not :dotted | :term { paths.push(path[..depth] + [item.moved(1)]) }
   }
 
   carried = state.closed.filter(item => item.style is :number or is_heading(item))
-  firsts =
-    Style.all.filter(style => style is not :dotted).map(style => Item { style, numbers: [1] })
+  firsts = Style.all
+    .filter(style => style is not :dotted | :term)
+    .map(style => Item { style, numbers: [1] })
   for item in firsts + carried.map(item => item.moved(1)) {
     if not has_style(path, item.style) { paths.push(parents_of(item, path) + [item]) }
   }
@@ -175,17 +283,21 @@ fn next_decimals(path: [Item]) -> List<List<Item>> {
 }
 
 // Returns every state that unbroken numbering could be in after these lines. A marker in
-// mid-sentence may be text.
+// mid-sentence may be text, but the line above is too short to make text of a term.
 pub fn unbroken_ends(state: State, lines: [Line]) -> Set<State> {
   var ends = Set.of([state])
-  for line in lines {
+  for at, line in lines {
+    follows_list = lines.get(at - 1) is some(above) and above.is_listed
     var nexts = Set<State>()
     for end in ends {
-      if line.is_listed or line.lead is :mid_sentence { nexts.add(end.after_passing(line)) }
+      is_doubtful = line.lead is :mid_sentence and line.label != term_label
+      if line.is_listed or is_doubtful { nexts.add(end.after_passing(line)) }
       if line.is_listed { continue }
 
       for path in unbroken_paths(end, line.lead) {
-        if label_of(path[path.size - 1]) == line.label { nexts.add(end.after(path)) }
+        last = path[path.size - 1]
+        if follows_list and not can_follow_list(end.path, last) { continue }
+        if label_of(last) == line.label { nexts.add(end.after(path)) }
       }
     }
 
@@ -193,4 +305,10 @@ pub fn unbroken_ends(state: State, lines: [Line]) -> Set<State> {
   }
 
   ends
+}
+
+// Exhibits are only listed in an outline where the next other label goes on with an open list.
+fn can_follow_list(open: [Item], item: Item) -> Bool {
+  if item.style is :term | :schedule | :exhibit | :annex { return true }
+  if is_decimal(item) { open.any(is_decimal) } else { has_style(open, item.style) }
 }
