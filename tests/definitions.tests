@@ -204,3 +204,32 @@ test "a break is put inside a definition if the 16 labels after it show that it 
     expect pieces.split('|').get(4)?.trim() == expected
   }
 }
+
+data Definition { opening: u8, style: u8, items: u8 }
+type Definitions = List<Definition> where it.size <= 12
+
+const styles: List<Text> = [
+  "(a) (b) (c)", "(i) (ii) (iii)", "(1) (2) (3)", "A. B. C.", "a) b) c)", "1. 2. 3.",
+]
+
+test "each item comes out under the term that it was written under" (definitions: Definitions) {
+  (before, after) = each(("1.1", "1.2"), ("Section 1", "Section 2"), ("(A)", "(B)"), ("I.", "II."))
+  var lines: List<Text> = ["{before} Definitions"], expected: List<Text> = [""]
+  for at, definition in definitions {
+    term: Text = ["“Term {at}”", "\"term {at}\"", "Term{at} of Art"][definition.opening % 3]
+    lines.push(term + if definition.opening % 2 == 0 { " means:" } else { ":" })
+    expected.push(term)
+    labels = styles[Int(definition.style) % styles.size].words().list()
+    for label in labels.first_items(definition.items % 4) {
+      lines.push("{label} a thing;")
+      expected.push(term)
+    }
+  }
+
+  pieces = outline(lines + ["{after} Rent"])
+  terms: List<Text> = pieces.map(
+    piece => copy (piece.path.first_where(label => label.numbering is :term)?.text else "")
+  )
+  expect terms == expected + [""]
+  expect pieces.all(piece => piece.warnings.is_empty())
+}

@@ -8,8 +8,8 @@ import ../src/outline { Outline }
 import ../src/search { Search, decide_all, decide_freely }
 
 // Returns each marker, with the offset of the piece that it would start.
-fn markers_in(text: Str) -> List<(Marker, Size)> {
-  var lines = Lines.new(), cues = Cues.new(finds_terms: true), markers = List<(Marker, Size)>()
+fn markers_in(text: Str, finds_terms: Bool) -> List<(Marker, Size)> {
+  var lines = Lines.new(), cues = Cues.new(finds_terms), markers = List<(Marker, Size)>()
   var gap_start = 0
   for line in lines.push(text) + [lines.finish()] {
     on_line = cues.read(line.text).0
@@ -32,7 +32,7 @@ pub fn expect_forced_choices_marked(text: Str, options: Options) {
   var outliner = Outliner.new(options)
   search = Search.new(options.lookahead, options.max_outlines)
   pieces = outliner.push(text) + outliner.finish()
-  found = markers_in(text)
+  found = markers_in(text, options.cites_definitions)
   markers = found.map(((marker, _)) => marker)
 
   var settled = Outline {}, free = decide_freely(settled, markers), free_from = 0
@@ -54,6 +54,7 @@ const doubts: List<Text> = [
   "1. Text./(g) Text./(h) Text./(i) Text./(A) Text./(ii) Text.",
   "2. The Tenant may sell or/(i) lease./(A) Text./(ii) Text.",
   "2.1 Papers/Exhibit A/Exhibit B/2.2 Text.",
+  "(a) Definitions/Tax means:/(a) Text./(b) Text./Fee: x./Rent: x./Ref: 7/2",
   "3 Term/It is a year, or/(a) more./3.1 Text.",
 ]
 

@@ -1,8 +1,9 @@
 // Checks the rules that hold for any text at all.
 
 import random
+import unicode
 import ../outliner { Options, Outliner }
-import ../src/piece { Piece }
+import ../src/piece { Piece, Problem }
 import ./forced { expect_forced_choices_marked }
 
 const fragments: List<Text> = split(
@@ -55,11 +56,39 @@ fn expect_faithful(text: Str, options: Options) {
     expect parents.is_empty() or pieces[at - 1].path.first_items(parents.size) == parents
   }
 
+  expect_repeats_warned(pieces)
   expect_forced_choices_marked(text, options)
   if not pieces.any(piece => piece.is_uncertain) {
-    expect pieces
-      == outline(text, Options { lookahead: text.size, max_outlines: 100_000 }, text.size + 1)
+    expect pieces == outline(
+      text,
+      Options { ..options, lookahead: text.size, max_outlines: 100_000 },
+      text.size + 1,
+    )
   }
+}
+
+// A definition is warned about exactly if its clause has had one of that term, in quotes or not.
+fn expect_repeats_warned(pieces: [Piece]) {
+  for at, piece in pieces {
+    var expected = List<Problem>()
+    if term_of(piece) is some(term) {
+      clause = pieces[..at].find_last_where(each => each.path.size < piece.path.size) else 0
+      first = pieces[clause..at].first_where(each => {
+        each.path.size == piece.path.size and term_of(each) == term
+      })
+
+      if first is some(earlier) { expected.push(:already_defined(earlier.line)) }
+    }
+
+    problems = piece.warnings.map(warning => warning.problem)
+    expect problems.filter(problem => problem is :already_defined(_)) == expected
+  }
+}
+
+fn term_of(piece: Piece) -> Text? {
+  label = try piece.path.last()
+  if label.numbering is not :term { return none }
+  unicode.words(label.text.replace("“", "").replace("”", "")).join(" ")
 }
 
 test "jumbled contracts come back exactly, with their own labels, however they're split" (
@@ -67,7 +96,12 @@ test "jumbled contracts come back exactly, with their own labels, however they'r
   lookahead: u8,
   max_outlines: u8,
 ) {
-  expect_faithful(text_of(picks), Options { lookahead: Int(lookahead) % 6, max_outlines })
+  cites_definitions = each(true, false)
+  expect_faithful(text_of(picks), Options {
+    lookahead: Int(lookahead) % 6,
+    max_outlines,
+    cites_definitions,
+  })
 }
 
 test "so does any other text" (text: Text) { expect_faithful(text, Options {}) }
