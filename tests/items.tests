@@ -1,5 +1,6 @@
 // Items of a list that look like references, or like entries in a table of contents.
 
+import ../outliner { Options }
 import ./helpers { cited, cited_lines, warned, wrapped }
 
 test "an item after \", or\" may begin like a reference" {
@@ -111,6 +112,23 @@ test "a fee that skips a letter or two is a label, with its warning" {
   fees = labels.words().map(label => "{label} Support ........ 500")
   expect cited(["1. The fees are:"] + fees) == expected
   expect warned(["(a) Cleaning", "(c) Support .... 5"]) == ["line 2: (c) skips a number after (a)"]
+}
+
+test "a skipped fee and a clause after a semicolon are read with definitions on or off" {
+  lines: List<Text> = [
+    "1. Fees",
+    "1.1 The monthly fees in pounds are:",
+    "(a) Cleaning ........ 900",
+    "(c) Support ........ 500",
+    "(d) Parking ........ 40",
+    "1.2 A reference to a person includes a company and any other body corporate;",
+    "1.3 Business Days are the days on which the banks are open.",
+    "2. Term",
+  ]
+
+  expect cited(lines, Options { cites_definitions: each(true, false) })
+    == "1 | 1.1 | 1.1(a) | 1.1(c)! | 1.1(d) | 1.2 | 1.3 | 2"
+  expect warned(lines) == ["line 4: (c) skips a number after (a)"]
 }
 
 test "other lines whose dots lead to a page are still entries, with no warning" {

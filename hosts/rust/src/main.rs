@@ -6,7 +6,7 @@ use std::process::ExitCode;
 
 use stet_outliner::{Options, Outliner, Piece};
 
-const USAGE: &str = "usage: outline [LOOKAHEAD] < contract.txt";
+const USAGE: &str = "usage: outline [--no-definitions] [LOOKAHEAD] < contract.txt";
 
 fn main() -> ExitCode {
     match run() {
@@ -20,7 +20,10 @@ fn main() -> ExitCode {
 
 fn run() -> Result<(), Box<dyn Error>> {
     let mut options = Options::with_defaults();
-    match std::env::args().skip(1).collect::<Vec<_>>().as_slice() {
+    let mut args: Vec<String> = std::env::args().skip(1).collect();
+    options.cites_definitions = !args.iter().any(|arg| arg == "--no-definitions");
+    args.retain(|arg| arg != "--no-definitions");
+    match args.as_slice() {
         [] => {}
         [lookahead] => options.lookahead = lookahead.parse().map_err(|_| USAGE)?,
         _ => return Err(USAGE.into()),

@@ -30,6 +30,21 @@ fn prints_the_outline_with_its_warnings_and_doubts() {
 }
 
 #[test]
+fn prints_each_definition_unless_told_not_to() {
+    let text = b"1. Terms\nTax means:\n(a) rates.\nTax means VAT.\n";
+    let expected = [
+        "   1  1",
+        "   2    1, Tax",
+        "   3      1, Tax(a)",
+        "   4    1, Tax",
+        "        warning: line 4: Tax was already defined on line 2",
+    ];
+    let printed = String::from_utf8(run(&[], text).stdout).unwrap();
+    assert_eq!(printed.lines().collect::<Vec<_>>(), expected);
+    assert_eq!(run(&["--no-definitions"], text).stdout, b"   1  1\n   3    1(a)\n");
+}
+
+#[test]
 fn refuses_a_bad_lookahead_and_text_that_is_not_utf8() {
     assert_eq!(run(&["many"], b"").status.code(), Some(1));
     assert_eq!(run(&[], b"1. Rent \xff\n").status.code(), Some(1));
