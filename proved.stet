@@ -34,6 +34,12 @@ pub fn outline_chunks(chunks: [Text], options: Options) -> List<Piece> {
     keeps_its_numbers(origins[at], piece)
   }
 
+  // Rule 8: no path has two terms. With the claim about parents above, an item's term is that of
+  // the latest definition before it.
+  claim every at, piece in result { has_one_term_at_most(piece) } by {
+    keeps_one_term(origins[at], piece)
+  }
+
   // Rule 4: a piece is uncertain exactly if its label, a parent's or a marker in its text was
   // settled while a live outline disagreed, or on a guess about a list of exhibits.
   claim every at, piece in result { origins[at].has_mark_in(piece) }
@@ -91,9 +97,12 @@ spec fn has_own_numbers(piece: Piece) -> Bool {
   every label in piece.path { has_own_number(label) }
 }
 
-// Whether the parser gives a marker with the label's spelling this numbering and these numbers.
+// Whether the parser gives a marker with the label's spelling this numbering and these numbers. A
+// term has none.
 spec fn has_own_number(label: Label) -> Bool {
   opaque
+
+  if label.numbering is :term { return label.numbers.is_empty() }
 
   any text: Str {
     marker.parse(text) is some(parsed)
@@ -102,6 +111,21 @@ spec fn has_own_number(label: Label) -> Bool {
         reading.style.numbering == label.numbering and unbroken.numbers_of(reading) == label.numbers
       }
   }
+}
+
+spec fn has_one_term_at_most(piece: Piece) -> Bool {
+  opaque
+
+  every depth, label in piece.path {
+    label.numbering is not :term
+      or every outer in piece.path[..depth] { outer.numbering is not :term }
+  }
+}
+
+proof fn keeps_one_term(source: Origin, piece: Piece) {
+  require source.is_sound() and source.is_origin_of(piece)
+
+  claim has_one_term_at_most(piece)
 }
 
 proof fn keeps_its_labels(origins: [Origin], pieces: [Piece], at: Int) {

@@ -21,6 +21,7 @@ pub type Clauses {
   claim @search.lists() == @drafts.latest().after()
   claim @search.queue() == markers_of(@waiting.items())
   claim are_after(@drafts.latest().end(), @waiting.items())
+  claim are_located_after(@waiting_end(), @held)
 
 // A marker that's in the search, and the terms straight after it that don't have to be.
 data Waiting { first: Sighting, terms: List<Sighting> = [] }
@@ -52,6 +53,18 @@ fn Located.sighting(self) -> Sighting {
   }
 }
 
+spec fn Located.end(self) -> Int { @offset + @found.indent.size + @found.marker.text.size }
+
+spec fn Located.is_in(self, text: [u8]) -> Bool {
+  appears_at(text, @found.indent + @found.marker.text.bytes, @offset)
+}
+
+spec fn are_located_after(start: Int, held: [Located]) -> Bool {
+  every at, each in held {
+    each.found.is_genuine() and (if at == 0 { start } else { held[at - 1].end() }) <= each.offset
+  }
+}
+
 spec fn markers_of(waiting: [Waiting]) -> [Marker] { waiting.map(each => each.first.found.marker) }
 
 // Returns where the markers end, or `start` if there are none.
@@ -68,11 +81,17 @@ spec fn are_after(start: Int, waiting: [Waiting]) -> Bool {
 
 // Whether each marker so far is in the text, at the offset that it was given.
 pub spec fn Clauses.is_in(self, text: [u8]) -> Bool {
-  @drafts.is_in(text) and every each in @waiting.items() { each.is_in(text) }
+  @drafts.is_in(text)
+    and (every each in @waiting.items() { each.is_in(text) })
+    and every each in @held { each.is_in(text) }
 }
 
 // Returns where the latest marker ends.
-pub spec fn Clauses.end(self) -> Int { end_of(@drafts.latest().end(), @waiting.items()) }
+pub spec fn Clauses.end(self) -> Int {
+  if @held.last() is some(last) { last.end() } else { @waiting_end() }
+}
+
+spec fn Clauses.waiting_end(self) -> Int { end_of(@drafts.latest().end(), @waiting.items()) }
 
 pub spec fn Clauses.can_add(self, line: Line, text: [u8]) -> Bool {
   @is_in(text) and appears_at(text, line.text.bytes, line.offset) and @end() <= line.offset
@@ -97,27 +116,37 @@ pub fn Clauses.add(edit self, line: Line, text: ProofOnly<[u8]>) {
   if unread is some(label) { @drafts.add_unread(label, line.number) }
   for at, found in markers {
     invariant @end() <= line.offset + if at == 0 { 0 } else { markers[at - 1].end() }
+    invariant @is_in(text) and @drafts.extends(old @drafts) and (may_be_header or @held.is_empty())
 
     located = Located { found, line: line.number, offset: line.offset + found.column }
     if may_be_header { @held.push(located) } else { @add_marker(located, text) }
   }
 }
 
+// Hands the held terms to the search, now that the lines around them have shown what they are.
 fn Clauses.release(edit self, were_headers: Bool, text: ProofOnly<[u8]>) {
-  while not @held.is_empty() {
-    var located = @held.remove(0)
+  proved require @is_in(text)
+
+  claim @held.is_empty() and @end() == (old self).end()
+  claim @is_in(text) and @drafts.extends(old @drafts)
+
+  held = replace(edit @held, [])
+  for at, each in held {
+    invariant @held.is_empty() and @is_in(text) and @drafts.extends(old @drafts)
+    invariant @end() == if at == 0 { (old self).waiting_end() } else { held[at - 1].end() }
+
+    var located = copy each
     if were_headers { located.found.marker.take_for_header() }
     @add_marker(located, text)
   }
 }
 
 fn Clauses.add_marker(edit self, take located: Located, text: ProofOnly<[u8]>) {
-  spec sighting = (old located).sighting()
+  proved require located.found.is_genuine() and located.is_in(text)
+  proved require @held.is_empty() and @is_in(text) and @end() <= located.offset
 
-  proved require sighting.is_genuine() and sighting.is_in(text)
-  proved require @is_in(text) and @end() <= sighting.offset
-
-  claim @end() == sighting.end() and @is_in(text) and @drafts.extends(old @drafts)
+  claim @held.is_empty() and @end() == (old located).end()
+  claim @is_in(text) and @drafts.extends(old @drafts)
 
   if @search.has_term_like(located.found.marker) {
     return @waiting[@waiting.size - 1].terms.push(located.sighting())
@@ -182,6 +211,23 @@ fn settle(
 
     next = waiting.pop_front() else panic("the search makes one decision for each marker")
     drafts.add(next.first, decision)
-    for term in next.terms { drafts.add_term(term, decision.is_among_definitions) }
+    add_terms(edit drafts, next, decision.is_among_definitions, text)
+  }
+}
+
+fn add_terms(edit drafts: Drafts, run: Waiting, is_among_definitions: Bool, text: ProofOnly<[u8]>) {
+  proved require run.is_in_order() and drafts.latest().end() == run.first.end()
+  proved require run.is_in(text) and drafts.is_in(text)
+
+  claim drafts.is_in(text) and drafts.extends(old drafts) and drafts.latest().end() == run.end()
+  claim drafts.latest().after() == (old drafts).latest().after()
+
+  for at, term in run.terms {
+    invariant drafts.is_in(text) and drafts.extends(old drafts)
+    invariant drafts.latest().end()
+      == if at == 0 { run.first.end() } else { run.terms[at - 1].end() }
+    invariant drafts.latest().after() == (old drafts).latest().after()
+
+    drafts.add_term(term, is_among_definitions, text)
   }
 }

@@ -188,6 +188,7 @@ spec fn Found.is_same_label(self, other: Found) -> Bool {
     and @indent == other.indent
     and @marker.text == other.marker.text
     and @marker.readings == other.marker.readings
+    and @marker.term == other.marker.term
 }
 
 // `text` is what follows the line's markers.

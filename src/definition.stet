@@ -47,6 +47,7 @@ pub fn Outline.without_definition(self) -> Outline { Outline { ..self, definitio
 // numbering needs it for a list around the definition.
 pub fn Outline.is_in_defining_sentence(self, marker: Marker) -> Bool {
   marker.needs_open_list()
+    and not marker.is_term()
     and marker.is_in_sentence
     and not marker.repeats_item
     and not @definition.is_empty()
@@ -66,6 +67,11 @@ fn Outline.places_in_definition(
   marker: Marker,
   take around: List<Placement>,
 ) -> List<Placement> {
+  proved require has_no_term(marker) and not @definition.is_empty()
+  proved require every placement in around { is_fair_level(@lists(), marker, placement) }
+
+  claim every placement in result { is_fair(@lists(), marker, placement) }
+
   if around is [only] and is_dotted(only.reading) { return @dotted_places(marker, only) }
 
   var inside = @places_inside(marker)
@@ -80,6 +86,10 @@ fn Outline.places_in_definition(
 
 // Returns the places that the marker would have if the definition were a contract of its own.
 fn Outline.places_inside(self, marker: Marker) -> List<Placement> {
+  claim every placement in result {
+    is_fair_level(@lists().own(), @lists().as_seen_inside(marker), placement)
+  }
+
   own = Outline { levels: @definition }
   var found = own.places_among_levels(Marker {
     ..marker,
@@ -94,6 +104,11 @@ fn Outline.places_inside(self, marker: Marker) -> List<Placement> {
 
 // `around` is the label's one place among the clauses.
 fn Outline.dotted_places(self, marker: Marker, around: Placement) -> List<Placement> {
+  proved require has_no_term(marker) and is_dotted(around.reading)
+  proved require is_fair_level(@lists(), marker, around)
+
+  claim every placement in result { is_fair(@lists(), marker, placement) }
+
   inside = @dotted_inside(marker, around) else {
     carries_on = @opens_subclauses(around) and @carries_on(around.reading)
     return [if carries_on { Placement { ..around, flaw: none, distance: 0 } } else { around }]
@@ -115,7 +130,8 @@ fn Outline.dotted_inside(self, marker: Marker, around: Placement) -> Placement? 
   if not @keeps_new_list(marker) { return none }
 
   // Under clause 3.2, the list may start at 1.1 or at 3.2.1, or carry on.
-  is_due = (@opens_subclauses(around) and around.flaw is none) or @carries_on(reading)
+  is_first_subclause = around.flaw is none and reading.number <= 1 and @opens_subclauses(around)
+  is_due = is_first_subclause or @carries_on(reading)
   first_item(@definition.size, reading, if is_due { 0 } else { reading.numbers().sum(past_first) })
 }
 
@@ -128,6 +144,10 @@ fn Outline.opens_subclauses(self, around: Placement) -> Bool {
 
 // Whether it's the next dotted label after an earlier definition's.
 fn Outline.carries_on(self, reading: Reading) -> Bool {
+  claim if result {
+    unbroken.follows_decimals(@carried, unbroken.numbers_of(reading))
+  }
+
   (start, end) = decimal_levels(@carried) else return false
   not leaves_list(@carried[start], reading)
     and step_from(@carried, start, end, reading.numbers()).0 is none
@@ -153,6 +173,9 @@ fn resumes_list(placement: Placement) -> Bool {
 
 // Returns the same place, under this many more levels.
 fn Placement.below(self, levels: Size) -> Placement {
+  // Only a heading could take the place of the term.
+  require @depth > 0
+
   Placement {
     ..self,
     depth: @depth + levels,

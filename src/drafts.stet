@@ -116,7 +116,18 @@ pub fn Drafts.add(edit self, sighting: Sighting, decision: Decision) {
 }
 
 // Adds a term that the search didn't need, because one like it came just before.
-pub fn Drafts.add_term(edit self, sighting: Sighting, is_among_definitions: Bool) {
+pub fn Drafts.add_term(
+  edit self,
+  sighting: Sighting,
+  is_among_definitions: Bool,
+  text: ProofOnly<[u8]>,
+) {
+  proved require sighting.is_genuine() and @latest().end() <= sighting.offset
+
+  claim @extends(old self) and @latest().end() == sighting.end()
+  claim @latest().after() == (old self).latest().after()
+  claim if (old self).is_in(text) and sighting.is_in(text) { @is_in(text) }
+
   roles = sighting.term else panic("only terms skip the search")
   role = roles.role(is_among_definitions)
   placement: Placement? = if role is :definition { @sibling_place() } else { none }

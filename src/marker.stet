@@ -114,6 +114,8 @@ pub fn Roles.role(self, is_among_definitions: Bool) -> Role {
 
 // Keeps a term in the text wherever it would have started a definition.
 pub fn Marker.take_for_header(edit self) {
+  claim @text == old @text and if (old self).is_parsed() { @is_parsed() }
+
   edit roles = @term else return
   if roles.among_definitions is :definition { roles.among_definitions = :doubtful_text }
   if roles.elsewhere is :definition { roles.elsewhere = :doubtful_text }
@@ -175,7 +177,7 @@ const digit_or_dot = ascii_set("0123456789.")
 // Returns the marker that the text begins with.
 pub fn parse(text: Str) -> Marker? {
   claim if result is some(marker) { text.starts_with(marker.text) }
-  claim if result is some(marker) { not marker.text.is_empty() }
+  claim if result is some(marker) { not marker.text.is_empty() and not marker.is_term() }
 
   parse_dotted(text) else parse_punctuated(text) else parse_heading(text) else parse_bare(text)
 }
@@ -399,5 +401,9 @@ pub spec fn Marker.is_parsed_from(self, text: Str) -> Bool {
 }
 
 pub spec fn Marker.is_parsed(self) -> Bool {
-  any text: Str { @is_parsed_from(text) }
+  if @is_term() {
+    @readings == [term_reading]
+  } else {
+    any text: Str { @is_parsed_from(text) }
+  }
 }

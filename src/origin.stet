@@ -70,9 +70,10 @@ pub spec fn Origin.follows(self, earlier: Origin) -> Bool {
 pub spec fn Origin.is_sound(self) -> Bool {
   opaque
 
-  open = @after().open
+  open = @after().path()
   0 <= @start() <= @end()
     and open.size == @path.size
+    and @after().has_no_stray_term()
     and (@path.last() is none or @path[@path.size - 1].end() <= @end())
     and (every depth, choice in @path {
       choice.found.is_genuine()
@@ -130,7 +131,12 @@ pub spec fn Choice.is_label(self, label: Label) -> Bool {
   @decision.placement is some(placement)
     and label.text == @found.marker.text
     and label.numbering == placement.reading.style.numbering
-    and label.numbers == unbroken.numbers_of(placement.reading)
+    and label.numbers
+      == if unbroken.is_term(placement.reading) {
+        []
+      } else {
+        unbroken.numbers_of(placement.reading)
+      }
 }
 
 // Rule 4: it's uncertain exactly if one of its choices was made while it was still open.
@@ -143,7 +149,8 @@ spec fn any_was_open(choices: [Choice]) -> Bool {
 }
 
 // Rule 5: a break has a warning, and the next item of a plain list has none. A marker that was kept
-// as text has one too, unless it may be in a list inside a sentence.
+// as text has one too, unless it may be in a list inside a sentence, or is a term that needs a
+// clause of definitions.
 pub spec fn Origin.has_warnings_in(self, piece: Piece) -> Bool {
   has_break_warning = @path.last() is some(own) and any warning in piece.warnings {
     own.is_named_by(warning) and warning.problem is not :read_as_text
@@ -171,5 +178,5 @@ pub spec fn Origin.is_break(self) -> Bool {
 
 pub spec fn Origin.is_next_plain_item(self) -> Bool {
   @path.last()?.decision.placement is some(placement)
-    and @before.is_next_plain_item(placement.depth, placement.reading)
+    and @before.goes_on_plainly(placement.depth, placement.reading)
 }

@@ -2,7 +2,7 @@
 
 part decimal, definition
 
-import ./marker { Division, Marker, Reading, Role, Roles, letter_x, whole_number }
+import ./marker { Division, Marker, Reading, Role, Roles, letter_x, term_reading, whole_number }
 import ./numeral { alphabet_size }
 import ./unbroken { Lists }
 
@@ -44,7 +44,9 @@ pub data Placement {
   starts_list: Bool,
 }
 
-pub spec fn Outline.lists(self) -> Lists { Lists { open: @levels, paused: @paused } }
+pub spec fn Outline.lists(self) -> Lists {
+  Lists { open: @levels, paused: @paused, definition: @definition, carried: @carried }
+}
 
 // What has to be true of any place that's considered for a marker.
 pub spec fn is_fair(lists: Lists, marker: Marker, placement: Placement) -> Bool {
@@ -55,14 +57,31 @@ pub spec fn is_fair(lists: Lists, marker: Marker, placement: Placement) -> Bool 
 
   // It keeps its own number, and has a flaw if that breaks the numbering.
   marker.readings.has(reading)
-    and depth <= lists.open.size
+    and depth <= lists.path().size
     and (placement.flaw is not none or placement.distance <= 0)
     and (placement.flaw is not none or lists.is_unbroken_by(marker, depth, reading))
+    and (placement.flaw is none or not lists.goes_on_plainly(depth, reading))
+    // Rule 8: a term is never inside a definition.
+    and (not unbroken.is_term(reading) or (reading == term_reading and depth <= lists.open.size))
+}
+
+// The same, for a label that's placed among the open lists and not in a definition.
+spec fn is_fair_level(lists: Lists, marker: Marker, placement: Placement) -> Bool {
+  opaque
+
+  depth = placement.depth
+  reading = placement.reading
+  marker.readings.has(reading)
+    and depth <= lists.open.size
+    and (placement.flaw is not none or placement.distance <= 0)
+    and (placement.flaw is not none or lists.fits(marker, depth, reading))
     and (placement.flaw is none or not lists.is_next_plain_item(depth, reading))
 }
 
 // Returns the places where a marker could go. If nothing else decides, the earlier one is better.
 pub fn Outline.placements(self, marker: Marker) -> List<Placement> {
+  require if marker.is_term() { marker.readings == [term_reading] } else { has_no_term(marker) }
+
   // No place gives the label a number that it doesn't have.
   claim every placement in result { marker.readings.has(placement.reading) }
   claim every placement in result { is_fair(@lists(), marker, placement) }
@@ -79,10 +98,14 @@ pub fn Outline.placements(self, marker: Marker) -> List<Placement> {
   }
 }
 
+fn has_no_term(marker: Marker) -> Bool { marker.readings.all(reading => not reading.is_term()) }
+
 fn Outline.places_among_levels(self, marker: Marker) -> List<Placement> {
+  claim every placement in result { is_fair_level(@lists(), marker, placement) }
+
   var found = List<Placement>()
   for reading in marker.readings {
-    invariant every placement in found { is_fair(@lists(), marker, placement) }
+    invariant every placement in found { is_fair_level(@lists(), marker, placement) }
 
     if @as_decimal(reading) is some(placement) { found.push(placement) }
     if is_dotted(reading) { continue }
@@ -129,7 +152,7 @@ fn Outline.place(edit self, placement: Placement) {
   require placement.depth <= @levels.size + @definition.size
 
   // The label keeps its own number, even where another was due.
-  claim @levels == (old @levels)[..placement.depth] + [placement.reading]
+  claim @lists().path() == (old @lists()).path()[..placement.depth] + [placement.reading]
   claim @lists() == (old @lists()).after(placement.depth, placement.reading)
 
   if placement.depth > @levels.size { return @place_in_definition(placement) }
@@ -261,7 +284,7 @@ fn Outline.opening_list(self) -> Size? {
 // Even without a divider, "1." after parties (1) and (2) or recitals (A) and (B) seldom belongs to
 // them.
 fn Outline.as_first_term(self, marker: Marker) -> Placement? {
-  claim if result is some(placement) { is_fair(@lists(), marker, placement) }
+  claim if result is some(placement) { is_fair_level(@lists(), marker, placement) }
 
   reading = marker.readings[0]
   if @is_divided_from(marker) or reading.style != whole_number or reading.number > 1 { return none }

@@ -85,11 +85,18 @@ pub spec fn leads(start: Lists, markers: [Marker], places: [Placement?], end: Li
 pub spec fn is_fair_choice(lists: Lists, marker: Marker, place: Placement?) -> Bool {
   if place is some(placement) { return is_fair(lists, marker, placement) }
   marker.standing is not :clear
+    or marker.is_term()
     or may_be_plain_text(marker)
     or any reading in marker.readings { reading.is_exhibit() }
 }
 
-pub spec fn may_be_plain_text(marker: Marker) -> Bool { not marker.text_unless_open.is_empty() }
+pub spec fn may_be_plain_text(marker: Marker) -> Bool {
+  if marker.term is some(roles) {
+    roles.among_definitions is :plain_text or roles.elsewhere is :plain_text
+  } else {
+    not marker.text_unless_open.is_empty()
+  }
+}
 
 pub spec fn lists_after(lists: Lists, place: Placement?) -> Lists {
   if place is some(placement) { lists.after(placement.depth, placement.reading) } else { lists }

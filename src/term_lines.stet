@@ -4,6 +4,8 @@ part of cues
 
 // Takes a trimmed line that starts with a term, and returns the term's marker.
 fn Cues.follow_term(edit self, defined: Term, line: Str, kind: Kind) -> Marker {
+  claim result.text == defined.text and result.is_parsed()
+
   roles = Roles {
     among_definitions: @role_of(defined.sign, line, is_among_definitions: true),
     elsewhere: @role_of(defined.sign, line, is_among_definitions: false),

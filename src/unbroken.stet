@@ -1,22 +1,49 @@
 // Says what unbroken numbering is, for the claims. None of this is built, and it calls none of the
 // code that it judges.
 
-import ./marker { Marker, Reading, whole_number }
+import ./marker { Marker, Reading, term_reading, whole_number }
 
 // What the labels so far leave for the next one to follow.
 pub spec data Lists {
-  // The latest label of each open list, outermost first.
+  // The latest label of each open list, outermost first, apart from those in a definition.
   open: [Reading],
   // The labels that the latest run of headings has closed, and whose lists may carry on. Annexes
   // may carry on at any later point.
   paused: [Reading],
+  // The open definition's term, and then the latest label of each of its own lists.
+  definition: [Reading],
+  // The dotted labels at which an earlier definition in the same clause ended.
+  carried: [Reading],
 }
 
-pub spec fn no_lists() -> Lists { Lists { open: [], paused: [] } }
+pub spec fn no_lists() -> Lists { Lists { open: [], paused: [], definition: [], carried: [] } }
+
+pub spec fn Lists.path(self) -> [Reading] { @open + @definition }
+
+// Whether the only term in the path is the one that begins the definition.
+pub spec fn Lists.has_no_stray_term(self) -> Bool {
+  (every level in @open { not is_term(level) }) and every at, level in @definition {
+    if at == 0 { level == term_reading } else { not is_term(level) }
+  }
+}
+
+// Returns the definition's lists, which start afresh.
+pub spec fn Lists.own(self) -> Lists { Lists { ..no_lists(), open: @definition } }
 
 pub spec fn Lists.after(self, depth: Int, reading: Reading) -> Lists {
-  kept = depth.clamp(0, @open.size)
+  if depth > @open.size {
+    own = @definition[..min(depth - @open.size, @definition.size)]
+    return Lists { ..self, definition: own + [reading] }
+  }
+
+  kept = max(depth, 0)
+  if is_term(reading) {
+    carried = dotted_list(@definition) else @carried
+    return Lists { ..self, open: @open[..kept], definition: [reading], carried }
+  }
+
   Lists {
+    ..no_lists(),
     open: @open[..kept] + [reading],
     paused: if is_heading(reading) {
       with_closed(@paused, @open[kept..])
@@ -24,6 +51,13 @@ pub spec fn Lists.after(self, depth: Int, reading: Reading) -> Lists {
       @paused.filter(is_annex)
     },
   }
+}
+
+// Returns a definition's dotted labels, unless they're under a whole number of its own.
+pub spec fn dotted_list(levels: [Reading]) -> [Reading]? {
+  first = try levels.find_where(is_decimal)
+  last = try levels.find_last_where(is_dotted)
+  if is_dotted(levels[first]) and first <= last { levels[first..last + 1] } else { none }
 }
 
 // Numbers are all kept, and of the headings the latest of each style.
@@ -39,6 +73,36 @@ pub spec fn with_closed(paused: [Reading], closed: [Reading]) -> [Reading] {
 
 // Whether a marker that's read in this way, at this depth, neither skips nor repeats a number.
 pub spec fn Lists.is_unbroken_by(self, marker: Marker, depth: Int, reading: Reading) -> Bool {
+  opaque
+
+  if is_term(reading) { return true }
+
+  carries_on = is_dotted(reading) and follows_decimals(@carried, numbers_of(reading))
+  if depth <= @open.size { return @fits(marker, depth, reading) or carries_on }
+
+  // A definition's first dotted label may also be one that could start a list outside it.
+  could_start = is_dotted(reading)
+    and reading.number <= 1
+    and any outside in 0..=@open.size { @fits(marker, outside, reading) }
+  @own().fits(@as_seen_inside(marker), depth - @open.size, reading)
+    or (not @definition.any(is_decimal) and (carries_on or could_start))
+}
+
+// A colon on a definition's own line announces its list.
+pub spec fn Lists.as_seen_inside(self, marker: Marker) -> Marker {
+  is_announced = marker.is_announced or (marker.follows_colon and @definition.size == 1)
+  Marker { ..marker, is_announced, follows_divider: false }
+}
+
+// As (b) does after (a), in a definition or outside one.
+pub spec fn Lists.goes_on_plainly(self, depth: Int, reading: Reading) -> Bool {
+  if is_term(reading) { return false }
+  if depth <= @open.size { return @is_next_plain_item(depth, reading) }
+  @own().is_next_plain_item(depth - @open.size, reading)
+}
+
+// Whether the label is unbroken among the open lists, leaving aside any definition.
+pub spec fn Lists.fits(self, marker: Marker, depth: Int, reading: Reading) -> Bool {
   opaque
 
   if is_dotted(reading) {
@@ -133,6 +197,7 @@ pub spec fn are_first(numbers: [Int]) -> Bool {
 }
 
 pub spec fn numbers_of(reading: Reading) -> [Int] { reading.prefix + [reading.number] }
+pub spec fn is_term(reading: Reading) -> Bool { reading.style.numbering is :term }
 pub spec fn is_heading(reading: Reading) -> Bool { reading.style.form is :heading(_) }
 pub spec fn is_dotted(reading: Reading) -> Bool { reading.style.form is :dotted }
 
