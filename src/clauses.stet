@@ -132,7 +132,6 @@ fn Clauses.release(edit self, were_headers: Bool, text: ProofOnly<[u8]>) {
 
   held = replace(edit @held, [])
   for at, each in held {
-    invariant @held.is_empty() and @is_in(text) and @drafts.extends(old @drafts)
     invariant @end() == if at == 0 { (old self).waiting_end() } else { held[at - 1].end() }
 
     var located = copy each
@@ -223,10 +222,8 @@ fn add_terms(edit drafts: Drafts, run: Waiting, is_among_definitions: Bool, text
   claim drafts.latest().after() == (old drafts).latest().after()
 
   for at, term in run.terms {
-    invariant drafts.is_in(text) and drafts.extends(old drafts)
     invariant drafts.latest().end()
       == if at == 0 { run.first.end() } else { run.terms[at - 1].end() }
-    invariant drafts.latest().after() == (old drafts).latest().after()
 
     drafts.add_term(term, is_among_definitions, text)
   }
