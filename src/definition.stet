@@ -16,7 +16,12 @@ fn Outline.follow_definitions_clause(edit self, marker: Marker, depth: Size) {
 // A term ends any open definition, and becomes its sibling.
 fn Outline.as_term(self, marker: Marker) -> Placement {
   depth = if @is_past_opening(marker) { @depth_under_headings() } else { @levels.size }
-  first_item(depth, marker.readings[0], 0)
+  term_place(depth)
+}
+
+// A term starts no list, so the search holds nothing against an outline for having one.
+pub fn term_place(depth: Size) -> Placement {
+  Placement { depth, reading: term_reading, flaw: none, distance: 0, starts_list: false }
 }
 
 // Whether a line such as "BACKGROUND" has just ended the parties or the recitals, and so any

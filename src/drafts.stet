@@ -3,7 +3,7 @@
 import ./cues { Found }
 import ./defined { Defined }
 import ./headings { Headings }
-import ./marker { Roles, term_reading }
+import ./marker { Roles }
 import ./origin { Choice, Origin }
 import ./outline { Flaw, Placement }
 import ./piece { Label, Piece, Problem, Warning }
@@ -143,13 +143,7 @@ pub fn Drafts.add_term(
 fn Drafts.sibling_place(self) -> Placement {
   require @path.last()?.label.numbering is some(:term)
 
-  Placement {
-    depth: @path.size - 1,
-    reading: term_reading,
-    flaw: none,
-    distance: 0,
-    starts_list: true,
-  }
+  outline.term_place(@path.size - 1)
 }
 
 pub fn Drafts.add_unread(edit self, label: Str, line: Size) {

@@ -45,6 +45,11 @@ test "later labels settle whether a line is in one" {
   expect cited_lines("{start} / (j) Fees") == "(h)! | (i) | (j)"
 }
 
+test "its terms don't count against a clause of definitions whose number is in doubt" {
+  expect cited_lines("1 Definitions / Rent: £5. / “Fee” is £1. / 2 Term")
+    == "1 | 1, Rent | 1, “Fee” | 2"
+}
+
 test "elsewhere, such a line changes nothing" {
   line = each("“Urgent” is for these:", "Attention:", "Ref: 7.")
   for text in [
