@@ -113,7 +113,7 @@ fn Above.item_standing(self, ending: Ending, found: Marker, rest: Str) -> Standi
 }
 
 // A number this large is more often a year than a label.
-const first_year = 1000
+pub const first_year = 1000
 
 // Returns none for a reference.
 table by_context(ending: Ending, has_sibling: Bool, continues_reference: Bool) -> Standing? {

@@ -59,6 +59,14 @@ pub fn Outline.is_in_defining_sentence(self, marker: Marker) -> Bool {
     and not opens_list_for(@definition, marker)
 }
 
+// Whether the definitions' items have really counted this far, so that the number isn't a year.
+// Otherwise every item after 1.1.999 would be in doubt, and be searched to the limits.
+pub fn Outline.has_counted_to(self, placement: Placement) -> Bool {
+  placement.reading.number >= first_year
+    and placement.depth > @levels.size
+    and placement.flaw is none
+}
+
 // Whether a colon announced a list for the marker to start. One in a definition doesn't announce a
 // list for the clause that the definition is in.
 pub fn Outline.announces(self, marker: Marker) -> Bool {

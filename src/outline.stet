@@ -2,6 +2,7 @@
 
 part decimal, definition
 
+import ./cues { first_year }
 import ./marker { Division, Marker, Reading, Role, Roles, letter_x, term_reading, whole_number }
 import ./numeral { alphabet_size }
 import ./unbroken { Lists }

@@ -412,7 +412,7 @@ fn moves(outline: Outline, marker: Marker, later: [Marker]) -> List<Move> {
   can_pass = match marker.standing {
     :clear => marker.is_term() and placements.is_empty()
     :likely => placements.all(placement => placement.starts_list and placement.flaw is not none)
-    :doubtful => true
+    :doubtful => not placements.any(placement => outline.has_counted_to(placement))
   }
 
   // A far-fetched place is only tried as a last resort. It would seldom win, and until it lost it

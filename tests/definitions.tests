@@ -233,3 +233,10 @@ test "each item comes out under the term that it was written under" (definitions
   expect terms == expected + [""]
   expect pieces.all(piece => piece.warnings.is_empty())
 }
+
+test "items that carry on past 1.1.999 aren't in doubt, but a date among them is" {
+  lines = List.filled_by(550, at => "T{at} means:\n1.1.{2 * at + 1} A.\n1.1.{2 * at + 2} B.")
+  pieces = cited(["1.1 Terms"] + lines + ["1.1.2027 is the date."])
+  expect pieces.ends_with("| 1.1, T549, 1.1.1100!") and pieces.count("!") == 1
+  expect not pieces.contains("?")
+}
