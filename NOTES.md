@@ -4,18 +4,19 @@
 - **Do whole numbers carry on from an earlier definition's?** Here only dotted ones such as 1.1.3
   do. So a definition whose list starts at 3. gets a warning, even if the one before ended at 2.
 - **Is "; and" or "; or" a semicolon, for quantities?** Here it isn't, since the ticket names those
-  endings for terms alone. So a real "1.3 Business Days are" after such a long line is lost silently.
+  endings for terms alone. So a real "1.3 Business Days are" after such a long line is lost
+  silently.
 - **Should a title on a line of its own make a clause of definitions?** Here it doesn't, since it
   isn't on the label's line. Under "ARTICLE I / DEFINITIONS", a term needs "means" or its like.
 
 ## Rules that must always hold
 1. Joining the pieces gives back my text exactly, running headers included, however I split it.
 2. No clause is renumbered. Each label and term in a path is spelled as it is in my text.
-3. Within the lookahead, an outline with unbroken numbering beats one with gaps, inside a
-   definition or around it.
+3. Within the lookahead, an outline with unbroken numbering beats one with gaps, inside a definition
+   or around it.
 4. A choice that the lookahead limit forced, also about a list of exhibits, is marked uncertain.
-5. I'm warned about each skipped or repeated number, also among one schedule's annexes, and
-   inside a definition or around it.
+5. I'm warned about each skipped or repeated number, also among one schedule's annexes, and inside a
+   definition or around it.
 6. A reference that happens to start a line doesn't become a clause.
 7. A page break in mid-sentence never turns a plain reference into a clause.
 8. A definition's items are cited under its own term, and never another's.
@@ -99,10 +100,10 @@ References
   be the only item of a list that starts late.
 
 Lists inside a sentence
-- A marker in mid-sentence is text, with no warning, if the item just before it stands as text inside
-  a line of the same sentence, or the item just after it stands later on its own line. The next item
-  of an open list of clauses is never text for this reason, unless that list is around a definition
-  whose sentence the item carries on. Then it's text unless later labels need it.
+- A marker in mid-sentence is text, with no warning, if the item just before it stands as text
+  inside a line of the same sentence, or the item just after it stands later on its own line. The
+  next item of an open list of clauses is never text for this reason, unless that list is around a
+  definition whose sentence the item carries on. Then it's text unless later labels need it.
 - A marker after a semicolon is in mid-sentence. So is one after an unpunctuated line that has 50
   bytes or more, or has an item inside it. One after a colon isn't, and begins afresh.
 - An item is written like (ii) or ii). A reference isn't one: "clause (ii)", "clauses (a) and (c)",
@@ -149,8 +150,8 @@ Terms, unless `cites_definitions` is off
   it's enough that the term is quoted or a colon comes next.
 - Such a line stays text, with a warning, if it passes for a running header, or is a reference such
   as "set out in / Exhibit A: Site". So it does after a line of 50 bytes or more that stops in
-  mid-sentence, break or no break, unless that line looks like a definition too, or ends in ";",
-  "; and" or "; or".
+  mid-sentence, break or no break, unless that line looks like a definition too, or ends in ";", ";
+  and" or "; or".
 - A term after a label changes nothing. Nor does one in a table of contents.
 - A definition belongs to the clause that it stands in, or is at the top if there's none. One that
   starts inside another, however deep, ends that and becomes its sibling.
@@ -163,7 +164,8 @@ Lists in a definition
 - A list that starts under a definition is inside it, and starts afresh in any style. But one such
   as 1., A. or 1.1.1 is inside only straight after a colon.
 - Dotted numbers may also carry on from an earlier definition's in the same clause. With no colon
-  they do so outside the definition.
+  they do so outside the definition. A 1.2 after a definition's 1.1.2 is always outside it.
+- A number of 1000 or more isn't doubtful if it's the next inside a definition.
 - A heading ends the definition, and so does a label that continues a list around it. Where a label
   could belong inside or outside, later labels settle it. If it's unbroken in one place, the other
   only wins if the next 16 labels even the score.
