@@ -316,4 +316,6 @@ test "each of several forced choices is marked" {
 
 test "an exhibit that's listed in one outline needn't be in another" {
   expect_agreement(lines_in("1. Schedule_1 2. ~Part_A Annex_2 3."), 2)
+  expect_agreement(lines_in("1. ~Schedule_1 ~Schedule_1 :(a)"), 2)
 }
+

@@ -287,7 +287,11 @@ fn next_decimals(path: [Item]) -> List<List<Item>> {
 pub fn unbroken_ends(state: State, lines: [Line]) -> Set<State> {
   var ends = Set.of([state])
   for at, line in lines {
-    follows_list = lines.get(at - 1) is some(above) and above.is_listed
+    // An exhibit in mid-sentence may be text in any outline, and a doubtful label needn't judge it.
+    follows_list = lines.get(at - 1) is some(above)
+      and above.is_listed
+      and above.lead is not :mid_sentence
+      and line.lead is not :mid_sentence
     var nexts = Set<State>()
     for end in ends {
       is_doubtful = line.lead is :mid_sentence and line.label != term_label
