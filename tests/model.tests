@@ -3,7 +3,8 @@
 import ../outliner { Options, Outliner }
 import ../src/piece { Label, Piece, Warning }
 import ./numbering {
-  Item, Lead, Line, State, Style, label_of, term_label, unbroken_ends, unbroken_paths,
+  Item, Lead, Line, State, Style, label_of, names_exhibit, term_label, unbroken_ends,
+  unbroken_paths,
 }
 
 fn item_of(label: Label) -> Item {
@@ -67,8 +68,6 @@ fn window_of(lines: [Line], lookahead: Size) -> [Line] {
   lines
 }
 
-fn names_exhibit(line: Line) -> Bool { line.label.cut(' ').0 is "Schedule" | "Exhibit" | "Annex" }
-
 fn expect_agreement(given: [Line], lookahead: Size) {
   limited = outcomes(given, lookahead)
   unlimited = outcomes(given, given.size)
@@ -89,8 +88,8 @@ fn expect_agreement(given: [Line], lookahead: Size) {
 
     // If the numbering could stay unbroken through the lookahead, this choice lets it.
     window = if is_term(lines[at]) { lines[at..=at] } else { window_of(lines[at..], lookahead) }
-    possible = unbroken_ends(before, window)
-    still_possible = unbroken_ends(after, window[1..])
+    possible = unbroken_ends(before, lines[at..], window.size)
+    still_possible = unbroken_ends(after, lines[at + 1..], window.size - 1)
     if not possible.is_empty() { expect is_unbroken and not still_possible.is_empty() }
 
     // If the choice gave up an outline that a label beyond the lookahead could have needed, it's
@@ -317,5 +316,7 @@ test "each of several forced choices is marked" {
 test "an exhibit that's listed in one outline needn't be in another" {
   expect_agreement(lines_in("1. Schedule_1 2. ~Part_A Annex_2 3."), 2)
   expect_agreement(lines_in("1. ~Schedule_1 ~Schedule_1 :(a)"), 2)
+  expect_agreement(lines_in("1. Exhibit_A 1.1 1. Schedule_1 ~2.1 Schedule_2 Schedule_3"), 3)
+  expect_agreement(lines_in("1. Schedule_1 ~Part_A Schedule_2 ~Schedule_3 2. 3. 4."), 4)
+  expect_agreement(lines_in("1. Part_A ~Part_C Schedule_1 Schedule_1 ~Part_D"), 3)
 }
-

@@ -282,26 +282,24 @@ fn next_decimals(path: [Item]) -> List<List<Item>> {
   paths
 }
 
-// Returns every state that unbroken numbering could be in after these lines. A marker in
-// mid-sentence may be text, but the line above is too short to make text of a term.
-pub fn unbroken_ends(state: State, lines: [Line]) -> Set<State> {
+// Returns every state that unbroken numbering could be in after the first `count` lines. A marker
+// in mid-sentence may be text, but the line above is too short to make text of a term.
+pub fn unbroken_ends(state: State, lines: [Line], count: Size) -> Set<State> {
   var ends = Set.of([state])
-  for at, line in lines {
-    // An exhibit in mid-sentence may be text in any outline, and a doubtful label needn't judge it.
-    follows_list = lines.get(at - 1) is some(above)
-      and above.is_listed
-      and above.lead is not :mid_sentence
-      and line.lead is not :mid_sentence
+  for at, line in lines[..count] {
+    later = lines[at + 1..]
+    is_doubtful = line.lead is :mid_sentence and line.label != term_label
     var nexts = Set<State>()
     for end in ends {
-      is_doubtful = line.lead is :mid_sentence and line.label != term_label
-      if line.is_listed or is_doubtful { nexts.add(end.after_passing(line)) }
+      if is_doubtful or (line.is_listed and can_be_listed(end, later)) {
+        nexts.add(end.after_passing(line))
+      }
+
       if line.is_listed { continue }
 
       for path in unbroken_paths(end, line.lead) {
-        last = path[path.size - 1]
-        if follows_list and not can_follow_list(end.path, last) { continue }
-        if label_of(last) == line.label { nexts.add(end.after(path)) }
+        is_label = label_of(path[path.size - 1]) == line.label
+        if is_label and not must_be_listed(end, path, later) { nexts.add(end.after(path)) }
       }
     }
 
@@ -312,7 +310,47 @@ pub fn unbroken_ends(state: State, lines: [Line]) -> Set<State> {
 }
 
 // Exhibits are only listed in an outline where the next other label goes on with an open list.
-fn can_follow_list(open: [Item], item: Item) -> Bool {
-  if item.style is :term | :schedule | :exhibit | :annex { return true }
-  if is_decimal(item) { open.any(is_decimal) } else { has_style(open, item.style) }
+fn can_be_listed(state: State, later: [Line]) -> Bool {
+  for line in later {
+    if names_exhibit(line) or line.label == term_label { continue }
+    if goes_on(state, line) or goes_on(State { ..state, path: copy split(state.path).0 }, line) {
+      return true
+    }
+
+    if line.lead is :full_stop | :colon { break }
+  }
+
+  false
+}
+
+fn goes_on(state: State, line: Line) -> Bool {
+  next_items(state, line).any(item => {
+    if is_decimal(item) { state.path.any(is_decimal) } else { has_style(state.path, item.style) }
+  })
+}
+
+// Whether the path ends in an exhibit that can't be a heading here, because a doubtful marker goes
+// on with an open list after it, and no label after that rules it out.
+fn must_be_listed(state: State, path: [Item], later: [Line]) -> Bool {
+  heading = path[path.size - 1]
+  doubtful = later.first() else return false
+  is_exhibit(heading)
+    and not has_style(state.path, heading.style)
+    and doubtful.lead is :mid_sentence
+    and not names_exhibit(doubtful)
+    and later.first_items(2)[1..].all(names_exhibit)
+    and goes_on(state, doubtful)
+    and next_items(State { path: [heading] }, doubtful).is_empty()
+}
+
+// Returns what the line's label could be without a break.
+fn next_items(state: State, line: Line) -> List<Item> {
+  items = unbroken_paths(state, line.lead).map(path => copy path[path.size - 1])
+  items.filter(item => label_of(item) == line.label)
+}
+
+fn is_exhibit(item: Item) -> Bool { item.style is :schedule | :exhibit | :annex }
+
+pub fn names_exhibit(line: Line) -> Bool {
+  line.label.cut(' ').0 is "Schedule" | "Exhibit" | "Annex"
 }
