@@ -319,4 +319,5 @@ test "an exhibit that's listed in one outline needn't be in another" {
   expect_agreement(lines_in("1. Exhibit_A 1.1 1. Schedule_1 ~2.1 Schedule_2 Schedule_3"), 3)
   expect_agreement(lines_in("1. Schedule_1 ~Part_A Schedule_2 ~Schedule_3 2. 3. 4."), 4)
   expect_agreement(lines_in("1. Part_A ~Part_C Schedule_1 Schedule_1 ~Part_D"), 3)
+  expect_agreement(lines_in("1. Term ~2. ~1.1 Exhibit_A 2."), 2)
 }

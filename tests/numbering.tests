@@ -287,11 +287,12 @@ fn next_decimals(path: [Item]) -> List<List<Item>> {
 pub fn unbroken_ends(state: State, lines: [Line], count: Size) -> Set<State> {
   var ends = Set.of([state])
   for at, line in lines[..count] {
-    later = lines[at + 1..]
+    later = lines[at + 1..count]
     is_doubtful = line.lead is :mid_sentence and line.label != term_label
     var nexts = Set<State>()
     for end in ends {
-      if is_doubtful or (line.is_listed and can_be_listed(end, later)) {
+      if is_doubtful
+          or (line.is_listed and can_be_listed(end, later, has_more: count < lines.size)) {
         nexts.add(end.after_passing(line))
       }
 
@@ -309,18 +310,19 @@ pub fn unbroken_ends(state: State, lines: [Line], count: Size) -> Set<State> {
   ends
 }
 
-// Exhibits are only listed in an outline where the next other label goes on with an open list.
-fn can_be_listed(state: State, later: [Line]) -> Bool {
+// Exhibits are only listed in an outline where the next other label goes on with an open list. That
+// may be beyond the lookahead.
+fn can_be_listed(state: State, later: [Line], has_more: Bool) -> Bool {
   for line in later {
     if names_exhibit(line) or line.label == term_label { continue }
     if goes_on(state, line) or goes_on(State { ..state, path: copy split(state.path).0 }, line) {
       return true
     }
 
-    if line.lead is :full_stop | :colon { break }
+    if line.lead is :full_stop | :colon { return false }
   }
 
-  false
+  has_more
 }
 
 fn goes_on(state: State, line: Line) -> Bool {
