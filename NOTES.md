@@ -1,13 +1,9 @@
 # Notes
 
 ## Open questions about the spec
-- **Do whole numbers carry on from an earlier definition's?** Here only dotted ones such as 1.1.3
-  do. So a definition whose list starts at 3. gets a warning, even if the one before ended at 2.
-- **Is "; and" or "; or" a semicolon, for quantities?** Here it isn't, since the ticket names those
-  endings for terms alone. So a real "1.3 Business Days are" after such a long line is lost
-  silently.
-- **Should a title on a line of its own make a clause of definitions?** Here it doesn't, since it
-  isn't on the label's line. Under "ARTICLE I / DEFINITIONS", a term needs "means" or its like.
+- **Does an inserted clause that breaks the numbering need a warning?** The ticket says that inserted
+  clauses need none, but rule 5 outranks it. So here a second 2A gets one, and so does a 2B with no
+  2A, a 2A with no 2, and a 2A after 3.
 
 ## Rules that must always hold
 1. Joining the pieces gives back my text exactly, running headers included, however I split it.
@@ -21,6 +17,7 @@
 7. A page break in mid-sentence never turns a plain reference into a clause.
 8. A definition's items are cited under its own term, and never another's.
 9. I'm warned whenever one clause has two definitions of a term.
+10. An inserted clause is spelled as in my text, and its subclauses are cited under it.
 
 ## Other rules
 Choices
@@ -41,8 +38,9 @@ Labels
 - The number of an exhibit, or its like, may be in straight or curly double quotes. The citation
   keeps them, and Exhibit “A” has the same number as Exhibit A.
 - A label may run straight into an opening quote, or a word of three letters or more that starts
-  with a capital. It's then read as it is with a space. "www.Acme" and "2.1AThe" aren't split.
-- Labels such as 2A., 2A.1, (ab) and Exhibit A-1 are text with a warning, unless they're plain
+  with a capital. It's then read as it is with a space. "www.Acme" isn't split, and "2.1AThe" is
+  2.1A.
+- Labels such as (2A), 2AA., (ab) and Exhibit A-1 are text with a warning, unless they're plain
   references or entries in a table of contents. They don't count towards the lookahead.
 - Labels behind a bullet or a border are text.
 - A table of contents is text, with no warnings. It runs from the first "Contents" title to a full
@@ -77,7 +75,7 @@ References
   number with no closing full stop is text if it's followed by days, business days, working days,
   weeks, months, years, per cent or percent, in any case. So, anywhere, is a phone number of the
   form (212) 555-0100. Neither gets a warning. For this rule, a line that ends in a semicolon
-  doesn't stop in mid-sentence.
+  doesn't stop in mid-sentence, but one that ends in "; and" or "; or" does.
 - A break is any run of blank lines, form feeds and lines that hold only a page number ("12",
   "- 12 -", "Page 12", "Page 12 of 40", in any case). One with a page number or a form feed may also
   hold up to three lines of running header or footer. Such a line is under 50 bytes, starts with a
@@ -140,6 +138,18 @@ Nesting
   parties or recitals. Without one, 1. still ends a (1) or (A) list, unless that list goes on later.
   "Agreement" or "Terms and Conditions" in mid-sentence is only such a line if it's in capitals.
 
+Inserted clauses
+- An inserted number has one capital straight after its digits: 2A., 2A, 2.1A, Section 2A, Schedule
+  2A. Any number of a dotted label may be one, as in 2A.1 and 2A.1B. 2A.0 and 2.0A mean 2A.
+- It's the sibling of the clause that it's named after, and is cited with its letter. Its numbers
+  are those of its digits.
+- 2A is due after 2 and its subclauses, and 2B after 2A, wherever 3 would be. Those get no warning.
+  No list starts at an inserted number without one.
+- It stands outside the count: 3 follows 2 whichever inserted siblings come between them.
+- For its subclauses it's a number of its own. 2A.1 is to 2A. or Section 2A as 3.1 is to 3. or
+  Section 3, and 2.2 goes back from 2A.
+- The words around it are read as they are around any number, so a bare one is doubtful.
+
 Terms, unless `cites_definitions` is off
 - A term is up to 80 bytes in straight or curly double quotes, or up to six capitalized words, which
   of, and, in, to or for may join. This, That and It aren't terms.
@@ -147,7 +157,8 @@ Terms, unless `cites_definitions` is off
   "meaning" or "includes" comes later on the line, or if it's unquoted and "means" or "has the
   meaning" comes next. Those are whole words in lower case.
 - At any depth inside a clause whose label's line has "definitions" or "defined terms", in any case,
-  it's enough that the term is quoted or a colon comes next.
+  it's enough that the term is quoted or a colon comes next. A title on a line of its own doesn't
+  count.
 - Such a line stays text, with a warning, if it passes for a running header, or is a reference such
   as "set out in / Exhibit A: Site". So it does after a line of 50 bytes or more that stops in
   mid-sentence, break or no break, unless that line looks like a definition too, or ends in ";", ";
@@ -164,7 +175,8 @@ Lists in a definition
 - A list that starts under a definition is inside it, and starts afresh in any style. But one such
   as 1., A. or 1.1.1 is inside only straight after a colon.
 - Dotted numbers may also carry on from an earlier definition's in the same clause. With no colon
-  they do so outside the definition. A 1.2 after a definition's 1.1.2 is always outside it.
+  they do so outside the definition. A 1.2 after a definition's 1.1.2 is always outside it. Whole
+  numbers don't carry on.
 - A number of 1000 or more isn't doubtful if it's the next inside a definition.
 - A heading ends the definition, and so does a label that continues a list around it. Where a label
   could belong inside or outside, later labels settle it. If it's unbroken in one place, the other
