@@ -59,7 +59,7 @@ pub spec fn are_found_in(line: [u8], found: [Found]) -> Bool {
 }
 
 // Takes the next line, and returns its markers, apart from one that's plainly a reference. With
-// them comes any label such as 2A., which can't be read and needs a warning. A term is a marker
+// them comes any label such as (2A), which can't be read and needs a warning. A term is a marker
 // too, on a line that has no other.
 pub fn Cues.read(edit self, line: Str) -> (List<Found>, Text?) {
   claim are_found_in(line.bytes, result.0)

@@ -14,7 +14,7 @@ fn Outline.as_decimal(self, reading: Reading) -> Placement? {
   }
 
   claim if result is some(placement) and placement.flaw is none {
-    unbroken.follows_decimals(@levels, unbroken.numbers_of(reading))
+    unbroken.follows_decimals(@levels, unbroken.figures_of(reading))
       or (is_dotted(reading) and @lists().is_first_decimal(placement.depth, reading))
   }
 
@@ -26,10 +26,10 @@ fn Outline.as_decimal(self, reading: Reading) -> Placement? {
 
   if not is_dotted(reading) and @levels[start].style == whole_number { return none }
 
-  numbers = reading.numbers()
-  (kind, distance) = step_from(@levels, start, end, numbers)
+  figures = reading.figures()
+  (kind, distance) = step_from(@levels, start, end, figures)
   Placement {
-    depth: start + @levels[start..end].count(level => is_parent(level.numbers(), numbers)),
+    depth: start + @levels[start..end].count(level => is_parent(level.figures(), figures)),
     reading,
     flaw: kind.map(found => Flaw { kind: found, previous: end - 1 }),
     distance,
@@ -46,36 +46,36 @@ fn Outline.as_first_decimal(self, reading: Reading) -> Placement {
     @lists().is_first_decimal(result.depth, reading) and result.distance <= 0
   }
 
-  numbers = reading.numbers()
+  figures = reading.figures()
   depth = @depth_under_headings()
-  if @passed_number == numbers[0] { return first_item(depth, reading, 1) }
-  if depth == 0 { return first_item(depth, reading, numbers.sum(past_first)) }
+  if @passed_number == figures[0] { return first_item(depth, reading, 1) }
+  if depth == 0 { return first_item(depth, reading, figures.sum(past_first)) }
 
   heading = @levels[depth - 1]
-  if @carries_on_under(heading, numbers) { return first_item(depth, reading, 0) }
+  if @carries_on_under(heading, figures) { return first_item(depth, reading, 0) }
 
-  counted = if numbers[0] == heading.number { numbers[1..] } else { numbers[..] }
+  counted = if figures[0] == heading.figure() { figures[1..] } else { figures[..] }
   first_item(depth, reading, counted.sum(past_first))
 }
 
 // 1.3 may follow 1.2 under Part B, but under Article II it's a mistake. A label that would have
 // been a break without the heading, as 3.1 is after 2. and 2.4, is still one.
-fn Outline.carries_on_under(self, heading: Reading, numbers: [Int]) -> Bool {
+fn Outline.carries_on_under(self, heading: Reading, figures: [Figure]) -> Bool {
   division = heading.division() else return false
   if division.numbers_its_clauses() or not @paused.any(is_dotted) { return false }
 
   (start, end) = decimal_levels(@paused) else return false
-  step_from(@paused, start, end, numbers).0 is none
+  step_from(@paused, start, end, figures).0 is none
 }
 
-// Compares the numbers with the decimal labels among the levels, which are from `start` to `end`.
-fn step_from(levels: [Reading], start: Size, end: Size, numbers: [Int]) -> (Break?, Int) {
+// Compares the figures with the decimal labels among the levels, which are from `start` to `end`.
+fn step_from(levels: [Reading], start: Size, end: Size, figures: [Figure]) -> (Break?, Int) {
   proved require decimal_levels(levels) == (start, end)
 
-  claim if result.0 is none { unbroken.follows_decimals(levels, numbers) and result.1 == 0 }
+  claim if result.0 is none { unbroken.follows_decimals(levels, figures) and result.1 == 0 }
 
-  open = levels[start..end].map(level => level.numbers())
-  decimal_step(open, numbers, leaves_article(levels, start, numbers))
+  open = levels[start..end].map(level => level.figures())
+  decimal_step(open, figures, leaves_article(levels, start, figures))
 }
 
 fn Outline.depth_under_headings(self) -> Size {
@@ -88,13 +88,13 @@ fn is_heading(level: Reading) -> Bool {
     or (level.style.form is :period and level.style.numbering is :upper_roman)
 }
 
-// Whether the decimal labels from `start` on have their article's number, and these numbers don't.
-fn leaves_article(levels: [Reading], start: Size, numbers: [Int]) -> Bool {
+// Whether the decimal labels from `start` on have their article's number, and these figures don't.
+fn leaves_article(levels: [Reading], start: Size, figures: [Figure]) -> Bool {
   heading = levels.get(start - 1) else return false
   heading.division() is some(division)
     and division.numbers_its_clauses()
-    and heading.number == levels[start].numbers()[0]
-    and heading.number != numbers[0]
+    and heading.figure() == levels[start].figures()[0]
+    and heading.figure() != figures[0]
 }
 
 // Returns the range of levels that have the open decimal labels. They're always next to each other.
@@ -105,33 +105,42 @@ fn decimal_levels(levels: [Reading]) -> (Size, Size)? {
 
 fn is_dotted(level: Reading) -> Bool { level.style.form is :dotted }
 
-fn is_parent(parent: [Int], numbers: [Int]) -> Bool {
-  parent.size < numbers.size and numbers[..parent.size] == parent
+fn is_parent(parent: [Figure], figures: [Figure]) -> Bool {
+  parent.size < figures.size and figures[..parent.size] == parent
 }
 
-// Returns how the numbers break from the open labels' numbers, if they do, and by how much. They're
-// unbroken if one of them goes up by one, and those after it start again.
-fn decimal_step(open: [List<Int>], numbers: [Int], is_outside_article: Bool) -> (Break?, Int) {
+// Returns how the figures break from the open labels' figures, if they do, and by how much. They're
+// unbroken if one of them is the next, and those after it start again.
+fn decimal_step(
+  open: [List<Figure>],
+  figures: [Figure],
+  is_outside_article: Bool,
+) -> (Break?, Int) {
   claim if result.0 is none {
-    result.1 == 0 and not is_outside_article and any at in 0..numbers.size {
-      unbroken.steps_at(open[open.size - 1], numbers, at)
-        and (at == numbers.size - 1 or every earlier in open { earlier.size != at + 1 })
+    result.1 == 0 and not is_outside_article and any at in 0..figures.size {
+      unbroken.steps_at(open[open.size - 1], figures, at)
+        and (at == figures.size - 1 or every earlier in open { earlier.size != at + 1 })
     }
   }
 
-  if open.any(earlier => earlier == numbers) { return (:repeated, 1) }
+  if open.any(earlier => earlier == figures) { return (:repeated, 1) }
 
   previous = open[open.size - 1]
   var at = 0
-  while at < numbers.size and previous.get(at) == numbers[at] { at += 1 }
-  if at == numbers.size { return (:went_back, 1) }
+  while at < figures.size and previous.get(at) == figures[at] { at += 1 }
+  if at == figures.size { return (:went_back, 1) }
 
-  jump = if at < previous.size { numbers[at] - (previous[at] + 1) } else { past_first(numbers[at]) }
-  distance = jump.abs() + numbers[at + 1..].sum(past_first)
+  jump = if at < previous.size {
+    past_due(previous[at], figures[at])
+  } else {
+    past_first(figures[at])
+  }
+
+  distance = jump.abs() + figures[at + 1..].sum(past_first)
   if jump < 0 { return (:went_back, distance) }
   if distance > 0 { return (:skipped, distance) }
 
   // 3.1 may follow 2.4 directly, unless there was a 2. or an Article II that needed a successor.
-  lacks_parent = at + 1 < numbers.size and open.any(earlier => earlier.size == at + 1)
+  lacks_parent = at + 1 < figures.size and open.any(earlier => earlier.size == at + 1)
   if lacks_parent or is_outside_article { (:skipped, 1) } else { (none, 0) }
 }

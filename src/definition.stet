@@ -143,9 +143,10 @@ fn Outline.dotted_inside(self, marker: Marker, around: Placement) -> Placement? 
   if not @keeps_new_list(marker) { return none }
 
   // Under clause 3.2, the list may start at 1.1 or at 3.2.1, or carry on.
-  is_first_subclause = around.flaw is none and reading.number <= 1 and @opens_subclauses(around)
+  is_first_subclause =
+    around.flaw is none and past_first(reading.figure()) == 0 and @opens_subclauses(around)
   is_due = is_first_subclause or @carries_on(reading)
-  first_item(@definition.size, reading, if is_due { 0 } else { reading.numbers().sum(past_first) })
+  first_item(@definition.size, reading, if is_due { 0 } else { reading.figures().sum(past_first) })
 }
 
 // Whether a dotted label that's placed among the clauses would be the first subclause of the
@@ -158,17 +159,17 @@ fn Outline.opens_subclauses(self, around: Placement) -> Bool {
 // Whether it's the next dotted label after an earlier definition's.
 fn Outline.carries_on(self, reading: Reading) -> Bool {
   claim if result {
-    unbroken.follows_decimals(@carried, unbroken.numbers_of(reading))
+    unbroken.follows_decimals(@carried, unbroken.figures_of(reading))
   }
 
   (start, end) = decimal_levels(@carried) else return false
   not leaves_list(@carried[start], reading)
-    and step_from(@carried, start, end, reading.numbers()).0 is none
+    and step_from(@carried, start, end, reading.figures()).0 is none
 }
 
 // After a definition's 1.1.2, a 1.2 is the next clause.
 fn leaves_list(first: Reading, reading: Reading) -> Bool {
-  not is_parent(first.prefix, reading.numbers())
+  not is_parent(first.prefix, reading.figures())
 }
 
 // Whether a list that the marker starts is inside the open definition. With no colon, one such as
@@ -181,7 +182,8 @@ fn Outline.keeps_new_list(self, marker: Marker) -> Bool {
 // Whether it carries on a list that a heading closed, as the 3. of "Part A, 1., 2., Part B, 3."
 // does.
 fn resumes_list(placement: Placement) -> Bool {
-  placement.flaw is none and placement.reading.number > 1 and not placement.reading.is_x()
+  reading = placement.reading
+  placement.flaw is none and past_first(reading.figure()) > 0 and not reading.is_x()
 }
 
 // Returns the same place, under this many more levels.

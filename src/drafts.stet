@@ -33,7 +33,7 @@ pub type Drafts {
   defined: Defined = Defined.new(),
   // The pieces that haven't been taken. The last one is still growing.
   pieces: List<Piece> = [preamble],
-  // Labels such as 2A., whose pieces aren't known yet. They take no part in the search.
+  // Labels such as (2A), whose pieces aren't known yet. They take no part in the search.
   unread: Deque<UnreadLabel> = Deque(),
   // One for each piece, including those that have been taken.
   origins: ProofOnly<[Origin]> = proof_only([origin.preamble()]),

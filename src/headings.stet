@@ -25,7 +25,8 @@ pub fn Headings.add(edit self, text: Str, reading: Reading, depth: Size) -> Prob
 
   @latest.truncate(depth + 1)
   @latest.grow_to(depth + 1, Map())
-  list = if is_named_after_clause(reading) { reading } else { Reading { ..reading, number: 0 } }
+  stands_alone = is_named_after_clause(reading) or reading.is_inserted()
+  list = if stands_alone { reading } else { Reading { ..reading, number: 0 } }
   earlier = try @latest[depth].put(list, Heading { text, number: reading.number })
   if reading.number > earlier.number { return none }
   if reading.number == earlier.number { :repeated } else { :went_back_from(earlier.text) }

@@ -36,15 +36,36 @@ pub fn Style.is_opening(self) -> Bool {
   @form is :brackets and @numbering is :digits | :upper_letters
 }
 
+// One of a label's numbers, with the letter that it has if it's inserted. 2B is 2 and 2.
+pub data Figure { number: Int, letter: u8 = 0 }
+
+pub Figure is Ordered
+
+pub fn Figure.is_inserted(self) -> Bool { @letter > 0 }
+
 // One way to understand a marker.
 pub data Reading {
   style: Style,
-  // The numbers before the last dot, such as 2 and 1 in "2.1.3".
-  prefix: List<Int> = [],
+  // The figures before the last dot, such as 2 and 1A in "2.1A.3".
+  prefix: List<Figure> = [],
   number: Int,
+  letter: u8 = 0,
 }
 
-pub fn Reading.numbers(self) -> List<Int> { @prefix + [@number] }
+fn Reading.of(style: Style, last: Figure, take prefix: List<Figure> = []) -> Reading {
+  Reading { style, prefix, number: last.number, letter: last.letter }
+}
+
+pub fn Reading.figure(self) -> Figure { Figure { number: @number, letter: @letter } }
+
+pub fn Reading.figures(self) -> List<Figure> { @prefix + [@figure()] }
+
+pub fn Reading.numbers(self) -> List<Int> { @prefix.map(figure => figure.number) + [@number] }
+
+// 2A and 2.1A are inserted. 2A.1 is an ordinary subclause of one.
+pub fn Reading.is_inserted(self) -> Bool { @figure().is_inserted() }
+
+pub fn Reading.is_one(self) -> Bool { @number == 1 and not @is_inserted() }
 
 pub fn Reading.moved(self, steps: Int) -> Reading { Reading { ..self, number: @number + steps } }
 
@@ -144,15 +165,15 @@ pub fn Marker.is_first_under(self, parent: Marker) -> Bool {
   if first.is_exhibit() { return false }
 
   match first.style.form {
-    :dotted => parent.readings.any(outer => outer.numbers() == first.prefix)
+    :dotted => parent.readings.any(outer => outer.figures() == first.prefix)
     :heading(inner) => parent.readings[0].division() is some(outer) and outer.rank < inner.rank
     :brackets | :closing_bracket | :period => parent.has_word()
     :term => false
   }
 }
 
-// Whether the marker is nothing but a whole number.
-pub fn Marker.is_bare(self) -> Bool { numeral.from_digits(@text) is not none }
+// Whether the marker is nothing but a whole number, as 2 and 2A are.
+pub fn Marker.is_bare(self) -> Bool { figure_of(@text) is not none }
 
 // Whether it's written as an amount could be, as 3 and 1.2 are, and 3. isn't.
 pub fn Marker.is_amount(self) -> Bool {
@@ -183,22 +204,44 @@ pub fn parse(text: Str) -> Marker? {
 }
 
 fn parse_dotted(text: Str) -> Marker? {
-  size = text.bytes.skip(0, digit_or_dot)
-  var prefix = List<Int>()
-  for part in text[..size].trim_suffix(".").split('.') {
-    prefix.push(try numeral.from_digits(part))
-  }
+  size = dotted_end(text, 0)
+  var prefix = List<Figure>()
+  for written in text[..size].trim_suffix(".").split('.') { prefix.push(try figure_of(written)) }
 
-  number = try prefix.pop()
+  last = try prefix.pop()
   if prefix.is_empty() { return none }
 
-  // Some contracts write "2.0" for "2.".
-  if prefix.size == 1 and number == 0 {
-    return marker_of(text, size, [Reading { style: whole_number, number: prefix[0] }])
+  // Some contracts write "2.0" for "2.", and so "2A.0" or "2.0A" for "2A.".
+  if prefix is [whole] and last.number == 0 and not (whole.is_inserted() and last.is_inserted()) {
+    figure = if last.is_inserted() { Figure { ..whole, letter: last.letter } } else { whole }
+    return marker_of(text, size, [Reading.of(whole_number, figure)])
   }
 
-  style = Style { form: :dotted, numbering: :digits }
-  marker_of(text, size, [Reading { style, prefix, number }])
+  marker_of(text, size, [Reading.of(Style { form: :dotted, numbering: :digits }, last, prefix)])
+}
+
+// Reads "2" or "2A".
+fn figure_of(written: Str) -> Figure? {
+  last = try written.bytes.last()
+  if last is not 'A'..='Z' { return Figure { number: try numeral.from_digits(written) } }
+  Figure { number: try numeral.from_digits(written[..written.size - 1]), letter: last - 'A' + 1 }
+}
+
+// A capital after the digits is the figure's own, unless it begins a word, as in "2RENT".
+fn figure_end(text: Str, start: Size) -> Size {
+  end = text.bytes.skip(start, digits)
+  has_letter = end > start
+    and text.get(end) is some('A'..='Z')
+    and letters_end(text, end) == end + 1
+    and not starts_title(text[..end], text[end..])
+  end + Int(has_letter)
+}
+
+// Returns where a run of figures and dots ends.
+fn dotted_end(text: Str, start: Size) -> Size {
+  var end = figure_end(text, start)
+  while text.get(end) is some('.') { end = figure_end(text, end + 1) }
+  end
 }
 
 fn parse_punctuated(text: Str) -> Marker? {
@@ -239,9 +282,8 @@ fn strip_shape(text: Str, shape: Str) -> Str? {
 
 // "2 Payment" has no punctuation at all.
 fn parse_bare(text: Str) -> Marker? {
-  size = text.bytes.skip(0, digits)
-  number = try numeral.from_digits(text[..size])
-  marker_of(text, size, [Reading { style: whole_number, number }])
+  size = figure_end(text, 0)
+  marker_of(text, size, [Reading.of(whole_number, try figure_of(text[..size]))])
 }
 
 fn parse_heading(text: Str) -> Marker? {
@@ -252,9 +294,13 @@ fn parse_heading(text: Str) -> Marker? {
     return marker_of(text, past_stop(text, text.size - rest.size), readings)
   }
 
-  digits_end = text.bytes.skip(start, digit_or_dot)
+  digits_end = dotted_end(text, start)
   if dotted_readings(text[start..digits_end], division) is some(readings) {
     return marker_of(text, past_stop(text, digits_end), readings)
+  }
+
+  if text.get(start) is some('0'..='9') {
+    return heading_of(text, start, figure_end(text, start), division)
   }
 
   // "Twenty-One" and "Twenty One" have two words.
@@ -285,7 +331,10 @@ fn dotted_readings(written: Str, division: Division) -> List<Reading>? {
 // A numeral may run into its title, as in "2RENT" and "IIRent". "IIRENT" could be a word.
 pub fn numeral_end(text: Str, start: Size) -> Size {
   if text.get(start) is some('0'..='9') { return text.bytes.skip(start, digits) }
+  letters_end(text, start)
+}
 
+fn letters_end(text: Str, start: Size) -> Size {
   end = text.bytes.skip(start, alphanumeric)
   for at in start + 1..end - 1 {
     starts_word = text[at] is 'A'..='Z' and text[at + 1] is 'a'..='z'
@@ -315,6 +364,10 @@ pub fn split_division(text: Str) -> (Division, Str)? {
 }
 
 fn readings_of(written: Str, form: Form) -> List<Reading> {
+  if form is :period | :heading(_) and figure_of(written) is some(figure) {
+    return [Reading.of(Style { form, numbering: :digits }, figure)]
+  }
+
   numeral.values(written).map(value => {
     Reading { style: Style { form, numbering: value.numbering }, number: value.number }
   })

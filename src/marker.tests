@@ -40,7 +40,7 @@ test "the space after a marker may have been lost" {
   expect described("(a)the Buyer") == "(a) is brackets 1"
   expect described("2.1Rent") == "2.1 is dotted 2.1"
   expect described("2.“Rent”") == "2. is period 2"
-  expect parse(each("(s)he shall", "2.1A Rent", "2.5m", "e.mail")) is none
+  expect parse(each("(s)he shall", "2.1AA Rent", "2.5m", "e.mail")) is none
 }
 
 const number_words =
@@ -151,12 +151,11 @@ test "a heading's letters end where a word in small letters begins" {
   expect parse("{label}Definitions") == parse("{label} Definitions")
 }
 
-test "but a word, an inserted number or a closing quote isn't split off" {
+test "but a word or a closing quote isn't split off" {
   line = each(
     "SCHEDULE CHANGES",
     "Article Index",
     "Article TwentyOne",
-    "2.1AThe rent",
     "2ND",
     "1.OF",
     "U.S.Loans",
@@ -183,5 +182,41 @@ test "quotes don't change the number of an exhibit, or of its like" {
 
 test "other quotes make no marker" {
   expect parse(each("Section “2”", "Exhibit “Plan”", "Exhibit “A", "Exhibit ‘A’", "Exhibit “”"))
+    is none
+}
+
+fn spelled_figure(figure: Figure) -> Text {
+  letter: Text = if figure.letter == 0 { "" } else { "{Char(u8('A') + figure.letter - 1)}" }
+  "{figure.number}{letter}"
+}
+
+test "an inserted number is read as its digits are, and keeps its letter" {
+  number = each("2A", "12Z", "2I", "2.1A", "2A.1", "2.1B.3", "2C.1D")
+  plain = number.bytes.filter(byte => not byte.is_letter()).utf8_lossy()
+  for shape in ["#", "#.", "Section #", "ARTICLE #.", "§#", "Part #:", "Schedule #", "Annex “#”"] {
+    label = shape.replace("#", number)
+    for words in ["", " Rent", "\tA rent", "—Rent", "The rent", "“Rent” is"] {
+      found = parse(label + words) else panic("it's a marker")
+      [reading] = found.readings else panic("digits have one reading")
+      expect found.text == label and reading.figures().map(spelled_figure).join(".") == number
+
+      ordinary = parse(shape.replace("#", plain)) else panic("it's a marker")
+      expect reading.style == ordinary.readings[0].style
+      expect reading.numbers() == ordinary.readings[0].numbers()
+    }
+  }
+}
+
+test "2A.0 and 2.0A mean 2A" {
+  expect parse(each("2A.0", "2.0A"))?.readings == parse("2A.")?.readings
+}
+
+test "the first letter of a title isn't an inserted one" {
+  label = each("2", "2.1", "2A.1", "Section 2")
+  expect parse(label + each("AUDIT", "Audit", "Début"))?.text == label
+}
+
+test "other letters after digits make no marker" {
+  expect parse(each("(2A)", "2A)", "2AA.", "2a.", "2A1", "2.A", "2A(b)", "2A,", "Schedule 2A-1"))
     is none
 }

@@ -3,7 +3,9 @@
 part decimal, definition
 
 import ./cues { first_year }
-import ./marker { Division, Marker, Reading, Role, Roles, letter_x, term_reading, whole_number }
+import ./marker {
+  Division, Figure, Marker, Reading, Role, Roles, letter_x, term_reading, whole_number,
+}
 import ./numeral { alphabet_size }
 import ./unbroken { Lists }
 
@@ -20,7 +22,7 @@ pub data Outline {
   paused: List<Reading> = [],
   // A whole number that has just been passed over as text. If its subclauses follow, that was
   // wrong.
-  passed_number: Int? = none,
+  passed_number: Figure? = none,
   // The depth of the outermost open clause of definitions.
   definitions_depth: Size? = none,
 }
@@ -187,7 +189,7 @@ pub fn Outline.apply(edit self, marker: Marker, placement: Placement?) {
   if marker.is_term() { return }
 
   reading = marker.readings[0]
-  @passed_number = if reading.style == whole_number { reading.number } else { none }
+  @passed_number = if reading.style == whole_number { reading.figure() } else { none }
 }
 
 // Numbers and headings often run through a whole contract, but letters start again.
@@ -212,25 +214,37 @@ pub fn is_named_after_clause(reading: Reading) -> Bool {
 }
 
 fn as_next_item(level: Reading, depth: Size, reading: Reading) -> Placement {
-  claim (result.flaw is none) == (reading.number == level.number + 1)
-  claim if result.flaw is some(flaw) {
-    (flaw.kind is :skipped) == (reading.number > level.number)
-      and (flaw.kind is :repeated) == (reading.number == level.number)
+  spec previous = unbroken.figure_of(level)
+  spec figure = unbroken.figure_of(reading)
+
+  claim (result.flaw is none) == unbroken.is_next(previous, figure)
+  claim if result.flaw is some(found) {
+    (found.kind is :skipped) == (figure > previous)
+      and (found.kind is :repeated) == (figure == previous)
   }
 
-  Placement {
-    depth,
-    reading,
-    flaw: break_between(level.number, reading.number).map(kind => Flaw { kind, previous: depth }),
-    distance: (reading.number - (level.number + 1)).abs(),
-    starts_list: false,
-  }
+  (kind, distance) = step_after(level, reading.figure())
+  flaw = kind.map(found => Flaw { kind: found, previous: depth })
+  Placement { depth, reading, flaw, distance, starts_list: false }
 }
 
-fn break_between(previous: Int, number: Int) -> Break? {
-  if number < previous { return :went_back }
-  if number == previous { return :repeated }
-  if number > previous + 1 { :skipped } else { none }
+// Returns how a figure breaks from the latest label of its list, if it does, and by how much.
+fn step_after(level: Reading, figure: Figure) -> (Break?, Int) {
+  previous = level.figure()
+  if figure == previous { return (:repeated, 1) }
+
+  jump = past_due(previous, figure)
+  if jump < 0 { return (:went_back, -jump) }
+  if jump > 0 { (:skipped, jump) } else { (none, 0) }
+}
+
+// Returns how many labels are missing between two figures, or less than 0 if the second is no later
+// than the first. Both 2B and 3 are due after 2A.
+fn past_due(previous: Figure, figure: Figure) -> Int {
+  if figure.number == previous.number { return Int(figure.letter) - Int(previous.letter) - 1 }
+
+  jump = figure.number - (previous.number + 1)
+  if jump < 0 { jump } else { jump + Int(figure.letter) }
 }
 
 fn Outline.as_new_list(self, reading: Reading, marker: Marker) -> Placement? {
@@ -256,10 +270,11 @@ fn Outline.as_new_list(self, reading: Reading, marker: Marker) -> Placement? {
     none => @levels.size
   }
 
+  figure = reading.figure()
   carries_on =
-    @paused.any(level => is_same_list(level, reading) and level.number + 1 == reading.number)
+    @paused.any(level => is_same_list(level, reading) and step_after(level, figure).0 is none)
   is_due = carries_on or is_named_after_clause(reading)
-  first_item(depth, reading, if is_due { 0 } else { past_first(reading.number) })
+  first_item(depth, reading, if is_due { 0 } else { past_first(figure) })
 }
 
 // Inside an article or a section, "It is agreed" is just the start of a sentence.
@@ -289,6 +304,7 @@ fn Outline.as_first_term(self, marker: Marker) -> Placement? {
 
   reading = marker.readings[0]
   if @is_divided_from(marker) or reading.style != whole_number or reading.number > 1 { return none }
+  if reading.is_inserted() { return none }
 
   depth = try @opening_list()
   if @levels[depth].style.is_opening() { first_item(depth, reading, 0) } else { none }
@@ -297,7 +313,7 @@ fn Outline.as_first_term(self, marker: Marker) -> Placement? {
 // Deep contracts run out of styles and use one a second time, as in (a)(i)(A)(1)(a). Straight under
 // its own style, or for a third time, it's far more likely that a list has started again.
 fn Outline.can_nest_again(self, reading: Reading) -> Bool {
-  reading.number == 1
+  reading.is_one()
     and reading.division() is none
     and @levels.count(level => level.style == reading.style) == 1
     and @levels[@levels.size - 1].style != reading.style
@@ -335,5 +351,5 @@ fn first_item(depth: Size, reading: Reading, distance: Int) -> Placement {
   Placement { depth, reading, flaw, distance, starts_list: true }
 }
 
-// A list may start at 0 as well as at 1.
-fn past_first(number: Int) -> Int { max(number - 1, 0) }
+// A list may start at 0 as well as at 1, but not at 1A.
+fn past_first(figure: Figure) -> Int { max(figure.number - 1, 0) + Int(figure.letter) }

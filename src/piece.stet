@@ -22,7 +22,8 @@ pub data Label {
   text: Text,
   // This is `term` for a definition's term, and only for that.
   numbering: Numbering,
-  // What its numeral was taken to mean, such as [4], or [2, 1] for "2.1". A term has none.
+  // What its numeral was taken to mean, such as [4], or [2, 1] for "2.1" and "2.1A". A term has
+  // none.
   numbers: List<Int>,
 }
 

@@ -1,7 +1,7 @@
 // Says what unbroken numbering is, for the claims. None of this is built, and it calls none of the
 // code that it judges.
 
-import ./marker { Marker, Reading, term_reading, whole_number }
+import ./marker { Figure, Marker, Reading, term_reading, whole_number }
 
 // What the labels so far leave for the next one to follow.
 pub spec data Lists {
@@ -77,12 +77,12 @@ pub spec fn Lists.is_unbroken_by(self, marker: Marker, depth: Int, reading: Read
 
   if is_term(reading) { return true }
 
-  carries_on = is_dotted(reading) and follows_decimals(@carried, numbers_of(reading))
+  carries_on = is_dotted(reading) and follows_decimals(@carried, figures_of(reading))
   if depth <= @open.size { return @fits(marker, depth, reading) or carries_on }
 
   // A definition's first dotted label may also be one that could start a list outside it.
   could_start = is_dotted(reading)
-    and reading.number <= 1
+    and is_first(figure_of(reading))
     and any outside in 0..=@open.size { @fits(marker, outside, reading) }
   @own().fits(@as_seen_inside(marker), depth - @open.size, reading)
     or (not @definition.any(is_decimal) and (carries_on or could_start))
@@ -106,12 +106,12 @@ pub spec fn Lists.fits(self, marker: Marker, depth: Int, reading: Reading) -> Bo
   opaque
 
   if is_dotted(reading) {
-    return follows_decimals(@open, numbers_of(reading)) or @is_first_decimal(depth, reading)
+    return follows_decimals(@open, figures_of(reading)) or @is_first_decimal(depth, reading)
   }
 
   @is_next_item(depth, reading)
     or @is_first_item(marker, depth, reading)
-    or (reading.style == whole_number and follows_decimals(@open, numbers_of(reading)))
+    or (reading.style == whole_number and follows_decimals(@open, figures_of(reading)))
 }
 
 // As (c) is after (b), and Article II after Article I.
@@ -127,7 +127,7 @@ pub spec fn Lists.is_next_plain_item(self, depth: Int, reading: Reading) -> Bool
 }
 
 spec fn comes_after(earlier: Reading, reading: Reading) -> Bool {
-  reading.style == earlier.style and reading.number == earlier.number + 1
+  reading.style == earlier.style and is_next(figure_of(earlier), figure_of(reading))
 }
 
 pub spec fn Lists.is_first_item(self, marker: Marker, depth: Int, reading: Reading) -> Bool {
@@ -140,7 +140,8 @@ pub spec fn Lists.is_first_item(self, marker: Marker, depth: Int, reading: Readi
 
   is_x = marker.is_announced and reading.style.numbering is :lower_letters and reading.number == 24
   carries_on = any level in @paused { comes_after(level, reading) }
-  (is_new or is_nested) and (reading.number <= 1 or is_x or is_named(reading) or carries_on)
+  (is_new or is_nested)
+    and (is_first(figure_of(reading)) or is_x or is_named(reading) or carries_on)
 }
 
 // Schedule 4.2 is named after a clause, and isn't in a list with any other schedule.
@@ -153,17 +154,17 @@ spec fn is_other_named(level: Reading, reading: Reading) -> Bool {
 // With no decimal label open, 1.1 may come. So may 2.1 under Part 2, and under any heading, what
 // could have come before it.
 pub spec fn Lists.is_first_decimal(self, depth: Int, reading: Reading) -> Bool {
-  numbers = numbers_of(reading)
+  figures = figures_of(reading)
   parent = @open.get(depth - 1)
-  has_parents_number = parent is some(heading) and heading.number == numbers[0]
+  has_parents_number = parent is some(heading) and figure_of(heading) == figures[0]
   not @open.any(is_decimal)
-    and (are_first(numbers)
-      or (has_parents_number and are_first(numbers[1..]))
-      or (parent is not none and follows_decimals(@paused, numbers)))
+    and (are_first(figures)
+      or (has_parents_number and are_first(figures[1..]))
+      or (parent is not none and follows_decimals(@paused, figures)))
 }
 
-// Whether the numbers can come after the latest decimal label among the levels.
-pub spec fn follows_decimals(levels: [Reading], numbers: [Int]) -> Bool {
+// Whether the figures can come after the latest decimal label among the levels.
+pub spec fn follows_decimals(levels: [Reading], figures: [Figure]) -> Bool {
   opaque
 
   first = levels.find_where(is_decimal) else return false
@@ -172,31 +173,51 @@ pub spec fn follows_decimals(levels: [Reading], numbers: [Int]) -> Bool {
   // 3.1 can't follow 2.4 if there's an Article II or a 2., since that needs a successor too.
   leaves_article = levels.get(first - 1) is some(heading)
     and heading.style.form is :heading(:article | :section | :clause)
-    and heading.number == numbers_of(levels[first])[0]
-    and numbers.first() != heading.number
+    and figure_of(heading) == figures_of(levels[first])[0]
+    and figures.first() != figure_of(heading)
 
-  not leaves_article and any at in 0..numbers.size {
-    steps_at(numbers_of(levels[latest]), numbers, at)
-      and (at == numbers.size - 1
+  not leaves_article and any at in 0..figures.size {
+    steps_at(figures_of(levels[latest]), figures, at)
+      and (at == figures.size - 1
         or every depth in first..=latest { levels[depth].prefix.size != at })
   }
 }
 
-// The numbers before `at` stay, the one at it goes up by one or is new, and the rest start again.
-pub spec fn steps_at(previous: [Int], numbers: [Int], at: Int) -> Bool {
-  0 <= at < numbers.size
+// The figures before `at` stay, the one at it is the next or is new, and the rest start again.
+pub spec fn steps_at(previous: [Figure], figures: [Figure], at: Int) -> Bool {
+  0 <= at < figures.size
     and at <= previous.size
-    and numbers[..at] == previous[..at]
-    and (if at < previous.size { numbers[at] == previous[at] + 1 } else { numbers[at] <= 1 })
-    and are_first(numbers[at + 1..])
+    and figures[..at] == previous[..at]
+    and (if at < previous.size {
+      is_next(previous[at], figures[at])
+    } else {
+      is_first(figures[at])
+    })
+    and are_first(figures[at + 1..])
+}
+
+// After 2 come 3 and 2A, and after 2A come 3 and 2B.
+pub spec fn is_next(previous: Figure, figure: Figure) -> Bool {
+  if figure.letter == 0 { return figure.number == previous.number + 1 }
+  figure.number == previous.number and Int(figure.letter) == Int(previous.letter) + 1
 }
 
 // A list may start at 0 as well as at 1.
-pub spec fn are_first(numbers: [Int]) -> Bool {
-  every number in numbers { number <= 1 }
+spec fn is_first(figure: Figure) -> Bool { figure.number <= 1 and figure.letter == 0 }
+
+pub spec fn are_first(figures: [Figure]) -> Bool {
+  every figure in figures { is_first(figure) }
 }
 
-pub spec fn numbers_of(reading: Reading) -> [Int] { reading.prefix + [reading.number] }
+pub spec fn figure_of(reading: Reading) -> Figure {
+  Figure { number: reading.number, letter: reading.letter }
+}
+
+pub spec fn numbers_of(reading: Reading) -> [Int] {
+  reading.prefix.map(figure => figure.number) + [reading.number]
+}
+
+pub spec fn figures_of(reading: Reading) -> [Figure] { reading.prefix + [figure_of(reading)] }
 pub spec fn is_term(reading: Reading) -> Bool { reading.style.numbering is :term }
 pub spec fn is_heading(reading: Reading) -> Bool { reading.style.form is :heading(_) }
 pub spec fn is_dotted(reading: Reading) -> Bool { reading.style.form is :dotted }

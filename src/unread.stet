@@ -1,4 +1,4 @@
-// Finds labels that have no place in the numbering, such as 2A., (ab) and Exhibit A-1. Each is an
+// Finds labels that have no place in the numbering, such as (2A), (ab) and Exhibit A-1. Each is an
 // ordinary label with something added.
 
 import unicode
@@ -42,7 +42,7 @@ fn has_two_letters(line: Str) -> Bool {
   }
 }
 
-// Drops the letters from the number at `start`, as in 2A and 2A.1B.
+// Drops the letters from the number at `start`, as in (2A) and 2AA.1B.
 fn without_letters(line: Str, start: Size) -> Text? {
   var plain = "", copied = 0, at = start
   while line.get(at) is some('0'..='9') {

@@ -1,17 +1,17 @@
-// Labels such as 2A., which stay in the text with a warning.
+// Labels such as 2AA., which stay in the text with a warning.
 
 import ../outliner { Options }
 import ../src/piece { Warning }
 import ./helpers { cited, cited_lines, outline, warned }
 
-test "an inserted clause is warned about, and a reference to it isn't" {
+test "a clause with two letters is warned about, and a reference to it isn't" {
   lines: List<Text> = [
     "1. Rent",
     "2. The term is five years, unless the Tenant ends it sooner under clause",
-    "2A.1 of this Lease.",
+    "2AA.1 of this Lease.",
     "",
-    "2A. Break",
-    "2A.1 The Tenant may end it after two years.",
+    "2AA. Break",
+    "2AA.1 The Tenant may end it after two years.",
     "3. Law",
     "Exhibit A",
     "The plan is attached.",
@@ -20,16 +20,16 @@ test "an inserted clause is warned about, and a reference to it isn't" {
 
   expect cited(lines) == "1 | 2!! | 3 | Exhibit A!"
   expect warned(lines) == [
-    "line 5: 2A. could be a label, but was read as text",
-    "line 6: 2A.1 could be a label, but was read as text",
+    "line 5: 2AA. could be a label, but was read as text",
+    "line 6: 2AA.1 could be a label, but was read as text",
     "line 10: Exhibit A-1 could be a label, but was read as text",
   ]
 }
 
 const unread: List<Text> = [
-  "2A.", "2A", "12BB.", "2A.1", "2.1A", "2A.1B", "(2A)", "(ab)", "(ba)", "(AB)", "Section 2A",
-  "Section 2A.1", "Schedule 1A", "Exhibit A-1", "EXHIBIT “B-12”", "Annex 2–A", "Exhibit A.1",
-  "Appendix A1",
+  "2AA.", "2AA", "12BB.", "2AA.1", "2.1AA", "2A.1BB", "(2A)", "2A)", "(ab)", "(ba)", "(AB)",
+  "Section 2AA", "Section 2AA.1", "Schedule 1AA", "Exhibit A-1", "EXHIBIT “B-12”", "Annex 2–A",
+  "Exhibit A.1", "Appendix A1",
 ]
 
 const contract: List<Text> = [

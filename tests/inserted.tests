@@ -1,0 +1,155 @@
+// Inserted clauses, such as 2A.
+
+import ./helpers { cited, cited_lines, outline, starts, warned }
+
+test "an inserted clause is a sibling, and has its subclauses" {
+  lines: List<Text> = [
+    "1. Services",
+    "2. Term",
+    "2.1 The term is five years.",
+    "2A. Audit",
+    "2A.1 The Customer may inspect:",
+    "(a) the books; and",
+    "(b) the premises.",
+    "2A.2 The Supplier shall help.",
+    "2B. Insurance",
+    "(a) The Supplier shall insure the goods.",
+    "3. Fees",
+    "3.1 The fees are due monthly.",
+  ]
+
+  expect cited(lines) == "1 | 2 | 2.1 | 2A | 2A.1 | 2A.1(a) | 2A.1(b) | 2A.2 | 2B | 2B(a) | 3 | 3.1"
+  expect outline(lines).map(piece => piece.path.size) == [1, 1, 2, 1, 2, 3, 3, 2, 1, 2, 1, 2]
+}
+
+test "so is a dotted one, whose numbers are those of its digits" {
+  lines: List<Text> = [
+    "1. Rent",
+    "1.1 The Tenant shall pay:",
+    "(a) the rent; and",
+    "(b) the rates.",
+    "1.1A The Tenant shall also pay:",
+    "1.1A.1 the service charge; and",
+    "1.1A.2 the insurance.",
+    "1.2 Payment is by transfer.",
+  ]
+
+  expect cited(lines) == "1 | 1.1 | 1.1(a) | 1.1(b) | 1.1A | 1.1A.1 | 1.1A.2 | 1.2"
+  pieces = outline(lines)
+  expect pieces[4].path.map(label => label.text) == ["1.", "1.1A"]
+  expect pieces[4].path[1].numbers == [1, 1]
+}
+
+test "sections and schedules may be inserted" {
+  expect cited([
+    "Section 1 Loans",
+    "Section 1A Letters of Credit",
+    "Section 1A.1 The Bank shall issue them.",
+    "Section 2 Interest",
+    "It is due monthly.",
+    "Schedule 1",
+    "1. Lenders",
+    "Schedule 1A",
+    "1. Issuers",
+    "Schedule 2",
+  ])
+    == "Section 1 | Section 1A | Section 1A, Section 1A.1 | Section 2 | Schedule 1 | "
+      + "Schedule 1, 1 | Schedule 1A | Schedule 1A, 1 | Schedule 2"
+}
+
+test "a reference stays text, and a bare number is a label if it fits" {
+  lines: List<Text> = [
+    "1 Rent",
+    "1.1 The Landlord may raise the rent by a notice that is given under clause",
+    "1A.1 at any time.",
+    "1A Notices",
+    "1A.1 Notices go to the Landlord's office.",
+    "221B Baker Street, London.",
+    "2 Term",
+  ]
+
+  expect cited(lines) == "1 | 1.1 | 1A | 1A.1! | 2"
+  expect starts(lines) == [1, 2, 4, 5, 7]
+  expect warned(lines) == ["line 6: 221B could be a label, but was read as text"]
+}
+
+test "an inserted clause ends a definition, and may define its term again" {
+  expect cited([
+    "1. Definitions",
+    `"Rent" means:`,
+    "(a) the monthly sum; and",
+    "(b) any tax on it.",
+    "1A. Review",
+    `"Rent" means the reviewed sum.`,
+    "2. Term",
+  ]) == `1 | 1, "Rent" | 1, "Rent"(a) | 1, "Rent"(b) | 1A | 1A, "Rent" | 2`
+}
+
+test "other shapes stay text" {
+  lines: List<Text> = [
+    "1. Rent",
+    "(a) It is due monthly.",
+    "(ab) It is paid by transfer.",
+    "(b) It may rise.",
+    "1AA. Review",
+    "2. Term",
+    "It is five years.",
+    "Exhibit A",
+    "Exhibit A-1",
+  ]
+
+  expect cited(lines) == "1 | 1(a)! | 1(b)! | 2 | Exhibit A!"
+  expect warned(lines) == [
+    "line 3: (ab) could be a label, but was read as text",
+    "line 5: 1AA. could be a label, but was read as text",
+    "line 9: Exhibit A-1 could be a label, but was read as text",
+  ]
+}
+
+// Gives each label a line, and returns the warnings. A _ stands for a space.
+fn breaks(labels: Str) -> Text {
+  warned(labels.words().map(label => "{label.replace("_", " ")} Text.")).join(" / ")
+}
+
+test "inserted clauses need no warning wherever the next number would need none" {
+  expect breaks(
+    each(
+      "1.1 1.2 1A.1 1A.1A 1A.2 1B.1 2.1",
+      "1.1 1.2 1A. 2.",
+      "Part_1 1. Part_1A 1A. 1B. Part_2 2.",
+      "Part_A 1.1 Part_B 1.1A Part_C 1.2",
+      "Article_1 1.1 Article_1A 1A.1 Article_2 2.1",
+      "Schedule_1 Annex_1 Schedule_2 1. Annex_1A Annex_2",
+      "Schedule_1 Exhibit_A Schedule_1A Schedule_2",
+      "Schedule_4.2 Schedule_4.2A Schedule_4A.1",
+    )
+  ) == ""
+}
+
+// Rule 5 holds for inserted numbers too.
+test breaks {
+  "1. 1A. 1A. 2."      => "line 3: 1A. is repeated"
+  "1.1 1.1A 1.1A 1.2"  => "line 3: 1.1A is repeated"
+  "1. 1A. 1C. 2."      => "line 3: 1C. skips a number after 1A."
+  "1. 1B. 2."          => "line 2: 1B. skips a number after 1."
+  "1. 2A."             => "line 2: 2A. skips a number after 1."
+  "1. 1A. 3."          => "line 3: 3. skips a number after 1A."
+  "1. 1A. 1A.2"        => "line 3: 1A.2 skips a number after 1A."
+  "1. 1.1 1A.1 2."     => "line 3: 1A.1 skips a number after 1.1"
+  "Section_1 1.1 1A.1" => "line 3: 1A.1 skips a number after 1.1"
+  "1. 1A. 1B. 1A."     => "line 4: 1A. goes back from 1B."
+  "1. 1.1 1A. 1.2"     => "line 4: 1.2 goes back from 1A."
+  "(A) 1A. 2."         => "line 2: 1A. starts a list, so an earlier number is missing"
+}
+
+test "a subclause is never under a clause that has another letter" {
+  expect outline(["1. Rent", "1A.1 Text."])[1].path.size == 1
+  expect outline(["1. Rent", "1A. Tax", "{each("1.1", "1B.1")} Text."])[2].path.size == 1
+}
+
+test "an address stays text if the labels around it show that it doesn't fit" {
+  expect cited_lines("1. Rent / 1.1 Pay. / 1A High Street / 1.2 Tax.") == "1 | 1.1! | 1.2"
+  expect cited_lines("1. Rent / (a) Pay. / 1A High Street / (b) Tax.") == "1 | 1(a)! | 1(b)"
+  expect cited_lines("1. Rent / 1C High Street / 2. Term") == "1! | 2"
+  expect cited_lines("1A High Street / 1. Rent") == "-! | 1"
+}
