@@ -1,7 +1,7 @@
 // Recognizes the table of contents, whose entries look just like the labels that they list.
 
 import unicode
-import ./marker { Marker, Reading, digits }
+import ./marker { Figure, Marker, Reading, digits }
 import ./wording
 
 pub type Contents =
@@ -106,7 +106,7 @@ fn Table.starts_again(self, found: Marker, rest: Str) -> Bool {
 // Article I is Article 1, but a schedule's Part 1 isn't the contract's Part I.
 fn is_same_label(entry: Reading, reading: Reading) -> Bool {
   if entry.division() is some(division) and division.numbers_its_clauses() {
-    return reading.division() == division and reading.number == entry.number
+    return reading.division() == division and reading.figure() == entry.figure()
   }
 
   reading == entry
@@ -123,7 +123,7 @@ fn title_in(text: Str) -> Text {
 
 // Whether the line is the first party or recital, and not an entry.
 fn Table.opens_contract(self, found: Marker, text: Str) -> Bool {
-  first = found.readings.first_where(reading => reading.numbers() == [1]) else return false
+  first = found.readings.first_where(reading => reading.figures() == [one]) else return false
   if found.has_word() { return false }
 
   is_paged = ends_with_page_number(text)
@@ -134,8 +134,10 @@ fn Table.opens_contract(self, found: Marker, text: Str) -> Bool {
   }
 }
 
+const one = Figure { number: 1 }
+
 fn is_first(found: Marker) -> Bool {
-  found.readings.any(reading => reading.numbers().all(number => number <= 1))
+  found.readings.any(reading => reading.figures().all(figure => figure <= one))
 }
 
 // A longer number is a year or the like.

@@ -28,3 +28,28 @@ test standing {
   "not sell; or\n(ii) lease"              => "likely"
   "Signed\nJ. Smith"                      => "likely"
 }
+
+test "the words around an inserted number count as they do around any other" {
+  long = "The Tenant shall pay the rent on each quarter day and within"
+  label = each("2#", "2#.", "2.1#", "2#.1", "2027#.", "Section 2#", "Schedule 2#", "SCHEDULE 2#")
+  for above in [
+    "It is due.",
+    "as follows:",
+    "not sell; or",
+    "under clause",
+    "under clauses",
+    "as set out in",
+    "clauses 4.1# and",
+    "Signed by",
+    "Scope of this Part",
+    "Section 1# Logging in",
+    "1. apples and",
+    long,
+    "{long}\n7\nACME",
+  ] {
+    for words in ["", " Audit", " above", " of this Lease", " and 3#.1", " (Rent) stays", " Days"] {
+      text = "{above}\n{label}{words}"
+      expect standing(text.replace("#", "A")) == standing(text.replace("#", ""))
+    }
+  }
+}

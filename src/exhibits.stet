@@ -56,7 +56,7 @@ pub fn verdict(before: Outline, line: Marker, later: [Marker]) -> Verdict {
 // began with an earlier one.
 fn continues_run(before: Outline, line: Marker) -> Bool {
   not line.follows_same_division and before.levels.any(open => line.readings.any(reading => {
-    reading.style == open.style and reading.numbers() > open.numbers()
+    reading.style == open.style and reading.figures() > open.figures()
   }))
 }
 

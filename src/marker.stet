@@ -65,6 +65,9 @@ pub fn Reading.numbers(self) -> List<Int> { @prefix.map(figure => figure.number)
 // 2A and 2.1A are inserted. 2A.1 is an ordinary subclause of one.
 pub fn Reading.is_inserted(self) -> Bool { @figure().is_inserted() }
 
+// Returns the label that its list has counted to, which is 2 for 2A.
+pub fn Reading.counted(self) -> Reading { Reading { ..self, letter: 0 } }
+
 pub fn Reading.is_one(self) -> Bool { @number == 1 and not @is_inserted() }
 
 pub fn Reading.moved(self, steps: Int) -> Reading { Reading { ..self, number: @number + steps } }
@@ -146,8 +149,12 @@ pub fn Marker.is_term(self) -> Bool { @term is not none }
 
 pub fn Marker.names_exhibit(self) -> Bool { @readings[0].is_exhibit() }
 
-// Returns the readings that it would be at most `reach` numbers after.
+// Returns the readings that it would be at most `reach` numbers after. For 2B, that's just 2A.
 pub fn Marker.predecessors(self, reach: Size = 1) -> List<Reading> {
+  if @readings is [only] and only.is_inserted() {
+    return [Reading { ..only, letter: only.letter - 1 }]
+  }
+
   @readings.flat_map(reading => List.filled_by(reach, skipped => reading.moved(-1 - skipped)))
 }
 
@@ -161,7 +168,7 @@ pub fn Marker.can_head(self) -> Bool {
 
 // Whether it would be the first subsection of the parent, as 2.1 and (a) are of Section 2.
 pub fn Marker.is_first_under(self, parent: Marker) -> Bool {
-  first = @readings.first_where(reading => reading.number == 1) else return false
+  first = @readings.first_where(reading => reading.is_one()) else return false
   if first.is_exhibit() { return false }
 
   match first.style.form {
@@ -175,9 +182,9 @@ pub fn Marker.is_first_under(self, parent: Marker) -> Bool {
 // Whether the marker is nothing but a whole number, as 2 and 2A are.
 pub fn Marker.is_bare(self) -> Bool { figure_of(@text) is not none }
 
-// Whether it's written as an amount could be, as 3 and 1.2 are, and 3. isn't.
+// Whether it's a number with nothing around it, as 3, 1.2 and 1.2A are, and 3. isn't.
 pub fn Marker.is_amount(self) -> Bool {
-  @text.bytes.all(byte => digit_or_dot.has(byte)) and not @text.ends_with(".")
+  @text.split('.').all(written => figure_of(written) is not none)
 }
 
 // Whether the marker begins with a word, as "Section 2.1" does.
@@ -193,7 +200,6 @@ pub type Standing =
 
 pub const alphanumeric = ascii_set_where(c => c is '0'..='9' | 'a'..='z' | 'A'..='Z')
 pub const digits = ascii_set("0123456789")
-const digit_or_dot = ascii_set("0123456789.")
 
 // Returns the marker that the text begins with.
 pub fn parse(text: Str) -> Marker? {

@@ -148,7 +148,8 @@ pub fn Outline.is_plain_text(self, marker: Marker) -> Bool {
 }
 
 fn opens_list_for(levels: [Reading], marker: Marker) -> Bool {
-  levels.any(level => marker.text_unless_open.has(level))
+  wanted = marker.text_unless_open
+  levels.any(level => wanted.has(level) or (level.is_inserted() and wanted.has(level.counted())))
 }
 
 fn Outline.place(edit self, placement: Placement) {

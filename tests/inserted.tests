@@ -153,3 +153,43 @@ test "an address stays text if the labels around it show that it doesn't fit" {
   expect cited_lines("1. Rent / 1C High Street / 2. Term") == "1! | 2"
   expect cited_lines("1A High Street / 1. Rent") == "-! | 1"
 }
+
+test "an inserted heading has a first subsection, but an inserted number isn't one" {
+  expect cited_lines("Section 1 Rent / Section 1A Logging in / Section 1A.1 Each user.")
+    == "Section 1 | Section 1A | Section 1A, Section 1A.1"
+  expect cited_lines("Section 1 Logging in / Section 1.1A Each user.") == "Section 1"
+}
+
+test "a clause that begins like a reference may be an inserted one, or follow one" {
+  expect cited_lines(
+    "1.1 A breach / of the rules, or / 1.1A of the lease / or deed, or / 1.1B of the order / or writ, or"
+      + " / 1.2 of the law."
+  ) == "1.1 | 1.1A | 1.1B | 1.2"
+}
+
+test "in a table of contents, an inserted entry isn't the first one coming again" {
+  word = each("", "Section ", "Article ")
+  entries = "{word}1. Rent / {word}1A. Tax / {word}2. Term"
+  expect cited_lines("CONTENTS / {entries} / {entries}") == "- | {word}1 | {word}1A | {word}2"
+}
+
+test "nor is it the first party" {
+  expect cited_lines("CONTENTS / 1. Rent / Parties / 1A. Tax / 1. Rent") == "- | 1"
+}
+
+test "an inserted clause shows that the exhibits before it were listed" {
+  expect cited_lines("1. Papers / Schedule 1 / Schedule 1A / 1A. Audit") == "1!! | 1A"
+}
+
+test "an inserted schedule is later than the one that it's named after" {
+  expect cited_lines("Schedule 1 / 1. Rent / Schedule 1A / 2. Tax")
+    == "Schedule 1 | Schedule 1, 1 | Schedule 1A | Schedule 1A, 2"
+}
+
+test "a definition's dotted list may have an inserted item, or carry on at one" {
+  expect cited_lines(
+    "1.1 Terms / Tax means: / 1.1.1 A. / 1.1.1A B. / Fee means: / 1.1.1B C. / 1.1.2 D. / 1.1A Rent"
+  )
+    == "1.1 | 1.1, Tax | 1.1, Tax, 1.1.1 | 1.1, Tax, 1.1.1A | 1.1, Fee | 1.1, Fee, 1.1.1B | "
+      + "1.1, Fee, 1.1.2 | 1.1A"
+}

@@ -12,6 +12,7 @@ const fragments: List<Text> = split(
     + "or|under clause|in|above|€|\u{a0}|\r|\r\n|\n|\nRECITALS|\nContents|\n“Rent” means:|"
     + ", or|of the| .... 9|\n7|\u{c}|\nACME LEASE|\n2A. |\nANNEX “1”|\n1.RENT|days|"
     + "\nRent: £5|\nTax means|\n“Fee” is| Definitions|\n1. Definitions|"
+    + "\n1A Tax|\n2B. |\n2A.1 |\n2.1A |\nSchedule 1A |\n2AA. |"
     + "the Tenant shall pay the rent on each quarter day as in"
 )
 
