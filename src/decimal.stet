@@ -74,6 +74,12 @@ fn step_from(levels: [Reading], start: Size, end: Size, figures: [Figure]) -> (B
 
   claim if result.0 is none { unbroken.follows_decimals(levels, figures) and result.1 == 0 }
 
+  // 2.4 follows 2.3 even if 2.1A has come between them.
+  last = figures.size - 1
+  inserted =
+    levels[start..end].first_where(level => level.is_inserted() and level.prefix == figures[..last])
+  if inserted is some(sibling) { return step_after(sibling, figures[last]) }
+
   open = levels[start..end].map(level => level.figures())
   decimal_step(open, figures, leaves_article(levels, start, figures))
 }

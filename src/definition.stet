@@ -42,8 +42,7 @@ fn Outline.start_definition(edit self, placement: Placement) {
 
 fn Outline.place_in_definition(edit self, placement: Placement) {
   @passed_number = none
-  @definition.truncate(placement.depth - @levels.size)
-  @definition.push(placement.reading)
+  put_level(edit @definition, placement.depth - @levels.size, placement)
 }
 
 pub fn Outline.without_definition(self) -> Outline { Outline { ..self, definition: [] } }

@@ -182,11 +182,10 @@ fn Drafts.start_clause(edit self, sighting: Sighting, placement: Placement, deci
 
   reading = placement.reading
   @defined.close_from(placement.depth)
-  repeat: Problem? = if reading.is_term() {
+  var repeat = @headings.add(sighting.text, reading, placement.depth)
+  if reading.is_term() {
     first = @defined.add(placement.depth, defined.name_of(sighting.text), sighting.line)
-    first.map(line => Problem.already_defined(line))
-  } else {
-    @headings.add(sighting.text, reading, placement.depth)
+    repeat = first.map(line => Problem.already_defined(line))
   }
 
   var warnings = List<Warning>()

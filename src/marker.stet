@@ -50,6 +50,9 @@ pub data Reading {
   prefix: List<Figure> = [],
   number: Int,
   letter: u8 = 0,
+  // In an outline, how far an inserted number is from the one that its list has counted to. It's 0
+  // unless the label is out of place, as 5A is after 2.
+  drift: Int = 0,
 }
 
 fn Reading.of(style: Style, last: Figure, take prefix: List<Figure> = []) -> Reading {
@@ -65,8 +68,13 @@ pub fn Reading.numbers(self) -> List<Int> { @prefix.map(figure => figure.number)
 // 2A and 2.1A are inserted. 2A.1 is an ordinary subclause of one.
 pub fn Reading.is_inserted(self) -> Bool { @figure().is_inserted() }
 
-// Returns the label that its list has counted to, which is 2 for 2A.
-pub fn Reading.counted(self) -> Reading { Reading { ..self, letter: 0 } }
+// Returns the number that its list has counted to, leaving out inserted ones.
+pub fn Reading.count(self) -> Int { @number - @drift }
+
+// Returns the label that has that number.
+pub fn Reading.counted(self) -> Reading {
+  Reading { ..self, number: @count(), letter: 0, drift: 0 }
+}
 
 pub fn Reading.is_one(self) -> Bool { @number == 1 and not @is_inserted() }
 

@@ -79,7 +79,7 @@ pub spec fn Origin.is_sound(self) -> Bool {
       choice.found.is_genuine()
         and choice.decision.placement is some(placement)
         and placement.depth == depth
-        and placement.reading == open[depth]
+        and unbroken.has_label(open[depth], placement.reading)
         and choice.found.marker.readings.has(placement.reading)
     })
     and every choice in @kept { @start() <= choice.offset < choice.end() <= @end() }

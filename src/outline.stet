@@ -156,8 +156,11 @@ fn Outline.place(edit self, placement: Placement) {
   require placement.depth <= @levels.size + @definition.size
 
   // The label keeps its own number, even where another was due.
-  claim @lists().path() == (old @lists()).path()[..placement.depth] + [placement.reading]
-  claim @lists() == (old @lists()).after(placement.depth, placement.reading)
+  claim @lists().path().last() is some(level)
+    and unbroken.has_label(level, placement.reading)
+    and @lists().path() == (old @lists()).path()[..placement.depth] + [level]
+  claim @lists()
+    == (old @lists()).after(placement.depth, placement.reading, placement.flaw is not none)
 
   if placement.depth > @levels.size { return @place_in_definition(placement) }
   if placement.reading.is_term() { return @start_definition(placement) }
@@ -176,8 +179,32 @@ fn Outline.place(edit self, placement: Placement) {
   @passed_number = none
   @definition.clear()
   @carried.clear()
-  @levels.truncate(placement.depth)
-  @levels.push(placement.reading)
+  put_level(edit @levels, placement.depth, placement)
+}
+
+// Makes a label the latest at its depth. An inserted one leaves the count where it was.
+fn put_level(edit levels: List<Reading>, depth: Size, placement: Placement) {
+  var level = copy placement.reading
+  if level.is_inserted() {
+    // With no sibling, it either starts a list late or carries on one that was closed.
+    count = count_in(levels[depth..], level)
+      else if placement.flaw is none { level.number } else { 0 }
+    level.drift = level.number - count
+  }
+
+  levels.truncate(depth)
+  levels.push(level)
+}
+
+// Returns the number that a label's list has counted to, if the levels that it closes show that.
+fn count_in(closed: [Reading], reading: Reading) -> Int? {
+  level = try closed.first()
+  if is_same_list(level, reading) and level.prefix == reading.prefix { return level.count() }
+
+  // 2.4.1 stands for a 2.4 that has no line of its own.
+  is_below =
+    is_dotted(level) and reading.division() is none and is_parent(reading.prefix, level.prefix)
+  if is_below { level.prefix[reading.prefix.size].number } else { none }
 }
 
 // Puts a marker in its place, or with none, passes over it as part of the text.
@@ -215,10 +242,14 @@ pub fn is_named_after_clause(reading: Reading) -> Bool {
 }
 
 fn as_next_item(level: Reading, depth: Size, reading: Reading) -> Placement {
-  spec previous = unbroken.figure_of(level)
   spec figure = unbroken.figure_of(reading)
+  spec previous = if reading.letter > 0 {
+    unbroken.figure_of(level)
+  } else {
+    Figure { number: unbroken.count_at(level) }
+  }
 
-  claim (result.flaw is none) == unbroken.is_next(previous, figure)
+  claim (result.flaw is none) == unbroken.is_due_after(level, figure)
   claim if result.flaw is some(found) {
     (found.kind is :skipped) == (figure > previous)
       and (found.kind is :repeated) == (figure == previous)
@@ -231,7 +262,7 @@ fn as_next_item(level: Reading, depth: Size, reading: Reading) -> Placement {
 
 // Returns how a figure breaks from the latest label of its list, if it does, and by how much.
 fn step_after(level: Reading, figure: Figure) -> (Break?, Int) {
-  previous = level.figure()
+  previous = if figure.is_inserted() { level.figure() } else { Figure { number: level.count() } }
   if figure == previous { return (:repeated, 1) }
 
   jump = past_due(previous, figure)

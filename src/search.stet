@@ -99,7 +99,11 @@ pub spec fn may_be_plain_text(marker: Marker) -> Bool {
 }
 
 pub spec fn lists_after(lists: Lists, place: Placement?) -> Lists {
-  if place is some(placement) { lists.after(placement.depth, placement.reading) } else { lists }
+  if place is some(placement) {
+    lists.after(placement.depth, placement.reading, placement.flaw is not none)
+  } else {
+    lists
+  }
 }
 
 pub spec fn Search.lists(self) -> Lists { @settled.lists() }

@@ -30,10 +30,13 @@ pub spec fn Lists.has_no_stray_term(self) -> Bool {
 // Returns the definition's lists, which start afresh.
 pub spec fn Lists.own(self) -> Lists { Lists { ..no_lists(), open: @definition } }
 
-pub spec fn Lists.after(self, depth: Int, reading: Reading) -> Lists {
+pub spec fn Lists.after(self, depth: Int, reading: Reading, is_warned: Bool) -> Lists {
   if depth > @open.size {
     own = @definition[..min(depth - @open.size, @definition.size)]
-    return Lists { ..self, definition: own + [reading] }
+    return Lists {
+      ..self,
+      definition: own + [as_level(reading, @definition.get(depth - @open.size), is_warned)],
+    }
   }
 
   kept = max(depth, 0)
@@ -44,13 +47,43 @@ pub spec fn Lists.after(self, depth: Int, reading: Reading) -> Lists {
 
   Lists {
     ..no_lists(),
-    open: @open[..kept] + [reading],
+    open: @open[..kept] + [as_level(reading, @open.get(kept), is_warned)],
     paused: if is_heading(reading) {
       with_closed(@paused, @open[kept..])
     } else {
       @paused.filter(is_annex)
     },
   }
+}
+
+// An inserted label takes over the count from the one that it replaces. Where that doesn't show a
+// count, the list starts afresh if there's a warning, and otherwise carries on.
+spec fn as_level(reading: Reading, replaced: Reading?, is_warned: Bool) -> Reading {
+  if reading.letter == 0 { return reading }
+  if replaced is some(level) and count_for(reading, level) is some(count) {
+    return Reading { ..reading, drift: reading.number - count }
+  }
+
+  Reading { ..reading, drift: if is_warned { reading.number } else { 0 } }
+}
+
+// For 2.1A, both 2.4 and 2.4.1 show a count of 4.
+spec fn count_for(reading: Reading, level: Reading) -> Int? {
+  if level.style == reading.style and level.prefix == reading.prefix {
+    return if is_other_named(level, reading) { none } else { count_at(level) }
+  }
+
+  if not is_dotted(level) or is_heading(reading) { return none }
+
+  figure = try level.prefix.get(reading.prefix.size)
+  if level.prefix[..reading.prefix.size] == reading.prefix { figure.number } else { none }
+}
+
+// Returns the latest number in the level's list that isn't an inserted one.
+pub spec fn count_at(level: Reading) -> Int { level.number - level.drift }
+
+pub spec fn has_label(level: Reading, reading: Reading) -> Bool {
+  level == Reading { ..reading, drift: level.drift }
 }
 
 // Returns a definition's dotted labels, unless they're under a whole number of its own.
@@ -122,12 +155,19 @@ pub spec fn Lists.is_next_item(self, depth: Int, reading: Reading) -> Bool {
 pub spec fn Lists.is_next_plain_item(self, depth: Int, reading: Reading) -> Bool {
   @is_next_item(depth, reading)
     and reading.prefix.is_empty()
+    and reading.letter == 0
     and not is_heading(reading)
     and not is_dotted(reading)
 }
 
 spec fn comes_after(earlier: Reading, reading: Reading) -> Bool {
-  reading.style == earlier.style and is_next(figure_of(earlier), figure_of(reading))
+  reading.style == earlier.style and is_due_after(earlier, figure_of(reading))
+}
+
+// 3 follows 2, whichever inserted labels have come between them.
+pub spec fn is_due_after(level: Reading, figure: Figure) -> Bool {
+  if figure.letter == 0 { return figure.number == count_at(level) + 1 }
+  is_next(figure_of(level), figure)
 }
 
 pub spec fn Lists.is_first_item(self, marker: Marker, depth: Int, reading: Reading) -> Bool {
@@ -169,6 +209,13 @@ pub spec fn follows_decimals(levels: [Reading], figures: [Figure]) -> Bool {
 
   first = levels.find_where(is_decimal) else return false
   latest = levels.find_last_where(is_dotted) else first
+
+  last = figures.last() else return false
+  inserted = levels[first..latest + 1].first_where(level => {
+    level.letter > 0 and level.prefix == figures[..figures.size - 1]
+  })
+
+  if inserted is some(sibling) { return is_due_after(sibling, last) }
 
   // 3.1 can't follow 2.4 if there's an Article II or a 2., since that needs a successor too.
   leaves_article = levels.get(first - 1) is some(heading)

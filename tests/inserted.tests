@@ -1,5 +1,6 @@
 // Inserted clauses, such as 2A.
 
+import ../src/piece { Problem }
 import ./helpers { cited, cited_lines, outline, starts, warned }
 
 test "an inserted clause is a sibling, and has its subclauses" {
@@ -139,7 +140,7 @@ test breaks {
   "Section_1 1.1 1A.1" => "line 3: 1A.1 skips a number after 1.1"
   "1. 1A. 1B. 1A."     => "line 4: 1A. goes back from 1B."
   "1. 1.1 1A. 1.2"     => "line 4: 1.2 goes back from 1A."
-  "(A) 1A. 2."         => "line 2: 1A. starts a list, so an earlier number is missing"
+  "(A) 1A. 1."         => "line 2: 1A. starts a list, so an earlier number is missing"
 }
 
 test "a subclause is never under a clause that has another letter" {
@@ -192,4 +193,60 @@ test "a definition's dotted list may have an inserted item, or carry on at one" 
   )
     == "1.1 | 1.1, Tax | 1.1, Tax, 1.1.1 | 1.1, Tax, 1.1.1A | 1.1, Fee | 1.1, Fee, 1.1.1B | "
       + "1.1, Fee, 1.1.2 | 1.1A"
+}
+
+test "inserted clauses change no other clause's warnings, wherever they are" (picks: List<u8>) {
+  (opening, shape) = each(
+    ("Lease", "#."),
+    ("1. Rent", "1.#"),
+    ("Lease", "Section #"),
+    ("Lease", "Schedule #"),
+    // Any later label may settle whether a 2. is in a definition, but these can only be inside.
+    ("1.1 Terms\nTax means:", "1.1.#"),
+  )
+
+  var lines: List<Text> = [opening, "{shape.replace("#", "1")} Text."]
+  for pick in picks.first_items(12) {
+    number = "{1 + pick % 4}{["", "", "A", "B"][Int(pick) / 4 % 4]}"
+    lines.push("{shape.replace("#", number)} Text.")
+  }
+
+  expect ordinary_problems(lines) == ordinary_problems(lines.filter(line => not has_letter(line)))
+}
+
+fn has_letter(text: Str) -> Bool { text.has('A') or text.has('B') }
+
+// Returns the citation of each piece that isn't inserted, and the kind of each of its warnings.
+fn ordinary_problems(lines: [Text]) -> List<(Text, List<Problem>)> {
+  outline(lines).filter(piece => not has_letter(piece.text)).map(piece => {
+    (piece.citation(), piece.warnings.map(warning => without_label(warning.problem)))
+  })
+}
+
+fn without_label(problem: Problem) -> Problem {
+  match problem {
+    :skipped_after(_) => :skipped_after("")
+    :went_back_from(_) => :went_back_from("")
+    else => problem
+  }
+}
+
+test "an inserted clause that's out of place neither makes a gap nor hides one" {
+  expect breaks("1. 2. 1A. 3.") == "line 3: 1A. goes back from 2."
+  expect breaks("1.1 1.5A 1.5A.1 1.2") == "line 2: 1.5A skips a number after 1.1"
+  expect breaks("1. 1.1A 1.1") == "line 2: 1.1A skips a number after 1."
+  expect breaks("1.1.1 1.5A 1.2") == "line 2: 1.5A skips a number after 1.1.1"
+  expect cited_lines("Tax means: / 1. X. / 3B. Y. / 4. Z.") == "Tax | Tax, 1 | Tax, 3B! | Tax, 4!"
+  expect cited_lines("1. Rent / 2A High Street / 3. Term") == "1! | 3!"
+  expect breaks("1. 2A. 3.")
+    == "line 2: 2A. skips a number after 1. / line 3: 3. skips a number after 2A."
+}
+
+test "one that came too early is repeated when it comes again" {
+  expect breaks("1. 2A. 2. 2A.") == "line 2: 2A. skips a number after 1. / line 4: 2A. is repeated"
+}
+
+test "but not in another schedule or definition" {
+  expect breaks("Schedule_1 1. 1A. Schedule_2 1. 1A.") == ""
+  expect not cited_lines("Tax means: / 1. X. / 1A. Y. / Fee means: / 1. X. / 1A. Y.").has('!')
 }
