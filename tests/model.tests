@@ -3,8 +3,8 @@
 import ../outliner { Options, Outliner }
 import ../src/piece { Label, Piece, Warning }
 import ./numbering {
-  Item, Lead, Line, State, Style, label_of, names_exhibit, term_label, unbroken_ends,
-  unbroken_paths,
+  Item, Lead, Line, State, Style, digits_of, label_of, names_exhibit, number_of, term_label,
+  unbroken_ends, unbroken_paths,
 }
 
 fn item_of(label: Label) -> Item {
@@ -16,7 +16,13 @@ fn item_of(label: Label) -> Item {
     else => :capital
   }
 
-  Item { style, numbers: label.numbers }
+  if label.numbering is not :digits { return Item { style, numbers: label.numbers } }
+
+  // Only the text has an inserted number's letter.
+  written = label.text.cut_last(' ').1 else label.text
+  numbers = written.trim_suffix(".").split('.').filter_map(number_of)
+  expect numbers.map(digits_of) == label.numbers
+  Item { style, numbers }
 }
 
 table ending(lead: Lead) -> Str {
@@ -120,16 +126,18 @@ fn expect_no_silent_repeat(outcomes: [Outcome]) {
 }
 
 // Whether the last outcome is a heading that's no later than the one before it of its kind, under
-// the same parent.
+// the same parent, or an inserted label that has come there before.
 fn starts_again(outcomes: [Outcome]) -> Bool {
   path = outcomes[outcomes.size - 1].path else return false
   item = item_of(path[path.size - 1])
-  if item.style.rank is none { return false }
+  if item.style.rank is none and not item.is_inserted() { return false }
 
   for earlier in reverse outcomes[..outcomes.size - 1].filter_map(outcome => outcome.path) {
     if earlier.size < path.size { return false }
 
     sibling = item_of(earlier[path.size - 1])
+    if sibling == item { return true }
+    if sibling.is_inserted() or item.is_inserted() { continue }
     if sibling.style == item.style { return item.numbers <= sibling.numbers }
   }
 
@@ -150,12 +158,13 @@ fn checked_step(before: State, line: Line, outcome: Outcome, is_restart: Bool) -
 
   // There's a warning exactly where the numbering breaks.
   path = labels.map(item_of)
-  is_unbroken = unbroken_paths(before, line.lead).has(path)
+  is_unbroken = unbroken_paths(before, line.lead)
+    .any(next => next.map(item => Item { ..item, counted: none }) == path)
   expect labels[labels.size - 1].text == line.label
     or (is_term(line) and path.last()?.style is some(:term))
   expect outcome.warnings.size == Int(is_restart or not is_unbroken)
   expect outcome.warnings.all(warning => warning.problem is not :read_as_text)
-  (before.after(path), is_unbroken)
+  (before.after(path, is_unbroken), is_unbroken)
 }
 
 // A _ stands for a space inside a label. One that begins with ~ is in mid-sentence, and one that
@@ -231,6 +240,24 @@ test "and every run of four decimal labels there" {
   expect_runs_agree("1. Term", "Term :1. :1.1 1.1 :1.2 1.2 2.1", [1])
 }
 
+test "and every run of four with inserted numbers" {
+  set_time_limit(120s)
+  expect_runs_agree("", "1. 1A. 1B. 2. 2A. 1.1 1A.1 ~1A.", [1])
+  expect_runs_agree("1.1", "1.1A 1.2 1.2A 1.1A.1 1.2.1 1A. 1A.1 2.1", [1])
+}
+
+test "and with inserted headings" {
+  set_time_limit(120s)
+  expect_runs_agree("Section_1", "Section_1A Section_2 Section_2A Part_A 1.1 1.1A 1A.1", [1])
+  expect_runs_agree("Schedule_1", "Schedule_1A Schedule_2 Exhibit_A Annex_1 Annex_1A 1. 1A.", [2])
+}
+
+test "and with inserted numbers in or around a definition" {
+  set_time_limit(120s)
+  expect_runs_agree("1. Term", "Term :1. 1A. :1A. 2. 2A. Part_A", [1])
+  expect_runs_agree("1. 1.1 Term", "Term :1.1.1 1.1.1A :1.1.1A 1.1.2 :1.1A 1.2", [1])
+}
+
 // The long runs reach (i) and (v) as letters. A stray is a reference in mid-sentence.
 type Step = go_on(u8) | run_of_three | run_of_seven | skip | repeat | lead(Lead) | stray(u8)
 type Steps = List<Step> where it.size <= 28
@@ -239,14 +266,18 @@ type Steps = List<Step> where it.size <= 28
 const most_doubts = 6
 
 // Writes an outline in these styles that's unbroken, apart from the mistakes among its steps.
-fn written(first: Item, styles: [Style], steps: [Step]) -> List<Line> {
+fn written(first: Item, styles: [Style], steps: [Step], inserts: Bool = false) -> List<Line> {
   var state = State { path: [first] }, lead = Lead.full_stop
   var lines = [first].filter_map(label_of).map(label => Line { label })
   for step in steps {
     has_enough_doubts = lines.count(line => line.lead is :mid_sentence) >= most_doubts
     if has_enough_doubts and step is :stray(_) | :lead(:mid_sentence) { continue }
 
-    paths = unbroken_paths(state, lead).filter(next => styles.has(next[next.size - 1].style))
+    paths = unbroken_paths(state, lead).filter(next => {
+      last = next[next.size - 1]
+      styles.has(last.style) and (inserts or last.numbers == last.numbers.map(digits_of))
+    })
+
     var path = copy state.path
     if step is :go_on(choice) { path = copy paths[Int(choice) % paths.size] }
     if step is :go_on(choice) and choice % 4 == 0 and styles.has(:term) {
@@ -267,7 +298,7 @@ fn written(first: Item, styles: [Style], steps: [Step]) -> List<Line> {
     }
 
     for stride in strides {
-      if path[path.size - 1].style is not :term {
+      if stride > 0 and path[path.size - 1].style is not :term {
         path[path.size - 1] = path[path.size - 1].moved(stride)
       }
 
@@ -304,6 +335,12 @@ test "and those with definitions" (steps: Steps, lookahead: u8) {
   has_headings = each(false, true)
   styles = Style.all.filter(style => has_headings or style.rank is none)
   expect_agreement(written(one, styles, [Step.go_on(0)] + steps), Int(lookahead) % 8)
+}
+
+test "and those with inserted clauses" (steps: Steps, lookahead: u8) {
+  has_headings = each(false, true)
+  styles = Style.all.filter(style => has_headings or style.rank is none)
+  expect_agreement(written(one, styles, steps, inserts: true), Int(lookahead) % 8)
 }
 
 test "each of several forced choices is marked" {

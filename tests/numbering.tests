@@ -17,7 +17,29 @@ pub table Style | rank: Int? {
   section       | 4
 }
 
-pub data Item { style: Style, numbers: List<Int> }
+pub data Item {
+  style: Style,
+  numbers: List<Int>,
+  // In a state, the latest ordinary number before an inserted one.
+  counted: Int? = none,
+}
+
+// An inserted number has its letter in the thousands, so 2A is 1002 and 2B is 2002.
+const per_letter = 1000
+
+pub fn digits_of(number: Int) -> Int { number % per_letter }
+
+fn spelled(number: Int) -> Text {
+  if number < per_letter { return "{number}" }
+  "{digits_of(number)}{Char(u8('A') + u8(number / per_letter - 1))}"
+}
+
+// Returns the number that's spelled as "2" or "2A".
+pub fn number_of(written: Str) -> Int? {
+  last = try written.bytes.last()
+  if last is not 'A'..='Z' { return written.to_int() }
+  (try written[..written.size - 1].to_int()) + Int(last - 'A' + 1) * per_letter
+}
 
 pub data State {
   path: List<Item> = [],
@@ -47,8 +69,24 @@ pub type Lead = full_stop | colon | semicolon | mid_sentence
 
 pub fn Item.moved(self, steps: Int) -> Item {
   var moved = copy self
-  moved.numbers[@numbers.size - 1] += steps
+  moved.numbers[@numbers.size - 1] = @count() + steps
+  moved.counted = none
   moved
+}
+
+fn Item.last(self) -> Int { @numbers[@numbers.size - 1] }
+
+fn Item.count(self) -> Int { @counted else digits_of(@last()) }
+
+pub fn Item.is_inserted(self) -> Bool { @style is not :term and @last() >= per_letter }
+
+// Returns the labels that may be next in its list. Only one in digits may have an inserted one.
+fn Item.successors(self) -> List<Item> {
+  if @style is not :number | :dotted | :schedule | :annex | :section { return [@moved(1)] }
+  [
+    @moved(1),
+    Item { style: @style, numbers: @numbers[..@numbers.size - 1] + [@last() + per_letter] },
+  ]
 }
 
 const letters: List<Text> = List.filled_by(25, at => "{Char(u8('a') + u8(at))}")
@@ -59,22 +97,29 @@ pub fn label_of(item: Item) -> Text? {
   at = (item.numbers.first() else 0) - 1
   match item.style {
     :term => term_label
-    :number => "{at + 1}."
-    :dotted => item.numbers.map(number => "{number}").join(".")
+    :number => "{spelled(at + 1)}."
+    :dotted => item.numbers.map(spelled).join(".")
     :letter => "({try letters.get(at)})"
     :roman => "({try romans.get(at)})"
     :capital => "({(try letters[..3].get(at)).upper_ascii()})"
-    :schedule => "Schedule {at + 1}"
+    :schedule => "Schedule {spelled(at + 1)}"
     :exhibit => "Exhibit {(try letters[..8].get(at)).upper_ascii()}"
-    :annex => "Annex {at + 1}"
+    :annex => "Annex {spelled(at + 1)}"
     :part => "Part {(try letters[..8].get(at)).upper_ascii()}"
     :article => "Article {(try romans.get(at)).upper_ascii()}"
-    :section => "Section {at + 1}"
+    :section => "Section {spelled(at + 1)}"
   }
 }
 
 // Returns the state after a clause with this path.
-pub fn State.after(self, path: [Item]) -> State {
+pub fn State.after(self, labels: [Item], is_unbroken: Bool = true) -> State {
+  depth = labels.size - 1
+  var path = @path[..depth] + [labels[depth]]
+  if path[depth].is_inserted() {
+    path[depth].counted = count_before(@path[depth..], path[depth])
+      else if is_unbroken { digits_of(path[depth].last()) } else { 0 }
+  }
+
   if path.last() == term {
     own = dotted_list(split(@path).1)
     return State { ..self, path, earlier: if own.is_empty() { @earlier } else { own } }
@@ -90,8 +135,18 @@ pub fn State.after(self, path: [Item]) -> State {
   State { path, closed: kept + ended }
 }
 
+// Returns how far an inserted label's list had counted, if the labels that it ends were in that.
+fn count_before(ended: [Item], inserted: Item) -> Int? {
+  first = try ended.first()
+  is_alike = first.style == inserted.style or (is_decimal(first) and is_decimal(inserted))
+  if not is_alike or not is_in_list(inserted, first) { return none }
+
+  size = inserted.numbers.size
+  if first.numbers.size == size { first.count() } else { digits_of(first.numbers[size - 1]) }
+}
+
 pub fn State.after_passing(self, line: Line) -> State {
-  State { ..self, passed: line.label.trim_suffix(".").to_int() }
+  State { ..self, passed: number_of(line.label.trim_suffix(".")) }
 }
 
 // Returns the labels above the path's term, and the rest.
@@ -147,7 +202,11 @@ pub fn unbroken_paths(state: State, lead: Lead) -> List<List<Item>> {
 
 fn starts_plain(open: [Item], path: [Item]) -> Bool {
   last = path[path.size - 1]
-  last.numbers == [1] and not is_heading(last) and open.get(path.size - 1) != last.moved(-1)
+  last.numbers == [1]
+    and not is_heading(last)
+    and not (open.get(path.size - 1) is some(item)
+      and item.style == last.style
+      and item.count() == 0)
 }
 
 fn starts_number(open: [Item], path: [Item]) -> Bool {
@@ -192,14 +251,16 @@ fn clause_paths(state: State, lead: Lead) -> List<List<Item>> {
   path = state.path
   var paths = List<List<Item>>()
   for depth, item in path {
-    if item.style is not :dotted | :term { paths.push(path[..depth] + [item.moved(1)]) }
+    if item.style is not :dotted | :term {
+      paths += item.successors().map(next => path[..depth] + [next])
+    }
   }
 
   carried = state.closed.filter(item => item.style is :number or is_heading(item))
   firsts = Style.all
     .filter(style => style is not :dotted | :term)
     .map(style => Item { style, numbers: [1] })
-  for item in firsts + carried.map(item => item.moved(1)) {
+  for item in firsts + carried.flat_map(item => item.successors()) {
     if not has_style(path, item.style) { paths.push(parents_of(item, path) + [item]) }
   }
 
@@ -270,12 +331,21 @@ fn next_decimals(path: [Item]) -> List<List<Item>> {
 
   var paths = List<List<Item>>()
   for kept in Int(has_own_article)..min(latest.size + 1, most_numbers) {
-    var numbers = latest[..kept] + [(latest.get(kept) else 0) + 1]
     parents = path[..start] + open.filter(item => item.numbers.size <= kept)
-    paths.push(parents + [decimal(numbers)])
-    while numbers.size < most_numbers and not open.any(item => item.numbers.size == kept + 1) {
-      numbers.push(1)
+    sibling = open.first_where(item => item.numbers.size == kept + 1)
+    nexts: List<Item> = if kept == latest.size {
+      [decimal(latest + [1])]
+    } else {
+      (sibling else decimal(latest[..=kept])).successors()
+    }
+
+    for next in nexts {
+      var numbers = copy next.numbers
       paths.push(parents + [decimal(numbers)])
+      while numbers.size < most_numbers and sibling is none {
+        numbers.push(1)
+        paths.push(parents + [decimal(numbers)])
+      }
     }
   }
 
