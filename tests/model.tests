@@ -343,6 +343,11 @@ test "and those with inserted clauses" (steps: Steps, lookahead: u8) {
   expect_agreement(written(one, styles, steps, inserts: true), Int(lookahead) % 8)
 }
 
+test "a clause may have an inserted one for each letter" {
+  inserted = List.filled_by(26, at => "1{Char(u8('A') + u8(at))}.").join(" ")
+  expect_agreement(lines_in("1. {inserted} 2."), 0)
+}
+
 test "each of several forced choices is marked" {
   section = "(g) (h) (i) (A) (B) (j)"
   lines = lines_in("1. {section} 2. {section} 3. {section}")

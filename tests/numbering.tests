@@ -94,6 +94,8 @@ const romans: List<Text> = ["i", "ii", "iii", "iv", "v", "vi", "vii", "viii", "i
 
 // Returns none past the end of the labels that the model knows.
 pub fn label_of(item: Item) -> Text? {
+  if item.numbers.any(number => number / per_letter > 26) { return none }
+
   at = (item.numbers.first() else 0) - 1
   match item.style {
     :term => term_label
