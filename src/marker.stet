@@ -52,7 +52,7 @@ pub data Reading {
   letter: u8 = 0,
   // In an outline, how far an inserted number is from the one that its list has counted to. It's 0
   // unless the label is out of place, as 5A is after 2.
-  drift: Int = 0,
+  drift: i32 = 0,
 }
 
 fn Reading.of(style: Style, last: Figure, take prefix: List<Figure> = []) -> Reading {

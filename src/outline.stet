@@ -189,7 +189,7 @@ fn put_level(edit levels: List<Reading>, depth: Size, placement: Placement) {
     // With no sibling, it either starts a list late or carries on one that was closed.
     count = count_in(levels[depth..], level)
       else if placement.flaw is none { level.number } else { 0 }
-    level.drift = level.number - count
+    level.drift = i32(level.number - count)  // Neither has more than nine digits.
   }
 
   levels.truncate(depth)

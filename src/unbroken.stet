@@ -60,11 +60,11 @@ pub spec fn Lists.after(self, depth: Int, reading: Reading, is_warned: Bool) -> 
 // count, the list starts afresh if there's a warning, and otherwise carries on.
 spec fn as_level(reading: Reading, replaced: Reading?, is_warned: Bool) -> Reading {
   if reading.letter == 0 { return reading }
-  if replaced is some(level) and count_for(reading, level) is some(count) {
-    return Reading { ..reading, drift: reading.number - count }
-  }
 
-  Reading { ..reading, drift: if is_warned { reading.number } else { 0 } }
+  shown = if replaced is some(level) { count_for(reading, level) } else { none }
+  count = shown else if is_warned { 0 } else { reading.number }
+  drift = i32.of(reading.number - count) else return reading  // No numeral is that long.
+  Reading { ..reading, drift }
 }
 
 // For 2.1A, both 2.4 and 2.4.1 show a count of 4.
