@@ -250,3 +250,20 @@ test "but not in another schedule or definition" {
   expect breaks("Schedule_1 1. 1A. Schedule_2 1. 1A.") == ""
   expect not cited_lines("Tax means: / 1. X. / 1A. Y. / Fee means: / 1. X. / 1A. Y.").has('!')
 }
+
+const contract: List<Text> = [
+  "Lease", "(1) Acme Ltd.", "(2) Beta Ltd.", "1. Rent", "(g) Gas.", "(h) Heat.", "(i) Ice.",
+  "2. Terms", "Tax means x.", "(a) Rates.", "3 Term", "3.1 A year.", "Exhibit A", "1. Plan",
+]
+
+test "an address that doesn't fit adds a warning and changes no path, wherever it comes" {
+  number = each("1C", "2B", "5A", "221B")
+  paths = outline(contract).map(piece => piece.path)
+  for at in 0..=contract.size {
+    lines = contract[..at] + ["{number} High Street."] + contract[at..]
+    expect outline(lines).map(piece => piece.path) == paths and not cited(lines).has('?')
+
+    usual = "line {at + 1}: {number} could be a label, but was read as text"
+    expect warned(lines).has(usual) and warned(lines).size == warned(contract).size + 1
+  }
+}
