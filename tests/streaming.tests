@@ -3,7 +3,7 @@
 import random
 import unicode
 import ../outliner { Options, Outliner }
-import ../src/piece { Piece, Problem }
+import ../src/piece { Label, Piece, Problem }
 import ./forced { expect_forced_choices_marked }
 
 const fragments: List<Text> = split(
@@ -55,6 +55,7 @@ fn expect_faithful(text: Str, options: Options) {
 
     parents = piece.path[..piece.path.size - 1]
     expect parents.is_empty() or pieces[at - 1].path.first_items(parents.size) == parents
+    expect_under_own_number(piece.path)
   }
 
   expect_repeats_warned(pieces)
@@ -67,6 +68,18 @@ fn expect_faithful(text: Str, options: Options) {
     )
   }
 }
+
+// A citation leaves out the 2A. above 2A.1, so that has to be how the subclause begins.
+fn expect_under_own_number(path: [Label]) {
+  [parent, label] = path.last_items(2) else return
+  if label.numbers.size > 1 and parent.text[0].is_digit() and label.text[0].is_digit() {
+    size = parent.numbers.size
+    expect label.numbers.first_items(size) == parent.numbers
+    expect letters_in(label.text.split('.').list()[..size].join(".")) == letters_in(parent.text)
+  }
+}
+
+fn letters_in(label: Str) -> List<u8> { label.bytes.filter(byte => byte.is_letter()) }
 
 // A definition is warned about exactly if its clause has had one of that term, in quotes or not.
 fn expect_repeats_warned(pieces: [Piece]) {

@@ -120,3 +120,23 @@ fn very_ambiguous_text_takes_seconds_and_not_minutes() {
     assert!(joined(&pieces) == text);
     assert!(pieces[0].is_uncertain);
 }
+
+#[test]
+fn every_clause_may_have_26_inserted_ones() {
+    let letters = || [String::new()].into_iter().chain(('A'..='Z').map(String::from));
+    let mut text = String::new();
+    for clause in (1..=150).flat_map(|number| letters().map(move |end| format!("{number}{end}"))) {
+        text += &format!("{clause}. Title\n");
+        text.extend(letters().map(|end| format!("{clause}.1{end} Text.\n")));
+    }
+
+    let pieces = outline(text.split_inclusive('\n'), &Options::with_defaults());
+    assert!(joined(&pieces) == text);
+    assert_eq!(pieces.len(), 150 * 27 * 28);
+    assert!(pieces.iter().all(|piece| piece.warnings.is_empty() && !piece.is_uncertain));
+
+    let last = pieces.last().unwrap();
+    assert_eq!(last.citation().unwrap(), "150Z.1Z");
+    assert_eq!(last.path[0].text, "150Z.");
+    assert_eq!(last.path[1].numbers, [150, 1]);
+}
