@@ -144,8 +144,9 @@ Inserted clauses
 - It's the sibling of the clause that it's named after, and is cited with its letter. Its numbers
   are those of its digits.
 - 2A is due after 2 and its subclauses, and 2B after 2A, wherever 3 would be. Those get no warning.
-  No list starts at an inserted number without one.
-- It stands outside the count: 3 follows 2 whichever inserted siblings come between them.
+  Any other gets one, apart from a heading that's named after a clause, as Schedule 4.2A is.
+- It stands outside the count: 3 follows 2 whichever inserted siblings come between them, and in "1,
+  2A, 3" it skips a number.
 - For its subclauses it's a number of its own. 2A.1 is to 2A. or Section 2A as 3.1 is to 3. or
   Section 3, and 2.2 goes back from 2A.
 - The words around it are read as they are around any number, so a bare one is doubtful.
