@@ -435,7 +435,10 @@ fn moves(outline: Outline, marker: Marker, later: [Marker]) -> List<Move> {
   } else if can_pass {
     // Ties go by order, and the next number doesn't refute an inserted one that's out of place. So
     // that outline comes last, or "2A High Street" would sway a later tie though it stayed text.
-    is_stray = marker.readings[0].is_inserted() and found.all(move => move.is_flawed)
+    is_stray = marker.readings[0].is_inserted() and placements.all(placement => {
+      placement.flaw is some(flaw) and flaw.kind is not :repeated
+    })
+
     pass = Move { placement: none, is_flawed: marker.standing is :likely, cost: pass_cost }
     if is_stray { found.insert(0, pass) } else { found.push(pass) }
   }

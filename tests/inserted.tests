@@ -267,3 +267,8 @@ test "an address that doesn't fit adds a warning and changes no path, wherever i
     expect warned(lines).has(usual) and warned(lines).size == warned(contract).size + 1
   }
 }
+
+test "of two bare numbers that are the same, the later one is the label" {
+  number = each("2", "1A")
+  expect starts(["1. Notices", "{number} High Street.", "{number} Audit"]) == [1, 3]
+}
