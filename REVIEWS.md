@@ -118,3 +118,115 @@ README.md or NOTES.md allows each of these, but each could mislead a reviewer. A
   described in this schedule / 1.2 The Tenant shall pay. / 2. Term` has no 1.2, and no warning.
 - **A bare number on a line of its own is a page number.** So `1 / Rent / … / 2 / Term` has no
   clauses, and no warning.
+
+## 2027-01-08, a second review, at 0df5a31
+The code is the same, so the bugs above are still open. I ran the release build from Rust, on:
+- About 190 short contracts written by hand, with other styles of numbering, and ordinary content
+  that looks like a heading. The bugs below came from these. Ten software licences added none.
+- 8,000 generated lists of letters and Roman numerals, up to four deep, with many ties at (i), (v),
+  (x) and (ii), and some with one gap. All but 15 had the known answer. Those had a gap and got no
+  warning. In the eight that I read, a last (i) after (g) began a sublist, as rule 3 asks.
+- Eight threads at once, an outliner passed between threads, 40,000 dropped unfinished, and options
+  from negative to huge. The answers agreed, memory stayed at 3 MB, and bad options were refused.
+- Schedules of 5,000 addresses, quantities, rates, dates or names. The slowest took 3 s.
+
+Below, the options are the defaults, nothing is marked uncertain unless it says so, and a / is a
+line break.
+
+### Bugs, worst first
+**6. A list of clauses or parts inside a clause takes the rest of the contract.**
+```
+1. Rent
+2. Fees
+3. Survival
+These clauses survive termination:
+Clause 1 (Rent); and
+Clause 2 (Fees).
+4. Law
+4.1 English law applies.
+```
+It should give 1 | 2 | 3 | 4 | 4.1, since lines 5 and 6 are references (rule 6). It gave 1 | 2 | 3 |
+Clause 1 | Clause 2 | Clause 2, 4 | Clause 2, 4.1, with no warning. Likewise, `1. Structure / The
+Order Form has two parts: / Part A - Services; and / Part B - Fees. / 2. Term / 3. Law` cites 2 and 3
+under Part B, with no warning. With "Annex" for "Part", it rightly gives 1 | 2 | 3.
+
+**7. So does a sentence or a term that begins with a part's number and a capital.**
+```
+1. Liability
+1.1 The Supplier is not liable.
+PART 1 OF THE ACT DOES NOT APPLY.
+1.2 The Customer shall insure.
+2. Term
+```
+It should give 1 | 1.1 | 1.2 | 2 (rule 6), as it does with "Part 1 of the Act". Disclaimers are often
+in capitals. It gave 1 | 1.1 | PART 1 | PART 1, 1.2 | PART 1, 2, with no warning.
+
+`1. Definitions / Part A Services means the hosting. / Rent means the rent. / 2. Term` should have
+two definitions in clause 1, as it does with "Class A Services". It gave 1 | Part A | Part A, Rent |
+Part A, 2, with no warning.
+
+**8. An address at number 1 becomes a clause, and the later clauses become its siblings.**
+```
+1. Premises
+1.1 The Landlord lets:
+1 High Street, London.
+2. Term
+It is five years.
+3. Law
+```
+It should give 1 | 1.1 | 2 | 3, as it does with "7 High Street". It gave 1 | 1.1 | 1.1, 1 | 1.1, 2 |
+1.1, 3, with no warning. NOTES.md's rules for a colon and a tie each allow their half of this, but no
+owner would want the result. The same happens after `"Premises" means:` in clause 1.
+
+**9. A sentence that begins "It is agreed" takes a clause's items out of it.**
+```
+Schedule 1
+(a) Rent
+(b) Repairs
+It is agreed that the repairs include:
+(i) the roof; and
+(ii) the walls.
+```
+The items should be Schedule 1(b)(i) and (ii), as they are after "The repairs include:". There are no
+parties or recitals here to end. They were Schedule 1(i) and (ii), with no warning. And `1) Rent / It
+is agreed that the Tenant shall pay: / a) the rent; and / b) the rates. / 2) Term` put a) and b) at
+the top, and clause 2) inside b), with a false warning.
+
+**10. Decimal subclauses don't go under 1), (1) or A.**
+```
+1) Rent
+1.1 It is due monthly.
+2) Term
+2.1 It is five years.
+```
+The numbering is unbroken, so 1) and 2) should be siblings, each with its subclause, and with no
+warning. Neither subclause had a parent, and clause 2) was cited as "1.1, 2)" and said to start late.
+In `A. GENERAL / 1.1 Rent is due. / B. SPECIAL / 2.1 Fees are due.`, B. was kept in 1.1's text, with
+a warning. With I. and II., the outline is right.
+
+**11. A contract's only schedule is lost if its title is in brackets.** `1. Rent / 2. Term /
+SCHEDULE 1 (THE PREMISES) / (a) The land. / (b) The shop.` should end with SCHEDULE 1 and its (a) and
+(b), as it does without the brackets. The heading was kept as text, with a warning, and its items
+were cited as 2(a) and 2(b).
+
+**12. Numbers that carry on under a later heading can get a false warning.** NOTES.md lets them carry
+on. But in `ARTICLE I / Section 1. Rent. / ARTICLE II / (a) Term. / ARTICLE III / Section 2. Law.`,
+Section 2 "starts a list, so an earlier number is missing". Without the (a), it has no warning. The
+3. of `I. GENERAL / 1. Rent / 2. Term / II. SPECIAL / 3. Fees` gets that warning too.
+
+### For the owner to decide
+README.md or NOTES.md allows each of these, or doesn't promise otherwise.
+- **A numbered sublist can take all the later clauses.** In `1. Sale / 2. Services / 2.1 The Supplier
+  shall: / 1. deliver the goods; and / 2. install them. / 3. Fees / 4. Law`, the last two are "2.1, 3"
+  and "2.1, 4", with no warning. README.md gives this limit only for definitions.
+- **Some usual schedule headings are text with no warning:** "SCHEDULE", "THE FIRST SCHEDULE" and
+  "EXHIBIT A to Credit Agreement". After clause 2, an (a) under any of them is cited as 2(a).
+- **So are some usual labels:** a draft's "[1.2 The Tenant shall", "1(a)", "A.1", "Art. 1" and "1:",
+  and any label behind a zero-width space or a left-to-right mark, which a reviewer can't see. Their
+  items are cited under the clause before them.
+- **A mistaken number under a new heading may have no warning,** against rule 5. There's none for
+  `ARTICLE 1 / 1.1 Rent. / ARTICLE 2 / 1.1 Term. / ARTICLE 3 / 3.1 Law.`
+- **An exhibit's own schedule closes the exhibit.** In `EXHIBIT A / 1. Note / Schedule 1 / 1. Loans /
+  EXHIBIT B`, the schedule is at the top, and EXHIBIT B is said to start late.
+- **Long plain lists come out uncertain.** With "1 Title" to "40 Title", each followed by a sentence,
+  clauses 1 to 8 are. So are nearly 4,000 items of a schedule numbered 1. to 4999.
