@@ -15,3 +15,78 @@ test "the contract isn't cited under the last recital" {
 test "with no line to introduce them, lettered headings hold their clauses" {
   expect cited_lines("A. GENERAL / 1. Rent / B. SPECIAL / 1. Fees") == "A | A, 1 | B | B, 1"
 }
+
+// Shows the outline with each <A> written as A., and then as (A).
+fn in_both_styles(text: Str, lookahead: Size) -> (Text, Text) {
+  lettered = cited_lines(text.replace("<", "").replace(">", "."), lookahead)
+  var bracketed = cited_lines(text.replace("<", "(").replace(">", ")"), lookahead)
+  for letter in ["A", "B", "C"] {
+    bracketed = bracketed.replace(" ({letter})", " {letter}").replace("({letter})", ", {letter}")
+  }
+
+  (lettered, bracketed)
+}
+
+const introductions: List<Text> = [
+  "RECITALS",
+  "Background: / / 7 /",
+  "WHEREAS:",
+  "WITNESSETH",
+  "The Parties",
+  "BETWEEN:",
+  "This deed is made between",
+  "Recitals / It is made in view of these facts.",
+  "Recitals / They met at / 10 High Street",
+  "(1) Ann / (2) Bo / BACKGROUND",
+  "Exhibit 10.1 / AGREEMENT / RECITALS",
+]
+
+const recitals: List<Text> = [
+  "It is so.",
+  "It wants: / 1. the goods; and / 2. the van.",
+  "It has: / (a) a shop; and / (b) a van.",
+  "It is so. / Goods means the stock.",
+]
+
+const clauses: List<Text> = [
+  "1. Sale / 1.1 It is sold. / 2. Price",
+  "1 Sale / It is sold. / 2 Price",
+  "1.1 Sale / 1.2 Price",
+  "Article I / 1. Sale",
+]
+
+type Picks = List<u8> where 1 <= it.size <= 3
+
+test "after an introduction, A. and B. end wherever (A) and (B) do" (picks: Picks, choice: u8) {
+  var list = ""
+  for at, pick in picks {
+    list.add(" / <{Char(u8('A') + u8(at))}> {recitals[Int(pick) % recitals.size]}")
+  }
+
+  for introduction in introductions {
+    for link in ["", "They agree as follows:", "TERMS OF AGREEMENT", "NOW, THEREFORE"] {
+      text = "{introduction}{list} / {link} / {clauses[Int(choice) % clauses.size]}"
+      for lookahead in [0, 32] {
+        (lettered, bracketed) = in_both_styles(text, lookahead)
+        expect lettered == bracketed
+      }
+    }
+  }
+}
+
+test "a lettered heading that's no party or recital holds its clauses" {
+  before = each(
+    "AGREED TERMS",
+    "AGREEMENT",
+    "IT IS AGREED:",
+    "WHEREAS it is so; / NOW, THEREFORE, they agree:",
+    "RECITALS / (A) It is so. / Operative provisions",
+    "RECITALS / A. It is so. / B. So is that. / Schedule 1",
+    "RECITALS / It is so. / I. SALE",
+    "This deed is made between / Ann and Bo.",
+    "It is as set out in the / Recitals:",
+  )
+
+  pieces = cited_lines("{before} / A. GENERAL / 1. Rent / 2. Term")
+  expect pieces.contains("A, 1 | ") and pieces.ends_with("A, 2")
+}
