@@ -1,9 +1,7 @@
 # Notes
 
 ## Open questions about the spec
-- **Does an inserted clause that breaks the numbering need a warning?** The ticket says that inserted
-  clauses need none, but rule 5 outranks it. So here a second 2A gets one, and so does a 2B with no
-  2A, a 2A with no 2, and a 2A after 3.
+None.
 
 ## Rules that must always hold
 1. Joining the pieces gives back my text exactly, running headers included, however I split it.
@@ -137,6 +135,8 @@ Nesting
 - Before the first numbered clause, a line such as "BACKGROUND" or "NOW, THEREFORE" ends the list of
   parties or recitals. Without one, 1. still ends a (1) or (A) list, unless that list goes on later.
   "Agreement" or "Terms and Conditions" in mid-sentence is only such a line if it's in capitals.
+- A list A., B. ends wherever (A), (B) would, if it begins after a line that introduces parties or
+  recitals, with no heading or line such as "AGREED TERMS" between them.
 
 Inserted clauses
 - An inserted number has one capital straight after its digits: 2A., 2A, 2.1A, Section 2A, Schedule

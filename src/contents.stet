@@ -86,7 +86,7 @@ fn Table.takes(edit self, text: Str) -> Bool {
   }
 
   if (found is not none or is_paged) and not wording.is_break(text) { @has_entry = true }
-  @above = if wording.introduces_opening(text) {
+  @above = if wording.may_precede_opening(text) {
     :introduction
   } else if found is not none and not is_paged {
     :unpaged_entry

@@ -10,7 +10,7 @@ import ./marker { Division, Marker, Reading, Role, Roles, Standing }
 import ./sentence { Inline, Sentence }
 import ./term { Sign, Term }
 import ./unread
-import ./wording { Ending }
+import ./wording { Ending, Introduction }
 
 // What the lines so far say about the next one.
 pub type Cues {
@@ -29,6 +29,9 @@ pub type Cues {
   // Whether a definition without a label has begun. Its list isn't a sublist of the latest clause.
   is_in_definition: Bool = false,
   follows_divider: Bool = false,
+  // What has introduced the parties or the recitals, unless a heading or the terms have begun
+  // since.
+  introduction: Introduction? = none,
   // The division that the latest marker names, unless that may be a reference standing by itself.
   division: Division? = none,
 }
@@ -157,6 +160,7 @@ fn Cues.follow_line(edit self, line: Str, kind: Kind, edit found: [Found], text:
 
   @above = next_above
   if found.last() is some(last) {
+    if found[0].marker.readings.any(marker.is_heading) { @introduction = none }
     is_alone = last.marker.standing is :doubtful and not last.marker.follows_same_division
     @division = if is_alone { none } else { last.marker.readings[0].division() }
   }
@@ -236,7 +240,12 @@ fn Cues.follow_paragraph(edit self, line: Str, text: Str, has_label: Bool) {
   before = (@interrupted else @above).ending
   @announces_list = wording.announces_list(line)
   @is_in_definition = not has_label and (@is_in_definition or wording.defines_term(text, before))
-  @follows_divider = not has_label and (@follows_divider or wording.divides(text, before))
+
+  divides = not has_label and wording.divides(text, before)
+  @follows_divider = divides or (@follows_divider and not has_label)
+  if divides or @introduction is not some(:title) {
+    @introduction = if has_label { none } else { wording.introduction(text, before) }
+  }
 }
 
 // Finds the first item of a list that starts on its parent's line, as in "2.1 (a) The" and "2.1
@@ -285,6 +294,7 @@ fn Cues.judged(self, text: Str) -> Marker? {
   found.is_announced = @announces_list and not @is_in_definition
   found.follows_colon = @announces_list
   found.follows_divider = @follows_divider
+  found.follows_introduction = @introduction is not none
   found.follows_same_division = @division is not none and @division == found.readings[0].division()
 
   rest = after(found, text)

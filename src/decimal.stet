@@ -88,12 +88,6 @@ fn Outline.depth_under_headings(self) -> Size {
   if @levels.find_last_where(is_heading) is some(heading) { heading + 1 } else { 0 }
 }
 
-// "II." heads a division too, though it has no word.
-fn is_heading(level: Reading) -> Bool {
-  level.division() is not none
-    or (level.style.form is :period and level.style.numbering is :upper_roman)
-}
-
 // Whether the decimal labels from `start` on have their article's number, and these figures don't.
 fn leaves_article(levels: [Reading], start: Size, figures: [Figure]) -> Bool {
   heading = levels.get(start - 1) else return false

@@ -36,6 +36,9 @@ pub fn Style.is_opening(self) -> Bool {
   @form is :brackets and @numbering is :digits | :upper_letters
 }
 
+// The style of "A.", which recitals share with headings such as "A. GENERAL".
+pub const lettered = Style { form: :period, numbering: :upper_letters }
+
 // One of a label's numbers, with the letter that it has if it's inserted. 2B is 2 and 2.
 pub data Figure { number: Int, letter: u8 = 0 }
 
@@ -93,6 +96,12 @@ pub fn Reading.division(self) -> Division? {
   if @style.form is :heading(division) { division } else { none }
 }
 
+// "II." heads a division too, though it has no word.
+pub fn is_heading(reading: Reading) -> Bool {
+  reading.division() is not none
+    or (reading.style.form is :period and reading.style.numbering is :upper_roman)
+}
+
 pub fn Reading.is_exhibit(self) -> Bool { @division() is some(division) and division.is_exhibit() }
 
 pub fn Reading.is_annex(self) -> Bool { @division()?.rank == Division.annex.rank }
@@ -116,6 +125,8 @@ pub data Marker {
   follows_colon: Bool = false,
   // Whether a line such as "RECITALS" or "NOW, THEREFORE" has come since the marker before it.
   follows_divider: Bool = false,
+  // Whether a line such as "Parties" or "RECITALS" has introduced any list that it starts.
+  follows_introduction: Bool = false,
   // Whether the marker before it begins with the same word, as "Exhibit A" does before "Exhibit B".
   follows_same_division: Bool = false,
   // If this isn't empty, the words make the marker plain text, as they do in a list inside a

@@ -4,7 +4,8 @@ part decimal, definition
 
 import ./cues { first_year }
 import ./marker {
-  Division, Figure, Marker, Reading, Role, Roles, letter_x, term_reading, whole_number,
+  Division, Figure, Marker, Reading, Role, Roles, is_heading, letter_x, lettered, term_reading,
+  whole_number,
 }
 import ./numeral { alphabet_size }
 import ./unbroken { Lists }
@@ -25,6 +26,9 @@ pub data Outline {
   passed_number: Figure? = none,
   // The depth of the outermost open clause of definitions.
   definitions_depth: Size? = none,
+  // Whether the outermost list under the headings is A., B., and began after a line such as
+  // "RECITALS".
+  has_lettered_opening: Bool = false,
 }
 
 // A way in which the numbering breaks.
@@ -211,6 +215,7 @@ fn count_in(closed: [Reading], reading: Reading) -> Int? {
 pub fn Outline.apply(edit self, marker: Marker, placement: Placement?) {
   if placement is some(found) {
     @follow_definitions_clause(marker, found.depth)
+    @follow_opening(marker, found)
     return @place(found)
   }
 
@@ -329,6 +334,15 @@ fn Outline.opening_list(self) -> Size? {
   if depth < @levels.size and decimal_levels(@levels) is none { depth } else { none }
 }
 
+// Takes a marker that's about to be placed.
+fn Outline.follow_opening(edit self, marker: Marker, placement: Placement) {
+  if placement.depth > @depth_under_headings() { return }
+
+  is_first = placement.starts_list or placement.reading.is_one()
+  @has_lettered_opening = placement.reading.style == lettered
+    and if is_first { marker.follows_introduction } else { @has_lettered_opening }
+}
+
 // Even without a divider, "1." after parties (1) and (2) or recitals (A) and (B) seldom belongs to
 // them.
 fn Outline.as_first_term(self, marker: Marker) -> Placement? {
@@ -339,7 +353,8 @@ fn Outline.as_first_term(self, marker: Marker) -> Placement? {
   if reading.is_inserted() { return none }
 
   depth = try @opening_list()
-  if @levels[depth].style.is_opening() { first_item(depth, reading, 0) } else { none }
+  is_opening = @levels[depth].style.is_opening() or @has_lettered_opening
+  if is_opening { first_item(depth, reading, 0) } else { none }
 }
 
 // Deep contracts run out of styles and use one a second time, as in (a)(i)(A)(1)(a). Straight under

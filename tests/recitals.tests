@@ -66,10 +66,14 @@ test "after an introduction, A. and B. end wherever (A) and (B) do" (picks: Pick
   for introduction in introductions {
     for link in ["", "They agree as follows:", "TERMS OF AGREEMENT", "NOW, THEREFORE"] {
       text = "{introduction}{list} / {link} / {clauses[Int(choice) % clauses.size]}"
-      for lookahead in [0, 32] {
-        (lettered, bracketed) = in_both_styles(text, lookahead)
-        expect lettered == bracketed
-      }
+      (lettered, bracketed) = in_both_styles(text, 32)
+      expect lettered == bracketed
+
+      // They may differ after a forced choice, since only B. can be an initial, and only (B) can
+      // start a list inside a definition.
+      hurried = in_both_styles(text, 0)
+      expect hurried.0.starts_with(hurried.1.cut('?').0)
+      expect hurried.0.has('?') or hurried.0 == lettered
     }
   }
 }
