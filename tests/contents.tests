@@ -142,3 +142,31 @@ test "a subentry that's numbered 1 doesn't end it" {
     each("Section 1 Rent 1", "1. Rent 1", "Section 1.01 Rent 1", "Part 1 Plan", "Annex 1 Rent")
   expect cited(lines_of("CONTENTS/Preamble 1/Article I/Rent 1/{entry}/Article II Term 2")) == "-"
 }
+
+test "a wrapped sentence ends it" {
+  body = lines_of(
+    "This Agreement is made between Acme Inc. and John Smith, who/agree as follows./"
+      + "1. Employment. The Company employs the Executive, who accepts/the job./"
+      + "2. Term. The term is five years, and may be renewed by the/Board."
+  )
+
+  lines = lines_of("Contents/Employment 1/Term 2") + body
+  expect cited(lines) == "- | 1 | 2"
+  expect starts(lines) == [1, 6, 8]
+  expect cited(lines_of("Table of Contents") + body[each(0, 2)..]) == "- | 1 | 2"
+}
+
+test "a long entry that ends in a full stop doesn't" {
+  lines: List<Text> = [
+    "Contents",
+    "Section 1.01 Defined Terms 1",
+    "Section 1.02 Successors and Assigns; Participations, Etc.",
+    "Section 1.03 Notices 3",
+    "Section 1.01 Defined Terms.",
+    "Section 1.02 Successors and Assigns; Participations, Etc.",
+    "Section 1.03 Notices.",
+  ]
+
+  expect cited(lines) == "- | Section 1.01 | Section 1.02 | Section 1.03"
+  expect starts(lines) == [1, 5, 6, 7]
+}
