@@ -1,6 +1,6 @@
 // Where a table of contents ends.
 
-import ./helpers { cited, outline, shown, starts }
+import ./helpers { cited, outline, shown, starts, wrapped }
 
 test "the parties after a table of contents are clauses" {
   lines: List<Text> = [
@@ -169,4 +169,42 @@ test "a long entry that ends in a full stop doesn't" {
 
   expect cited(lines) == "- | Section 1.01 | Section 1.02 | Section 1.03"
   expect starts(lines) == [1, 5, 6, 7]
+}
+
+// None of these is a sentence.
+const long_entries: List<Text> = [
+  "7. Successors and Assigns; Participations; Pledges, Etc.",
+  "ARTICLE IX REPRESENTATIONS AND WARRANTIES OF ACME HOLDINGS INC.",
+  "(xviii) Non-solicitation of the Staff, and Use of the Name;",
+  "Exhibit A-1 Form of Opinion of Counsel to Acme Holdings Inc.",
+  "8. Successors and Assigns; Participations and Pledges of the/Loans, Etc.",
+  "9. Limits on the liability of the Supplier and of its agents 12/Signatures, Etc.",
+  "Limits on the liability of the Supplier and of its agents/10. Notices, Etc.",
+]
+
+const sentences: List<Text> = [
+  "This Agreement is made between Acme Holdings Inc. and John Smith on 4 March 2027, and they "
+    + "agree with each other, for good and valuable consideration, as follows:",
+  "THIS AGREEMENT IS MADE BETWEEN ACME HOLDINGS AND JOHN SMITH, WHO AGREE AS FOLLOWS.",
+  "1. Employment. The Company and its affiliates hereby employ the Executive, who accepts the job "
+    + "on the terms that are set out in this Agreement and in the Staff Handbook.",
+  "2. The Company and each of its affiliates shall pay to the Executive all that is due;",
+  "1.1 EMPLOYMENT AND DUTIES OF THE CHIEF EXECUTIVE OFFICER OF ACME. (a) He shall work.",
+  "“Company” means Acme Holdings Inc. and each of the persons that it controls.",
+]
+
+test "only a sentence ends it, and that's read as it is with no table, at any width" (
+  picks: Picks,
+  width: u8,
+) {
+  listed = picks.map(pick => "/{long_entries[Int(pick) % long_entries.size]}/5. Law 9").join("")
+  contents = lines_of("CONTENTS{if picks.is_empty() { "" } else { "/Part A Rent 1" }}{listed}")
+  for sentence in sentences {
+    // A line may fall short of the width by a word.
+    body = wrapped(sentence, 64 + Int(width) % 100) + lines_of("(b) It is so./3. Term")
+    with_table = outline(contents + body).filter(piece => not piece.path.is_empty())
+    without = outline(body).filter(piece => not piece.path.is_empty())
+    expect with_table.map(shown) == without.map(shown)
+    expect with_table.map(piece => piece.text) == without.map(piece => piece.text)
+  }
 }
