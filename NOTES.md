@@ -45,6 +45,12 @@ Labels
   sentence, to where its first entry comes again, or to the first party or recital. A page's own
   number doesn't end it. The first entry is known again by its number, or if it has a page number,
   by its title.
+- A full sentence has 50 bytes or more, and ends in a full stop, colon or semicolon. A line of 50
+  bytes or more that ends in no page number runs on into the next, unless that starts with a label,
+  or follows a break and doesn't start in lower case. A sentence that starts with a label only counts
+  if it's prose, which is to have a lower-case word of five letters or more.
+- The table ends before the sentence's first line, unless that looks like its last entry: it has a
+  later number or names an exhibit, could end a title, and has a capital or a quote under it.
 - Once the clauses have begun, and until an exhibit does, a "Contents" title only counts if the next
   label is a first number with a page number after it.
 - A line with dots that lead to a page number, which has up to three digits, is text. But outside a

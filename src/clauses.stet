@@ -2,14 +2,16 @@
 
 import ./cues { Cues, Found }
 import ./drafts { Drafts, Sighting }
-import ./lines { Line }
+import ./lines { Line, are_lines_of }
 import ./marker { Marker }
 import ./origin
 import ./piece { Piece }
+import ./run_on { RunOn }
 import ./search { Decision, Search }
 import ./unbroken { Lists }
 
 pub type Clauses {
+  run_on: RunOn = RunOn.new(),
   cues: Cues,
   search: Search,
   // The markers that the search hasn't settled yet.
@@ -80,21 +82,38 @@ spec fn are_after(start: Int, waiting: [Waiting]) -> Bool {
 }
 
 // Whether each marker so far is in the text, at the offset that it was given.
-pub spec fn Clauses.is_in(self, text: [u8]) -> Bool {
+spec fn Clauses.has_markers_in(self, text: [u8]) -> Bool {
   @drafts.is_in(text)
     and (every each in @waiting.items() { each.is_in(text) })
     and every each in @held { each.is_in(text) }
 }
 
 // Returns where the latest marker ends.
-pub spec fn Clauses.end(self) -> Int {
+spec fn Clauses.markers_end(self) -> Int {
   if @held.last() is some(last) { last.end() } else { @waiting_end() }
 }
 
 spec fn Clauses.waiting_end(self) -> Int { end_of(@drafts.latest().end(), @waiting.items()) }
 
+// Whether the markers are in the text, and so are the lines that are held back, after them.
+pub spec fn Clauses.is_in(self, text: [u8]) -> Bool {
+  @has_markers_in(text)
+    and are_lines_of(text, 0, @run_on.lines)
+    and (@run_on.lines.is_empty() or @markers_end() <= @run_on.lines[0].offset)
+}
+
+pub spec fn Clauses.end(self) -> Int {
+  if @run_on.lines.last() is some(last) { last.end() } else { @markers_end() }
+}
+
 pub spec fn Clauses.can_add(self, line: Line, text: [u8]) -> Bool {
   @is_in(text) and appears_at(text, line.text.bytes, line.offset) and @end() <= line.offset
+}
+
+spec fn Clauses.can_read(self, line: Line, text: [u8]) -> Bool {
+  @has_markers_in(text)
+    and appears_at(text, line.text.bytes, line.offset)
+    and @markers_end() <= line.offset
 }
 
 pub fn Clauses.new(lookahead: Size, max_outlines: Size, finds_terms: Bool) -> Clauses {
@@ -110,13 +129,29 @@ pub fn Clauses.add(edit self, line: Line, text: ProofOnly<[u8]>) {
 
   claim @end() <= line.end() and @is_in(text) and @drafts.extends(old @drafts)
 
+  if not @run_on.wants(line, @cues.contents) { return @read(line, text) }
+
+  ready = @run_on.push(line, @cues.contents)
+  for each in ready {
+    if @run_on.table_end == each.number { @cues.end_contents() }
+    @read(each, text)
+  }
+}
+
+fn Clauses.read(edit self, line: Line, text: ProofOnly<[u8]>) {
+  proved require @can_read(line, text)
+
+  claim @markers_end() <= line.end() and @has_markers_in(text) and @drafts.extends(old @drafts)
+
   (markers, unread) = @cues.read(line.text)
   may_be_header = @cues.gap.may_have_headers()
   if not may_be_header { @release(@cues.follows_headers, text) }
   if unread is some(label) { @drafts.add_unread(label, line.number) }
   for at, found in markers {
-    invariant @end() <= line.offset + if at == 0 { 0 } else { markers[at - 1].end() }
-    invariant @is_in(text) and @drafts.extends(old @drafts) and (may_be_header or @held.is_empty())
+    invariant @markers_end() <= line.offset + if at == 0 { 0 } else { markers[at - 1].end() }
+    invariant @has_markers_in(text)
+      and @drafts.extends(old @drafts)
+      and (may_be_header or @held.is_empty())
 
     located = Located { found, line: line.number, offset: line.offset + found.column }
     if may_be_header { @held.push(located) } else { @add_marker(located, text) }
@@ -125,14 +160,14 @@ pub fn Clauses.add(edit self, line: Line, text: ProofOnly<[u8]>) {
 
 // Hands the held terms to the search, now that the lines around them have shown what they are.
 fn Clauses.release(edit self, were_headers: Bool, text: ProofOnly<[u8]>) {
-  proved require @is_in(text)
+  proved require @has_markers_in(text)
 
-  claim @held.is_empty() and @end() == (old self).end()
-  claim @is_in(text) and @drafts.extends(old @drafts)
+  claim @held.is_empty() and @markers_end() == (old self).markers_end()
+  claim @has_markers_in(text) and @drafts.extends(old @drafts)
 
   held = replace(edit @held, [])
   for at, each in held {
-    invariant @end() == if at == 0 { (old self).waiting_end() } else { held[at - 1].end() }
+    invariant @markers_end() == if at == 0 { (old self).waiting_end() } else { held[at - 1].end() }
 
     var located = copy each
     if were_headers { located.found.marker.take_for_header() }
@@ -142,10 +177,10 @@ fn Clauses.release(edit self, were_headers: Bool, text: ProofOnly<[u8]>) {
 
 fn Clauses.add_marker(edit self, take located: Located, text: ProofOnly<[u8]>) {
   proved require located.found.is_genuine() and located.is_in(text)
-  proved require @held.is_empty() and @is_in(text) and @end() <= located.offset
+  proved require @held.is_empty() and @has_markers_in(text) and @markers_end() <= located.offset
 
-  claim @held.is_empty() and @end() == (old located).end()
-  claim @is_in(text) and @drafts.extends(old @drafts)
+  claim @held.is_empty() and @markers_end() == (old located).end()
+  claim @has_markers_in(text) and @drafts.extends(old @drafts)
 
   if @search.has_term_like(located.found.marker) {
     return @waiting[@waiting.size - 1].terms.push(located.sighting())
@@ -166,6 +201,8 @@ pub fn Clauses.finish(take self, last: Line, text: ProofOnly<[u8]>) -> Drafts {
   claim result.is_in(text) and result.extends(old @drafts)
 
   @add(last, text)
+  left = copy @run_on.lines
+  for each in left { @read(each, text) }
   @release(@cues.gap.has_headers(), text)
   decisions = @search.finish()
   settle(edit @drafts, edit @waiting, decisions, proof_only(@search.lists()), text)

@@ -2,7 +2,7 @@
 
 import unicode
 import ./marker { Figure, Marker, Reading, digits }
-import ./wording
+import ./wording { narrowest_wrap }
 
 pub type Contents =
   | ahead
@@ -32,10 +32,8 @@ type Above =
   | unpaged_entry
   | other
 
-// A full sentence of this many bytes is longer than an entry.
-const shortest_prose = 50
-
-// Takes the next line, trimmed, and returns whether it's in a table of contents.
+// Takes the next line, trimmed, and returns whether it's in a table of contents. If a sentence
+// starts on it, call `end` first.
 pub fn Contents.includes(edit self, text: Str) -> Bool {
   match edit self {
     :ahead => if is_title(text) { self = :inside(Table { is_among_clauses: false }) }
@@ -47,6 +45,17 @@ pub fn Contents.includes(edit self, text: Str) -> Bool {
 
   self is :inside(_) or (self is :inside_another(_) and leads_to_page_number(text))
 }
+
+pub fn Contents.is_open(self) -> Bool { self is :inside(_) | :inside_another(_) }
+
+pub fn Contents.has_entry(self) -> Bool { self is :inside(open) and open.has_entry }
+
+// Whether the next line is in the table unless it starts a sentence, which it's long enough to do.
+pub fn Contents.may_start_sentence(self, text: Str) -> Bool {
+  self is :inside(open) | :inside_another(open) and runs_on(text) and not open.ends_at(text)
+}
+
+pub fn Contents.end(edit self) { self = :behind }
 
 // Takes a marker that isn't in a table. A cover page may name the parties, and an exhibit may be a
 // document with a table of its own.
@@ -69,11 +78,10 @@ fn Table.takes(edit self, text: Str) -> Bool {
     return true
   }
 
+  if @ends_at(text) { return false }
+
   found = marker.parse(text)
   rest = text[found?.text.size else 0..]
-  if is_prose(text) or (found is some(again) and @starts_again(again, rest)) { return false }
-  if @has_entry and found is some(item) and @opens_contract(item, text) { return false }
-
   is_paged = ends_with_page_number(rest)
   if is_paged and (@first.is_empty() or not @has_entry) {
     title = title_in(rest.trim_end_chars(digits))
@@ -81,7 +89,6 @@ fn Table.takes(edit self, text: Str) -> Bool {
   }
 
   if @first.is_empty() and found is some(entry) {
-    if @is_among_clauses and not (is_paged and is_first(entry)) { return false }
     if is_first(entry) or not wording.is_break(text) { @first = copy entry.readings }
   }
 
@@ -95,6 +102,15 @@ fn Table.takes(edit self, text: Str) -> Bool {
   }
 
   true
+}
+
+// Whether the line's marker shows that it's no entry.
+fn Table.ends_at(self, text: Str) -> Bool {
+  found = marker.parse(text) else return false
+  rest = text[found.text.size..]
+  if @starts_again(found, rest) or (@has_entry and @opens_contract(found, text)) { return true }
+
+  @is_among_clauses and @first.is_empty() and not (ends_with_page_number(rest) and is_first(found))
 }
 
 // Whether the line is the first entry coming again, by its number or by its title.
@@ -129,14 +145,14 @@ fn Table.opens_contract(self, found: Marker, text: Str) -> Bool {
   is_paged = ends_with_page_number(text)
   match @above {
     :introduction => first.style.is_opening() or not is_paged
-    :unpaged_entry => first.style.is_opening() and not is_paged and text.size >= shortest_prose
+    :unpaged_entry => first.style.is_opening() and not is_paged and text.size >= narrowest_wrap
     :other => first.style.is_opening() and not is_paged
   }
 }
 
 const one = Figure { number: 1 }
 
-fn is_first(found: Marker) -> Bool {
+pub fn is_first(found: Marker) -> Bool {
   found.readings.any(reading => reading.figures().all(figure => figure <= one))
 }
 
@@ -152,10 +168,9 @@ fn is_title(text: Str) -> Bool {
   wording.is_phrase(text, "contents") or wording.is_phrase(text, "table of contents")
 }
 
-fn is_prose(text: Str) -> Bool {
-  text.size >= shortest_prose
-    and text[text.size - 1] is '.' | ':' | ';'
-    and not text.ends_with("..")
+// Whether a trimmed line of a table may have ended only because it was full.
+pub fn runs_on(text: Str) -> Bool {
+  text.size >= narrowest_wrap and not ends_with_page_number(text)
 }
 
 // "2. Rent ........ 4"

@@ -15,7 +15,7 @@ import ./wording { Ending, Introduction }
 // What the lines so far say about the next one.
 pub type Cues {
   finds_terms: Bool,
-  contents: Contents = :ahead,
+  pub readonly contents: Contents = :ahead,
   above: Above = Above {},
   // The line before a break, if the break came in the middle of its sentence.
   interrupted: Above? = none,
@@ -110,6 +110,9 @@ pub fn Cues.read(edit self, line: Str) -> (List<Found>, Text?) {
   if not found.is_empty() and contents.leads_to_number(whole) { @above = Above {} }
   (found, unread_label)
 }
+
+// Says that a full sentence starts on the next line, and so ends the table of contents.
+pub fn Cues.end_contents(edit self) { @contents.end() }
 
 fn Cues.unread_label(self, text: Str) -> Text? {
   found = try unread.parse(text)

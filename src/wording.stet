@@ -138,6 +138,22 @@ fn ends_abbreviation(text: Str, dot: Int) -> Bool {
   text.get(dot - 2) is some('.') and text[dot - 1].is_letter()
 }
 
+// A title's only words in lower case are short ones, such as "of" and "with".
+const shortest_prose_word = 5
+
+// Whether a line has a longer word in lower case. "(xviii)" and "Non-compete" aren't such words.
+pub fn is_prose(line: Str) -> Bool {
+  unicode
+    .split_where(
+      line[marker.parse(line)?.text.size else 0..],
+      char => not (unicode.is_letter(char) or char == '-'),
+    )
+    .any(word => {
+      letters = word.char_list().filter(char => char != '-')
+      letters.size >= shortest_prose_word and letters.all(unicode.is_lower)
+    })
+}
+
 fn is_title_like(text: Str, has_label: Bool) -> Bool {
   text.size < narrowest_wrap
     and text.get(0) is some('A'..='Z')
@@ -312,6 +328,12 @@ fn starts_range(found: Marker, last: Str) -> Bool {
   not found.text.ends_with(".")
     and marker_in(last) is some(end)
     and end.readings.any(other => found.readings.any(own => own.style == other.style))
+}
+
+// Whether a line ends as no title could, with a comma or a word such as "the" or "and".
+pub fn needs_more(text: Str) -> Bool {
+  last = split_last_word(text).1
+  text.ends_with(",") or dangling_words.has(last) or joining_words.has(last)
 }
 
 // Whether a line ends with ", or" or ", and".

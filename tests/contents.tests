@@ -189,7 +189,7 @@ const sentences: List<Text> = [
   "1. Employment. The Company and its affiliates hereby employ the Executive, who accepts the job "
     + "on the terms that are set out in this Agreement and in the Staff Handbook.",
   "2. The Company and each of its affiliates shall pay to the Executive all that is due;",
-  "1.1 EMPLOYMENT AND DUTIES OF THE CHIEF EXECUTIVE OFFICER OF ACME. (a) He shall work.",
+  "1.1 DUTIES. (a) THE CHIEF EXECUTIVE OFFICER OF ACME HOLDINGS LIMITED shall work.",
   "“Company” means Acme Holdings Inc. and each of the persons that it controls.",
 ]
 
@@ -207,4 +207,27 @@ test "only a sentence ends it, and that's read as it is with no table, at any wi
     expect with_table.map(shown) == without.map(shown)
     expect with_table.map(piece => piece.text) == without.map(piece => piece.text)
   }
+}
+
+test "a sentence runs on over a break or a date, but not from a short line or into a label" {
+  start = "CONTENTS/Rent 1/This Agreement is made between Acme Inc. and John Smith on"
+  for next in ["/7//the day below.", "4 March 2027."] {
+    expect cited(lines_of("{start}/{next}/1. Sale")) == "- | 1"
+  }
+
+  for next in ["/Notices, Etc.", "the day/below.", "2. Notices, Etc."] {
+    expect cited(lines_of("{start}/{next}/1. Sale")) == "-"
+  }
+}
+
+test "a long last entry doesn't become a clause by running on into the contract" {
+  label = each("2.", "Schedule 1", "Exhibit A-1")
+  next = each("BETWEEN:", "This lease is made between the Landlord and Jonah, who/agree.")
+  entry = "{label} Limits on the liability of the Supplier and of its agents"
+  expect cited(lines_of("CONTENTS/1. Rent/{entry}/{next}/1.1 Sale")) == "- | 1.1"
+}
+
+test "a clause is found though the text ends while it runs on" {
+  long = "Limits on the liability of the Supplier and of its agents"
+  expect starts(lines_of("CONTENTS/1. {long}/2. {long}//1. {long}")) == [1, 5]
 }

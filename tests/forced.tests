@@ -5,13 +5,26 @@ import ../src/cues { Cues }
 import ../src/lines { Lines }
 import ../src/marker { Marker }
 import ../src/outline { Outline }
+import ../src/run_on { RunOn }
 import ../src/search { Search, decide_all, decide_freely }
 
 // Returns each marker, with the offset of the piece that it would start.
 fn markers_in(text: Str, finds_terms: Bool) -> List<(Marker, Size)> {
   var lines = Lines.new(), cues = Cues.new(finds_terms), markers = List<(Marker, Size)>()
-  var gap_start = 0
-  for line in lines.push(text) + [lines.finish()] {
+  var run_on = RunOn.new(), gap_start = 0, pushed = 0, ready = 0
+  all = lines.push(text) + [lines.finish()]
+  for at, line in all {
+    while ready <= at and all.get(pushed) is some(next) {
+      ready += if run_on.wants(next, cues.contents) {
+        run_on.push(next, cues.contents).size
+      } else {
+        1
+      }
+
+      pushed += 1
+    }
+
+    if run_on.table_end == line.number { cues.end_contents() }
     on_line = cues.read(line.text).0
     if cues.follows_headers { take_for_headers(edit markers[gap_start..]) }
     for found in on_line { markers.push((found.marker, line.offset + found.column)) }
