@@ -33,6 +33,13 @@ pub fn warned(lines: [Text]) -> List<Text> {
   outline(lines).flat_map(piece => piece.warnings.map(warning => "{warning}"))
 }
 
+// Returns the lines that are warned about, each of which has to have been read as text.
+pub fn kept_as_text(lines: [Text]) -> List<Size> {
+  warnings = outline(lines).flat_map(piece => piece.warnings)
+  expect warnings.all(warning => warning.problem is :read_as_text)
+  warnings.map(warning => warning.line)
+}
+
 pub fn wrapped(text: Str, width: Size) -> List<Text> {
   var lines = List<Text>()
   for word in text.words() {

@@ -1,6 +1,6 @@
 // Titles and unpunctuated items that end with a word such as "Regulations" or "Schedule".
 
-import ./helpers { cited, cited_lines }
+import ./helpers { cited, cited_lines, kept_as_text }
 
 test "a title that ends like a reference doesn't hide the clause after it" {
   expect cited_lines("1. Compliance with Regulations / 1.1 The Tenant shall comply. / 2. Term")
@@ -65,4 +65,24 @@ test "but the references after one are still text, even across a page break" {
 test "so is a reference that goes on from a short line" {
   expect cited_lines("1.1 Subject to clause / 1.2 the rent is due.") == "1.1"
   expect cited_lines("1.1 Subject to Section / 1.2 Tenant shall pay.") == "1.1"
+}
+
+test "a reference stays text after a full line that's partly labels or a caption" {
+  lines: List<Text> = [
+    "ARTICLE I",
+    "Section 1.01 Revolving Loans. (a) Each Lender shall lend as long as Section",
+    "7.02 permits it to do so.",
+    "(b) The Borrower shall repay each loan.",
+    "Section 1.02 The Borrower shall pay the fees notwithstanding",
+    "Section 1. The Agent shall waive them if:",
+    "(a) no loan is made; and",
+    "(b) the Lenders agree.",
+    "ARTICLE II",
+  ]
+
+  expect cited(lines)
+    == "ARTICLE I | ARTICLE I, Section 1.01 | ARTICLE I, Section 1.01(a)! | "
+      + "ARTICLE I, Section 1.01(b) | ARTICLE I, Section 1.02! | ARTICLE I, Section 1.02(a) | "
+      + "ARTICLE I, Section 1.02(b) | ARTICLE II"
+  expect kept_as_text(lines) == [3, 6]
 }
