@@ -86,3 +86,51 @@ test "a reference stays text after a full line that's partly labels or a caption
       + "ARTICLE I, Section 1.02(b) | ARTICLE II"
   expect kept_as_text(lines) == [3, 6]
 }
+
+const openings: List<Text> = [
+  "1.1",
+  "Section 1.01",
+  "Section 1.01 Revolving Loans. (a)",
+  "1.1 Loans and other advances. (a) (i)",
+  "ARTICLE ONE",
+]
+
+const last_words: List<Text> = [
+  "as Section", "of this Part", "of parts", "under clause", "Subject To", "in", "despite", "two",
+  "5%", "or", "it;", "it.",
+]
+
+const next_lines: List<Text> = [
+  "7.02 permits it.",
+  "1.2 The Agent may.",
+  "1.1.1 The Agent may.",
+  "Section 1. The Agent may.",
+  "(b) The Agent may.",
+  "(b) above.",
+  "(2) days.",
+  "3 Business Days",
+  "Exhibit A",
+  "SCHEDULE 1",
+]
+
+test "after a full line of prose, more words on it change nothing, whatever its labels take up" {
+  opening = openings[each(0..openings.size)]
+  gap = each("", "/ 7 / ACME /")
+  for end in last_words {
+    // The first is 50 bytes, or as near as its words allow.
+    starts = [49 - end.size, 99].map(size => "{opening} It lends A".pad_end(size, 'h'))
+    for next in next_lines {
+      outlines = starts.map(start => cited_lines("{start} {end} /{gap} {next} / (b) It is so."))
+      expect outlines[0] == outlines[1]
+    }
+  }
+}
+
+test "a line may still be a title if it has 49 bytes, or isn't prose" {
+  title = "Section 1.01 Payment of the fees and other moneys"
+  expect title.size == 49
+  expect cited_lines("{title} / (a) Pay.") == "Section 1.01 | Section 1.01(a)"
+  expect cited_lines("{title}s / (a) Pay.") == "Section 1.01!"
+  expect cited_lines("Section 1.01 Compliance with the Laws; Non-solicitation / (a) Pay.")
+    == "Section 1.01 | Section 1.01(a)"
+}
