@@ -66,6 +66,8 @@ References
 - A short title such as "Scope of this Part" leads to no reference, if a capital or a quote follows
   the marker. After a plural, as in "the supply of parts", a marker is only a plain reference if
   another may follow it, as in "clauses / 1.2 and".
+- A line of prose that has 50 bytes or more, counting its labels and caption, is never a title. The
+  marker after it is read as it is after a longer line.
 - A heading in capitals with its line to itself and no closing punctuation is never a reference.
 - Nor is a heading's first subsection, straight under a title of less than 50 bytes, if a capital or
   a quote follows the marker. Under Section 2 that's 2.1, (a) or 1., and under 2. it's only 2.1.

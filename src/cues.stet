@@ -201,14 +201,20 @@ spec fn Found.is_same_label(self, other: Found) -> Bool {
 // `text` is what follows the line's markers.
 fn Cues.as_above(self, line: Str, found: [Found], text: Str, has_items: Bool) -> Above {
   has_label = not found.is_empty()
-  ending = wording.ending(text, has_label)
   is_full = line.size >= wording.narrowest_wrap
+
+  // Most full lines have too much text for a title anyway, so their words needn't be searched.
+  is_full_prose = is_full and text.size < wording.narrowest_wrap and wording.is_prose(line)
+  ending = wording.ending(text, has_label, is_full_prose)
 
   // A short line without punctuation is a title, unless there's a list inside it.
   is_unfinished = (is_full or has_items) and wording.ends_with_word(text)
-  may_be_title = wording.reads_as_title(text, ending)
+  may_be_title = not is_full_prose and wording.reads_as_title(text, ending)
   heading = if has_label { heading_among(found) } else { @above.untitled }
-  is_open_title = heading is not none and ending is not :closed and wording.is_short_title(text)
+  is_open_title = heading is not none
+    and ending is not :closed
+    and not is_full_prose
+    and wording.is_short_title(text)
 
   // A doubtful marker may be one of the references itself.
   is_citing = ending is :wrapped

@@ -43,8 +43,9 @@ const pointing_words = word_set("above below hereof herein hereto thereof")
 
 fn word_set(words: Str) -> Set<Text> { Set.of(words.words().map(word => word.lower_ascii())) }
 
-// `text` is a trimmed line, without its label if it has one.
-pub fn ending(text: Str, has_label: Bool) -> Ending {
+// `text` is a trimmed line, without its label if it has one. However short that leaves a full line
+// of prose, it's no title.
+pub fn ending(text: Str, has_label: Bool, is_full_prose: Bool = false) -> Ending {
   (start, last) = split_last_word(text)
   (_, second_last) = split_last_word(start)
   word = last.trim_prefix("(").lower_ascii()
@@ -60,7 +61,7 @@ pub fn ending(text: Str, has_label: Bool) -> Ending {
     }
 
     // "4. Payment Schedule"
-    return if is_title_like(text, has_label) { :closed } else { :citable }
+    return if not is_full_prose and is_title_like(text, has_label) { :closed } else { :citable }
   }
 
   if joining_words.has(word) {
@@ -70,7 +71,8 @@ pub fn ending(text: Str, has_label: Bool) -> Ending {
   if dangling_words.has(word) {
     // "2.3 What This Applies To"
     is_capitalized = last != last.lower_ascii()
-    return if is_capitalized and is_title_like(text, has_label) { :closed } else { :dangling }
+    is_title = is_capitalized and not is_full_prose and is_title_like(text, has_label)
+    return if is_title { :closed } else { :dangling }
   }
 
   if numeral.is_number_word(part) { return :number_word(last_number(text)) }
@@ -78,7 +80,7 @@ pub fn ending(text: Str, has_label: Bool) -> Ending {
   match last_mark(text) {
     some(';') => :semicolon
     some(',') => :wrapped
-    some(mark) if is_word_char(mark) and text.size >= narrowest_wrap => :wrapped
+    some(mark) if is_word_char(mark) and (is_full_prose or text.size >= narrowest_wrap) => :wrapped
     else => :closed
   }
 }
