@@ -1,6 +1,6 @@
 // Headings and their first subsections, after words that could lead to a reference.
 
-import ./helpers { cited, cited_lines }
+import ./helpers { cited, cited_lines, kept_as_text }
 
 test "a schedule follows the signatures" {
   deed = "Executed as a deed by ALPHA LIMITED acting by a director in the presence of\n"
@@ -100,4 +100,21 @@ test "an item isn't a heading, and words that end with \"or\" aren't a title" {
   expect cited_lines("(i) Fees listed in / Section 1.1. They may rise.") == "(i)"
   expect cited_lines("Section 1 Fees under the Act or / Section 1.1. They may rise.")
     == "Section 1!"
+}
+
+test "a heading may run into a hyphen or an en dash" {
+  lines: List<Text> = [
+    "ARTICLE I-RENT",
+    "(a) It is due monthly.",
+    "ARTICLE II–TERM",
+    "It is five years.",
+    "SCHEDULE 1–FEES",
+    "The fee is five pounds.",
+    "SCHEDULE 2- PRICES",
+    "The price is six pounds.",
+    "Exhibit A-1",
+  ]
+
+  expect cited(lines) == "ARTICLE I | ARTICLE I(a) | ARTICLE II | SCHEDULE 1 | SCHEDULE 2!"
+  expect kept_as_text(lines) == [9]
 }
