@@ -118,3 +118,35 @@ test "a heading may run into a hyphen or an en dash" {
   expect cited(lines) == "ARTICLE I | ARTICLE I(a) | ARTICLE II | SCHEDULE 1 | SCHEDULE 2!"
   expect kept_as_text(lines) == [9]
 }
+
+const headings: List<Text> = [
+  "ARTICLE I", "Article One", "ARTICLE TWENTY", "Article Twenty-One", "Section 2.01", "§ 1",
+  "Clause 1A", "Part A", "SCHEDULE 1", "Schedule 4.2", "Exhibit “A”", "Annex I", "Section 1.",
+]
+
+test "before a title, each dash is read as an em dash is" {
+  heading = headings[each(0..headings.size)]
+  above = each("1. It is due.", "1. It is set out in", "1. These:", "CONTENTS / Rent 1")
+  for title in ["RENT", "Tax", " Rent", "\u{a0}État", "RULES", "Fee Schedule", "CIVIL LAW", "Mix"] {
+    text = "{above} / {heading}#{title} / (a) It is so. / 2. Term"
+    for dash in ["-", "–"] {
+      expect cited_lines(text.replace("#", dash)) == cited_lines(text.replace("#", "—"))
+    }
+  }
+}
+
+test "before anything else, the dash is part of a number or a word" {
+  (line, expected) = each(
+    ("Exhibit A#1", "1!"),
+    ("Exhibit A#III", "1!"),
+    ("Section 2#101 Title", "1"),
+    ("ARTICLE I#XIV", "1"),
+    ("ARTICLE I#OF RENT", "1"),
+    ("Section 2#related costs", "1"),
+    ("Article Twenty#One, which", "1"),
+    ("ARTICLE TWENTY#FIRST", "1"),
+    ("2#Year Term", "1"),
+  )
+
+  expect cited_lines("1. Rent / {line.replace("#", each("-", "–"))}") == expected
+}
