@@ -38,6 +38,10 @@ Labels
 - A label may run straight into an opening quote, or a word of three letters or more that starts
   with a capital. It's then read as it is with a space. "www.Acme" isn't split, and "2.1AThe" is
   2.1A.
+- A hyphen or an en dash straight after a heading's number is read as an em dash is, if the next
+  word starts with a capital, has three letters or more and isn't a Roman numeral. A space may come
+  before that word. The hyphen of Twenty-One or Twenty-First is inside the number, and that of
+  "Article Twenty One-Time Fees" inside the title.
 - Labels such as (2A), 2AA., (ab) and Exhibit A-1 are text with a warning, unless they're plain
   references or entries in a table of contents. They don't count towards the lookahead.
 - Labels behind a bullet or a border are text.

@@ -399,8 +399,23 @@ fn readings_of(written: Str, form: Form) -> List<Reading> {
 }
 
 fn marker_of(text: Str, size: Int, take readings: List<Reading>) -> Marker? {
-  if readings.is_empty() or not can_follow(text[..size], text[size..]) { return none }
-  Marker { text: text[..size], readings }
+  label = text[..size]
+  rest = text[size..]
+  first = try readings.first()
+  if not (can_follow(label, rest) or has_dash_before_title(label, first, rest)) { return none }
+  Marker { text: label, readings }
+}
+
+// "ARTICLE I-RENT", but not "Exhibit A-1", "Exhibit A-III" or "ARTICLE TWENTY-FIRST".
+fn has_dash_before_title(label: Str, reading: Reading, rest: Str) -> Bool {
+  title = (rest.strip_prefix("-") else rest.strip_prefix("–")) else return false
+  (word, _) = unicode.split_prefix_where(skip_spaces(title), unicode.is_letter)
+  [first, _, _, ..] = first_chars(word) else return false
+  may_be_joined = reading.style.numbering is :words and not label.has('-')
+  split_division(label) is not none
+    and unicode.is_upper(first)
+    and not numeral.is_roman(word)
+    and not (may_be_joined and numeral.is_joined_to(reading.number, word))
 }
 
 // A marker is usually a word of its own, which rules out "(b), (c)" and "i.e.". But a conversion

@@ -111,8 +111,15 @@ test "a dotted label has the numbers that are written in it" (first: u16, rest: 
 
 test "a heading has all of its number, whatever ends it" {
   word = each("Article", "SECTION", "Clause", "Schedule", "Part", "§")
-  (end, title) =
-    each(("", ""), ("", " Rent"), (".", " Rent"), (":", " Rent"), (":", ""), ("", "—Rent"))
+  (end, title) = each(
+    ("", ""),
+    ("", " Rent"),
+    (".", " Rent"),
+    (":", " Rent"),
+    (":", ""),
+    ("", "—Rent"),
+    ("", "-Rent"),
+  )
   var numerals: List<(Text, List<Int>)> = [("4.2", [4, 2]), ("4.02.1", [4, 2, 1]), ("4.0", [4])]
   for number in 1..100 {
     written = in_words(number) else panic("it's under 100")

@@ -43,6 +43,10 @@ pub fn values(numeral: Str) -> List<Value> {
   found
 }
 
+pub fn is_roman(word: Str) -> Bool {
+  values(word).any(value => value.numbering is :lower_roman | :upper_roman)
+}
+
 // A longer run of digits is an account number or the like.
 const max_digits = 9
 
@@ -78,6 +82,19 @@ fn from_words(numeral: Str) -> Int? {
 
   units = try from_word(unicode.split_prefix_where(rest, is_joint).1)
   if number >= 20 and units < 10 { number + units } else { none }
+}
+
+const ordinal_units = "first second third fourth fifth sixth seventh eighth ninth"
+const counted_words = "day month off time way week year"
+
+// Whether a hyphen joins the word to the last word of a number, as in "Twenty-First" and in
+// "Twenty One-Time Fees".
+pub fn is_joined_to(number: Int, word: Str) -> Bool {
+  if number < 20 { return false }
+
+  lower = word.lower_ascii()
+  if number % 10 > 0 { return counted_words.words().has(lower) }
+  (from_word(lower) is some(units) and units < 10) or ordinal_units.words().has(lower)
 }
 
 fn is_joint(char: Char) -> Bool { char == '-' or char.is_space() }

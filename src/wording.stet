@@ -50,9 +50,14 @@ pub fn ending(text: Str, has_label: Bool, is_full_prose: Bool = false) -> Ending
   (_, second_last) = split_last_word(start)
   word = last.trim_prefix("(").lower_ascii()
 
-  // "sub-clause" and "forty-five" count as their last parts.
-  (whole, after_hyphen) = word.cut_last('-')
-  part = after_hyphen else whole
+  // "sub-clause" and "forty-five" count as their last parts. The hyphen of "ARTICLE I-RULES" is a
+  // dash.
+  (_, after_hyphen) = word.cut_last('-')
+  part = if after_hyphen is some(end) and not follows_label(text, end.size + 1, has_label) {
+    end
+  } else {
+    word[..]
+  }
 
   if citing_words.has(part) {
     before = second_last.trim_prefix("(").lower_ascii()
@@ -83,6 +88,11 @@ pub fn ending(text: Str, has_label: Bool, is_full_prose: Bool = false) -> Ending
     some(mark) if is_word_char(mark) and (is_full_prose or text.size >= narrowest_wrap) => :wrapped
     else => :closed
   }
+}
+
+// Whether the text's last `size` bytes come straight after a marker that starts its line.
+fn follows_label(text: Str, size: Int, has_label: Bool) -> Bool {
+  if has_label { text.size == size } else { marker.parse(text)?.text.size == text.size - size }
 }
 
 // No number below a million takes more bytes than this to spell.

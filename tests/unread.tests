@@ -73,7 +73,7 @@ test "other words and numbers get no warning" {
     "3D printing",
     "(or) the",
     "(UK) Limited",
-    "Exhibit A-Plan",
+    "Exhibit A-plan",
     "A-1",
   )
   expect cited_lines("1. Rent / {line}") == "1"
