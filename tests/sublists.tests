@@ -1,7 +1,7 @@
 // Labels that could be the next of two open lists in one style.
 
 import ../outliner { Options }
-import ./helpers { cited, outline }
+import ./helpers { cited, cited_lines, outline }
 
 test "a sublist doesn't take the clauses after it" {
   lines: List<Text> = [
@@ -52,4 +52,60 @@ test "nor does a definition's list, and one tie doesn't sway the next" {
   after = "3 | 3.1 | 3.1, 1 | 3.1, 2 | 3.1, 3 | 3.1, 4"
   expect cited(start + end) == "{before} | {after}"
   expect cited(start + ["3. Training."] + end) == "{before} | 2, \"Services\", 3 | {after}"
+}
+
+// A clause's sublist has this many items more or fewer than the clause's own number.
+type Offset = Int where -1 <= it <= 2
+data Clause { offset: Offset, is_definition: Bool, gap: u8 }
+type Clauses = List<Clause> where 1 <= it.size <= 5
+
+// Each has a list's labels, and a label to come between that list and a sublist like it.
+const styles: List<(Text, Text)> = [
+  ("1. 2. 3. 4. 5. 6. 7.", "(a)"),
+  ("(a) (b) (c) (d) (e) (f) (g)", "(1)"),
+  ("(i) (ii) (iii) (iv) (v) (vi) (vii)", "(A)"),
+  ("A. B. C. D. E. F. G.", "a)"),
+]
+
+const gaps: List<Text> = ["", "\n", "\n\n7\n", "\nAcme Lease\nPage 2\n\u{c}CONFIDENTIAL"]
+
+test "each label has the depth that it was written at, if only a last item has a full stop" (
+  clauses: Clauses,
+) {
+  (written, between) = styles[each(0..styles.size)]
+  labels = written.words().list()
+  var lines = List<(Text, Size)>()
+  for at, clause in clauses {
+    gap = gaps[Int(clause.gap) % gaps.size]
+    lines.push(("{labels[at]} Title", 1))
+    lines.push((if clause.is_definition { "“Work” means:" } else { "{between} These:" }, 2))
+    items = labels[..max(at + 1 + clause.offset, 1)]
+    for label in items[..items.size - 1] { lines.push(("{label} this; and{gap}", 3)) }
+    lines.push(("{items[items.size - 1]} “that.”{gap}", 3))
+  }
+
+  lines.push(("{labels[clauses.size]} Law", 1))
+  for lookahead in [0, 1, 32] {
+    pieces = outline(lines.map(line => line.0), Options { lookahead })
+    expect pieces.map(piece => piece.path.size) == lines.map(line => line.1)
+    expect pieces.all(piece => piece.warnings.is_empty())
+  }
+}
+
+test "a later label outranks the full stop, or the lack of one" {
+  start = "1. Sale / 1.1 These: / 1. a van"
+  expect cited_lines("{start}. / 2. a car. / 1.2 Price").ends_with("1.1, 2 | 1.2")
+  expect cited_lines("{start}; / 2. Price / 2.1 It is due.").ends_with("1.1, 1 | 2 | 2.1")
+}
+
+test "a full stop doesn't decide between a letter and a Roman numeral" {
+  expect cited_lines("(u) These: / (i) a; / (ii) b; / (iii) c; / (iv) d. / (v) e.")
+    .ends_with("(u)(v)")
+}
+
+test "the outer list may be dotted, or the outermost of three" {
+  expect cited_lines("1.1 Terms / Tax means: / 1.1 a levy. / 1.2 Rent").ends_with("| 1.2")
+  expect cited_lines("1.1 These: / 1. a van. / 2. Rent").ends_with("| 2")
+  expect cited_lines("(a) A / (1) These: / (a) B / Tax means: / (a) a levy. / (b) C")
+    .ends_with("| (b)")
 }
