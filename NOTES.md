@@ -22,6 +22,9 @@ Choices
 - The lookahead counts labels, including doubtful ones, and not terms, lines or bytes.
 - A tie that no later label can settle, as when (h) and (i) end a section, isn't uncertain. The label
   continues the innermost list that it can, or after a colon starts one.
+- But a label that could be the next of two open lists in one style, a definition's included,
+  continues the outer one if the text before it ends in a full stop, break or no break. A label
+  within the lookahead outranks that. Of three such lists, it continues the outermost.
 - Each label of a wrapped list with no punctuation is doubtful, and so uncertain where a limit
   forces it. A doubtful annex stays in doubt while a later one could carry on from it.
 - A list that starts again gets a warning, as each definition's (a) does with that option off. So

@@ -26,6 +26,8 @@ pub type Cues {
   sentence: Sentence = Sentence.new(),
   // Whether the latest line that isn't a break announces a list.
   announces_list: Bool = false,
+  // Whether that line ends in a full stop.
+  follows_stop: Bool = false,
   // Whether a definition without a label has begun. Its list isn't a sublist of the latest clause.
   is_in_definition: Bool = false,
   follows_divider: Bool = false,
@@ -37,7 +39,11 @@ pub type Cues {
 }
 
 // A line that could be a running header is read as text. This is put back if it proves to be one.
-data BeforeHeaders { interrupted: Above? = none, announces_list: Bool = false }
+data BeforeHeaders {
+  interrupted: Above? = none,
+  announces_list: Bool = false,
+  follows_stop: Bool = false,
+}
 
 pub fn Cues.new(finds_terms: Bool) -> Cues { Cues { finds_terms } }
 
@@ -127,6 +133,7 @@ fn Cues.follow_gap(edit self, line: Str, kind: Kind) {
     @before_headers = BeforeHeaders {
       interrupted: @unfinished_line(),
       announces_list: @announces_list,
+      follows_stop: @follows_stop,
     }
   }
 
@@ -134,6 +141,7 @@ fn Cues.follow_gap(edit self, line: Str, kind: Kind) {
   if @follows_headers {
     @interrupted = @before_headers.interrupted.take()
     if @before_headers.announces_list { @announces_list = true }
+    @follows_stop = @before_headers.follows_stop
     if @above.is_name { @above = Above {} }
   }
 }
@@ -248,6 +256,7 @@ fn heading_among(found: [Found]) -> Marker? {
 fn Cues.follow_paragraph(edit self, line: Str, text: Str, has_label: Bool) {
   before = (@interrupted else @above).ending
   @announces_list = wording.announces_list(line)
+  @follows_stop = wording.ends_with_stop(line)
   @is_in_definition = not has_label and (@is_in_definition or wording.defines_term(text, before))
 
   divides = not has_label and wording.divides(text, before)
@@ -302,6 +311,7 @@ fn Cues.judged(self, text: Str) -> Marker? {
   var found = try marker.parse(text)
   found.is_announced = @announces_list and not @is_in_definition
   found.follows_colon = @announces_list
+  found.follows_stop = @follows_stop
   found.follows_divider = @follows_divider
   found.follows_introduction = @introduction is not none
   found.follows_same_division = @division is not none and @division == found.readings[0].division()

@@ -123,6 +123,8 @@ pub data Marker {
   is_announced: Bool = false,
   // Whether the line before it ends that way, even if it's a definition's line and not a clause's.
   follows_colon: Bool = false,
+  // Whether the text before it ends in a full stop, break or no break.
+  follows_stop: Bool = false,
   // Whether a line such as "RECITALS" or "NOW, THEREFORE" has come since the marker before it.
   follows_divider: Bool = false,
   // Whether a line such as "Parties" or "RECITALS" has introduced any list that it starts.

@@ -51,6 +51,9 @@ pub data Placement {
   starts_list: Bool,
 }
 
+// Whether the label is the next number of an open list.
+pub fn Placement.is_due(self) -> Bool { @flaw is none and not @starts_list }
+
 pub spec fn Outline.lists(self) -> Lists {
   Lists { open: @levels, paused: @paused, definition: @definition, carried: @carried }
 }
@@ -136,7 +139,7 @@ pub fn Outline.unbroken_place(self, marker: Marker) -> Placement? {
 
 // Returns the marker's place as the next number of an open list, if it is one.
 pub fn Outline.due_place(self, marker: Marker) -> Placement? {
-  copy try @placements(marker).first_where(place => place.flaw is none and not place.starts_list)
+  copy try @placements(marker).first_where(place => place.is_due())
 }
 
 pub fn Outline.is_due(self, marker: Marker) -> Bool { @due_place(marker) is not none }

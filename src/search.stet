@@ -202,7 +202,7 @@ pub fn Search.finish(edit self) -> List<Decision> {
   claim @has_decided((old self).lists(), old @waiting, result) and @waiting.is_empty()
 
   var decisions = @advance(is_at_end: true)
-  @candidates = [copy best(@candidates)]
+  @candidates = [copy best(@candidates, @waiting)]
   while @searched() > 0 {
     invariant @candidates.size == 1 and @searched() == @waiting.size
 
@@ -286,7 +286,7 @@ fn Search.settle_oldest(edit self, is_guess: Bool) -> Decision {
     @candidates.size == 1 and @searched() == (old self).searched() - 1
   }
 
-  var decision = decide_oldest(@candidates)
+  var decision = decide_oldest(@candidates, @waiting)
   marker = @waiting.remove(0)
   decision.is_plain_text =
     @settled.is_plain_text(marker) or @settled.is_in_defining_sentence(marker)
@@ -311,7 +311,7 @@ fn Search.settle_oldest(edit self, is_guess: Bool) -> Decision {
   decision
 }
 
-fn decide_oldest(candidates: [Candidate]) -> Decision {
+fn decide_oldest(candidates: [Candidate], markers: [Marker]) -> Decision {
   require every candidate in candidates { not candidate.moves.is_empty() }
 
   // The choice comes from an outline that no other beats on flaws, however unusual it is.
@@ -324,7 +324,7 @@ fn decide_oldest(candidates: [Candidate]) -> Decision {
   claim result.is_forced == any other in candidates { other.moves[0].placement != result.placement }
 
   Decision {
-    placement: best(candidates).moves[0].placement,
+    placement: best(candidates, markers).moves[0].placement,
     is_forced: not is_agreed(candidates),
     grounds: proof_only(
       Grounds {
@@ -339,11 +339,51 @@ fn is_agreed(candidates: [Candidate]) -> Bool {
   candidates.all(candidate => candidate.moves[0].placement == candidates[0].moves[0].placement)
 }
 
-fn best(candidates: [Candidate]) -> read Candidate {
-  candidates.min_by(rank) else panic("every marker has a move, so some outline is always alive")
+// Where none beats another, the earlier one is better.
+fn best(candidates: [Candidate], markers: [Marker]) -> read Candidate {
+  from candidates
+
+  claim candidates.has(result) and every other in candidates { result.flaws <= other.flaws }
+
+  var leader = 0
+  for at, candidate in candidates {
+    if candidate.beats(candidates[leader], markers) { leader = at }
+  }
+
+  candidates[leader]
+}
+
+// Their moves are for the first markers.
+fn Candidate.beats(self, other: Candidate, markers: [Marker]) -> Bool {
+  claim if @flaws != other.flaws { result == (@flaws < other.flaws) }
+
+  if rank(self) != rank(other) { return rank(self) < rank(other) }
+
+  for at, move in @moves {
+    rival = other.moves[at]
+    if move.placement != rival.placement { return move.wins_tie(rival, markers[at]) }
+  }
+
+  false
 }
 
 fn rank(candidate: Candidate) -> (Int, Int) { (candidate.flaws, candidate.cost) }
+
+// A label that's the next of two lists in one style continues the outer one after a full stop, and
+// otherwise the inner one.
+fn Move.wins_tie(self, rival: Move, marker: Marker) -> Bool {
+  own = @placement else return false
+  other = rival.placement else return false
+  own.is_due()
+    and other.is_due()
+    and own.reading == other.reading
+    and (own.depth < other.depth) == marker.follows_stop
+}
+
+fn fewest_flaws_of(candidates: [Candidate]) -> Int {
+  candidates.min_by(rank)?.flaws
+    else panic("every marker has a move, so some outline is always alive")
+}
 
 // If a leading outline can take the marker without a flaw, that refutes the outlines that can't.
 fn successors(candidates: [Candidate], marker: Marker, later: [Marker]) -> List<Candidate> {
@@ -360,7 +400,7 @@ fn successors(candidates: [Candidate], marker: Marker, later: [Marker]) -> List<
     }
   }
 
-  fewest_flaws = best(candidates).flaws
+  fewest_flaws = fewest_flaws_of(candidates)
   var fitting = List<Candidate>(), broken = List<Candidate>()
   for candidate in candidates {
     children = moves(candidate.outline, marker, later).map(move => candidate.after(marker, move))
@@ -474,14 +514,14 @@ fn survivors(take candidates: List<Candidate>, markers: [Marker]) -> List<Candid
 
   claim not result.is_empty() and every candidate in result { (old candidates).has(candidate) }
 
-  fewest_flaws = best(candidates).flaws
+  fewest_flaws = fewest_flaws_of(candidates)
   var kept = List<Candidate>()
   for candidate in take candidates {
     if candidate.flaws > fewest_flaws + spare_flaws { continue }
     if candidate.flaws > fewest_flaws and candidate.has_missed(markers) { continue }
 
     match kept.find_where(other => other.outline == candidate.outline) {
-      some(index) => if rank(candidate) < rank(kept[index]) { kept[index] = candidate }
+      some(index) => if candidate.beats(kept[index], markers) { kept[index] = candidate }
       none => kept.push(candidate)
     }
   }

@@ -220,6 +220,8 @@ fn starts_with_quote(text: Str) -> Bool { text.starts_with("\"") or text.starts_
 
 pub fn ends_with_word(text: Str) -> Bool { last_mark(text) is some(mark) and is_word_char(mark) }
 
+pub fn ends_with_stop(text: Str) -> Bool { last_mark(text) == '.' }
+
 pub fn is_word_char(char: Char) -> Bool {
   char.is_digit() or char == '%' or unicode.is_letter(char)
 }

@@ -66,8 +66,9 @@ test "a definition's list starts afresh, and later labels settle where it ends" 
   expect Set.of(hurried.map(piece => piece.line)).has_all(Set.of([5, 11]))
 }
 
-test "a label that could go on either list stays inside, unless a later one needs it outside" {
-  start = "(a) Terms / Tax means: / (a) A. / (b) B."
+test "a label that could go on either list stays inside, but for a full stop or a later label" {
+  start = "(a) Terms / Tax means: / (a) A; / (b) B."
+  expect cited_lines(start.replace(";", ".")) == "(a) | (a), Tax | (a), Tax(a) | (b)"
   expect cited_lines(start) == "(a) | (a), Tax | (a), Tax(a) | (a), Tax(b)"
   expect cited_lines("{start} / Fee means x. / (c) C.")
     == "(a) | (a), Tax | (a), Tax(a) | (b) | (b), Fee | (c)"
