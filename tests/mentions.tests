@@ -1,6 +1,8 @@
 // Lines inside a numbered clause that start by mentioning a clause, a part or the like.
 
-import ./helpers { cited, cited_lines, kept_as_text }
+import ../outliner { Options }
+import ./forced { expect_forced_choices_marked }
+import ./helpers { cited, cited_lines, kept_as_text, outline }
 
 test "a mention of a clause or a part doesn't take the rest of the contract" {
   lines: List<Text> = [
@@ -28,4 +30,70 @@ test "a mention of a clause or a part doesn't take the rest of the contract" {
 test "a heading with no colon before it and no full stop needs no lookahead" {
   expect cited_lines("1. Definitions / PART A / 2. Services / PART B / 3. Fees", each(0, 1, 32))
     == "1 | PART A | PART A, 2 | PART B | PART B, 3"
+}
+
+// Each is unbroken. A + marks a clause that's followed by the next number of an open list.
+const contracts: List<Text> = [
+  "1.+ 2.+ 2.1+ 2.2 (a)+ (b) (i)+ (ii)+ (c)+ 2.3+ 3.+ 4. Schedule_1 1.+ 2.",
+  "1_Rent 1.1+ 2_Term+ 3_Tax 3.1+ 3.2+ 4_Law 4.1",
+  "1.1+ 1.2+ 1.2.1+ 1.3+ 1.4",
+  "Section_1.01+ Section_1.02+ Section_1.03",
+  "Article_One 1.1+ 1.2+ Article_Two 2.1+ 2.2",
+]
+
+const mentioned: List<Text> = [
+  "Clause 1", "Clause 7", "SECTION 9", "§ 5", "Part A", "PART 1", "Chapter VI", "Clause 1.1",
+]
+
+type Shape = after_colon | with_stop | each_with_stop | with_titles_in_brackets
+type Picks = List<u8> where it.size <= 4
+data Run { picks: Picks, shape: Shape, has_breaks: Bool }
+
+fn Run.lines(self) -> List<Text> {
+  List.filled_by(@picks.size, at => {
+    end = if at == @picks.size - 1 { "." } else { "; and" }
+    words: Text = match @shape {
+      :after_colon => "- Fees"
+      :with_stop => "OF THE ACT{end}"
+      :each_with_stop => "Fees."
+      :with_titles_in_brackets => "(Fees){end}"
+    }
+
+    gap = if @has_breaks { "\nAcme Lease\n7\n" } else { "" }
+    "{gap}{mentioned[Int(@picks[at]) % mentioned.size]} {words}"
+  })
+}
+
+test "mentions add warnings and nothing else, unless a piece is marked uncertain" (
+  runs: List<Run>,
+  lookahead: u8,
+) {
+  var plain = List<Text>(), listed = List<Text>(), warnings = List<Size>(), left = copy runs
+  for label in contracts[each(0..contracts.size)].words() {
+    run: Run? = if label.ends_with("+") { left.pop() } else { none }
+
+    // Among labels such as Section 1.01, another like them is only a mention after a colon.
+    has_colon = run?.shape == Shape.after_colon or label.starts_with("Section")
+    line = "{label.trim_suffix("+").replace("_", " ")} Text{if has_colon { ":" } else { "." }}"
+    mentions: List<Text> = run?.lines() else []
+    plain.push(line)
+    listed += [line] + mentions
+    warnings.push(mentions.size)
+  }
+
+  pieces = outline(listed)
+  expect pieces.map(piece => piece.path) == outline(plain).map(piece => piece.path)
+  expect pieces.map(piece => piece.warnings.size) == warnings
+  expect not pieces.any(piece => piece.is_uncertain)
+
+  // The first piece that a short lookahead changes is marked, or else it's cut short by one that
+  // is.
+  short = Options { lookahead: Int(lookahead) % 5 }
+  hurried = outline(listed, short)
+  for at, piece in hurried {
+    if hurried[at..].first_items(2).any(near => near.is_uncertain) { break }
+    expect piece == pieces[at]
+  }
+
+  expect_forced_choices_marked(listed.join("\n"), short)
 }
