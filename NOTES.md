@@ -8,7 +8,8 @@ None.
 2. No clause is renumbered. Each label and term in a path is spelled as it is in my text.
 3. Within the lookahead, an outline with unbroken numbering beats one with gaps, inside a definition
    or around it.
-4. A choice that the lookahead limit forced, also about a list of exhibits, is marked uncertain.
+4. A choice that the lookahead limit forced, also about a list of exhibits or a mention of clauses or
+   parts, is marked uncertain.
 5. I'm warned about each skipped or repeated number, also among one schedule's annexes, and inside a
    definition or around it.
 6. A reference that happens to start a line doesn't become a clause.
@@ -133,6 +134,20 @@ Lists of exhibits
   label after it doesn't rule that out, or if it starts a list that's announced or goes on.
 - A later gap can't make a listed exhibit a heading: rule 3 only compares the labels that are left.
 - If the lookahead ends before that label, the lines are headings, and all are marked uncertain.
+
+Mentions of clauses and parts
+- Inside a clause that's numbered like 3. or 1.1, take a run of lines that start with the label of a
+  clause, section, article, chapter or part, and would close that clause. If it follows a colon or
+  ends in a full stop, it's judged as a list of exhibits is, with the same warnings, exceptions and
+  uncertainty.
+- A run goes on over a break, and any line of it may be the one with the full stop. A heading that's
+  due isn't part of it, unless it's in a list that began at an earlier number.
+- Exhibits and later mentions don't count as the label after it. 2.1 can start a list under Article
+  II or Article Two.
+- "Section 1.1" is numbered like 1.1. But inside it, another label of that shape is only a mention
+  after a colon, and a list of those ends at its first full stop.
+- "Clause 1.2" straight after clause 1.1 is a label, unless that would make a break of the next one.
+- A heading that could begin a run waits for the next line of text, even with a lookahead of 0.
 
 Nesting
 - A list starts at 0 or 1, at (aa), or after a colon at (x). (aa) also follows (z).

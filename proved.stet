@@ -41,7 +41,7 @@ pub fn outline_chunks(chunks: [Text], options: Options) -> List<Piece> {
   }
 
   // Rule 4: a piece is uncertain exactly if its label, a parent's or a marker in its text was
-  // settled while a live outline disagreed, or on a guess about a list of exhibits.
+  // settled while a live outline disagreed, or on a guess about a list of exhibits or mentions.
   claim every at, piece in result { origins[at].has_mark_in(piece) }
 
   // Rule 5: a label that breaks the numbering has a warning with its spelling and its line.

@@ -156,6 +156,18 @@ fn Clauses.read(edit self, line: Line, text: ProofOnly<[u8]>) {
     located = Located { found, line: line.number, offset: line.offset + found.column }
     if may_be_header { @held.push(located) } else { @add_marker(located, text) }
   }
+
+  if @search.is_run_open and not @cues.may_be_in_run() { @end_run(text) }
+}
+
+fn Clauses.end_run(edit self, text: ProofOnly<[u8]>) {
+  proved require @has_markers_in(text)
+
+  claim @markers_end() == (old self).markers_end()
+  claim @has_markers_in(text) and @drafts.extends(old @drafts)
+
+  decisions = @search.end_run()
+  settle(edit @drafts, edit @waiting, decisions, proof_only(@search.lists()), text)
 }
 
 // Hands the held terms to the search, now that the lines around them have shown what they are.

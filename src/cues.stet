@@ -24,10 +24,7 @@ pub type Cues {
   pub readonly follows_headers: Bool = false,
   before_headers: BeforeHeaders = BeforeHeaders {},
   sentence: Sentence = Sentence.new(),
-  // Whether the latest line that isn't a break announces a list.
-  announces_list: Bool = false,
-  // Whether that line ends in a full stop.
-  follows_stop: Bool = false,
+  latest: Latest = Latest {},
   // Whether a definition without a label has begun. Its list isn't a sublist of the latest clause.
   is_in_definition: Bool = false,
   follows_divider: Bool = false,
@@ -38,12 +35,15 @@ pub type Cues {
   division: Division? = none,
 }
 
-// A line that could be a running header is read as text. This is put back if it proves to be one.
-data BeforeHeaders {
-  interrupted: Above? = none,
+// The latest line that isn't a break.
+data Latest {
   announces_list: Bool = false,
-  follows_stop: Bool = false,
+  ends_with_stop: Bool = false,
+  names_clause: Bool = false,
 }
+
+// A line that could be a running header is read as text. This is put back if it proves to be one.
+data BeforeHeaders { interrupted: Above? = none, latest: Latest = Latest {} }
 
 pub fn Cues.new(finds_terms: Bool) -> Cues { Cues { finds_terms } }
 
@@ -120,6 +120,11 @@ pub fn Cues.read(edit self, line: Str) -> (List<Found>, Text?) {
 // Says that a full sentence starts on the next line, and so ends the table of contents.
 pub fn Cues.end_contents(edit self) { @contents.end() }
 
+// Whether the next marker could join a run of lines that name clauses.
+pub fn Cues.may_be_in_run(self) -> Bool {
+  @latest.names_clause or (@gap.may_have_headers() and @before_headers.latest.names_clause)
+}
+
 fn Cues.unread_label(self, text: Str) -> Text? {
   found = try unread.parse(text)
   plain = try @judged(found.plain_line)
@@ -130,18 +135,14 @@ fn Cues.unread_label(self, text: Str) -> Text? {
 fn Cues.follow_gap(edit self, line: Str, kind: Kind) {
   if kind is :blank_or_number { @interrupted = @unfinished_line() }
   if kind is :possible_header and @gap.headers == 0 {
-    @before_headers = BeforeHeaders {
-      interrupted: @unfinished_line(),
-      announces_list: @announces_list,
-      follows_stop: @follows_stop,
-    }
+    @before_headers = BeforeHeaders { interrupted: @unfinished_line(), latest: @latest }
   }
 
   @follows_headers = @gap.take_line(line, kind)
   if @follows_headers {
     @interrupted = @before_headers.interrupted.take()
-    if @before_headers.announces_list { @announces_list = true }
-    @follows_stop = @before_headers.follows_stop
+    announces_list = @latest.announces_list or @before_headers.latest.announces_list
+    @latest = Latest { ..@before_headers.latest, announces_list }
     if @above.is_name { @above = Above {} }
   }
 }
@@ -159,7 +160,7 @@ fn Cues.follow_line(edit self, line: Str, kind: Kind, edit found: [Found], text:
   next_above = @as_above(line, found, text, has_items: not inside.is_empty())
   if kind is not :blank_or_number {
     @follow_sentence(edit found, text, inside)
-    @follow_paragraph(line, text, has_label: not found.is_empty())
+    @follow_paragraph(line, found, text)
     @interrupted = none
 
     // A header such as "Acme Inc. Lease" mustn't end the sentence that it interrupts.
@@ -253,10 +254,15 @@ fn heading_among(found: [Found]) -> Marker? {
 }
 
 // Takes a line that isn't a break. `text` is what follows its markers.
-fn Cues.follow_paragraph(edit self, line: Str, text: Str, has_label: Bool) {
+fn Cues.follow_paragraph(edit self, line: Str, found: [Found], text: Str) {
   before = (@interrupted else @above).ending
-  @announces_list = wording.announces_list(line)
-  @follows_stop = wording.ends_with_stop(line)
+  has_label = not found.is_empty()
+  @latest = Latest {
+    announces_list: wording.announces_list(line),
+    ends_with_stop: wording.ends_with_stop(line),
+    names_clause: found is [only] and only.marker.names_clause(),
+  }
+
   @is_in_definition = not has_label and (@is_in_definition or wording.defines_term(text, before))
 
   divides = not has_label and wording.divides(text, before)
@@ -309,9 +315,11 @@ fn Cues.judged(self, text: Str) -> Marker? {
   }
 
   var found = try marker.parse(text)
-  found.is_announced = @announces_list and not @is_in_definition
-  found.follows_colon = @announces_list
-  found.follows_stop = @follows_stop
+  found.is_announced = @latest.announces_list and not @is_in_definition
+  found.follows_colon = @latest.announces_list
+  found.follows_stop = @latest.ends_with_stop
+  found.joins_run = @latest.names_clause
+  found.ends_with_stop = wording.ends_with_stop(unicode.trim(text))
   found.follows_divider = @follows_divider
   found.follows_introduction = @introduction is not none
   found.follows_same_division = @division is not none and @division == found.readings[0].division()
@@ -344,7 +352,7 @@ fn Cues.as_fee(self, take found: Marker) -> Marker? {
   if found.readings[0].style.form is not :brackets { return none }
 
   is_first =
-    @announces_list and found.readings.any(reading => reading.number <= 1 or reading.is_x())
+    @latest.announces_list and found.readings.any(reading => reading.number <= 1 or reading.is_x())
   found.text_unless_open = if is_first { [] } else { found.predecessors(sibling_reach) }
   found.standing = :clear
   found

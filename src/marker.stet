@@ -131,6 +131,10 @@ pub data Marker {
   follows_introduction: Bool = false,
   // Whether the marker before it begins with the same word, as "Exhibit A" does before "Exhibit B".
   follows_same_division: Bool = false,
+  // Whether the line before it, break or no break, starts with a marker that names a clause.
+  joins_run: Bool = false,
+  // Whether its own line ends in a full stop.
+  ends_with_stop: Bool = false,
   // If this isn't empty, the words make the marker plain text, as they do in a list inside a
   // sentence, unless an open list of clauses is at one of these.
   text_unless_open: List<Reading> = [],
@@ -169,6 +173,17 @@ pub fn Marker.take_for_header(edit self) {
 pub fn Marker.is_term(self) -> Bool { @term is not none }
 
 pub fn Marker.names_exhibit(self) -> Bool { @readings[0].is_exhibit() }
+
+// Whether it names a clause, a section, an article, a chapter or a part.
+pub fn Marker.names_clause(self) -> Bool { not @is_term() and @has_word() and not @names_exhibit() }
+
+// "Section 2.1" is read just as 2.1 is.
+pub fn Marker.is_named_decimal(self) -> Bool { @readings[0].division() is none and @names_clause() }
+
+// Whether it starts a run of lines after a colon, or goes on with one.
+pub fn Marker.is_in_announced_run(self, follows_one: Bool) -> Bool {
+  @follows_colon or (@joins_run and follows_one)
+}
 
 // Returns the readings that it would be at most `reach` numbers after. For 2B, that's just 2A.
 pub fn Marker.predecessors(self, reach: Size = 1) -> List<Reading> {

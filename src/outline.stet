@@ -1,6 +1,6 @@
 // The lists that are open at one point in a contract, and the places where the next label could go.
 
-part decimal, definition
+part decimal, definition, mention
 
 import ./cues { first_year }
 import ./marker {
@@ -29,6 +29,10 @@ pub data Outline {
   // Whether the outermost list under the headings is A., B., and began after a line such as
   // "RECITALS".
   has_lettered_opening: Bool = false,
+  // The depth of the outermost open label such as "Section 1.1".
+  section_depth: Size? = none,
+  // Whether the latest marker was a mention of a clause, in a run of them after a colon.
+  is_in_announced_run: Bool = false,
 }
 
 // A way in which the numbering breaks.
@@ -216,6 +220,7 @@ fn count_in(closed: [Reading], reading: Reading) -> Int? {
 
 // Puts a marker in its place, or with none, passes over it as part of the text.
 pub fn Outline.apply(edit self, marker: Marker, placement: Placement?) {
+  @follow_mentions(marker, placement)
   if placement is some(found) {
     @follow_definitions_clause(marker, found.depth)
     @follow_opening(marker, found)

@@ -2,7 +2,7 @@
 
 part proofs/search
 
-import ./exhibits
+import ./listed { Awaited }
 import ./marker { Marker }
 import ./outline { Outline, Placement, is_fair }
 import ./unbroken { Lists }
@@ -24,7 +24,7 @@ pub data Decision {
 pub spec data Grounds {
   // What each of the live outlines did with the marker.
   options: [Placement?],
-  // Whether those rested on a guess about a list of exhibits.
+  // Whether those rested on a guess about a list of exhibits or mentions.
   is_guess: Bool,
 }
 
@@ -58,15 +58,24 @@ pub type Search {
   settled: Outline = Outline {},
   waiting: List<Marker> = [],
   candidates: List<Candidate> = [Candidate { outline: Outline {} }],
-  // Whether the latest label is an exhibit that the limit made a heading. The exhibits straight
-  // after it can then only be headings too, so they're just as uncertain.
-  follows_guessed_heading: Bool = false,
+  // The list that the latest label may have been in, if the limit made it a heading. The rest of
+  // the list can then only be headings too, so they're just as uncertain.
+  guessed: Guessed? = none,
+  // Whether the latest label names a clause, and the next line may do so too.
+  pub readonly is_run_open: Bool = false,
 }
   // Each candidate is what its moves make of the settled outline, and all have got equally far.
   claim not @candidates.is_empty()
   claim every candidate in @candidates {
     candidate.moves.size == @candidates[0].moves.size and candidate.extends(@settled, @waiting)
   }
+
+type Guessed = exhibits | mentions
+
+fn Guessed.may_have(self, marker: Marker) -> Bool {
+  may_be_mention = marker.joins_run or marker.follows_colon or marker.ends_with_stop
+  marker.names_exhibit() or (self is :mentions and may_be_mention and marker.names_clause())
+}
 
 spec fn Candidate.extends(self, settled: Outline, waiting: [Marker]) -> Bool {
   @moves.size <= waiting.size
@@ -87,6 +96,7 @@ pub spec fn is_fair_choice(lists: Lists, marker: Marker, place: Placement?) -> B
   marker.standing is not :clear
     or marker.is_term()
     or may_be_plain_text(marker)
+    or marker.names_clause()
     or any reading in marker.readings { reading.is_exhibit() }
 }
 
@@ -166,6 +176,7 @@ pub fn Search.new(lookahead: Size, max_outlines: Size) -> Search {
 pub fn Search.add(edit self, take marker: Marker) -> List<Decision> {
   claim @has_decided((old self).lists(), old @waiting + [old marker], result)
 
+  if not marker.is_term() { @is_run_open = marker.names_clause() }
   @waiting.push(marker)
   prove every candidate in @candidates { candidate.extends(@settled, @waiting) } by {
     more_markers(
@@ -177,6 +188,15 @@ pub fn Search.add(edit self, take marker: Marker) -> List<Decision> {
     )
   }
 
+  @advance(is_at_end: false)
+}
+
+// Says that the next marker won't join a run of lines that name clauses, and returns the decisions
+// that were only waiting for that.
+pub fn Search.end_run(edit self) -> List<Decision> {
+  claim @has_decided((old self).lists(), old @waiting, result)
+
+  @is_run_open = false
   @advance(is_at_end: false)
 }
 
@@ -212,7 +232,7 @@ pub fn Search.finish(edit self) -> List<Decision> {
   decisions
 }
 
-// Searches the waiting markers, and stops at an exhibit that needs a later label to judge it.
+// Searches the waiting markers, and stops at an exhibit or a mention that can't be judged yet.
 fn Search.advance(edit self, is_at_end: Bool) -> List<Decision> {
   claim @has_decided((old self).lists(), old @waiting, result)
   claim if is_at_end { @searched() == @waiting.size }
@@ -223,8 +243,11 @@ fn Search.advance(edit self, is_at_end: Bool) -> List<Decision> {
     invariant @has_decided((old self).lists(), old @waiting, decisions)
 
     at = @searched()
-    if not is_at_end and not can_judge(@candidates, @waiting[at], @waiting[at + 1..]) {
-      if label_count(@waiting) <= @lookahead { break }
+    awaited = awaited_by(@candidates, @waiting[at], @waiting[at + 1..])
+    if not is_at_end and (awaited is :label or (awaited is :line and @is_run_open)) {
+      // The lookahead doesn't count lines, so the last label that it allows may wait for one.
+      spare = Int(awaited is :line and not is_guess)
+      if label_count(@waiting) - spare <= @lookahead { break }
 
       // The oldest marker can't wait any longer, so it's chosen as if the text ended here.
       is_guess = true
@@ -266,14 +289,24 @@ fn Search.search_next(edit self) {
   }
 }
 
-fn can_judge(candidates: [Candidate], marker: Marker, later: [Marker]) -> Bool {
-  candidates.all(candidate => exhibits.verdict(candidate.outline, marker, later).is_final)
+// Returns the most that any candidate needs before it can judge the marker.
+fn awaited_by(candidates: [Candidate], marker: Marker, later: [Marker]) -> Awaited {
+  var most = Awaited.nothing
+  for candidate in candidates {
+    match listed.verdict(candidate.outline, marker, later).awaits {
+      :label => return :label
+      :line => most = :line
+      :nothing => {}
+    }
+  }
+
+  most
 }
 
 // Returns how many of the waiting markers the candidates have taken in.
 fn Search.searched(self) -> Size { @candidates[0].moves.size }
 
-// `is_guess` says that the candidates rest on a verdict about an exhibit that isn't final.
+// `is_guess` says that the candidates rest on a verdict about a list that isn't final.
 fn Search.settle_oldest(edit self, is_guess: Bool) -> Decision {
   proved require @searched() > 0
 
@@ -290,6 +323,8 @@ fn Search.settle_oldest(edit self, is_guess: Bool) -> Decision {
   marker = @waiting.remove(0)
   decision.is_plain_text =
     @settled.is_plain_text(marker) or @settled.is_in_defining_sentence(marker)
+  may_be_mention =
+    @settled.would_close_clause(marker) or (@guessed is some(:mentions) and marker.has_word())
   @settled.apply(marker, decision.placement)
   decision.is_among_definitions = @settled.is_among_definitions()
 
@@ -301,11 +336,19 @@ fn Search.settle_oldest(edit self, is_guess: Bool) -> Decision {
     for edit candidate in @candidates { _ = candidate.moves.remove(0) }
   }
 
-  rests_on_guess = is_guess or (@follows_guessed_heading and marker.names_exhibit())
+  rests_on_guess = is_guess or (@guessed is some(list) and list.may_have(marker))
   decision.grounds = proof_only(Grounds { ..decision.grounds, is_guess: rests_on_guess })
   if rests_on_guess { decision.is_forced = true }
   if decision.placement is not none and not marker.is_term() {
-    @follows_guessed_heading = rests_on_guess and marker.names_exhibit()
+    list: Guessed? = if may_be_mention {
+      :mentions
+    } else if marker.names_exhibit() {
+      :exhibits
+    } else {
+      none
+    }
+
+    @guessed = if rests_on_guess { list } else { none }
   }
 
   decision
@@ -441,13 +484,13 @@ fn moves(outline: Outline, marker: Marker, later: [Marker]) -> List<Move> {
   }
 
   claim if not outline.is_plain_text(marker)
-      and not exhibits.verdict(outline, marker, later).is_listed {
+      and not listed.verdict(outline, marker, later).is_listed {
     every placement in outline.placements(marker) {
       placement.flaw is not none or any move in result { move.placement == placement }
     }
   }
 
-  if outline.is_plain_text(marker) or exhibits.verdict(outline, marker, later).is_listed {
+  if outline.is_plain_text(marker) or listed.verdict(outline, marker, later).is_listed {
     cost = if marker.needs_open_list() and not marker.is_in_sentence { lost_item_cost } else { 0 }
     return [Move { placement: none, is_flawed: false, cost }]
   }

@@ -1,8 +1,8 @@
 // Lines inside a numbered clause that start by mentioning a clause, a part or the like.
 
-import ../outliner { Options }
+import ../outliner { Options, Outliner }
 import ./forced { expect_forced_choices_marked }
-import ./helpers { cited, cited_lines, kept_as_text, outline }
+import ./helpers { cited, cited_lines, kept_as_text, outline, shown }
 
 test "a mention of a clause or a part doesn't take the rest of the contract" {
   lines: List<Text> = [
@@ -42,7 +42,7 @@ const contracts: List<Text> = [
 ]
 
 const mentioned: List<Text> = [
-  "Clause 1", "Clause 7", "SECTION 9", "§ 5", "Part A", "PART 1", "Chapter VI", "Clause 1.1",
+  "Clause 1", "Clause 7", "SECTION 9", "§ 5", "Part A", "PART 1", "Chapter VI", "Clause 0.5",
 ]
 
 type Shape = after_colon | with_stop | each_with_stop | with_titles_in_brackets
@@ -96,4 +96,60 @@ test "mentions add warnings and nothing else, unless a piece is marked uncertain
   }
 
   expect_forced_choices_marked(listed.join("\n"), short)
+}
+
+const befores: List<Text> = [
+  "1.", "1.1", "1. A / (h)", "#1 A / 1.", "#1 A / 1.1", "1. A / Tax means",
+]
+
+const afters: List<Text> = [
+  "2. B", "3. B", "1.1 B", "1.2 B", "2.1 B", "(i) B", "2 Term", "9 High Street", "1. B", "Text",
+]
+
+test "after a colon, parts are judged just as schedules are" {
+  before = befores[each(0..befores.size)]
+  run = each("#1", "#2 Fees", "#1 Rent; and / #2 Fees.", "#2 (Fees) / #1 (Rent)")
+  for first in afters {
+    for second in afters {
+      text = "{before} These: / {run} / {first} / {second}"
+      for lookahead in [0, 1, 2, 32] {
+        expect cited_lines(text.replace("#", "Part "), lookahead).replace("Part", "Schedule")
+          == cited_lines(text.replace("#", "Schedule "), lookahead)
+      }
+    }
+  }
+}
+
+test "a run that's longer than the lookahead is taken for headings, which are all uncertain" {
+  lines = "1. Parts / Part A Rent; and / Part B Fees. / 2. Term"
+  expect cited_lines(lines, 2) == "1!! | 2"
+  expect cited_lines(lines, each(0, 1)) == "1 | Part A? | Part B? | Part B, 2?"
+}
+
+test "a heading waits for the next line of text, and not for the next label" {
+  var outliner = Outliner.new(Options { lookahead: each(0, 32) })
+  expect outliner.push("1. Rent\nPART A\n\n").is_empty()
+  expect outliner.push("It is so.\n").map(shown) == ["1"]
+}
+
+fn in_full(lines: Str) -> Text { cited_lines(lines) }
+
+test in_full {
+  "(a) These: / Part A Fees. / (b) B"            => "(a) | Part A | Part A(b)!"
+  "1. These: / Section 1.1 Fees. / 2. B"         => "1 | Section 1.1 | 2"
+  "1. These: / Section 1.1 A / PART A / 2. B"    => "1 | Section 1.1 | PART A | PART A, 2"
+  "1.1 These: / Clause 5.1 Fees. / 1.2 B"        => "1.1! | 1.2"
+  "1.1 These: / Clause 2.1 Fees. / 1.2 B"        => "1.1! | 1.2"
+  "1.1 A / Clause 1.2 B. / Clause 1.3 C. / 2. D" => "1.1 | Clause 1.2 | Clause 1.3 | 2"
+  "1.1 A / ARTICLE II. / 2.1 B"                  => "1.1 | ARTICLE II! | ARTICLE II, 2.1"
+  "1. These: / Clause 1 A; / Schedule 2. / 2. B" => "1!! | 2"
+  "1. A / PART 1 IS VOID. / So: / Part 7 / 2. B" => "1!! | 2"
+  "PART 1 / 1. A / PART 1 IS VOID. / PART 2"     => "PART 1 | PART 1, 1! | PART 2"
+  "Part A / 1. A: / Part B. / 2. B"              => "Part A | Part A, 1 | Part B | Part B, 2"
+}
+
+test "sections that each take one line keep their warnings" {
+  lines = ["1.1", "1.1", "1.2", "1.4", "1.3", "1.5"].map(number => "Section {number} It is so.")
+  expect cited(lines, Options { lookahead: each(0, 32) })
+    == "Section 1.1 | Section 1.1! | Section 1.2 | Section 1.4! | Section 1.3! | Section 1.5!"
 }

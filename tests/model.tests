@@ -3,8 +3,8 @@
 import ../outliner { Options, Outliner }
 import ../src/piece { Label, Piece, Warning }
 import ./numbering {
-  Item, Lead, Line, State, Style, digits_of, label_of, names_exhibit, number_of, term_label,
-  unbroken_ends, unbroken_paths,
+  Item, Lead, Line, State, Style, digits_of, is_mention, label_of, names_clause, names_exhibit,
+  number_of, term_label, unbroken_ends, unbroken_paths,
 }
 
 fn item_of(label: Label) -> Item {
@@ -37,7 +37,8 @@ fn outline(lines: [Line], lookahead: Size) -> List<Piece> {
   var outliner = Outliner.new(Options { lookahead, max_outlines: 1_000_000 })
   var text = ""
   for at, line in lines {
-    words: Text = if is_term(line) { "{at} means x." } else { " Text." }
+    stop = if names_clause(line) and not line.has_stop { "" } else { "." }
+    words: Text = if is_term(line) { "{at} means x." } else { " Text{stop}" }
     text.add("It is {ending(line.lead)}\n{line.label}{words}\n")
   }
 
@@ -78,10 +79,11 @@ fn expect_agreement(given: [Line], lookahead: Size) {
   limited = outcomes(given, lookahead)
   unlimited = outcomes(given, given.size)
 
-  // The model takes the outliner's word for which exhibits are just listed. exhibits.tests has
-  // those.
+  // The model takes the outliner's word for which exhibits and mentions are just listed.
+  // exhibits.tests and mentions.tests have those.
   lines = List.filled_by(given.size, at => {
-    Line { ..given[at], is_listed: names_exhibit(given[at]) and limited[at].path is none }
+    may_be_listed = names_exhibit(given[at]) or is_mention(given[at])
+    Line { ..given[at], is_listed: may_be_listed and limited[at].path is none }
   })
 
   expect not unlimited.any(outcome => outcome.is_uncertain)
@@ -168,7 +170,7 @@ fn checked_step(before: State, line: Line, outcome: Outcome, is_restart: Bool) -
 }
 
 // A _ stands for a space inside a label. One that begins with ~ is in mid-sentence, and one that
-// begins with a colon or a semicolon follows that.
+// begins with a colon or a semicolon follows that. A heading that ends with $ has a full stop.
 fn lines_in(text: Str) -> List<Line> {
   text.words().map(word => {
     lead: Lead = match word[0] {
@@ -178,7 +180,8 @@ fn lines_in(text: Str) -> List<Line> {
       else => :full_stop
     }
 
-    Line { label: word.trim_start_chars(signs).replace("_", " "), lead }
+    label = word.trim_start_chars(signs).trim_suffix("$").replace("_", " ")
+    Line { label, lead, has_stop: word.ends_with("$") }
   })
 }
 
@@ -213,6 +216,12 @@ test "and every run of four with headings" {
 test "and every run of four with schedules" {
   set_time_limit(120s)
   expect_runs_agree("1.", "Schedule_1 Schedule_2 Exhibit_A Exhibit_B 1. 2. 2.1", [1, 3])
+}
+
+test "and every run of four with mentions" {
+  set_time_limit(120s)
+  expect_runs_agree("1.", ":Part_A Part_B$ Section_1$ Part_A Exhibit_A 2. 1.1", [1, 3])
+  expect_runs_agree("Part_A 1.", "Part_A$ Part_B$ Part_B :Section_1 2. ~2.", [2])
 }
 
 test "and every run of four with annexes" {

@@ -61,7 +61,9 @@ pub const term_label = "Term"
 pub data Line {
   label: Text,
   lead: Lead = :full_stop,
-  // A line in a list of exhibits is text in every outline that lets it be.
+  // Whether a line that names a part, an article or a section ends in a full stop, as others do.
+  has_stop: Bool = false,
+  // A line in a list of exhibits or mentions is text in every outline that lets it be.
   is_listed: Bool = false,
 }
 
@@ -364,7 +366,7 @@ pub fn unbroken_ends(state: State, lines: [Line], count: Size) -> Set<State> {
     var nexts = Set<State>()
     for end in ends {
       if is_doubtful
-          or (line.is_listed and can_be_listed(end, later, has_more: count < lines.size)) {
+          or (line.is_listed and can_be_listed(end, line, later, has_more: count < lines.size)) {
         nexts.add(end.after_passing(line))
       }
 
@@ -372,7 +374,7 @@ pub fn unbroken_ends(state: State, lines: [Line], count: Size) -> Set<State> {
 
       for path in unbroken_paths(end, line.lead) {
         is_label = label_of(path[path.size - 1]) == line.label
-        if is_label and not must_be_listed(end, path, later) { nexts.add(end.after(path)) }
+        if is_label and not must_be_listed(end, line, path, later) { nexts.add(end.after(path)) }
       }
     }
 
@@ -383,19 +385,24 @@ pub fn unbroken_ends(state: State, lines: [Line], count: Size) -> Set<State> {
 }
 
 // Exhibits are only listed in an outline where the next other label goes on with an open list. That
-// may be beyond the lookahead.
-fn can_be_listed(state: State, later: [Line], has_more: Bool) -> Bool {
+// may be beyond the lookahead. So are mentions, and only inside a numbered clause.
+fn can_be_listed(state: State, first: Line, later: [Line], has_more: Bool) -> Bool {
+  if is_mention(first) and not is_in_numbered_clause(state) { return false }
+
   for line in later {
     if names_exhibit(line) or line.label == term_label { continue }
     if goes_on(state, line) or goes_on(State { ..state, path: copy split(state.path).0 }, line) {
       return true
     }
 
+    if is_mention(first) and is_mention(line) { continue }
     if line.lead is :full_stop | :colon { return false }
   }
 
   has_more
 }
+
+fn is_in_numbered_clause(state: State) -> Bool { split(state.path).0.any(is_decimal) }
 
 fn goes_on(state: State, line: Line) -> Bool {
   next_items(state, line).any(item => {
@@ -403,12 +410,12 @@ fn goes_on(state: State, line: Line) -> Bool {
   })
 }
 
-// Whether the path ends in an exhibit that can't be a heading here, because a doubtful marker goes
+// Whether the path ends in a line that can't be a heading here, because a doubtful marker goes
 // on with an open list after it, and no label after that rules it out.
-fn must_be_listed(state: State, path: [Item], later: [Line]) -> Bool {
+fn must_be_listed(state: State, line: Line, path: [Item], later: [Line]) -> Bool {
   heading = path[path.size - 1]
   doubtful = later.first() else return false
-  is_exhibit(heading)
+  (names_exhibit(line) or (is_mention(line) and is_in_numbered_clause(state)))
     and not has_style(state.path, heading.style)
     and doubtful.lead is :mid_sentence
     and not names_exhibit(doubtful)
@@ -423,7 +430,12 @@ fn next_items(state: State, line: Line) -> List<Item> {
   items.filter(item => label_of(item) == line.label)
 }
 
-fn is_exhibit(item: Item) -> Bool { item.style is :schedule | :exhibit | :annex }
+pub fn names_clause(line: Line) -> Bool { line.label.cut(' ').0 is "Part" | "Article" | "Section" }
+
+// Each line here is a run by itself.
+pub fn is_mention(line: Line) -> Bool {
+  names_clause(line) and (line.lead is :colon or line.has_stop)
+}
 
 pub fn names_exhibit(line: Line) -> Bool {
   line.label.cut(' ').0 is "Schedule" | "Exhibit" | "Annex"
