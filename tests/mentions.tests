@@ -153,3 +153,10 @@ test "sections that each take one line keep their warnings" {
   expect cited(lines, Options { lookahead: each(0, 32) })
     == "Section 1.1 | Section 1.1! | Section 1.2 | Section 1.4! | Section 1.3! | Section 1.5!"
 }
+
+test "a repeated number is read alike whether or not the first had a word" {
+  rest = each("or / Section 1.1 Fees", "/ 2 Term / Section 1.1 Fees")
+  lookahead = each(0, 32)
+  expect cited_lines("1.1 Rent {rest}", lookahead).replace("Section ", "")
+    == cited_lines("Section 1.1 Rent {rest}", lookahead).replace("Section ", "")
+}
