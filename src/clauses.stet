@@ -96,10 +96,12 @@ spec fn Clauses.markers_end(self) -> Int {
 spec fn Clauses.waiting_end(self) -> Int { end_of(@drafts.latest().end(), @waiting.items()) }
 
 // Whether the markers are in the text, and so are the lines that are held back, after them.
-pub spec fn Clauses.is_in(self, text: [u8]) -> Bool {
+pub spec fn Clauses.is_in(self, text: [u8]) -> Bool { @can_read_all(@run_on.lines, text) }
+
+spec fn Clauses.can_read_all(self, next: [Line], text: [u8]) -> Bool {
   @has_markers_in(text)
-    and are_lines_of(text, 0, @run_on.lines)
-    and (@run_on.lines.is_empty() or @markers_end() <= @run_on.lines[0].offset)
+    and are_lines_of(text, 0, next)
+    and (next.is_empty() or @markers_end() <= next[0].offset)
 }
 
 pub spec fn Clauses.end(self) -> Int {
@@ -132,9 +134,23 @@ pub fn Clauses.add(edit self, line: Line, text: ProofOnly<[u8]>) {
   if not @run_on.wants(line, @cues.contents) { return @read(line, text) }
 
   ready = @run_on.push(line, @cues.contents)
-  for each in ready {
-    if @run_on.table_end == each.number { @cues.end_contents() }
-    @read(each, text)
+  @read_all(ready, text)
+}
+
+// Reads lines that were held back.
+fn Clauses.read_all(edit self, ready: [Line], text: ProofOnly<[u8]>) {
+  proved require @can_read_all(ready, text)
+
+  claim @markers_end()
+    <= if ready.last() is some(last) { last.end() } else { (old self).markers_end() }
+  claim @has_markers_in(text) and @drafts.extends(old @drafts)
+
+  for at, line in ready {
+    invariant @markers_end() <= if at == 0 { (old self).markers_end() } else { ready[at - 1].end() }
+    invariant @has_markers_in(text) and @drafts.extends(old @drafts)
+
+    if @run_on.table_end == line.number { @cues.end_contents() }
+    @read(line, text)
   }
 }
 
@@ -213,8 +229,7 @@ pub fn Clauses.finish(take self, last: Line, text: ProofOnly<[u8]>) -> Drafts {
   claim result.is_in(text) and result.extends(old @drafts)
 
   @add(last, text)
-  left = copy @run_on.lines
-  for each in left { @read(each, text) }
+  @read_all(@run_on.lines, text)
   @release(@cues.gap.has_headers(), text)
   decisions = @search.finish()
   settle(edit @drafts, edit @waiting, decisions, proof_only(@search.lists()), text)

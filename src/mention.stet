@@ -30,7 +30,8 @@ fn Outline.follow_mentions(edit self, marker: Marker, placement: Placement?) {
   found = placement else return
   if @section_depth is some(open) and open < found.depth { return }
 
-  // A doubtful repeat changes nothing, so that this outline can merge with one that kept it as text.
+  // A doubtful repeat changes nothing, so that this outline can merge with one that kept it as
+  // text.
   is_section = if marker.standing is :doubtful and found.flaw?.kind is some(:repeated) {
     @section_depth == found.depth
   } else {
