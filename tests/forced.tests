@@ -68,6 +68,7 @@ const doubts: List<Text> = [
   "2. The Tenant may sell or/(i) lease./(A) Text./(ii) Text.",
   "2.1 Papers/Exhibit A/Exhibit B/2.2 Text.",
   "(a) Definitions/Tax means:/(a) Text./(b) Text./Fee: x./Rent: x./Ref: 7/2",
+  "4. These:/Clause 1 Rent/Part B Fees./4.1 These:/1. Text./2. Text./Part C",
   "3 Term/It is a year, or/(a) more./3.1 Text.",
 ]
 

@@ -13,6 +13,7 @@ const fragments: List<Text> = split(
     + ", or|of the| .... 9|\n7|\u{c}|\nACME LEASE|\n2A. |\nANNEX “1”|\n1.RENT|days|"
     + "\nRent: £5|\nTax means|\n“Fee” is| Definitions|\n1. Definitions|"
     + "\n1A Tax|\n2B. |\n2A.1 |\n2.1A |\nSchedule 1A |\n2AA. |"
+    + "\nA. |\nClause 1 |\nSection 2.1 |\nPART 1-RENT|"
     + "the Tenant shall pay the rent on each quarter day as in"
 )
 

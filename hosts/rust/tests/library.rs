@@ -140,3 +140,27 @@ fn every_clause_may_have_26_inserted_ones() {
     assert_eq!(last.path[0].text, "150Z.");
     assert_eq!(last.path[1].numbers, [150, 1]);
 }
+
+#[test]
+fn a_sentence_of_100_000_lines_ends_a_table_of_contents() {
+    let line = "the Tenant shall pay the rent on each quarter day and\n";
+    let text = format!("Contents\nRent 1\n1. {}no more.\n2. Term\n", line.repeat(100_000));
+
+    let start = Instant::now();
+    let pieces = outline(text.split_inclusive('\n'), &Options::with_defaults());
+    assert!(start.elapsed() < Duration::from_secs(30));
+    assert!(joined(&pieces) == text);
+    assert_eq!(pieces.iter().map(|piece| piece.line).collect::<Vec<_>>(), [1, 3, 100_004]);
+}
+
+#[test]
+fn every_clause_may_mention_as_many_others_as_the_lookahead_allows() {
+    let run = "Clause 7 Fees; and\n".repeat(31) + "Part B Rent.\n";
+    let text: String = (1..=998).map(|clause| format!("{clause}. Title\n{run}")).collect();
+
+    let start = Instant::now();
+    let pieces = outline(text.split_inclusive('\n').chain(["999. Law"]), &Options::with_defaults());
+    assert!(start.elapsed() < Duration::from_secs(30));
+    assert!(pieces.len() == 999 && !pieces.iter().any(|piece| piece.is_uncertain));
+    assert!(pieces[..998].iter().all(|piece| piece.warnings.len() == 32));
+}
