@@ -22,16 +22,17 @@ pub type Awaited =
 pub fn verdict(before: Outline, line: Marker, later: [Marker]) -> Verdict {
   claim if result.is_listed { line.names_exhibit() or line.names_clause() }
 
+  is_announced = line.is_in_announced_run(before.is_in_announced_run)
   could_be_listed = if line.names_exhibit() {
     before.levels.any(level => not level.is_exhibit()) or before.definition.size > 1
   } else {
-    before.would_close_clause(line)
+    can_be_in_run(before, line, is_announced)
   }
 
   if not could_be_listed or is_later_heading(before, line) { return Verdict { is_listed: false } }
   if line.names_exhibit() { return by_next_label(before, line, later) }
 
-  match is_mention(before, line, later, line.is_in_announced_run(before.is_in_announced_run)) {
+  match is_mention(before, line, later, is_announced) {
     some(true) => by_next_label(before, line, later)
     some(false) => Verdict { is_listed: false }
     none => Verdict { is_listed: false, awaits: :line }
@@ -56,8 +57,8 @@ fn is_mention(before: Outline, line: Marker, later: [Marker], is_announced: Bool
 // The heading that's due is the label after a run. And among sections such as "Section 1.2 It is
 // due.", a full stop is no sign of a mention, so one that's repeated is warned about as that.
 fn can_be_in_run(before: Outline, line: Marker, is_announced: Bool) -> Bool {
-  before.would_close_clause(line)
-    and (is_announced or not before.has_section_like(line))
+  (is_announced or not before.has_section_like(line))
+    and before.would_close_clause(line)
     and not (is_later_heading(before, line) and before.is_due(line))
 }
 

@@ -175,10 +175,16 @@ pub fn Marker.is_term(self) -> Bool { @term is not none }
 pub fn Marker.names_exhibit(self) -> Bool { @readings[0].is_exhibit() }
 
 // Whether it names a clause, a section, an article, a chapter or a part.
-pub fn Marker.names_clause(self) -> Bool { not @is_term() and @has_word() and not @names_exhibit() }
+pub fn Marker.names_clause(self) -> Bool {
+  (@readings.first()?.division() is some(division) and not division.is_exhibit())
+    or @is_named_decimal()
+}
 
 // "Section 2.1" is read just as 2.1 is.
-pub fn Marker.is_named_decimal(self) -> Bool { @readings[0].division() is none and @names_clause() }
+pub fn Marker.is_named_decimal(self) -> Bool {
+  @text.get(0) is not some('0'..='9')
+    and @readings.any(reading => reading.style.form is :dotted or reading.style == whole_number)
+}
 
 // Whether it starts a run of lines after a colon, or goes on with one.
 pub fn Marker.is_in_announced_run(self, follows_one: Bool) -> Bool {

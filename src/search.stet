@@ -323,8 +323,8 @@ fn Search.settle_oldest(edit self, is_guess: Bool) -> Decision {
   marker = @waiting.remove(0)
   decision.is_plain_text =
     @settled.is_plain_text(marker) or @settled.is_in_defining_sentence(marker)
-  may_be_mention =
-    @settled.would_close_clause(marker) or (@guessed is some(:mentions) and marker.has_word())
+  may_be_mention = (is_guess and @settled.would_close_clause(marker))
+    or (@guessed is some(:mentions) and marker.has_word())
   @settled.apply(marker, decision.placement)
   decision.is_among_definitions = @settled.is_among_definitions()
 

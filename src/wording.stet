@@ -155,15 +155,15 @@ const shortest_prose_word = 5
 
 // Whether a line has a longer word in lower case. "(xviii)" and "Non-compete" aren't such words.
 pub fn is_prose(line: Str) -> Bool {
-  unicode
-    .split_where(
-      line[marker.parse(line)?.text.size else 0..],
-      char => not (unicode.is_letter(char) or char == '-'),
-    )
-    .any(word => {
-      letters = word.char_list().filter(char => char != '-')
-      letters.size >= shortest_prose_word and letters.all(unicode.is_lower)
-    })
+  var rest = line[marker.parse(line)?.text.size else 0..]
+  while not rest.is_empty() {
+    (word, after) = unicode.split_prefix_where(rest, char => unicode.is_letter(char) or char == '-')
+    is_lower = word.chars.all(char => unicode.is_lower(char) or char == '-')
+    if is_lower and word.char_count() - word.count("-") >= shortest_prose_word { return true }
+    rest = unicode.split_prefix_where(after, char => not unicode.is_letter(char)).1
+  }
+
+  false
 }
 
 fn is_title_like(text: Str, has_label: Bool) -> Bool {
