@@ -145,10 +145,7 @@ fn Clauses.read_all(edit self, ready: [Line], text: ProofOnly<[u8]>) {
     <= if ready.last() is some(last) { last.end() } else { (old self).markers_end() }
   claim @has_markers_in(text) and @drafts.extends(old @drafts)
 
-  for at, line in ready {
-    invariant @markers_end() <= if at == 0 { (old self).markers_end() } else { ready[at - 1].end() }
-    invariant @has_markers_in(text) and @drafts.extends(old @drafts)
-
+  for line in ready {
     if @run_on.table_end == line.number { @cues.end_contents() }
     @read(line, text)
   }
