@@ -1,6 +1,7 @@
 // Where a table of contents ends.
 
-import ./helpers { cited, outline, shown, starts, wrapped }
+import ../outliner { Options }
+import ./helpers { cited, outline, outline_in_chunks, shown, starts, wrapped }
 
 test "the parties after a table of contents are clauses" {
   lines: List<Text> = [
@@ -230,4 +231,25 @@ test "a long last entry doesn't become a clause by running on into the contract"
 test "a clause is found though the text ends while it runs on" {
   long = "Limits on the liability of the Supplier and of its agents"
   expect starts(lines_of("CONTENTS/1. {long}/2. {long}//1. {long}")) == [1, 5]
+}
+
+test "a sentence ends a table across a page break, whatever the line endings and the chunks" {
+  lines: List<Text> = [
+    "Contents",
+    "ARTICLE I-RENT 1",
+    "ARTICLE II-TERM 2",
+    "This Lease is made between Acme Inc. and John Smith, who agree",
+    "",
+    "- 2 -",
+    "",
+    "as follows.",
+    "ARTICLE I-RENT",
+    "Section 1.01 It is due monthly.",
+    "ARTICLE II-TERM",
+  ]
+
+  text = lines.join(each("\n", "\r\n", "\r"))
+  pieces = outline_in_chunks(text, Options {}, chunk_chars: each(1, text.size))
+  expect pieces.map(shown) == ["-", "ARTICLE I", "ARTICLE I, Section 1.01", "ARTICLE II"]
+  expect pieces.map(piece => piece.line) == [1, 9, 10, 11]
 }

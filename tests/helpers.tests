@@ -11,6 +11,15 @@ pub fn outline(lines: [Text], options: Options = Options {}) -> List<Piece> {
   pieces
 }
 
+pub fn outline_in_chunks(text: Str, options: Options, chunk_chars: Int) -> List<Piece> {
+  var outliner = Outliner.new(options), pieces = List<Piece>()
+  for chunk in text.char_list().chunks(chunk_chars) {
+    pieces.append(outliner.push(Text.from_chars(chunk)))
+  }
+
+  pieces + outliner.finish()
+}
+
 // Shows each piece's citation, or - for the text before the first clause. A ? marks a piece that's
 // uncertain, and there's a ! for each warning.
 pub fn cited(lines: [Text], options: Options = Options {}) -> Text {

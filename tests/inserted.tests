@@ -272,3 +272,11 @@ test "of two bare numbers that are the same, the later one is the label" {
   number = each("2", "1A")
   expect starts(["1. Notices", "{number} High Street.", "{number} Audit"]) == [1, 3]
 }
+
+test "a full stop decides whether an inserted number ends a definition's list" {
+  start = `1. Sale / 2. Definitions / "Services" means: / 1. hosting; and`
+  shared_pieces = `1 | 2 | 2, "Services" | 2, "Services", 1 | 2, "Services", 2`
+  expect cited_lines("{start} / 2. support. / 2A. Audit / 3. Term") == "{shared_pieces} | 2A | 3"
+  expect cited_lines("{start} / 2. support; and / 2A. audits. / 3. Term")
+    == shared_pieces + ` | 2, "Services", 2A | 3`
+}

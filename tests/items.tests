@@ -1,7 +1,7 @@
 // Items of a list that look like references, or like entries in a table of contents.
 
 import ../outliner { Options }
-import ./helpers { cited, cited_lines, warned, wrapped }
+import ./helpers { cited, cited_lines, starts, warned, wrapped }
 
 test "an item after \", or\" may begin like a reference" {
   expect cited([
@@ -143,4 +143,22 @@ test "other lines whose dots lead to a page are still entries, with no warning" 
   )
 
   expect cited_lines("{before} / {entries.replace("#", " ...... 12 /")}") == cited_lines(before)
+}
+
+test "one contract may have fees, an item after \", or\" and a list inside a sentence" {
+  lines: List<Text> = [
+    "1. Fees",
+    "1.1 The monthly fees are:",
+    "(a) Cleaning ........ 900",
+    "(b) Support ........ 500",
+    "1.2 The Landlord may re-enter on a breach:",
+    "(a) of the duty to pay the fees on the days on which",
+    "they fall due, or",
+    "(b) of the covenants, if (i) it is serious, (ii) it goes on and",
+    "(iii) notice is given.",
+    "2. Term",
+  ]
+
+  expect cited(lines) == "1 | 1.1 | 1.1(a) | 1.1(b) | 1.2 | 1.2(a) | 1.2(b) | 2"
+  expect starts(lines) == [1, 2, 3, 4, 5, 6, 8, 10]
 }

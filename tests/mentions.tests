@@ -2,7 +2,7 @@
 
 import ../outliner { Options, Outliner }
 import ./forced { expect_forced_choices_marked }
-import ./helpers { cited, cited_lines, kept_as_text, outline, shown }
+import ./helpers { cited, cited_lines, kept_as_text, outline, shown, starts }
 
 test "a mention of a clause or a part doesn't take the rest of the contract" {
   lines: List<Text> = [
@@ -159,4 +159,38 @@ test "a repeated number is read alike whether or not the first had a word" {
   lookahead = each(0, 32)
   expect cited_lines("1.1 Rent {rest}", lookahead).replace("Section ", "")
     == cited_lines("Section 1.1 Rent {rest}", lookahead).replace("Section ", "")
+}
+
+test "a run of mentions goes on past a running header and an exhibit, up to an inserted clause" {
+  lines: List<Text> = [
+    "1. Survival",
+    "These survive termination:",
+    "Clause 3A (Audit);",
+    "",
+    "Page 2 of 9",
+    "ACME LEASE",
+    "Schedule 2 (Fees); and",
+    "Part B (Data).",
+    "1A. Audit",
+    "2. Law",
+  ]
+
+  expect cited(lines) == "1!!! | 1A | 2"
+  expect starts(lines) == [1, 9, 10]
+  expect kept_as_text(lines) == [3, 7, 8]
+}
+
+test "a quoted section and a statute's section stay in their clauses" {
+  lines: List<Text> = [
+    "1. Amendments",
+    "1.1 The Lease is amended to read:",
+    "Section 4.2 Rent. The rent is ten pounds.",
+    "1.2 The rest stays in force.",
+    "2. Tax",
+    "Section 409A. The parties intend to comply.",
+    "3. Law",
+  ]
+
+  expect cited(lines) == "1 | 1.1! | 1.2 | 2! | 3"
+  expect kept_as_text(lines) == [3, 6]
 }

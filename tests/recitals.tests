@@ -94,3 +94,12 @@ test "a lettered heading that's no party or recital holds its clauses" {
   pieces = cited_lines("{before} / A. GENERAL / 1. Rent / 2. Term")
   expect pieces.contains("A, 1 | ") and pieces.ends_with("A, 2")
 }
+
+test "with no line such as AGREED TERMS, clause 1 is in doubt while another recital could come" {
+  opening = "RECITALS / A. The Seller owns the goods. / B. The Buyer wants them."
+  terms = "1. Sale / 1.1 The goods are sold. / 2. Price / 3. Law"
+  undivided = "{opening} / The parties agree as follows: / {terms}"
+  expect cited_lines(undivided) == "- | A | B | 1 | 1.1 | 2 | 3"
+  expect cited_lines(undivided, 2) == "- | A | B | 1? | 1.1? | 2 | 3"
+  expect cited_lines("{opening} / AGREED TERMS / {terms}", 2) == "- | A | B | 1 | 1.1 | 2 | 3"
+}

@@ -2,9 +2,10 @@
 
 import random
 import unicode
-import ../outliner { Options, Outliner }
+import ../outliner { Options }
 import ../src/piece { Label, Piece, Problem }
 import ./forced { expect_forced_choices_marked }
+import ./helpers { outline_in_chunks }
 
 const fragments: List<Text> = split(
   "\n(a) |\n(b) |\n(h) |\n(i) |\n(ii) |\n(aa) |\n(A) |\n(1) |\n1. |\n2. |\n2 Rent|\n1.1 |\n2.1 |"
@@ -25,19 +26,12 @@ fn text_of(picks: [u8]) -> Text {
   picks.map(pick => fragments[Int(pick) % fragments.size]).join("")
 }
 
-fn outline(text: Str, options: Options, chunk_chars: Int) -> List<Piece> {
-  var outliner = Outliner.new(options), pieces = List<Piece>()
-  for chunk in text.char_list().chunks(chunk_chars) {
-    pieces.append(outliner.push(Text.from_chars(chunk)))
-  }
-
-  pieces + outliner.finish()
-}
-
 fn expect_faithful(text: Str, options: Options) {
-  pieces = outline(text, options, text.size + 1)
+  pieces = outline_in_chunks(text, options, text.size + 1)
   expect pieces.map(piece => piece.text).join("") == text
-  for chunk_chars in [1, 7] { expect outline(text, options, chunk_chars) == pieces }
+  for chunk_chars in [1, 7] {
+    expect outline_in_chunks(text, options, chunk_chars) == pieces
+  }
 
   for at, piece in pieces {
     expect not piece.text.is_empty() and text[piece.offset..].starts_with(piece.text)
@@ -62,7 +56,7 @@ fn expect_faithful(text: Str, options: Options) {
   expect_repeats_warned(pieces)
   expect_forced_choices_marked(text, options)
   if not pieces.any(piece => piece.is_uncertain) {
-    expect pieces == outline(
+    expect pieces == outline_in_chunks(
       text,
       Options { ..options, lookahead: text.size, max_outlines: 100_000 },
       text.size + 1,
