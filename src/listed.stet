@@ -5,6 +5,14 @@
 import ./marker { Marker }
 import ./outline { Outline }
 
+// What a list's first line names.
+pub type Kind = exhibits | mentions
+
+// Whether the marker names something that such a list could have. Mentions may include exhibits.
+pub fn Kind.admits(self, marker: Marker) -> Bool {
+  marker.names_exhibit() or (self is :mentions and marker.names_clause())
+}
+
 pub data Verdict {
   // Whether the marker is a line of such a list, and so stays in its clause.
   is_listed: Bool,

@@ -2,6 +2,7 @@
 
 part proofs/search
 
+import ./guess { Guess }
 import ./listed { Awaited }
 import ./marker { Marker }
 import ./outline { Outline, Placement, is_fair }
@@ -58,9 +59,7 @@ pub type Search {
   settled: Outline = Outline {},
   waiting: List<Marker> = [],
   candidates: List<Candidate> = [Candidate { outline: Outline {} }],
-  // The list that the latest label may have been in, if the limit made it a heading. The rest of
-  // the list can then only be headings too, so they're just as uncertain.
-  guessed: Guessed? = none,
+  guess: Guess = Guess.new(),
   // Whether the latest label names a clause, and the next line may do so too.
   pub readonly is_run_open: Bool = false,
 }
@@ -69,13 +68,6 @@ pub type Search {
   claim every candidate in @candidates {
     candidate.moves.size == @candidates[0].moves.size and candidate.extends(@settled, @waiting)
   }
-
-type Guessed = exhibits | mentions
-
-fn Guessed.may_have(self, marker: Marker) -> Bool {
-  may_be_mention = marker.joins_run or marker.follows_colon or marker.ends_with_stop
-  marker.names_exhibit() or (self is :mentions and may_be_mention and marker.names_clause())
-}
 
 spec fn Candidate.extends(self, settled: Outline, waiting: [Marker]) -> Bool {
   @moves.size <= waiting.size
@@ -323,8 +315,8 @@ fn Search.settle_oldest(edit self, is_guess: Bool) -> Decision {
   marker = @waiting.remove(0)
   decision.is_plain_text =
     @settled.is_plain_text(marker) or @settled.is_in_defining_sentence(marker)
-  may_be_mention = (is_guess and @settled.would_close_clause(marker))
-    or (@guessed is some(:mentions) and marker.has_word())
+  rests_on_guess = is_guess or @guess.covers(marker)
+  if decision.placement is not none { @guess.follow(@settled, marker, is_new: is_guess) }
   @settled.apply(marker, decision.placement)
   decision.is_among_definitions = @settled.is_among_definitions()
 
@@ -336,21 +328,8 @@ fn Search.settle_oldest(edit self, is_guess: Bool) -> Decision {
     for edit candidate in @candidates { _ = candidate.moves.remove(0) }
   }
 
-  rests_on_guess = is_guess or (@guessed is some(list) and list.may_have(marker))
   decision.grounds = proof_only(Grounds { ..decision.grounds, is_guess: rests_on_guess })
   if rests_on_guess { decision.is_forced = true }
-  if decision.placement is not none and not marker.is_term() {
-    list: Guessed? = if may_be_mention {
-      :mentions
-    } else if marker.names_exhibit() {
-      :exhibits
-    } else {
-      none
-    }
-
-    @guessed = if rests_on_guess { list } else { none }
-  }
-
   decision
 }
 
