@@ -4,6 +4,7 @@
 
 import ./listed { Kind }
 import ./marker { Marker }
+import ./mention
 import ./outline { Outline }
 
 // The kind of list that the latest label may have been in, if it rested on a guess.
@@ -15,7 +16,7 @@ pub fn Guess.new() -> Guess { Guess {} }
 pub fn Guess.covers(self, marker: Marker) -> Bool {
   @list is some(kind)
     and kind.admits(marker)
-    and (marker.names_exhibit() or marker.has_sign_of_run())
+    and (marker.names_exhibit() or mention.has_sign(marker))
 }
 
 // Takes a marker that's about to be placed in an outline. `is_new` says that the lookahead ended

@@ -3,7 +3,8 @@
 // here, and sections, articles, chapters and parts as clauses.
 
 import ./marker { Marker }
-import ./outline { Outline }
+import ./mention { Run, is_later_heading }
+import ./outline { Outline, Placement }
 
 // What a list's first line names.
 pub type Kind = exhibits | mentions
@@ -30,117 +31,98 @@ pub type Awaited =
 pub fn verdict(before: Outline, line: Marker, later: [Marker]) -> Verdict {
   claim if result.is_listed { line.names_exhibit() or line.names_clause() }
 
-  is_announced = line.is_in_announced_run(before.is_in_announced_run)
-  could_be_listed = if line.names_exhibit() {
-    before.levels.any(level => not level.is_exhibit()) or before.definition.size > 1
-  } else {
-    can_be_in_run(before, line, is_announced)
+  kind = kind_of(line) else return Verdict { is_listed: false }
+  starts_list: Bool? = match kind {
+    :exhibits => before.levels.any(level => not level.is_exhibit()) or before.definition.size > 1
+    :mentions => before.mentions.run.takes(before, line, later)
   }
 
-  if not could_be_listed or is_later_heading(before, line) { return Verdict { is_listed: false } }
-  if line.names_exhibit() { return by_next_label(before, line, later) }
+  if starts_list == false or is_later_heading(before, line) { return Verdict { is_listed: false } }
+  if starts_list is none { return Verdict { is_listed: false, awaits: :line } }
 
-  match is_mention(before, line, later, is_announced) {
-    some(true) => by_next_label(before, line, later)
-    some(false) => Verdict { is_listed: false }
-    none => Verdict { is_listed: false, awaits: :line }
-  }
+  list = Listing { kind, under: as_label(line, before), run: Run.at_start(before, line) }
+  by_next_label(list, before, later)
 }
 
-// Whether the line is in a run that follows a colon or ends in a full stop. Returns none if that
-// depends on the next line.
-fn is_mention(before: Outline, line: Marker, later: [Marker], is_announced: Bool) -> Bool? {
-  if not can_be_in_run(before, line, is_announced) { return false }
-  if is_announced or line.ends_with_stop { return true }
-
-  for next in later {
-    if next.is_term() { continue }
-    if not (next.joins_run and can_be_in_run(before, next, is_announced)) { return false }
-    if next.ends_with_stop { return true }
-  }
-
-  none
+fn kind_of(line: Marker) -> Kind? {
+  if line.names_exhibit() { :exhibits } else if line.names_clause() { :mentions } else { none }
 }
 
-// The heading that's due is the label after a run. And among sections such as "Section 1.2 It is
-// due.", a full stop is no sign of a mention, so one that's repeated is warned about as that.
-fn can_be_in_run(before: Outline, line: Marker, is_announced: Bool) -> Bool {
-  (is_announced or not before.has_section_like(line))
-    and before.would_close_clause(line)
-    and not (is_later_heading(before, line) and before.is_due(line))
+// A list that's being followed from its first line to the label after it.
+type Listing {
+  kind: Kind,
+  // The outline that its lines would begin if they were headings.
+  under: Outline,
+  run: Run,
+  // Whether a marker was left out of it that the next line could still bring in.
+  awaits: Awaited = :nothing,
 }
 
-// The line is listed if the first label after its list carries on the numbering from before it.
-fn by_next_label(before: Outline, line: Marker, later: [Marker]) -> Verdict {
-  has_mentions = line.names_clause()
-  var under = as_label(line, before), awaits = Awaited.nothing
-  var is_announced = line.is_in_announced_run(before.is_in_announced_run), is_before_stop = false
+// A list is text if the first label after it carries on the numbering from before it.
+fn by_next_label(take list: Listing, before: Outline, later: [Marker]) -> Verdict {
   for at, marker in later {
     if marker.is_term() or before.is_plain_text(marker) { continue }
 
-    is_announced = marker.is_in_announced_run(is_announced)
-    is_in_list: Bool? = if has_mentions and not marker.names_exhibit() {
-      if is_before_stop { true } else { is_mention(before, marker, later[at + 1..], is_announced) }
-    } else {
-      marker.names_exhibit()
+    if list.has(before, marker, later[at + 1..]) {
+      list.add(marker)
+    } else if list.settle_at(before, marker, later[at + 1..]) is some(settled) {
+      return settled
     }
-
-    if is_in_list is some(true) {
-      // The search for a run's full stop isn't repeated for each of its lines.
-      is_before_stop = marker.names_clause() and not is_announced and not marker.ends_with_stop
-      under = as_label(marker, under)
-      continue
-    }
-
-    if is_in_list is none { awaits = :line }
-    is_announced = false
-
-    resumes = before.is_due(marker) or before.without_definition().is_due(marker)
-    var inside = under.unbroken_place(marker)
-
-    // Part 2 starts no list after a mention of the open Part 1.
-    is_heading = marker.readings[0].division() is not none
-    if has_mentions and resumes and is_heading and inside?.starts_list == false { inside = none }
-
-    is_label = match marker.standing {
-      :clear => true
-      :likely => resumes or inside is not none
-      // One alone doesn't start a list, unless it was announced.
-      :doubtful =>
-        inside is some(place) and (resumes or marker.is_announced or not place.starts_list)
-    }
-
-    if is_label {
-      return Verdict { is_listed: resumes and inside is none, awaits }
-    }
-
-    if resumes {
-      next = later[at + 1..].first_where(each => not each.is_term())
-        else return Verdict { is_listed: true, awaits: :label }
-      may_be_listed = next.names_exhibit() or (has_mentions and next.names_clause())
-      if may_be_listed or not refutes(next, marker, before, under) {
-        return Verdict { is_listed: true, awaits }
-      }
-    }
-
-    under.apply(marker, inside)
   }
 
   Verdict { is_listed: false, awaits: :label }
 }
 
-// Inside Schedule 1, a later schedule is the next heading, unless it's in a list of schedules that
-// began with an earlier one.
-fn is_later_heading(before: Outline, line: Marker) -> Bool {
-  is_later = before.levels.any(open => line.readings.any(reading => {
-    reading.style == open.style and reading.figures() > open.figures()
-  }))
+// Whether the next marker is another line of the list, as far as the later ones show.
+fn Listing.has(edit self, before: Outline, marker: Marker, later: [Marker]) -> Bool {
+  if marker.names_exhibit() { return true }
+  if @kind is :exhibits { return false }
 
-  if not line.is_named_decimal() { return is_later and not line.follows_same_division }
+  is_mention = @run.takes(before, marker, later)
+  if is_mention is none { @awaits = :line }
+  is_mention == true
+}
 
-  // A section may take just one line, so a list of them ends at its full stop.
-  is_in_list = before.is_in_announced_run and line.joins_run and not line.follows_stop
-  is_later and before.has_section_like(line) and (not is_in_list or before.is_due(line))
+fn Listing.add(edit self, line: Marker) {
+  @run = @run.after(line)
+  @under = as_label(line, @under)
+}
+
+// Takes a marker that's outside the list, and returns the verdict unless it may be text itself.
+fn Listing.settle_at(edit self, before: Outline, marker: Marker, later: [Marker]) -> Verdict? {
+  resumes = before.is_due(marker) or before.without_definition().is_due(marker)
+  inside = @place_under(marker, resumes)
+  is_label = match marker.standing {
+    :clear => true
+    :likely => resumes or inside is not none
+    // One alone doesn't start a list, unless it was announced.
+    :doubtful => inside is some(place) and (resumes or marker.is_announced or not place.starts_list)
+  }
+
+  if is_label {
+    return Verdict { is_listed: resumes and inside is none, awaits: @awaits }
+  }
+
+  if resumes {
+    next = later.first_where(each => not each.is_term())
+      else return Verdict { is_listed: true, awaits: :label }
+    if @kind.admits(next) or not refutes(next, marker, before, @under) {
+      return Verdict { is_listed: true, awaits: @awaits }
+    }
+  }
+
+  @run = :ended
+  @under.apply(marker, inside)
+  none
+}
+
+// Returns the place that a marker would have, with no break, if the list's lines were headings.
+fn Listing.place_under(self, marker: Marker, resumes: Bool) -> Placement? {
+  place = try @under.unbroken_place(marker)
+
+  // Part 2 starts no list after a mention of the open Part 1.
+  is_next_heading = resumes and marker.readings[0].division() is not none and not place.starts_list
+  if @kind is :mentions and is_next_heading { none } else { place }
 }
 
 // Returns the outline that the line would begin as a label. Schedule 2 and Article II may start at

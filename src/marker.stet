@@ -186,14 +186,6 @@ pub fn Marker.is_named_decimal(self) -> Bool {
     and @readings.any(reading => reading.style.form is :dotted or reading.style == whole_number)
 }
 
-// Whether its line could be in a run of mentions, going by the words alone.
-pub fn Marker.has_sign_of_run(self) -> Bool { @joins_run or @follows_colon or @ends_with_stop }
-
-// Whether it starts a run of lines after a colon, or goes on with one.
-pub fn Marker.is_in_announced_run(self, follows_one: Bool) -> Bool {
-  @follows_colon or (@joins_run and follows_one)
-}
-
 // Returns the readings that it would be at most `reach` numbers after. For 2B, that's just 2A.
 pub fn Marker.predecessors(self, reach: Size = 1) -> List<Reading> {
   if @readings is [only] and only.is_inserted() {

@@ -1,12 +1,13 @@
 // The lists that are open at one point in a contract, and the places where the next label could go.
 
-part decimal, definition, mention
+part decimal, definition
 
 import ./cues { first_year }
 import ./marker {
   Division, Figure, Marker, Reading, Role, Roles, is_heading, letter_x, lettered, term_reading,
   whole_number,
 }
+import ./mention { Mentions }
 import ./numeral { alphabet_size }
 import ./unbroken { Lists }
 
@@ -29,10 +30,7 @@ pub data Outline {
   // Whether the outermost list under the headings is A., B., and began after a line such as
   // "RECITALS".
   has_lettered_opening: Bool = false,
-  // The depth of the outermost open label such as "Section 1.1".
-  section_depth: Size? = none,
-  // Whether the latest marker was a mention of a clause, in a run of them after a colon.
-  is_in_announced_run: Bool = false,
+  mentions: Mentions = Mentions {},
 }
 
 // A way in which the numbering breaks.
@@ -220,7 +218,7 @@ fn count_in(closed: [Reading], reading: Reading) -> Int? {
 
 // Puts a marker in its place, or with none, passes over it as part of the text.
 pub fn Outline.apply(edit self, marker: Marker, placement: Placement?) {
-  @follow_mentions(marker, placement)
+  @mentions = mention.state_after(self, marker, placement)
   if placement is some(found) {
     @follow_definitions_clause(marker, found.depth)
     @follow_opening(marker, found)
