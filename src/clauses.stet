@@ -1,6 +1,6 @@
 // Turns a contract's lines into pieces, which are complete apart from their text.
 
-import ./cues { Cues, Found }
+import ./cues { Cues, Found, Signs }
 import ./drafts { Drafts, Sighting }
 import ./lines { Line, are_lines_of }
 import ./marker { Marker }
@@ -156,7 +156,7 @@ fn Clauses.read(edit self, line: Line, text: ProofOnly<[u8]>) {
 
   claim @markers_end() <= line.end() and @has_markers_in(text) and @drafts.extends(old @drafts)
 
-  (markers, unread) = @cues.read(line.text)
+  Signs { markers, unread, ends_run } = @cues.read(line.text)
   may_be_header = @cues.gap.may_have_headers()
   if not may_be_header { @release(@cues.follows_headers, text) }
   if unread is some(label) { @drafts.add_unread(label, line.number) }
@@ -170,7 +170,7 @@ fn Clauses.read(edit self, line: Line, text: ProofOnly<[u8]>) {
     if may_be_header { @held.push(located) } else { @add_marker(located, text) }
   }
 
-  if @search.is_run_open and not @cues.may_be_in_run() { @end_run(text) }
+  if ends_run { @end_run(text) }
 }
 
 fn Clauses.end_run(edit self, text: ProofOnly<[u8]>) {

@@ -67,10 +67,34 @@ pub spec fn are_found_in(line: [u8], found: [Found]) -> Bool {
   }
 }
 
-// Takes the next line, and returns its markers, apart from one that's plainly a reference. With
-// them comes any label such as (2A), which can't be read and needs a warning. A term is a marker
-// too, on a line that has no other.
-pub fn Cues.read(edit self, line: Str) -> (List<Found>, Text?) {
+// What one line shows.
+pub data Signs {
+  // Its markers, apart from one that's plainly a reference. A term is a marker too, on a line that
+  // has no other.
+  markers: List<Found>,
+  // Any label such as (2A), which can't be read and needs a warning.
+  unread: Text?,
+  // Whether it shows that no more lines will join a run of mentions.
+  ends_run: Bool,
+}
+
+// Takes the next line.
+pub fn Cues.read(edit self, line: Str) -> Signs {
+  claim are_found_in(line.bytes, result.markers)
+
+  was_in_run = @is_run_open()
+  (markers, unread_label) = @find_markers(line)
+  has_run = was_in_run or (markers.last() is some(last) and last.marker.names_clause())
+  Signs { ends_run: has_run and not @is_run_open(), markers, unread: unread_label }
+}
+
+// Whether the latest line of text starts by naming a clause. Lines that may prove to be running
+// headers don't count yet.
+fn Cues.is_run_open(self) -> Bool {
+  @latest.names_clause or (@gap.may_have_headers() and @before_headers.latest.names_clause)
+}
+
+fn Cues.find_markers(edit self, line: Str) -> (List<Found>, Text?) {
   claim are_found_in(line.bytes, result.0)
 
   var found = List<Found>(), rest = marker.skip_spaces(line)
@@ -119,11 +143,6 @@ pub fn Cues.read(edit self, line: Str) -> (List<Found>, Text?) {
 
 // Says that a full sentence starts on the next line, and so ends the table of contents.
 pub fn Cues.end_contents(edit self) { @contents.end() }
-
-// Whether the next marker could join a run of lines that name clauses.
-pub fn Cues.may_be_in_run(self) -> Bool {
-  @latest.names_clause or (@gap.may_have_headers() and @before_headers.latest.names_clause)
-}
 
 fn Cues.unread_label(self, text: Str) -> Text? {
   found = try unread.parse(text)

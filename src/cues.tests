@@ -1,7 +1,7 @@
 // Returns the standing of the marker on the last line.
 fn standing(text: Str) -> Text {
   var cues = Cues.new(finds_terms: true), last = List<Found>()
-  for line in text.lines() { last = cues.read(line).0 }
+  for line in text.lines() { last = cues.read(line).markers }
   if last.first() is some(found) { found.marker.standing.name } else { "reference" }
 }
 

@@ -2,8 +2,8 @@
 // chapters and parts count as clauses here. listed.stet then judges them by the label after them.
 //
 // A run is one or more lines that each start by naming a clause, with nothing but breaks between
-// them. Its lines may be mentions if it follows a colon or ends in a full stop. It ends at the
-// first line of text that doesn't `joins_run`, or that the outline keeps out by `can_be_in_run`.
+// them. Its lines may be mentions if it follows a colon or ends in a full stop. It ends at the next
+// line of any other text, which `Cues.read` reports, or at one that `can_be_in_run` keeps out.
 
 import ./marker { Marker }
 import ./outline { Outline, Placement }

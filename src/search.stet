@@ -60,8 +60,6 @@ pub type Search {
   waiting: List<Marker> = [],
   candidates: List<Candidate> = [Candidate { outline: Outline {} }],
   guess: Guess = Guess.new(),
-  // Whether the latest label names a clause, and the next line may do so too.
-  pub readonly is_run_open: Bool = false,
 }
   // Each candidate is what its moves make of the settled outline, and all have got equally far.
   claim not @candidates.is_empty()
@@ -168,7 +166,6 @@ pub fn Search.new(lookahead: Size, max_outlines: Size) -> Search {
 pub fn Search.add(edit self, take marker: Marker) -> List<Decision> {
   claim @has_decided((old self).lists(), old @waiting + [old marker], result)
 
-  if not marker.is_term() { @is_run_open = marker.names_clause() }
   @waiting.push(marker)
   prove every candidate in @candidates { candidate.extends(@settled, @waiting) } by {
     more_markers(
@@ -180,7 +177,7 @@ pub fn Search.add(edit self, take marker: Marker) -> List<Decision> {
     )
   }
 
-  @advance(is_at_end: false)
+  @advance(:lines_and_labels)
 }
 
 // Says that the next marker won't join a run of lines that name clauses, and returns the decisions
@@ -188,8 +185,7 @@ pub fn Search.add(edit self, take marker: Marker) -> List<Decision> {
 pub fn Search.end_run(edit self) -> List<Decision> {
   claim @has_decided((old self).lists(), old @waiting, result)
 
-  @is_run_open = false
-  @advance(is_at_end: false)
+  @advance(:labels)
 }
 
 // Whether the marker is a term, and one like it is waiting with no label since. It can then change
@@ -213,7 +209,7 @@ pub fn Search.has_term_like(self, marker: Marker) -> Bool {
 pub fn Search.finish(edit self) -> List<Decision> {
   claim @has_decided((old self).lists(), old @waiting, result) and @waiting.is_empty()
 
-  var decisions = @advance(is_at_end: true)
+  var decisions = @advance(:nothing)
   @candidates = [copy best(@candidates, @waiting)]
   while @searched() > 0 {
     invariant @candidates.size == 1 and @searched() == @waiting.size
@@ -224,10 +220,20 @@ pub fn Search.finish(edit self) -> List<Decision> {
   decisions
 }
 
+// What the rest of the text may still bring. Once a run has ended, no verdict awaits a line until
+// there's another label, since a term neither changes a verdict nor sends the search back.
+type Coming = lines_and_labels | labels | nothing
+
+table can_wait(awaited: Awaited, coming: Coming) -> Bool {
+  :line  | :lines_and_labels            => true
+  :label | :lines_and_labels or :labels => true
+  _      | _                            => false
+}
+
 // Searches the waiting markers, and stops at an exhibit or a mention that can't be judged yet.
-fn Search.advance(edit self, is_at_end: Bool) -> List<Decision> {
+fn Search.advance(edit self, coming: Coming) -> List<Decision> {
   claim @has_decided((old self).lists(), old @waiting, result)
-  claim if is_at_end { @searched() == @waiting.size }
+  claim if coming is :nothing { @searched() == @waiting.size }
 
   var decisions = List<Decision>(), is_guess = false
   while @searched() < @waiting.size {
@@ -236,7 +242,7 @@ fn Search.advance(edit self, is_at_end: Bool) -> List<Decision> {
 
     at = @searched()
     awaited = awaited_by(@candidates, @waiting[at], @waiting[at + 1..])
-    if not is_at_end and (awaited is :label or (awaited is :line and @is_run_open)) {
+    if can_wait(awaited, coming) {
       // The lookahead doesn't count lines, so the last label that it allows may wait for one.
       spare = Int(awaited is :line and not is_guess)
       if label_count(@waiting) - spare <= @lookahead { break }

@@ -25,7 +25,7 @@ fn markers_in(text: Str, finds_terms: Bool) -> List<(Marker, Size)> {
     }
 
     if run_on.table_end == line.number { cues.end_contents() }
-    on_line = cues.read(line.text).0
+    on_line = cues.read(line.text).markers
     if cues.follows_headers { take_for_headers(edit markers[gap_start..]) }
     for found in on_line { markers.push((found.marker, line.offset + found.column)) }
     if not cues.gap.may_have_headers() { gap_start = markers.size }
