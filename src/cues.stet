@@ -6,7 +6,7 @@ part above, term_lines
 import unicode
 import ./contents { Contents }
 import ./gap { Gap, Kind }
-import ./marker { Division, Marker, Reading, Role, Roles, Standing }
+import ./marker { Announcer, Context, Division, Marker, Reading, Role, Roles, Standing }
 import ./sentence { Inline, Sentence }
 import ./term { Sign, Term }
 import ./unread
@@ -192,7 +192,7 @@ fn Cues.follow_line(edit self, line: Str, kind: Kind, edit found: [Found], text:
   @above = next_above
   if found.last() is some(last) {
     if found[0].marker.readings.any(marker.is_heading) { @introduction = none }
-    is_alone = last.marker.standing is :doubtful and not last.marker.follows_same_division
+    is_alone = last.marker.standing is :doubtful and not last.marker.context.follows_same_division
     @division = if is_alone { none } else { last.marker.readings[0].division() }
   }
 }
@@ -313,8 +313,12 @@ fn run_in(text: Str, parent: Marker) -> (Marker, Size)? {
   }
 
   found.standing = :doubtful
-  found.heads_definitions = parent.heads_definitions
-  found.is_announced = parent.standing is not :doubtful or parent.is_announced
+  is_announced = parent.standing is not :doubtful or parent.context.announcer is :clause
+  found.context = Context {
+    announcer: if is_announced { :clause } else { :nobody },
+    heads_definitions: parent.context.heads_definitions,
+  }
+
   if parent.needs_open_list() { found.text_unless_open = copy parent.readings }
   (found, start)
 }
@@ -334,17 +338,8 @@ fn Cues.judged(self, text: Str) -> Marker? {
   }
 
   var found = try marker.parse(text)
-  found.is_announced = @latest.announces_list and not @is_in_definition
-  found.follows_colon = @latest.announces_list
-  found.follows_stop = @latest.ends_with_stop
-  found.joins_run = @latest.names_clause
-  found.ends_with_stop = wording.ends_with_stop(unicode.trim(text))
-  found.follows_divider = @follows_divider
-  found.follows_introduction = @introduction is not none
-  found.follows_same_division = @division is not none and @division == found.readings[0].division()
-
   rest = after(found, text)
-  found.heads_definitions = @finds_terms and wording.names_definitions(rest)
+  found.context = @context_of(found, text, rest)
 
   // "(b)(i) The" starts two clauses, but "(b)(ii)" can only be a reference.
   is_compound = text[found.text.size..].starts_with("(")
@@ -363,6 +358,21 @@ fn Cues.judged(self, text: Str) -> Marker? {
 
   found.standing = standing else :doubtful
   if contents.leads_to_page_number(unicode.trim(text)) { @as_fee(found) } else { found }
+}
+
+// `text` begins with the marker, and `rest` is what follows it.
+fn Cues.context_of(self, found: Marker, text: Str, rest: Str) -> Context {
+  speaker: Announcer = if @is_in_definition { :definition } else { :clause }
+  Context {
+    announcer: if @latest.announces_list { speaker } else { :nobody },
+    follows_stop: @latest.ends_with_stop,
+    follows_divider: @follows_divider,
+    follows_introduction: @introduction is not none,
+    follows_same_division: @division is not none and @division == found.readings[0].division(),
+    joins_run: @latest.names_clause,
+    ends_with_stop: wording.ends_with_stop(unicode.trim(text)),
+    heads_definitions: @finds_terms and wording.names_definitions(rest),
+  }
 }
 
 // A line whose dots lead to a short number is an entry in a table of contents, even one with no

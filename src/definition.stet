@@ -10,7 +10,7 @@ fn Outline.role(self, roles: Roles) -> Role { roles.role(@is_among_definitions()
 // Takes a marker that's being placed at this depth.
 fn Outline.follow_definitions_clause(edit self, marker: Marker, depth: Size) {
   if @definitions_depth is some(open) and open < depth { return }
-  @definitions_depth = if marker.heads_definitions { depth } else { none }
+  @definitions_depth = if marker.context.heads_definitions { depth } else { none }
 }
 
 // A term ends any open definition, and becomes its sibling.
@@ -66,10 +66,13 @@ pub fn Outline.has_counted_to(self, placement: Placement) -> Bool {
     and placement.flaw is none
 }
 
-// Whether a colon announced a list for the marker to start. One in a definition doesn't announce a
-// list for the clause that the definition is in.
+// Whether a list was announced for the marker to start under the latest label or term.
 pub fn Outline.announces(self, marker: Marker) -> Bool {
-  marker.is_announced or (marker.follows_colon and @definition.size == 1)
+  match marker.context.announcer {
+    :nobody => false
+    :clause => true
+    :definition => @definition.size == 1
+  }
 }
 
 // Returns the marker's places inside the open definition, and then those of `around` that may end
@@ -103,11 +106,13 @@ fn Outline.places_inside(self, marker: Marker) -> List<Placement> {
   }
 
   own = Outline { levels: @definition }
-  var found = own.places_among_levels(Marker {
-    ..marker,
-    is_announced: @announces(marker),
+  context = Context {
+    ..marker.context,
+    announcer: if @announces(marker) { :clause } else { :nobody },
     follows_divider: false,
-  })
+  }
+
+  var found = own.places_among_levels(Marker { ..marker, context })
 
   // After a definition's 1.1.2, a 2. is the next clause.
   found.retain(placement => placement.starts_list or not is_dotted(@definition[placement.depth]))

@@ -92,11 +92,12 @@ fn Listing.add(edit self, line: Marker) {
 fn Listing.settle_at(edit self, before: Outline, marker: Marker, later: [Marker]) -> Verdict? {
   resumes = before.is_due(marker) or before.without_definition().is_due(marker)
   inside = @place_under(marker, resumes)
+  is_announced = marker.context.announcer is :clause
   is_label = match marker.standing {
     :clear => true
     :likely => resumes or inside is not none
     // One alone doesn't start a list, unless it was announced.
-    :doubtful => inside is some(place) and (resumes or marker.is_announced or not place.starts_list)
+    :doubtful => inside is some(place) and (resumes or is_announced or not place.starts_list)
   }
 
   if is_label {

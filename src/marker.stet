@@ -119,10 +119,20 @@ pub data Marker {
   text: Text,
   readings: List<Reading>,
   standing: Standing = :clear,
-  // Whether the clause before it ends by announcing a list, as with "the following:".
-  is_announced: Bool = false,
-  // Whether the line before it ends that way, even if it's a definition's line and not a clause's.
-  follows_colon: Bool = false,
+  context: Context = Context {},
+  // If this isn't empty, the words make the marker plain text, as they do in a list inside a
+  // sentence, unless an open list of clauses is at one of these.
+  text_unless_open: List<Reading> = [],
+  is_in_sentence: Bool = false,
+  // Whether that sentence has had an item with its number, so that it's unlikely to be the next.
+  repeats_item: Bool = false,
+  // What it is in each kind of clause, if it's a term.
+  term: Roles? = none,
+}
+
+// What the words on and before a marker's line say about where it could go.
+pub data Context {
+  announcer: Announcer = :nobody,
   // Whether the text before it ends in a full stop, break or no break.
   follows_stop: Bool = false,
   // Whether a line such as "RECITALS" or "NOW, THEREFORE" has come since the marker before it.
@@ -135,17 +145,17 @@ pub data Marker {
   joins_run: Bool = false,
   // Whether its own line ends in a full stop.
   ends_with_stop: Bool = false,
-  // If this isn't empty, the words make the marker plain text, as they do in a list inside a
-  // sentence, unless an open list of clauses is at one of these.
-  text_unless_open: List<Reading> = [],
-  is_in_sentence: Bool = false,
-  // Whether that sentence has had an item with its number, so that it's unlikely to be the next.
-  repeats_item: Bool = false,
-  // Whether its line has "definitions" or "defined terms".
+  // Whether its own line has "definitions" or "defined terms".
   heads_definitions: Bool = false,
-  // What it is in each kind of clause, if it's a term.
-  term: Roles? = none,
 }
+
+// Whose words have just announced a list, as "the following:" does.
+pub type Announcer =
+  | nobody
+  // The latest clause's. Its label also announces an item on the same line, as in "2.1 (a) The".
+  | clause
+  // Those of a definition that has no label. They announce no list for the clause around it.
+  | definition
 
 // What a line that starts with a term is.
 pub type Role =

@@ -19,12 +19,12 @@ pub type Run =
 // Returns the run that's open once it has had this line.
 pub fn Run.after(self, line: Marker) -> Run {
   if @announces(line) { return :after_colon }
-  if line.names_clause() and not line.ends_with_stop { :before_stop } else { :ended }
+  if line.names_clause() and not line.context.ends_with_stop { :before_stop } else { :ended }
 }
 
 // Whether the line starts a run after a colon, or goes on with one.
 fn Run.announces(self, line: Marker) -> Bool {
-  line.follows_colon or (line.joins_run and self is :after_colon)
+  line.context.announcer is not :nobody or (line.context.joins_run and self is :after_colon)
 }
 
 // Returns the run that a list's first line leaves open, before any later line has been read.
@@ -38,12 +38,12 @@ pub fn Run.takes(self, before: Outline, line: Marker, later: [Marker]) -> Bool? 
 
   is_announced = @announces(line)
   if not can_be_in_run(before, line, is_announced) { return false }
-  if is_announced or line.ends_with_stop { return true }
+  if is_announced or line.context.ends_with_stop { return true }
 
   for next in later {
     if next.is_term() { continue }
-    if not (next.joins_run and can_be_in_run(before, next, is_announced)) { return false }
-    if next.ends_with_stop { return true }
+    if not (next.context.joins_run and can_be_in_run(before, next, is_announced)) { return false }
+    if next.context.ends_with_stop { return true }
   }
 
   none
@@ -52,7 +52,7 @@ pub fn Run.takes(self, before: Outline, line: Marker, later: [Marker]) -> Bool? 
 // Whether the words alone put a line in a run or at its end. This is for after a guess, when the
 // outline that `Run.takes` needs has been given up.
 pub fn has_sign(line: Marker) -> Bool {
-  line.joins_run or line.follows_colon or line.ends_with_stop
+  line.context.joins_run or line.context.announcer is not :nobody or line.context.ends_with_stop
 }
 
 // The heading that's due is the label after a run. And among sections such as "Section 1.2 It is
@@ -70,10 +70,11 @@ pub fn is_later_heading(before: Outline, line: Marker) -> Bool {
     reading.style == open.style and reading.figures() > open.figures()
   }))
 
-  if not line.is_named_decimal() { return is_later and not line.follows_same_division }
+  if not line.is_named_decimal() { return is_later and not line.context.follows_same_division }
 
   // A section may take just one line, so a list of them ends at its full stop.
-  is_in_list = before.mentions.run is :after_colon and line.joins_run and not line.follows_stop
+  is_in_list =
+    before.mentions.run is :after_colon and line.context.joins_run and not line.context.follows_stop
   is_later and before.mentions.has_section_like(line) and (not is_in_list or before.is_due(line))
 }
 

@@ -4,8 +4,8 @@ part decimal, definition
 
 import ./cues { first_year }
 import ./marker {
-  Division, Figure, Marker, Reading, Role, Roles, is_heading, letter_x, lettered, term_reading,
-  whole_number,
+  Context, Division, Figure, Marker, Reading, Role, Roles, is_heading, letter_x, lettered,
+  term_reading, whole_number,
 }
 import ./mention { Mentions }
 import ./numeral { alphabet_size }
@@ -299,12 +299,11 @@ fn Outline.as_new_list(self, reading: Reading, marker: Marker) -> Placement? {
       and (placement.flaw is none or not @lists().is_next_plain_item(placement.depth, reading))
   }
 
-  if marker.is_announced and @can_start_at_x(reading) {
-    return first_item(@levels.size, reading, 0)
-  }
+  is_announced = marker.context.announcer is :clause
+  if is_announced and @can_start_at_x(reading) { return first_item(@levels.size, reading, 0) }
 
   is_open = @levels.any(level => is_same_list(level, reading))
-  if is_open and not (marker.is_announced and @can_nest_again(reading)) { return none }
+  if is_open and not (is_announced and @can_nest_again(reading)) { return none }
   if reading.style.numbering is :doubled_letters and @levels.any(has_reached_z) { return none }
 
   depth = match reading.division() {
@@ -322,7 +321,7 @@ fn Outline.as_new_list(self, reading: Reading, marker: Marker) -> Placement? {
 
 // Inside an article or a section, "It is agreed" is just the start of a sentence.
 fn Outline.is_divided_from(self, marker: Marker) -> Bool {
-  marker.follows_divider and not @levels.any(heads_clauses)
+  marker.context.follows_divider and not @levels.any(heads_clauses)
 }
 
 fn heads_clauses(level: Reading) -> Bool {
@@ -346,7 +345,7 @@ fn Outline.follow_opening(edit self, marker: Marker, placement: Placement) {
 
   is_first = placement.starts_list or placement.reading.is_one()
   @has_lettered_opening = placement.reading.style == lettered
-    and if is_first { marker.follows_introduction } else { @has_lettered_opening }
+    and if is_first { marker.context.follows_introduction } else { @has_lettered_opening }
 }
 
 // Even without a divider, "1." after parties (1) and (2) or recitals (A) and (B) seldom belongs to

@@ -197,7 +197,8 @@ pub fn Search.has_term_like(self, marker: Marker) -> Bool {
 
   for earlier in reverse @waiting {
     if not earlier.is_term() { break }
-    if earlier.term == marker.term and earlier.follows_divider == marker.follows_divider {
+    if earlier.term == marker.term
+        and earlier.context.follows_divider == marker.context.follows_divider {
       return true
     }
   }
@@ -405,7 +406,7 @@ fn Move.wins_tie(self, rival: Move, marker: Marker) -> Bool {
   own.is_due()
     and other.is_due()
     and own.reading == other.reading
-    and (own.depth < other.depth) == marker.follows_stop
+    and (own.depth < other.depth) == marker.context.follows_stop
 }
 
 fn fewest_flaws_of(candidates: [Candidate]) -> Int {

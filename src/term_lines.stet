@@ -15,7 +15,7 @@ fn Cues.follow_term(edit self, defined: Term, line: Str, kind: Kind) -> Marker {
     text: defined.text,
     readings: [marker.term_reading],
     term: roles,
-    follows_divider: @follows_divider,
+    context: Context { follows_divider: @follows_divider },
   }
 
   if roles.elsewhere is :definition { @sentence.end() }

@@ -1,7 +1,7 @@
 // Says what unbroken numbering is, for the claims. None of this is built, and it calls none of the
 // code that it judges.
 
-import ./marker { Figure, Marker, Reading, term_reading, whole_number }
+import ./marker { Context, Figure, Marker, Reading, term_reading, whole_number }
 
 // What the labels so far leave for the next one to follow.
 pub spec data Lists {
@@ -123,8 +123,15 @@ pub spec fn Lists.is_unbroken_by(self, marker: Marker, depth: Int, reading: Read
 
 // A colon on a definition's own line announces its list.
 pub spec fn Lists.as_seen_inside(self, marker: Marker) -> Marker {
-  is_announced = marker.is_announced or (marker.follows_colon and @definition.size == 1)
-  Marker { ..marker, is_announced, follows_divider: false }
+  is_announced = marker.context.announcer is :clause
+    or (marker.context.announcer is :definition and @definition.size == 1)
+  context = Context {
+    ..marker.context,
+    announcer: if is_announced { :clause } else { :nobody },
+    follows_divider: false,
+  }
+
+  Marker { ..marker, context }
 }
 
 // As (b) does after (a), in a definition or outside one.
@@ -176,9 +183,10 @@ pub spec fn Lists.is_first_item(self, marker: Marker, depth: Int, reading: Readi
     level.style != reading.style or is_other_named(level, reading)
   }
 
-  is_nested = marker.is_announced and (depth == @open.size or marker.follows_divider)
+  is_announced = marker.context.announcer is :clause
+  is_nested = is_announced and (depth == @open.size or marker.context.follows_divider)
 
-  is_x = marker.is_announced and reading.style.numbering is :lower_letters and reading.number == 24
+  is_x = is_announced and reading.style.numbering is :lower_letters and reading.number == 24
   carries_on = any level in @paused { comes_after(level, reading) }
   (is_new or is_nested)
     and (is_first(figure_of(reading)) or is_x or is_named(reading) or carries_on)
