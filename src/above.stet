@@ -35,9 +35,9 @@ fn Above.is_cut_short(self) -> Bool { @is_full and @stops_mid_sentence }
 
 fn Above.leads_to_quantity(self) -> Bool { @is_cut_short() and not @ends_with_semicolon }
 
-// Takes a marker that reads as a reference, such as "(b) of the covenants". Returns the labels that
-// it may be the next item after, if there are any.
-fn Above.item_after(self, found: Marker, rest: Str) -> List<Reading>? {
+// Takes a marker that reads as a reference, such as "(b) of the covenants". Returns a proviso with
+// the labels that it may be the next item after, if there are any.
+fn Above.item_after(self, found: Marker, rest: Str) -> Proviso? {
   if @ending is not :wrapped or @stops_among_references { return none }
   if found.has_word() or found.is_bare() or not wording.could_begin_item(found, rest) {
     return none
@@ -45,7 +45,7 @@ fn Above.item_after(self, found: Marker, rest: Str) -> List<Reading>? {
 
   var earlier = @unsure_readings.filter(above => is_sibling(above, found))
   if @offers_item { earlier += found.predecessors() }
-  if earlier.is_empty() { none } else { earlier }
+  if earlier.is_empty() { none } else { Proviso { open_at: earlier, cause: :like_reference } }
 }
 
 // Returns none for a reference.

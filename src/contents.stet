@@ -61,7 +61,7 @@ pub fn Contents.end(edit self) { self = :behind }
 // document with a table of its own.
 pub fn Contents.follow(edit self, found: Marker) {
   if self is not :ahead | :among_clauses { return }
-  if found.standing is not :clear or found.needs_open_list() { return }
+  if found.standing is not :clear or found.reads_as_text() { return }
 
   if found.names_exhibit() {
     self = :ahead

@@ -6,7 +6,7 @@ part above, term_lines
 import unicode
 import ./contents { Contents }
 import ./gap { Gap, Kind }
-import ./marker { Announcer, Context, Division, Marker, Reading, Role, Roles, Standing }
+import ./marker { Announcer, Context, Division, Marker, Proviso, Reading, Role, Roles, Standing }
 import ./sentence { Inline, Sentence }
 import ./term { Sign, Term }
 import ./unread
@@ -127,7 +127,7 @@ fn Cues.find_markers(edit self, line: Str) -> (List<Found>, Text?) {
     return ([Found { marker: named, column: 0, indent: proof_only(indent) }], none)
   }
 
-  if found.first() is some(unsure) and unsure.marker.needs_open_list() {
+  if found.first() is some(unsure) and unsure.marker.reads_as_text() {
     // If it turns out to be plain text, it mustn't have changed how the next line is read.
     var no_labels = List<Found>()
     @follow_line(whole, kind, edit no_labels, whole)
@@ -147,7 +147,7 @@ pub fn Cues.end_contents(edit self) { @contents.end() }
 fn Cues.unread_label(self, text: Str) -> Text? {
   found = try unread.parse(text)
   plain = try @judged(found.plain_line)
-  if plain.needs_open_list() { none } else { copy found.label }
+  if plain.reads_as_text() { none } else { copy found.label }
 }
 
 // Carries what the line before a break says over to the line after it.
@@ -205,15 +205,19 @@ fn Cues.follow_sentence(edit self, edit found: [Found], text: Str, inside: [Inli
   if not @above.stops_mid_sentence and @interrupted is none { return @sentence.end() }
   if @above.is_title_over(found[0].marker, text) { return @sentence.end() }
 
-  found[0].marker.repeats_item = @sentence.has_item(found[0].marker)
-  found[0].marker.text_unless_open = @sentence.take_marker(found[0].marker, inside)
-  if found[0].marker.text_unless_open.is_empty() { return }
-
-  for edit each in found { each.marker.is_in_sentence = true }
+  is_repeat = @sentence.has_item(found[0].marker)
+  found[0].marker.proviso = Proviso {
+    open_at: @sentence.take_marker(found[0].marker, inside) else return,
+    cause: if is_repeat { :repeated_in_sentence } else { :in_sentence },
+  }
 
   // If the (ii) of "(ii)(A) the" is text, so is the (A).
   for at in 1..found.size {
-    found[at].marker.text_unless_open = copy found[at - 1].marker.readings
+    found[at].marker.proviso = Proviso {
+      open_at: found[at - 1].marker.readings,
+      cause: :in_sentence,
+    }
+
     @sentence.add(found[at].marker.readings, starts_line: false)
   }
 }
@@ -319,7 +323,7 @@ fn run_in(text: Str, parent: Marker) -> (Marker, Size)? {
     heads_definitions: parent.context.heads_definitions,
   }
 
-  if parent.needs_open_list() { found.text_unless_open = copy parent.readings }
+  found.proviso = parent.proviso.map(own => Proviso { open_at: parent.readings, cause: own.cause })
   (found, start)
 }
 
@@ -346,13 +350,13 @@ fn Cues.judged(self, text: Str) -> Marker? {
   if is_compound and run_in(rest, found) is none { return none }
 
   var standing = @above.standing(found, rest)
-  if standing is none { found.text_unless_open = try @above.item_after(found, rest) }
+  if standing is none { found.proviso = try @above.item_after(found, rest) }
 
   // A break can't make a label of a plain reference. It's often the end of an unpunctuated
   // paragraph, though, so only a list of references before it casts doubt on other markers.
   if @interrupted is some(line) {
     unbroken = line.standing(found, rest)
-    if unbroken is none { found.text_unless_open = try line.item_after(found, rest) }
+    if unbroken is none { found.proviso = try line.item_after(found, rest) }
     if line.stops_among_references { standing = unbroken }
   }
 
@@ -382,7 +386,12 @@ fn Cues.as_fee(self, take found: Marker) -> Marker? {
 
   is_first =
     @latest.announces_list and found.readings.any(reading => reading.number <= 1 or reading.is_x())
-  found.text_unless_open = if is_first { [] } else { found.predecessors(sibling_reach) }
+  found.proviso = if is_first {
+    none
+  } else {
+    Proviso { open_at: found.predecessors(sibling_reach), cause: :fee }
+  }
+
   found.standing = :clear
   found
 }

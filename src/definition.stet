@@ -50,12 +50,11 @@ pub fn Outline.without_definition(self) -> Outline { Outline { ..self, definitio
 // Whether the marker goes on with a list inside a definition's sentence. It's then text, unless the
 // numbering needs it for a list around the definition.
 pub fn Outline.is_in_defining_sentence(self, marker: Marker) -> Bool {
-  marker.needs_open_list()
+  marker.proviso is some(proviso)
+    and proviso.cause is :in_sentence
     and not marker.is_term()
-    and marker.is_in_sentence
-    and not marker.repeats_item
     and not @definition.is_empty()
-    and not opens_list_for(@definition, marker)
+    and not meets(@definition, proviso)
 }
 
 // Whether the definitions' items have really counted this far, so that the number isn't a year.

@@ -120,12 +120,7 @@ pub data Marker {
   readings: List<Reading>,
   standing: Standing = :clear,
   context: Context = Context {},
-  // If this isn't empty, the words make the marker plain text, as they do in a list inside a
-  // sentence, unless an open list of clauses is at one of these.
-  text_unless_open: List<Reading> = [],
-  is_in_sentence: Bool = false,
-  // Whether that sentence has had an item with its number, so that it's unlikely to be the next.
-  repeats_item: Bool = false,
+  proviso: Proviso? = none,
   // What it is in each kind of clause, if it's a term.
   term: Roles? = none,
 }
@@ -156,6 +151,23 @@ pub type Announcer =
   | clause
   // Those of a definition that has no label. They announce no list for the clause around it.
   | definition
+
+// Says that a marker is plain text, unless an open list of clauses is at one of these labels.
+pub data Proviso { open_at: List<Reading>, cause: Cause }
+
+// Why the words make a marker plain text.
+pub type Cause =
+  // Its dots lead to a short number, as those of an entry in a table of contents do.
+  | fee
+  // It begins like a reference, as "(b) of the covenants" does after ", or".
+  | like_reference
+  // It's an item of a list inside a sentence.
+  | in_sentence
+  // The same, but the sentence has already had an item with its number.
+  | repeated_in_sentence
+
+// Whether it has a proviso because of how its own line reads, and not because of a sentence.
+pub fn Marker.reads_as_text(self) -> Bool { @proviso?.cause is some(:fee | :like_reference) }
 
 // What a line that starts with a term is.
 pub type Role =
@@ -204,8 +216,6 @@ pub fn Marker.predecessors(self, reach: Size = 1) -> List<Reading> {
 
   @readings.flat_map(reading => List.filled_by(reach, skipped => reading.moved(-1 - skipped)))
 }
-
-pub fn Marker.needs_open_list(self) -> Bool { not @text_unless_open.is_empty() }
 
 // Whether it's a heading or a clause's number, and not an item such as (i).
 pub fn Marker.can_head(self) -> Bool {

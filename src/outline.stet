@@ -4,7 +4,7 @@ part decimal, definition
 
 import ./cues { first_year }
 import ./marker {
-  Context, Division, Figure, Marker, Reading, Role, Roles, is_heading, letter_x, lettered,
+  Context, Division, Figure, Marker, Proviso, Reading, Role, Roles, is_heading, letter_x, lettered,
   term_reading, whole_number,
 }
 import ./mention { Mentions }
@@ -151,13 +151,14 @@ pub fn Outline.is_due(self, marker: Marker) -> Bool { @due_place(marker) is not 
 pub fn Outline.is_plain_text(self, marker: Marker) -> Bool {
   if marker.term is some(roles) { return @role(roles) is :plain_text }
 
-  marker.needs_open_list()
-    and not opens_list_for(@levels, marker)
-    and not opens_list_for(@definition, marker)
+  marker.proviso is some(proviso)
+    and not meets(@levels, proviso)
+    and not meets(@definition, proviso)
 }
 
-fn opens_list_for(levels: [Reading], marker: Marker) -> Bool {
-  wanted = marker.text_unless_open
+// Whether one of the levels is at a label that the proviso asks for.
+fn meets(levels: [Reading], proviso: Proviso) -> Bool {
+  wanted = proviso.open_at
   levels.any(level => wanted.has(level) or (level.is_inserted() and wanted.has(level.counted())))
 }
 

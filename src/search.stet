@@ -94,7 +94,7 @@ pub spec fn may_be_plain_text(marker: Marker) -> Bool {
   if marker.term is some(roles) {
     roles.among_definitions is :plain_text or roles.elsewhere is :plain_text
   } else {
-    not marker.text_unless_open.is_empty()
+    marker.proviso is not none
   }
 }
 
@@ -477,7 +477,7 @@ fn moves(outline: Outline, marker: Marker, later: [Marker]) -> List<Move> {
   }
 
   if outline.is_plain_text(marker) or listed.verdict(outline, marker, later).is_listed {
-    cost = if marker.needs_open_list() and not marker.is_in_sentence { lost_item_cost } else { 0 }
+    cost = if marker.reads_as_text() { lost_item_cost } else { 0 }
     return [Move { placement: none, is_flawed: false, cost }]
   }
 

@@ -33,9 +33,9 @@ pub fn Sentence.has_item(self, found: Marker) -> Bool {
   found.readings.any(reading => @items.has(reading))
 }
 
-// Takes a marker that starts a line in mid-sentence, and the items later on its line. Returns its
-// `text_unless_open`.
-pub fn Sentence.take_marker(edit self, found: Marker, later: [Inline]) -> List<Reading> {
+// Takes a marker that starts a line in mid-sentence, and the items later on its line. If it's an
+// item too, returns the labels after which it would still be a clause.
+pub fn Sentence.take_marker(edit self, found: Marker, later: [Inline]) -> List<Reading>? {
   var own_line = Sentence {}
   for each in later { own_line.add(each.readings, starts_line: false) }
 
@@ -59,7 +59,7 @@ pub fn Sentence.take_marker(edit self, found: Marker, later: [Inline]) -> List<R
 
   // This marker is now the latest with its number, so the next one follows it and not an item.
   for reading in found.readings { @items.swap_remove(reading) }
-  []
+  none
 }
 
 // Takes a trimmed line, with the items inside it.
