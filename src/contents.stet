@@ -1,7 +1,8 @@
 // Recognizes the table of contents, whose entries look just like the labels that they list.
 
 import unicode
-import ./marker { Figure, Marker, Reading, digits }
+import ./marker { Marker, digits }
+import ./reading { Figure, Reading }
 import ./wording { narrowest_wrap }
 
 pub type Contents =

@@ -6,7 +6,8 @@ part above, term_lines
 import unicode
 import ./contents { Contents }
 import ./gap { Gap, Kind }
-import ./marker { Announcer, Context, Division, Marker, Proviso, Reading, Role, Roles, Standing }
+import ./marker { Announcer, Context, Marker, Proviso, Role, Roles, Standing }
+import ./reading { Division, Reading, is_heading, term_reading }
 import ./sentence { Inline, Sentence }
 import ./term { Sign, Term }
 import ./unread
@@ -191,7 +192,7 @@ fn Cues.follow_line(edit self, line: Str, kind: Kind, edit found: [Found], text:
 
   @above = next_above
   if found.last() is some(last) {
-    if found[0].marker.readings.any(marker.is_heading) { @introduction = none }
+    if found[0].marker.readings.any(is_heading) { @introduction = none }
     is_alone = last.marker.standing is :doubtful and not last.marker.context.follows_same_division
     @division = if is_alone { none } else { last.marker.readings[0].division() }
   }

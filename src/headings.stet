@@ -5,9 +5,9 @@
 // An outline doesn't keep this, because two that differed about one doubtful heading would then
 // never merge.
 
-import ./marker { Reading }
 import ./outline { is_named_after_clause }
 import ./piece { Problem }
+import ./reading { Reading }
 
 // For each depth, the latest heading of each list that has been there under the open headings. An
 // inserted label is a list of its own.

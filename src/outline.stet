@@ -3,12 +3,12 @@
 part decimal, definition
 
 import ./cues { first_year }
-import ./marker {
-  Context, Division, Figure, Marker, Proviso, Reading, Role, Roles, is_heading, letter_x, lettered,
-  term_reading, whole_number,
-}
+import ./marker { Context, Marker, Proviso, Role, Roles }
 import ./mention { Mentions }
 import ./numeral { alphabet_size }
+import ./reading {
+  Division, Figure, Reading, is_heading, letter_x, lettered, term_reading, whole_number,
+}
 import ./unbroken { Lists }
 
 pub data Outline {

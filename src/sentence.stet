@@ -2,7 +2,8 @@
 // items aren't clauses, even where one happens to start a line.
 
 import unicode
-import ./marker { Marker, Reading, alphanumeric }
+import ./marker { Marker, alphanumeric }
+import ./reading { Reading }
 import ./wording
 
 pub type Sentence {

@@ -13,7 +13,7 @@ fn Cues.follow_term(edit self, defined: Term, line: Str, kind: Kind) -> Marker {
 
   found = Marker {
     text: defined.text,
-    readings: [marker.term_reading],
+    readings: [term_reading],
     term: roles,
     context: Context { follows_divider: @follows_divider },
   }

@@ -1,7 +1,8 @@
 // Says what unbroken numbering is, for the claims. None of this is built, and it calls none of the
 // code that it judges.
 
-import ./marker { Context, Figure, Marker, Reading, term_reading, whole_number }
+import ./marker { Context, Marker }
+import ./reading { Figure, Reading, term_reading, whole_number }
 
 // What the labels so far leave for the next one to follow.
 pub spec data Lists {

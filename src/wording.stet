@@ -1,8 +1,9 @@
 // What the English at either end of a line says about its neighbors.
 
 import unicode
-import ./marker { Marker, Reading }
+import ./marker { Marker }
 import ./numeral
+import ./reading { Reading }
 
 // How a line ends.
 pub type Ending =
