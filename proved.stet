@@ -1,9 +1,9 @@
 // The rules that span several calls, stated of what the caller gets. NOTES.md numbers them.
 
 import ./outliner { Options, Outliner, joined }
-import ./src/marker
 import ./src/origin { Origin }
 import ./src/piece { Label, Piece }
+import ./src/token
 import ./src/unbroken
 
 pub fn outline_chunks(chunks: [Text], options: Options) -> List<Piece> {
@@ -87,7 +87,7 @@ spec fn path_before(pieces: [Piece], at: Int) -> [Label] {
 // Whether the text begins with the label, after any indentation.
 spec fn begins_with(text: [u8], label: Label) -> Bool {
   not label.text.is_empty() and any size in 0..text.size {
-    marker.is_indent(text[..size]) and appears_at(text, label.text.bytes, size)
+    token.is_indent(text[..size]) and appears_at(text, label.text.bytes, size)
   }
 }
 
@@ -105,7 +105,7 @@ spec fn has_own_number(label: Label) -> Bool {
   if label.numbering is :term { return label.numbers.is_empty() }
 
   any text: Str {
-    marker.parse(text) is some(parsed)
+    token.parse(text) is some(parsed)
       and parsed.text == label.text
       and any reading in parsed.readings {
         reading.style.numbering == label.numbering and unbroken.numbers_of(reading) == label.numbers
@@ -144,7 +144,7 @@ proof fn keeps_its_labels(origins: [Origin], pieces: [Piece], at: Int) {
 
   if origins[at].path.last() is some(own) {
     prove piece.text.bytes[..own.found.indent.size] == own.found.indent
-    prove appears_at(piece.text.bytes, own.found.marker.text.bytes, own.found.indent.size)
+    prove appears_at(piece.text.bytes, own.found.marker.token.text.bytes, own.found.indent.size)
   }
 }
 

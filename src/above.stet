@@ -26,9 +26,9 @@ data Above {
   // Whether such a title is just a name, as "Master Services Schedule" is.
   is_name: Bool = false,
   // The latest heading, if no words have followed it, so that the next line may have its title.
-  untitled: Marker? = none,
+  untitled: Token? = none,
   // The heading that it's the short title of, if it ends as a wrapped line might.
-  title_of: Marker? = none,
+  title_of: Token? = none,
 }
 
 fn Above.is_cut_short(self) -> Bool { @is_full and @stops_mid_sentence }
@@ -37,7 +37,7 @@ fn Above.leads_to_quantity(self) -> Bool { @is_cut_short() and not @ends_with_se
 
 // Takes a marker that reads as a reference, such as "(b) of the covenants". Returns a proviso with
 // the labels that it may be the next item after, if there are any.
-fn Above.item_after(self, found: Marker, rest: Str) -> Proviso? {
+fn Above.item_after(self, found: Token, rest: Str) -> Proviso? {
   if @ending is not :wrapped or @stops_among_references { return none }
   if found.has_word() or found.is_bare() or not wording.could_begin_item(found, rest) {
     return none
@@ -49,7 +49,7 @@ fn Above.item_after(self, found: Marker, rest: Str) -> Proviso? {
 }
 
 // Returns none for a reference.
-fn Above.standing(self, found: Marker, rest: Str) -> Standing? {
+fn Above.standing(self, found: Token, rest: Str) -> Standing? {
   ending = @ending_before(found, rest)
   if found.has_word() {
     heading_standing(ending, found, rest)
@@ -59,7 +59,7 @@ fn Above.standing(self, found: Marker, rest: Str) -> Standing? {
 }
 
 // A word such as "Regulations" only leads to a reference if the words after the marker allow it.
-fn Above.ending_before(self, found: Marker, rest: Str) -> Ending {
+fn Above.ending_before(self, found: Token, rest: Str) -> Ending {
   if @is_title_over(found, rest) { return :closed }
   if not @ending.may_cite() { return @ending }
 
@@ -70,17 +70,17 @@ fn Above.ending_before(self, found: Marker, rest: Str) -> Ending {
 }
 
 // "Section 2 Logging in / Section 2.1 Each user"
-fn Above.is_title_over(self, found: Marker, rest: Str) -> Bool {
+fn Above.is_title_over(self, found: Token, rest: Str) -> Bool {
   @title_of is some(heading)
     and found.is_first_under(heading)
     and wording.starts_afresh(past_item(rest))
 }
 
 fn past_item(rest: Str) -> Str {
-  if rest.starts_with("(") and marker.parse(rest) is some(item) { after(item, rest) } else { rest }
+  if rest.starts_with("(") and token.parse(rest) is some(item) { after(item, rest) } else { rest }
 }
 
-fn heading_standing(ending: Ending, found: Marker, rest: Str) -> Standing? {
+fn heading_standing(ending: Ending, found: Token, rest: Str) -> Standing? {
   // "Signed by / SCHEDULE 1"
   if rest.is_empty() and wording.is_display_heading(found.text) { return :clear }
 
@@ -88,7 +88,7 @@ fn heading_standing(ending: Ending, found: Marker, rest: Str) -> Standing? {
   if rest.get(0) is some('a'..='z') { return none }
 
   // "Section 5.2 (Payment) survives termination", and so does "Section 5.2 (b)".
-  may_be_cited = rest.starts_with("(") and run_in(rest, found) is none
+  may_be_cited = rest.starts_with("(") and run_in(rest) is none
   match ending {
     :closed | :semicolon => if may_be_cited { :doubtful } else { :clear }
     :wrapped | :number_word(_) | :citable | :citing | :citing_several => :doubtful
@@ -96,7 +96,7 @@ fn heading_standing(ending: Ending, found: Marker, rest: Str) -> Standing? {
   }
 }
 
-fn Above.item_standing(self, ending: Ending, found: Marker, rest: Str) -> Standing? {
+fn Above.item_standing(self, ending: Ending, found: Token, rest: Str) -> Standing? {
   if found.is_bare() and not wording.could_be_title(rest) { return none }
   if @leads_to_quantity() and found.is_amount() and wording.starts_with_unit(rest) { return none }
 
@@ -134,6 +134,6 @@ table by_context(ending: Ending, has_sibling: Bool, continues_reference: Bool) -
 const sibling_reach = 3
 
 // Whether the marker looks like a later item of the list on the line above.
-fn is_sibling(above: Reading, found: Marker) -> Bool {
+fn is_sibling(above: Reading, found: Token) -> Bool {
   found.readings.any(reading => reading.is_within(above, sibling_reach))
 }

@@ -47,7 +47,7 @@ data Located { found: Found, line: Size, offset: Size }
 
 fn Located.sighting(self) -> Sighting {
   Sighting {
-    text: @found.marker.text,
+    text: @found.marker.token.text,
     term: @found.marker.term,
     line: @line,
     offset: @offset,
@@ -55,10 +55,10 @@ fn Located.sighting(self) -> Sighting {
   }
 }
 
-spec fn Located.end(self) -> Int { @offset + @found.indent.size + @found.marker.text.size }
+spec fn Located.end(self) -> Int { @offset + @found.indent.size + @found.marker.token.text.size }
 
 spec fn Located.is_in(self, text: [u8]) -> Bool {
-  appears_at(text, @found.indent + @found.marker.text.bytes, @offset)
+  appears_at(text, @found.indent + @found.marker.token.text.bytes, @offset)
 }
 
 spec fn are_located_after(start: Int, held: [Located]) -> Bool {

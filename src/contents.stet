@@ -1,8 +1,9 @@
 // Recognizes the table of contents, whose entries look just like the labels that they list.
 
 import unicode
-import ./marker { Marker, digits }
+import ./marker { Marker }
 import ./reading { Figure, Reading }
+import ./token { Token, digits }
 import ./wording { narrowest_wrap }
 
 pub type Contents =
@@ -64,9 +65,9 @@ pub fn Contents.follow(edit self, found: Marker) {
   if self is not :ahead | :among_clauses { return }
   if found.standing is not :clear or found.reads_as_text() { return }
 
-  if found.names_exhibit() {
+  if found.token.names_exhibit() {
     self = :ahead
-  } else if not found.readings[0].style.is_opening() {
+  } else if not found.token.readings[0].style.is_opening() {
     self = :among_clauses
   }
 }
@@ -81,7 +82,7 @@ fn Table.takes(edit self, text: Str) -> Bool {
 
   if @ends_at(text) { return false }
 
-  found = marker.parse(text)
+  found = token.parse(text)
   rest = text[found?.text.size else 0..]
   is_paged = ends_with_page_number(rest)
   if is_paged and (@first.is_empty() or not @has_entry) {
@@ -107,7 +108,7 @@ fn Table.takes(edit self, text: Str) -> Bool {
 
 // Whether the line's marker shows that it's no entry.
 fn Table.ends_at(self, text: Str) -> Bool {
-  found = marker.parse(text) else return false
+  found = token.parse(text) else return false
   rest = text[found.text.size..]
   if @starts_again(found, rest) or (@has_entry and @opens_contract(found, text)) { return true }
 
@@ -115,7 +116,7 @@ fn Table.ends_at(self, text: Str) -> Bool {
 }
 
 // Whether the line is the first entry coming again, by its number or by its title.
-fn Table.starts_again(self, found: Marker, rest: Str) -> Bool {
+fn Table.starts_again(self, found: Token, rest: Str) -> Bool {
   @first.any(entry => found.readings.any(reading => is_same_label(entry, reading)))
     or (is_first(found) and not found.names_exhibit() and @first_titles.has(title_in(rest)))
 }
@@ -139,7 +140,7 @@ fn title_in(text: Str) -> Text {
 }
 
 // Whether the line is the first party or recital, and not an entry.
-fn Table.opens_contract(self, found: Marker, text: Str) -> Bool {
+fn Table.opens_contract(self, found: Token, text: Str) -> Bool {
   first = found.readings.first_where(reading => reading.figures() == [one]) else return false
   if found.has_word() { return false }
 
@@ -153,7 +154,7 @@ fn Table.opens_contract(self, found: Marker, text: Str) -> Bool {
 
 const one = Figure { number: 1 }
 
-pub fn is_first(found: Marker) -> Bool {
+pub fn is_first(found: Token) -> Bool {
   found.readings.any(reading => reading.figures().all(figure => figure <= one))
 }
 

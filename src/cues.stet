@@ -10,6 +10,7 @@ import ./marker { Announcer, Context, Marker, Proviso, Role, Roles, Standing }
 import ./reading { Division, Reading, is_heading, term_reading }
 import ./sentence { Inline, Sentence }
 import ./term { Sign, Term }
+import ./token { Token }
 import ./unread
 import ./wording { Ending, Introduction }
 
@@ -51,15 +52,15 @@ pub fn Cues.new(finds_terms: Bool) -> Cues { Cues { finds_terms } }
 // A marker, and how many bytes of its line come before the piece that it would start.
 pub data Found { marker: Marker, column: Size, indent: ProofOnly<[u8]> }
 
-pub spec fn Found.end(self) -> Int { @column + @indent.size + @marker.text.size }
+pub spec fn Found.end(self) -> Int { @column + @indent.size + @marker.token.text.size }
 
 // Whether the marker is what the parser found, and only indentation comes before it in its piece.
 pub spec fn Found.is_genuine(self) -> Bool {
-  @marker.is_parsed() and not @marker.text.is_empty() and marker.is_indent(@indent)
+  @marker.is_parsed() and not @marker.token.text.is_empty() and token.is_indent(@indent)
 }
 
 pub spec fn Found.is_in(self, line: [u8]) -> Bool {
-  @is_genuine() and appears_at(line, @indent + @marker.text.bytes, @column)
+  @is_genuine() and appears_at(line, @indent + @marker.token.text.bytes, @column)
 }
 
 pub spec fn are_found_in(line: [u8], found: [Found]) -> Bool {
@@ -85,7 +86,7 @@ pub fn Cues.read(edit self, line: Str) -> Signs {
 
   was_in_run = @is_run_open()
   (markers, unread_label) = @find_markers(line)
-  has_run = was_in_run or (markers.last() is some(last) and last.marker.names_clause())
+  has_run = was_in_run or (markers.last() is some(last) and last.marker.token.names_clause())
   Signs { ends_run: has_run and not @is_run_open(), markers, unread: unread_label }
 }
 
@@ -98,7 +99,7 @@ fn Cues.is_run_open(self) -> Bool {
 fn Cues.find_markers(edit self, line: Str) -> (List<Found>, Text?) {
   claim are_found_in(line.bytes, result.0)
 
-  var found = List<Found>(), rest = marker.skip_spaces(line)
+  var found = List<Found>(), rest = token.skip_spaces(line)
   whole = unicode.trim(rest)
   kind = gap.kind_of(whole)
   @follow_gap(line, kind)
@@ -107,16 +108,17 @@ fn Cues.find_markers(edit self, line: Str) -> (List<Found>, Text?) {
   if not is_entry and @judged(rest) is some(first) {
     spec indent = line.bytes[..line.size - rest.size]
     @contents.follow(first)
-    rest = after(first, rest)
+    rest = after(first.token, rest)
     found.push(Found { marker: first, column: 0, indent: proof_only(indent) })
 
-    while run_in(rest, found[found.size - 1].marker) is some((next, start)) {
+    while run_in(rest) is some((item, start)) {
       invariant are_found_in(line.bytes, found) and found.size > 0
       invariant found[found.size - 1].end() <= line.size - rest.size
       invariant rest.bytes == line.bytes[line.size - rest.size..]
 
       column = line.size - rest.size + start
-      rest = after(next, rest[start..])
+      rest = after(item, rest[start..])
+      next = item_under(found[found.size - 1].marker, item)
       found.push(Found { marker: next, column, indent: proof_only([]) })
     }
   }
@@ -132,7 +134,7 @@ fn Cues.find_markers(edit self, line: Str) -> (List<Found>, Text?) {
     // If it turns out to be plain text, it mustn't have changed how the next line is read.
     var no_labels = List<Found>()
     @follow_line(whole, kind, edit no_labels, whole)
-    @above.unsure_readings = copy unsure.marker.readings
+    @above.unsure_readings = copy unsure.marker.token.readings
   } else {
     @follow_line(whole, kind, edit found, unicode.trim(rest))
   }
@@ -192,9 +194,9 @@ fn Cues.follow_line(edit self, line: Str, kind: Kind, edit found: [Found], text:
 
   @above = next_above
   if found.last() is some(last) {
-    if found[0].marker.readings.any(is_heading) { @introduction = none }
+    if found[0].marker.token.readings.any(is_heading) { @introduction = none }
     is_alone = last.marker.standing is :doubtful and not last.marker.context.follows_same_division
-    @division = if is_alone { none } else { last.marker.readings[0].division() }
+    @division = if is_alone { none } else { last.marker.token.readings[0].division() }
   }
 }
 
@@ -204,30 +206,29 @@ fn Cues.follow_sentence(edit self, edit found: [Found], text: Str, inside: [Inli
 
   if found.is_empty() { return }
   if not @above.stops_mid_sentence and @interrupted is none { return @sentence.end() }
-  if @above.is_title_over(found[0].marker, text) { return @sentence.end() }
+  if @above.is_title_over(found[0].marker.token, text) { return @sentence.end() }
 
-  is_repeat = @sentence.has_item(found[0].marker)
+  is_repeat = @sentence.has_item(found[0].marker.token)
   found[0].marker.proviso = Proviso {
-    open_at: @sentence.take_marker(found[0].marker, inside) else return,
+    open_at: @sentence.take_marker(found[0].marker.token, inside) else return,
     cause: if is_repeat { :repeated_in_sentence } else { :in_sentence },
   }
 
   // If the (ii) of "(ii)(A) the" is text, so is the (A).
   for at in 1..found.size {
     found[at].marker.proviso = Proviso {
-      open_at: found[at - 1].marker.readings,
+      open_at: found[at - 1].marker.token.readings,
       cause: :in_sentence,
     }
 
-    @sentence.add(found[at].marker.readings, starts_line: false)
+    @sentence.add(found[at].marker.token.readings, starts_line: false)
   }
 }
 
 spec fn Found.is_same_label(self, other: Found) -> Bool {
   @column == other.column
     and @indent == other.indent
-    and @marker.text == other.marker.text
-    and @marker.readings == other.marker.readings
+    and @marker.token == other.marker.token
     and @marker.term == other.marker.term
 }
 
@@ -259,7 +260,7 @@ fn Cues.as_above(self, line: Str, found: [Found], text: Str, has_items: Bool) ->
 
   Above {
     ending,
-    readings: if is_citing { [] } else { found.flat_map(each => each.marker.readings) },
+    readings: if is_citing { [] } else { found.flat_map(each => each.marker.token.readings) },
     offers_item: ending is :wrapped and wording.offers_item(text),
     stops_among_references: is_citing,
     is_full,
@@ -273,8 +274,8 @@ fn Cues.as_above(self, line: Str, found: [Found], text: Str, has_items: Bool) ->
   }
 }
 
-fn heading_among(found: [Found]) -> Marker? {
-  if found is [only] and only.marker.can_head() { only.marker } else { none }
+fn heading_among(found: [Found]) -> Token? {
+  if found is [only] and only.marker.token.can_head() { only.marker.token } else { none }
 }
 
 // Takes a line that isn't a break. `text` is what follows its markers.
@@ -284,7 +285,7 @@ fn Cues.follow_paragraph(edit self, line: Str, found: [Found], text: Str) {
   @latest = Latest {
     announces_list: wording.announces_list(line),
     ends_with_stop: wording.ends_with_stop(line),
-    names_clause: found is [only] and only.marker.names_clause(),
+    names_clause: found is [only] and only.marker.token.names_clause(),
   }
 
   @is_in_definition = not has_label and (@is_in_definition or wording.defines_term(text, before))
@@ -298,7 +299,7 @@ fn Cues.follow_paragraph(edit self, line: Str, found: [Found], text: Str) {
 
 // Finds the first item of a list that starts on its parent's line, as in "2.1 (a) The" and "2.1
 // Loans. (a) The". Returns it with its position in the text after the parent.
-fn run_in(text: Str, parent: Marker) -> (Marker, Size)? {
+fn run_in(text: Str) -> (Token, Size)? {
   claim if result is some((found, start)) {
     found.is_parsed()
       and not found.text.is_empty()
@@ -308,65 +309,77 @@ fn run_in(text: Str, parent: Marker) -> (Marker, Size)? {
   start = if text.starts_with("(") {
     0
   } else {
-    text.size - marker.skip_spaces(text[try wording.caption_size(text)..]).size
+    text.size - token.skip_spaces(text[try wording.caption_size(text)..]).size
   }
 
-  var found = try marker.parse(text[start..])
+  var found = try token.parse(text[start..])
   found.readings.retain(reading => reading.style.form is :brackets and reading.number == 1)
   if found.readings.is_empty() or wording.continues_reference(after(found, text[start..])) {
     return none
   }
 
-  found.standing = :doubtful
-  is_announced = parent.standing is not :doubtful or parent.context.announcer is :clause
-  found.context = Context {
-    announcer: if is_announced { :clause } else { :nobody },
-    heads_definitions: parent.context.heads_definitions,
-  }
-
-  found.proviso = parent.proviso.map(own => Proviso { open_at: parent.readings, cause: own.cause })
   (found, start)
 }
 
-fn after(label: Marker, text: Str) -> Str {
+// Returns the marker for such an item. If its parent is plain text, so is the item.
+fn item_under(parent: Marker, take item: Token) -> Marker {
+  is_announced = parent.standing is not :doubtful or parent.context.announcer is :clause
+  Marker {
+    token: item,
+    standing: :doubtful,
+    context: Context {
+      announcer: if is_announced { :clause } else { :nobody },
+      heads_definitions: parent.context.heads_definitions,
+    },
+    proviso: parent.proviso.map(own => Proviso {
+      open_at: parent.token.readings,
+      cause: own.cause,
+    }),
+  }
+}
+
+fn after(label: Token, text: Str) -> Str {
   from text
 
   claim result.size <= text.size - label.text.size
     and result.bytes == text.bytes[text.size - result.size..]
 
-  marker.skip_spaces(text[label.text.size..])
+  token.skip_spaces(text[label.text.size..])
 }
 
+// Returns the marker that the text begins with, unless it's plainly a reference.
 fn Cues.judged(self, text: Str) -> Marker? {
   claim if result is some(found) {
-    found.is_parsed() and not found.text.is_empty() and appears_at(text.bytes, found.text.bytes, 0)
+    found.is_parsed()
+      and not found.token.text.is_empty()
+      and appears_at(text.bytes, found.token.text.bytes, 0)
   }
 
-  var found = try marker.parse(text)
+  found = try token.parse(text)
   rest = after(found, text)
-  found.context = @context_of(found, text, rest)
 
   // "(b)(i) The" starts two clauses, but "(b)(ii)" can only be a reference.
   is_compound = text[found.text.size..].starts_with("(")
-  if is_compound and run_in(rest, found) is none { return none }
+  if is_compound and run_in(rest) is none { return none }
 
-  var standing = @above.standing(found, rest)
-  if standing is none { found.proviso = try @above.item_after(found, rest) }
+  var standing = @above.standing(found, rest), proviso: Proviso? = none
+  if standing is none { proviso = try @above.item_after(found, rest) }
 
   // A break can't make a label of a plain reference. It's often the end of an unpunctuated
   // paragraph, though, so only a list of references before it casts doubt on other markers.
   if @interrupted is some(line) {
     unbroken = line.standing(found, rest)
-    if unbroken is none { found.proviso = try line.item_after(found, rest) }
+    if unbroken is none { proviso = try line.item_after(found, rest) }
     if line.stops_among_references { standing = unbroken }
   }
 
-  found.standing = standing else :doubtful
-  if contents.leads_to_page_number(unicode.trim(text)) { @as_fee(found) } else { found }
+  context = @context_of(found, text, rest)
+  if contents.leads_to_page_number(unicode.trim(text)) { return @as_fee(found, context) }
+  Marker { token: found, standing: standing else :doubtful, context, proviso }
 }
 
 // `text` begins with the marker, and `rest` is what follows it.
-fn Cues.context_of(self, found: Marker, text: Str, rest: Str) -> Context {
+fn Cues.context_of(self, found: Token, text: Str, rest: Str) -> Context {
   speaker: Announcer = if @is_in_definition { :definition } else { :clause }
   Context {
     announcer: if @latest.announces_list { speaker } else { :nobody },
@@ -382,17 +395,12 @@ fn Cues.context_of(self, found: Marker, text: Str, rest: Str) -> Context {
 
 // A line whose dots lead to a short number is an entry in a table of contents, even one with no
 // title. But "(b) Support ........ 500" is a fee, if it's due or skips a number or two.
-fn Cues.as_fee(self, take found: Marker) -> Marker? {
+fn Cues.as_fee(self, take found: Token, context: Context) -> Marker? {
   if found.readings[0].style.form is not :brackets { return none }
 
-  is_first =
-    @latest.announces_list and found.readings.any(reading => reading.number <= 1 or reading.is_x())
-  found.proviso = if is_first {
-    none
-  } else {
-    Proviso { open_at: found.predecessors(sibling_reach), cause: :fee }
-  }
+  could_start = found.readings.any(reading => reading.number <= 1 or reading.is_x())
+  if @latest.announces_list and could_start { return Marker { token: found, context } }
 
-  found.standing = :clear
-  found
+  proviso = Proviso { open_at: found.predecessors(sibling_reach), cause: :fee }
+  Marker { token: found, context, proviso }
 }

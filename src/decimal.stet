@@ -40,12 +40,12 @@ fn Outline.as_decimal(self, reading: Reading) -> Placement? {
 // Whether the marker names a clause or the like, and as a label would close a clause that's
 // numbered like 3. or 1.1. "Section 3.1" wouldn't close clause 3.
 pub fn Outline.would_close_clause(self, marker: Marker) -> Bool {
-  claim if result { marker.names_clause() }
+  claim if result { marker.token.names_clause() }
 
-  if not marker.names_clause() { return false }
+  if not marker.token.names_clause() { return false }
 
   (_, end) = decimal_levels(@levels) else return false
-  not (@as_decimal(marker.readings[0]) is some(place) and place.depth == end)
+  not (@as_decimal(marker.token.readings[0]) is some(place) and place.depth == end)
 }
 
 // The first dotted label under Article II may be 2.1 as well as 1.1.

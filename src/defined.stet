@@ -1,7 +1,7 @@
 // Notices a term that its clause has already defined.
 
 import unicode
-import ./marker
+import ./token
 
 // For each depth, the line on which each term was first defined there, under the open clauses.
 pub type Defined { first_lines: List<Map<Text, Size>> = [] }
@@ -39,5 +39,5 @@ pub fn Defined.add(edit self, depth: Size, name: Text, line: Size) -> Size? {
 
 // Returns a term without its quotes, and with plain spaces and apostrophes.
 pub fn name_of(term: Str) -> Text {
-  unicode.words(marker.split_quoted(term)?.0 else term).join(" ").replace("’", "'")
+  unicode.words(token.split_quoted(term)?.0 else term).join(" ").replace("’", "'")
 }

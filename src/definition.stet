@@ -178,7 +178,7 @@ fn leaves_list(first: Reading, reading: Reading) -> Bool {
 // Whether a list that the marker starts is inside the open definition. With no colon, one such as
 // 1. is more likely to be the first of the clauses.
 fn Outline.keeps_new_list(self, marker: Marker) -> Bool {
-  is_item = marker.readings[0].style.form is :brackets | :closing_bracket
+  is_item = marker.token.readings[0].style.form is :brackets | :closing_bracket
   (is_item or @announces(marker)) and not @is_past_opening(marker)
 }
 

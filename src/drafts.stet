@@ -13,13 +13,13 @@ import ./search { Decision, Grounds }
 pub data Sighting { text: Text, term: Roles?, line: Size, offset: Size, found: ProofOnly<Found> }
 
 pub spec fn Sighting.is_genuine(self) -> Bool {
-  @found.is_genuine() and @text == @found.marker.text and @term == @found.marker.term
+  @found.is_genuine() and @text == @found.marker.token.text and @term == @found.marker.term
 }
 
 pub spec fn Sighting.end(self) -> Int { @offset + @found.indent.size + @text.size }
 
 pub spec fn Sighting.is_in(self, text: [u8]) -> Bool {
-  appears_at(text, @found.indent + @found.marker.text.bytes, @offset)
+  appears_at(text, @found.indent + @found.marker.token.text.bytes, @offset)
 }
 
 pub spec fn Sighting.choice(self, decision: Decision) -> Choice {

@@ -2,7 +2,7 @@
 // headers or footers. That's only known at the end, since a footer may come before the page number.
 
 import unicode
-import ./marker
+import ./token
 import ./unread
 import ./wording
 
@@ -26,7 +26,7 @@ fn could_be_header(line: Str) -> Bool {
     and line.bytes.decode_char(0) is some((first, _))
     and unicode.is_upper(first)
     and line[line.size - 1] is not '.' | ':' | ';' | ','
-    and marker.parse(line) is none
+    and token.parse(line) is none
     and unread.parse(line) is none
 }
 
@@ -40,7 +40,7 @@ pub fn Gap.has_headers(self) -> Bool { @may_have_headers() and @ends_page }
 pub fn Gap.take_line(edit self, line: Str, kind: Kind) -> Bool {
   if kind is not :text {
     if kind is :possible_header { @headers += 1 }
-    is_number = kind is :blank_or_number and not marker.skip_spaces(line).is_empty()
+    is_number = kind is :blank_or_number and not token.skip_spaces(line).is_empty()
     if is_number or line.has(form_feed) { @ends_page = true }
     return false
   }

@@ -16,7 +16,7 @@ pub fn Guess.new() -> Guess { Guess {} }
 pub fn Guess.covers(self, marker: Marker) -> Bool {
   @list is some(kind)
     and kind.admits(marker)
-    and (marker.names_exhibit() or mention.has_sign(marker))
+    and (marker.token.names_exhibit() or mention.has_sign(marker))
 }
 
 // Takes a marker that's about to be placed in an outline. `is_new` says that the lookahead ended
@@ -29,10 +29,10 @@ pub fn Guess.follow(edit self, before: Outline, marker: Marker, is_new: Bool) {
   }
 
   starts_mentions = is_new and before.would_close_clause(marker)
-  continues_mentions = @list is some(:mentions) and marker.has_word()
+  continues_mentions = @list is some(:mentions) and marker.token.has_word()
   @list = if starts_mentions or continues_mentions {
     :mentions
-  } else if marker.names_exhibit() {
+  } else if marker.token.names_exhibit() {
     :exhibits
   } else {
     none

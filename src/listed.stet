@@ -11,7 +11,7 @@ pub type Kind = exhibits | mentions
 
 // Whether the marker names something that such a list could have. Mentions may include exhibits.
 pub fn Kind.admits(self, marker: Marker) -> Bool {
-  marker.names_exhibit() or (self is :mentions and marker.names_clause())
+  marker.token.names_exhibit() or (self is :mentions and marker.token.names_clause())
 }
 
 pub data Verdict {
@@ -29,7 +29,7 @@ pub type Awaited =
 
 // Judges a marker by the outline before it, and the markers that have come after it so far.
 pub fn verdict(before: Outline, line: Marker, later: [Marker]) -> Verdict {
-  claim if result.is_listed { line.names_exhibit() or line.names_clause() }
+  claim if result.is_listed { line.token.names_exhibit() or line.token.names_clause() }
 
   kind = kind_of(line) else return Verdict { is_listed: false }
   starts_list: Bool? = match kind {
@@ -45,7 +45,13 @@ pub fn verdict(before: Outline, line: Marker, later: [Marker]) -> Verdict {
 }
 
 fn kind_of(line: Marker) -> Kind? {
-  if line.names_exhibit() { :exhibits } else if line.names_clause() { :mentions } else { none }
+  if line.token.names_exhibit() {
+    :exhibits
+  } else if line.token.names_clause() {
+    :mentions
+  } else {
+    none
+  }
 }
 
 // A list that's being followed from its first line to the label after it.
@@ -75,7 +81,7 @@ fn by_next_label(take list: Listing, before: Outline, later: [Marker]) -> Verdic
 
 // Whether the next marker is another line of the list, as far as the later ones show.
 fn Listing.has(edit self, before: Outline, marker: Marker, later: [Marker]) -> Bool {
-  if marker.names_exhibit() { return true }
+  if marker.token.names_exhibit() { return true }
   if @kind is :exhibits { return false }
 
   is_mention = @run.takes(before, marker, later)
@@ -122,21 +128,22 @@ fn Listing.place_under(self, marker: Marker, resumes: Bool) -> Placement? {
   place = try @under.unbroken_place(marker)
 
   // Part 2 starts no list after a mention of the open Part 1.
-  is_next_heading = resumes and marker.readings[0].division() is not none and not place.starts_list
+  is_next_heading =
+    resumes and marker.token.readings[0].division() is not none and not place.starts_list
   if @kind is :mentions and is_next_heading { none } else { place }
 }
 
 // Returns the outline that the line would begin as a label. Schedule 2 and Article II may start at
 // 2.1, but that B is the second letter says nothing about the clauses of Exhibit B.
 fn as_label(line: Marker, take before: Outline) -> Outline {
-  if line.is_named_decimal() {
+  if line.token.is_named_decimal() {
     place = before.due_place(line) else return Outline {}
     before.apply(line, place)
     return before
   }
 
   Outline {
-    levels: line.readings.filter(reading => match reading.style.numbering {
+    levels: line.token.readings.filter(reading => match reading.style.numbering {
       :digits => true
       :upper_roman | :words => not reading.is_exhibit()
       else => false

@@ -19,7 +19,7 @@ pub type Run =
 // Returns the run that's open once it has had this line.
 pub fn Run.after(self, line: Marker) -> Run {
   if @announces(line) { return :after_colon }
-  if line.names_clause() and not line.context.ends_with_stop { :before_stop } else { :ended }
+  if line.token.names_clause() and not line.context.ends_with_stop { :before_stop } else { :ended }
 }
 
 // Whether the line starts a run after a colon, or goes on with one.
@@ -66,11 +66,13 @@ fn can_be_in_run(before: Outline, line: Marker, is_announced: Bool) -> Bool {
 // Inside Schedule 1, a later schedule is the next heading, unless it's in a list of schedules that
 // began with an earlier one. The same goes for parts and the like.
 pub fn is_later_heading(before: Outline, line: Marker) -> Bool {
-  is_later = before.levels.any(open => line.readings.any(reading => {
+  is_later = before.levels.any(open => line.token.readings.any(reading => {
     reading.style == open.style and reading.figures() > open.figures()
   }))
 
-  if not line.is_named_decimal() { return is_later and not line.context.follows_same_division }
+  if not line.token.is_named_decimal() {
+    return is_later and not line.context.follows_same_division
+  }
 
   // A section may take just one line, so a list of them ends at its full stop.
   is_in_list =
@@ -89,7 +91,7 @@ pub data Mentions {
 
 // Whether it's a label such as "Section 1.2", and one like it is open.
 fn Mentions.has_section_like(self, marker: Marker) -> Bool {
-  @section_depth is not none and marker.is_named_decimal()
+  @section_depth is not none and marker.token.is_named_decimal()
 }
 
 // Returns what an outline keeps once it has placed a marker, or with none, passed over it.
@@ -116,7 +118,7 @@ fn Mentions.section_depth_after(self, marker: Marker, placement: Placement?) -> 
   is_section = if marker.standing is :doubtful and found.flaw?.kind is some(:repeated) {
     @section_depth == found.depth
   } else {
-    marker.is_named_decimal()
+    marker.token.is_named_decimal()
   }
 
   if is_section { found.depth } else { none }

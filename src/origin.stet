@@ -39,7 +39,7 @@ pub spec fn Origin.after(self) -> Lists {
 }
 
 // The indentation and the marker.
-pub spec fn Choice.opening(self) -> [u8] { @found.indent + @found.marker.text.bytes }
+pub spec fn Choice.opening(self) -> [u8] { @found.indent + @found.marker.token.text.bytes }
 
 pub spec fn Choice.end(self) -> Int { @offset + @opening().size }
 
@@ -80,7 +80,7 @@ pub spec fn Origin.is_sound(self) -> Bool {
         and choice.decision.placement is some(placement)
         and placement.depth == depth
         and unbroken.has_label(open[depth], placement.reading)
-        and choice.found.marker.readings.has(placement.reading)
+        and choice.found.marker.token.readings.has(placement.reading)
     })
     and every choice in @kept { @start() <= choice.offset < choice.end() <= @end() }
 }
@@ -129,7 +129,7 @@ pub spec fn Origin.has_path_in(self, piece: Piece) -> Bool {
 
 pub spec fn Choice.is_label(self, label: Label) -> Bool {
   @decision.placement is some(placement)
-    and label.text == @found.marker.text
+    and label.text == @found.marker.token.text
     and label.numbering == placement.reading.style.numbering
     and label.numbers
       == if unbroken.is_term(placement.reading) {
@@ -167,7 +167,7 @@ pub spec fn Origin.has_warnings_in(self, piece: Piece) -> Bool {
 }
 
 spec fn Choice.is_named_by(self, warning: Warning) -> Bool {
-  warning.line == @line and warning.label == @found.marker.text
+  warning.line == @line and warning.label == @found.marker.token.text
 }
 
 pub spec fn Origin.is_break(self) -> Bool {

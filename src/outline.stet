@@ -68,7 +68,7 @@ pub spec fn is_fair(lists: Lists, marker: Marker, placement: Placement) -> Bool 
   reading = placement.reading
 
   // It keeps its own number, and has a flaw if that breaks the numbering.
-  marker.readings.has(reading)
+  marker.token.readings.has(reading)
     and depth <= lists.path().size
     and (placement.flaw is not none or placement.distance <= 0)
     and (placement.flaw is not none or lists.is_unbroken_by(marker, depth, reading))
@@ -83,7 +83,7 @@ spec fn is_fair_level(lists: Lists, marker: Marker, placement: Placement) -> Boo
 
   depth = placement.depth
   reading = placement.reading
-  marker.readings.has(reading)
+  marker.token.readings.has(reading)
     and depth <= lists.open.size
     and (placement.flaw is not none or placement.distance <= 0)
     and (placement.flaw is not none or lists.fits(marker, depth, reading))
@@ -92,10 +92,14 @@ spec fn is_fair_level(lists: Lists, marker: Marker, placement: Placement) -> Boo
 
 // Returns the places where a marker could go. If nothing else decides, the earlier one is better.
 pub fn Outline.placements(self, marker: Marker) -> List<Placement> {
-  require if marker.is_term() { marker.readings == [term_reading] } else { has_no_term(marker) }
+  require if marker.is_term() {
+    marker.token.readings == [term_reading]
+  } else {
+    has_no_term(marker)
+  }
 
   // No place gives the label a number that it doesn't have.
-  claim every placement in result { marker.readings.has(placement.reading) }
+  claim every placement in result { marker.token.readings.has(placement.reading) }
   claim every placement in result { is_fair(@lists(), marker, placement) }
 
   if marker.term is some(roles) {
@@ -103,20 +107,22 @@ pub fn Outline.placements(self, marker: Marker) -> List<Placement> {
   }
 
   around = @places_among_levels(marker)
-  if @definition.is_empty() or marker.has_word() {
+  if @definition.is_empty() or marker.token.has_word() {
     around
   } else {
     @places_in_definition(marker, around)
   }
 }
 
-fn has_no_term(marker: Marker) -> Bool { marker.readings.all(reading => not reading.is_term()) }
+fn has_no_term(marker: Marker) -> Bool {
+  marker.token.readings.all(reading => not reading.is_term())
+}
 
 fn Outline.places_among_levels(self, marker: Marker) -> List<Placement> {
   claim every placement in result { is_fair_level(@lists(), marker, placement) }
 
   var found = List<Placement>()
-  for reading in marker.readings {
+  for reading in marker.token.readings {
     invariant every placement in found { is_fair_level(@lists(), marker, placement) }
 
     if @as_decimal(reading) is some(placement) { found.push(placement) }
@@ -228,7 +234,7 @@ pub fn Outline.apply(edit self, marker: Marker, placement: Placement?) {
 
   if marker.is_term() { return }
 
-  reading = marker.readings[0]
+  reading = marker.token.readings[0]
   @passed_number = if reading.style == whole_number { reading.figure() } else { none }
 }
 
@@ -354,7 +360,7 @@ fn Outline.follow_opening(edit self, marker: Marker, placement: Placement) {
 fn Outline.as_first_term(self, marker: Marker) -> Placement? {
   claim if result is some(placement) { is_fair_level(@lists(), marker, placement) }
 
-  reading = marker.readings[0]
+  reading = marker.token.readings[0]
   if @is_divided_from(marker) or reading.style != whole_number or reading.number > 1 { return none }
   if reading.is_inserted() { return none }
 

@@ -1,6 +1,8 @@
-import ./marker as markers
+import ./token
 
-fn parsed(label: Str) -> Marker { markers.parse(label) else panic("not a marker") }
+fn parsed(label: Str) -> Marker {
+  Marker { token: token.parse(label) else panic("not a marker") }
+}
 
 // Puts each of the earlier labels where it fits best, and describes where the last one could go.
 fn places(labels: [Str]) -> Text {

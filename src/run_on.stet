@@ -4,7 +4,7 @@
 import unicode
 import ./contents { Contents, runs_on }
 import ./lines { Line }
-import ./marker
+import ./token
 import ./unread
 import ./wording
 
@@ -57,18 +57,18 @@ fn RunOn.is_cut_off(self, next: Str) -> Bool {
 // first clause, it has a later number or names an exhibit, and the next line starts afresh.
 fn RunOn.starts_with_last_entry(self) -> Bool {
   [first, second, ..] = @lines else return false
-  found = marker.parse(words_of(first)) else return unread.parse(words_of(first)) is not none
+  found = token.parse(words_of(first)) else return unread.parse(words_of(first)) is not none
   (found.names_exhibit() or not contents.is_first(found))
     and not wording.needs_more(words_of(first))
     and wording.starts_afresh(words_of(second))
 }
 
-fn words_of(line: Line) -> Str { unicode.trim(marker.skip_spaces(line.text)) }
+fn words_of(line: Line) -> Str { unicode.trim(token.skip_spaces(line.text)) }
 
 // "4 March" and "4.2 of this Lease" aren't labels.
 fn starts_with_label(text: Str) -> Bool {
-  found = marker.parse(text) else return unread.parse(text) is not none
-  rest = marker.skip_spaces(text[found.text.size..])
+  found = token.parse(text) else return unread.parse(text) is not none
+  rest = token.skip_spaces(text[found.text.size..])
   if found.is_bare() { wording.could_be_title(rest) } else { not wording.continues_reference(rest) }
 }
 

@@ -86,8 +86,8 @@ pub spec fn is_fair_choice(lists: Lists, marker: Marker, place: Placement?) -> B
   marker.standing is not :clear
     or marker.is_term()
     or may_be_plain_text(marker)
-    or marker.names_clause()
-    or any reading in marker.readings { reading.is_exhibit() }
+    or marker.token.names_clause()
+    or any reading in marker.token.readings { reading.is_exhibit() }
 }
 
 pub spec fn may_be_plain_text(marker: Marker) -> Bool {
@@ -504,7 +504,7 @@ fn moves(outline: Outline, marker: Marker, later: [Marker]) -> List<Move> {
   } else if can_pass {
     // Ties go by order, and the next number doesn't refute an inserted one that's out of place. So
     // that outline comes last, or "2A High Street" would sway a later tie though it stayed text.
-    is_stray = marker.readings[0].is_inserted() and placements.all(placement => {
+    is_stray = marker.token.readings[0].is_inserted() and placements.all(placement => {
       placement.flaw is some(flaw) and flaw.kind is not :repeated
     })
 

@@ -1,8 +1,11 @@
-import ./marker as markers
+import ./token
 
 // A label that begins with ~ is doubtful, and one that begins with + is only likely.
 fn parsed(label: Str) -> Marker {
-  var marker = markers.parse(label.trim_prefix("~").trim_prefix("+")) else panic("not a marker")
+  var marker = Marker {
+    token: token.parse(label.trim_prefix("~").trim_prefix("+")) else panic("not a marker"),
+  }
+
   if label.starts_with("~") { marker.standing = :doubtful }
   if label.starts_with("+") { marker.standing = :likely }
   marker

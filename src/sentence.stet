@@ -2,8 +2,8 @@
 // items aren't clauses, even where one happens to start a line.
 
 import unicode
-import ./marker { Marker, alphanumeric }
 import ./reading { Reading }
+import ./token { Token, alphanumeric }
 import ./wording
 
 pub type Sentence {
@@ -30,13 +30,13 @@ pub fn Sentence.new() -> Sentence { Sentence {} }
 
 pub fn Sentence.end(edit self) { @items.clear() }
 
-pub fn Sentence.has_item(self, found: Marker) -> Bool {
+pub fn Sentence.has_item(self, found: Token) -> Bool {
   found.readings.any(reading => @items.has(reading))
 }
 
 // Takes a marker that starts a line in mid-sentence, and the items later on its line. If it's an
 // item too, returns the labels after which it would still be a clause.
-pub fn Sentence.take_marker(edit self, found: Marker, later: [Inline]) -> List<Reading>? {
+pub fn Sentence.take_marker(edit self, found: Token, later: [Inline]) -> List<Reading>? {
   var own_line = Sentence {}
   for each in later { own_line.add(each.readings, starts_line: false) }
 
@@ -115,7 +115,7 @@ pub fn Sentence.items_in(self, line: Str, rest: Str) -> List<Inline> {
     readings: List<Reading> = if is_closer {
       []
     } else {
-      marker.parse(text[at..end])?.readings else []
+      token.parse(text[at..end])?.readings else []
     }
 
     is_item = not readings.is_empty()
@@ -139,7 +139,7 @@ const head_size = 60
 fn stands_as_item(before: Str, reading: Reading, text: Str) -> Bool {
   var start = before
   if not (start.next_back() is some(char) and char.is_space()) { return false }
-  if marker.parse(text) is none or wording.leads_to_reference(unicode.trim(start), reading) {
+  if token.parse(text) is none or wording.leads_to_reference(unicode.trim(start), reading) {
     return false
   }
 

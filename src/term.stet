@@ -1,7 +1,7 @@
 // Finds the term that a line starts with, as “Rent” means and Rent: do.
 
 import unicode
-import ./marker
+import ./token
 import ./wording
 
 // What shows that a line defines its term.
@@ -28,7 +28,7 @@ pub fn parse(line: Str) -> Term? {
 }
 
 fn parse_quoted(line: Str) -> Term? {
-  (quoted, rest) = try marker.split_quoted(line)
+  (quoted, rest) = try token.split_quoted(line)
   if quoted.size > max_quoted_size or unicode.trim(quoted).is_empty() { return none }
 
   has_verb = unicode
@@ -41,7 +41,7 @@ fn parse_unquoted(line: Str) -> Term? {
   text = line[..capitalized_size(line)]
   if text is "" | "This" | "That" | "It" { return none }
 
-  rest = marker.skip_spaces(line[text.size..])
+  rest = token.skip_spaces(line[text.size..])
   if rest.starts_with(":") { return Term { text, sign: :punctuation } }
 
   has_verb =
@@ -61,7 +61,7 @@ fn capitalized_size(line: Str) -> Size {
       break
     }
 
-    rest = marker.skip_spaces(after)
+    rest = token.skip_spaces(after)
   }
 
   size

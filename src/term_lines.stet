@@ -4,7 +4,7 @@ part of cues
 
 // Takes a trimmed line that starts with a term, and returns the term's marker.
 fn Cues.follow_term(edit self, defined: Term, line: Str, kind: Kind) -> Marker {
-  claim result.text == defined.text and result.is_parsed()
+  claim result.token.text == defined.text and result.is_parsed()
 
   roles = Roles {
     among_definitions: @role_of(defined.sign, line, is_among_definitions: true),
@@ -12,8 +12,7 @@ fn Cues.follow_term(edit self, defined: Term, line: Str, kind: Kind) -> Marker {
   }
 
   found = Marker {
-    text: defined.text,
-    readings: [term_reading],
+    token: Token { text: defined.text, readings: [term_reading] },
     term: roles,
     context: Context { follows_divider: @follows_divider },
   }
@@ -33,7 +32,7 @@ fn Cues.role_of(self, sign: Sign, line: Str, is_among_definitions: Bool) -> Role
 
   // "as set out in / Exhibit A: Site"
   ending = (@interrupted else @above).ending
-  is_cited = (ending.may_cite() or ending is :dangling) and marker.parse(line) is not none
+  is_cited = (ending.may_cite() or ending is :dangling) and token.parse(line) is not none
   is_wrapped =
     @unfinished_line() is some(above) and not above.may_end_definition(is_among_definitions)
   if is_cited or is_wrapped { :doubtful_text } else { :definition }

@@ -2,8 +2,8 @@
 // ordinary label with something added.
 
 import unicode
-import ./marker { digits, numeral_end }
 import ./numeral
+import ./token { digits, numeral_end }
 
 pub data Unread {
   label: Str,
@@ -14,20 +14,20 @@ pub data Unread {
 // Returns the unread label that a line begins with.
 pub fn parse(line: Str) -> Unread? {
   plain_line = try without_addition(line)
-  plain = try marker.parse(plain_line)
-  if marker.parse(line) is not none { return none }
+  plain = try token.parse(plain_line)
+  if token.parse(line) is not none { return none }
 
   Unread { label: try line.strip_suffix(plain_line[plain.text.size..]), plain_line }
 }
 
 fn without_addition(line: Str) -> Text? {
-  (division, after_word) = marker.split_division(line) else {
+  (division, after_word) = token.split_division(line) else {
     if has_two_letters(line) { return line[..2] + line[3..] }
     return without_letters(line, Int(line.starts_with("(")))
   }
 
-  written = marker.skip_spaces(after_word)
-  start = line.size - (marker.strip_open_quote(written) else written).size
+  written = token.skip_spaces(after_word)
+  start = line.size - (token.strip_open_quote(written) else written).size
   without_letters(line, start)
     else if division.is_exhibit() { without_suffix(line, start) } else { none }
 }

@@ -1,9 +1,9 @@
 // What the English at either end of a line says about its neighbors.
 
 import unicode
-import ./marker { Marker }
 import ./numeral
 import ./reading { Reading }
+import ./token { Token }
 
 // How a line ends.
 pub type Ending =
@@ -93,7 +93,7 @@ pub fn ending(text: Str, has_label: Bool, is_full_prose: Bool = false) -> Ending
 
 // Whether the text's last `size` bytes come straight after a marker that starts its line.
 fn follows_label(text: Str, size: Int, has_label: Bool) -> Bool {
-  if has_label { text.size == size } else { marker.parse(text)?.text.size == text.size - size }
+  if has_label { text.size == size } else { token.parse(text)?.text.size == text.size - size }
 }
 
 // No number below a million takes more bytes than this to spell.
@@ -128,7 +128,7 @@ pub fn last_sentence(text: Str) -> Str? {
   loop {
     end = try text[..end].bytes.find_last('.')
     (_, after) = unicode.split_prefix_where(text[end + 1..], is_closing)
-    next = marker.skip_spaces(after)
+    next = token.skip_spaces(after)
     starts_sentence = next.size < after.size and next.get(0) is some('A'..='Z')
     if not ends_abbreviation(text, end) and (next.is_empty() or starts_sentence) { return next }
   }
@@ -141,7 +141,7 @@ pub fn caption_size(text: Str) -> Size? {
 
   for at, byte in text.bytes {
     if byte != '.' or ends_abbreviation(text, at) { continue }
-    if not (text.get(at + 1) is some(next) and marker.alphanumeric.has(next)) { return at + 1 }
+    if not (text.get(at + 1) is some(next) and token.alphanumeric.has(next)) { return at + 1 }
   }
 
   none
@@ -156,7 +156,7 @@ const shortest_prose_word = 5
 
 // Whether a line has a longer word in lower case. "(xviii)" and "Non-compete" aren't such words.
 pub fn is_prose(line: Str) -> Bool {
-  var rest = line[marker.parse(line)?.text.size else 0..]
+  var rest = line[token.parse(line)?.text.size else 0..]
   while not rest.is_empty() {
     (word, after) = unicode.split_prefix_where(rest, char => unicode.is_letter(char) or char == '-')
     is_lower = word.chars.all(char => unicode.is_lower(char) or char == '-')
@@ -241,7 +241,7 @@ fn is_closing(char: Char) -> Bool { char is '"' | '\'' | '”' | '’' | ')' | '
 // Any kind of space may be between words, so split and compare them with these, and not at ' '.
 pub fn split_first_word(text: Str) -> (Str, Str) {
   (word, rest) = unicode.split_prefix_where(text, char => not char.is_space())
-  (word, marker.skip_spaces(rest))
+  (word, token.skip_spaces(rest))
 }
 
 // Returns what follows the phrase, if the text begins with it in any case.
@@ -251,7 +251,7 @@ fn strip_phrase(text: Str, phrase: Str) -> Str? {
   var rest = text
   for word in phrase.words() {
     if not rest.first_bytes(word.size).bytes.equals_no_case_ascii(word) { return none }
-    rest = marker.skip_spaces(rest[word.size..])
+    rest = token.skip_spaces(rest[word.size..])
   }
 
   rest
@@ -261,7 +261,7 @@ fn strip_phrase(text: Str, phrase: Str) -> Str? {
 pub fn starts_with_words(text: Str, phrase: Str) -> Bool {
   var rest = text
   for wanted in phrase.words() {
-    (word, after) = unicode.split_prefix_where(marker.skip_spaces(rest), unicode.is_letter)
+    (word, after) = unicode.split_prefix_where(token.skip_spaces(rest), unicode.is_letter)
     if word != wanted { return false }
     rest = after
   }
@@ -311,7 +311,7 @@ pub fn continues_reference(rest: Str) -> Bool {
   second = without_end_marks(following)
   match word {
     "of" => second.lower_ascii() is "this" | "the" or citing_words.has(second.lower_ascii())
-    "and" | "or" | "to" | "through" => is_marker(following)
+    "and" | "or" | "to" | "through" => is_token(following)
     else => false
   }
 }
@@ -329,7 +329,7 @@ pub fn leads_to_another(rest: Str) -> Bool {
 
 // Whether words that go on as a reference would could begin an item too. "of the covenants" and "to
 // 30 June" can, but "above", "and (c)" and the rest of "(b) to (d)" can't.
-pub fn could_begin_item(found: Marker, rest: Str) -> Bool {
+pub fn could_begin_item(found: Token, rest: Str) -> Bool {
   (first, next) = split_first_word(rest)
   match first.lower_ascii() {
     "of" => true
@@ -339,9 +339,9 @@ pub fn could_begin_item(found: Marker, rest: Str) -> Bool {
 }
 
 // A range has no full stop inside it, so "2. to 30 June" isn't one.
-fn starts_range(found: Marker, last: Str) -> Bool {
+fn starts_range(found: Token, last: Str) -> Bool {
   not found.text.ends_with(".")
-    and marker_in(last) is some(end)
+    and token_in(last) is some(end)
     and end.readings.any(other => found.readings.any(own => own.style == other.style))
 }
 
@@ -370,7 +370,7 @@ pub fn may_end_among_references(text: Str) -> Bool {
   if not (is_joined or text.ends_with(",")) { return false }
 
   word = if is_joined { split_last_word(start).1 } else { last }
-  word.has(')') or is_marker(word)
+  word.has(')') or is_token(word)
 }
 
 // This is room for a few references with their titles.
@@ -386,21 +386,21 @@ pub fn ends_among_references(text: Str) -> Bool {
     (whole, after_hyphen) = name.cut_last('-')
     if name.ends_with("s") and citing_words.has(after_hyphen else whole) { return has_reference }
 
-    if is_marker(word) { has_reference = true }
+    if is_token(word) { has_reference = true }
     if word.has(')') { is_in_brackets = true }
-    if not (is_in_brackets or joining_words.has(name) or is_marker(word)) { return false }
+    if not (is_in_brackets or joining_words.has(name) or is_token(word)) { return false }
     if word.has('(') { is_in_brackets = false }
   }
 
   false
 }
 
-fn is_marker(word: Str) -> Bool { marker_in(word) is not none }
+fn is_token(word: Str) -> Bool { token_in(word) is not none }
 
 // "(c)", "(c))." and "2.4,"
-fn marker_in(word: Str) -> Marker? {
-  if word.find(')') is some(at) and marker.parse(word[..at + 1]) is some(found) { return found }
-  marker.parse(without_end_marks(word))
+fn token_in(word: Str) -> Token? {
+  if word.find(')') is some(at) and token.parse(word[..at + 1]) is some(found) { return found }
+  token.parse(without_end_marks(word))
 }
 
 fn without_end_marks(word: Str) -> Str {
@@ -516,7 +516,7 @@ pub fn could_be_title(rest: Str) -> Bool {
 // Whether the words after a number make it a quantity, as "days" and "per cent" do.
 pub fn starts_with_unit(rest: Str) -> Bool {
   (first, next) = unicode.split_prefix_where(rest, unicode.is_letter)
-  (second, _) = unicode.split_prefix_where(marker.skip_spaces(next), unicode.is_letter)
+  (second, _) = unicode.split_prefix_where(token.skip_spaces(next), unicode.is_letter)
   match first.lower_ascii() {
     "days" | "weeks" | "months" | "years" | "percent" => true
     "business" | "working" => is_phrase(second, "days")

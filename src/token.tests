@@ -1,7 +1,7 @@
 fn described(line: Str) -> Text {
-  marker = parse(line) else return "none"
-  numbers = marker.readings.map(reading => reading.numbers().map(n => "{n}").join(".")).join(" or ")
-  "{marker.text} is {marker.readings[0].style.form} {numbers}"
+  token = parse(line) else return "none"
+  numbers = token.readings.map(reading => reading.numbers().map(n => "{n}").join(".")).join(" or ")
+  "{token.text} is {token.readings[0].style.form} {numbers}"
 }
 
 test described {
@@ -16,7 +16,7 @@ test described {
   "2.0 Loans"         => "2.0 is period 2"
 }
 
-test "text that only resembles a marker isn't one" {
+test "text that only resembles a token isn't one" {
   line =
     each("", "(", "()", "(a", "(a. x", "(b), (c)", "(b).", "i.e. x", "Inc. and", "(é) x", "(a)é")
   expect parse(line) is none
@@ -36,7 +36,7 @@ test "a heading is a word and a numeral" {
   expect parse(each("section 3 Rent", "Section", "Part of it", "Section 3(a)", "one. Next")) is none
 }
 
-test "the space after a marker may have been lost" {
+test "the space after a token may have been lost" {
   expect described("(a)the Buyer") == "(a) is brackets 1"
   expect described("2.1Rent") == "2.1 is dotted 2.1"
   expect described("2.“Rent”") == "2. is period 2"
@@ -74,7 +74,7 @@ fn in_words(number: Int) -> Text? {
 }
 
 // The proof that no clause is renumbered takes the parser's word for what a label means.
-test "a marker's readings are just the numbers that are spelled that way" {
+test "a token's readings are just the numbers that are spelled that way" {
   var meanings = Map<Text, Set<(Numbering, Int)>>()
   for numbering in Numbering.all {
     for number in 1..200 {
@@ -102,7 +102,7 @@ test "a marker's readings are just the numbers that are spelled that way" {
 test "a dotted label has the numbers that are written in it" (first: u16, rest: List<u16>) {
   numbers = [Int(first)] + rest.map(number => Int(number))
   label = each("", "Section ", "Schedule ") + numbers.map(number => "{number}").join(".")
-  found = parse("{label} Text.") else panic("it's a marker")
+  found = parse("{label} Text.") else panic("it's a token")
 
   // 2.0 means 2.
   expected = if rest == [0] { numbers[..1] } else { numbers[..] }
@@ -187,7 +187,7 @@ test "quotes don't change the number of an exhibit, or of its like" {
   }
 }
 
-test "other quotes make no marker" {
+test "other quotes make no token" {
   expect parse(each("Section “2”", "Exhibit “Plan”", "Exhibit “A", "Exhibit ‘A’", "Exhibit “”"))
     is none
 }
@@ -203,11 +203,11 @@ test "an inserted number is read as its digits are, and keeps its letter" {
   for shape in ["#", "#.", "Section #", "ARTICLE #.", "§#", "Part #:", "Schedule #", "Annex “#”"] {
     label = shape.replace("#", number)
     for words in ["", " Rent", "\tA rent", "—Rent", "The rent", "“Rent” is"] {
-      found = parse(label + words) else panic("it's a marker")
+      found = parse(label + words) else panic("it's a token")
       [reading] = found.readings else panic("digits have one reading")
       expect found.text == label and reading.figures().map(spelled_figure).join(".") == number
 
-      ordinary = parse(shape.replace("#", plain)) else panic("it's a marker")
+      ordinary = parse(shape.replace("#", plain)) else panic("it's a token")
       expect reading.style == ordinary.readings[0].style
       expect reading.numbers() == ordinary.readings[0].numbers()
     }
@@ -223,7 +223,7 @@ test "the first letter of a title isn't an inserted one" {
   expect parse(label + each("AUDIT", "Audit", "Début"))?.text == label
 }
 
-test "other letters after digits make no marker" {
+test "other letters after digits make no token" {
   expect parse(each("(2A)", "2A)", "2AA.", "2a.", "2A1", "2.A", "2A(b)", "2A,", "Schedule 2A-1"))
     is none
 }
