@@ -5,6 +5,7 @@ part proofs/search
 import ./guess { Guess }
 import ./listed { Awaited }
 import ./marker { Marker }
+import ./moves { Move, moves_for }
 import ./outline { Outline, Placement, is_fair }
 import ./unbroken { Lists }
 
@@ -31,15 +32,6 @@ pub spec data Grounds {
 
 pub spec fn Decision.was_open(self) -> Bool {
   @grounds.is_guess or any option in @grounds.options { option != @placement }
-}
-
-// One way for an outline to take a marker. A move without a placement passes over it.
-data Move {
-  placement: Placement?,
-  is_flawed: Bool,
-  cost: Int,
-  // Whether it makes a break in or around a definition, with a label that has a place without one.
-  is_long_shot: Bool = false,
 }
 
 // One possible outline.
@@ -139,22 +131,6 @@ const spare_flaws = 1
 // After a definition's 1., 2. and 3., clause 3. could be a repeat inside it, and all the later
 // clauses would fit there too. So such an outline only has this many labels to even the score.
 const long_shot_reach = 16
-
-// Continuing a list costs nothing. With these, it takes two doubtful markers to make a new one.
-const new_list_cost = 3
-const pass_cost = 2
-
-// Where a list was announced, it's starting one that costs nothing.
-const ignored_announcement_cost = 1
-
-// A label that's further than this from the number that was due is far-fetched. These leave out "I"
-// as the ninth letter of a new list, and "c" as Roman 100.
-const plausible_late_start = 7
-const plausible_jump = 25
-
-// A fee, or an item after ", or", is lost with no warning in an outline that hasn't opened its
-// list. So any plausible outline that has is better.
-const lost_item_cost = plausible_jump
 
 pub fn Search.new(lookahead: Size, max_outlines: Size) -> Search {
   claim result.lists() == unbroken.no_lists() and result.queue().is_empty()
@@ -398,17 +374,6 @@ fn Candidate.beats(self, other: Candidate, markers: [Marker]) -> Bool {
 
 fn rank(candidate: Candidate) -> (Int, Int) { (candidate.flaws, candidate.cost) }
 
-// A label that's the next of two lists in one style continues the outer one after a full stop, and
-// otherwise the inner one.
-fn Move.wins_tie(self, rival: Move, marker: Marker) -> Bool {
-  own = @placement else return false
-  other = rival.placement else return false
-  own.is_due()
-    and other.is_due()
-    and own.reading == other.reading
-    and (own.depth < other.depth) == marker.context.follows_stop
-}
-
 fn fewest_flaws_of(candidates: [Candidate]) -> Int {
   candidates.min_by(rank)?.flaws
     else panic("every marker has a move, so some outline is always alive")
@@ -422,7 +387,7 @@ fn successors(candidates: [Candidate], marker: Marker, later: [Marker]) -> List<
 
   // Rule 3: no way for an outline to go on without a flaw is refuted.
   claim every parent in candidates {
-    every move in moves(parent.outline, marker, later) {
+    every move in moves_for(parent.outline, marker, later) {
       move.is_flawed or any child in result {
         child.moves == parent.moves + [move] and child.flaws == parent.flaws
       }
@@ -432,7 +397,8 @@ fn successors(candidates: [Candidate], marker: Marker, later: [Marker]) -> List<
   fewest_flaws = fewest_flaws_of(candidates)
   var fitting = List<Candidate>(), broken = List<Candidate>()
   for candidate in candidates {
-    children = moves(candidate.outline, marker, later).map(move => candidate.after(marker, move))
+    children =
+      moves_for(candidate.outline, marker, later).map(move => candidate.after(marker, move))
     fits = children.any(child => child.flaws == candidate.flaws)
     if fits { fitting.append(children) } else { broken.append(children) }
   }
@@ -458,76 +424,6 @@ fn Candidate.after(self, marker: Marker, move: Move) -> Candidate {
   next.cost += move.cost
   next.moves.push(move)
   next
-}
-
-fn moves(outline: Outline, marker: Marker, later: [Marker]) -> List<Move> {
-  claim every move in result { is_fair_choice(outline.lists(), marker, move.placement) }
-
-  // Rule 3: a place counts against its outline exactly when it has a flaw, and unless the marker is
-  // plain text, every place without one is tried.
-  claim every move in result {
-    if move.placement is some(placement) { move.is_flawed == (placement.flaw is not none) }
-  }
-
-  claim if not outline.is_plain_text(marker)
-      and not listed.verdict(outline, marker, later).is_listed {
-    every placement in outline.placements(marker) {
-      placement.flaw is not none or any move in result { move.placement == placement }
-    }
-  }
-
-  if outline.is_plain_text(marker) or listed.verdict(outline, marker, later).is_listed {
-    cost = if marker.reads_as_text() { lost_item_cost } else { 0 }
-    return [Move { placement: none, is_flawed: false, cost }]
-  }
-
-  var placements = outline.placements(marker)
-  can_pass = match marker.standing {
-    :clear => marker.is_term() and placements.is_empty()
-    :likely => placements.all(placement => placement.starts_list and placement.flaw is not none)
-    :doubtful => not placements.any(placement => outline.has_counted_to(placement))
-  }
-
-  // A far-fetched place is only tried as a last resort. It would seldom win, and until it lost it
-  // would hold up a label that's plain to any reader.
-  if marker.standing is :doubtful or placements.any(is_plausible) {
-    placements.retain(is_plausible)
-  }
-
-  var found = placements.map(placement => placing(placement, outline.announces(marker)))
-  if not outline.definition.is_empty() and found.any(move => not move.is_flawed) {
-    for edit move in found { move.is_long_shot = move.is_flawed }
-  }
-
-  if outline.is_in_defining_sentence(marker) {
-    found.insert(0, Move { placement: none, is_flawed: false, cost: 0 })
-  } else if can_pass {
-    // Ties go by order, and the next number doesn't refute an inserted one that's out of place. So
-    // that outline comes last, or "2A High Street" would sway a later tie though it stayed text.
-    is_stray = marker.token.readings[0].is_inserted() and placements.all(placement => {
-      placement.flaw is some(flaw) and flaw.kind is not :repeated
-    })
-
-    pass = Move { placement: none, is_flawed: marker.standing is :likely, cost: pass_cost }
-    if is_stray { found.insert(0, pass) } else { found.push(pass) }
-  }
-
-  found
-}
-
-fn placing(placement: Placement, is_announced: Bool) -> Move {
-  cost = placement.distance + surprise(placement.starts_list, is_announced)
-  Move { placement, is_flawed: placement.flaw is not none, cost }
-}
-
-table surprise(starts_list: Bool, is_announced: Bool) -> Int {
-  true  | false => new_list_cost
-  false | true  => ignored_announcement_cost
-  _     | _     => 0
-}
-
-fn is_plausible(placement: Placement) -> Bool {
-  placement.distance <= if placement.starts_list { plausible_late_start } else { plausible_jump }
 }
 
 // Candidates that have the same lists open fare alike from here on, so only the best of them is
