@@ -39,7 +39,7 @@ fn Above.leads_to_quantity(self) -> Bool { @is_cut_short() and not @ends_with_se
 // the labels that it may be the next item after, if there are any.
 fn Above.item_after(self, found: Token, rest: Str) -> Proviso? {
   if @ending is not :wrapped or @stops_among_references { return none }
-  if found.has_word() or found.is_bare() or not wording.could_begin_item(found, rest) {
+  if found.has_word() or found.is_bare() or not references.could_begin_item(found, rest) {
     return none
   }
 
@@ -64,16 +64,16 @@ fn Above.ending_before(self, found: Token, rest: Str) -> Ending {
   if not @ending.may_cite() { return @ending }
 
   words = past_item(rest)
-  if @may_be_title and wording.starts_afresh(words) { return :closed }
+  if @may_be_title and phrases.starts_afresh(words) { return :closed }
   if @ending is not :citing_several { return @ending }
-  if wording.leads_to_another(words) { :citing } else { :citable }
+  if references.leads_to_another(words) { :citing } else { :citable }
 }
 
 // "Section 2 Logging in / Section 2.1 Each user"
 fn Above.is_title_over(self, found: Token, rest: Str) -> Bool {
   @title_of is some(heading)
     and found.is_first_under(heading)
-    and wording.starts_afresh(past_item(rest))
+    and phrases.starts_afresh(past_item(rest))
 }
 
 fn past_item(rest: Str) -> Str {
@@ -82,7 +82,7 @@ fn past_item(rest: Str) -> Str {
 
 fn heading_standing(ending: Ending, found: Token, rest: Str) -> Standing? {
   // "Signed by / SCHEDULE 1"
-  if rest.is_empty() and wording.is_display_heading(found.text) { return :clear }
+  if rest.is_empty() and titles.is_display_heading(found.text) { return :clear }
 
   // "Section 5.2 survives termination."
   if rest.get(0) is some('a'..='z') { return none }
@@ -97,14 +97,16 @@ fn heading_standing(ending: Ending, found: Token, rest: Str) -> Standing? {
 }
 
 fn Above.item_standing(self, ending: Ending, found: Token, rest: Str) -> Standing? {
-  if found.is_bare() and not wording.could_be_title(rest) { return none }
-  if @leads_to_quantity() and found.is_amount() and wording.starts_with_unit(rest) { return none }
+  if found.is_bare() and not titles.could_be_title(rest) { return none }
+  if @leads_to_quantity() and found.is_amount() and quantities.starts_with_unit(rest) {
+    return none
+  }
 
   first = found.readings[0]
-  if wording.repeats_number(ending, first) { return none }
+  if quantities.repeats_number(ending, first) { return none }
 
   has_sibling = @readings.any(above => is_sibling(above, found))
-  standing = try by_context(ending, has_sibling, wording.continues_reference(rest))
+  standing = try by_context(ending, has_sibling, references.continues_reference(rest))
   if found.is_bare() or first.number >= first_year { return :doubtful }
 
   // "J. Smith"

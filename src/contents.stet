@@ -1,10 +1,12 @@
 // Recognizes the table of contents, whose entries look just like the labels that they list.
 
 import unicode
+import ./gap
 import ./marker { Marker }
 import ./reading { Figure, Reading }
 import ./token { Token, digits }
-import ./wording { narrowest_wrap }
+import ./wording/openings
+import ./wording/phrases { narrowest_wrap }
 
 pub type Contents =
   | ahead
@@ -75,7 +77,7 @@ pub fn Contents.follow(edit self, found: Marker) {
 // Takes the next line, and returns false if the table ended before it.
 fn Table.takes(edit self, text: Str) -> Bool {
   // A page's own number isn't the first entry coming again.
-  if @has_entry and wording.is_break(text) {
+  if @has_entry and gap.is_break(text) {
     if text.is_empty() and @above is :unpaged_entry { @above = :other }
     return true
   }
@@ -91,11 +93,11 @@ fn Table.takes(edit self, text: Str) -> Bool {
   }
 
   if @first.is_empty() and found is some(entry) {
-    if is_first(entry) or not wording.is_break(text) { @first = copy entry.readings }
+    if is_first(entry) or not gap.is_break(text) { @first = copy entry.readings }
   }
 
-  if (found is not none or is_paged) and not wording.is_break(text) { @has_entry = true }
-  @above = if wording.may_precede_opening(text) {
+  if (found is not none or is_paged) and not gap.is_break(text) { @has_entry = true }
+  @above = if openings.may_precede_opening(text) {
     :introduction
   } else if found is not none and not is_paged {
     :unpaged_entry
@@ -133,7 +135,7 @@ fn is_same_label(entry: Reading, reading: Reading) -> Bool {
 // Returns the words in lower case, without the punctuation or the dots around them.
 fn title_in(text: Str) -> Text {
   unicode
-    .split_where(text, char => not wording.is_word_char(char))
+    .split_where(text, char => not phrases.is_word_char(char))
     .filter(word => not word.is_empty())
     .join(" ")
     .lower_ascii()
@@ -167,7 +169,7 @@ fn ends_with_page_number(text: Str) -> Bool {
 }
 
 fn is_title(text: Str) -> Bool {
-  wording.is_phrase(text, "contents") or wording.is_phrase(text, "table of contents")
+  phrases.is_phrase(text, "contents") or phrases.is_phrase(text, "table of contents")
 }
 
 // Whether a trimmed line of a table may have ended only because it was full.

@@ -12,7 +12,13 @@ import ./sentence { Inline, Sentence }
 import ./term { Sign, Term }
 import ./token { Token }
 import ./unread
-import ./wording { Ending, Introduction }
+import ./wording/endings { Ending }
+import ./wording/openings { Introduction }
+import ./wording/phrases
+import ./wording/punctuation
+import ./wording/quantities
+import ./wording/references
+import ./wording/titles
 
 // What the lines so far say about the next one.
 pub type Cues {
@@ -235,40 +241,40 @@ spec fn Found.is_same_label(self, other: Found) -> Bool {
 // `text` is what follows the line's markers.
 fn Cues.as_above(self, line: Str, found: [Found], text: Str, has_items: Bool) -> Above {
   has_label = not found.is_empty()
-  is_full = line.size >= wording.narrowest_wrap
+  is_full = line.size >= phrases.narrowest_wrap
 
   // Most full lines have too much text for a title anyway, so their words needn't be searched.
-  is_full_prose = is_full and text.size < wording.narrowest_wrap and wording.is_prose(line)
-  ending = wording.ending(text, has_label, is_full_prose)
+  is_full_prose = is_full and text.size < phrases.narrowest_wrap and titles.is_prose(line)
+  ending = endings.ending(text, has_label, is_full_prose)
 
   // A short line without punctuation is a title, unless there's a list inside it.
-  is_unfinished = (is_full or has_items) and wording.ends_with_word(text)
-  may_be_title = not is_full_prose and wording.reads_as_title(text, ending)
+  is_unfinished = (is_full or has_items) and punctuation.ends_with_word(text)
+  may_be_title = not is_full_prose and titles.reads_as_title(text, ending)
   heading = if has_label { heading_among(found) } else { @above.untitled }
   is_open_title = heading is not none
     and ending is not :closed
     and not is_full_prose
-    and wording.is_short_title(text)
+    and titles.is_short_title(text)
 
   // A doubtful marker may be one of the references itself.
   is_citing = ending is :wrapped
     and if found.all(each => each.marker.standing is :doubtful) {
       @sentence.ends_among_references(line)
     } else {
-      wording.ends_among_references(text)
+      references.ends_among_references(text)
     }
 
   Above {
     ending,
     readings: if is_citing { [] } else { found.flat_map(each => each.marker.token.readings) },
-    offers_item: ending is :wrapped and wording.offers_item(text),
+    offers_item: ending is :wrapped and endings.offers_item(text),
     stops_among_references: is_citing,
     is_full,
     stops_mid_sentence: (ending is not :closed and not may_be_title) or is_unfinished,
-    ends_with_semicolon: ending is :semicolon and not wording.ends_with_word(text),
-    ends_item: ending is :semicolon and wording.ends_item(text),
+    ends_with_semicolon: ending is :semicolon and not punctuation.ends_with_word(text),
+    ends_item: ending is :semicolon and endings.ends_item(text),
     may_be_title,
-    is_name: may_be_title and ending is :citable and wording.has_only_capitalized_words(text),
+    is_name: may_be_title and ending is :citable and titles.has_only_capitalized_words(text),
     untitled: if text.is_empty() { heading } else { none },
     title_of: if is_open_title { heading } else { none },
   }
@@ -283,17 +289,17 @@ fn Cues.follow_paragraph(edit self, line: Str, found: [Found], text: Str) {
   before = (@interrupted else @above).ending
   has_label = not found.is_empty()
   @latest = Latest {
-    announces_list: wording.announces_list(line),
-    ends_with_stop: wording.ends_with_stop(line),
+    announces_list: punctuation.announces_list(line),
+    ends_with_stop: punctuation.ends_with_stop(line),
     names_clause: found is [only] and only.marker.token.names_clause(),
   }
 
-  @is_in_definition = not has_label and (@is_in_definition or wording.defines_term(text, before))
+  @is_in_definition = not has_label and (@is_in_definition or term.defines_term(text, before))
 
-  divides = not has_label and wording.divides(text, before)
+  divides = not has_label and openings.divides(text, before)
   @follows_divider = divides or (@follows_divider and not has_label)
   if divides or @introduction is not some(:title) {
-    @introduction = if has_label { none } else { wording.introduction(text, before) }
+    @introduction = if has_label { none } else { openings.introduction(text, before) }
   }
 }
 
@@ -309,12 +315,12 @@ fn run_in(text: Str) -> (Token, Size)? {
   start = if text.starts_with("(") {
     0
   } else {
-    text.size - token.skip_spaces(text[try wording.caption_size(text)..]).size
+    text.size - token.skip_spaces(text[try punctuation.caption_size(text)..]).size
   }
 
   var found = try token.parse(text[start..])
   found.readings.retain(reading => reading.style.form is :brackets and reading.number == 1)
-  if found.readings.is_empty() or wording.continues_reference(after(found, text[start..])) {
+  if found.readings.is_empty() or references.continues_reference(after(found, text[start..])) {
     return none
   }
 
@@ -388,8 +394,8 @@ fn Cues.context_of(self, found: Token, text: Str, rest: Str) -> Context {
     follows_introduction: @introduction is not none,
     follows_same_division: @division is not none and @division == found.readings[0].division(),
     joins_run: @latest.names_clause,
-    ends_with_stop: wording.ends_with_stop(unicode.trim(text)),
-    heads_definitions: @finds_terms and wording.names_definitions(rest),
+    ends_with_stop: punctuation.ends_with_stop(unicode.trim(text)),
+    heads_definitions: @finds_terms and term.names_definitions(rest),
   }
 }
 

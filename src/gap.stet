@@ -2,9 +2,10 @@
 // headers or footers. That's only known at the end, since a footer may come before the page number.
 
 import unicode
+import ./numeral
 import ./token
 import ./unread
-import ./wording
+import ./wording/phrases
 
 pub type Gap { pub readonly headers: Size = 0, ends_page: Bool = false }
 
@@ -17,12 +18,12 @@ pub fn Gap.new() -> Gap { Gap {} }
 
 // Takes a trimmed line.
 pub fn kind_of(line: Str) -> Kind {
-  if wording.is_break(line) { return :blank_or_number }
+  if is_break(line) { return :blank_or_number }
   if could_be_header(line) { :possible_header } else { :text }
 }
 
 fn could_be_header(line: Str) -> Bool {
-  line.size < wording.narrowest_wrap
+  line.size < phrases.narrowest_wrap
     and line.bytes.decode_char(0) is some((first, _))
     and unicode.is_upper(first)
     and line[line.size - 1] is not '.' | ':' | ';' | ','
@@ -54,3 +55,21 @@ pub fn Gap.take_line(edit self, line: Str, kind: Kind) -> Bool {
 
   follows_headers
 }
+
+// Whether a trimmed line is blank or holds only a page number: "12", "- 12 -", "Page 12" or "Page
+// 12 of 40". Trimming leaves nothing of a form feed.
+pub fn is_break(text: Str) -> Bool {
+  if text.is_empty() { return true }
+
+  inner = unicode.trim_where(text, char => char is '-' | '–' | '—' or char.is_space())
+  if inner.bytes.last() is not some('0'..='9') { return false }
+
+  lower = inner.lower_ascii()
+  match unicode.words(lower).list() {
+    [page] | ["page", page] => is_number(page)
+    ["page", page, "of", pages] => is_number(page) and is_number(pages)
+    else => false
+  }
+}
+
+fn is_number(word: Str) -> Bool { numeral.from_digits(word) is not none }

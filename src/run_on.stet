@@ -3,10 +3,14 @@
 
 import unicode
 import ./contents { Contents, runs_on }
+import ./gap
 import ./lines { Line }
 import ./token
 import ./unread
-import ./wording
+import ./wording/endings
+import ./wording/phrases
+import ./wording/references
+import ./wording/titles
 
 pub type RunOn {
   // Each of these runs on into the next.
@@ -32,13 +36,13 @@ pub fn RunOn.push(edit self, line: Line, state: Contents) -> List<Line> {
   has_label = starts_with_label(text)
   entries: List<Line> = if has_label or @is_cut_off(text) { replace(edit @lines, []) } else { [] }
   is_first = @lines.is_empty()
-  @counts = wording.is_prose(text) or if is_first { not has_label } else { @counts }
+  @counts = titles.is_prose(text) or if is_first { not has_label } else { @counts }
   @lines.push(line)
 
   if @counts and ends_sentence(text) and (runs_on(text) or not is_first) {
     keeps_entry = (state.has_entry() or not entries.is_empty()) and @starts_with_last_entry()
     @table_end = @lines[0].number + Int(keeps_entry)
-  } else if runs_on(text) or (wording.is_break(text) and not is_first) {
+  } else if runs_on(text) or (gap.is_break(text) and not is_first) {
     return entries
   }
 
@@ -48,8 +52,8 @@ pub fn RunOn.push(edit self, line: Line, state: Contents) -> List<Line> {
 // A sentence only goes on after a break if it does so in lower case.
 fn RunOn.is_cut_off(self, next: Str) -> Bool {
   @lines.last() is some(last)
-    and wording.is_break(words_of(last))
-    and not wording.is_break(next)
+    and gap.is_break(words_of(last))
+    and not gap.is_break(next)
     and next[0] is not 'a'..='z'
 }
 
@@ -59,8 +63,8 @@ fn RunOn.starts_with_last_entry(self) -> Bool {
   [first, second, ..] = @lines else return false
   found = token.parse(words_of(first)) else return unread.parse(words_of(first)) is not none
   (found.names_exhibit() or not contents.is_first(found))
-    and not wording.needs_more(words_of(first))
-    and wording.starts_afresh(words_of(second))
+    and not endings.needs_more(words_of(first))
+    and phrases.starts_afresh(words_of(second))
 }
 
 fn words_of(line: Line) -> Str { unicode.trim(token.skip_spaces(line.text)) }
@@ -69,7 +73,11 @@ fn words_of(line: Line) -> Str { unicode.trim(token.skip_spaces(line.text)) }
 fn starts_with_label(text: Str) -> Bool {
   found = token.parse(text) else return unread.parse(text) is not none
   rest = token.skip_spaces(text[found.text.size..])
-  if found.is_bare() { wording.could_be_title(rest) } else { not wording.continues_reference(rest) }
+  if found.is_bare() {
+    titles.could_be_title(rest)
+  } else {
+    not references.continues_reference(rest)
+  }
 }
 
 fn ends_sentence(text: Str) -> Bool {

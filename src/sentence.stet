@@ -4,7 +4,9 @@
 import unicode
 import ./reading { Reading }
 import ./token { Token, alphanumeric }
-import ./wording
+import ./wording/phrases
+import ./wording/punctuation
+import ./wording/references
 
 pub type Sentence {
   // The items that it has had as text, under each of their readings.
@@ -66,7 +68,8 @@ pub fn Sentence.take_marker(edit self, found: Token, later: [Inline]) -> List<Re
 // Takes a trimmed line, with the items inside it.
 pub fn Sentence.take_line(edit self, line: Str, rest: Str, inside: [Inline]) {
   var left = rest.size
-  if not (@items.is_empty() and inside.is_empty()) and wording.last_sentence(rest) is some(last) {
+  if not (@items.is_empty() and inside.is_empty())
+      and punctuation.last_sentence(rest) is some(last) {
     @end()
     left = last.size
   }
@@ -81,7 +84,7 @@ pub fn Sentence.take_line(edit self, line: Str, rest: Str, inside: [Inline]) {
 
 // Whether the next line stops in a list of references, which may have begun on the latest one.
 pub fn Sentence.ends_among_references(self, line: Str) -> Bool {
-  wording.may_end_among_references(line) and wording.ends_among_references("{@tail} {line}")
+  references.may_end_among_references(line) and references.ends_among_references("{@tail} {line}")
 }
 
 pub fn Sentence.add(edit self, readings: [Reading], starts_line: Bool) {
@@ -139,11 +142,11 @@ const head_size = 60
 fn stands_as_item(before: Str, reading: Reading, text: Str) -> Bool {
   var start = before
   if not (start.next_back() is some(char) and char.is_space()) { return false }
-  if token.parse(text) is none or wording.leads_to_reference(unicode.trim(start), reading) {
+  if token.parse(text) is none or references.leads_to_reference(unicode.trim(start), reading) {
     return false
   }
 
-  not wording.continues_reference(wording.split_first_word(text.first_bytes(head_size)).1)
+  not references.continues_reference(phrases.split_first_word(text.first_bytes(head_size)).1)
 }
 
 // A later number than this is more likely to be an item, as in "under clause (c), (v) the".

@@ -2,7 +2,8 @@
 
 import unicode
 import ./token
-import ./wording
+import ./wording/endings { Ending }
+import ./wording/phrases { starts_afresh, starts_with_quote }
 
 // What shows that a line defines its term.
 pub type Sign =
@@ -45,7 +46,7 @@ fn parse_unquoted(line: Str) -> Term? {
   if rest.starts_with(":") { return Term { text, sign: :punctuation } }
 
   has_verb =
-    wording.starts_with_words(rest, "means") or wording.starts_with_words(rest, "has the meaning")
+    phrases.starts_with_words(rest, "means") or phrases.starts_with_words(rest, "has the meaning")
   if has_verb { Term { text, sign: :verb } } else { none }
 }
 
@@ -70,4 +71,36 @@ fn capitalized_size(line: Str) -> Size {
 // "U.S.", "Tenant's" and "Set-Off" are words.
 fn is_in_word(char: Char) -> Bool {
   not char.is_space() and char is not ':' | ',' | ';' | '"' | '“' | '”'
+}
+
+// Whether the line begins a definition, given how the line before it ends.
+pub fn defines_term(text: Str, before: Ending) -> Bool {
+  is_quoted = starts_with_quote(text)
+  if is_quoted and not before.runs_on() { return true }
+  if before.runs_on() and not starts_afresh(text) { return false }
+  if not is_quoted and not text.contains("means") { return false }
+
+  words = unicode.words(text)
+  verb = words.find_where(word => {
+    word.starts_with("means") or (is_quoted and word is "has" | "includes" | "mean")
+  }) else return false
+
+  // "by any means" and "This means" define nothing.
+  term = words[..verb]
+  term.last() is some(last)
+    and last is not "It" | "it" | "That" | "that" | "This" | "this" | "which"
+    and not term.any(word => word is "by" | "any")
+}
+
+// Whether the text has the whole words "definitions" or "defined terms", in any case.
+pub fn names_definitions(text: Str) -> Bool {
+  lower = text.lower_ascii()
+  if not lower.contains("defin") { return false }
+
+  words = unicode.split_where(lower, char => not unicode.is_letter(char)).filter(word => word != "")
+  for at, word in words {
+    if word == "definitions" or (word == "defined" and words.get(at + 1) == "terms") { return true }
+  }
+
+  false
 }

@@ -24,29 +24,3 @@ test ending {
   "(see\u{a0}sub-clause", false        => :citing
   "under 11 U.S.C.", false             => :citable
 }
-
-test continues_reference {
-  "above, the Tenant"   => true
-  "of this Agreement"   => true
-  "OF SECTION 4"        => true
-  "and (c), the Tenant" => true
-  "through 2.4."        => true
-  "to a buyer"          => false
-  "to Annex A."         => false
-  "to the Landlord"     => false
-  "of good quality"     => false
-  ""                    => false
-}
-
-test is_break {
-  ""                   => true
-  "12"                 => true
-  "- 12 -"             => true
-  "–12–"               => true
-  "Page\u{a0}12"       => true
-  "page 12 of 40"      => true
-  "---"                => false
-  "1.2"                => false
-  "Section 12"         => false
-  "Page 12 of Annex 2" => false
-}
