@@ -18,7 +18,7 @@ import ./wording/phrases
 import ./wording/punctuation
 import ./wording/quantities
 import ./wording/references
-import ./wording/titles
+import ./wording/titles { CitingTitle, Shape }
 
 // What the lines so far say about the next one.
 pub type Cues {
@@ -171,7 +171,7 @@ fn Cues.follow_gap(edit self, line: Str, kind: Kind) {
     @interrupted = @before_headers.interrupted.take()
     announces_list = @latest.announces_list or @before_headers.latest.announces_list
     @latest = Latest { ..@before_headers.latest, announces_list }
-    if @above.is_name { @above = Above {} }
+    if @above.citing_title is some(:name) { @above = Above {} }
   }
 }
 
@@ -236,52 +236,6 @@ spec fn Found.is_same_label(self, other: Found) -> Bool {
     and @indent == other.indent
     and @marker.token == other.marker.token
     and @marker.term == other.marker.term
-}
-
-// `text` is what follows the line's markers.
-fn Cues.as_above(self, line: Str, found: [Found], text: Str, has_items: Bool) -> Above {
-  has_label = not found.is_empty()
-  is_full = line.size >= phrases.narrowest_wrap
-
-  // Most full lines have too much text for a title anyway, so their words needn't be searched.
-  is_full_prose = is_full and text.size < phrases.narrowest_wrap and titles.is_prose(line)
-  ending = endings.ending(text, has_label, is_full_prose)
-
-  // A short line without punctuation is a title, unless there's a list inside it.
-  is_unfinished = (is_full or has_items) and punctuation.ends_with_word(text)
-  may_be_title = not is_full_prose and titles.reads_as_title(text, ending)
-  heading = if has_label { heading_among(found) } else { @above.untitled }
-  is_open_title = heading is not none
-    and ending is not :closed
-    and not is_full_prose
-    and titles.is_short_title(text)
-
-  // A doubtful marker may be one of the references itself.
-  is_citing = ending is :wrapped
-    and if found.all(each => each.marker.standing is :doubtful) {
-      @sentence.ends_among_references(line)
-    } else {
-      references.ends_among_references(text)
-    }
-
-  Above {
-    ending,
-    readings: if is_citing { [] } else { found.flat_map(each => each.marker.token.readings) },
-    offers_item: ending is :wrapped and endings.offers_item(text),
-    stops_among_references: is_citing,
-    is_full,
-    stops_mid_sentence: (ending is not :closed and not may_be_title) or is_unfinished,
-    ends_with_semicolon: ending is :semicolon and not punctuation.ends_with_word(text),
-    ends_item: ending is :semicolon and endings.ends_item(text),
-    may_be_title,
-    is_name: may_be_title and ending is :citable and titles.has_only_capitalized_words(text),
-    untitled: if text.is_empty() { heading } else { none },
-    title_of: if is_open_title { heading } else { none },
-  }
-}
-
-fn heading_among(found: [Found]) -> Token? {
-  if found is [only] and only.marker.token.can_head() { only.marker.token } else { none }
 }
 
 // Takes a line that isn't a break. `text` is what follows its markers.
@@ -376,7 +330,7 @@ fn Cues.judged(self, text: Str) -> Marker? {
   if @interrupted is some(line) {
     unbroken = line.standing(found, rest)
     if unbroken is none { proviso = try line.item_after(found, rest) }
-    if line.stops_among_references { standing = unbroken }
+    if line.ending is :wrapped(:among_references) { standing = unbroken }
   }
 
   context = @context_of(found, text, rest)

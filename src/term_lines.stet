@@ -40,5 +40,5 @@ fn Cues.role_of(self, sign: Sign, line: Str, is_among_definitions: Bool) -> Role
 
 // Many lists of definitions have one on each line and no punctuation, or have semicolons.
 fn Above.may_end_definition(self, is_among_definitions: Bool) -> Bool {
-  @ends_item or (@sign is some(sign) and sign.defines(is_among_definitions))
+  @ending.ends_item() or (@sign is some(sign) and sign.defines(is_among_definitions))
 }

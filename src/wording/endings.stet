@@ -2,21 +2,19 @@
 
 import ../numeral
 import ../token
-import ./phrases {
-  citing_words, dangling_words, is_word_char, joining_words, narrowest_wrap, split_last_word,
-}
+import ./phrases { citing_words, dangling_words, is_word_char, joining_words, split_last_word }
 import ./punctuation { last_mark }
 import ./quantities { last_number }
-import ./titles { is_title_like }
+import ./titles { Shape }
 
 // How a line ends.
 pub type Ending =
   // With a full stop or a colon, or it's a blank line or a title.
   | closed
   // With a semicolon, or as in "; and".
-  | semicolon
+  | semicolon(Joiner)
   // In what may be the middle of a sentence.
-  | wrapped
+  | wrapped(Wrap)
   // With a number that may be repeated in digits, as "thirty" is.
   | number_word(Int)
   // With a word that can't end a sentence, such as "under".
@@ -28,13 +26,26 @@ pub type Ending =
   // With such words in the plural, as in "under clauses" and "the supply of parts".
   | citing_several
 
-pub fn Ending.runs_on(self) -> Bool { self is not :closed and self is not :semicolon }
+// The word after a semicolon. A joining word that has a line to itself counts as `other`.
+pub type Joiner = no_word | and_or | other
+
+// Where a wrapped line stops.
+pub type Wrap =
+  | anywhere
+  // After ", or" or ", and".
+  | before_item
+  // As in "clauses 4.1, 4.2, or". That may take the line before to see, so `ending` leaves it out.
+  | among_references
+
+pub fn Ending.runs_on(self) -> Bool { self is not :closed | :semicolon(_) }
+
+// Whether it's ";", "; and" or "; or".
+pub fn Ending.ends_item(self) -> Bool { self is :semicolon(:no_word | :and_or) }
 
 pub fn Ending.may_cite(self) -> Bool { self is :citable | :citing | :citing_several }
 
-// `text` is a trimmed line, without its label if it has one. However short that leaves a full line
-// of prose, it's no title.
-pub fn ending(text: Str, has_label: Bool, is_full_prose: Bool = false) -> Ending {
+// `text` is a trimmed line, without its label if it has one.
+pub fn ending(text: Str, has_label: Bool, shape: Shape) -> Ending {
   (start, last) = split_last_word(text)
   (_, second_last) = split_last_word(start)
   word = last.trim_prefix("(").lower_ascii()
@@ -55,28 +66,41 @@ pub fn ending(text: Str, has_label: Bool, is_full_prose: Bool = false) -> Ending
     }
 
     // "4. Payment Schedule"
-    return if not is_full_prose and is_title_like(text, has_label) { :closed } else { :citable }
+    return if shape is :title { :closed } else { :citable }
   }
 
-  if joining_words.has(word) {
-    return if start.is_empty() or start.ends_with(";") { :semicolon } else { :wrapped }
-  }
+  if joining_words.has(word) { return after_joiner(start, last) }
 
   if dangling_words.has(word) {
     // "2.3 What This Applies To"
     is_capitalized = last != last.lower_ascii()
-    is_title = is_capitalized and not is_full_prose and is_title_like(text, has_label)
-    return if is_title { :closed } else { :dangling }
+    return if is_capitalized and shape is :title { :closed } else { :dangling }
   }
 
   if numeral.is_number_word(part) { return :number_word(last_number(text)) }
 
   match last_mark(text) {
-    some(';') => :semicolon
-    some(',') => :wrapped
-    some(mark) if is_word_char(mark) and (is_full_prose or text.size >= narrowest_wrap) => :wrapped
+    some(';') => :semicolon(:no_word)
+    some(',') => :wrapped(:anywhere)
+    some(mark) if is_word_char(mark) and shape is :full => :wrapped(:anywhere)
     else => :closed
   }
+}
+
+// `last` is a word such as "and", and `start` is the rest of its line.
+fn after_joiner(start: Str, last: Str) -> Ending {
+  is_and_or = last.bytes.equals_no_case_ascii("and") or last.bytes.equals_no_case_ascii("or")
+  match start.bytes.last() {
+    none => :semicolon(:other)
+    some(';') => :semicolon(if is_and_or { :and_or } else { :other })
+    some(',') if is_and_or => :wrapped(:before_item)
+    else => :wrapped(:anywhere)
+  }
+}
+
+// Returns how the text ends, taken as a line with no label.
+pub fn ending_of_words(text: Str) -> Ending {
+  ending(text, has_label: false, shape: titles.shape_of(text, text, has_label: false))
 }
 
 // Whether the text's last `size` bytes come straight after a marker that starts its line.
@@ -88,16 +112,4 @@ fn follows_label(text: Str, size: Int, has_label: Bool) -> Bool {
 pub fn needs_more(text: Str) -> Bool {
   last = split_last_word(text).1
   text.ends_with(",") or dangling_words.has(last) or joining_words.has(last)
-}
-
-// Whether a line ends with ", or" or ", and".
-pub fn offers_item(text: Str) -> Bool {
-  (start, last) = split_last_word(text)
-  start.ends_with(",") and last.lower_ascii()[..] is "or" | "and"
-}
-
-// Whether a line ends with ";", "; and" or "; or".
-pub fn ends_item(text: Str) -> Bool {
-  (start, last) = split_last_word(text)
-  last_mark(if last.lower_ascii()[..] is "or" | "and" { start } else { text }) == ';'
 }

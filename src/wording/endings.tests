@@ -1,4 +1,8 @@
-test ending {
+fn ending_with_label(text: Str, has_label: Bool) -> Ending {
+  ending(text, has_label, titles.shape_of(text, text, has_label))
+}
+
+test ending_with_label {
   "", false                            => :closed
   "is due.", false                     => :closed
   "(the “Rent.”)", false               => :closed
@@ -7,12 +11,14 @@ test ending {
   "Payment Schedule", true             => :closed
   "THE SCHEDULE", false                => :closed
   "------------------------------------------------------------", false => :closed
-  "is due;", false                     => :semicolon
-  "is due; and", false                 => :semicolon
-  "or", false                          => :semicolon
-  "apples, pears and", false           => :wrapped
-  "apples,", false                     => :wrapped
-  "the Tenant shall at its own cost keep the Premises clean", false => :wrapped
+  "is due;", false                     => :semicolon(:no_word)
+  "is due; and", false                 => :semicolon(:and_or)
+  "is due; but", false                 => :semicolon(:other)
+  "or", false                          => :semicolon(:other)
+  "is due, or", false                  => :wrapped(:before_item)
+  "apples, pears and", false           => :wrapped(:anywhere)
+  "apples,", false                     => :wrapped(:anywhere)
+  "the Tenant shall at its own cost keep the Premises clean", false => :wrapped(:anywhere)
   "within forty-five", false           => :number_word(45)
   "a hundred and ten", false           => :number_word(110)
   "fifteen hundred", false             => :number_word(1500)

@@ -3,7 +3,7 @@
 import unicode
 import ../reading { Reading }
 import ../token { Token }
-import ./endings { ending }
+import ./endings { ending_of_words }
 import ./phrases {
   citing_words, joining_words, split_first_word, split_last_word, starts_with_quote, word_set,
 }
@@ -14,9 +14,9 @@ import ./quantities { repeats_number }
 // "Section 4.2", or repeats a number.
 pub fn leads_to_reference(text: Str, reading: Reading) -> Bool {
   (start, last) = split_last_word(text)
-  if last.bytes.last() is some('0'..='9') { return ending(start, false).may_cite() }
+  if last.bytes.last() is some('0'..='9') { return ending_of_words(start).may_cite() }
 
-  before = ending(text, false)
+  before = ending_of_words(text)
   before.may_cite() or repeats_number(before, reading)
 }
 

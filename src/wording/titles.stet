@@ -1,4 +1,6 @@
-// Tells a title from a line of a sentence.
+// Tells a title from a line of a sentence. `shape_of` says whether a line has a title's length and
+// capitals. One that has may still end as a sentence would, with "Part" or "in", and then its words
+// decide: `citing_title` for any line, and `is_title_of_heading` for one that's a heading's.
 
 import unicode
 import ../token
@@ -7,6 +9,29 @@ import ./phrases {
   dangling_words, joining_words, narrowest_wrap, split_first_word, split_last_word, word_set,
 }
 import ./punctuation { ends_with_word, without_end_marks }
+
+// How far a line looks like a title, whatever its words are.
+pub type Shape =
+  // It has too much text, or is a full line of prose, however much of that its labels take up.
+  | full
+  // It's short, and doesn't start with a capital.
+  | fragment
+  // It's short, and starts with a capital.
+  | capitalized
+  // It also has a label or is all in capitals, so it's a title even if it ends with "Schedule".
+  | title
+
+// Takes a trimmed line. `text` is what follows its labels.
+pub fn shape_of(line: Str, text: Str, has_label: Bool) -> Shape {
+  if text.size >= narrowest_wrap or (line.size >= narrowest_wrap and is_prose(line)) {
+    return :full
+  }
+
+  if text.get(0) is not some('A'..='Z') { return :fragment }
+  if has_label or not text.bytes.any(byte => byte is 'a'..='z') { :title } else { :capitalized }
+}
+
+fn Shape.could_be_title(self) -> Bool { self is :capitalized | :title }
 
 // A title's only words in lower case are short ones, such as "of" and "with".
 const shortest_prose_word = 5
@@ -24,31 +49,28 @@ pub fn is_prose(line: Str) -> Bool {
   false
 }
 
-pub fn is_title_like(text: Str, has_label: Bool) -> Bool {
-  text.size < narrowest_wrap
-    and text.get(0) is some('A'..='Z')
-    and (has_label or text == text.upper_ascii())
-}
-
 const sentence_openers =
   word_set("as except for if in notwithstanding pursuant save see subject under")
 
-// Whether a line that ends with a word such as "Part" reads as a title, as "Scope of this Part" and
-// "Spare stock of parts" do, and "Subject to Part" and "It is due under Part" don't.
-pub fn reads_as_title(text: Str, end: Ending) -> Bool {
-  if not end.may_cite() or not is_title_like(text, has_label: true) { return false }
+// A title that ends as if a reference could follow.
+pub type CitingTitle =
+  // As "Scope of this Part" and "Spare stock of parts" are.
+  | phrase
+  // As "Master Services Schedule" is.
+  | name
+
+// Returns none for a line such as "Subject to Part" or "It is due under Part".
+pub fn citing_title(text: Str, shape: Shape, end: Ending) -> CitingTitle? {
+  if not (end.may_cite() and shape.could_be_title()) { return none }
 
   words = unicode.words(text)
-  not sentence_openers.has(words[0].lower_ascii())
-    and (end is :citing_several or words[..words.size - 1].all(suits_title))
+  if sentence_openers.has(words[0].lower_ascii()) { return none }
+  if end is not :citing_several and not words[..words.size - 1].all(suits_title) { return none }
+  if end is :citable and words.all(word => word[0] is not 'a'..='z') { :name } else { :phrase }
 }
 
 fn suits_title(word: Str) -> Bool {
   word[0] is not 'a'..='z' or dangling_words.has(word) or joining_words.has(word)
-}
-
-pub fn has_only_capitalized_words(text: Str) -> Bool {
-  unicode.words(text).all(word => word[0] is not 'a'..='z')
 }
 
 const question_words = word_set("how if what when where which who why")
@@ -56,8 +78,8 @@ const verbs = word_set("are is must shall will")
 
 // Whether the words after a heading's number could be its title, as "Logging in" and "Who you are
 // dealing with" could, and "Subject to" and "Rent is set out in" couldn't.
-pub fn is_short_title(text: Str) -> Bool {
-  if not (is_title_like(text, has_label: true) and ends_with_word(text)) { return false }
+pub fn is_title_of_heading(text: Str, shape: Shape) -> Bool {
+  if not (shape.could_be_title() and ends_with_word(text)) { return false }
   if joining_words.has(split_last_word(text).1) { return false }
 
   first = split_first_word(text).0.lower_ascii()
