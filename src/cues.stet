@@ -33,7 +33,7 @@ pub type Cues {
   before_headers: BeforeHeaders = BeforeHeaders {},
   sentence: Sentence = Sentence.new(),
   latest: Latest = Latest {},
-  // Whether a definition without a label has begun. Its list isn't a sublist of the latest clause.
+  // Whether a line has seemed to define a term since the latest label.
   is_in_definition: Bool = false,
   follows_divider: Bool = false,
   // What has introduced the parties or the recitals, unless a heading or the terms have begun
@@ -248,7 +248,7 @@ fn Cues.follow_paragraph(edit self, line: Str, found: [Found], text: Str) {
     names_clause: found is [only] and only.marker.token.names_clause(),
   }
 
-  @is_in_definition = not has_label and (@is_in_definition or term.defines_term(text, before))
+  @is_in_definition = not has_label and (@is_in_definition or term.seems_to_define(text, before))
 
   divides = not has_label and openings.divides(text, before)
   @follows_divider = divides or (@follows_divider and not has_label)

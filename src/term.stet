@@ -22,6 +22,7 @@ pub data Term { text: Str, sign: Sign }
 const max_quoted_size = 80
 const max_words = 6
 
+// Returns the term that a definition on this line would be cited by.
 pub fn parse(line: Str) -> Term? {
   claim if result is some(term) { line.starts_with(term.text) and not term.text.is_empty() }
 
@@ -73,8 +74,11 @@ fn is_in_word(char: Char) -> Bool {
   not char.is_space() and char is not ':' | ',' | ';' | '"' | '“' | '”'
 }
 
-// Whether the line begins a definition, given how the line before it ends.
-pub fn defines_term(text: Str, before: Ending) -> Bool {
+// Whether the line seems to begin a definition, given how the line before it ends. This only
+// decides whether a later colon is the clause's or a definition's, so it's looser than `parse`,
+// which has to find a term that can be cited. It takes "Business day means", and applies with terms
+// turned off.
+pub fn seems_to_define(text: Str, before: Ending) -> Bool {
   is_quoted = starts_with_quote(text)
   if is_quoted and not before.runs_on() { return true }
   if before.runs_on() and not starts_afresh(text) { return false }

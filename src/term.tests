@@ -51,3 +51,8 @@ test "a term has up to 80 bytes in its quotes, or six capitalized words" {
   expect described("{six} means") == "{six} by verb"
   expect parse("{six} Mn{each(" means", ":")}") is none
 }
+
+test "a line may seem to define a term that can't be cited" {
+  line = each("Business day means a weekday.", "Tier 1 Capital means:")
+  expect seems_to_define(line, :closed) and parse(line) is none
+}
