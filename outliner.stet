@@ -50,8 +50,9 @@ export fn Outliner.push(edit self, chunk: Str) -> List<Piece> {
   @held.add(chunk)
   @text = proof_only(@text + chunk.bytes)
   lines = @lines.push(chunk)
-  for at, line in lines {
-    invariant @clauses.end() <= (lines + [@lines.unfinished()])[at].offset
+  spec all = lines + [@lines.unfinished()]
+  for at, line in take lines {
+    invariant @clauses.end() <= all[at].offset
     invariant @clauses.is_in(@text) and @clauses.drafts.extends(old @clauses.drafts)
 
     @clauses.add(line, @text)

@@ -1,17 +1,17 @@
 // Turns a contract's lines into pieces, which are complete apart from their text.
 
+import ./contents { Contents, Sorted, lines_of }
 import ./cues { Cues, Found, Signs }
 import ./drafts { Drafts, Sighting }
 import ./lines { Line, are_lines_of }
 import ./marker { Marker }
 import ./origin
 import ./piece { Piece }
-import ./run_on { RunOn }
 import ./search { Decision, Search }
 import ./unbroken { Lists }
 
 pub type Clauses {
-  run_on: RunOn = RunOn.new(),
+  contents: Contents = Contents.new(),
   cues: Cues,
   search: Search,
   // The markers that the search hasn't settled yet.
@@ -96,7 +96,7 @@ spec fn Clauses.markers_end(self) -> Int {
 spec fn Clauses.waiting_end(self) -> Int { end_of(@drafts.latest().end(), @waiting.items()) }
 
 // Whether the markers are in the text, and so are the lines that are held back, after them.
-pub spec fn Clauses.is_in(self, text: [u8]) -> Bool { @can_read_all(@run_on.lines, text) }
+pub spec fn Clauses.is_in(self, text: [u8]) -> Bool { @can_read_all(@contents.held, text) }
 
 spec fn Clauses.can_read_all(self, next: [Line], text: [u8]) -> Bool {
   @has_markers_in(text)
@@ -105,7 +105,7 @@ spec fn Clauses.can_read_all(self, next: [Line], text: [u8]) -> Bool {
 }
 
 pub spec fn Clauses.end(self) -> Int {
-  if @run_on.lines.last() is some(last) { last.end() } else { @markers_end() }
+  if @contents.held.last() is some(last) { last.end() } else { @markers_end() }
 }
 
 pub spec fn Clauses.can_add(self, line: Line, text: [u8]) -> Bool {
@@ -126,37 +126,35 @@ pub fn Clauses.new(lookahead: Size, max_outlines: Size, finds_terms: Bool) -> Cl
 }
 
 // `text` is all that's been pushed.
-pub fn Clauses.add(edit self, line: Line, text: ProofOnly<[u8]>) {
+pub fn Clauses.add(edit self, take line: Line, text: ProofOnly<[u8]>) {
   proved require @can_add(line, text)
 
-  claim @end() <= line.end() and @is_in(text) and @drafts.extends(old @drafts)
+  claim @end() <= (old line).end() and @is_in(text) and @drafts.extends(old @drafts)
 
-  if not @run_on.wants(line, @cues.contents) { return @read(line, text) }
-
-  ready = @run_on.push(line, @cues.contents)
+  ready = @contents.push(line)
   @read_all(ready, text)
 }
 
-// Reads lines that were held back.
-fn Clauses.read_all(edit self, ready: [Line], text: ProofOnly<[u8]>) {
-  proved require @can_read_all(ready, text)
+fn Clauses.read_all(edit self, ready: [Sorted], text: ProofOnly<[u8]>) {
+  proved require @can_read_all(lines_of(ready), text)
 
   claim @markers_end()
-    <= if ready.last() is some(last) { last.end() } else { (old self).markers_end() }
+    <= if ready.last() is some(last) { last.line.end() } else { (old self).markers_end() }
   claim @has_markers_in(text) and @drafts.extends(old @drafts)
 
-  for line in ready {
-    if @run_on.table_end == line.number { @cues.end_contents() }
-    @read(line, text)
-  }
+  for each in ready { @read(each.line, each.is_entry, text) }
 }
 
-fn Clauses.read(edit self, line: Line, text: ProofOnly<[u8]>) {
+fn Clauses.read(edit self, line: Line, is_entry: Bool, text: ProofOnly<[u8]>) {
   proved require @can_read(line, text)
 
   claim @markers_end() <= line.end() and @has_markers_in(text) and @drafts.extends(old @drafts)
 
-  Signs { markers, unread, ends_run } = @cues.read(line.text)
+  Signs { markers, unread, ends_run } = @cues.read(line.text, is_entry)
+  if markers.first() is some(first) and not first.marker.is_term() {
+    @contents.follow(first.marker)
+  }
+
   may_be_header = @cues.gap.may_have_headers()
   if not may_be_header { @release(@cues.follows_headers, text) }
   if unread is some(label) { @drafts.add_unread(label, line.number) }
@@ -220,20 +218,22 @@ fn Clauses.add_marker(edit self, take located: Located, text: ProofOnly<[u8]>) {
 pub fn Clauses.take_complete(edit self) -> (List<Piece>, Size) { @drafts.take_complete() }
 
 // Takes the last line, and settles the markers that are left.
-pub fn Clauses.finish(take self, last: Line, text: ProofOnly<[u8]>) -> Drafts {
+pub fn Clauses.finish(take self, take last: Line, text: ProofOnly<[u8]>) -> Drafts {
   proved require @can_add(last, text)
 
   claim result.is_in(text) and result.extends(old @drafts)
 
+  last_line = last.number
   @add(last, text)
-  @read_all(@run_on.lines, text)
+  ready = @contents.finish()
+  @read_all(ready, text)
   @release(@cues.gap.has_headers(), text)
   decisions = @search.finish()
   settle(edit @drafts, edit @waiting, decisions, proof_only(@search.lists()), text)
 
   // No marker is left undecided.
   prove @waiting.is_empty()
-  @drafts.warn_of_unread(last.number)
+  @drafts.warn_of_unread(last_line)
   @drafts
 }
 

@@ -1,14 +1,140 @@
 // Recognizes the table of contents, whose entries look just like the labels that they list.
+//
+// A table ends where its first entry comes again, at the first party or recital, or at a full
+// sentence. That may be wrapped, and start with the first clause's label, so long lines are held
+// back until they prove to be a sentence or entries.
 
 import unicode
 import ./gap
+import ./lines { Line }
 import ./marker { Marker }
 import ./reading { Figure, Reading }
 import ./token { Token, digits }
+import ./unread
+import ./wording/endings
 import ./wording/openings
 import ./wording/phrases { narrowest_wrap }
+import ./wording/references
+import ./wording/titles
 
-pub type Contents =
+pub type Contents {
+  stage: Stage = :ahead,
+  // Each of these runs on into the next.
+  pub readonly held: List<Line> = [],
+  // Whether they'd end the table as a sentence. Ones that start with a label have to be prose.
+  could_be_sentence: Bool = false,
+}
+
+// A line, and whether it's in a table of contents.
+pub data Sorted { line: Line, is_entry: Bool }
+
+pub spec fn lines_of(sorted: [Sorted]) -> [Line] { sorted.map(each => each.line) }
+
+pub fn Contents.new() -> Contents { Contents {} }
+
+// Takes the next line, and returns those that are now known to be in a table or outside one.
+pub fn Contents.push(edit self, take line: Line) -> List<Sorted> {
+  claim lines_of(result) + @held == old @held + [old line]
+
+  if @held.is_empty() and not @stage.may_start_sentence(line) { return [@stage.sort(line)] }
+
+  @follow_long_line(line)
+}
+
+// Returns the lines that are left, when the text ends before they've made a sentence.
+pub fn Contents.finish(edit self) -> List<Sorted> {
+  claim lines_of(result) == old @held and @held.is_empty()
+
+  @release(@held.size)
+}
+
+// Takes a marker that isn't in a table. A cover page may name the parties, and an exhibit may be a
+// document with a table of its own.
+pub fn Contents.follow(edit self, found: Marker) {
+  if @stage is not :ahead | :among_clauses { return }
+  if found.standing is not :clear or found.reads_as_text() { return }
+
+  if found.token.names_exhibit() {
+    @stage = :ahead
+  } else if not found.token.readings[0].style.is_opening() {
+    @stage = :among_clauses
+  }
+}
+
+// Takes a line that may start a sentence, or go on with one.
+fn Contents.follow_long_line(edit self, line: Line) -> List<Sorted> {
+  claim lines_of(result) + @held == old @held + [line]
+
+  text = words_of(line)
+  has_label = starts_with_label(text)
+  var ready = @release(if has_label or @is_cut_off(text) { @held.size } else { 0 })
+  is_start = @held.is_empty()
+  @could_be_sentence = titles.is_prose(text)
+    or if is_start { not has_label } else { @could_be_sentence }
+  @held.push(line)
+
+  if @could_be_sentence and ends_sentence(text) and (runs_on(text) or not is_start) {
+    has_entry = not ready.is_empty() or (@stage is :inside(open) and open.has_entry)
+    if has_entry and @starts_with_last_entry() { ready.append(@release(1)) }
+    @stage = :behind
+  } else if runs_on(text) or (gap.is_break(text) and not is_start) {
+    return ready
+  }
+
+  ready + @release(@held.size)
+}
+
+// Sorts the first of the held lines.
+fn Contents.release(edit self, count: Size) -> List<Sorted> {
+  require count <= @held.size
+
+  claim lines_of(result) + @held == old @held and result.size == count
+
+  var ready = List<Sorted>()
+  if count == 0 { return ready }
+
+  later = @held.split_off(count)
+  for line in take replace(edit @held, later) { ready.push(@stage.sort(line)) }
+  ready
+}
+
+// A sentence only goes on after a break if it does so in lower case.
+fn Contents.is_cut_off(self, next: Str) -> Bool {
+  @held.last() is some(last)
+    and gap.is_break(words_of(last))
+    and not gap.is_break(next)
+    and next[0] is not 'a'..='z'
+}
+
+// A long last entry with no page number runs on into the contract's first sentence. Unlike the
+// first clause, it has a later number or names an exhibit, and the next line starts afresh.
+fn Contents.starts_with_last_entry(self) -> Bool {
+  [first, second, ..] = @held else return false
+  found = token.parse(words_of(first)) else return unread.parse(words_of(first)) is not none
+  (found.names_exhibit() or not is_first(found))
+    and not endings.needs_more(words_of(first))
+    and phrases.starts_afresh(words_of(second))
+}
+
+fn words_of(line: Line) -> Str { unicode.trim(token.skip_spaces(line.text)) }
+
+// "4 March" and "4.2 of this Lease" aren't labels.
+fn starts_with_label(text: Str) -> Bool {
+  found = token.parse(text) else return unread.parse(text) is not none
+  rest = token.skip_spaces(text[found.text.size..])
+  if found.is_bare() {
+    titles.could_be_title(rest)
+  } else {
+    not references.continues_reference(rest)
+  }
+}
+
+fn ends_sentence(text: Str) -> Bool {
+  text.bytes.last() is some('.' | ':' | ';') and not text.ends_with("..")
+}
+
+// Where the text has got to.
+type Stage =
   | ahead
   // There's been no title yet, but the clauses have begun.
   | among_clauses
@@ -17,7 +143,7 @@ pub type Contents =
   // "Table of Contents" is also a common page header, so a later table's entries need dots.
   | inside_another(Table)
 
-pub type Table {
+type Table {
   // The readings of the first entry that has a label, once there's been one.
   first: List<Reading> = [],
   // The titles of the entries up to that one, if they have page numbers.
@@ -36,9 +162,13 @@ type Above =
   | unpaged_entry
   | other
 
-// Takes the next line, trimmed, and returns whether it's in a table of contents. If a sentence
-// starts on it, call `end` first.
-pub fn Contents.includes(edit self, text: Str) -> Bool {
+fn Stage.sort(edit self, take line: Line) -> Sorted {
+  is_entry = @includes(words_of(line))
+  Sorted { line, is_entry }
+}
+
+// Takes the next line, trimmed, and returns whether it's in a table of contents.
+fn Stage.includes(edit self, text: Str) -> Bool {
   match edit self {
     :ahead => if is_title(text) { self = :inside(Table { is_among_clauses: false }) }
     :among_clauses => if is_title(text) { self = :inside(Table { is_among_clauses: true }) }
@@ -50,28 +180,14 @@ pub fn Contents.includes(edit self, text: Str) -> Bool {
   self is :inside(_) or (self is :inside_another(_) and leads_to_page_number(text))
 }
 
-pub fn Contents.is_open(self) -> Bool { self is :inside(_) | :inside_another(_) }
-
-pub fn Contents.has_entry(self) -> Bool { self is :inside(open) and open.has_entry }
-
 // Whether the next line is in the table unless it starts a sentence, which it's long enough to do.
-pub fn Contents.may_start_sentence(self, text: Str) -> Bool {
-  self is :inside(open) | :inside_another(open) and runs_on(text) and not open.ends_at(text)
-}
-
-pub fn Contents.end(edit self) { self = :behind }
-
-// Takes a marker that isn't in a table. A cover page may name the parties, and an exhibit may be a
-// document with a table of its own.
-pub fn Contents.follow(edit self, found: Marker) {
-  if self is not :ahead | :among_clauses { return }
-  if found.standing is not :clear or found.reads_as_text() { return }
-
-  if found.token.names_exhibit() {
-    self = :ahead
-  } else if not found.token.readings[0].style.is_opening() {
-    self = :among_clauses
+fn Stage.may_start_sentence(self, line: Line) -> Bool {
+  if self is :inside(open) | :inside_another(open) {
+    text = words_of(line)
+    return runs_on(text) and not open.ends_at(text)
   }
+
+  false
 }
 
 // Takes the next line, and returns false if the table ended before it.
@@ -156,7 +272,7 @@ fn Table.opens_contract(self, found: Token, text: Str) -> Bool {
 
 const one = Figure { number: 1 }
 
-pub fn is_first(found: Token) -> Bool {
+fn is_first(found: Token) -> Bool {
   found.readings.any(reading => reading.figures().all(figure => figure <= one))
 }
 
@@ -173,7 +289,7 @@ fn is_title(text: Str) -> Bool {
 }
 
 // Whether a trimmed line of a table may have ended only because it was full.
-pub fn runs_on(text: Str) -> Bool {
+fn runs_on(text: Str) -> Bool {
   text.size >= narrowest_wrap and not ends_with_page_number(text)
 }
 

@@ -4,7 +4,7 @@
 part above, term_lines
 
 import unicode
-import ./contents { Contents }
+import ./contents
 import ./gap { Gap, Kind }
 import ./marker { Announcer, Context, Marker, Proviso, Role, Roles, Standing }
 import ./reading { Division, Reading, is_heading, term_reading }
@@ -23,7 +23,6 @@ import ./wording/titles { CitingTitle, Shape }
 // What the lines so far say about the next one.
 pub type Cues {
   finds_terms: Bool,
-  pub readonly contents: Contents = :ahead,
   above: Above = Above {},
   // The line before a break, if the break came in the middle of its sentence.
   interrupted: Above? = none,
@@ -86,12 +85,12 @@ pub data Signs {
   ends_run: Bool,
 }
 
-// Takes the next line.
-pub fn Cues.read(edit self, line: Str) -> Signs {
+// Takes the next line. An entry in a table of contents has no markers, but is still text.
+pub fn Cues.read(edit self, line: Str, is_entry: Bool = false) -> Signs {
   claim are_found_in(line.bytes, result.markers)
 
   was_in_run = @is_run_open()
-  (markers, unread_label) = @find_markers(line)
+  (markers, unread_label) = @find_markers(line, is_entry)
   has_run = was_in_run or (markers.last() is some(last) and last.marker.token.names_clause())
   Signs { ends_run: has_run and not @is_run_open(), markers, unread: unread_label }
 }
@@ -102,18 +101,16 @@ fn Cues.is_run_open(self) -> Bool {
   @latest.names_clause or (@gap.may_have_headers() and @before_headers.latest.names_clause)
 }
 
-fn Cues.find_markers(edit self, line: Str) -> (List<Found>, Text?) {
+fn Cues.find_markers(edit self, line: Str, is_entry: Bool) -> (List<Found>, Text?) {
   claim are_found_in(line.bytes, result.0)
 
   var found = List<Found>(), rest = token.skip_spaces(line)
   whole = unicode.trim(rest)
   kind = gap.kind_of(whole)
   @follow_gap(line, kind)
-  is_entry = @contents.includes(whole)
   unread_label: Text? = if is_entry { none } else { @unread_label(rest) }
   if not is_entry and @judged(rest) is some(first) {
     spec indent = line.bytes[..line.size - rest.size]
-    @contents.follow(first)
     rest = after(first.token, rest)
     found.push(Found { marker: first, column: 0, indent: proof_only(indent) })
 
@@ -149,9 +146,6 @@ fn Cues.find_markers(edit self, line: Str) -> (List<Found>, Text?) {
   if not found.is_empty() and contents.leads_to_number(whole) { @above = Above {} }
   (found, unread_label)
 }
-
-// Says that a full sentence starts on the next line, and so ends the table of contents.
-pub fn Cues.end_contents(edit self) { @contents.end() }
 
 fn Cues.unread_label(self, text: Str) -> Text? {
   found = try unread.parse(text)

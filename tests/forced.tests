@@ -1,38 +1,46 @@
 // Checks that each choice which a limit changed is marked, and not just the first one.
 
 import ../outliner { Options, Outliner }
+import ../src/contents { Contents, Sorted }
 import ../src/cues { Cues }
 import ../src/lines { Lines }
 import ../src/marker { Marker }
 import ../src/outline { Outline }
-import ../src/run_on { RunOn }
 import ../src/search { Search, decide_all, decide_freely }
 
 // Returns each marker, with the offset of the piece that it would start.
 fn markers_in(text: Str, finds_terms: Bool) -> List<(Marker, Size)> {
   var lines = Lines.new(), cues = Cues.new(finds_terms), markers = List<(Marker, Size)>()
-  var run_on = RunOn.new(), gap_start = 0, pushed = 0, ready = 0
-  all = lines.push(text) + [lines.finish()]
-  for at, line in all {
-    while ready <= at and all.get(pushed) is some(next) {
-      ready += if run_on.wants(next, cues.contents) {
-        run_on.push(next, cues.contents).size
-      } else {
-        1
-      }
-
-      pushed += 1
+  var contents = Contents.new(), gap_start: Size = 0
+  for line in lines.push(text) + [lines.finish()] {
+    for each in contents.push(line) {
+      read_line(each, edit contents, edit cues, edit markers, edit gap_start)
     }
+  }
 
-    if run_on.table_end == line.number { cues.end_contents() }
-    on_line = cues.read(line.text).markers
-    if cues.follows_headers { take_for_headers(edit markers[gap_start..]) }
-    for found in on_line { markers.push((found.marker, line.offset + found.column)) }
-    if not cues.gap.may_have_headers() { gap_start = markers.size }
+  for each in contents.finish() {
+    read_line(each, edit contents, edit cues, edit markers, edit gap_start)
   }
 
   if cues.gap.has_headers() { take_for_headers(edit markers[gap_start..]) }
   markers
+}
+
+fn read_line(
+  sorted: Sorted,
+  edit contents: Contents,
+  edit cues: Cues,
+  edit markers: List<(Marker, Size)>,
+  edit gap_start: Size,
+) {
+  on_line = cues.read(sorted.line.text, sorted.is_entry).markers
+  if on_line.first() is some(first) and not first.marker.is_term() { contents.follow(first.marker) }
+  if cues.follows_headers { take_for_headers(edit markers[gap_start..]) }
+  for found in on_line {
+    markers.push((found.marker, sorted.line.offset + found.column))
+  }
+
+  if not cues.gap.may_have_headers() { gap_start = markers.size }
 }
 
 fn take_for_headers(edit markers: [(Marker, Size)]) {
