@@ -31,7 +31,8 @@ pub unique type Outliner {
   claim are_origins_of(@clauses.drafts.taken_origins(), @returned)
   claim @held_offset == @clauses.drafts.pending()[0].offset
   claim @held_offset <= @text.size and @held.bytes == @text[@held_offset..]
-  claim @clauses.can_add(@lines.unfinished(), @text) and @lines.unfinished().end() == @text.size
+  claim @clauses.is_in(@text) and @clauses.end() <= @lines.unfinished().offset
+  claim @lines.unfinished().is_in(@text) and @lines.unfinished().end() == @text.size
 
 export fn Outliner.new(options: Options) -> Outliner {
   claim result.held.is_empty() and result.returned.is_empty()

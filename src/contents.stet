@@ -52,7 +52,7 @@ pub fn Contents.finish(edit self) -> List<Sorted> {
 // document with a table of its own.
 pub fn Contents.follow(edit self, found: Marker) {
   if @stage is not :ahead | :among_clauses { return }
-  if found.standing is not :clear or found.reads_as_text() { return }
+  if found.is_term() or found.standing is not :clear or found.reads_as_text() { return }
 
   if found.token.names_exhibit() {
     @stage = :ahead

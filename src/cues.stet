@@ -26,9 +26,7 @@ pub type Cues {
   above: Above = Above {},
   // The line before a break, if the break came in the middle of its sentence.
   interrupted: Above? = none,
-  pub readonly gap: Gap = Gap.new(),
-  // Whether the latest line ended a page break that had running headers.
-  pub readonly follows_headers: Bool = false,
+  gap: Gap = Gap.new(),
   before_headers: BeforeHeaders = BeforeHeaders {},
   sentence: Sentence = Sentence.new(),
   latest: Latest = Latest {},
@@ -57,6 +55,9 @@ pub fn Cues.new(finds_terms: Bool) -> Cues { Cues { finds_terms } }
 // A marker, and how many bytes of its line come before the piece that it would start.
 pub data Found { marker: Marker, column: Size, indent: ProofOnly<[u8]> }
 
+// The indentation and the marker.
+pub spec fn Found.opening(self) -> [u8] { @indent + @marker.token.text.bytes }
+
 pub spec fn Found.end(self) -> Int { @column + @indent.size + @marker.token.text.size }
 
 // Whether the marker is what the parser found, and only indentation comes before it in its piece.
@@ -83,16 +84,34 @@ pub data Signs {
   unread: Text?,
   // Whether it shows that no more lines will join a run of mentions.
   ends_run: Bool,
+  headers: Headers,
 }
+
+// What a line shows about the latest lines that looked like running headers.
+pub type Headers =
+  // There were none, or they were text.
+  | absent
+  // It's too early to tell, and this line may be one too.
+  | possible
+  // They were headers, and this is the first line of text after their page break.
+  | confirmed
 
 // Takes the next line. An entry in a table of contents has no markers, but is still text.
 pub fn Cues.read(edit self, line: Str, is_entry: Bool = false) -> Signs {
   claim are_found_in(line.bytes, result.markers)
 
   was_in_run = @is_run_open()
-  (markers, unread_label) = @find_markers(line, is_entry)
+  whole = unicode.trim(token.skip_spaces(line))
+  kind = gap.kind_of(whole)
+  headers = @follow_gap(line, kind)
+  (markers, unread_label) = @find_markers(line, whole, kind, is_entry)
   has_run = was_in_run or (markers.last() is some(last) and last.marker.token.names_clause())
-  Signs { ends_run: has_run and not @is_run_open(), markers, unread: unread_label }
+  Signs { ends_run: has_run and not @is_run_open(), markers, unread: unread_label, headers }
+}
+
+// Says what the latest lines were, if the text ends here.
+pub fn Cues.last_headers(self) -> Headers {
+  if @gap.has_headers() { :confirmed } else { :absent }
 }
 
 // Whether the latest line of text starts by naming a clause. Lines that may prove to be running
@@ -101,13 +120,17 @@ fn Cues.is_run_open(self) -> Bool {
   @latest.names_clause or (@gap.may_have_headers() and @before_headers.latest.names_clause)
 }
 
-fn Cues.find_markers(edit self, line: Str, is_entry: Bool) -> (List<Found>, Text?) {
+// `whole` is the line, trimmed.
+fn Cues.find_markers(
+  edit self,
+  line: Str,
+  whole: Str,
+  kind: Kind,
+  is_entry: Bool,
+) -> (List<Found>, Text?) {
   claim are_found_in(line.bytes, result.0)
 
   var found = List<Found>(), rest = token.skip_spaces(line)
-  whole = unicode.trim(rest)
-  kind = gap.kind_of(whole)
-  @follow_gap(line, kind)
   unread_label: Text? = if is_entry { none } else { @unread_label(rest) }
   if not is_entry and @judged(rest) is some(first) {
     spec indent = line.bytes[..line.size - rest.size]
@@ -154,19 +177,22 @@ fn Cues.unread_label(self, text: Str) -> Text? {
 }
 
 // Carries what the line before a break says over to the line after it.
-fn Cues.follow_gap(edit self, line: Str, kind: Kind) {
+fn Cues.follow_gap(edit self, line: Str, kind: Kind) -> Headers {
   if kind is :blank_or_number { @interrupted = @unfinished_line() }
   if kind is :possible_header and @gap.headers == 0 {
     @before_headers = BeforeHeaders { interrupted: @unfinished_line(), latest: @latest }
   }
 
-  @follows_headers = @gap.take_line(line, kind)
-  if @follows_headers {
-    @interrupted = @before_headers.interrupted.take()
-    announces_list = @latest.announces_list or @before_headers.latest.announces_list
-    @latest = Latest { ..@before_headers.latest, announces_list }
-    if @above.citing_title is some(:name) { @above = Above {} }
+  follows_headers = @gap.take_line(line, kind)
+  if not follows_headers {
+    return if @gap.may_have_headers() { :possible } else { :absent }
   }
+
+  @interrupted = @before_headers.interrupted.take()
+  announces_list = @latest.announces_list or @before_headers.latest.announces_list
+  @latest = Latest { ..@before_headers.latest, announces_list }
+  if @above.citing_title is some(:name) { @above = Above {} }
+  :confirmed
 }
 
 // Returns the line that a break here would interrupt.

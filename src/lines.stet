@@ -17,6 +17,8 @@ pub spec fn Lines.unfinished(self) -> Line { @partial }
 
 pub spec fn Line.end(self) -> Int { @offset + @text.size }
 
+pub spec fn Line.is_in(self, text: [u8]) -> Bool { appears_at(text, @text.bytes, @offset) }
+
 // Whether each line is in the text at its own offset, given the offset of the text, and ends before
 // the next one starts.
 pub spec fn are_lines_of(text: [u8], offset: Int, lines: [Line]) -> Bool {

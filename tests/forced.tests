@@ -1,50 +1,23 @@
 // Checks that each choice which a limit changed is marked, and not just the first one.
 
 import ../outliner { Options, Outliner }
-import ../src/contents { Contents, Sorted }
-import ../src/cues { Cues }
 import ../src/lines { Lines }
 import ../src/marker { Marker }
 import ../src/outline { Outline }
+import ../src/reader { Finding, Reader }
 import ../src/search { Search, decide_all, decide_freely }
 
 // Returns each marker, with the offset of the piece that it would start.
 fn markers_in(text: Str, finds_terms: Bool) -> List<(Marker, Size)> {
-  var lines = Lines.new(), cues = Cues.new(finds_terms), markers = List<(Marker, Size)>()
-  var contents = Contents.new(), gap_start: Size = 0
+  var lines = Lines.new(), reader = Reader.new(finds_terms), findings = List<Finding>()
   for line in lines.push(text) + [lines.finish()] {
-    for each in contents.push(line) {
-      read_line(each, edit contents, edit cues, edit markers, edit gap_start)
-    }
+    findings.append(reader.push(line, proof_only(text.bytes)))
   }
 
-  for each in contents.finish() {
-    read_line(each, edit contents, edit cues, edit markers, edit gap_start)
-  }
-
-  if cues.gap.has_headers() { take_for_headers(edit markers[gap_start..]) }
-  markers
-}
-
-fn read_line(
-  sorted: Sorted,
-  edit contents: Contents,
-  edit cues: Cues,
-  edit markers: List<(Marker, Size)>,
-  edit gap_start: Size,
-) {
-  on_line = cues.read(sorted.line.text, sorted.is_entry).markers
-  if on_line.first() is some(first) and not first.marker.is_term() { contents.follow(first.marker) }
-  if cues.follows_headers { take_for_headers(edit markers[gap_start..]) }
-  for found in on_line {
-    markers.push((found.marker, sorted.line.offset + found.column))
-  }
-
-  if not cues.gap.may_have_headers() { gap_start = markers.size }
-}
-
-fn take_for_headers(edit markers: [(Marker, Size)]) {
-  for edit each in markers { each.0.take_for_header() }
+  findings.append(reader.finish(proof_only(text.bytes)))
+  findings.filter_map(each => {
+    if each.subject is :marker(found) { (copy found.marker, each.offset) } else { none }
+  })
 }
 
 // A forced choice stands. So the choices after it are compared with those of a search that has no
