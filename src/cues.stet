@@ -105,8 +105,9 @@ pub fn Cues.read(edit self, line: Str, is_entry: Bool = false) -> Signs {
   kind = gap.kind_of(whole)
   headers = @follow_gap(line, kind)
   (markers, unread_label) = @find_markers(line, whole, kind, is_entry)
-  has_run = was_in_run or (markers.last() is some(last) and last.marker.token.names_clause())
-  Signs { ends_run: has_run and not @is_run_open(), markers, unread: unread_label, headers }
+  ends_run = not @is_run_open()
+    and (was_in_run or (markers.last() is some(last) and last.marker.token.names_clause()))
+  Signs { ends_run, markers, unread: unread_label, headers }
 }
 
 // Says what the latest lines were, if the text ends here.

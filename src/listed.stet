@@ -5,6 +5,7 @@
 import ./marker { Marker }
 import ./mention { Run, is_later_heading }
 import ./outline { Outline, Placement }
+import ./reading { Reading }
 
 // What a list's first line names.
 pub type Kind = exhibits | mentions
@@ -40,7 +41,8 @@ pub fn verdict(before: Outline, line: Marker, later: [Marker]) -> Verdict {
   if starts_list == false or is_later_heading(before, line) { return Verdict { is_listed: false } }
   if starts_list is none { return Verdict { is_listed: false, awaits: :line } }
 
-  list = Listing { kind, under: as_label(line, before), run: Run.at_start(before, line) }
+  var list = Listing { kind, under: before, run: Run.at_start(before, line) }
+  begin_at(edit list.under, line)
   by_next_label(list, before, later)
 }
 
@@ -90,8 +92,8 @@ fn Listing.has(edit self, before: Outline, marker: Marker, later: [Marker]) -> B
 }
 
 fn Listing.add(edit self, line: Marker) {
-  @run = @run.after(line)
-  @under = as_label(line, @under)
+  if @kind is :mentions { @run = @run.after(line) }
+  begin_at(edit @under, line)
 }
 
 // Takes a marker that's outside the list, and returns the verdict unless it may be text itself.
@@ -133,21 +135,24 @@ fn Listing.place_under(self, marker: Marker, resumes: Bool) -> Placement? {
   if @kind is :mentions and is_next_heading { none } else { place }
 }
 
-// Returns the outline that the line would begin as a label. Schedule 2 and Article II may start at
-// 2.1, but that B is the second letter says nothing about the clauses of Exhibit B.
-fn as_label(line: Marker, take before: Outline) -> Outline {
-  if line.token.is_named_decimal() {
-    place = before.due_place(line) else return Outline {}
-    before.apply(line, place)
-    return before
+// Makes `under` the outline that the line would begin as a label.
+fn begin_at(edit under: Outline, line: Marker) {
+  if not line.token.is_named_decimal() {
+    under = Outline { levels: line.token.readings.filter(numbers_clauses) }
+  } else if under.due_place(line) is some(place) {
+    under.apply(line, place)
+  } else {
+    under = Outline {}
   }
+}
 
-  Outline {
-    levels: line.token.readings.filter(reading => match reading.style.numbering {
-      :digits => true
-      :upper_roman | :words => not reading.is_exhibit()
-      else => false
-    }),
+// Schedule 2 and Article II may start at 2.1, but that B is the second letter says nothing about
+// the clauses of Exhibit B.
+fn numbers_clauses(heading: Reading) -> Bool {
+  match heading.style.numbering {
+    :digits => true
+    :upper_roman | :words => not heading.is_exhibit()
+    else => false
   }
 }
 

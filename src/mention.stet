@@ -70,14 +70,13 @@ pub fn is_later_heading(before: Outline, line: Marker) -> Bool {
     reading.style == open.style and reading.figures() > open.figures()
   }))
 
-  if not line.token.is_named_decimal() {
-    return is_later and not line.context.follows_same_division
-  }
+  if not is_later { return false }
+  if not line.token.is_named_decimal() { return not line.context.follows_same_division }
 
   // A section may take just one line, so a list of them ends at its full stop.
   is_in_list =
     before.mentions.run is :after_colon and line.context.joins_run and not line.context.follows_stop
-  is_later and before.mentions.has_section_like(line) and (not is_in_list or before.is_due(line))
+  before.mentions.has_section_like(line) and (not is_in_list or before.is_due(line))
 }
 
 // What an outline keeps in order to tell mentions from labels.

@@ -98,6 +98,8 @@ pub fn seems_to_define(text: Str, before: Ending) -> Bool {
 
 // Whether the text has the whole words "definitions" or "defined terms", in any case.
 pub fn names_definitions(text: Str) -> Bool {
+  if text.size < "definitions".size { return false }
+
   lower = text.lower_ascii()
   if not lower.contains("defin") { return false }
 

@@ -232,7 +232,8 @@ pub fn split_division(text: Str) -> (Division, Str)? {
   if text.get(0) is not some('A'..='Z') { return none }
 
   end = text.bytes.skip(0, alphanumeric)
-  (try Division.from_name(text[..end].lower_ascii()), text[end..])
+  division = try Division.all.first_where(each => text[..end].equals_no_case_ascii(each.name))
+  (division, text[end..])
 }
 
 fn readings_of(written: Str, form: Form) -> List<Reading> {

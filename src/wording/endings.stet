@@ -46,8 +46,9 @@ pub fn Ending.may_cite(self) -> Bool { self is :citable | :citing | :citing_seve
 
 // `text` is a trimmed line, without its label if it has one.
 pub fn ending(text: Str, has_label: Bool, shape: Shape) -> Ending {
+  if text.is_empty() { return :closed }
+
   (start, last) = split_last_word(text)
-  (_, second_last) = split_last_word(start)
   word = last.trim_prefix("(").lower_ascii()
 
   // "sub-clause" and "forty-five" count as their last parts. The hyphen of "ARTICLE I-RULES" is a
@@ -60,7 +61,7 @@ pub fn ending(text: Str, has_label: Bool, shape: Shape) -> Ending {
   }
 
   if citing_words.has(part) {
-    before = second_last.trim_prefix("(").lower_ascii()
+    before = split_last_word(start).1.trim_prefix("(").lower_ascii()
     if dangling_words.has(before) and before != "the" {
       return if part.ends_with("s") { :citing_several } else { :citing }
     }

@@ -51,6 +51,9 @@ pub fn split_last_word(text: Str) -> (Str, Str) {
 pub fn strip_phrase(text: Str, phrase: Str) -> Str? {
   from text
 
+  // Every line is tried against several phrases, and most differ at once.
+  if text.get(0)?.lower_ascii() != phrase.get(0)?.lower_ascii() { return none }
+
   var rest = text
   for word in phrase.words() {
     if not rest.first_bytes(word.size).bytes.equals_no_case_ascii(word) { return none }
