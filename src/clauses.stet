@@ -6,7 +6,7 @@ import ./lines { Line }
 import ./marker { Marker }
 import ./origin
 import ./piece { Piece }
-import ./reader { Finding, Reader }
+import ./reader { Finding, Position, Reader }
 import ./search { Decision, Search }
 import ./unbroken { Lists }
 
@@ -82,25 +82,25 @@ pub fn Clauses.add(edit self, take line: Line, text: ProofOnly<[u8]>) {
 
   spec start = @reader.start()
   findings = @reader.push(line, text)
-  @add_findings(findings, proof_only(start), text)
+  @add_findings(findings, proof_only(Position { offset: start }), text)
 }
 
 fn Clauses.add_findings(
   edit self,
   take findings: List<Finding>,
-  start: ProofOnly<Int>,
+  start: ProofOnly<Position>,
   text: ProofOnly<[u8]>,
 ) {
   spec all = old findings
 
-  proved require @has_searched(text) and @searched_end() <= start
-  proved require reader.are_findings_in(text, start, findings)
+  proved require @has_searched(text) and @searched_end() <= start.offset
+  proved require reader.are_findings_in(text, start.offset, findings)
 
-  claim @searched_end() <= reader.end_of(start, all)
+  claim @searched_end() <= reader.end_of(start.offset, all)
   claim @has_searched(text) and @drafts.extends(old @drafts)
 
   for at, finding in take findings {
-    invariant @searched_end() <= if at == 0 { start } else { all[at - 1].end() }
+    invariant @searched_end() <= if at == 0 { start.offset } else { all[at - 1].end() }
     invariant @has_searched(text) and @drafts.extends(old @drafts)
 
     Finding { subject, line, offset } = take finding
@@ -163,7 +163,7 @@ pub fn Clauses.finish(take self, take last: Line, text: ProofOnly<[u8]>) -> Draf
   @add(last, text)
   spec start = @reader.start()
   findings = @reader.finish(text)
-  @add_findings(findings, proof_only(start), text)
+  @add_findings(findings, proof_only(Position { offset: start }), text)
   decisions = @search.finish()
   settle(edit @drafts, edit @waiting, decisions, proof_only(@search.lists()), text)
 

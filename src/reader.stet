@@ -40,6 +40,8 @@ pub spec fn end_of(start: Int, findings: [Finding]) -> Int {
   if findings.last() is some(last) { last.end() } else { start }
 }
 
+pub spec data Position { offset: Int }
+
 pub type Reader {
   contents: Contents = Contents.new(),
   cues: Cues,
@@ -48,17 +50,17 @@ pub type Reader {
   // How many of those are final. The rest are on lines that may prove to be running headers.
   ready: Size = 0,
   // Where the findings that have been handed out end.
-  given_end: ProofOnly<Int> = proof_only(0),
+  given_end: ProofOnly<Position> = proof_only(Position { offset: 0 }),
 } where ready <= found.size
 
 // Returns where the next finding may start.
-pub spec fn Reader.start(self) -> Int { @given_end }
+pub spec fn Reader.start(self) -> Int { @given_end.offset }
 
 // Returns where the next line may start.
 pub spec fn Reader.end(self) -> Int { @end_after(@contents.held) }
 
 spec fn Reader.end_after(self, lines: [Line]) -> Int {
-  if lines.last() is some(last) { last.end() } else { end_of(@given_end, @found) }
+  if lines.last() is some(last) { last.end() } else { end_of(@start(), @found) }
 }
 
 // Whether all that it holds is in the text, in order.
@@ -66,9 +68,9 @@ pub spec fn Reader.is_in(self, text: [u8]) -> Bool { @comes_before(@contents.hel
 
 // Whether its findings are in the text, and then these lines are.
 spec fn Reader.comes_before(self, lines: [Line], text: [u8]) -> Bool {
-  are_findings_in(text, @given_end, @found)
+  are_findings_in(text, @start(), @found)
     and are_lines_of(text, 0, lines)
-    and (lines.is_empty() or end_of(@given_end, @found) <= lines[0].offset)
+    and (lines.is_empty() or end_of(@start(), @found) <= lines[0].offset)
 }
 
 pub fn Reader.new(finds_terms: Bool) -> Reader {
@@ -105,34 +107,35 @@ pub fn Reader.finish(edit self, text: ProofOnly<[u8]>) -> List<Finding> {
 }
 
 fn Reader.take_ready(edit self, text: ProofOnly<[u8]>) -> List<Finding> {
-  proved require are_findings_in(text, @given_end, @found)
+  proved require are_findings_in(text, @start(), @found)
 
-  claim are_findings_in(text, old @given_end, result) and are_findings_in(text, @given_end, @found)
-  claim @given_end == end_of(old @given_end, result)
-  claim end_of(@given_end, @found) == end_of(old @given_end, old @found)
+  claim are_findings_in(text, (old self).start(), result)
+    and are_findings_in(text, @start(), @found)
+  claim @start() == end_of((old self).start(), result)
+  claim end_of(@start(), @found) == end_of((old self).start(), old @found)
 
   if @ready == 0 { return [] }
 
   later = @found.split_off(replace(edit @ready, 0))
-  @given_end = proof_only(end_of(@given_end, @found))
+  @given_end = proof_only(Position { offset: end_of(@start(), @found) })
   replace(edit @found, later)
 }
 
 fn Reader.read_all(edit self, sorted: [Sorted], text: ProofOnly<[u8]>) {
   proved require @comes_before(lines_of(sorted), text)
 
-  claim are_findings_in(text, @given_end, @found) and @contents.held == old @contents.held
-  claim end_of(@given_end, @found) <= (old self).end_after(lines_of(sorted))
+  claim are_findings_in(text, @start(), @found) and @contents.held == old @contents.held
+  claim end_of(@start(), @found) <= (old self).end_after(lines_of(sorted))
 
   for each in sorted { @read(each.line, each.is_entry, text) }
 }
 
 fn Reader.read(edit self, line: Line, is_entry: Bool, text: ProofOnly<[u8]>) {
-  proved require are_findings_in(text, @given_end, @found)
-  proved require line.is_in(text) and end_of(@given_end, @found) <= line.offset
+  proved require are_findings_in(text, @start(), @found)
+  proved require line.is_in(text) and end_of(@start(), @found) <= line.offset
 
-  claim are_findings_in(text, @given_end, @found) and @contents.held == old @contents.held
-  claim end_of(@given_end, @found) <= line.end()
+  claim are_findings_in(text, @start(), @found) and @contents.held == old @contents.held
+  claim end_of(@start(), @found) <= line.end()
 
   Signs { markers, unread, ends_run, headers } = take @cues.read(line.text, is_entry)
   @settle_headers(headers, text)
@@ -141,9 +144,8 @@ fn Reader.read(edit self, line: Line, is_entry: Bool, text: ProofOnly<[u8]>) {
 
   spec all = markers
   for at, found in take markers {
-    invariant are_findings_in(text, @given_end, @found)
-    invariant end_of(@given_end, @found)
-      <= line.offset + if at == 0 { 0 } else { all[at - 1].end() }
+    invariant are_findings_in(text, @start(), @found)
+    invariant end_of(@start(), @found) <= line.offset + if at == 0 { 0 } else { all[at - 1].end() }
 
     column = found.column
     @found.push(on_line(line, column, :marker(found)))
@@ -159,10 +161,10 @@ fn on_line(line: Line, column: Size, take subject: Subject) -> Finding {
 
 // Keeps the terms that were held back in the text, if their lines were running headers.
 fn Reader.settle_headers(edit self, headers: Headers, text: ProofOnly<[u8]>) {
-  proved require are_findings_in(text, @given_end, @found)
+  proved require are_findings_in(text, @start(), @found)
 
-  claim are_findings_in(text, @given_end, @found)
-  claim end_of(@given_end, @found) == end_of(@given_end, old @found)
+  claim are_findings_in(text, @start(), @found)
+  claim end_of(@start(), @found) == end_of(@start(), old @found)
 
   if headers is not :confirmed { return }
 
