@@ -372,3 +372,11 @@ test "an exhibit that's listed in one outline needn't be in another" {
   expect_agreement(lines_in("1. Part_A ~Part_C Schedule_1 Schedule_1 ~Part_D"), 3)
   expect_agreement(lines_in("1. Term ~2. ~1.1 Exhibit_A 2."), 2)
 }
+
+// If the first 2. is text, the second is the next number, so Schedule 1 is only listed. So there's
+// no outline in which that 2. carries on under the schedule, for the limit to have given up.
+test "an exhibit is listed before a doubtful next number, if the label after that fits too" {
+  set_time_limit(120s)
+  expect_agreement(lines_in("Part_A 1. ~2. Schedule_1 ~2. (a) Part_A"), 4)
+  expect_runs_agree("Part_A 1. ~2. Schedule_1", "~2. (a) Part_A 1. 3. Term", [4])
+}

@@ -411,17 +411,29 @@ fn goes_on(state: State, line: Line) -> Bool {
 }
 
 // Whether the path ends in a line that can't be a heading here, because a doubtful marker goes
-// on with an open list after it, and no label after that rules it out.
+// on with an open list after it, and the label after that doesn't rule it out. Terms don't count.
 fn must_be_listed(state: State, line: Line, path: [Item], later: [Line]) -> Bool {
   heading = path[path.size - 1]
-  doubtful = later.first() else return false
+  labels = later.filter(each => each.label != term_label)
+  doubtful = labels.first() else return false
   (names_exhibit(line) or (is_mention(line) and is_in_numbered_clause(state)))
     and not has_style(state.path, heading.style)
     and doubtful.lead is :mid_sentence
     and not names_exhibit(doubtful)
-    and later.first_items(2)[1..].all(names_exhibit)
     and goes_on(state, doubtful)
     and next_items(State { path: [heading] }, doubtful).is_empty()
+    and not (labels.get(1) is some(next) and may_rule_out(next, state, doubtful))
+}
+
+// Whether the line after a doubtful marker may show that it's text. An exhibit can't, and nor can a
+// label that's doubtful too, or that could follow the marker without a break.
+fn may_rule_out(next: Line, state: State, doubtful: Line) -> Bool {
+  if names_exhibit(next) or next.lead is :mid_sentence { return false }
+
+  unbroken_paths(state, doubtful.lead).any(path => {
+    label_of(path[path.size - 1]) == doubtful.label
+      and next_items(state.after(path), next).is_empty()
+  })
 }
 
 // Returns what the line's label could be without a break.
