@@ -378,5 +378,5 @@ test "an exhibit that's listed in one outline needn't be in another" {
 test "an exhibit is listed before a doubtful next number, if the label after that fits too" {
   set_time_limit(120s)
   expect_agreement(lines_in("Part_A 1. ~2. Schedule_1 ~2. (a) Part_A"), 4)
-  expect_runs_agree("Part_A 1. ~2. Schedule_1", "~2. (a) Part_A 1. 3. Term", [4])
+  expect_runs_agree("Part_A 1. ~2. Schedule_1", "~2. (a) Part_A 1. 3. Term", [2, 4])
 }

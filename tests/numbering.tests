@@ -374,7 +374,9 @@ pub fn unbroken_ends(state: State, lines: [Line], count: Size) -> Set<State> {
 
       for path in unbroken_paths(end, line.lead) {
         is_label = label_of(path[path.size - 1]) == line.label
-        if is_label and not must_be_listed(end, line, path, later) { nexts.add(end.after(path)) }
+        if is_label and not must_be_listed(end, line, path, later, beyond: lines[count..]) {
+          nexts.add(end.after(path))
+        }
       }
     }
 
@@ -411,11 +413,12 @@ fn goes_on(state: State, line: Line) -> Bool {
 }
 
 // Whether the path ends in a line that can't be a heading here, because a doubtful marker goes
-// on with an open list after it, and the label after that doesn't rule it out. Terms don't count.
-fn must_be_listed(state: State, line: Line, path: [Item], later: [Line]) -> Bool {
+// on with an open list after it, and the label after that doesn't rule it out. That label may be
+// beyond the lookahead. Terms don't count.
+fn must_be_listed(state: State, line: Line, path: [Item], later: [Line], beyond: [Line]) -> Bool {
   heading = path[path.size - 1]
-  labels = later.filter(each => each.label != term_label)
-  doubtful = labels.first() else return false
+  doubtful = later.first_where(is_numbered) else return false
+  labels = (later + beyond).filter(is_numbered)
   (names_exhibit(line) or (is_mention(line) and is_in_numbered_clause(state)))
     and not has_style(state.path, heading.style)
     and doubtful.lead is :mid_sentence
@@ -424,6 +427,8 @@ fn must_be_listed(state: State, line: Line, path: [Item], later: [Line]) -> Bool
     and next_items(State { path: [heading] }, doubtful).is_empty()
     and not (labels.get(1) is some(next) and may_rule_out(next, state, doubtful))
 }
+
+fn is_numbered(line: Line) -> Bool { line.label != term_label }
 
 // Whether the line after a doubtful marker may show that it's text. An exhibit can't, and nor can a
 // label that's doubtful too, or that could follow the marker without a break.
