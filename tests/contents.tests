@@ -1,7 +1,7 @@
 // Where a table of contents ends.
 
 import ../outliner { Options }
-import ./helpers { cited, outline, outline_in_chunks, shown, starts, wrapped }
+import ./helpers { cited, lines_of, outline, outline_in_chunks, shown, starts, wrapped }
 
 test "the parties after a table of contents are clauses" {
   lines: List<Text> = [
@@ -23,8 +23,6 @@ test "the parties after a table of contents are clauses" {
   expect cited(lines) == "- | (1) | (2) | (A) | 1 | 2"
   expect starts(lines) == [1, 7, 8, 10, 12, 13]
 }
-
-fn lines_of(text: Str) -> List<Text> { text.split('/').map(line => copy line) }
 
 // In these a / ends a line, and a # stands for a page number, if the table has them.
 const entries: List<Text> = [

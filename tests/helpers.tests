@@ -26,10 +26,19 @@ pub fn cited(lines: [Text], options: Options = Options {}) -> Text {
   outline(lines, options).map(shown).join(" | ")
 }
 
-// Outlines lines that are separated by slashes.
+// Splits the text into lines at its slashes, and drops the spaces around them.
+pub fn lines_of(text: Str) -> List<Text> { text.split('/').map(line => copy line.trim()) }
+
 pub fn cited_lines(lines: Str, lookahead: Size = 32, cites_definitions: Bool = true) -> Text {
-  cited(lines.split('/').map(line => copy line.trim()), Options { lookahead, cites_definitions })
+  cited(lines_of(lines), Options { lookahead, cites_definitions })
 }
+
+// Makes a contract with one short clause for each label. A _ stands for a space inside a label.
+pub fn contract(labels: Str) -> List<Text> {
+  labels.words().map(label => "{label.replace("_", " ")} Text.")
+}
+
+pub fn cited_labels(labels: Str) -> Text { cited(contract(labels)) }
 
 pub fn shown(piece: Piece) -> Text {
   citation: Text = if piece.path.is_empty() { "-" } else { piece.citation() }
@@ -38,8 +47,8 @@ pub fn shown(piece: Piece) -> Text {
 
 pub fn starts(lines: [Text]) -> List<Size> { outline(lines).map(piece => piece.line) }
 
-pub fn warned(lines: [Text]) -> List<Text> {
-  outline(lines).flat_map(piece => piece.warnings.map(warning => "{warning}"))
+pub fn warned(lines: [Text], options: Options = Options {}) -> List<Text> {
+  outline(lines, options).flat_map(piece => piece.warnings.map(warning => "{warning}"))
 }
 
 // Returns the lines that are warned about, each of which has to have been read as text.

@@ -1,7 +1,7 @@
 // Inserted clauses, such as 2A.
 
 import ../src/piece { Problem }
-import ./helpers { cited, cited_lines, outline, starts, warned }
+import ./helpers { cited, cited_lines, contract, outline, starts, warned }
 
 test "an inserted clause is a sibling, and has its subclauses" {
   lines: List<Text> = [
@@ -107,40 +107,39 @@ test "other shapes stay text" {
   ]
 }
 
-// Gives each label a line, and returns the warnings. A _ stands for a space.
-fn breaks(labels: Str) -> Text {
-  warned(labels.words().map(label => "{label.replace("_", " ")} Text.")).join(" / ")
-}
-
 test "inserted clauses need no warning wherever the next number would need none" {
-  expect breaks(
-    each(
-      "1.1 1.2 1A.1 1A.1A 1A.2 1B.1 2.1",
-      "1.1 1.2 1A. 2.",
-      "Part_1 1. Part_1A 1A. 1B. Part_2 2.",
-      "Part_A 1.1 Part_B 1.1A Part_C 1.2",
-      "Article_1 1.1 Article_1A 1A.1 Article_2 2.1",
-      "Schedule_1 Annex_1 Schedule_2 1. Annex_1A Annex_2",
-      "Schedule_1 Exhibit_A Schedule_1A Schedule_2",
-      "Schedule_4.2 Schedule_4.2A Schedule_4A.1",
-    )
-  ) == ""
+  labels = each(
+    "1.1 1.2 1A.1 1A.1A 1A.2 1B.1 2.1",
+    "1.1 1.2 1A. 2.",
+    "Part_1 1. Part_1A 1A. 1B. Part_2 2.",
+    "Part_A 1.1 Part_B 1.1A Part_C 1.2",
+    "Article_1 1.1 Article_1A 1A.1 Article_2 2.1",
+    "Schedule_1 Annex_1 Schedule_2 1. Annex_1A Annex_2",
+    "Schedule_1 Exhibit_A Schedule_1A Schedule_2",
+    "Schedule_4.2 Schedule_4.2A Schedule_4A.1",
+  )
+
+  expect warned(contract(labels)).is_empty()
 }
 
 // Rule 5 holds for inserted numbers too.
-test breaks {
-  "1. 1A. 1A. 2."      => "line 3: 1A. is repeated"
-  "1.1 1.1A 1.1A 1.2"  => "line 3: 1.1A is repeated"
-  "1. 1A. 1C. 2."      => "line 3: 1C. skips a number after 1A."
-  "1. 1B. 2."          => "line 2: 1B. skips a number after 1."
-  "1. 2A."             => "line 2: 2A. skips a number after 1."
-  "1. 1A. 3."          => "line 3: 3. skips a number after 1A."
-  "1. 1A. 1A.2"        => "line 3: 1A.2 skips a number after 1A."
-  "1. 1.1 1A.1 2."     => "line 3: 1A.1 skips a number after 1.1"
-  "Section_1 1.1 1A.1" => "line 3: 1A.1 skips a number after 1.1"
-  "1. 1A. 1B. 1A."     => "line 4: 1A. goes back from 1B."
-  "1. 1.1 1A. 1.2"     => "line 4: 1.2 goes back from 1A."
-  "(A) 1A. 1."         => "line 2: 1A. starts a list, so an earlier number is missing"
+test "an inserted number that isn't due gets a warning that says why" {
+  (labels, warning) = each(
+    ("1. 1A. 1A. 2.", "line 3: 1A. is repeated"),
+    ("1.1 1.1A 1.1A 1.2", "line 3: 1.1A is repeated"),
+    ("1. 1A. 1C. 2.", "line 3: 1C. skips a number after 1A."),
+    ("1. 1B. 2.", "line 2: 1B. skips a number after 1."),
+    ("1. 2A.", "line 2: 2A. skips a number after 1."),
+    ("1. 1A. 3.", "line 3: 3. skips a number after 1A."),
+    ("1. 1A. 1A.2", "line 3: 1A.2 skips a number after 1A."),
+    ("1. 1.1 1A.1 2.", "line 3: 1A.1 skips a number after 1.1"),
+    ("Section_1 1.1 1A.1", "line 3: 1A.1 skips a number after 1.1"),
+    ("1. 1A. 1B. 1A.", "line 4: 1A. goes back from 1B."),
+    ("1. 1.1 1A. 1.2", "line 4: 1.2 goes back from 1A."),
+    ("(A) 1A. 1.", "line 2: 1A. starts a list, so an earlier number is missing"),
+  )
+
+  expect warned(contract(labels)) == [warning]
 }
 
 test "a subclause is never under a clause that has another letter" {
@@ -232,39 +231,40 @@ fn without_label(problem: Problem) -> Problem {
 }
 
 test "an inserted clause that's out of place neither makes a gap nor hides one" {
-  expect breaks("1. 2. 1A. 3.") == "line 3: 1A. goes back from 2."
-  expect breaks("1.1 1.5A 1.5A.1 1.2") == "line 2: 1.5A skips a number after 1.1"
-  expect breaks("1. 1.1A 1.1") == "line 2: 1.1A skips a number after 1."
-  expect breaks("1.1.1 1.5A 1.2") == "line 2: 1.5A skips a number after 1.1.1"
+  expect warned(contract("1. 2. 1A. 3.")) == ["line 3: 1A. goes back from 2."]
+  expect warned(contract("1.1 1.5A 1.5A.1 1.2")) == ["line 2: 1.5A skips a number after 1.1"]
+  expect warned(contract("1. 1.1A 1.1")) == ["line 2: 1.1A skips a number after 1."]
+  expect warned(contract("1.1.1 1.5A 1.2")) == ["line 2: 1.5A skips a number after 1.1.1"]
   expect cited_lines("Tax means: / 1. X. / 3B. Y. / 4. Z.") == "Tax | Tax, 1 | Tax, 3B! | Tax, 4!"
   expect cited_lines("1. Rent / 2A High Street / 3. Term") == "1! | 3!"
-  expect breaks("1. 2A. 3.")
-    == "line 2: 2A. skips a number after 1. / line 3: 3. skips a number after 2A."
+  expect warned(contract("1. 2A. 3."))
+    == ["line 2: 2A. skips a number after 1.", "line 3: 3. skips a number after 2A."]
 }
 
 test "one that came too early is repeated when it comes again" {
-  expect breaks("1. 2A. 2. 2A.") == "line 2: 2A. skips a number after 1. / line 4: 2A. is repeated"
+  expect warned(contract("1. 2A. 2. 2A."))
+    == ["line 2: 2A. skips a number after 1.", "line 4: 2A. is repeated"]
 }
 
 test "but not in another schedule or definition" {
-  expect breaks("Schedule_1 1. 1A. Schedule_2 1. 1A.") == ""
+  expect warned(contract("Schedule_1 1. 1A. Schedule_2 1. 1A.")).is_empty()
   expect not cited_lines("Tax means: / 1. X. / 1A. Y. / Fee means: / 1. X. / 1A. Y.").has('!')
 }
 
-const contract: List<Text> = [
+const lease: List<Text> = [
   "Lease", "(1) Acme Ltd.", "(2) Beta Ltd.", "1. Rent", "(g) Gas.", "(h) Heat.", "(i) Ice.",
   "2. Terms", "Tax means x.", "(a) Rates.", "3 Term", "3.1 A year.", "Exhibit A", "1. Plan",
 ]
 
 test "an address that doesn't fit adds a warning and changes no path, wherever it comes" {
   number = each("1C", "2B", "5A", "221B")
-  paths = outline(contract).map(piece => piece.path)
-  for at in 0..=contract.size {
-    lines = contract[..at] + ["{number} High Street."] + contract[at..]
+  paths = outline(lease).map(piece => piece.path)
+  for at in 0..=lease.size {
+    lines = lease[..at] + ["{number} High Street."] + lease[at..]
     expect outline(lines).map(piece => piece.path) == paths and not cited(lines).has('?')
 
     usual = "line {at + 1}: {number} could be a label, but was read as text"
-    expect warned(lines).has(usual) and warned(lines).size == warned(contract).size + 1
+    expect warned(lines).has(usual) and warned(lines).size == warned(lease).size + 1
   }
 }
 

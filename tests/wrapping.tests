@@ -1,6 +1,6 @@
 // Where a line or a page happens to end mustn't move a list to another parent.
 
-import ./helpers { cited, cited_lines, wrapped }
+import ./helpers { cited, cited_lines, contract, wrapped }
 
 test "a page number after a colon doesn't part a list from its clause" {
   expect cited_lines("(a) The lesser of: / / 7 / / (x) rent; or / (y) tax. / (b) Fees.")
@@ -39,19 +39,17 @@ const shapes: List<(Text, Text, Text)> = [
   ("I.", "(a)", "(i) (ii) (b)"),
 ]
 
-fn clauses(labels: Str) -> List<Text> { labels.words().map(label => "{label} Text.") }
-
 test "a clause has the same list at any width, and wherever its page ends" {
   (before, label, after) = shapes[each(0..shapes.size)]
   lead = leads[each(0..leads.size)]
   clause = "{label} The Tenant shall pay on each quarter day in every year of the term {lead}"
-  expected = cited(clauses(before) + [clause] + clauses(after))
+  expected = cited(contract(before) + [clause] + contract(after))
   for width in 62..clause.size {
     lines = wrapped(clause, width)
     for at in 1..=lines.size {
       for gap in [List<Text>(), [""], ["", "7", ""], ["\u{c}Page 7 of 9"]] {
         broken = lines[..at] + gap + lines[at..]
-        expect cited(clauses(before) + broken + clauses(after)) == expected
+        expect cited(contract(before) + broken + contract(after)) == expected
       }
     }
   }
