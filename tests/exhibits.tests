@@ -1,8 +1,7 @@
 // Lists of exhibits inside a clause, and the headings that look just like them.
 
-import ../outliner { Options }
-import ./forced { expect_forced_choices_marked }
-import ./helpers { cited, cited_lines, outline, starts, warned }
+import ./helpers { cited, cited_lines, starts, warned }
+import ./listings { Listing, expect_only_warnings_added }
 
 const listing: List<Text> = [
   "1. Documents",
@@ -57,30 +56,8 @@ test "lists of exhibits add warnings and nothing else, unless a piece is marked 
   lists: List<Entries>,
   lookahead: u8,
 ) {
-  var plain = List<Text>(), listed = List<Text>(), warnings = List<Size>(), left = copy lists
-  for label in contracts[each(0..contracts.size)].words() {
-    line = "{label.trim_suffix("+").replace("_", " ")} Text."
-    entries: List<Entry> = if label.ends_with("+") { left.pop() else [] } else { [] }
-    plain.push(line)
-    listed += [line] + entries.map(line_of)
-    warnings.push(entries.size)
-  }
-
-  pieces = outline(listed)
-  expect pieces.map(piece => piece.path) == outline(plain).map(piece => piece.path)
-  expect pieces.map(piece => piece.warnings.size) == warnings
-  expect not pieces.any(piece => piece.is_uncertain)
-
-  // The first piece that a short lookahead changes is marked, or else it's cut short by one that
-  // is.
-  short = Options { lookahead: Int(lookahead) % 5 }
-  hurried = outline(listed, short)
-  for at, piece in hurried {
-    if hurried[at..].first_items(2).any(near => near.is_uncertain) { break }
-    expect piece == pieces[at]
-  }
-
-  expect_forced_choices_marked(listed.join("\n"), short)
+  listings = lists.map(entries => Listing { lines: entries.map(line_of) })
+  expect_only_warnings_added(contracts[each(0..contracts.size)], listings, Int(lookahead) % 5)
 }
 
 test "they're headings if the label after them could also start a list, or there's none" {

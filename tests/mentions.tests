@@ -1,8 +1,8 @@
 // Lines inside a numbered clause that start by mentioning a clause, a part or the like.
 
 import ../outliner { Options, Outliner }
-import ./forced { expect_forced_choices_marked }
-import ./helpers { cited, cited_lines, kept_as_text, outline, shown, starts }
+import ./helpers { cited, cited_lines, kept_as_text, shown, starts }
+import ./listings { Listing, expect_only_warnings_added }
 
 test "a mention of a clause or a part doesn't take the rest of the contract" {
   lines: List<Text> = [
@@ -37,7 +37,8 @@ const contracts: List<Text> = [
   "1.+ 2.+ 2.1+ 2.2 (a)+ (b) (i)+ (ii)+ (c)+ 2.3+ 3.+ 4. Schedule_1 1.+ 2.",
   "1_Rent 1.1+ 2_Term+ 3_Tax 3.1+ 3.2+ 4_Law 4.1",
   "1.1+ 1.2+ 1.2.1+ 1.3+ 1.4",
-  "Section_1.01+ Section_1.02+ Section_1.03",
+  // Among labels such as Section 1.01, another like them is only a mention after a colon.
+  "Section_1.01:+ Section_1.02:+ Section_1.03:",
   "Article_One 1.1+ 1.2+ Article_Two 2.1+ 2.2",
 ]
 
@@ -68,34 +69,8 @@ test "mentions add warnings and nothing else, unless a piece is marked uncertain
   runs: List<Run>,
   lookahead: u8,
 ) {
-  var plain = List<Text>(), listed = List<Text>(), warnings = List<Size>(), left = copy runs
-  for label in contracts[each(0..contracts.size)].words() {
-    run: Run? = if label.ends_with("+") { left.pop() } else { none }
-
-    // Among labels such as Section 1.01, another like them is only a mention after a colon.
-    has_colon = run?.shape == Shape.after_colon or label.starts_with("Section")
-    line = "{label.trim_suffix("+").replace("_", " ")} Text{if has_colon { ":" } else { "." }}"
-    mentions: List<Text> = run?.lines() else []
-    plain.push(line)
-    listed += [line] + mentions
-    warnings.push(mentions.size)
-  }
-
-  pieces = outline(listed)
-  expect pieces.map(piece => piece.path) == outline(plain).map(piece => piece.path)
-  expect pieces.map(piece => piece.warnings.size) == warnings
-  expect not pieces.any(piece => piece.is_uncertain)
-
-  // The first piece that a short lookahead changes is marked, or else it's cut short by one that
-  // is.
-  short = Options { lookahead: Int(lookahead) % 5 }
-  hurried = outline(listed, short)
-  for at, piece in hurried {
-    if hurried[at..].first_items(2).any(near => near.is_uncertain) { break }
-    expect piece == pieces[at]
-  }
-
-  expect_forced_choices_marked(listed.join("\n"), short)
+  listings = runs.map(run => Listing { lines: run.lines(), has_colon: run.shape is :after_colon })
+  expect_only_warnings_added(contracts[each(0..contracts.size)], listings, Int(lookahead) % 5)
 }
 
 const befores: List<Text> = [
