@@ -70,3 +70,8 @@ test "an annex of another kind hides no repeat and no gap" {
   expect warned(start + ["Annex 3"])
     == ["line 5: Annex 3 starts a list, so an earlier number is missing"]
 }
+
+test "a run of annexes goes on after a heading of another kind" {
+  expect cited_lines("Annex 1 / Part A / Annex 2 / Part B")
+    == "Annex 1 | Annex 1, Part A | Annex 2 | Annex 2, Part B"
+}

@@ -1,7 +1,9 @@
 // Where a table of contents ends.
 
 import ../outliner { Options }
-import ./helpers { cited, lines_of, outline, outline_in_chunks, shown, starts, wrapped }
+import ./helpers {
+  cited, cited_lines, lines_of, outline, outline_in_chunks, shown, starts, wrapped,
+}
 
 test "the parties after a table of contents are clauses" {
   lines: List<Text> = [
@@ -250,4 +252,21 @@ test "a sentence ends a table across a page break, whatever the line endings and
   pieces = outline_in_chunks(text, Options {}, chunk_chars: each(1, text.size))
   expect pieces.map(shown) == ["-", "ARTICLE I", "ARTICLE I, Section 1.01", "ARTICLE II"]
   expect pieces.map(piece => piece.line) == [1, 9, 10, 11]
+}
+
+test "a table of contents goes on past a long entry, one with dots, and a heading" {
+  entry = each(
+    "2. Limits on the liability of the Supplier and of its agents",
+    "2. Limits on the liability of the Supplier ..........",
+    "Parties / Schedule 1 Services",
+  )
+
+  expect cited_lines("CONTENTS / 1. Rent / {entry} / 3. Term / 1. Rent") == "- | 1"
+}
+
+test "a sentence of 50 bytes ends it, and a shorter one doesn't" {
+  sentence = "This lease is made between the Landlord and Jonah."
+  expect sentence.size == 50
+  expect cited_lines("CONTENTS / 1. Rent / {sentence} / 2. Term") == "- | 2!"
+  expect cited_lines("CONTENTS / 1. Rent / {sentence[1..]} / 2. Term") == "-"
 }

@@ -112,3 +112,17 @@ test "a heading that can't be in a list needs no lookahead" {
   expect cited_lines("Annex 1 / 1. Plan / Annex 2 / 2. Term", 0)
     == "Annex 1 | Annex 1, 1 | Annex 2 | Annex 2, 2"
 }
+
+test "an item inside a sentence doesn't decide whether an exhibit is listed" {
+  expect cited_lines("1. Papers / Exhibit A / It has (i) a plan and / (ii) a map. / 2. Term")
+    == "1! | 2"
+  expect cited_lines("1. Papers / Exhibit A / It has; / (i) a plan and (ii) a map. / 2. Term")
+    == "1! | 2"
+}
+
+test "a doubtful next number keeps an exhibit listed, unless the label after it only fits a heading" {
+  expect cited_lines("1. Papers / Exhibit A / 2 Term / (a) A year.") == "1! | 2 | 2(a)"
+  expect cited_lines("1. Papers / Exhibit A / 2 Term / 4. Law") == "1! | 2 | 4!"
+  expect cited_lines("Annex 2 / 1. Papers / Exhibit A / 2 Term / Annex 1")
+    .starts_with("Annex 2! | Annex 2, 1! | Annex 2, 2")
+}

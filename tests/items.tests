@@ -162,3 +162,7 @@ test "one contract may have fees, an item after \", or\" and a list inside a sen
   expect cited(lines) == "1 | 1.1 | 1.1(a) | 1.1(b) | 1.2 | 1.2(a) | 1.2(b) | 2"
   expect starts(lines) == [1, 2, 3, 4, 5, 6, 8, 10]
 }
+
+test "a marker after a semicolon is a label even where that makes a second break" {
+  expect cited_lines("(a) rent; / (c) tax. / (b) Fees.") == "(a) | (c)! | (b)!"
+}

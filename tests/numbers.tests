@@ -1,6 +1,6 @@
 // Numbers that only look like labels: those that repeat words, quantities and phone numbers.
 
-import ./helpers { cited }
+import ./helpers { cited, cited_lines }
 
 test "(2) after \"phase one\" is a clause, with a break or without" {
   gap: List<Text> = if each(true, false) { [""] } else { [] }
@@ -127,4 +127,8 @@ test "a phone number changes nothing, wherever it is" (code: u16, number: u16) {
 test "other digits may begin a clause" {
   expect cited(["(212) {each("555 shares", "555-010", "555-01000")}"]) == "(212)!"
   expect cited(["(1) 555-0100"]) == "(1)"
+}
+
+test "only digits can repeat a number in words" {
+  expect cited_lines("(a) The Supplier delivers phase two / (b) The Customer pays.") == "(a) | (b)"
 }

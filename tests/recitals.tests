@@ -103,3 +103,7 @@ test "with no line such as AGREED TERMS, clause 1 is in doubt while another reci
   expect cited_lines(undivided, 2) == "- | A | B | 1? | 1.1? | 2 | 3"
   expect cited_lines("{opening} / AGREED TERMS / {terms}", 2) == "- | A | B | 1 | 1.1 | 2 | 3"
 }
+
+test "a sentence's last word isn't a divider" {
+  expect cited_lines("(1) Ann, who signs this / agreement: / (a) for herself.") == "(1) | (1)(a)"
+}

@@ -63,3 +63,7 @@ test "a gap is still a gap after a plural with no references, or with all of the
   above = each("spare parts and", "the sums that the Tenant has to pay under clauses 4.1 and 4.2")
   expect cited_lines("(a) {above} / (c) tax") == "(a) | (c)!"
 }
+
+test "a run-in item is warned about if its doubtful parent is" {
+  expect cited_lines("1. The Tenant shall pay rent or / (d)(i) tax. / 2. Term") == "1!! | 2"
+}

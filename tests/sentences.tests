@@ -136,3 +136,8 @@ test "a line without punctuation stops in mid-sentence, unless it could be a tit
     == "1"
   expect cited_lines("1. Loans / (i) A or (ii) B.") == "1 | 1(i)"
 }
+
+test "a list may start at (i) straight after a reference to (h)" {
+  expect cited_lines("1. It applies under clause (h), (i) if it rains and / (ii) if it snows.")
+    == "1"
+}

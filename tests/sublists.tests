@@ -109,3 +109,13 @@ test "the outer list may be dotted, or the outermost of three" {
   expect cited_lines("(a) A / (1) These: / (a) B / Tax means: / (a) a levy. / (b) C")
     .ends_with("| (b)")
 }
+
+test "(aa) follows (z) even after a colon" {
+  expect cited_lines("(z) These: / (aa) Rent.") == "(z)! | (aa)"
+}
+
+test "a colon doesn't let a style be used a third time, or a heading a second" {
+  // One of the later (a)s has to be a repeat.
+  expect cited_lines("(a) A: / (i) B: / (a) C: / (A) D: / (a) E.").count("!") == 1
+  expect cited_lines("Article I / Article II / (a) These: / Article I").ends_with("Article I!")
+}

@@ -134,3 +134,7 @@ test "a line may still be a title if it has 49 bytes, or isn't prose" {
   expect cited_lines("Section 1.01 Compliance with the Laws; Non-solicitation / (a) Pay.")
     == "Section 1.01 | Section 1.01(a)"
 }
+
+test "a short line with no label that ends with \"clause\" isn't a title" {
+  expect cited_lines("1.1 Rent / Notwithstanding clause / 1.2 of the Lease, it is due.") == "1.1"
+}
