@@ -116,7 +116,7 @@ test "numbering may carry on under the next heading" {
   expect warned(contract("Part_A 1.1 Part_B 1.2 Part_C 2.1")).is_empty()
 }
 
-test "but not with a gap, with letters, or with another article's number" {
+test "numbering doesn't carry on under a heading with a gap, with letters, or with another article's number" {
   labels = each("Part_A 1. Part_B 3.", "Part_A (a) Part_B (b)", "Article_I 1.1 Article_II 1.2")
   expect outline(contract(labels)).map(piece => piece.warnings.size) == [0, 0, 0, 1]
 }
@@ -220,7 +220,7 @@ test "a list may start on its parent's line" {
   expect pieces.map(piece => piece.line) == [1, 1, 1, 2, 3]
 }
 
-test "other markers inside a line are text" {
+test "a marker inside a line is text, unless it starts a list after a label or a caption" {
   expect cited([each("1. Pay (a) rent.", "1. Rent. (b) Tax.", "1. Rent. (a) above applies.")])
     == "1"
 }

@@ -33,7 +33,7 @@ test "later labels settle whether (i) is a letter or a Roman numeral" {
   expect depths("(h) (i) (A) (B) (ii)") == "0! 1 2 2 1"
 }
 
-test "and whether (v) follows (u) or (iv)" {
+test "later labels settle whether (v) follows (u) or (iv)" {
   expect depths("(t) (u) (i) (ii) (iii) (iv) (v) (w)") == "0! 0 1 1 1 1 0 0"
   expect depths("(t) (u) (i) (ii) (iii) (iv) (v) (v)") == "0! 0 1 1 1 1 1 0"
 }

@@ -20,7 +20,7 @@ test described {
   "U.S. : the United States"         => "U.S. by punctuation"
 }
 
-test "other lines have no term" {
+test "a line has no term without the right quotes, capitals or verb" {
   for line in [
     "",
     "This means that it ends.",

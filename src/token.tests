@@ -22,7 +22,7 @@ test "text that only resembles a token isn't one" {
   expect parse(line) is none
 }
 
-test "nor is a dotted number that's malformed or runs into other text" {
+test "a dotted number that's malformed or runs into other text isn't a token" {
   expect parse(each("2..1 x", ".5 x", "2.1, 2.2", "2.1(a) of", "2.5% of")) is none
 }
 
@@ -158,7 +158,7 @@ test "a heading's letters end where a word in small letters begins" {
   expect parse("{label}Definitions") == parse("{label} Definitions")
 }
 
-test "but a word or a closing quote isn't split off" {
+test "a word or a closing quote isn't split to make a token" {
   line = each(
     "SCHEDULE CHANGES",
     "Article Index",
@@ -187,7 +187,7 @@ test "quotes don't change the number of an exhibit, or of its like" {
   }
 }
 
-test "other quotes make no token" {
+test "only an exhibit's number in double quotes makes a token" {
   expect parse(each("Section “2”", "Exhibit “Plan”", "Exhibit “A", "Exhibit ‘A’", "Exhibit “”"))
     is none
 }
@@ -223,7 +223,7 @@ test "the first letter of a title isn't an inserted one" {
   expect parse(label + each("AUDIT", "Audit", "Début"))?.text == label
 }
 
-test "other letters after digits make no token" {
+test "letters after digits make no token, apart from an inserted number's" {
   expect parse(each("(2A)", "2A)", "2AA.", "2a.", "2A1", "2.A", "2A(b)", "2A,", "Schedule 2A-1"))
     is none
 }

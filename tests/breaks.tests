@@ -22,7 +22,7 @@ test "a reference after a page number stays in its clause" {
   expect starts(lines) == [1, 2, 7, 12]
 }
 
-test "so does one whose number is the next one" {
+test "a reference after a break stays in its clause, though its number is the next one" {
   expect cited([
     "1. Rent",
     "1.1 The Tenant shall pay the rent on each quarter day as set out in clause",
@@ -218,6 +218,6 @@ test "a break in a list of references changes no outline" {
   }
 }
 
-test "unless the line before it is short" {
+test "a break after a short line ends a list of references" {
   expect cited(["1.1 Pay under clauses 6.1 and", "", "6.2 on time."]) == "1.1 | 6.2!"
 }

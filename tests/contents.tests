@@ -84,7 +84,7 @@ const contracts: List<Text> = [
   "Part A/1 Rent/1.1 It is due./2 Term/Part B/3 Law",
 ]
 
-test "once the clauses have begun, it changes nothing, wherever it comes" {
+test "a \"Contents\" line changes nothing once the clauses have begun, wherever it comes" {
   lines = lines_of(contracts[each(0..contracts.size)])
   header = lines_of(each("Contents", "contents", "/7//Table of Contents/", "TABLE OF CONTENTS/7"))
   for at in 1..lines.size {
@@ -94,7 +94,7 @@ test "once the clauses have begun, it changes nothing, wherever it comes" {
   }
 }
 
-test "but a table may follow a cover page, or begin an annex" {
+test "a table of contents may follow a cover page, or begin an annex" {
   cover = each("(1) Ann/(2) Bo", "Exhibit 10.1", "J. Smith", "1. It is amended./Annex A")
   expect cited(lines_of("{cover}/CONTENTS/1. Rent/2. Term")) == cited(lines_of(cover))
   expect starts(lines_of("Version/1.0 Draft/CONTENTS/1. Rent 1/2. Term 2")) == [1, 2]
@@ -106,7 +106,7 @@ test "a table ends at the first clause, though its entry is written another way"
   expect cited(lines_of("CONTENTS/Rent 1/Term 2/1. Rent/2. Term")) == "- | 1 | 2"
 }
 
-test "the number of its own page isn't its first entry" {
+test "the number of a table's own page isn't its first entry" {
   expect starts(lines_of("CONTENTS/2/1. Rent 3/2. Term 4/1. Rent/2. Term")) == [1, 5, 6]
 }
 
@@ -138,13 +138,13 @@ test "a table with page numbers hides no clause, however it and the contract wri
   }
 }
 
-test "a subentry that's numbered 1 doesn't end it" {
+test "a subentry that's numbered 1 doesn't end a table" {
   entry =
     each("Section 1 Rent 1", "1. Rent 1", "Section 1.01 Rent 1", "Part 1 Plan", "Annex 1 Rent")
   expect cited(lines_of("CONTENTS/Preamble 1/Article I/Rent 1/{entry}/Article II Term 2")) == "-"
 }
 
-test "a wrapped sentence ends it" {
+test "a wrapped sentence ends a table" {
   body = lines_of(
     "This Agreement is made between Acme Inc. and John Smith, who/agree as follows./"
       + "1. Employment. The Company employs the Executive, who accepts/the job./"
@@ -157,7 +157,7 @@ test "a wrapped sentence ends it" {
   expect cited(lines_of("Table of Contents") + body[each(0, 2)..]) == "- | 1 | 2"
 }
 
-test "a long entry that ends in a full stop doesn't" {
+test "a long entry that ends in a full stop doesn't end a table" {
   lines: List<Text> = [
     "Contents",
     "Section 1.01 Defined Terms 1",
@@ -194,7 +194,7 @@ const sentences: List<Text> = [
   "“Company” means Acme Holdings Inc. and each of the persons that it controls.",
 ]
 
-test "only a sentence ends it, and that's read as it is with no table, at any width" (
+test "only a sentence ends a table, and it's read as it is with no table, at any width" (
   picks: Picks,
   width: u8,
 ) {
@@ -264,7 +264,7 @@ test "a table of contents goes on past a long entry, one with dots, and a headin
   expect cited_lines("CONTENTS / 1. Rent / {entry} / 3. Term / 1. Rent") == "- | 1"
 }
 
-test "a sentence of 50 bytes ends it, and a shorter one doesn't" {
+test "a sentence of 50 bytes ends a table, and a shorter one doesn't" {
   sentence = "This lease is made between the Landlord and Jonah."
   expect sentence.size == 50
   expect cited_lines("CONTENTS / 1. Rent / {sentence} / 2. Term") == "- | 2!"

@@ -27,7 +27,7 @@ test "each definition's items are cited under its term" {
   expect warned(loan) == ["line 10: (c) skips a number after (a)"]
 }
 
-test "with the option off, they're cited under the clause" {
+test "with definitions turned off, their items are cited under the clause" {
   off = Options { cites_definitions: false }
   expect cited(loan, off)
     == "1.1 | 1.1(a) | 1.1(b) | 1.1(b)(i) | 1.1(b)(ii) | 1.1(a)! | 1.1(c)! | 1.2"
@@ -165,7 +165,7 @@ test "a divider ends a definition among the parties, and the parties before a de
     == "Act | A | Act! | Act(a) | 1"
 }
 
-test "but it means nothing among the clauses, or where it's a term" {
+test "a divider ends no definition among the clauses, or where it's a term" {
   expect cited_lines("1. Terms / Act means x. / Background / (a) A.") == "1 | 1, Act | 1, Act(a)"
   expect cited_lines("Annex 1 Definitions / Agreement: / (a) A.")
     == "Annex 1 | Annex 1, Agreement | Annex 1, Agreement(a)"

@@ -60,7 +60,7 @@ test "lists of exhibits add warnings and nothing else, unless a piece is marked 
   expect_only_warnings_added(contracts[each(0..contracts.size)], listings, Int(lookahead) % 5)
 }
 
-test "they're headings if the label after them could also start a list, or there's none" {
+test "exhibits are headings if the label after them could also start a list, or there's none" {
   expect cited_lines("1. Rent / Exhibit A / 1.1 Plan") == "1 | Exhibit A | Exhibit A, 1.1"
   expect cited_lines("(h) Rent / Exhibit A / (i) Plan") == "(h)! | Exhibit A | Exhibit A(i)"
   expect cited_lines("1.1 Rent / Annex 1 / Annex 2 / 2.1 Plan")
@@ -69,11 +69,11 @@ test "they're headings if the label after them could also start a list, or there
   expect cited_lines("1. Rent / Exhibit A / 3. Plan") == "1 | Exhibit A | Exhibit A, 3!"
 }
 
-test "a list may come before its clause's first subclause" {
+test "a list of exhibits may come before its clause's first subclause" {
   expect cited_lines("1. Rent / 2. Papers / Exhibit A / Exhibit B / 2.1 Plan") == "1 | 2!! | 2.1"
 }
 
-test "a list may name the open exhibit, and the ones after it" {
+test "a list of exhibits may name the open one, and those after it" {
   expect cited_lines("Exhibit A / 1. Papers / Exhibit A / Exhibit B / 2. Term")
     == "Exhibit A | Exhibit A, 1!! | Exhibit A, 2"
 }
@@ -85,24 +85,24 @@ test "a run of headings goes on after a gap, or after a reference to the open on
     == "Annex 1 | Annex 1, 1! | Annex 2 | Annex 2, 2"
 }
 
-test "a marker that turns out to be text doesn't decide" {
+test "a marker that turns out to be text doesn't decide whether an exhibit is listed" {
   stray = each("10 Downing Street", "1 High Street", "J. Smith")
   expect cited_lines("1.1 Papers / Exhibit A / {stray} / 1.2 Term") == "1.1!! | 1.2"
   expect cited_lines("1. Rent / Annex 1 / 2 High Street / 1. Plan") == "1 | Annex 1! | Annex 1, 1"
 }
 
-test "a schedule's own bare numbers do, even with an address among them" {
+test "a schedule's own bare numbers show that it's a heading, even with an address among them" {
   expect cited_lines("1 Rent / 1.1 Tax / Annex 1 / 1 Plan / 10 High Street / 2 Access")
     == "1 | 1.1 | Annex 1 | Annex 1, 1! | Annex 1, 2"
 }
 
-test "a list that's longer than the lookahead is taken for headings, which are all uncertain" {
+test "a list of exhibits that's longer than the lookahead is taken for uncertain headings" {
   lines = "1.1 Papers / Exhibit A / Exhibit B / 1.2 Term"
   expect cited_lines(lines, 2) == "1.1!! | 1.2"
   expect cited_lines(lines, each(0, 1)) == "1.1 | Exhibit A? | Exhibit B? | Exhibit B, 1.2?"
 }
 
-test "a list is uncertain if the lookahead ends at a label that's doubtful" {
+test "a list of exhibits is uncertain if the lookahead ends at a label that's doubtful" {
   lines = "1. Papers / Exhibit A / 2 Term / 2.1 A year."
   expect cited_lines(lines, 2) == "1! | 2 | 2.1"
   expect cited_lines(lines, 1) == "1?! | 2 | 2.1"

@@ -33,12 +33,12 @@ test "a heading in capitals on a line of its own is a label, whatever comes befo
   }
 }
 
-test "with small letters, punctuation or more words, it may still be a reference" {
+test "a heading with small letters, punctuation or more words may still be a reference" {
   line = each("Schedule 1", "SCHEDULE 1.", "SCHEDULE 1:", "SCHEDULE 1,", "SCHEDULE 1 HERETO", "§ 2")
   expect cited_lines("1. There is a plan, / which is in / {line}") == "1"
 }
 
-test "it may still be an entry in a table, or in a list of exhibits" {
+test "a heading in capitals may still be an entry in a table, or in a list of exhibits" {
   expect cited_lines("CONTENTS / 1. Rent / SCHEDULE 1 / 1. Rent") == "- | 1"
   expect cited_lines("1. The plans are in / EXHIBIT A / EXHIBIT B / 2. Term") == "1!! | 2"
 }
@@ -135,7 +135,7 @@ test "before a title, each dash is read as an em dash is" {
   }
 }
 
-test "before anything else, the dash is part of a number or a word" {
+test "a dash that isn't before a title is part of a number or a word" {
   (line, expected) = each(
     ("Exhibit A#1", "1!"),
     ("Exhibit A#III", "1!"),

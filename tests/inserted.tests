@@ -23,7 +23,7 @@ test "an inserted clause is a sibling, and has its subclauses" {
   expect outline(lines).map(piece => piece.path.size) == [1, 1, 2, 1, 2, 3, 3, 2, 1, 2, 1, 2]
 }
 
-test "so is a dotted one, whose numbers are those of its digits" {
+test "a dotted inserted clause is a sibling, and its numbers are those of its digits" {
   lines: List<Text> = [
     "1. Rent",
     "1.1 The Tenant shall pay:",
@@ -86,7 +86,7 @@ test "an inserted clause ends a definition, and may define its term again" {
   ]) == `1 | 1, "Rent" | 1, "Rent"(a) | 1, "Rent"(b) | 1A | 1A, "Rent" | 2`
 }
 
-test "other shapes stay text" {
+test "a label with letters stays text unless it's shaped like 2A" {
   lines: List<Text> = [
     "1. Rent",
     "(a) It is due monthly.",
@@ -173,7 +173,7 @@ test "in a table of contents, an inserted entry isn't the first one coming again
   expect cited_lines("CONTENTS / {entries} / {entries}") == "- | {word}1 | {word}1A | {word}2"
 }
 
-test "nor is it the first party" {
+test "an inserted entry in a table of contents isn't the first party" {
   expect cited_lines("CONTENTS / 1. Rent / Parties / 1A. Tax / 1. Rent") == "- | 1"
 }
 
@@ -241,12 +241,12 @@ test "an inserted clause that's out of place neither makes a gap nor hides one" 
     == ["line 2: 2A. skips a number after 1.", "line 3: 3. skips a number after 2A."]
 }
 
-test "one that came too early is repeated when it comes again" {
+test "an inserted clause that came too early is repeated when it comes again" {
   expect warned(contract("1. 2A. 2. 2A."))
     == ["line 2: 2A. skips a number after 1.", "line 4: 2A. is repeated"]
 }
 
-test "but not in another schedule or definition" {
+test "an inserted number isn't repeated in another schedule or definition" {
   expect warned(contract("Schedule_1 1. 1A. Schedule_2 1. 1A.")).is_empty()
   expect not cited_lines("Tax means: / 1. X. / 1A. Y. / Fee means: / 1. X. / 1A. Y.").has('!')
 }

@@ -38,7 +38,7 @@ test "a list that's joined by \", or\" has all its items, however they begin and
   }
 }
 
-test "a marker there that isn't the next item is still a plain reference, and changes nothing" {
+test "a marker after \", or\" that isn't the next item is still a plain reference, and changes nothing" {
   (parent, labels, stray) = lists[each(0..lists.size)]
   above: List<Text> = ["{parent} These:", "{labels[0]} Rent", "{duty}, or"]
   below: List<Text> = [each("(e) of the Act.", "(e) the Act.", "(v) the Act.")]
@@ -47,7 +47,7 @@ test "a marker there that isn't the next item is still a plain reference, and ch
   }
 }
 
-test "so is the next one, after a list of references or before words that begin no item" {
+test "the next number is a reference after a list of references, or before words that begin no item" {
   (end, rest) = each(
     ("under paragraphs (d), (e), or", "of the Lease."),
     ("under paragraphs / (d), (e), or", "of the Lease."),
@@ -62,18 +62,18 @@ test "so is the next one, after a list of references or before words that begin 
   expect cited_lines("(a) Rent / It is {end} / (b) {rest}") == "(a)"
 }
 
-test "the list goes on from such an item as it does from any other" {
+test "a list goes on from an item that begins like a reference, as it does from any other" {
   start = "(a) Rent / It is due, or / (b) of the Lease or"
   expect cited_lines("{start} / (c) of the Act.") == "(a) | (b) | (c)"
   expect cited_lines("{start} / (d) of the Act.") == "(a) | (b)!"
 }
 
-test "such an item settles what the label before it is" {
+test "an item that begins like a reference settles what the label before it is" {
   expect cited_lines("(h) Rent / (i) Tax / It is due, or / (ii) of the Act.")
     == "(h)! | (h)(i) | (h)(ii)"
 }
 
-test "it gives way to a later label with its number" {
+test "an item that begins like a reference gives way to a later label with its number" {
   expect cited_lines("(a) Rent / It is due, or / (b) of the Act. / (b) Tax") == "(a)! | (b)"
 }
 
@@ -131,7 +131,7 @@ test "a skipped fee and a clause after a semicolon are read with definitions on 
   expect warned(lines) == ["line 4: (c) skips a number after (a)"]
 }
 
-test "other lines whose dots lead to a page are still entries, with no warning" {
+test "a line whose dots lead to a page is an entry with no warning, unless it fits as a fee" {
   (before, entries) = each(
     ("1. Fees", "(a) Cleaning#(b) Support#"),
     ("1. The fees are:", "(b) Support#"),

@@ -28,7 +28,7 @@ test "the words of a caption don't change the outline" {
   expect cited_lines("1.1 {caption}. (a) It is due. / (b) It may rise.") == "1.1 | 1.1(a) | 1.1(b)"
 }
 
-test "nor do a clause's last words, or a list in the sentence after them" {
+test "a clause's last words don't change the outline, and nor does a list in their sentence" {
   last = words[each(0..words.size)]
   expect cited_lines("1. Rent / 2. Pay it in {last} / 3. Term") == "1 | 2 | 3"
   expect cited_lines("1. Pay it in the U.S. (i) by wire or (ii) by cheque.") == "1"

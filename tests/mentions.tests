@@ -95,7 +95,7 @@ test "after a colon, parts are judged just as schedules are" {
   }
 }
 
-test "a run that's longer than the lookahead is taken for headings, which are all uncertain" {
+test "a run of mentions that's longer than the lookahead is taken for uncertain headings" {
   lines = "1. Parts / Part A Rent; and / Part B Fees. / 2. Term"
   expect cited_lines(lines, 2) == "1!! | 2"
   expect cited_lines(lines, each(0, 1)) == "1 | Part A? | Part B? | Part B, 2?"

@@ -201,67 +201,67 @@ test "every run of four labels around (i) agrees with the model" {
   expect_runs_agree("1. (g)", "(h) (i) (ii) (iii) (j) (A)", [0, 1, 2])
 }
 
-test "so does every run of four decimal labels" {
+test "every run of four decimal labels agrees with the model" {
   set_time_limit(120s)
   expect_runs_agree("", "1. 2. 1.1 1.2 2.1 1.1.1 1.2.1 (A)", [0, 2])
 }
 
-test "and every run of four with headings" {
+test "every run of four with headings agrees with the model" {
   set_time_limit(120s)
   expect_runs_agree("Part_A", "Part_B Article_I Article_II 1. 2. 1.1 2.1 1.2", [1])
   expect_runs_agree("Part_A 1. 2.", "Part_B Part_C Section_1 3. 2.1 2.2 3.1 3.1.1", [1])
   expect_runs_agree("Part_A Article_I Article_II", "Part_B Article_III 2.1 2.2 3.1", [1])
 }
 
-test "and every run of four with schedules" {
+test "every run of four with schedules agrees with the model" {
   set_time_limit(120s)
   expect_runs_agree("1.", "Schedule_1 Schedule_2 Exhibit_A Exhibit_B 1. 2. 2.1", [1, 3])
 }
 
-test "and every run of four with mentions" {
+test "every run of four with mentions agrees with the model" {
   set_time_limit(120s)
   expect_runs_agree("1.", ":Part_A Part_B$ Section_1$ Part_A Exhibit_A 2. 1.1", [1, 3])
   expect_runs_agree("Part_A 1.", "Part_A$ Part_B$ Part_B :Section_1 2. ~2.", [2])
 }
 
-test "and every run of four with annexes" {
+test "every run of four with annexes agrees with the model" {
   set_time_limit(120s)
   expect_runs_agree("Schedule_1 Annex_1", "Schedule_2 Annex_1 Annex_2 ~Annex_2 Annex_3 Part_A 1.", [
     2,
   ])
 }
 
-test "and every run of four with doubtful markers" {
+test "every run of four with doubtful markers agrees with the model" {
   set_time_limit(120s)
   expect_runs_agree("1. (g)", "~(h) ~(i) (i) ~(ii) ;(ii) (j) :(a)", [0, 2])
   expect_runs_agree("Article_I", "~Article_II ~1. ~2. 1.1 ~2.1 2.1 ;2.", [1])
 }
 
-test "and every run of four in or around a definition" {
+test "every run of four in or around a definition agrees with the model" {
   set_time_limit(120s)
   expect_runs_agree("1. (a) Term", "Term (a) (b) (c) (i) :1. 1. 2.", [0, 2])
   expect_runs_agree("Part_A 1. Part_B Term", "Term Part_C (a) :1. 2. :2. ~2.", [1])
 }
 
-test "and every run of four decimal labels there" {
+test "every run of four decimal labels in or around a definition agrees with the model" {
   set_time_limit(120s)
   expect_runs_agree("1. 1.1 Term", "Term :1.1.1 1.1.1 :1.1.2 1.1.2 :1.1 1.2 2.", [1])
   expect_runs_agree("1. Term", "Term :1. :1.1 1.1 :1.2 1.2 2.1", [1])
 }
 
-test "and every run of four with inserted numbers" {
+test "every run of four with inserted numbers agrees with the model" {
   set_time_limit(120s)
   expect_runs_agree("", "1. 1A. 1B. 2. 2A. 1.1 1A.1 ~1A.", [1])
   expect_runs_agree("1.1", "1.1A 1.2 1.2A 1.1A.1 1.2.1 1A. 1A.1 2.1", [1])
 }
 
-test "and with inserted headings" {
+test "every run of four with inserted headings agrees with the model" {
   set_time_limit(120s)
   expect_runs_agree("Section_1", "Section_1A Section_2 Section_2A Part_A 1.1 1.1A 1A.1", [1])
   expect_runs_agree("Schedule_1", "Schedule_1A Schedule_2 Exhibit_A Annex_1 Annex_1A 1. 1A.", [2])
 }
 
-test "and with inserted numbers in or around a definition" {
+test "every run of four with inserted numbers in or around a definition agrees with the model" {
   set_time_limit(120s)
   expect_runs_agree("1. Term", "Term :1. 1A. :1A. 2. 2A. Part_A", [1])
   expect_runs_agree("1. 1.1 Term", "Term :1.1.1 1.1.1A :1.1.1A 1.1.2 :1.1A 1.2", [1])
@@ -326,7 +326,7 @@ test "generated contracts agree with the model" (steps: Steps, lookahead: u8) {
   expect_agreement(written(one, [:number, :letter, :roman, :capital], steps), Int(lookahead) % 8)
 }
 
-test "so do those with decimal numbers" (steps: Steps, lookahead: u8) {
+test "generated contracts with decimal numbers agree with the model" (steps: Steps, lookahead: u8) {
   first = each(one, Item { style: :dotted, numbers: [1, 1] })
   expect_agreement(
     written(first, [:number, :letter, :roman, :capital, :dotted], steps),
@@ -334,19 +334,22 @@ test "so do those with decimal numbers" (steps: Steps, lookahead: u8) {
   )
 }
 
-test "and those with headings" (steps: Steps, lookahead: u8) {
+test "generated contracts with headings agree with the model" (steps: Steps, lookahead: u8) {
   first = each(one, Item { style: :part, numbers: [1] })
   styles = Style.all.filter(style => style is not :term)
   expect_agreement(written(first, styles, steps), Int(lookahead) % 8)
 }
 
-test "and those with definitions" (steps: Steps, lookahead: u8) {
+test "generated contracts with definitions agree with the model" (steps: Steps, lookahead: u8) {
   has_headings = each(false, true)
   styles = Style.all.filter(style => has_headings or style.rank is none)
   expect_agreement(written(one, styles, [Step.go_on(0)] + steps), Int(lookahead) % 8)
 }
 
-test "and those with inserted clauses" (steps: Steps, lookahead: u8) {
+test "generated contracts with inserted clauses agree with the model" (
+  steps: Steps,
+  lookahead: u8,
+) {
   has_headings = each(false, true)
   styles = Style.all.filter(style => has_headings or style.rank is none)
   expect_agreement(written(one, styles, steps, inserts: true), Int(lookahead) % 8)

@@ -96,7 +96,7 @@ test "a quantity in mid-sentence changes nothing, whatever its number and wherev
   }
 }
 
-test "such words may still be a clause's title" {
+test "words such as \"Business Days\" may still be a clause's title" {
   expect cited(["{full_line}{each(".", ":")}", "2 Business Days"]) == "1.1 | 2"
   expect cited(["1.1 Time to pay", "2 Business Days"]) == "1.1 | 2"
   expect cited([full_line, each("2. Business Days", "2 Percentage Rent", "2 Business Rates")])
@@ -124,7 +124,7 @@ test "a phone number changes nothing, wherever it is" (code: u16, number: u16) {
   }
 }
 
-test "other digits may begin a clause" {
+test "digits that aren't shaped like a phone number may begin a clause" {
   expect cited(["(212) {each("555 shares", "555-010", "555-01000")}"]) == "(212)!"
   expect cited(["(1) 555-0100"]) == "(1)"
 }

@@ -12,7 +12,7 @@ test "the contract isn't cited under the last recital" {
   ) == "- | A | B | B, 1 | B, 2 | C | 1 | 1, A | 1, B | 2 | 2.1"
 }
 
-test "with no line to introduce them, lettered headings hold their clauses" {
+test "lettered headings hold their clauses if no line introduces them as recitals" {
   expect cited_lines("A. GENERAL / 1. Rent / B. SPECIAL / 1. Fees") == "A | A, 1 | B | B, 1"
 }
 

@@ -6,7 +6,7 @@ test "a plain reference is text, though the line above has the label before it" 
   expect cited_lines("1. Rent / (a) It is due as set out in / (b) of Section 4.") == "1 | 1(a)"
 }
 
-test "or it ends a bracket" {
+test "a plain reference is text where it ends a bracket" {
   expect cited_lines("1. Rent / (a) It is due / (as set out in / (b) below) in May.") == "1 | 1(a)"
 }
 

@@ -12,7 +12,7 @@ test "a list inside a sentence is text, though two of its items start lines" {
   ]) == "1 | 1(a) | 1(b)"
 }
 
-test "neither such a list nor a reference hides the clauses around it, or a gap in them" {
+test "neither a list inside a sentence nor a reference hides the clauses around it, or a gap in them" {
   lines: List<Text> = [
     "1. The Tenant shall pay:",
     "(a) the rent, apart from (i) any deposit and (ii) any premium,",
@@ -90,7 +90,7 @@ test "a reference isn't an item, even if it's split over two lines" {
   expect cited_lines("(a) Rent; / (b) tax under {reference}; / (d) fees.") == "(a) | (b) | (d)!"
 }
 
-test "nor is a repeated number, or a bracket that closes another" {
+test "a repeated number, or a bracket that closes another, isn't an item inside a sentence" {
   expect cited_lines("(1) Rent for two (2) years; / (3) fees.") == "(1) | (3)!"
   expect cited_lines("1) Rent (at level 2) each year; / 3) fees.") == "1) | 3)!"
 }

@@ -113,10 +113,12 @@ test "jumbled contracts come back exactly, with their own labels, however they'r
   })
 }
 
-test "so does any other text" (text: Text) { expect_faithful(text, Options {}) }
+test "any text comes back exactly, with its own labels, however it's split" (text: Text) {
+  expect_faithful(text, Options {})
+}
 
 // Generated lists are mostly short, and a later forced choice needs a long text.
-test "so do long ones, under tight limits" (seed: u64) {
+test "long jumbled contracts come back exactly, under tight limits" (seed: u64) {
   var rng = random.new(seed)
   text = text_of(List.filled_by(80, _ => u8(rng.below(fragments.size))))
   expect_faithful(text, Options { lookahead: rng.below(5), max_outlines: each(2, 256) })

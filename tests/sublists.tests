@@ -31,7 +31,7 @@ test "a sublist doesn't take the clauses after it" {
   expect uncertain.has(7) and uncertain.has(12)
 }
 
-test "nor does a definition's list, and one tie doesn't sway the next" {
+test "a definition's list doesn't take the clauses after it, and one tie doesn't sway the next" {
   start: List<Text> = [
     "1. Sale",
     "2. Definitions",

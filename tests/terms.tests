@@ -32,25 +32,25 @@ test "a clause of definitions is known by its label's line, in any case" {
   expect cited_lines("1. {other} / Rent: £5.") == "1"
 }
 
-test "it ends with that clause, though its parent's title may keep it open" {
+test "a clause of definitions ends at its next sibling, though its parent's title may keep it open" {
   expect cited_lines("1. Terms / 1.1 Definitions / Rent: £5. / 1.2 Post / Ref: 7.")
     == "1 | 1.1 | 1.1, Rent | 1.2"
   expect cited_lines("1. Definitions / 1.1 Definitions / 1.2 Post / Ref: 7.")
     == "1 | 1.1 | 1.2 | 1.2, Ref"
 }
 
-test "later labels settle whether a line is in one" {
+test "later labels settle whether a line is in a clause of definitions" {
   start = "(h) Definitions / (i) Rates / Rent: £5."
   expect cited_lines("{start} / (ii) Fees") == "(h)! | (h)(i) | (h)(i), Rent | (h)(ii)"
   expect cited_lines("{start} / (j) Fees") == "(h)! | (i) | (j)"
 }
 
-test "its terms don't count against a clause of definitions whose number is in doubt" {
+test "a clause of definitions whose number is in doubt isn't held back by its terms" {
   expect cited_lines("1 Definitions / Rent: £5. / “Fee” is £1. / 2 Term")
     == "1 | 1, Rent | 1, “Fee” | 2"
 }
 
-test "elsewhere, such a line changes nothing" {
+test "a term with only quotes or a colon changes nothing outside a clause of definitions" {
   line = each("“Urgent” is for these:", "Attention:", "Ref: 7.")
   for text in [
     "(a) Rent: / (i) A. / # / (a) B.",
@@ -114,7 +114,7 @@ test "a term after a long line in mid-sentence is text with a warning, break or 
     == ["line 2: “Tax” could be a label, but was read as text"]
 }
 
-test "unless that line is short, looks like a definition too, or ends an item" {
+test "a term starts a definition after a line that's short, looks like one too, or ends an item" {
   above = each(
     "the sum that the Tenant has to pay on quarter day",
     "{full_line}.",
@@ -205,11 +205,11 @@ test "a term that its clause has already defined gets a warning" {
   ]
 }
 
-test "whatever its spaces and apostrophes, and whatever lists came between" {
+test "a term is repeated whatever its spaces and apostrophes, and whatever lists came between" {
   expect cited_lines("Bo's Tax means: / 1. A: / (a) B. / “Bo’s\u{a0} Tax” means x.").ends_with("!")
 }
 
-test "a subclause may define it again, and a line that stayed text didn't define it" {
+test "a subclause may define a term again, and a line that stayed text didn't define it" {
   expect cited_lines("Tax means x. / 1. A / Tax means x. / 1.1 B / Tax means x.")
     == "Tax | 1 | 1, Tax | 1.1 | 1.1, Tax"
   expect cited([full_line, "Tax means x.", "Tax means y."]) == "-! | Tax"

@@ -8,7 +8,7 @@ test "a title that ends like a reference doesn't hide the clause after it" {
   expect cited_lines("1. Purpose of this Schedule / 2. Term") == "1 | 2"
 }
 
-test "nor does an item without punctuation" {
+test "an item without punctuation that ends like a reference doesn't hide the next" {
   expect cited_lines("1. Services: / (a) repairs / (b) the supply of parts / (c) testing")
     == "1 | 1(a) | 1(b) | 1(c)"
 }
@@ -53,7 +53,7 @@ test "a plural hides no clause, however long its line is" {
   }
 }
 
-test "but the references after one are still text, even across a page break" {
+test "the references after a plural are still text, even across a page break" {
   above =
     "1.1 The Tenant shall pay the rent on each quarter day under {each("clauses", "SECTIONS")}"
   gap: List<Text> = if each(true, false) { ["", "7", ""] } else { [] }
@@ -62,7 +62,7 @@ test "but the references after one are still text, even across a page break" {
   expect cited([above] + gap + [cites]) == "1.1"
 }
 
-test "so is a reference that goes on from a short line" {
+test "a reference that goes on from a short line is text" {
   expect cited_lines("1.1 Subject to clause / 1.2 the rent is due.") == "1.1"
   expect cited_lines("1.1 Subject to Section / 1.2 Tenant shall pay.") == "1.1"
 }

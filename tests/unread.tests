@@ -37,7 +37,7 @@ const contract: List<Text> = [
   "Exhibit A", "3 Term", "3.1 A year.", "Exhibit A", "1. Plan",
 ]
 
-test "wherever it comes, such a label adds a warning to its piece and changes nothing else" {
+test "a label that isn't read adds a warning to its piece and changes nothing else, wherever it comes" {
   label = unread[each(0..unread.size)]
   options = Options { lookahead: each(0, 2, 32) }
   for at in 0..=contract.size {
@@ -53,7 +53,7 @@ test "wherever it comes, such a label adds a warning to its piece and changes no
   }
 }
 
-test "but not as a plain reference, or in a table of contents" {
+test "a label that isn't read gets no warning as a plain reference, or in a table of contents" {
   label = unread[each(0..unread.size)]
   for text in [
     "1. It is as set out in / # of this Lease.",
@@ -65,7 +65,7 @@ test "but not as a plain reference, or in a table of contents" {
   }
 }
 
-test "other words and numbers get no warning" {
+test "words and numbers that only resemble an unread label get no warning" {
   line = each(
     "2nd Floor",
     "2ND FLOOR",
@@ -79,7 +79,7 @@ test "other words and numbers get no warning" {
   expect cited_lines("1. Rent / {line}") == "1"
 }
 
-test "such a label is no running header" {
+test "a label that isn't read is no running header" {
   above = "1. Executed as a deed by ALPHA LIMITED in the presence of"
   expect cited([above, "7", "EXHIBIT A-1", "Part 1 Plan"]) == "1! | Part 1"
 }

@@ -7,13 +7,13 @@ test "a page number after a colon doesn't part a list from its clause" {
     == "(a) | (a)(x) | (a)(y) | (b)"
 }
 
-test "nor does a line of that clause that looks like a definition" {
+test "a line that looks like a definition doesn't part a list from its clause" {
   lead = each("by / electronic means", "(the / “Rent”)")
   expect cited_lines("(a) Pay {lead} the lesser of: / (x) rent; or / (y) tax. / (b) Fees.")
     == "(a) | (a)(x) | (a)(y) | (b)"
 }
 
-test "or like the title of the terms" {
+test "a line that looks like the title of the terms doesn't part a list from its clause" {
   expect cited_lines("Section 1. / (a) Pay these under this / Agreement: / (i) rent; / (ii) tax.")
     == "Section 1 | Section 1(a) | Section 1(a)(i) | Section 1(a)(ii)"
 }
