@@ -6,7 +6,7 @@ import ./lines { Line }
 import ./marker { Marker }
 import ./origin
 import ./piece { Piece }
-import ./reader { Finding, Position, Reader }
+import ./reader { Event, Position, Reader }
 import ./search { Decision, Search }
 import ./unbroken { Lists }
 
@@ -53,15 +53,15 @@ spec fn are_after(start: Int, waiting: [Waiting]) -> Bool {
 }
 
 // Whether each marker that the search has had is in the text, at the offset that it was given.
-spec fn Clauses.has_searched(self, text: [u8]) -> Bool {
+spec fn Clauses.has_sightings_in(self, text: [u8]) -> Bool {
   @drafts.is_in(text) and every each in @waiting.items() { each.is_in(text) }
 }
 
-spec fn Clauses.searched_end(self) -> Int { end_of(@drafts.latest().end(), @waiting.items()) }
+spec fn Clauses.sightings_end(self) -> Int { end_of(@drafts.latest().end(), @waiting.items()) }
 
 // Whether those markers are in the text, and after them all that the reader holds.
 pub spec fn Clauses.is_in(self, text: [u8]) -> Bool {
-  @has_searched(text) and @searched_end() <= @reader.start() and @reader.is_in(text)
+  @has_sightings_in(text) and @sightings_end() <= @reader.start() and @reader.is_in(text)
 }
 
 // Returns where the next line may start.
@@ -81,30 +81,30 @@ pub fn Clauses.add(edit self, take line: Line, text: ProofOnly<[u8]>) {
   claim @end() <= (old line).end() and @is_in(text) and @drafts.extends(old @drafts)
 
   spec start = @reader.start()
-  findings = @reader.push(line, text)
-  @add_findings(findings, proof_only(Position { offset: start }), text)
+  events = @reader.push(line, text)
+  @add_events(events, proof_only(Position { offset: start }), text)
 }
 
-fn Clauses.add_findings(
+fn Clauses.add_events(
   edit self,
-  take findings: List<Finding>,
+  take events: List<Event>,
   start: ProofOnly<Position>,
   text: ProofOnly<[u8]>,
 ) {
-  spec all = old findings
+  spec all = old events
 
-  proved require @has_searched(text) and @searched_end() <= start.offset
-  proved require reader.are_findings_in(text, start.offset, findings)
+  proved require @has_sightings_in(text) and @sightings_end() <= start.offset
+  proved require reader.are_events_in(text, start.offset, events)
 
-  claim @searched_end() <= reader.end_of(start.offset, all)
-  claim @has_searched(text) and @drafts.extends(old @drafts)
+  claim @sightings_end() <= reader.end_of(start.offset, all)
+  claim @has_sightings_in(text) and @drafts.extends(old @drafts)
 
-  for at, finding in take findings {
-    invariant @searched_end() <= if at == 0 { start.offset } else { all[at - 1].end() }
-    invariant @has_searched(text) and @drafts.extends(old @drafts)
+  for at, event in take events {
+    invariant @sightings_end() <= if at == 0 { start.offset } else { all[at - 1].end() }
+    invariant @has_sightings_in(text) and @drafts.extends(old @drafts)
 
-    Finding { subject, line, offset } = take finding
-    match take subject {
+    Event { kind, line, offset } = take event
+    match take kind {
       :marker(found) => @add_marker(found, line, offset, text)
       :unread(label) => @drafts.add_unread(label, line)
       :end_of_run => @end_run(text)
@@ -113,10 +113,10 @@ fn Clauses.add_findings(
 }
 
 fn Clauses.end_run(edit self, text: ProofOnly<[u8]>) {
-  proved require @has_searched(text)
+  proved require @has_sightings_in(text)
 
-  claim @searched_end() == (old self).searched_end()
-  claim @has_searched(text) and @drafts.extends(old @drafts)
+  claim @sightings_end() == (old self).sightings_end()
+  claim @has_sightings_in(text) and @drafts.extends(old @drafts)
 
   decisions = @search.end_run()
   settle(edit @drafts, edit @waiting, decisions, proof_only(@search.lists()), text)
@@ -130,10 +130,10 @@ fn Clauses.add_marker(
   text: ProofOnly<[u8]>,
 ) {
   proved require found.is_genuine() and appears_at(text, found.opening(), offset)
-  proved require @has_searched(text) and @searched_end() <= offset
+  proved require @has_sightings_in(text) and @sightings_end() <= offset
 
-  claim @searched_end() == offset + (old found).opening().size
-  claim @has_searched(text) and @drafts.extends(old @drafts)
+  claim @sightings_end() == offset + (old found).opening().size
+  claim @has_sightings_in(text) and @drafts.extends(old @drafts)
 
   sighting = Sighting {
     text: found.marker.token.text,
@@ -162,8 +162,8 @@ pub fn Clauses.finish(take self, take last: Line, text: ProofOnly<[u8]>) -> Draf
   last_line = last.number
   @add(last, text)
   spec start = @reader.start()
-  findings = @reader.finish(text)
-  @add_findings(findings, proof_only(Position { offset: start }), text)
+  events = @reader.finish(text)
+  @add_events(events, proof_only(Position { offset: start }), text)
   decisions = @search.finish()
   settle(edit @drafts, edit @waiting, decisions, proof_only(@search.lists()), text)
 

@@ -151,11 +151,11 @@ type Table {
   has_entry: Bool = false,
   // Among the clauses, the title is more often a caption or a page header.
   is_among_clauses: Bool,
-  above: Above = :other,
+  previous: PreviousLine = :other,
 }
 
-// What's above the next line of a table.
-type Above =
+// What the latest line of a table was.
+type PreviousLine =
   // A line such as "Parties" or "RECITALS".
   | introduction
   // An entry with no page number, so its subentries needn't have one either.
@@ -194,7 +194,7 @@ fn Stage.may_start_sentence(self, line: Line) -> Bool {
 fn Table.takes(edit self, text: Str) -> Bool {
   // A page's own number isn't the first entry coming again.
   if @has_entry and gap.is_break(text) {
-    if text.is_empty() and @above is :unpaged_entry { @above = :other }
+    if text.is_empty() and @previous is :unpaged_entry { @previous = :other }
     return true
   }
 
@@ -213,7 +213,7 @@ fn Table.takes(edit self, text: Str) -> Bool {
   }
 
   if (found is not none or is_paged) and not gap.is_break(text) { @has_entry = true }
-  @above = if openings.may_precede_opening(text) {
+  @previous = if openings.may_precede_opening(text) {
     :introduction
   } else if found is not none and not is_paged {
     :unpaged_entry
@@ -263,7 +263,7 @@ fn Table.opens_contract(self, found: Token, text: Str) -> Bool {
   if found.has_word() { return false }
 
   is_paged = ends_with_page_number(text)
-  match @above {
+  match @previous {
     :introduction => first.style.is_opening() or not is_paged
     :unpaged_entry => first.style.is_opening() and not is_paged and text.size >= narrowest_wrap
     :other => first.style.is_opening() and not is_paged

@@ -7,7 +7,7 @@ import unicode
 import ./contents
 import ./gap { Gap, Kind }
 import ./marker { Announcer, Context, Marker, Proviso, Role, Roles, Standing }
-import ./reading { Division, Reading, is_heading, term_reading }
+import ./reading { Division, Reading, heads_division, term_reading }
 import ./sentence { Inline, Sentence }
 import ./term { Sign, Term }
 import ./token { Token }
@@ -221,7 +221,7 @@ fn Cues.follow_line(edit self, line: Str, kind: Kind, edit found: [Found], text:
 
   @above = next_above
   if found.last() is some(last) {
-    if found[0].marker.token.readings.any(is_heading) { @introduction = none }
+    if found[0].marker.token.readings.any(heads_division) { @introduction = none }
     is_alone = last.marker.standing is :doubtful and not last.marker.context.follows_same_division
     @division = if is_alone { none } else { last.marker.token.readings[0].division() }
   }
@@ -237,7 +237,7 @@ fn Cues.follow_sentence(edit self, edit found: [Found], text: Str, inside: [Inli
 
   is_repeat = @sentence.has_item(found[0].marker.token)
   found[0].marker.proviso = Proviso {
-    open_at: @sentence.take_marker(found[0].marker.token, inside) else return,
+    open_at: @sentence.take_token(found[0].marker.token, inside) else return,
     cause: if is_repeat { :repeated_in_sentence } else { :in_sentence },
   }
 

@@ -96,7 +96,7 @@ fn step_from(levels: [Reading], start: Size, end: Size, figures: [Figure]) -> (B
 }
 
 fn Outline.depth_under_headings(self) -> Size {
-  if @levels.find_last_where(is_heading) is some(heading) { heading + 1 } else { 0 }
+  if @levels.find_last_where(heads_division) is some(heading) { heading + 1 } else { 0 }
 }
 
 // Whether the decimal labels from `start` on have their article's number, and these figures don't.

@@ -2,7 +2,7 @@
 
 import ./cues { Found }
 import ./defined { Defined }
-import ./headings { Headings }
+import ./repeats { Repeats }
 import ./marker { Roles }
 import ./origin { Choice, Origin }
 import ./outline { Flaw, Placement }
@@ -29,7 +29,7 @@ pub spec fn Sighting.choice(self, decision: Decision) -> Choice {
 pub type Drafts {
   // The path of the latest clause.
   path: List<Ancestor> = [],
-  headings: Headings = Headings.new(),
+  repeats: Repeats = Repeats.new(),
   defined: Defined = Defined.new(),
   // The pieces that haven't been taken. The last one is still growing.
   pieces: List<Piece> = [preamble],
@@ -182,7 +182,7 @@ fn Drafts.start_clause(edit self, sighting: Sighting, placement: Placement, deci
 
   reading = placement.reading
   @defined.close_from(placement.depth)
-  var repeat = @headings.add(sighting.text, reading, placement.depth)
+  var repeat = @repeats.add(sighting.text, reading, placement.depth)
   if reading.is_term() {
     first = @defined.add(placement.depth, defined.name_of(sighting.text), sighting.line)
     repeat = first.map(line => Problem.already_defined(line))

@@ -7,7 +7,7 @@ import ./marker { Context, Marker, Proviso, Role, Roles }
 import ./mention { Mentions }
 import ./numeral { alphabet_size }
 import ./reading {
-  Division, Figure, Reading, is_heading, letter_x, lettered, term_reading, whole_number,
+  Division, Figure, Reading, heads_division, letter_x, lettered, term_reading, whole_number,
 }
 import ./unbroken { Lists }
 
@@ -136,7 +136,7 @@ fn Outline.places_among_levels(self, marker: Marker) -> List<Placement> {
   }
 
   found.sort_by(placement => -placement.depth)
-  if @as_first_term(marker) is some(placement) { found.insert(0, placement) }
+  if @as_first_clause(marker) is some(placement) { found.insert(0, placement) }
   found
 }
 
@@ -335,7 +335,7 @@ fn heads_clauses(level: Reading) -> Bool {
   if level.division() is some(division) {
     division.numbers_its_clauses()
   } else {
-    is_heading(level)
+    heads_division(level)
   }
 }
 
@@ -357,7 +357,7 @@ fn Outline.follow_opening(edit self, marker: Marker, placement: Placement) {
 
 // Even without a divider, "1." after parties (1) and (2) or recitals (A) and (B) seldom belongs to
 // them.
-fn Outline.as_first_term(self, marker: Marker) -> Placement? {
+fn Outline.as_first_clause(self, marker: Marker) -> Placement? {
   claim if result is some(placement) { is_fair_level(@lists(), marker, placement) }
 
   reading = marker.token.readings[0]

@@ -94,8 +94,9 @@ pub fn Reading.division(self) -> Division? {
   if @style.form is :heading(division) { division } else { none }
 }
 
-// "II." heads a division too, though it has no word.
-pub fn is_heading(reading: Reading) -> Bool {
+// Whether it's a heading such as "Article II", or a bare "II.", which heads a division with no
+// word.
+pub fn heads_division(reading: Reading) -> Bool {
   reading.division() is not none
     or (reading.style.form is :period and reading.style.numbering is :upper_roman)
 }

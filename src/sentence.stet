@@ -38,7 +38,7 @@ pub fn Sentence.has_item(self, found: Token) -> Bool {
 
 // Takes a marker that starts a line in mid-sentence, and the items later on its line. If it's an
 // item too, returns the labels after which it would still be a clause.
-pub fn Sentence.take_marker(edit self, found: Token, later: [Inline]) -> List<Reading>? {
+pub fn Sentence.take_token(edit self, found: Token, later: [Inline]) -> List<Reading>? {
   var own_line = Sentence {}
   for each in later { own_line.add(each.readings, starts_line: false) }
 

@@ -4,19 +4,19 @@ import ../outliner { Options, Outliner }
 import ../src/lines { Lines }
 import ../src/marker { Marker }
 import ../src/outline { Outline }
-import ../src/reader { Finding, Reader }
+import ../src/reader { Event, Reader }
 import ../src/search { Search, decide_all, decide_freely }
 
 // Returns each marker, with the offset of the piece that it would start.
 fn markers_in(text: Str, finds_terms: Bool) -> List<(Marker, Size)> {
-  var lines = Lines.new(), reader = Reader.new(finds_terms), findings = List<Finding>()
+  var lines = Lines.new(), reader = Reader.new(finds_terms), events = List<Event>()
   for line in lines.push(text) + [lines.finish()] {
-    findings.append(reader.push(line, proof_only(text.bytes)))
+    events.append(reader.push(line, proof_only(text.bytes)))
   }
 
-  findings.append(reader.finish(proof_only(text.bytes)))
-  findings.filter_map(each => {
-    if each.subject is :marker(found) { (copy found.marker, each.offset) } else { none }
+  events.append(reader.finish(proof_only(text.bytes)))
+  events.filter_map(each => {
+    if each.kind is :marker(found) { (copy found.marker, each.offset) } else { none }
   })
 }
 

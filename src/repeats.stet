@@ -11,15 +11,15 @@ import ./reading { Reading }
 
 // For each depth, the latest heading of each list that has been there under the open headings. An
 // inserted label is a list of its own.
-pub type Headings { latest: List<Map<Reading, Heading>> = [] }
+pub type Repeats { latest: List<Map<Reading, Earlier>> = [] }
 
-data Heading { text: Text, number: Int }
+data Earlier { text: Text, number: Int }
 
-pub fn Headings.new() -> Headings { Headings {} }
+pub fn Repeats.new() -> Repeats { Repeats {} }
 
 // Takes the next label, and returns its problem if it's a heading or an inserted label, and its
 // list has got that far.
-pub fn Headings.add(edit self, text: Str, reading: Reading, depth: Size) -> Problem? {
+pub fn Repeats.add(edit self, text: Str, reading: Reading, depth: Size) -> Problem? {
   claim if result is some(problem) {
     (reading.division() is not none or reading.is_inserted()) and problem is not :read_as_text
   }
@@ -30,7 +30,7 @@ pub fn Headings.add(edit self, text: Str, reading: Reading, depth: Size) -> Prob
   @latest.grow_to(depth + 1, Map())
   stands_alone = is_named_after_clause(reading) or reading.is_inserted()
   list = if stands_alone { reading } else { Reading { ..reading, number: 0 } }
-  earlier = try @latest[depth].put(list, Heading { text, number: reading.number })
+  earlier = try @latest[depth].put(list, Earlier { text, number: reading.number })
   if reading.number > earlier.number { return none }
   if reading.number == earlier.number { :repeated } else { :went_back_from(earlier.text) }
 }
