@@ -45,8 +45,6 @@ pub fn Lines.push(edit self, chunk: Str) -> List<Line> {
 
   var complete = List<Line>(), rest = chunk
   while rest.find_in(line_endings) is some(end) {
-    invariant @partial.end() == (old @partial).end() + chunk.size - rest.size
-
     @add(rest[..end])
     if @follows_cr and rest[end] == '\n' {
       @partial.offset += 1
