@@ -45,7 +45,9 @@ pub fn Contents.push(edit self, take line: Line) -> List<Sorted> {
 pub fn Contents.finish(edit self) -> List<Sorted> {
   claim lines_of(result) == old @held and @held.is_empty()
 
-  @release(@held.size)
+  var ready = List<Sorted>()
+  @release(@held.size, edit ready)
+  ready
 }
 
 // Takes a marker that isn't in a table. A cover page may name the parties, and an exhibit may be a
@@ -62,40 +64,41 @@ pub fn Contents.follow(edit self, found: Marker) {
 }
 
 // Takes a line that may start a sentence, or go on with one.
-fn Contents.follow_long_line(edit self, line: Line) -> List<Sorted> {
-  claim lines_of(result) + @held == old @held + [line]
+fn Contents.follow_long_line(edit self, take line: Line) -> List<Sorted> {
+  claim lines_of(result) + @held == old @held + [old line]
 
   text = words_of(line)
   has_label = starts_with_label(text)
-  var ready = @release(if has_label or @is_cut_off(text) { @held.size } else { 0 })
+  var ready = List<Sorted>()
+  if has_label or @is_cut_off(text) { @release(@held.size, edit ready) }
+
   is_start = @held.is_empty()
   @could_be_sentence = titles.is_prose(text)
     or if is_start { not has_label } else { @could_be_sentence }
+  is_sentence = @could_be_sentence and ends_sentence(text) and (runs_on(text) or not is_start)
+  goes_on = runs_on(text) or (gap.is_break(text) and not is_start)
   @held.push(line)
 
-  if @could_be_sentence and ends_sentence(text) and (runs_on(text) or not is_start) {
+  if is_sentence {
     has_entry = not ready.is_empty() or (@stage is :inside(open) and open.has_entry)
-    if has_entry and @starts_with_last_entry() { ready.append(@release(1)) }
+    if has_entry and @starts_with_last_entry() { @release(1, edit ready) }
     @stage = :behind
-  } else if runs_on(text) or (gap.is_break(text) and not is_start) {
-    return ready
   }
 
-  ready + @release(@held.size)
+  if is_sentence or not goes_on { @release(@held.size, edit ready) }
+  ready
 }
 
-// Sorts the first of the held lines.
-fn Contents.release(edit self, count: Size) -> List<Sorted> {
+// Sorts the first of the held lines, and adds them to those that are ready.
+fn Contents.release(edit self, count: Size, edit ready: List<Sorted>) {
   require count <= @held.size
 
-  claim lines_of(result) + @held == old @held and result.size == count
+  claim lines_of(ready) + @held == lines_of(old ready) + old @held
+  claim @held.size == old @held.size - count
 
-  var ready = List<Sorted>()
-  if count == 0 { return ready }
-
+  ready.reserve(count)
   later = @held.split_off(count)
   for line in take replace(edit @held, later) { ready.push(@stage.sort(line)) }
-  ready
 }
 
 // A sentence only goes on after a break if it does so in lower case.
